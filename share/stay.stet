@@ -1,0 +1,11 @@
+// The days between an arrival and a departure. A night goes by the date of its evening, so someone
+// who arrives on Friday and leaves on Sunday is there on the nights of Friday and Saturday.
+import time { Date }
+
+pub const max_nights = 30
+
+pub data Stay { arrives: Date, leaves: Date }
+
+pub fn Stay.night_count(self) -> Int { time.days_between(@arrives, @leaves) }
+
+pub fn Stay.is_valid(self) -> Bool { @arrives < @leaves and @night_count() <= max_nights }

@@ -1,0 +1,11 @@
+// The tests all camp in July 2027, whose first day is a Thursday.
+pub fn july(day: Int) -> Date { Date.of(2027, 7, day) else panic("July has no such day") }
+
+pub fn days(arrives: Int, leaves: Int) -> Stay {
+  Stay { arrives: july(arrives), leaves: july(leaves) }
+}
+
+test "a stay has at least one night" {
+  expect days(2, 3).is_valid() and days(2, 3).night_count() == 1
+  expect not days(2, each(1, 2)).is_valid()
+}
