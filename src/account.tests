@@ -70,7 +70,9 @@ test "someone joins by the form, and signing out clears every tab" with scenario
   play(() => {
     tab = open_tab("/")
     join_by_form(tab, "ann")
-    open_tab("/").click("Sign out")
+    other_tab = open_tab("/")
+    other_tab.click("Account")
+    other_tab.click("Sign out")
     expect tab.is_visible("Sign in")
   })
 }

@@ -3,15 +3,25 @@
 import ../share/stay { days }
 import ./trips { lake_trip }
 
-// Ann organizes the trip "lake".
+// Ann organizes the trip "lake". Bo leaves it before she and Cy do.
 fn sample_state() -> State {
   var sample = State {}
   put_trip(edit sample, "lake", "ann")
+  put_camper(edit sample, "ann", 2, 6)
+  put_camper(edit sample, "bo", 2, 4)
+  put_camper(edit sample, "cy", 3, 6)
   sample
 }
 
 fn put_trip(edit db: State, id: Str, organizer_id: Str) {
   db.trips.put(id, Private(id, Trip { details: lake_trip(days(2, 6)), organizer_id }))
+}
+
+fn put_camper(edit db: State, id: Str, arrives: Int, leaves: Int) {
+  db.campers.put(("lake", id), Private("lake", Membership {
+    stay: days(arrives, leaves),
+    party: 1,
+  }))
 }
 
 fn is_allowed(user_id: Str, make_edit: fn(edit State)) -> Bool {
@@ -31,4 +41,11 @@ test "only its organizer changes a trip" {
   expect is_allowed("ann", db => put_trip(edit db, "lake", "bo"))
   expect not is_allowed("bo", db => put_trip(edit db, "lake", "bo"))
   expect not is_allowed("bo", db => put_trip(edit db, "hills", "ann"))
+}
+
+test "only you enter your dates, though the organizer can remove you" {
+  expect is_allowed("cy", db => put_camper(edit db, "cy", 2, 6))
+  expect not is_allowed(each("ann", "bo"), db => put_camper(edit db, each("cy", "di"), 2, 6))
+  expect is_allowed(each("ann", "cy"), db => db.campers.remove(("lake", "cy")))
+  expect not is_allowed("bo", db => db.campers.remove(("lake", "cy")))
 }

@@ -1,16 +1,19 @@
 // A user's own account.
 import ../../src/account
-import ./layout { Field, Layout }
+import ./forms { Field }
+import ./layout { HomeLayout }
 
-view AccountScreen() at "/account" in Layout {
-  live name = await Server.account.my_name()
+view AccountScreen() at "/account" in HomeLayout {
+  <title>"Your password"</title>
+  <main class="flow narrow">
+    <h1>"Your password"</h1>
+    <PasswordForm/>
+  </main>
+}
+
+view PasswordForm() {
   var is_changed = false
 
-  <title>"Your account"</title>
-  <nav class="row">
-    <a href="/">"Back"</a>
-  </nav>
-  <h1>{@name}</h1>
   <form
     class="card"
     on.submit={

@@ -1,13 +1,13 @@
 // Signing in and joining. Either one loads the page afresh, at the same address.
 import calls
 import ../../src/account
-import ./layout { Field }
+import ./forms { Field }
 
 pub view SignInForm() {
   var is_joining = false
 
   <div class="card stack sign-in">
-    <h1>"Welcome"</h1>
+    <h2>"Welcome"</h2>
     if @is_joining {
       <JoinForm/>
     } else {

@@ -1,0 +1,11 @@
+import icons { Icon }
+import ../../share/stay { Stay }
+import ./dates
+
+// When and where a trip is, to go under its name.
+pub view TripFacts(when: Stay, place: Str) {
+  <p class="facts">
+    <span><Icon name={icons.calendar_days}/>{dates.span_with_year(when)}</span>
+    if not place.is_blank() { <span><Icon name={icons.map_pin}/>{place}</span> }
+  </p>
+}

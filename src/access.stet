@@ -1,0 +1,62 @@
+// Who may see and do what. A trip's rows can only be read through a Viewer, and only its campers
+// can get one. So queries and mutations don't test the caller themselves.
+import calls
+import server/backend { Tx, User }
+import server/private_rows { Reader }
+import ../share/camper { Camper }
+import ../share/trip_details { TripDetails }
+import ./account
+import ./calendar
+import ./state { State, Trip }
+
+// Someone who is on a trip. Only this module can make one.
+pub check Viewer { pub readonly id: Text, pub readonly trip_id: Text, trip: Trip, reader: Reader }
+
+const no_such_trip = "There's no such trip, or you aren't on it."
+
+// Call `viewer` or `editor`, which know who is really asking. This is public only so that main.stet
+// can name it.
+pub fn admit(db: State, user_id: Str, trip_id: Str) -> Viewer {
+  claim if succeeds {
+    db.campers.has((trip_id, user_id)) and result.reader.owner == trip_id
+  }
+
+  if not db.campers.has((trip_id, user_id)) { fail calls.not_found(no_such_trip) }
+  reader = private_rows.read_as(trip_id)
+  stored = db.trips.get(trip_id) else fail calls.not_found(no_such_trip)
+  trip = copy (stored.read(reader) else fail calls.not_found(no_such_trip))
+  Viewer { id: user_id, trip_id, trip, reader }
+}
+
+pub fn viewer(db: State, user: User, trip_id: Str) -> Viewer { admit(db, user.id, trip_id) }
+
+pub fn editor(db: State, tx: Tx, trip_id: Str) -> Viewer { admit(db, tx.user_id, trip_id) }
+
+// The ids of the trips that the user is on.
+pub fn own_trips(db: State, user: User) -> List<Text> {
+  db.campers.all_with_key(it => it.user, user.id).keys().map(key => key.0)
+}
+
+pub fn Viewer.details(self) -> TripDetails { @trip.details }
+
+pub fn Viewer.organizer_id(self) -> Str { @trip.organizer_id }
+
+pub fn Viewer.is_organizer(self) -> Bool { @trip.organizer_id == @id }
+
+pub fn Viewer.is_trip_over(self, now: Moment) -> Bool {
+  calendar.has_passed(@trip.details.dates.leaves, now)
+}
+
+pub fn Viewer.camper(self, db: State, id: Str) -> Camper? {
+  stored = try db.campers.get((@trip_id, id))
+  membership = try stored.read(@reader)
+  Camper { id, name: account.name_of(db, id), stay: membership.stay, party: membership.party }
+}
+
+pub fn Viewer.campers(self, db: State) -> List<Camper> {
+  db.campers.all().under(@trip_id).keys().filter_map(key => @camper(db, key.1))
+}
+
+pub fn Viewer.me(self, db: State) -> Camper {
+  @camper(db, @id) else panic("a Viewer is on their trip")
+}

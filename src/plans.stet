@@ -1,0 +1,40 @@
+// What campers read: the list of their trips, and each trip's plan.
+import server/backend { Now, User }
+import ../share/plan { Plan }
+import ../share/trip_details { TripDetails }
+import ./access { Viewer }
+import ./state { State }
+
+export query one(user: User, db: State, now: Now, trip_id: Text) -> Plan {
+  plan_for(db, access.viewer(db, user, trip_id), now)
+}
+
+fn plan_for(db: State, viewer: Viewer, now: Moment) -> Plan {
+  Plan {
+    trip_id: viewer.trip_id,
+    details: viewer.details(),
+    organizer_id: viewer.organizer_id(),
+    is_over: viewer.is_trip_over(now),
+    me: viewer.me(db),
+    may_organize: viewer.is_organizer(),
+    campers: viewer.campers(db).sorted_by(it => (it.stay.arrives, it.stay.leaves, it.name[..])),
+  }
+}
+
+pub data TripSummary { key id: Text, details: TripDetails, is_over: Bool, people: Int }
+
+// Lists the soonest trip first.
+export query mine(user: User, db: State, now: Now) -> List<TripSummary> {
+  access.own_trips(db, user)
+    .map(trip_id => summary(plan_for(db, access.viewer(db, user, trip_id), now)))
+    .sorted_by(trip => trip.details.dates.arrives)
+}
+
+fn summary(plan: Plan) -> TripSummary {
+  TripSummary {
+    id: plan.trip_id,
+    details: plan.details,
+    is_over: plan.is_over,
+    people: plan.campers.sum(camper => camper.party),
+  }
+}

@@ -1,0 +1,40 @@
+import test_tabs { css }
+import server/scenarios
+import ../share/stay { days }
+import ./account { joined }
+import ./main { play, refusal }
+import ./trips { lake_trip }
+
+test "a stranger can't tell a trip from one that doesn't exist" with scenarios {
+  play(() => {
+    trip = joined("Ann").send(Server.trips.start(lake_trip(days(2, 6))))
+    stranger = joined("Mal")
+    expect stranger.send(Server.plans.mine()).is_empty()
+    for id in [trip, "no-such-id"] {
+      expect refusal(stranger, Server.plans.one(id)) == "There's no such trip, or you aren't on it."
+    }
+  })
+}
+
+test "the first screen starts a trip, and lists the soonest first" with scenarios, test_tabs {
+  play(() => {
+    ann = joined("Ann")
+    tab = ann.open_tab("/")
+    expect tab.is_visible("No trips coming up")
+    _ = ann.send(Server.trips.start(lake_trip(days(2, 6))))
+
+    tab.click("Start a trip")
+    tab.type("Trip name", "Spring hills")
+    tab.type("First day", "2027-04-09")
+    tab.type("Last day", "2027-04-08")
+    tab.click("Start planning")
+    expect tab.is_visible("The last day has to be after the first.")
+    tab.type("Last day", "2027-04-11")
+    tab.click("Start planning")
+
+    tab.visit("/")
+    expect tab.texts(css(".trip-card h2")) == ["Spring hills", "Lake week"]
+    expect tab.texts(css(".facts span"))
+      == ["Fri Apr 9 – Sun Apr 11, 2027", "Fri Jul 2 – Tue Jul 6, 2027", "Loon Lake"]
+  })
+}

@@ -1,0 +1,38 @@
+// The rules that every change has to follow, whichever mutation makes it. If one is broken, nothing
+// is saved. Each `proved require` has `stet prove` show that no mutation ever breaks that rule.
+part of state
+
+pub State is saved_state.Stored {
+  keeps_members = true
+  keeps_jobs = true
+
+  fn rules(before: State, after: State, edit tx: saved_state.Tx) {
+    State { names, trips, campers } = after
+
+    only_own_name = names.all_changes(before.names, (user_id, _, _) => user_id == tx.user_id)
+    tx.guard_rule("only you set your name", only_own_name)
+
+    organizer_edits_trip = trips.all_changes(before.trips, (_, old_trip, new_trip) => {
+      is_organized_by(old_trip else new_trip, tx.user_id)
+    })
+
+    kept_trips = tx.keeps_rule("only its organizer changes a trip", organizer_edits_trip)
+    proved require kept_trips
+
+    only_own_dates = campers.all_changes(before.campers, (key, _, camper) => {
+      key.1 == tx.user_id
+        or (camper is none and is_organized_by(before.trips.get(key.0), tx.user_id))
+    })
+
+    kept_dates = tx.keeps_rule(
+      "only you enter your dates, though the organizer can remove you",
+      only_own_dates,
+    )
+    proved require kept_dates
+  }
+}
+
+fn is_organized_by(trip: Private<Trip>?, user_id: Str) -> Bool {
+  stored = trip else return false
+  stored.read(private_rows.read_as(stored.owner)) is some(found) and found.organizer_id == user_id
+}
