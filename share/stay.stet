@@ -9,3 +9,7 @@ pub data Stay { arrives: Date, leaves: Date }
 pub fn Stay.night_count(self) -> Int { time.days_between(@arrives, @leaves) }
 
 pub fn Stay.is_valid(self) -> Bool { @arrives < @leaves and @night_count() <= max_nights }
+
+pub fn Stay.is_within(self, outer: Stay) -> Bool {
+  outer.arrives <= @arrives and @leaves <= outer.leaves
+}

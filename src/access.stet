@@ -1,6 +1,7 @@
 // Who may see and do what. A trip's rows can only be read through a Viewer, and only its campers
 // can get one. So queries and mutations don't test the caller themselves.
 import calls
+import sha256
 import server/backend { Tx, User }
 import server/private_rows { Reader }
 import ../share/camper { Camper }
@@ -32,6 +33,26 @@ pub fn viewer(db: State, user: User, trip_id: Str) -> Viewer { admit(db, user.id
 
 pub fn editor(db: State, tx: Tx, trip_id: Str) -> Viewer { admit(db, tx.user_id, trip_id) }
 
+// The same, for a change that makes no sense once the trip is over.
+pub fn planner(db: State, tx: Tx, trip_id: Str) -> Viewer {
+  admitted = editor(db, tx, trip_id)
+  calendar.check_not_over(admitted.trip.details.dates, tx.now)
+  admitted
+}
+
+// Whoever has a trip's link gets its own row, but no Viewer for the rest.
+pub fn invited_trip(db: State, trip_id: Str, code: Str) -> Trip {
+  claim if succeeds { result.invitation_code == code }
+
+  if db.trips.get(trip_id) is some(stored)
+      and stored.read(private_rows.read_as(trip_id)) is some(trip)
+      and sha256.constant_time_eq(trip.invitation_code, code) {
+    return trip
+  }
+
+  fail calls.not_found("That invitation doesn't work. Ask the organizer for a new link.")
+}
+
 // The ids of the trips that the user is on.
 pub fn own_trips(db: State, user: User) -> List<Text> {
   db.campers.all_with_key(it => it.user, user.id).keys().map(key => key.0)
@@ -42,6 +63,16 @@ pub fn Viewer.details(self) -> TripDetails { @trip.details }
 pub fn Viewer.organizer_id(self) -> Str { @trip.organizer_id }
 
 pub fn Viewer.is_organizer(self) -> Bool { @trip.organizer_id == @id }
+
+pub fn Viewer.check_is_organizer(self) {
+  if not @is_organizer() { fail calls.forbidden("Only the organizer can do that.") }
+}
+
+// The whole row has the invitation's code, so only the organizer gets it.
+pub fn Viewer.trip_to_organize(self) -> Trip {
+  @check_is_organizer()
+  @trip
+}
 
 pub fn Viewer.is_trip_over(self, now: Moment) -> Bool {
   calendar.has_passed(@trip.details.dates.leaves, now)

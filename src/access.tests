@@ -1,9 +1,12 @@
 import server/access_test { Customer }
 import server/scenarios
 import ../share/stay { days }
+import ../share/trip_details { TripDetails }
 import ./account { joined }
+import ./group { Group }
 import ./main { play }
 import ./trips { lake_trip }
+import ./invitations
 
 // This fails if one group can see or change another's trip. It finds each export by itself.
 test "each route keeps groups apart" with scenarios {
@@ -11,6 +14,11 @@ test "each route keeps groups apart" with scenarios {
   access_test.run(play, set_up_group, [
     :shared("/_calls/account/join"),
     :shared("/_calls/reset/*"),
+    // An invitation link works for whoever has it. invitations.tests tries wrong codes.
+    :shared_input("POST /_calls/invitations/preview", "trip_id"),
+    :shared_input("POST /_calls/invitations/preview", "code"),
+    :shared_input("POST /_calls/invitations/accept", "trip_id"),
+    :shared_input("POST /_calls/invitations/accept", "code"),
   ])
 }
 
@@ -18,6 +26,16 @@ test "each route keeps groups apart" with scenarios {
 fn set_up_group(name: Str) -> Customer {
   (organizer, signed_out) = (joined(name), joined("old-{name}"))
   expect signed_out.post("/_calls/sign_out", "").status() == 204
-  _ = organizer.send(Server.trips.start(lake_trip(days(2, 6))))
-  Customer { people: [organizer], refused: [(signed_out, "/_calls/account/my_name")] }
+  trip = organizer.send(Server.trips.start(TripDetails {
+    ..lake_trip(days(2, 6)),
+    name: "{name}'s trip",
+  }))
+
+  code = organizer.send(Server.invitations.code(trip))
+  group = Group { trip, code, ann: organizer, bo: joined("bo-{name}"), cy: joined("cy-{name}") }
+  _ = group.bo.send(Server.invitations.preview(trip, code))
+  group.add_camper(group.bo, days(2, 4))
+  group.add_camper(group.cy, days(3, 5))
+
+  Customer { people: [group.ann, group.bo], refused: [(signed_out, "/_calls/account/my_name")] }
 }

@@ -18,3 +18,18 @@ pub fn check_trip_dates(dates: Stay, now: Moment) {
 
   if has_passed(dates.leaves, now) { fail calls.invalid("Those dates have already passed.") }
 }
+
+pub fn check_not_over(trip_dates: Stay, now: Moment) {
+  if has_passed(trip_dates.leaves, now) { fail calls.invalid("This trip is over.") }
+}
+
+pub fn check_stay(stay: Stay, trip_dates: Stay) {
+  if stay.leaves <= stay.arrives { fail calls.invalid("Leave at least a day after you arrive.") }
+  if not (stay.is_valid() and stay.is_within(trip_dates)) {
+    fail calls.invalid(
+      "Choose dates from {in_words(trip_dates.arrives)} to {in_words(trip_dates.leaves)}."
+    )
+  }
+}
+
+fn in_words(day: Date) -> Text { "{time.month_names[day.month - 1]} {day.day}" }

@@ -3,6 +3,8 @@ import server/backend
 import server/http
 import ./account
 import ./account_mail
+import ./campers
+import ./invitations
 import ./plans
 import ./reset
 import ./state { database }
@@ -18,6 +20,8 @@ pub fn config() -> http.Config {
 // A file's add_routes serves its queries and mutations.
 pub fn add(edit router: backend.Router) {
   account.add_routes(edit router)
+  campers.add_routes(edit router)
+  invitations.add_routes(edit router)
   plans.add_routes(edit router)
   reset.add_routes(edit router)
   trips.add_routes(edit router)

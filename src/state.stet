@@ -14,7 +14,8 @@ import ../share/trip_details { TripDetails }
 pub type UserName = Text
   where not it.is_blank() and it.char_count() <= 100, "Enter a name of up to 100 characters."
 
-pub data Trip { details: TripDetails, organizer_id: Text } where details.dates.is_valid()
+pub data Trip { details: TripDetails, organizer_id: Text, invitation_code: Text }
+  where details.dates.is_valid()
 
 pub data Membership { stay: Stay, party: PartySize } where stay.is_valid()
 

@@ -14,7 +14,11 @@ fn sample_state() -> State {
 }
 
 fn put_trip(edit db: State, id: Str, organizer_id: Str) {
-  db.trips.put(id, Private(id, Trip { details: lake_trip(days(2, 6)), organizer_id }))
+  db.trips.put(id, Private(id, Trip {
+    details: lake_trip(days(2, 6)),
+    organizer_id,
+    invitation_code: "code",
+  }))
 }
 
 fn put_camper(edit db: State, id: Str, arrives: Int, leaves: Int) {

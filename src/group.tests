@@ -1,0 +1,42 @@
+// The group that most scenes begin with.
+import calls { Edit }
+import server/scenarios { TestClient }
+import ../share/plan { Plan }
+import ../share/stay { Stay, days }
+import ./account { joined }
+import ./campers { Attendance }
+import ./invitations
+import ./plans
+import ./trips { lake_trip }
+
+pub data Group { trip: Text, code: Text, ann: TestClient, bo: TestClient, cy: TestClient }
+
+// Ann organizes the trip, and Cy brings two children.
+//
+//     Night   Fri 2  Sat 3  Sun 4  Mon 5
+//     Ann       1      1      1      1
+//     Bo        1      1
+//     Cy               3      3
+//     People    2      5      4      1
+pub fn lake_group() -> Group {
+  ann = joined("Ann")
+  trip = ann.send(Server.trips.start(lake_trip(days(2, 6))))
+  code = ann.send(Server.invitations.code(trip))
+  group = Group { trip, code, ann, bo: joined("Bo"), cy: joined("Cy") }
+  group.add_camper(group.bo, days(2, 4))
+  group.add_camper(group.cy, days(3, 5), party: 3)
+  group
+}
+
+pub fn Group.add_camper(self, camper: TestClient, stay: Stay, party: Int = 1) {
+  camper.send(Server.invitations.accept(@trip, @code, Attendance { stay, party }))
+}
+
+pub fn Group.plan(self, camper: TestClient) -> Plan { camper.send(Server.plans.one(@trip)) }
+
+pub fn Group.change_stay(self, camper: TestClient, stay: Stay) {
+  me = @plan(camper).me
+  change =
+    Edit.of(Attendance { stay: me.stay, party: me.party }, Attendance { stay, party: me.party })
+  _ = camper.send(Server.campers.set_dates(@trip, change))
+}

@@ -1,0 +1,60 @@
+// Joining a trip. Each has one invitation link, with a code that can't be guessed.
+import calls
+import server/backend { Now, Tx, User }
+import server/private_rows { Private }
+import ../share/stay { Stay }
+import ./access
+import ./account
+import ./calendar
+import ./campers { Attendance }
+import ./limits
+import ./state { Membership, State, Trip }
+
+export query code(user: User, db: State, trip_id: Text) -> Text {
+  access.viewer(db, user, trip_id).trip_to_organize().invitation_code
+}
+
+// Makes a new link, and the old one stops working.
+export mutation renew(edit db: State, edit tx: Tx, trip_id: Text) {
+  trip = access.editor(db, tx, trip_id).trip_to_organize()
+  db.trips.put(trip_id, Private(trip_id, Trip { ..trip, invitation_code: tx.new_id() }))
+}
+
+// All that a link shows. The trip's notes are left out, since they may have a gate's code.
+pub data Invitation {
+  name: Text,
+  place: Text,
+  dates: Stay,
+  organizer: Text,
+  is_over: Bool,
+  has_joined: Bool,
+}
+
+export query preview(user: User, db: State, now: Now, trip_id: Text, code: Text) -> Invitation {
+  Trip { details, organizer_id, .. } = access.invited_trip(db, trip_id, code)
+  Invitation {
+    name: details.name,
+    place: details.place,
+    dates: details.dates,
+    organizer: account.name_of(db, organizer_id),
+    is_over: calendar.has_passed(details.dates.leaves, now),
+    has_joined: db.campers.has((trip_id, user.id)),
+  }
+}
+
+export mutation accept(
+  edit db: State,
+  edit tx: Tx,
+  trip_id: Text,
+  code: Text,
+  attendance: Attendance,
+) {
+  trip_dates = access.invited_trip(db, trip_id, code).details.dates
+  Attendance { stay, party } = attendance
+  if db.campers.has((trip_id, tx.user_id)) { fail calls.invalid("You're already on this trip.") }
+  calendar.check_not_over(trip_dates, tx.now)
+  calendar.check_stay(stay, trip_dates)
+  limits.check_room_for_camper(db, trip_id)
+  limits.check_room_for_trip(db, tx.user_id)
+  db.campers.put((trip_id, tx.user_id), Private(trip_id, Membership { stay, party }))
+}

@@ -1,0 +1,18 @@
+// A trip's whole plan is sent to each of its campers, so nobody may make one grow without end.
+import calls
+import ./state { State }
+
+const max_trips_each = 100
+const max_campers = 50
+
+pub fn check_room_for_trip(db: State, user_id: Str) {
+  if db.campers.count_by(it => it.user, user_id) >= max_trips_each {
+    fail calls.invalid("You can be on up to {max_trips_each} trips. Leave or delete an old one.")
+  }
+}
+
+pub fn check_room_for_camper(db: State, trip_id: Str) {
+  if db.campers.count_under(trip_id) >= max_campers {
+    fail calls.invalid("This trip is full. It can have up to {max_campers} campers.")
+  }
+}
