@@ -10,7 +10,8 @@
 }
 
 h1, h2, h3 { overflow-wrap: anywhere }
-.brand { font-family: var(--font-heading) }
+h2 { font-family: var(--font-heading); font-size: 1.4rem }
+main > section { border-top: 1px solid var(--border) }
 .account-name { max-width: 10rem; overflow: hidden; text-overflow: ellipsis }
 
 /* A camp at dusk, behind a trip's name. It's dark in both themes. */

@@ -1,5 +1,6 @@
 // The group that most scenes begin with.
 import calls { Edit }
+import test_tabs { BrowserTab }
 import server/scenarios { TestClient }
 import ../share/plan { Plan }
 import ../share/stay { Stay, days }
@@ -33,6 +34,10 @@ pub fn Group.add_camper(self, camper: TestClient, stay: Stay, party: Int = 1) {
 }
 
 pub fn Group.plan(self, camper: TestClient) -> Plan { camper.send(Server.plans.one(@trip)) }
+
+pub fn Group.open(self, camper: TestClient, screen: Str = "") -> BrowserTab {
+  camper.open_tab("/trips/{@trip}{screen}")
+}
 
 pub fn Group.change_stay(self, camper: TestClient, stay: Stay) {
   me = @plan(camper).me

@@ -1,6 +1,7 @@
+import test_tabs { css, open_tab }
 import server/scenarios { anonymous }
 import ../share/stay { days }
-import ./account { joined }
+import ./account { join_by_form, joined }
 import ./group { lake_group }
 import ./main { play, refusal }
 
@@ -37,5 +38,24 @@ test "a camper joins once, with dates that are inside the trip's" with scenarios
     expect lake.add_camper(lake.bo, days(2, 6)) fails e
       and e.message == "You're already on this trip."
     expect lake.plan(lake.cy).campers.map(it => it.name) == ["Bo", "Ann", "Cy"]
+  })
+}
+
+test "a newcomer follows the copied link, creates an account and joins" with scenarios, test_tabs {
+  play(() => {
+    lake = lake_group()
+    (anns_tab, path) = (lake.open(lake.ann, "/campers"), "/join/{lake.trip}/{lake.code}")
+    anns_tab.click("Copy link")
+    expect anns_tab.copied() is some(link) and link.ends_with(path)
+
+    tab = open_tab(path)
+    join_by_form(tab, "Di")
+    expect tab.is_visible("Ann invites you to") and tab.is_visible("Lake week")
+    tab.type("I arrive", "2027-07-05")
+    expect tab.is_visible("That's 1 night, Mon Jul 5 – Tue Jul 6.")
+    tab.click("Join the trip")
+    tab.click("Campers")
+    expect tab.texts(css("td strong")) == ["Bo", "Ann", "Cy", "Di"]
+    expect not tab.is_visible("Copy link")
   })
 }

@@ -1,7 +1,7 @@
 // Scenes run the real main on a simulated network, disk and clock.
 import calls { ExportCall }
 import server/scenarios { TestClient }
-import ./account { joined }  // so that stet eval has it
+import ./group { lake_group }  // so that stet eval has it
 
 // Starts the server and runs a scene.
 pub fn play(scene: fn()) {

@@ -1,5 +1,6 @@
 // The forms that start a trip and edit one.
 import editing { Draft }
+import router
 import ../../share/trip_details { TripDetails }
 import ../../src/trips
 import ./forms { Field, FormButtons, FormDialog }
@@ -12,8 +13,8 @@ pub view NewTripDialog(on.close) {
       edits={edit @draft}
       key={1}
       on.submit={
-        _ = await Server.trips.start(form)
-        on.close()
+        trip_id = await Server.trips.start(form)
+        router.push("/trips/{trip_id}/campers")
       }
     >
       <TripFields trip={edit @draft}/>

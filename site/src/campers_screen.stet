@@ -1,0 +1,77 @@
+// Who is coming, and the link that invites more.
+import avatar { Avatar }
+import fields
+import time { Date }
+import extra/data_table
+import ../../share/camper { Camper }
+import ../../share/plan { Plan }
+import ../../src/plans
+import ./dates
+import ./invitation_link { InvitationLink }
+import ./stay_form { StayDialog }
+import ./trip_layout { TripLayout }
+
+view CampersScreen(trip_id: Text) at "/trips/{trip_id}/campers" in TripLayout {
+  live plan = await Server.plans.one(trip_id)
+  var is_editing_dates = false
+
+  <title>"Campers · {@plan.details.name}"</title>
+  <header>
+    <h2>"Who's coming"</h2>
+    if not @plan.is_over {
+      <button class="primary" on.click={@is_editing_dates = true}>"Change my dates"</button>
+    }
+  </header>
+  <CamperTable plan={@plan}/>
+  if @plan.may_organize and not @plan.is_over { <InvitationLink trip_id={trip_id}/> }
+  if @is_editing_dates {
+    <StayDialog plan={@plan} on.close={@is_editing_dates = false}/>
+  }
+}
+
+data CamperRow { id: Text, name: Text, arrives: Date, leaves: Date, nights: Int, party: Int }
+
+CamperRow is fields.Fields
+
+fn CamperRow.new(camper: Camper) -> CamperRow {
+  Camper { id, name, stay, party } = camper
+  CamperRow {
+    id,
+    name,
+    arrives: stay.arrives,
+    leaves: stay.leaves,
+    nights: stay.night_count(),
+    party,
+  }
+}
+
+view CamperTable(plan: Plan) {
+  live columns = [
+    data_table.column("name", "Camper", cell_class: "wrap"),
+    data_table.column("arrives", "Arrives"),
+    data_table.column("leaves", "Leaves"),
+    data_table.column("nights", "Nights"),
+    data_table.column("party", "People"),
+  ]
+  live table = data_table.table(
+    plan.campers.map(it => CamperRow(it)),
+    row => row.id,
+    @columns,
+    is_paged: false,
+  )
+
+  <data_table.Table table={@table} label="Campers">
+    view cell(row, field) {
+      match field {
+        "name" => <span class="row">
+          <Avatar name={row.name}/>
+          <strong>{row.name}</strong>
+          if row.id == plan.organizer_id { <span class="badge">"Organizer"</span> }
+        </span>
+        "arrives" => "{dates.day(row.arrives)}"
+        "leaves" => "{dates.day(row.leaves)}"
+        else => "{@table.cell_text(row, field)}"
+      }
+    }
+  </data_table.Table>
+}

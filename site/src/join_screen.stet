@@ -1,0 +1,47 @@
+// The screen that an invitation link opens.
+import editing { Draft }
+import router
+import ../../share/stay { Stay }
+import ../../src/campers { Attendance }
+import ../../src/invitations
+import ./layout { HomeLayout }
+import ./stay_form { AttendanceFields }
+import ./trip_facts { TripFacts }
+
+view JoinScreen(trip_id: Text, code: Text) at "/join/{trip_id}/{code}" in HomeLayout {
+  live invitation = await Server.invitations.preview(trip_id, code)
+
+  <title>"Join {@invitation.name}"</title>
+  <main class="flow narrow">
+    <div class="night-sky stack invitation">
+      <p>"{@invitation.organizer} invites you to"</p>
+      <h1>{@invitation.name}</h1>
+      <TripFacts when={@invitation.dates} place={@invitation.place}/>
+    </div>
+    if @invitation.has_joined {
+      <p>"You're on this trip. " <a href="/trips/{trip_id}/campers">"Open it"</a></p>
+    } else if @invitation.is_over {
+      <p class="alert">"This trip is over."</p>
+    } else {
+      <JoinForm trip_id={trip_id} code={code} trip_dates={@invitation.dates}/>
+    }
+  </main>
+}
+
+view JoinForm(trip_id: Text, code: Text, trip_dates: Stay) {
+  var draft = Draft.of(Attendance { stay: trip_dates, party: 1 })
+
+  <form
+    class="card"
+    edits={edit @draft}
+    key={trip_id}
+    on.submit={
+      await Server.invitations.accept(trip_id, code, form)
+      router.replace("/trips/{trip_id}/campers")
+    }
+  >
+    <h2>"When will you be there?"</h2>
+    <AttendanceFields attendance={edit @draft}/>
+    <button class="primary">"Join the trip"</button>
+  </form>
+}

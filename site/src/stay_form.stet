@@ -1,0 +1,41 @@
+// Where a camper says when they're there.
+import editing { Draft }
+import ../../share/plan { Plan }
+import ../../src/campers { Attendance }
+import ./dates
+import ./forms { Field, FormButtons, FormDialog }
+
+pub view StayDialog(plan: Plan, on.close) {
+  var draft = Draft.of(Attendance { stay: plan.me.stay, party: plan.me.party })
+
+  <FormDialog title="Your dates" on.close={on.close()}>
+    <form
+      edits={edit @draft}
+      key={plan.trip_id}
+      on.submit={
+        await Server.campers.set_dates(plan.trip_id, form)
+        on.close()
+      }
+    >
+      <AttendanceFields attendance={edit @draft}/>
+      <FormButtons submit="Save" on.cancel={on.close()}/>
+    </form>
+  </FormDialog>
+}
+
+pub view AttendanceFields(edit attendance: Draft<Attendance>) {
+  <div class="field-pair">
+    <Field label="I arrive" type="date" value={edit @attendance.stay.arrives} required/>
+    <Field label="I leave" type="date" value={edit @attendance.stay.leaves} required/>
+  </div>
+  if @attendance.stay.value() is some(stay) and stay.is_valid() {
+    <output class="muted">"That's {dates.nights(stay.night_count())}, {dates.span(stay)}."</output>
+  }
+  <div>
+    <label>
+      "People in my party"
+      <input type="number" value={edit @attendance.party} required/>
+      <small>"Count yourself, and anyone with you who won't sign up, such as children."</small>
+    </label>
+  </div>
+}

@@ -1,0 +1,20 @@
+.banner {
+  display: flex;
+  align-items: start;
+  justify-content: space-between;
+  gap: 1rem;
+  padding: 1.6rem 1.75rem;
+  border-radius: calc(var(--radius) * 1.5);
+  --scene-height: 7.25rem;
+}
+
+.banner h1 { margin-bottom: 0.4rem; font-size: 2rem; line-height: 1.15 }
+
+@media (max-width: 48rem) {
+  .banner { padding: 1rem 1.1rem 2.5rem; --scene-height: 5rem }
+  .banner h1 { font-size: 1.4rem }
+}
+
+@media print {
+  .banner { padding: 0; color: inherit; background: none }
+}

@@ -1,0 +1,38 @@
+// The frame around a trip's screens.
+import icons { Icon }
+import router
+import ../../src/plans
+import ./layout { AccountMenu, Brand, Layout }
+import ./trip_facts { TripFacts }
+
+pub view TripLayout(trip_id: Text, children: view()) at "/trips/{trip_id}" in Layout {
+  live plan = await Server.plans.one(trip_id)
+
+  task live { await Server.follow_changes() }
+
+  <div class="shell">
+    <header>
+      <Brand/>
+      <nav aria-label="This trip">
+        <a href="/trips/{trip_id}/campers" aria-current={if is_on("campers") { "page" }}>
+          <Icon name={icons.users}/>"Campers"
+        </a>
+      </nav>
+      <AccountMenu name={@plan.me.name}/>
+    </header>
+    <main class="flow">
+      <div class="night-sky banner">
+        <div>
+          <h1>{@plan.details.name}</h1>
+          <TripFacts when={@plan.details.dates} place={@plan.details.place}/>
+        </div>
+      </div>
+      if @plan.is_over {
+        <p class="alert">"This trip is over. You can still see who took what home."</p>
+      }
+      children()
+    </main>
+  </div>
+}
+
+fn is_on(screen: Str) -> Bool { (router.segments().get(2) else "") == screen }
