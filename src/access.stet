@@ -5,6 +5,7 @@ import sha256
 import server/backend { Tx, User }
 import server/private_rows { Reader }
 import ../share/camper { Camper }
+import ../share/need { Need }
 import ../share/trip_details { TripDetails }
 import ./account
 import ./calendar
@@ -90,4 +91,14 @@ pub fn Viewer.campers(self, db: State) -> List<Camper> {
 
 pub fn Viewer.me(self, db: State) -> Camper {
   @camper(db, @id) else panic("a Viewer is on their trip")
+}
+
+pub fn Viewer.need(self, db: State, id: Str) -> Need {
+  details =
+    db.needs.get((@trip_id, id))?.details else fail calls.not_found("That's no longer on the list.")
+  Need { id, details }
+}
+
+pub fn Viewer.needs(self, db: State) -> List<Need> {
+  db.needs.all().under(@trip_id).map(row => Need { id: row.key().1, details: row.value().details })
 }

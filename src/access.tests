@@ -1,3 +1,4 @@
+import calls { Edit }
 import server/access_test { Customer }
 import server/scenarios
 import ../share/stay { days }
@@ -7,6 +8,7 @@ import ./group { Group }
 import ./main { play }
 import ./trips { lake_trip }
 import ./invitations
+import ./needs
 
 // This fails if one group can see or change another's trip. It finds each export by itself.
 test "each route keeps groups apart" with scenarios {
@@ -36,6 +38,9 @@ fn set_up_group(name: Str) -> Customer {
   _ = group.bo.send(Server.invitations.preview(trip, code))
   group.add_camper(group.bo, days(2, 4))
   group.add_camper(group.cy, days(3, 5))
+  group.ann.send(Server.needs.add_basics(trip))
+  stove = group.add_need("{name}'s stove")
+  _ = group.ann.send(Server.needs.update(trip, stove.id, Edit.of(stove.details, stove.details)))
 
   Customer { people: [group.ann, group.bo], refused: [(signed_out, "/_calls/account/my_name")] }
 }

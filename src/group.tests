@@ -2,11 +2,13 @@
 import calls { Edit }
 import test_tabs { BrowserTab }
 import server/scenarios { TestClient }
+import ../share/need { Need, NeedDetails, Rate }
 import ../share/plan { Plan }
 import ../share/stay { Stay, days }
 import ./account { joined }
 import ./campers { Attendance }
 import ./invitations
+import ./needs
 import ./plans
 import ./trips { lake_trip }
 
@@ -44,4 +46,9 @@ pub fn Group.change_stay(self, camper: TestClient, stay: Stay) {
   change =
     Edit.of(Attendance { stay: me.stay, party: me.party }, Attendance { stay, party: me.party })
   _ = camper.send(Server.campers.set_dates(@trip, change))
+}
+
+pub fn Group.add_need(self, name: Str, rate: Rate = :whole_camp) -> Need {
+  details = NeedDetails { name, rate }
+  Need { id: @ann.send(Server.needs.add(@trip, details)), details }
 }

@@ -4,6 +4,7 @@ import ./state { State }
 
 const max_trips_each = 100
 const max_campers = 50
+const max_needs = 100
 
 pub fn check_room_for_trip(db: State, user_id: Str) {
   if db.campers.count_by(it => it.user, user_id) >= max_trips_each {
@@ -14,5 +15,11 @@ pub fn check_room_for_trip(db: State, user_id: Str) {
 pub fn check_room_for_camper(db: State, trip_id: Str) {
   if db.campers.count_under(trip_id) >= max_campers {
     fail calls.invalid("This trip is full. It can have up to {max_campers} campers.")
+  }
+}
+
+pub fn check_room_for_need(db: State, trip_id: Str) {
+  if db.needs.count_under(trip_id) >= max_needs {
+    fail calls.invalid("The list is full. It can have up to {max_needs} needs.")
   }
 }

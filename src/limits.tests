@@ -21,3 +21,11 @@ test "a trip has at most 50 campers" with scenarios {
     expect lake.add_camper(joined("Di"), days(2, 6)) fails e and e.message.contains("is full")
   })
 }
+
+test "a trip has at most 100 needs" with scenarios {
+  play(() => {
+    lake = lake_group()
+    for number in 1..=100 { _ = lake.add_need("Thing {number}") }
+    expect lake.add_need("Stove") fails e and e.message.contains("is full")
+  })
+}

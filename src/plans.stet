@@ -18,6 +18,7 @@ fn plan_for(db: State, viewer: Viewer, now: Moment) -> Plan {
     me: viewer.me(db),
     may_organize: viewer.is_organizer(),
     campers: viewer.campers(db).sorted_by(it => (it.stay.arrives, it.stay.leaves, it.name[..])),
+    needs: viewer.needs(db),
   }
 }
 

@@ -5,6 +5,7 @@ import ./account
 import ./account_mail
 import ./campers
 import ./invitations
+import ./needs
 import ./plans
 import ./reset
 import ./state { database }
@@ -22,6 +23,7 @@ pub fn add(edit router: backend.Router) {
   account.add_routes(edit router)
   campers.add_routes(edit router)
   invitations.add_routes(edit router)
+  needs.add_routes(edit router)
   plans.add_routes(edit router)
   reset.add_routes(edit router)
   trips.add_routes(edit router)

@@ -7,7 +7,7 @@ pub State is saved_state.Stored {
   keeps_jobs = true
 
   fn rules(before: State, after: State, edit tx: saved_state.Tx) {
-    State { names, trips, campers } = after
+    State { names, trips, campers, needs } = after
 
     only_own_name = names.all_changes(before.names, (user_id, _, _) => user_id == tx.user_id)
     tx.guard_rule("only you set your name", only_own_name)
@@ -29,6 +29,13 @@ pub State is saved_state.Stored {
       only_own_dates,
     )
     proved require kept_dates
+
+    organizer_lists_needs = needs.all_changes(before.needs, (key, _, _) => {
+      is_organized_by(before.trips.get(key.0), tx.user_id)
+    })
+
+    kept_needs = tx.keeps_rule("only the organizer lists what's needed", organizer_lists_needs)
+    proved require kept_needs
   }
 }
 

@@ -7,6 +7,7 @@ import server/private_rows { Private }
 import server/saved_state
 import server/store
 import ../share/camper { PartySize }
+import ../share/need { NeedDetails }
 import ../share/stay { Stay }
 import ../share/trip_details { TripDetails }
 
@@ -25,6 +26,8 @@ pub CamperIndexes is store.Indexes<(Text, Text), Private<Membership>> {
   fn add_keys(edit self, key: (Text, Text), _row: Private<Membership>) { @user.add(key.1) }
 }
 
+pub data SavedNeed { details: NeedDetails }
+
 pub type State {
   // By user id. Show these to others, and not email addresses.
   pub names: store.Table<Text, UserName> = store.Table(),
@@ -34,6 +37,8 @@ pub type State {
   // By trip and user.
   pub campers: store.Table<(Text, Text), Private<Membership>, store.InMemory, CamperIndexes> =
     store.Table(),
+
+  pub needs: store.Table<(Text, Text), SavedNeed> = store.Table(),  // by trip and id
 }
 
 pub State is store.Tables

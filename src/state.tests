@@ -53,3 +53,9 @@ test "only you enter your dates, though the organizer can remove you" {
   expect is_allowed(each("ann", "cy"), db => db.campers.remove(("lake", "cy")))
   expect not is_allowed("bo", db => db.campers.remove(("lake", "cy")))
 }
+
+test "only the organizer lists what's needed" {
+  tent = SavedNeed { details: NeedDetails { name: "Tent" } }
+  expect is_allowed("ann", db => db.needs.put(("lake", "tent"), tent))
+  expect not is_allowed("bo", db => db.needs.put(("lake", "tent"), tent))
+}

@@ -7,7 +7,10 @@ import ../../src/invitations
 // The organizer's link to share.
 pub view InvitationLink(trip_id: Text) {
   live code = Server.invitations.code(trip_id)
-  var origin = window.origin
+  var origin = ""
+
+  // The server draws this screen first, and has no window to ask.
+  task find_origin { @origin = window.origin }
 
   <section>
     <h2>"Invite the others"</h2>

@@ -29,7 +29,8 @@ view JoinScreen(trip_id: Text, code: Text) at "/join/{trip_id}/{code}" in HomeLa
 }
 
 view JoinForm(trip_id: Text, code: Text, trip_dates: Stay) {
-  var draft = Draft.of(Attendance { stay: trip_dates, party: 1 })
+  var draft = Draft<Attendance>.blank()
+    .preset((edit new) => new.set(Attendance { stay: trip_dates, party: 1 }))
 
   <form
     class="card"

@@ -1,0 +1,60 @@
+// The organizer's list of what a camp needs.
+import calls { Edit }
+import unicode
+import server/backend { Tx }
+import ../share/need { Need, NeedDetails }
+import ./access
+import ./limits
+import ./state { SavedNeed, State }
+
+// Returns the new need's id.
+export mutation add(edit db: State, edit tx: Tx, trip_id: Text, details: NeedDetails) -> Text {
+  viewer = access.planner(db, tx, trip_id)
+  viewer.check_is_organizer()
+  check_name_is_free(viewer.needs(db), details.name)
+  limits.check_room_for_need(db, trip_id)
+  need_id = tx.new_id()
+  db.needs.insert((trip_id, need_id), SavedNeed { details })
+  need_id
+}
+
+const basics: List<NeedDetails> = [
+  NeedDetails { name: "Stove", note: "With enough fuel for the whole trip" },
+  NeedDetails { name: "Cooking pots" },
+  NeedDetails { name: "First aid kit" },
+  NeedDetails { name: "Tent", rate: :one_per(3) },
+  NeedDetails { name: "Lantern", rate: :one_per(4) },
+  NeedDetails { name: "Water jug", rate: :one_per(4) },
+  NeedDetails { name: "Cooler", rate: :one_per(6) },
+]
+
+// Fills an empty list with what most camps need.
+export mutation add_basics(edit db: State, edit tx: Tx, trip_id: Text) {
+  access.planner(db, tx, trip_id).check_is_organizer()
+  if db.needs.count_under(trip_id) > 0 { fail calls.invalid("The list has already been started.") }
+  for details in basics {
+    db.needs.insert((trip_id, tx.new_id()), SavedNeed { details })
+  }
+}
+
+export mutation update(
+  edit db: State,
+  edit tx: Tx,
+  trip_id: Text,
+  need_id: Text,
+  change: Edit<NeedDetails>,
+) -> NeedDetails {
+  viewer = access.planner(db, tx, trip_id)
+  viewer.check_is_organizer()
+  details = change.over(viewer.need(db, need_id).details)
+  check_name_is_free(viewer.needs(db).filter(other => other.id != need_id), details.name)
+  db.needs.put((trip_id, need_id), SavedNeed { details })
+  details
+}
+
+fn check_name_is_free(others: [Need], name: Str) {
+  if others.first_where(it => unicode.name_key(it.details.name) == unicode.name_key(name))
+      is some(same) {
+    fail calls.invalid("“{same.details.name}” is already on the list.")
+  }
+}

@@ -1,0 +1,61 @@
+import test_tabs { css }
+import server/scenarios
+import ./group { lake_group }
+import ./main { play, refusal }
+
+test "only the organizer lists what's needed" with scenarios, test_tabs {
+  play(() => {
+    lake = lake_group()
+    only_organizer = "Only the organizer can do that."
+    expect refusal(lake.bo, Server.needs.add_basics(lake.trip)) == only_organizer
+    (stove, kayak) = (lake.add_need("Stove"), NeedDetails { name: "Kayak" })
+    expect refusal(lake.bo, Server.needs.add(lake.trip, kayak)) == only_organizer
+    expect refusal(lake.bo, Server.needs.update(lake.trip, stove.id, Edit.of(stove.details, kayak)))
+      == only_organizer
+
+    tab = lake.open(lake.bo, "/gear")
+    expect tab.is_visible("Stove")
+      and not tab.is_visible("Add a need")
+      and not tab.is_visible("Change Stove")
+  })
+}
+
+test "nothing is listed twice, however it's spelled" with scenarios {
+  play(() => {
+    lake = lake_group()
+    (_, tent, again) =
+      (lake.add_need("Stove"), lake.add_need("Tent"), NeedDetails { name: " STOVE " })
+    renaming = Server.needs.update(lake.trip, tent.id, Edit.of(tent.details, again))
+    expect refusal(lake.ann, renaming) == "“Stove” is already on the list."
+    expect refusal(lake.ann, Server.needs.add(lake.trip, again))
+      == "“Stove” is already on the list."
+    expect refusal(lake.ann, Server.needs.add_basics(lake.trip))
+      == "The list has already been started."
+  })
+}
+
+test "the organizer begins with the basics, adds a need and edits another"
+    with scenarios, test_tabs {
+  play(() => {
+    lake = lake_group()
+    tab = lake.open(lake.ann, "/gear")
+    tab.click("Add the basics")
+    tab.click("Add a need")
+    tab.type("Name", "Chair")
+    tab.click("One for every few people")
+    tab.type("People who can share one", "0")
+    tab.click("Add to the list")
+    expect tab.is_visible("Enter a number from 1 to 50.")
+    tab.type("People who can share one", "1")
+    tab.click("Add to the list")
+    expect tab.has_text(css("article", showing: "Chair"), "One each")
+      and tab.count(css("article")) == 8
+
+    expect tab.has_text(css("article", showing: "Tent"), "One per 3 people")
+    tab.click("Change Tent")
+    tab.click("Edit")
+    tab.click("One for the whole camp")
+    tab.click("Save")
+    expect tab.has_text(css("article", showing: "Tent"), "One for the camp")
+  })
+}
