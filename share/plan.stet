@@ -1,7 +1,18 @@
 // All that a camper may see of a trip. The screens work out their charts and lists from it.
 import ./camper { Camper }
+import ./gear { Gear }
 import ./need { Need }
 import ./trip_details { TripDetails }
+
+// An item, and what this camper may do about it. A decision is about `gear`, and is refused if that
+// has changed since it was shown. So whatever can change harmlessly goes beside it.
+pub data Pledge {
+  gear: Gear,
+  title: Text,  // "Tent", or "Tent #2" if its owner brings several
+  may_withdraw: Bool = false,
+}
+
+pub fn Pledge.full_title(self) -> Text { "{@gear.owner.name}'s {@title}" }
 
 pub data Plan {
   trip_id: Text,
@@ -10,8 +21,14 @@ pub data Plan {
   is_over: Bool,
   me: Camper,
   may_organize: Bool,
+  may_pledge: Bool,
   campers: List<Camper>,  // in the order that they arrive
   needs: List<Need>,      // in the order that they were listed
+  pledges: List<Pledge>,  // in the order that they were made
 }
 
 pub fn Plan.may_edit_needs(self) -> Bool { @may_organize and not @is_over }
+
+pub fn Plan.pledges_for(self, need: Need) -> List<Pledge> {
+  @pledges.filter(pledge => pledge.gear.need_id == need.id)
+}

@@ -26,6 +26,14 @@ main > section { border-top: 1px solid var(--border) }
 .facts > span { display: inline-flex; align-items: center; gap: 0.4rem; overflow-wrap: anywhere }
 .field-pair { display: grid; gap: 1rem; grid-template-columns: repeat(auto-fit, minmax(9rem, 1fr)) }
 
+/* A list of pledged items. */
+.pledges { display: grid; gap: 0.75rem; margin: 0; padding: 0; list-style: none }
+.pledge { display: flex; flex-wrap: wrap; align-items: center; gap: 0.4rem 0.75rem; margin: 0 }
+.pledge + .pledge { padding-top: 0.75rem; border-top: 1px solid var(--border) }
+.pledge .words { display: grid; flex: 1 1 12rem; overflow-wrap: anywhere }
+.pledge-buttons { margin-inline-start: auto }
+.pledge-buttons:not(:has(button)) { display: none }
+
 .sign-in { width: 100%; max-width: 24rem; margin-inline: auto }
 .signed-out { visibility: hidden }
 .sign-in-again { width: 26rem; border: 0; background: none; box-shadow: none }

@@ -5,11 +5,12 @@ import sha256
 import server/backend { Tx, User }
 import server/private_rows { Reader }
 import ../share/camper { Camper }
+import ../share/gear { Gear }
 import ../share/need { Need }
 import ../share/trip_details { TripDetails }
 import ./account
 import ./calendar
-import ./state { State, Trip }
+import ./state { Item, State, Trip }
 
 // Someone who is on a trip. Only this module can make one.
 pub check Viewer { pub readonly id: Text, pub readonly trip_id: Text, trip: Trip, reader: Reader }
@@ -79,18 +80,27 @@ pub fn Viewer.is_trip_over(self, now: Moment) -> Bool {
   calendar.has_passed(@trip.details.dates.leaves, now)
 }
 
-pub fn Viewer.camper(self, db: State, id: Str) -> Camper? {
-  stored = try db.campers.get((@trip_id, id))
-  membership = try stored.read(@reader)
+pub fn Viewer.camper(self, db: State, id: Str) -> Camper {
+  stored = db.campers.get((@trip_id, id)) else fail calls.not_found("They aren't on this trip.")
+  membership = stored.read(@reader) else panic("a camper's row belongs to their trip")
   Camper { id, name: account.name_of(db, id), stay: membership.stay, party: membership.party }
 }
 
 pub fn Viewer.campers(self, db: State) -> List<Camper> {
-  db.campers.all().under(@trip_id).keys().filter_map(key => @camper(db, key.1))
+  db.campers.all().under(@trip_id).keys().map(key => @camper(db, key.1))
 }
 
-pub fn Viewer.me(self, db: State) -> Camper {
-  @camper(db, @id) else panic("a Viewer is on their trip")
+pub fn Viewer.me(self, db: State) -> Camper { @camper(db, @id) }
+
+// Once someone has gone home, it's too late for them to change what they brought.
+pub fn Viewer.has_left(self, db: State, now: Moment) -> Bool {
+  calendar.has_passed(@me(db).stay.leaves, now)
+}
+
+pub fn Viewer.check_has_not_left(self, db: State, now: Moment) {
+  if @has_left(db, now) {
+    fail calls.invalid("By your dates, you've already left the camp.")
+  }
 }
 
 pub fn Viewer.need(self, db: State, id: Str) -> Need {
@@ -101,4 +111,28 @@ pub fn Viewer.need(self, db: State, id: Str) -> Need {
 
 pub fn Viewer.needs(self, db: State) -> List<Need> {
   db.needs.all().under(@trip_id).map(row => Need { id: row.key().1, details: row.value().details })
+}
+
+pub fn Viewer.item(self, db: State, id: Str) -> Item {
+  db.items.get((@trip_id, id)) else fail calls.not_found("That item is no longer pledged.")
+}
+
+pub fn Viewer.own_item(self, db: State, id: Str) -> Item {
+  item = @item(db, id)
+  if item.owner_id != @id { fail calls.forbidden("Only its owner can do that.") }
+  item
+}
+
+pub fn Viewer.describe(self, db: State, id: Str, item: Item) -> Gear {
+  Gear {
+    id,
+    need_id: item.need_id,
+    name: @need(db, item.need_id).details.name,
+    label: item.label,
+    owner: @camper(db, item.owner_id),
+  }
+}
+
+pub fn Viewer.gear(self, db: State) -> List<Gear> {
+  db.items.all().under(@trip_id).keys().map(key => @describe(db, key.1, @item(db, key.1)))
 }

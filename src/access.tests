@@ -9,6 +9,7 @@ import ./main { play }
 import ./trips { lake_trip }
 import ./invitations
 import ./needs
+import ./pledges
 
 // This fails if one group can see or change another's trip. It finds each export by itself.
 test "each route keeps groups apart" with scenarios {
@@ -41,6 +42,8 @@ fn set_up_group(name: Str) -> Customer {
   group.ann.send(Server.needs.add_basics(trip))
   stove = group.add_need("{name}'s stove")
   _ = group.ann.send(Server.needs.update(trip, stove.id, Edit.of(stove.details, stove.details)))
+  _ = group.pledge(group.bo, stove)
+  group.bo.send(Server.pledges.withdraw(trip, group.seen(group.pledge(group.bo, stove))))
 
   Customer { people: [group.ann, group.bo], refused: [(signed_out, "/_calls/account/my_name")] }
 }

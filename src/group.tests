@@ -1,7 +1,8 @@
 // The group that most scenes begin with.
-import calls { Edit }
+import calls { Edit, Seen }
 import test_tabs { BrowserTab }
 import server/scenarios { TestClient }
+import ../share/gear { Gear }
 import ../share/need { Need, NeedDetails, Rate }
 import ../share/plan { Plan }
 import ../share/stay { Stay, days }
@@ -10,6 +11,7 @@ import ./campers { Attendance }
 import ./invitations
 import ./needs
 import ./plans
+import ./pledges
 import ./trips { lake_trip }
 
 pub data Group { trip: Text, code: Text, ann: TestClient, bo: TestClient, cy: TestClient }
@@ -51,4 +53,16 @@ pub fn Group.change_stay(self, camper: TestClient, stay: Stay) {
 pub fn Group.add_need(self, name: Str, rate: Rate = :whole_camp) -> Need {
   details = NeedDetails { name, rate }
   Need { id: @ann.send(Server.needs.add(@trip, details)), details }
+}
+
+// Returns the new item's id.
+pub fn Group.pledge(self, owner: TestClient, need: Need) -> Text {
+  owner.send(Server.pledges.add(@trip, Seen.of(need), 1, ""))
+  @plan(owner).pledges.last()?.gear.id else panic("the pledge is missing")
+}
+
+// An item as a screen that's up to date shows it.
+pub fn Group.seen(self, item_id: Str) -> Seen<Gear> {
+  pledged = @plan(@ann).pledges
+  Seen.of(pledged.first_where(it => it.gear.id == item_id)?.gear else panic("it isn't pledged"))
 }

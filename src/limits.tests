@@ -29,3 +29,13 @@ test "a trip has at most 100 needs" with scenarios {
     expect lake.add_need("Stove") fails e and e.message.contains("is full")
   })
 }
+
+test "a camper pledges at most 100 items, which doesn't stop the others" with scenarios {
+  play(() => {
+    lake = lake_group()
+    peg = lake.add_need("Peg")
+    for _ in 0..100 { _ = lake.pledge(lake.bo, peg) }
+    expect lake.pledge(lake.bo, peg) fails e and e.message.contains("up to 100 items")
+    _ = lake.pledge(lake.cy, peg)
+  })
+}

@@ -1,6 +1,7 @@
 // What campers read: the list of their trips, and each trip's plan.
 import server/backend { Now, User }
-import ../share/plan { Plan }
+import ../share/gear { with_titles }
+import ../share/plan { Plan, Pledge }
 import ../share/trip_details { TripDetails }
 import ./access { Viewer }
 import ./state { State }
@@ -17,9 +18,23 @@ fn plan_for(db: State, viewer: Viewer, now: Moment) -> Plan {
     is_over: viewer.is_trip_over(now),
     me: viewer.me(db),
     may_organize: viewer.is_organizer(),
+    may_pledge: may_pledge(db, viewer, now),
     campers: viewer.campers(db).sorted_by(it => (it.stay.arrives, it.stay.leaves, it.name[..])),
     needs: viewer.needs(db),
+    pledges: pledges_for(db, viewer, now),
   }
+}
+
+fn may_pledge(db: State, viewer: Viewer, now: Moment) -> Bool {
+  not viewer.is_trip_over(now) and not viewer.has_left(db, now)
+}
+
+fn pledges_for(db: State, viewer: Viewer, now: Moment) -> List<Pledge> {
+  with_titles(viewer.gear(db)).map(((gear, title)) => Pledge {
+    gear,
+    title,
+    may_withdraw: gear.owner.id == viewer.id and may_pledge(db, viewer, now),
+  })
 }
 
 pub data TripSummary { key id: Text, details: TripDetails, is_over: Bool, people: Int }

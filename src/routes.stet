@@ -7,6 +7,7 @@ import ./campers
 import ./invitations
 import ./needs
 import ./plans
+import ./pledges
 import ./reset
 import ./state { database }
 import ./trips
@@ -25,6 +26,7 @@ pub fn add(edit router: backend.Router) {
   invitations.add_routes(edit router)
   needs.add_routes(edit router)
   plans.add_routes(edit router)
+  pledges.add_routes(edit router)
   reset.add_routes(edit router)
   trips.add_routes(edit router)
   backend.add_sign_out(edit router, database)

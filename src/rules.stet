@@ -7,7 +7,7 @@ pub State is saved_state.Stored {
   keeps_jobs = true
 
   fn rules(before: State, after: State, edit tx: saved_state.Tx) {
-    State { names, trips, campers, needs } = after
+    State { names, trips, campers, needs, items } = after
 
     only_own_name = names.all_changes(before.names, (user_id, _, _) => user_id == tx.user_id)
     tx.guard_rule("only you set your name", only_own_name)
@@ -36,10 +36,47 @@ pub State is saved_state.Stored {
 
     kept_needs = tx.keeps_rule("only the organizer lists what's needed", organizer_lists_needs)
     proved require kept_needs
+
+    only_own_pledges = items.all_changes(before.items, (key, old_item, new_item) => {
+      match (old_item, new_item) {
+        (none, _) => new_item?.owner_id == tx.user_id
+        (some(was), some(item)) => item.is_same_pledge(was)
+        (some(was), none) =>
+          was.owner_id == tx.user_id or is_organized_by(before.trips.get(key.0), tx.user_id)
+      }
+    })
+
+    kept_pledges = tx.keeps_rule(
+      "only you pledge your gear, and only you or the organizer removes it",
+      only_own_pledges,
+    )
+    proved require kept_pledges
+  }
+
+  // This is checked after every change, and on the rows that a new release starts with.
+  fn invariants(before: State, after: State, edit checks: saved_state.Checks) {
+    nothing_dangles = after.items.all_changes(before.items, (key, _, new_item) => {
+      if new_item is some(item) { after.is_sound(key.0, item) } else { true }
+    })
+      and after.campers.all_changes(before.campers, (key, _, _) => after.are_items_sound(key.0))
+      and after.needs.all_changes(before.needs, (key, _, _) => after.are_items_sound(key.0))
+    checks.guard_rule("each item agrees with its trip's needs and campers", nothing_dangles)
   }
 }
 
 fn is_organized_by(trip: Private<Trip>?, user_id: Str) -> Bool {
   stored = trip else return false
   stored.read(private_rows.read_as(stored.owner)) is some(found) and found.organizer_id == user_id
+}
+
+fn Item.is_same_pledge(self, other: Item) -> Bool {
+  @need_id == other.need_id and @owner_id == other.owner_id and @label == other.label
+}
+
+fn State.are_items_sound(self, trip_id: Str) -> Bool {
+  @items.all().under(trip_id).values().all(item => @is_sound(trip_id, item))
+}
+
+fn State.is_sound(self, trip_id: Str, item: Item) -> Bool {
+  @needs.has((trip_id, item.need_id)) and @campers.has((trip_id, item.owner_id))
 }

@@ -7,6 +7,7 @@ import server/private_rows { Private }
 import server/saved_state
 import server/store
 import ../share/camper { PartySize }
+import ../share/gear { Label }
 import ../share/need { NeedDetails }
 import ../share/stay { Stay }
 import ../share/trip_details { TripDetails }
@@ -28,6 +29,8 @@ pub CamperIndexes is store.Indexes<(Text, Text), Private<Membership>> {
 
 pub data SavedNeed { details: NeedDetails }
 
+pub data Item { need_id: Text, owner_id: Text, label: Label }
+
 pub type State {
   // By user id. Show these to others, and not email addresses.
   pub names: store.Table<Text, UserName> = store.Table(),
@@ -39,6 +42,7 @@ pub type State {
     store.Table(),
 
   pub needs: store.Table<(Text, Text), SavedNeed> = store.Table(),  // by trip and id
+  pub items: store.Table<(Text, Text), Item> = store.Table(),       // by trip and id
 }
 
 pub State is store.Tables

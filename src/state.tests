@@ -3,13 +3,15 @@
 import ../share/stay { days }
 import ./trips { lake_trip }
 
-// Ann organizes the trip "lake". Bo leaves it before she and Cy do.
+// Ann organizes the trip "lake". Bo brings the stove, and leaves before she and Cy do.
 fn sample_state() -> State {
   var sample = State {}
   put_trip(edit sample, "lake", "ann")
   put_camper(edit sample, "ann", 2, 6)
   put_camper(edit sample, "bo", 2, 4)
   put_camper(edit sample, "cy", 3, 6)
+  sample.needs.put(("lake", "stove"), SavedNeed { details: NeedDetails { name: "Stove" } })
+  sample.items.put(("lake", "1"), stove_of("bo"))
   sample
 }
 
@@ -27,6 +29,8 @@ fn put_camper(edit db: State, id: Str, arrives: Int, leaves: Int) {
     party: 1,
   }))
 }
+
+fn stove_of(owner_id: Str) -> Item { Item { need_id: "stove", owner_id, label: "" } }
 
 fn is_allowed(user_id: Str, make_edit: fn(edit State)) -> Bool {
   before = sample_state()
@@ -58,4 +62,18 @@ test "only the organizer lists what's needed" {
   tent = SavedNeed { details: NeedDetails { name: "Tent" } }
   expect is_allowed("ann", db => db.needs.put(("lake", "tent"), tent))
   expect not is_allowed("bo", db => db.needs.put(("lake", "tent"), tent))
+}
+
+test "only you pledge your gear, and only you or the organizer removes it" {
+  expect is_allowed("cy", db => db.items.put(("lake", "2"), stove_of("cy")))
+  expect not is_allowed("ann", db => db.items.put(("lake", "2"), stove_of("cy")))
+  expect not is_allowed(each("bo", "cy"), db => db.items.put(("lake", "1"), stove_of("cy")))
+  expect is_allowed(each("ann", "bo"), db => db.items.remove(("lake", "1")))
+  expect not is_allowed("cy", db => db.items.remove(("lake", "1")))
+}
+
+test "each item is for a listed need, and its owner is on the trip" {
+  expect not is_allowed("di", db => db.items.put(("lake", "2"), stove_of("di")))
+  expect not is_allowed("bo", db => db.campers.remove(("lake", "bo")))
+  expect not is_allowed("ann", db => db.needs.remove(("lake", "stove")))
 }

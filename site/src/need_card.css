@@ -8,6 +8,7 @@
 .about { grid-area: about; display: grid; justify-items: start; gap: 0.2rem; overflow-wrap: anywhere }
 .about h3 { margin: 0; font-size: 1.1rem }
 .note { font-style: italic }
+.pledges { grid-area: pledges }
 .buttons { grid-area: buttons; flex-wrap: nowrap }
 
 @media (max-width: 60rem) {

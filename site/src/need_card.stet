@@ -4,18 +4,35 @@ import widgets/menus
 import ../../share/need { Need }
 import ../../share/plan { Plan }
 import ./need_forms { EditNeedDialog }
+import ./pledge_form { PledgeDialog }
+import ./pledge_row { PledgeRow }
 
 pub view NeedCard(plan: Plan, need: Need) {
+  live pledges = plan.pledges_for(need)
+  var is_pledging = false
+
   <article class="card need">
     <div class="about">
       <h3>{need.details.name}</h3>
       <p class="muted">{need.details.rate.in_words()}</p>
       if not need.details.note.is_blank() { <p class="muted note">{need.details.note}</p> }
     </div>
+    <ul class="pledges">
+      for pledge in @pledges key pledge.gear.id { <PledgeRow plan={plan} pledge={pledge}/> }
+      if @pledges.is_empty() { <li class="muted">"Nobody has pledged one yet."</li> }
+    </ul>
     <div class="row buttons">
+      if plan.may_pledge {
+        <button aria-label="Pledge {need.details.name}" on.click={@is_pledging = true}>
+          <Icon name={icons.hand}/>"Pledge"
+        </button>
+      }
       if plan.may_edit_needs() { <NeedMenu plan={plan} need={need}/> }
     </div>
   </article>
+  if @is_pledging {
+    <PledgeDialog plan={plan} need={need} on.close={@is_pledging = false}/>
+  }
 }
 
 view NeedMenu(plan: Plan, need: Need) {

@@ -1,0 +1,21 @@
+// One pledged item in a list, with what this camper can do about it.
+import avatar { Avatar }
+import ../../share/plan { Plan, Pledge }
+import ./dates
+import ./pledge_buttons { PledgeButtons }
+
+pub view PledgeRow(plan: Plan, pledge: Pledge) {
+  live gear = pledge.gear
+
+  <li class="pledge">
+    <Avatar name={@gear.owner.name}/>
+    <div class="words">
+      <p>
+        <strong>{pledge.full_title()}</strong>
+        if not @gear.label.is_blank() { <span class="muted">" · {@gear.label}"</span> }
+      </p>
+      <small class="muted">{dates.span(@gear.owner.stay)}</small>
+    </div>
+    <PledgeButtons plan={plan} pledge={pledge}/>
+  </li>
+}

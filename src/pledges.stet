@@ -1,0 +1,38 @@
+// Pledging gear, and taking a pledge back.
+import calls { Seen }
+import server/backend { Tx }
+import ../share/gear { Gear, Label }
+import ../share/need { Need }
+import ./access
+import ./limits
+import ./state { Item, State }
+
+pub type Count = Int where 1 <= it <= 12, "Pledge from 1 to 12 at a time."
+
+// Each item gets its own row, so that each can be left with a different keeper.
+export mutation add(
+  edit db: State,
+  edit tx: Tx,
+  trip_id: Text,
+  seen: Seen<Need>,
+  count: Count,
+  label: Label,
+) {
+  viewer = access.planner(db, tx, trip_id)
+  need = viewer.need(db, seen.value.id)
+  seen.check_unchanged(need)
+  viewer.check_has_not_left(db, tx.now)
+  limits.check_room_for_items(db, trip_id, viewer.id, count)
+  for _ in 0..count {
+    db.items.insert((trip_id, tx.new_id()), Item { need_id: need.id, owner_id: viewer.id, label })
+  }
+}
+
+export mutation withdraw(edit db: State, edit tx: Tx, trip_id: Text, seen: Seen<Gear>) {
+  viewer = access.planner(db, tx, trip_id)
+  item_id = seen.value.id
+  item = viewer.own_item(db, item_id)
+  seen.check_unchanged(viewer.describe(db, item_id, item))
+  viewer.check_has_not_left(db, tx.now)
+  db.items.remove((trip_id, item_id))
+}
