@@ -1,11 +1,19 @@
 // One item that someone has pledged.
 import ./camper { Camper }
+import ./handover { Handover }
 
 // What tells an item from others of its kind, such as "Green two-burner".
 pub type Label = Text where it.char_count() <= 60, "Describe it in up to 60 characters."
 
 // `name` is its need's name.
-pub data Gear { key id: Text, need_id: Text, name: Text, label: Label, owner: Camper }
+pub data Gear {
+  key id: Text,
+  need_id: Text,
+  name: Text,
+  label: Label,
+  owner: Camper,
+  handover: Handover<Camper>,
+}
 
 // Gives each item a title, which has a number if its owner brings several of that kind.
 pub fn with_titles(items: [Gear]) -> List<(Gear, Text)> {

@@ -13,3 +13,8 @@ pub fn Stay.is_valid(self) -> Bool { @arrives < @leaves and @night_count() <= ma
 pub fn Stay.is_within(self, outer: Stay) -> Bool {
   outer.arrives <= @arrives and @leaves <= outer.leaves
 }
+
+// Whether someone with this stay is there on the day that an item's owner leaves, and stays longer.
+pub fn Stay.can_take_over_from(self, owner: Stay) -> Bool {
+  @arrives <= owner.leaves and owner.leaves < @leaves
+}

@@ -130,6 +130,14 @@ pub fn Viewer.describe(self, db: State, id: Str, item: Item) -> Gear {
     name: @need(db, item.need_id).details.name,
     label: item.label,
     owner: @camper(db, item.owner_id),
+    handover: match item.handover {
+      :unplanned => :unplanned
+      :asked(person) => :asked(@camper(db, person))
+      :offered(person) => :offered(@camper(db, person))
+      :agreed(person) => :agreed(@camper(db, person))
+      :declined(person) => :declined(@camper(db, person))
+      :lapsed => :lapsed
+    },
   }
 }
 

@@ -51,6 +51,29 @@ pub State is saved_state.Stored {
       only_own_pledges,
     )
     proved require kept_pledges
+
+    all_consent = items.all_changes(before.items, (_, old_item, new_item) => {
+      if new_item is some(item) {
+        has_consent(old_item?.handover else :unplanned, item, tx.user_id)
+      } else {
+        true
+      }
+    })
+
+    kept_consent =
+      tx.keeps_rule("nobody becomes a keeper unless they and the owner agree", all_consent)
+    proved require kept_consent
+
+    one_keeper = items.all_changes(before.items, (_, old_item, new_item) => {
+      match (old_item?.handover.keeper(), new_item?.handover.partner()) {
+        (some(keeper), some(partner)) => keeper == partner
+        else => true
+      }
+    })
+
+    kept_one_keeper =
+      tx.keeps_rule("while an item has a keeper, nobody else is lined up", one_keeper)
+    proved require kept_one_keeper
   }
 
   // This is checked after every change, and on the rows that a new release starts with.
@@ -69,6 +92,18 @@ fn is_organized_by(trip: Private<Trip>?, user_id: Str) -> Bool {
   stored.read(private_rows.read_as(stored.owner)) is some(found) and found.organizer_id == user_id
 }
 
+// Whether this user may take an item's handover from what it `was` to what it is now.
+fn has_consent(was: Handover<Text>, item: Item, user_id: Str) -> Bool {
+  if item.handover == was { return true }
+  match item.handover {
+    :asked(_) => user_id == item.owner_id
+    :offered(keeper) => user_id == keeper
+    :agreed(keeper) => (was == :asked(keeper) and user_id == keeper)
+      or (was == :offered(keeper) and user_id == item.owner_id)
+    :unplanned | :declined(_) | :lapsed => true
+  }
+}
+
 fn Item.is_same_pledge(self, other: Item) -> Bool {
   @need_id == other.need_id and @owner_id == other.owner_id and @label == other.label
 }
@@ -78,5 +113,18 @@ fn State.are_items_sound(self, trip_id: Str) -> Bool {
 }
 
 fn State.is_sound(self, trip_id: Str, item: Item) -> Bool {
-  @needs.has((trip_id, item.need_id)) and @campers.has((trip_id, item.owner_id))
+  owners_stay = @stay_of(trip_id, item.owner_id) else return false
+  handover_fits = match item.handover {
+    :asked(id) | :offered(id) | :agreed(id) =>
+      @stay_of(trip_id, id) is some(stay) and stay.can_take_over_from(owners_stay)
+    :declined(id) => @campers.has((trip_id, id))
+    :unplanned | :lapsed => true
+  }
+
+  handover_fits and @needs.has((trip_id, item.need_id))
+}
+
+fn State.stay_of(self, trip_id: Str, user_id: Str) -> Stay? {
+  stored = try @campers.get((trip_id, user_id))
+  stored.read(private_rows.read_as(trip_id))?.stay
 }

@@ -8,6 +8,7 @@ import server/saved_state
 import server/store
 import ../share/camper { PartySize }
 import ../share/gear { Label }
+import ../share/handover { Handover }
 import ../share/need { NeedDetails }
 import ../share/stay { Stay }
 import ../share/trip_details { TripDetails }
@@ -29,7 +30,7 @@ pub CamperIndexes is store.Indexes<(Text, Text), Private<Membership>> {
 
 pub data SavedNeed { details: NeedDetails }
 
-pub data Item { need_id: Text, owner_id: Text, label: Label }
+pub data Item { need_id: Text, owner_id: Text, label: Label, handover: Handover<Text> = :unplanned }
 
 pub type State {
   // By user id. Show these to others, and not email addresses.

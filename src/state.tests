@@ -33,7 +33,10 @@ fn put_camper(edit db: State, id: Str, arrives: Int, leaves: Int) {
 fn stove_of(owner_id: Str) -> Item { Item { need_id: "stove", owner_id, label: "" } }
 
 fn is_allowed(user_id: Str, make_edit: fn(edit State)) -> Bool {
-  before = sample_state()
+  is_allowed_from(sample_state(), user_id, make_edit)
+}
+
+fn is_allowed_from(before: State, user_id: Str, make_edit: fn(edit State)) -> Bool {
   var after = copy before, tx = saved_state.fake_tx(user_id, Moment.epoch())
   make_edit(edit after)
   saved_state.run_rules(before, after, edit tx)
@@ -76,4 +79,44 @@ test "each item is for a listed need, and its owner is on the trip" {
   expect not is_allowed("di", db => db.items.put(("lake", "2"), stove_of("di")))
   expect not is_allowed("bo", db => db.campers.remove(("lake", "bo")))
   expect not is_allowed("ann", db => db.needs.remove(("lake", "stove")))
+}
+
+fn with_handover(handover: Handover<Text>) -> State {
+  var sample = sample_state()
+  sample.items.put(("lake", "1"), Item { ..stove_of("bo"), handover })
+  sample
+}
+
+// Lists who may take the handover of Bo's stove from one stage to another.
+fn who_may(was: Handover<Text>, handover: Handover<Text>) -> Text {
+  stove = Item { ..stove_of("bo"), handover }
+  ["ann", "bo", "cy"]
+    .filter(id => is_allowed_from(with_handover(was), id, db => db.items.put(("lake", "1"), stove)))
+    .join(" ")
+}
+
+test "nobody becomes a keeper unless they and the owner agree" {
+  expect who_may(:unplanned, :asked("cy")) == "bo"
+  expect who_may(:asked("cy"), :agreed("cy")) == "cy"
+  expect who_may(:unplanned, :offered("cy")) == "cy"
+  expect who_may(:offered("cy"), :agreed("cy")) == "bo"
+  expect who_may(
+    each(:unplanned, :lapsed, :declined("cy"), :asked("ann"), :offered("ann")),
+    :agreed("cy"),
+  ) == ""
+
+  already_kept = Item { ..stove_of("bo"), handover: :agreed("cy") }
+  expect not is_allowed("bo", db => db.items.put(("lake", "2"), already_kept))
+}
+
+test "while an item has a keeper, nobody else is lined up" {
+  expect who_may(:agreed("cy"), each(:asked("ann"), :offered("ann"), :agreed("ann"))) == ""
+}
+
+test "a keeper is on the trip, is there when the owner leaves, and stays longer" {
+  kept = with_handover(:agreed("cy"))
+  expect is_allowed_from(kept, "cy", db => put_camper(edit db, "cy", 4, 5))
+  expect not is_allowed_from(kept, "cy", db => put_camper(edit db, "cy", 5, 6))
+  expect not is_allowed_from(kept, "bo", db => put_camper(edit db, "bo", 2, 6))
+  expect not is_allowed_from(kept, "cy", db => db.campers.remove(("lake", "cy")))
 }
