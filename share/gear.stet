@@ -1,6 +1,7 @@
 // One item that someone has pledged.
 import ./camper { Camper }
 import ./handover { Handover }
+import ./stay { Stay }
 
 // What tells an item from others of its kind, such as "Green two-burner".
 pub type Label = Text where it.char_count() <= 60, "Describe it in up to 60 characters."
@@ -13,6 +14,13 @@ pub data Gear {
   label: Label,
   owner: Camper,
   handover: Handover<Camper>,
+}
+
+// Whether the handover could no longer happen if this camper changed to this stay.
+pub fn Gear.would_lapse(self, camper_id: Str, stay: Stay) -> Bool {
+  partner = @handover.partner() else return false
+  (camper_id == @owner.id and not partner.stay.can_take_over_from(stay))
+    or (camper_id == partner.id and not stay.can_take_over_from(@owner.stay))
 }
 
 // Gives each item a title, which has a number if its owner brings several of that kind.

@@ -8,6 +8,8 @@ pub type Handover<Person> =
   | declined(Person)  // They said no, or backed out.
   | lapsed            // It was called off because someone's dates changed, or they left the trip.
 
+pub type Move = ask | offer | accept | call_off
+
 pub fn Handover.keeper<Person: Copy>(self) -> Person? {
   if self is :agreed(person) { person } else { none }
 }

@@ -1,6 +1,7 @@
 // All that a camper may see of a trip. The screens work out their charts and lists from it.
 import ./camper { Camper }
 import ./gear { Gear }
+import ./handover { Move }
 import ./need { Need }
 import ./trip_details { TripDetails }
 
@@ -10,6 +11,7 @@ pub data Pledge {
   gear: Gear,
   title: Text,  // "Tent", or "Tent #2" if its owner brings several
   may_withdraw: Bool = false,
+  moves: List<Move> = [],
 }
 
 pub fn Pledge.full_title(self) -> Text { "{@gear.owner.name}'s {@title}" }

@@ -1,5 +1,6 @@
 // Who may see and do what. A trip's rows can only be read through a Viewer, and only its campers
-// can get one. So queries and mutations don't test the caller themselves.
+// can get one. So queries and mutations don't test the caller themselves. moves.stet has the part
+// that's about handovers.
 import calls
 import sha256
 import server/backend { Tx, User }
@@ -117,13 +118,8 @@ pub fn Viewer.item(self, db: State, id: Str) -> Item {
   db.items.get((@trip_id, id)) else fail calls.not_found("That item is no longer pledged.")
 }
 
-pub fn Viewer.own_item(self, db: State, id: Str) -> Item {
+pub fn Viewer.gear(self, db: State, id: Str) -> Gear {
   item = @item(db, id)
-  if item.owner_id != @id { fail calls.forbidden("Only its owner can do that.") }
-  item
-}
-
-pub fn Viewer.describe(self, db: State, id: Str, item: Item) -> Gear {
   Gear {
     id,
     need_id: item.need_id,
@@ -141,6 +137,12 @@ pub fn Viewer.describe(self, db: State, id: Str, item: Item) -> Gear {
   }
 }
 
-pub fn Viewer.gear(self, db: State) -> List<Gear> {
-  db.items.all().under(@trip_id).keys().map(key => @describe(db, key.1, @item(db, key.1)))
+pub fn Viewer.own_gear(self, db: State, id: Str) -> Gear {
+  found = @gear(db, id)
+  if found.owner.id != @id { fail calls.forbidden("Only its owner can do that.") }
+  found
+}
+
+pub fn Viewer.all_gear(self, db: State) -> List<Gear> {
+  db.items.all().under(@trip_id).keys().map(key => @gear(db, key.1))
 }

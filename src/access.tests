@@ -42,7 +42,10 @@ fn set_up_group(name: Str) -> Customer {
   group.ann.send(Server.needs.add_basics(trip))
   stove = group.add_need("{name}'s stove")
   _ = group.ann.send(Server.needs.update(trip, stove.id, Edit.of(stove.details, stove.details)))
-  _ = group.pledge(group.bo, stove)
+  item = group.pledge(group.bo, stove)
+  group.offer(group.ann, item)
+  group.call_off(group.bo, item)
+  group.hand_over(group.bo, item, group.ann)
   group.bo.send(Server.pledges.withdraw(trip, group.seen(group.pledge(group.bo, stove))))
 
   Customer { people: [group.ann, group.bo], refused: [(signed_out, "/_calls/account/my_name")] }

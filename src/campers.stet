@@ -6,6 +6,7 @@ import ../share/camper { PartySize }
 import ../share/stay { Stay }
 import ./access
 import ./calendar
+import ./keeping
 import ./state { Membership, State }
 
 // What a camper enters about themselves.
@@ -21,6 +22,10 @@ export mutation set_dates(
   me = viewer.me(db)
   Attendance { stay, party } = change.over(Attendance { stay: me.stay, party: me.party })
   calendar.check_stay(stay, viewer.details().dates)
+  for gear in viewer.all_gear(db).filter(it => it.would_lapse(viewer.id, stay)) {
+    keeping.save(edit db, viewer, gear.id, :lapsed)
+  }
+
   db.campers.put((trip_id, viewer.id), Private(trip_id, Membership { stay, party }))
   Attendance { stay, party }
 }

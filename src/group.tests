@@ -2,13 +2,16 @@
 import calls { Edit, Seen }
 import test_tabs { BrowserTab }
 import server/scenarios { TestClient }
+import ../share/camper { Camper }
 import ../share/gear { Gear }
+import ../share/handover { Handover }
 import ../share/need { Need, NeedDetails, Rate }
 import ../share/plan { Plan }
 import ../share/stay { Stay, days }
 import ./account { joined }
 import ./campers { Attendance }
 import ./invitations
+import ./keeping
 import ./needs
 import ./plans
 import ./pledges
@@ -65,4 +68,27 @@ pub fn Group.pledge(self, owner: TestClient, need: Need) -> Text {
 pub fn Group.seen(self, item_id: Str) -> Seen<Gear> {
   pledged = @plan(@ann).pledges
   Seen.of(pledged.first_where(it => it.gear.id == item_id)?.gear else panic("it isn't pledged"))
+}
+
+pub fn Group.handover(self, item_id: Str) -> Handover<Camper> { @seen(item_id).value.handover }
+
+pub fn Group.ask(self, camper: TestClient, item_id: Str, keeper: TestClient) {
+  camper.send(Server.keeping.ask(@trip, @seen(item_id), @plan(keeper).me.id))
+}
+
+pub fn Group.offer(self, camper: TestClient, item_id: Str) {
+  camper.send(Server.keeping.offer(@trip, @seen(item_id)))
+}
+
+pub fn Group.accept(self, camper: TestClient, item_id: Str) {
+  camper.send(Server.keeping.accept(@trip, @seen(item_id)))
+}
+
+pub fn Group.call_off(self, camper: TestClient, item_id: Str) {
+  camper.send(Server.keeping.call_off(@trip, @seen(item_id)))
+}
+
+pub fn Group.hand_over(self, owner: TestClient, item_id: Str, keeper: TestClient) {
+  @ask(owner, item_id, keeper)
+  @accept(keeper, item_id)
 }

@@ -1,9 +1,11 @@
 // What campers read: the list of their trips, and each trip's plan.
 import server/backend { Now, User }
 import ../share/gear { with_titles }
+import ../share/handover { Move }
 import ../share/plan { Plan, Pledge }
 import ../share/trip_details { TripDetails }
 import ./access { Viewer }
+import ./moves
 import ./state { State }
 
 export query one(user: User, db: State, now: Now, trip_id: Text) -> Plan {
@@ -30,10 +32,14 @@ fn may_pledge(db: State, viewer: Viewer, now: Moment) -> Bool {
 }
 
 fn pledges_for(db: State, viewer: Viewer, now: Moment) -> List<Pledge> {
-  with_titles(viewer.gear(db)).map(((gear, title)) => Pledge {
+  me = viewer.me(db)
+  with_titles(viewer.all_gear(db)).map(((gear, title)) => Pledge {
     gear,
     title,
     may_withdraw: gear.owner.id == viewer.id and may_pledge(db, viewer, now),
+    moves: Move.all.filter(
+      move => not viewer.is_trip_over(now) and moves.refusal(gear, me, move, now) is none
+    ),
   })
 }
 

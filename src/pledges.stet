@@ -31,8 +31,7 @@ export mutation add(
 export mutation withdraw(edit db: State, edit tx: Tx, trip_id: Text, seen: Seen<Gear>) {
   viewer = access.planner(db, tx, trip_id)
   item_id = seen.value.id
-  item = viewer.own_item(db, item_id)
-  seen.check_unchanged(viewer.describe(db, item_id, item))
+  seen.check_unchanged(viewer.own_gear(db, item_id))
   viewer.check_has_not_left(db, tx.now)
   db.items.remove((trip_id, item_id))
 }

@@ -5,6 +5,7 @@ import ./account
 import ./account_mail
 import ./campers
 import ./invitations
+import ./keeping
 import ./needs
 import ./plans
 import ./pledges
@@ -24,6 +25,7 @@ pub fn add(edit router: backend.Router) {
   account.add_routes(edit router)
   campers.add_routes(edit router)
   invitations.add_routes(edit router)
+  keeping.add_routes(edit router)
   needs.add_routes(edit router)
   plans.add_routes(edit router)
   pledges.add_routes(edit router)

@@ -1,0 +1,57 @@
+// Leaving an item with someone who stays longer. Its owner asks or they offer, and the other
+// accepts.
+import calls { Seen }
+import server/backend { Tx }
+import ../share/gear { Gear }
+import ../share/handover { Handover, Move }
+import ./access { Viewer }
+import ./moves
+import ./state { Item, State }
+
+export mutation ask(edit db: State, edit tx: Tx, trip_id: Text, seen: Seen<Gear>, keeper_id: Text) {
+  viewer = access.planner(db, tx, trip_id)
+  gear = gear_to_move(db, viewer, seen, :ask, tx.now)
+  if moves.why_unfit(gear, viewer.camper(db, keeper_id)) is some(reason) {
+    fail calls.invalid(reason)
+  }
+
+  save(edit db, viewer, gear.id, :asked(keeper_id))
+}
+
+export mutation offer(edit db: State, edit tx: Tx, trip_id: Text, seen: Seen<Gear>) {
+  viewer = access.planner(db, tx, trip_id)
+  gear = gear_to_move(db, viewer, seen, :offer, tx.now)
+  save(edit db, viewer, gear.id, :offered(viewer.id))
+}
+
+export mutation accept(edit db: State, edit tx: Tx, trip_id: Text, seen: Seen<Gear>) {
+  viewer = access.planner(db, tx, trip_id)
+  gear = gear_to_move(db, viewer, seen, :accept, tx.now)
+  keeper = gear.handover.partner() else panic("only a request or an offer can be accepted")
+  save(edit db, viewer, gear.id, :agreed(keeper.id))
+}
+
+// Either side can say no, take back what they've said, or end an agreement.
+export mutation call_off(edit db: State, edit tx: Tx, trip_id: Text, seen: Seen<Gear>) {
+  viewer = access.planner(db, tx, trip_id)
+  gear = gear_to_move(db, viewer, seen, :call_off, tx.now)
+  save(
+    edit db,
+    viewer,
+    gear.id,
+    if viewer.id == gear.owner.id { :unplanned } else { :declined(viewer.id) },
+  )
+}
+
+// The move is tested first, since its refusal says more than that something has changed.
+fn gear_to_move(db: State, viewer: Viewer, seen: Seen<Gear>, move: Move, now: Moment) -> Gear {
+  gear = viewer.gear(db, seen.value.id)
+  if moves.refusal(gear, viewer.me(db), move, now) is some(reason) { fail calls.forbidden(reason) }
+  seen.check_unchanged(gear)
+  gear
+}
+
+pub fn save(edit db: State, viewer: Viewer, item_id: Str, take handover: Handover<Text>) {
+  item = viewer.item(db, item_id)
+  db.items.put((viewer.trip_id, item_id), Item { ..item, handover })
+}

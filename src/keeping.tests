@@ -1,0 +1,123 @@
+import tasks
+import server/scenarios { kill, start }
+import ../share/stay { days }
+import ./account { joined }
+import ./group { Group, lake_group }
+import ./main { play, refusal }
+
+// Returns the group, and the id of Bo's stove.
+pub fn with_stove() -> (Group, Text) {
+  lake = lake_group()
+  stove = lake.pledge(lake.bo, lake.add_need("Stove"))
+  (lake, stove)
+}
+
+test "only the owner asks, and only the person who was asked accepts" with scenarios {
+  play(() => {
+    (lake, stove) = with_stove()
+    expect lake.ask(lake.ann, stove, lake.cy) fails e
+      and e.message == "Only its owner can ask someone to keep it."
+    expect lake.accept(lake.cy, stove) fails e
+      and e.message == "That's no longer waiting for an answer."
+
+    lake.ask(lake.bo, stove, lake.cy)
+    expect lake.accept(each(lake.ann, lake.bo), stove) fails e
+      and e.message == "Only Cy can accept that."
+    expect lake.accept(joined("Mal"), stove) fails e and e.kind is :not_found
+    lake.accept(lake.cy, stove)
+    expect lake.handover(stove).keeper()?.name == "Cy"
+  })
+}
+
+test "an offer waits for the owner" with scenarios {
+  play(() => {
+    (lake, stove) = with_stove()
+    lake.offer(lake.cy, stove)
+    expect lake.accept(each(lake.ann, lake.cy), stove) fails e
+      and e.message == "Only Bo can accept that."
+    lake.accept(lake.bo, stove)
+    expect lake.handover(stove).keeper()?.name == "Cy"
+  })
+}
+
+test "a second keeper has to wait until the first is called off" with scenarios {
+  play(() => {
+    (lake, stove) = with_stove()
+    lake.hand_over(lake.bo, stove, lake.cy)
+    expect lake.ask(lake.bo, stove, lake.ann) fails e and e.message == "Cy is already keeping it."
+    expect lake.offer(lake.ann, stove) fails e and e.message == "Cy is already keeping it."
+    expect lake.call_off(lake.ann, stove) fails e
+      and e.message == "Only the two people in a handover can call it off."
+
+    lake.call_off(each(lake.bo, lake.cy), stove)
+    lake.hand_over(lake.bo, stove, lake.ann)
+    expect lake.handover(stove).keeper()?.name == "Ann"
+  })
+}
+
+test "a keeper has to be on the trip, meet the owner and stay longer" with scenarios {
+  play(() => {
+    ((lake, stove), di) = (with_stove(), joined("Di"))
+    expect refusal(lake.bo, Server.keeping.ask(lake.trip, lake.seen(stove), "nobody"))
+      == "They aren't on this trip."
+    expect lake.ask(lake.bo, stove, lake.bo) fails e
+      and e.message == "An item's keeper can't be its owner."
+
+    lake.add_camper(di, each(days(2, 4), days(5, 6)))
+    unfit = "A keeper has to be there on the day that Bo leaves, and stay longer."
+    expect lake.ask(lake.bo, stove, di) fails e and e.message == unfit
+    expect lake.offer(di, stove) fails e and e.message == unfit
+  })
+}
+
+test "an agreement lapses for good when dates stop fitting, and only then" with scenarios {
+  play(() => {
+    (lake, stove) = with_stove()
+    lake.hand_over(lake.bo, stove, lake.cy)
+    lake.change_stay(lake.ann, days(2, 3))
+    lake.change_stay(lake.cy, days(4, 6))
+    expect lake.handover(stove) is :agreed(_)
+
+    (camper, stay) = each((lake.cy, days(5, 6)), (lake.cy, days(3, 4)), (lake.bo, days(2, 6)))
+    as_it_was = lake.plan(camper).me.stay
+    lake.change_stay(camper, stay)
+    lake.change_stay(camper, as_it_was)
+    expect lake.handover(stove) is :lapsed
+  })
+}
+
+test "nobody accepts on dates that they haven't seen" with scenarios {
+  play(() => {
+    (lake, stove) = with_stove()
+    lake.ask(lake.bo, stove, lake.cy)
+    accepting = Server.keeping.accept(lake.trip, lake.seen(stove))
+    lake.change_stay(lake.bo, days(2, 3))
+    expect lake.cy.send(accepting) fails e and e.code == "changed_elsewhere"
+  })
+}
+
+test "of two offers and a request that are sent at once, just one gets through" with scenarios {
+  play(() => {
+    (lake, stove) = with_stove()
+    offering = Server.keeping.offer(lake.trip, lake.seen(stove))
+    asking = Server.keeping.ask(lake.trip, lake.seen(stove), lake.plan(lake.cy).me.id)
+    sent = [(lake.ann, offering), (lake.cy, offering), (lake.bo, asking)]
+    replies =
+      simulate(only: [], () => tasks.map_index(sent.size, i => sent[i].0.post_call(sent[i].1)))
+    expect replies.map(reply => reply.status()).sorted() == [200, 403, 403]
+  })
+}
+
+test "a yes outlasts a crash and a restart, and can safely be sent again" with scenarios {
+  play(() => {
+    (lake, stove) = with_stove()
+    lake.ask(lake.bo, stove, lake.cy)
+    accepting = Server.keeping.accept(lake.trip, lake.seen(stove))
+    same_call = lake.cy.with_header("idempotency-key", "yes")
+    _ = simulate(() => same_call.post_call(accepting))
+    same_call.send(accepting)
+    kill()
+    start([])
+    expect lake.handover(stove).keeper()?.name == "Cy"
+  })
+}

@@ -1,0 +1,52 @@
+// Who may do what about an item's handover. The plan asks this too, so the page offers only what
+// the server would allow.
+import ../share/camper { Camper }
+import ../share/gear { Gear }
+import ../share/handover { Move }
+import ./calendar
+
+// Returns why this camper may not make this move, or none if they may.
+pub fn refusal(gear: Gear, camper: Camper, move: Move, now: Moment) -> Text? {
+  // A late yes would have the chart count something that has really gone home.
+  if calendar.has_passed(gear.owner.stay.leaves, now) {
+    return "It's too late to change that, since {gear.owner.name} has already left the camp."
+  }
+
+  is_owner = camper.id == gear.owner.id
+  match move {
+    :ask if is_owner => why_taken(gear)
+    :ask => "Only its owner can ask someone to keep it."
+    :offer => if why_taken(gear) is some(reason) { reason } else { why_unfit(gear, camper) }
+    :accept => why_not_accept(gear, camper)
+    :call_off if gear.handover.partner() is none => "That has already been called off."
+    :call_off if is_owner or gear.handover.partner()?.id == camper.id => none
+    :call_off => "Only the two people in a handover can call it off."
+  }
+}
+
+// Returns why this camper can't be the item's keeper, or none if they can.
+pub fn why_unfit(gear: Gear, keeper: Camper) -> Text? {
+  if keeper.id == gear.owner.id { return "An item's keeper can't be its owner." }
+  if keeper.stay.can_take_over_from(gear.owner.stay) { return none }
+  "A keeper has to be there on the day that {gear.owner.name} leaves, and stay longer."
+}
+
+fn why_taken(gear: Gear) -> Text? {
+  match gear.handover {
+    :asked(keeper) => "{keeper.name} has already been asked to keep it."
+    :offered(keeper) => "{keeper.name} has already offered to keep it."
+    :agreed(keeper) => "{keeper.name} is already keeping it."
+    :unplanned | :declined(_) | :lapsed => none
+  }
+}
+
+fn why_not_accept(gear: Gear, camper: Camper) -> Text? {
+  answerer = match gear.handover {
+    :asked(keeper) => keeper
+    :offered(_) => gear.owner
+    :agreed(_) => return why_taken(gear)
+    :unplanned | :declined(_) | :lapsed => return "That's no longer waiting for an answer."
+  }
+
+  if camper.id == answerer.id { none } else { "Only {answerer.name} can accept that." }
+}
