@@ -1,4 +1,5 @@
 // One item that someone has pledged.
+import time { Date }
 import ./camper { Camper }
 import ./handover { Handover }
 import ./stay { Stay }
@@ -14,6 +15,41 @@ pub data Gear {
   label: Label,
   owner: Camper,
   handover: Handover<Camper>,
+}
+
+// Who takes it home. The server calls off a handover whose dates don't fit, but testing them here
+// lets the claims below hold for any Gear at all.
+pub fn Gear.carrier(self) -> Camper {
+  if @handover is :agreed(keeper) and keeper.stay.can_take_over_from(@owner.stay) {
+    keeper
+  } else {
+    @owner
+  }
+}
+
+pub fn Gear.has_gone_home_by(self, night: Date) -> Bool { @carrier().stay.leaves <= night }
+
+// Who has it at the camp on this night. If nobody does, it doesn't count.
+pub fn Gear.holder_on(self, night: Date) -> Camper? {
+  // It counts only when its owner or an agreed keeper is there.
+  claim if result is some(holder) {
+    holder.stay.arrives <= night < holder.stay.leaves
+      and (holder == @owner or @handover == :agreed(holder))
+  }
+
+  // It can't be there before its owner has brought it.
+  claim if night < @owner.stay.arrives { result is none }
+
+  // It does count on all of its owner's nights, and then on the rest of its keeper's.
+  claim if @owner.stay.arrives <= night < @owner.stay.leaves { result == some(@owner) }
+  claim if @handover is :agreed(keeper)
+      and @owner.stay.arrives <= night
+      and keeper.stay.arrives <= @owner.stay.leaves <= night < keeper.stay.leaves {
+    result == some(keeper)
+  }
+
+  if night < @owner.stay.arrives or @has_gone_home_by(night) { return none }
+  if night < @owner.stay.leaves { @owner } else { @carrier() }
 }
 
 // Whether the handover could no longer happen if this camper changed to this stay.

@@ -8,6 +8,10 @@ pub data Stay { arrives: Date, leaves: Date }
 
 pub fn Stay.night_count(self) -> Int { time.days_between(@arrives, @leaves) }
 
+pub fn Stay.has_night(self, night: Date) -> Bool { @arrives <= night and night < @leaves }
+
+pub fn Stay.nights(self) -> List<Date> { @arrives.through(@leaves).filter(day => @has_night(day)) }
+
 pub fn Stay.is_valid(self) -> Bool { @arrives < @leaves and @night_count() <= max_nights }
 
 pub fn Stay.is_within(self, outer: Stay) -> Bool {

@@ -1,5 +1,6 @@
 // What campers read: the list of their trips, and each trip's plan.
 import server/backend { Now, User }
+import ../share/chart { Chart }
 import ../share/gear { with_titles }
 import ../share/handover { Move }
 import ../share/plan { Plan, Pledge }
@@ -43,7 +44,14 @@ fn pledges_for(db: State, viewer: Viewer, now: Moment) -> List<Pledge> {
   })
 }
 
-pub data TripSummary { key id: Text, details: TripDetails, is_over: Bool, people: Int }
+pub data TripSummary {
+  key id: Text,
+  details: TripDetails,
+  is_over: Bool,
+  people: Int,
+  has_needs: Bool,
+  short_nights: Int,
+}
 
 // Lists the soonest trip first.
 export query mine(user: User, db: State, now: Now) -> List<TripSummary> {
@@ -58,5 +66,7 @@ fn summary(plan: Plan) -> TripSummary {
     details: plan.details,
     is_over: plan.is_over,
     people: plan.campers.sum(camper => camper.party),
+    has_needs: not plan.needs.is_empty(),
+    short_nights: Chart(plan).short_nights(),
   }
 }

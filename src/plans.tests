@@ -2,6 +2,7 @@ import test_tabs { css }
 import server/scenarios
 import ../share/stay { days }
 import ./account { joined }
+import ./group { lake_group }
 import ./main { play, refusal }
 import ./trips { lake_trip }
 
@@ -36,5 +37,18 @@ test "the first screen starts a trip, and lists the soonest first" with scenario
     expect tab.texts(css(".trip-card h2")) == ["Spring hills", "Lake week"]
     expect tab.texts(css(".facts span"))
       == ["Fri Apr 9 – Sun Apr 11, 2027", "Fri Jul 2 – Tue Jul 6, 2027", "Loon Lake"]
+  })
+}
+
+test "a trip's card, and each need's, says how many nights are short" with scenarios, test_tabs {
+  play(() => {
+    lake = lake_group()
+    _ = lake.pledge(lake.ann, lake.add_need("Axe"))
+    _ = lake.pledge(lake.bo, lake.add_need("Stove"))  // It's missing on Sunday and Monday.
+    _ = lake.pledge(lake.cy, lake.add_need("Tarp"))   // It's missing on Friday and Monday.
+    expect lake.bo.open_tab("/").texts(css(".trip-card .badge"))
+      == ["5 people", "Short on 3 nights"]
+    expect lake.open(lake.bo, "/gear").texts(css(".about .badge"))
+      == ["Covered every night", "Short on 2 nights", "Short on 2 nights"]
   })
 }

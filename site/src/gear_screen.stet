@@ -1,5 +1,6 @@
 // What the camp needs, and who has pledged what.
 import icons { Icon }
+import ../../share/chart { Chart }
 import ../../share/plan { Plan }
 import ../../src/needs
 import ../../src/plans
@@ -22,7 +23,9 @@ view GearScreen(trip_id: Text) at "/trips/{trip_id}/gear" in TripLayout {
   </header>
   if @plan.needs.is_empty() { <NoNeeds plan={@plan}/> }
   <div class="stack">
-    for need in @plan.needs { <NeedCard plan={@plan} need={need}/> }
+    for row in Chart(@plan).rows key row.need.id {
+      <NeedCard plan={@plan} need={row.need} short_nights={row.short_nights()}/>
+    }
   </div>
   if @is_adding {
     <NewNeedDialog trip_id={trip_id} on.close={@is_adding = false}/>

@@ -6,8 +6,9 @@ import ../../share/plan { Plan }
 import ./need_forms { EditNeedDialog }
 import ./pledge_form { PledgeDialog }
 import ./pledge_row { PledgeRow }
+import ./trip_facts { ShortageBadge }
 
-pub view NeedCard(plan: Plan, need: Need) {
+pub view NeedCard(plan: Plan, need: Need, short_nights: Int) {
   live pledges = plan.pledges_for(need)
   var is_pledging = false
 
@@ -16,6 +17,7 @@ pub view NeedCard(plan: Plan, need: Need) {
       <h3>{need.details.name}</h3>
       <p class="muted">{need.details.rate.in_words()}</p>
       if not need.details.note.is_blank() { <p class="muted note">{need.details.note}</p> }
+      <ShortageBadge short_nights={short_nights}/>
     </div>
     <ul class="pledges">
       for pledge in @pledges key pledge.gear.id { <PledgeRow plan={plan} pledge={pledge}/> }

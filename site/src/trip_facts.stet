@@ -9,3 +9,11 @@ pub view TripFacts(when: Stay, place: Str) {
     if not place.is_blank() { <span><Icon name={icons.map_pin}/>{place}</span> }
   </p>
 }
+
+pub view ShortageBadge(short_nights: Int) {
+  if short_nights == 0 {
+    <span class="badge success">"Covered every night"</span>
+  } else {
+    <span class="badge warning">"Short on {dates.nights(short_nights)}"</span>
+  }
+}
