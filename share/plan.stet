@@ -16,6 +16,8 @@ pub data Pledge {
 
 pub fn Pledge.full_title(self) -> Text { "{@gear.owner.name}'s {@title}" }
 
+pub fn Pledge.awaits_my_answer(self) -> Bool { @moves.has(:accept) }
+
 pub data Plan {
   trip_id: Text,
   details: TripDetails,
@@ -33,4 +35,11 @@ pub fn Plan.may_edit_needs(self) -> Bool { @may_organize and not @is_over }
 
 pub fn Plan.pledges_for(self, need: Need) -> List<Pledge> {
   @pledges.filter(pledge => pledge.gear.need_id == need.id)
+}
+
+// Lists whoever stays longest first.
+pub fn Plan.possible_keepers(self, item: Gear) -> List<Camper> {
+  @campers
+    .filter(it => it.stay.can_take_over_from(item.owner.stay))
+    .sorted_by(it => -it.stay.leaves.day_number())
 }

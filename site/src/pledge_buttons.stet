@@ -3,10 +3,29 @@ import calls
 import icons { Icon }
 import widgets/dialog
 import ../../share/plan { Plan, Pledge }
+import ../../src/keeping
 import ../../src/pledges
+import ./keeper_form { KeeperDialog }
 
 pub view PledgeButtons(plan: Plan, pledge: Pledge) {
   live decision = calls.deciding_on(pledge.gear)
+  live item = pledge.full_title()
+  var is_asking = false
+
+  fn call_off() {
+    if pledge.gear.handover is :agreed(_) {
+      detail = "It will go home with {pledge.gear.owner.name}, which may leave the camp short."
+      if not await dialog.confirm(
+        "Call off this handover?",
+        detail: detail,
+        accept: "Call it off",
+      ) {
+        return
+      }
+    }
+
+    await Server.keeping.call_off(plan.trip_id, @decision.seen)
+  }
 
   fn withdraw() {
     question = "Take back your pledge of “{pledge.title}”?"
@@ -16,15 +35,46 @@ pub view PledgeButtons(plan: Plan, pledge: Pledge) {
   }
 
   <div class="row pledge-buttons">
+    for move in pledge.moves key move {
+      match move {
+        :ask => if not plan.possible_keepers(pledge.gear).is_empty() {
+          <ItemButton label="Find a keeper" item={@item} on.click={@is_asking = true}/>
+        }
+        :offer => <ItemButton
+          label="Offer to keep it"
+          item={@item}
+          on.click={await Server.keeping.offer(plan.trip_id, @decision.seen)}
+        />
+        :accept => <ItemButton
+          label="Accept"
+          item={@item}
+          class="primary"
+          on.click={await Server.keeping.accept(plan.trip_id, @decision.seen)}
+        />
+        :call_off => <ItemButton
+          label={if pledge.awaits_my_answer() { "Say no" } else { "Call off" }}
+          item={@item}
+          on.click={await call_off()}
+        />
+      }
+    }
     if pledge.may_withdraw {
       <button
         class="ghost icon small"
-        aria-label="Take back: {pledge.full_title()}"
+        aria-label="Take back: {@item}"
         data-tip="Take back this pledge"
         on.click={await withdraw()}
       >
-        <Icon name={icons.x}/>
+        <Icon name={icons.trash_2}/>
       </button>
     }
   </div>
+  if @is_asking {
+    <KeeperDialog plan={plan} pledge={pledge} on.close={@is_asking = false}/>
+  }
+}
+
+// A list has many buttons with the same label, so a screen reader hears the item's name too.
+view ItemButton(label: Str, item: Str, ...button) {
+  <button class="small" aria-label="{label}: {item}" ...>{label}</button>
 }

@@ -3,6 +3,7 @@ import avatar { Avatar }
 import ../../share/plan { Plan, Pledge }
 import ./dates
 import ./pledge_buttons { PledgeButtons }
+import ./wording
 
 pub view PledgeRow(plan: Plan, pledge: Pledge) {
   live gear = pledge.gear
@@ -14,7 +15,10 @@ pub view PledgeRow(plan: Plan, pledge: Pledge) {
         <strong>{pledge.full_title()}</strong>
         if not @gear.label.is_blank() { <span class="muted">" · {@gear.label}"</span> }
       </p>
-      <small class="muted">{dates.span(@gear.owner.stay)}</small>
+      <small class="muted">
+        "Arrives on {dates.day(@gear.owner.stay.arrives)}. {wording.arrangement(@gear)}"
+      </small>
+      if wording.timing_warning(@gear) is some(warning) { <small class="warning">{warning}</small> }
     </div>
     <PledgeButtons plan={plan} pledge={pledge}/>
   </li>

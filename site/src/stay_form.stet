@@ -1,9 +1,11 @@
 // Where a camper says when they're there.
 import editing { Draft }
+import locale
 import ../../share/plan { Plan }
 import ../../src/campers { Attendance }
 import ./dates
 import ./forms { Field, FormButtons, FormDialog }
+import ../../share/stay { Stay }
 
 pub view StayDialog(plan: Plan, on.close) {
   var draft = Draft.of(Attendance { stay: plan.me.stay, party: plan.me.party })
@@ -18,9 +20,21 @@ pub view StayDialog(plan: Plan, on.close) {
       }
     >
       <AttendanceFields attendance={edit @draft}/>
+      if @draft.stay.value() is some(stay) { <LapseWarning plan={plan} stay={stay}/> }
       <FormButtons submit="Save" on.cancel={on.close()}/>
     </form>
   </FormDialog>
+}
+
+view LapseWarning(plan: Plan, stay: Stay) {
+  live items =
+    plan.pledges.filter(it => it.gear.would_lapse(plan.me.id, stay)).map(it => it.full_title())
+
+  if not @items.is_empty() {
+    <p class="alert warning" role="status">
+      "These dates would call off the handover of {locale.list(@items)}."
+    </p>
+  }
 }
 
 pub view AttendanceFields(edit attendance: Draft<Attendance>) {

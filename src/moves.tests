@@ -1,0 +1,75 @@
+// Handovers, through the page.
+import test_tabs { BrowserTab, css }
+import server/scenarios { becomes_true, wait }
+import ../share/stay { days }
+import ./keeping { with_stove }
+import ./main { play }
+
+fn buttons(tab: BrowserTab) -> List<Text> { tab.texts(css(".pledge button:not(.icon)")) }
+
+test "Bo asks Cy, who says no, and then takes up Ann's offer" with scenarios, test_tabs {
+  play(() => {
+    (lake, _) = with_stove()
+    (ann, bo, cy) =
+      (lake.open(lake.ann, "/gear"), lake.open(lake.bo, "/gear"), lake.open(lake.cy, "/gear"))
+    bo.click("Find a keeper: Bo's Stove")
+    expect bo.texts(css("dialog label")) == ["Ann, until Tue Jul 6", "Cy, until Mon Jul 5"]
+    bo.click("Cy, until Mon Jul 5")
+    bo.click("Ask them")
+    wait(5s)
+    expect ann.is_visible(
+      "Arrives on Fri Jul 2. Goes home on Sun Jul 4, unless Cy agrees to keep it."
+    )
+    expect buttons(ann).is_empty()
+      and buttons(bo) == ["Call off"]
+      and buttons(cy) == ["Accept", "Say no"]
+
+    cy.click("Say no: Bo's Stove")
+    wait(5s)
+    expect bo.has_text(css(".pledge"), "Cy can't keep it.")
+
+    // The stove has changed while Ann's screen was open, so her first press only points that out.
+    ann.click("Offer to keep it: Bo's Stove")
+    expect ann.has_text(css("body"), "has changed since")
+    ann.click("Offer to keep it: Bo's Stove")
+    wait(5s)
+    bo.click("Accept: Bo's Stove")
+    expect bo.has_text(css(".pledge"), "Ann keeps it from Sun Jul 4 to Tue Jul 6.")
+
+    bo.click("Call off: Bo's Stove")
+    bo.click("Call it off")
+    expect buttons(bo) == ["Find a keeper"]
+  })
+}
+
+test "of two people who both see an item as free, the second is told who was first"
+    with scenarios, test_tabs {
+  play(() => {
+    (lake, stove) = with_stove()
+    tab = lake.open(lake.cy, "/gear")
+    tab.set_network(:late_request(2s))
+    tab.click("Offer to keep it: Bo's Stove")
+    lake.offer(lake.ann, stove)
+    expect becomes_true(10s, () => tab.is_visible("Ann has already offered to keep it."))
+  })
+}
+
+test "a keeper is warned of a tight handover, and of dates that would end it"
+    with scenarios, test_tabs {
+  play(() => {
+    (lake, stove) = with_stove()
+    lake.change_stay(lake.cy, days(4, 6))
+    lake.hand_over(lake.bo, stove, lake.cy)
+    tab = lake.open(lake.cy, "/gear")
+    expect tab.is_visible("Cy arrives on the day that Bo leaves, so agree on a time.")
+
+    tab.click("Campers")
+    tab.click("Change my dates")
+    expect not tab.is_visible(css("dialog .alert"))
+    tab.type("I arrive", "2027-07-05")
+    expect tab.is_visible("These dates would call off the handover of Bo's Stove.")
+    tab.click("Save")
+    tab.click("Gear")
+    expect tab.has_text(css(".pledge"), "Its handover is off, because someone's plans changed.")
+  })
+}
