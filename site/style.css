@@ -7,6 +7,13 @@
   --radius: 0.65rem;
   --font-size: 0.95rem;
   --font-heading: "Iowan Old Style", Charter, Georgia, serif;
+  --covered-fill: light-dark(#e4f1e7, #1b3327);
+  --covered-text: light-dark(#235c3d, #9ad7b1);
+  --short-fill: light-dark(#fdebc0, #463410);
+  --short-text: light-dark(#714700, #f7d084);
+  --gone-fill: light-dark(#fbd9cf, #52231a);
+  --gone-text: light-dark(#8f2410, #ffbbaa);
+  --stay-fill: light-dark(#5f8f8c, #4f7f7c);
 }
 
 h1, h2, h3 { overflow-wrap: anywhere }
@@ -31,6 +38,7 @@ main > section { border-top: 1px solid var(--border) }
 .pledge { display: flex; flex-wrap: wrap; align-items: center; gap: 0.4rem 0.75rem; margin: 0 }
 .pledge + .pledge { padding-top: 0.75rem; border-top: 1px solid var(--border) }
 .pledge .words { display: grid; flex: 1 1 12rem; overflow-wrap: anywhere }
+.pledge .words .row { --gap: 0.1rem 0.5rem }
 .pledge-buttons { margin-inline-start: auto }
 .pledge-buttons:not(:has(button)) { display: none }
 

@@ -5,6 +5,7 @@ import site
 import ./layout { Layout }
 import ./account_screen
 import ./campers_screen
+import ./chart_screen
 import ./gear_screen
 import ./home_screen
 import ./join_screen

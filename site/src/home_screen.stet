@@ -41,7 +41,7 @@ view HomeScreen() at "/" in HomeLayout {
 view TripCards(trips: [TripSummary]) {
   <div class="trip-cards">
     for trip in trips {
-      <a class="card trip-card" href="/trips/{trip.id}/campers">
+      <a class="card trip-card" href="/trips/{trip.id}">
         <h2 class="night-sky">{trip.details.name}</h2>
         <div class="stack">
           <TripFacts when={trip.details.dates} place={trip.details.place}/>

@@ -19,7 +19,7 @@ view JoinScreen(trip_id: Text, code: Text) at "/join/{trip_id}/{code}" in HomeLa
       <TripFacts when={@invitation.dates} place={@invitation.place}/>
     </div>
     if @invitation.has_joined {
-      <p>"You're on this trip. " <a href="/trips/{trip_id}/campers">"Open it"</a></p>
+      <p>"You're on this trip. " <a href="/trips/{trip_id}">"Open it"</a></p>
     } else if @invitation.is_over {
       <p class="alert">"This trip is over."</p>
     } else {
@@ -38,7 +38,7 @@ view JoinForm(trip_id: Text, code: Text, trip_dates: Stay) {
     key={trip_id}
     on.submit={
       await Server.invitations.accept(trip_id, code, form)
-      router.replace("/trips/{trip_id}/campers")
+      router.replace("/trips/{trip_id}")
     }
   >
     <h2>"When will you be there?"</h2>

@@ -5,15 +5,17 @@ import ./dates
 import ./pledge_buttons { PledgeButtons }
 import ./wording
 
-pub view PledgeRow(plan: Plan, pledge: Pledge) {
+// `children` goes after its name.
+pub view PledgeRow(plan: Plan, pledge: Pledge, children: view()) {
   live gear = pledge.gear
 
   <li class="pledge">
     <Avatar name={@gear.owner.name}/>
     <div class="words">
-      <p>
+      <p class="row">
         <strong>{pledge.full_title()}</strong>
-        if not @gear.label.is_blank() { <span class="muted">" · {@gear.label}"</span> }
+        if not @gear.label.is_blank() { <span class="muted">{@gear.label}</span> }
+        children()
       </p>
       <small class="muted">
         "Arrives on {dates.day(@gear.owner.stay.arrives)}. {wording.arrangement(@gear)}"

@@ -14,7 +14,7 @@ pub view NewTripDialog(on.close) {
       key={1}
       on.submit={
         trip_id = await Server.trips.start(form)
-        router.push("/trips/{trip_id}/campers")
+        router.push("/trips/{trip_id}")
       }
     >
       <TripFields trip={edit @draft}/>

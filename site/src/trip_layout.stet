@@ -14,6 +14,9 @@ pub view TripLayout(trip_id: Text, children: view()) at "/trips/{trip_id}" in La
     <header>
       <Brand/>
       <nav aria-label="This trip">
+        <a href="/trips/{trip_id}" aria-current={if is_on("") { "page" }}>
+          <Icon name={icons.moon_star}/>"Nights"
+        </a>
         <a href="/trips/{trip_id}/gear" aria-current={if is_on("gear") { "page" }}>
           <Icon name={icons.cooking_pot}/>"Gear"
         </a>

@@ -1,5 +1,10 @@
 // The sentences that say where an item is, and what's been arranged for it.
+import locale
+import time { Date }
+import ../../share/chart { Cell }
 import ../../share/gear { Gear }
+import ../../share/need { Need }
+import ../../share/plan { Pledge }
 import ./dates
 
 pub fn arrangement(gear: Gear) -> Text {
@@ -20,4 +25,21 @@ pub fn timing_warning(gear: Gear) -> Text? {
   keeper = try gear.handover.partner()
   if keeper.stay.arrives != gear.owner.stay.leaves { return none }
   "{keeper.name} arrives on the day that {gear.owner.name} leaves, so agree on a time."
+}
+
+pub fn whereabouts(gear: Gear, night: Date) -> Text {
+  if gear.holder_on(night) is some(holder) { return "Here, with {holder.name}" }
+  if gear.has_gone_home_by(night) { "Gone home with {gear.carrier().name}" } else { "Not here yet" }
+}
+
+pub fn shortage(need: Need, cell: Cell) -> Text {
+  amount = if cell.present == 0 { "none" } else { "{cell.shortfall()} short" }
+  "{need.details.name}: {amount} on {dates.day(cell.night)}"
+}
+
+// Says how many of these items have left by this night, and with whom.
+pub fn who_took(pledges: [Pledge], night: Date) -> Text {
+  carriers = pledges.filter(it => it.gear.has_gone_home_by(night)).map(it => it.gear.carrier())
+  names = Map.of(carriers, it => (it.id, it.name)).values()
+  "{carriers.size.with_noun("goes", "go")} home with {locale.list(names)}"
 }

@@ -1,0 +1,85 @@
+import test_tabs { BrowserTab, css }
+import server/scenarios { becomes_true }
+import ./group { lake_group }
+import ./keeping { with_stove }
+import ./main { play }
+
+fn squares(tab: BrowserTab, need: Str, kind: Str = ".square") -> List<Text> {
+  tab.texts(css("button{kind}[aria-label^={need}]"))
+}
+
+test "the chart has each night's people, and what's there of what's needed"
+    with scenarios, test_tabs {
+  play(() => {
+    (lake, _) = with_stove()
+    tent = lake.add_need("Tent", rate: :one_per(2))
+    for owner in [lake.bo, lake.cy] { _ = lake.pledge(owner, tent) }
+    tab = lake.open(lake.ann)
+
+    expect tab.is_visible("Something is short on 3 of 4 nights")
+    expect tab.texts(css(".night strong")) == ["Fri Jul 2", "Sat Jul 3", "Sun Jul 4", "Mon Jul 5"]
+    expect tab.texts(css(".night small")) == ["2 people", "5 people", "4 people", "1 person"]
+    expect squares(tab, "Stove") == ["1 of 1", "1 of 1", "0 of 1", "0 of 1"]
+    expect squares(tab, "Tent") == ["1 of 1", "2 of 3", "1 of 2", "0 of 1"]
+    expect squares(tab, "Tent", kind: ".is-short") == ["2 of 3"]
+    expect squares(tab, "Tent", kind: ".is-gone_home") == ["1 of 2", "0 of 1"]
+    expect tab.texts(css(".departure strong"))
+      == ["Stove: none on Sun Jul 4", "Tent: 1 short on Sun Jul 4"]
+    expect tab.texts(css(".departure small")) == ["1 goes home with Bo", "1 goes home with Bo"]
+
+    expect tab.count(css(".bar")) == 8 and tab.count(css(".bar[aria-label^=Cy]")) == 2
+    expect tab.count(css(".stay td:nth-child(3) .bar")) == 3
+      and tab.count(css(".stay td:nth-child(5) .bar")) == 1
+  })
+}
+
+test "a square says where each item is" with scenarios, test_tabs {
+  play(() => {
+    lake = lake_group()
+    chair = lake.add_need("Chair", rate: :one_per(1))
+    lake.hand_over(lake.bo, lake.pledge(lake.bo, chair), lake.ann)
+    for owner in [lake.bo, lake.cy, lake.ann] { _ = lake.pledge(owner, chair) }
+    tab = lake.open(lake.ann)
+
+    tab.click("Chair on Sun Jul 4: 3 of 4. Short, and some has gone home")
+    expect tab.texts(css("dialog dd")) == ["4", "4", "3", "1"]
+    expect tab.texts(css("dialog .badge"))
+      == ["Here, with Ann", "Gone home with Bo", "Here, with Cy", "Here, with Ann"]
+    tab.click("Pledge one")
+    tab.click("I'll bring it")
+    expect tab.texts(css("dialog dd")) == ["4", "4", "4", "0"]
+
+    tab.click("Close")
+    tab.click("Chair on Fri Jul 2: 4 of 2. Covered")
+    expect tab.texts(css("dialog dd")) == ["2", "2", "4", "0"] and tab.is_visible("Not here yet")
+  })
+}
+
+test "a gap closes on everyone's chart, but only once the keeper is agreed"
+    with scenarios, test_tabs {
+  play(() => {
+    (lake, stove) = with_stove()
+    tab = lake.open(lake.ann)
+    tab.click(css(".departure"))
+    expect tab.texts(css("dialog dd")) == ["4", "1", "0", "1"]
+    tab.click("Offer to keep it: Bo's Stove")
+    tab.click("Close")
+    expect tab.is_visible("Something is short on 2 of 4 nights")
+
+    lake.accept(lake.bo, stove)
+    expect becomes_true(5s, () => tab.is_visible("Every night is covered"))
+    expect tab.count(css(".departure")) == 0
+  })
+}
+
+test "a trip with no needs isn't called covered, and nor is one with no pledges"
+    with scenarios, test_tabs {
+  play(() => {
+    lake = lake_group()
+    tab = lake.open(lake.bo)
+    expect tab.is_visible("There's no gear to chart yet")
+      and not tab.is_visible("Every night is covered")
+    _ = lake.add_need("Stove")
+    expect becomes_true(5s, () => tab.is_visible("Something is short every night"))
+  })
+}
