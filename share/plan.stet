@@ -12,6 +12,8 @@ pub data Pledge {
   title: Text,  // "Tent", or "Tent #2" if its owner brings several
   may_withdraw: Bool = false,
   moves: List<Move> = [],
+  is_packed: Bool = false,  // by its owner, for the way there
+  is_loaded: Bool = false,  // by this camper, for the way home
 }
 
 pub fn Pledge.full_title(self) -> Text { "{@gear.owner.name}'s {@title}" }
@@ -43,3 +45,6 @@ pub fn Plan.possible_keepers(self, item: Gear) -> List<Camper> {
     .filter(it => it.stay.can_take_over_from(item.owner.stay))
     .sorted_by(it => -it.stay.leaves.day_number())
 }
+
+// The requests and offers that are waiting for this camper's answer.
+pub fn Plan.questions(self) -> List<Pledge> { @pledges.filter(it => it.awaits_my_answer()) }

@@ -38,9 +38,13 @@ main > section { border-top: 1px solid var(--border) }
 .pledge { display: flex; flex-wrap: wrap; align-items: center; gap: 0.4rem 0.75rem; margin: 0 }
 .pledge + .pledge { padding-top: 0.75rem; border-top: 1px solid var(--border) }
 .pledge .words { display: grid; flex: 1 1 12rem; overflow-wrap: anywhere }
-.pledge .words .row { --gap: 0.1rem 0.5rem }
+.pledge .words .row { margin: 0; --gap: 0.1rem 0.5rem }
 .pledge-buttons { margin-inline-start: auto }
 .pledge-buttons:not(:has(button)) { display: none }
+
+@media print {
+  .screen-only, .pledge-buttons { display: none }
+}
 
 .sign-in { width: 100%; max-width: 24rem; margin-inline: auto }
 .signed-out { visibility: hidden }

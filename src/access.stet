@@ -118,6 +118,18 @@ pub fn Viewer.item(self, db: State, id: Str) -> Item {
   db.items.get((@trip_id, id)) else fail calls.not_found("That item is no longer pledged.")
 }
 
+pub fn Viewer.own_item(self, db: State, id: Str) -> Item {
+  item = @item(db, id)
+  if item.owner_id != @id { fail calls.forbidden("Only its owner can do that.") }
+  item
+}
+
+pub fn Viewer.item_to_take_home(self, db: State, id: Str) -> Item {
+  carrier = @gear(db, id).carrier()
+  if carrier.id != @id { fail calls.forbidden("{carrier.name} is taking that home.") }
+  @item(db, id)
+}
+
 pub fn Viewer.gear(self, db: State, id: Str) -> Gear {
   item = @item(db, id)
   Gear {
@@ -135,12 +147,6 @@ pub fn Viewer.gear(self, db: State, id: Str) -> Gear {
       :lapsed => :lapsed
     },
   }
-}
-
-pub fn Viewer.own_gear(self, db: State, id: Str) -> Gear {
-  found = @gear(db, id)
-  if found.owner.id != @id { fail calls.forbidden("Only its owner can do that.") }
-  found
 }
 
 pub fn Viewer.all_gear(self, db: State) -> List<Gear> {

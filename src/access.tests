@@ -10,6 +10,7 @@ import ./trips { lake_trip }
 import ./invitations
 import ./needs
 import ./pledges
+import ./packing
 
 // This fails if one group can see or change another's trip. It finds each export by itself.
 test "each route keeps groups apart" with scenarios {
@@ -46,6 +47,8 @@ fn set_up_group(name: Str) -> Customer {
   group.offer(group.ann, item)
   group.call_off(group.bo, item)
   group.hand_over(group.bo, item, group.ann)
+  group.bo.send(Server.packing.set_packed(item, trip, true))
+  group.ann.send(Server.packing.set_loaded(item, trip, true))
   group.bo.send(Server.pledges.withdraw(trip, group.seen(group.pledge(group.bo, stove))))
 
   Customer { people: [group.ann, group.bo], refused: [(signed_out, "/_calls/account/my_name")] }

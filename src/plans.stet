@@ -33,14 +33,18 @@ fn may_pledge(db: State, viewer: Viewer, now: Moment) -> Bool {
 }
 
 fn pledges_for(db: State, viewer: Viewer, now: Moment) -> List<Pledge> {
-  me = viewer.me(db)
-  with_titles(viewer.all_gear(db)).map(((gear, title)) => Pledge {
-    gear,
-    title,
-    may_withdraw: gear.owner.id == viewer.id and may_pledge(db, viewer, now),
-    moves: Move.all.filter(
-      move => not viewer.is_trip_over(now) and moves.refusal(gear, me, move, now) is none
-    ),
+  (me, may_withdraw_own) = (viewer.me(db), may_pledge(db, viewer, now))
+  open_moves: List<Move> = if viewer.is_trip_over(now) { [] } else { Move.all }
+  with_titles(viewer.all_gear(db)).map(((gear, title)) => {
+    item = viewer.item(db, gear.id)
+    Pledge {
+      gear,
+      title,
+      may_withdraw: may_withdraw_own and item.owner_id == me.id,
+      moves: open_moves.filter(move => moves.refusal(gear, me, move, now) is none),
+      is_packed: item.is_packed,
+      is_loaded: item.loaded_by == me.id,
+    }
   })
 }
 
@@ -51,6 +55,7 @@ pub data TripSummary {
   people: Int,
   has_needs: Bool,
   short_nights: Int,
+  questions: Int,
 }
 
 // Lists the soonest trip first.
@@ -68,5 +73,6 @@ fn summary(plan: Plan) -> TripSummary {
     people: plan.campers.sum(camper => camper.party),
     has_needs: not plan.needs.is_empty(),
     short_nights: Chart(plan).short_nights(),
+    questions: plan.questions().size,
   }
 }

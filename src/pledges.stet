@@ -31,7 +31,8 @@ export mutation add(
 export mutation withdraw(edit db: State, edit tx: Tx, trip_id: Text, seen: Seen<Gear>) {
   viewer = access.planner(db, tx, trip_id)
   item_id = seen.value.id
-  seen.check_unchanged(viewer.own_gear(db, item_id))
+  _ = viewer.own_item(db, item_id)
+  seen.check_unchanged(viewer.gear(db, item_id))
   viewer.check_has_not_left(db, tx.now)
   db.items.remove((trip_id, item_id))
 }

@@ -7,6 +7,7 @@ import ./campers
 import ./invitations
 import ./keeping
 import ./needs
+import ./packing
 import ./plans
 import ./pledges
 import ./reset
@@ -27,6 +28,7 @@ pub fn add(edit router: backend.Router) {
   invitations.add_routes(edit router)
   keeping.add_routes(edit router)
   needs.add_routes(edit router)
+  packing.add_routes(edit router)
   plans.add_routes(edit router)
   pledges.add_routes(edit router)
   reset.add_routes(edit router)

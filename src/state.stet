@@ -30,7 +30,15 @@ pub CamperIndexes is store.Indexes<(Text, Text), Private<Membership>> {
 
 pub data SavedNeed { details: NeedDetails }
 
-pub data Item { need_id: Text, owner_id: Text, label: Label, handover: Handover<Text> = :unplanned }
+pub data Item {
+  need_id: Text,
+  owner_id: Text,
+  label: Label,
+  handover: Handover<Text> = :unplanned,
+  is_packed: Bool = false,
+  // Who has ticked it off for the way home. It's an id so that a new keeper starts with no tick.
+  loaded_by: Text? = none,
+}
 
 pub type State {
   // By user id. Show these to others, and not email addresses.

@@ -9,6 +9,7 @@ import ./chart_screen
 import ./gear_screen
 import ./home_screen
 import ./join_screen
+import ./packing_screen
 import ./reset_screens
 import ./welcome { Welcome }
 

@@ -8,25 +8,19 @@ import ../../share/plan { Plan }
 import ../../src/plans
 import ./dates
 import ./invitation_link { InvitationLink }
-import ./stay_form { StayDialog }
+import ./stay_form { ChangeDatesButton }
 import ./trip_layout { TripLayout }
 
 view CampersScreen(trip_id: Text) at "/trips/{trip_id}/campers" in TripLayout {
   live plan = await Server.plans.one(trip_id)
-  var is_editing_dates = false
 
   <title>"Campers · {@plan.details.name}"</title>
   <header>
     <h2>"Who's coming"</h2>
-    if not @plan.is_over {
-      <button class="primary" on.click={@is_editing_dates = true}>"Change my dates"</button>
-    }
+    <ChangeDatesButton plan={@plan} class="primary"/>
   </header>
   <CamperTable plan={@plan}/>
   if @plan.may_organize and not @plan.is_over { <InvitationLink trip_id={trip_id}/> }
-  if @is_editing_dates {
-    <StayDialog plan={@plan} on.close={@is_editing_dates = false}/>
-  }
 }
 
 data CamperRow { id: Text, name: Text, arrives: Date, leaves: Date, nights: Int, party: Int }

@@ -48,6 +48,11 @@ view TripCards(trips: [TripSummary]) {
           <p class="row">
             <span class="badge">{trip.people.with_noun("person", "people")}</span>
             if trip.has_needs { <ShortageBadge short_nights={trip.short_nights}/> }
+            if trip.questions > 0 {
+              <span class="badge danger">
+                "{trip.questions.with_noun("question", "questions")} for you"
+              </span>
+            }
           </p>
         </div>
       </a>

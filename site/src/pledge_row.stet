@@ -1,7 +1,6 @@
 // One pledged item in a list, with what this camper can do about it.
 import avatar { Avatar }
 import ../../share/plan { Plan, Pledge }
-import ./dates
 import ./pledge_buttons { PledgeButtons }
 import ./wording
 
@@ -17,9 +16,7 @@ pub view PledgeRow(plan: Plan, pledge: Pledge, children: view()) {
         if not @gear.label.is_blank() { <span class="muted">{@gear.label}</span> }
         children()
       </p>
-      <small class="muted">
-        "Arrives on {dates.day(@gear.owner.stay.arrives)}. {wording.arrangement(@gear)}"
-      </small>
+      <small class="muted">{wording.summary(pledge)}</small>
       if wording.timing_warning(@gear) is some(warning) { <small class="warning">{warning}</small> }
     </div>
     <PledgeButtons plan={plan} pledge={pledge}/>

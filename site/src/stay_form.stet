@@ -7,7 +7,16 @@ import ./dates
 import ./forms { Field, FormButtons, FormDialog }
 import ../../share/stay { Stay }
 
-pub view StayDialog(plan: Plan, on.close) {
+pub view ChangeDatesButton(plan: Plan, ...button) {
+  var is_open = false
+
+  if not plan.is_over {
+    <button on.click={@is_open = true} ...>"Change my dates"</button>
+  }
+  if @is_open { <StayDialog plan={plan} on.close={@is_open = false}/> }
+}
+
+view StayDialog(plan: Plan, on.close) {
   var draft = Draft.of(Attendance { stay: plan.me.stay, party: plan.me.party })
 
   <FormDialog title="Your dates" on.close={on.close()}>

@@ -1,3 +1,5 @@
+nav .badge { color: #fff; background: #b93c1c; font-weight: 600 }
+
 .banner {
   display: flex;
   align-items: start;

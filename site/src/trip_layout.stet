@@ -23,6 +23,14 @@ pub view TripLayout(trip_id: Text, children: view()) at "/trips/{trip_id}" in La
         <a href="/trips/{trip_id}/campers" aria-current={if is_on("campers") { "page" }}>
           <Icon name={icons.users}/>"Campers"
         </a>
+        <a href="/trips/{trip_id}/mine" aria-current={if is_on("mine") { "page" }}>
+          <Icon name={icons.list_checks}/>"My list"
+          if not @plan.questions().is_empty() {
+            <span class="badge danger" title="Waiting for your answer">
+              "{@plan.questions().size}"
+            </span>
+          }
+        </a>
       </nav>
       <AccountMenu name={@plan.me.name}/>
     </header>

@@ -7,6 +7,17 @@ import ../../share/need { Need }
 import ../../share/plan { Pledge }
 import ./dates
 
+// What to say under an item's name. If it's waiting for this camper's answer, that's the question.
+pub fn summary(pledge: Pledge) -> Text {
+  Gear { owner, handover, .. } = pledge.gear
+  if pledge.awaits_my_answer() and handover.partner() is some(keeper) {
+    proposal = if handover is :asked(_) { "{owner.name} asks you" } else { "{keeper.name} offers" }
+    return "{proposal} to keep it from {dates.day(owner.stay.leaves)}, and take it home on {dates.day(keeper.stay.leaves)}."
+  }
+
+  "Arrives on {dates.day(owner.stay.arrives)}. {arrangement(pledge.gear)}"
+}
+
 pub fn arrangement(gear: Gear) -> Text {
   leaving = dates.day(gear.owner.stay.leaves)
   goes_home = "Goes home on {leaving}"
@@ -18,6 +29,11 @@ pub fn arrangement(gear: Gear) -> Text {
     :declined(keeper) => "{goes_home}. {keeper.name} can't keep it."
     :lapsed => "{goes_home}. Its handover is off, because someone's plans changed."
   }
+}
+
+pub fn keepers_duty(gear: Gear) -> Text {
+  deadline = dates.day(gear.owner.stay.leaves)
+  "Get it from {gear.owner.name} by {deadline}, and give it back after the trip."
 }
 
 // If the owner and the keeper share no night, they could miss each other.
