@@ -149,6 +149,8 @@ pub fn Viewer.gear(self, db: State, id: Str) -> Gear {
   }
 }
 
-pub fn Viewer.all_gear(self, db: State) -> List<Gear> {
-  db.items.all().under(@trip_id).keys().map(key => @gear(db, key.1))
+pub fn Viewer.item_ids(self, db: State) -> List<Text> {
+  db.items.all().under(@trip_id).keys().map(key => key.1)
 }
+
+pub fn Viewer.all_gear(self, db: State) -> List<Gear> { @item_ids(db).map(id => @gear(db, id)) }

@@ -1,4 +1,4 @@
-import calls { Edit }
+import calls { Edit, Seen }
 import server/access_test { Customer }
 import server/scenarios
 import ../share/stay { days }
@@ -11,6 +11,7 @@ import ./invitations
 import ./needs
 import ./pledges
 import ./packing
+import ./campers
 
 // This fails if one group can see or change another's trip. It finds each export by itself.
 test "each route keeps groups apart" with scenarios {
@@ -51,5 +52,10 @@ fn set_up_group(name: Str) -> Customer {
   group.ann.send(Server.packing.set_loaded(item, trip, true))
   group.bo.send(Server.pledges.withdraw(trip, group.seen(group.pledge(group.bo, stove))))
 
-  Customer { people: [group.ann, group.bo], refused: [(signed_out, "/_calls/account/my_name")] }
+  removing_cy = group.ann.new_call(Server.campers.remove(trip, Seen.of(group.plan(group.cy).me)))
+  Customer {
+    people: [group.ann, group.bo],
+    refused: [(signed_out, "/_calls/account/my_name")],
+    leavers: [(group.cy, removing_cy)],
+  }
 }

@@ -6,6 +6,7 @@ import extra/data_table
 import ../../share/camper { Camper }
 import ../../share/plan { Plan }
 import ../../src/plans
+import ./camper_menu { CamperMenu, LeaveSection }
 import ./dates
 import ./invitation_link { InvitationLink }
 import ./stay_form { ChangeDatesButton }
@@ -21,6 +22,7 @@ view CampersScreen(trip_id: Text) at "/trips/{trip_id}/campers" in TripLayout {
   </header>
   <CamperTable plan={@plan}/>
   if @plan.may_organize and not @plan.is_over { <InvitationLink trip_id={trip_id}/> }
+  if not @plan.may_organize { <LeaveSection trip_id={trip_id}/> }
 }
 
 data CamperRow { id: Text, name: Text, arrives: Date, leaves: Date, nights: Int, party: Int }
@@ -46,6 +48,7 @@ view CamperTable(plan: Plan) {
     data_table.column("leaves", "Leaves"),
     data_table.column("nights", "Nights"),
     data_table.column("party", "People"),
+    data_table.actions_column("Options"),
   ]
   live table = data_table.table(
     plan.campers.map(it => CamperRow(it)),
@@ -64,6 +67,10 @@ view CamperTable(plan: Plan) {
         </span>
         "arrives" => "{dates.day(row.arrives)}"
         "leaves" => "{dates.day(row.leaves)}"
+        "actions" => if plan.may_organize and row.id != plan.me.id {
+          camper = plan.campers.first_where(it => it.id == row.id) else return
+          <CamperMenu trip_id={plan.trip_id} camper={camper}/>
+        }
         else => "{@table.cell_text(row, field)}"
       }
     }

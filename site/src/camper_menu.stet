@@ -1,0 +1,61 @@
+// The ways that someone comes off a trip, or takes it over.
+import calls
+import icons { Icon }
+import router
+import widgets/dialog
+import widgets/menus
+import ../../share/camper { Camper }
+import ../../src/campers
+
+// What the organizer can do about another camper.
+pub view CamperMenu(trip_id: Text, camper: Camper) {
+  live decision = calls.deciding_on(camper)
+
+  fn make_organizer() {
+    detail = "You'll stay on the trip as an ordinary camper."
+    if await dialog.confirm(
+      "Make {camper.name} the organizer?",
+      detail: detail,
+      accept: "Hand it over",
+    ) {
+      await Server.campers.make_organizer(trip_id, @decision.seen)
+    }
+  }
+
+  fn remove() {
+    detail = "Their pledges go too. The invitation link is replaced, so that they can't rejoin."
+    if await dialog.confirm(
+      "Remove {camper.name}?",
+      detail: detail,
+      accept: "Remove them",
+      is_destructive: true,
+    ) {
+      await Server.campers.remove(trip_id, @decision.seen)
+    }
+  }
+
+  <menus.Menu aria-label="Options for {camper.name}" class="ghost icon small">
+    view label() { <Icon name={icons.ellipsis}/> }
+    <menus.MenuItem on.click={await make_organizer()}>"Make organizer"</menus.MenuItem>
+    <menus.MenuItem on.click={await remove()}>"Remove from the trip"</menus.MenuItem>
+  </menus.Menu>
+}
+
+pub view LeaveSection(trip_id: Text) {
+  <section>
+    <h2>"Can't come after all?"</h2>
+    <p><button on.click={leave(trip_id)}>"Drop out of this trip"</button></p>
+  </section>
+}
+
+// This isn't in the view, which goes as soon as its trip can no longer be read.
+action leave(trip_id: Text) {
+  skip if running
+
+  detail =
+    "Your pledges are taken back, and anything that you were keeping goes home with its owner."
+  if await dialog.confirm("Drop out?", detail: detail, accept: "Drop out", is_destructive: true) {
+    await Server.campers.leave(trip_id)
+    router.replace("/")
+  }
+}
