@@ -29,7 +29,7 @@ main > section { border-top: 1px solid var(--border) }
     linear-gradient(#142838, #1f4548);
 }
 
-.facts { display: flex; flex-wrap: wrap; gap: 0.25rem 1.25rem; opacity: 0.9 }
+.facts { margin: 0; display: flex; flex-wrap: wrap; gap: 0.25rem 1.25rem; opacity: 0.9 }
 .facts > span { display: inline-flex; align-items: center; gap: 0.4rem; overflow-wrap: anywhere }
 .field-pair { display: grid; gap: 1rem; grid-template-columns: repeat(auto-fit, minmax(9rem, 1fr)) }
 

@@ -1,5 +1,5 @@
 // The organizer's list of what a camp needs.
-import calls { Edit }
+import calls { Edit, Seen }
 import unicode
 import server/backend { Tx }
 import ../share/need { Need, NeedDetails }
@@ -50,6 +50,19 @@ export mutation update(
   check_name_is_free(viewer.needs(db).filter(other => other.id != need_id), details.name)
   db.needs.put((trip_id, need_id), SavedNeed { details })
   details
+}
+
+// What the organizer saw when they chose to remove a need.
+pub data Removal { need: Need, item_ids: List<Text> }
+
+export mutation remove(edit db: State, edit tx: Tx, trip_id: Text, seen: Seen<Removal>) {
+  viewer = access.planner(db, tx, trip_id)
+  viewer.check_is_organizer()
+  need = viewer.need(db, seen.value.need.id)
+  item_ids = viewer.all_gear(db).filter(it => it.need_id == need.id).map(it => it.id)
+  seen.check_unchanged(Removal { need, item_ids })
+  for item_id in item_ids { db.items.remove((trip_id, item_id)) }
+  db.needs.remove((trip_id, need.id))
 }
 
 fn check_name_is_free(others: [Need], name: Str) {

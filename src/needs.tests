@@ -59,3 +59,23 @@ test "the organizer begins with the basics, adds a need and edits another"
     expect tab.has_text(css("article", showing: "Tent"), "One for the camp")
   })
 }
+
+test "removing a need removes its pledges, but none that the organizer hasn't seen"
+    with scenarios, test_tabs {
+  play(() => {
+    lake = lake_group()
+    (stove, tent) = (lake.add_need("Stove"), lake.add_need("Tent"))
+    removing = Server.needs.remove(lake.trip, Seen.of(Removal { need: stove, item_ids: [] }))
+    expect refusal(lake.bo, removing) == "Only the organizer can do that."
+    for need in [stove, stove, tent] { _ = lake.pledge(lake.bo, need) }
+    expect lake.ann.send(removing) fails e and e.code == "changed_elsewhere"
+
+    tab = lake.open(lake.ann, "/gear")
+    tab.click("Change Stove")
+    tab.click("Remove")
+    expect tab.is_visible("That takes 2 pledged items off people's lists too.")
+    tab.click("Remove it")
+    expect tab.texts(css(".pledge strong")) == ["Bo's Tent"]
+    expect lake.pledge(lake.bo, stove) fails e and e.message == "That's no longer on the list."
+  })
+}

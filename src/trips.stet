@@ -1,7 +1,9 @@
 // Starting a trip, and changing or deleting it.
+import calls { Edit, Seen }
 import server/backend { Tx }
 import server/private_rows { Private }
 import ../share/trip_details { TripDetails }
+import ./access
 import ./calendar
 import ./limits
 import ./state { Membership, State, Trip }
@@ -19,4 +21,27 @@ export mutation start(edit db: State, edit tx: Tx, details: TripDetails) -> Text
   }))
 
   trip_id
+}
+
+// New dates leave each camper's as they were, since only they can say when they'll come.
+export mutation update(
+  edit db: State,
+  edit tx: Tx,
+  trip_id: Text,
+  change: Edit<TripDetails>,
+) -> TripDetails {
+  trip = access.editor(db, tx, trip_id).trip_to_organize()
+  details = change.over(trip.details)
+  if details.dates != trip.details.dates { calendar.check_trip_dates(details.dates, tx.now) }
+  db.trips.put(trip_id, Private(trip_id, Trip { ..trip, details }))
+  details
+}
+
+export mutation delete(edit db: State, edit tx: Tx, trip_id: Text, seen: Seen<TripDetails>) {
+  viewer = access.editor(db, tx, trip_id)
+  seen.check_unchanged(viewer.trip_to_organize().details)
+  for item_id in viewer.item_ids(db) { db.items.remove((trip_id, item_id)) }
+  for need in viewer.needs(db) { db.needs.remove((trip_id, need.id)) }
+  for camper in viewer.campers(db) { db.campers.remove((trip_id, camper.id)) }
+  db.trips.remove(trip_id)
 }

@@ -1,8 +1,11 @@
+import test_tabs { css }
 import time { Date }
 import server/scenarios { anonymous }
 import ../share/stay { Stay, days, july }
 import ./account { joined }
+import ./keeping { with_stove }
 import ./main { play, refusal }
+import ./plans
 
 pub fn lake_trip(dates: Stay) -> TripDetails {
   TripDetails { name: "Lake week", place: "Loon Lake", dates, notes: "" }
@@ -27,5 +30,42 @@ test "a trip needs an account, and from 1 to 30 nights that aren't over" with sc
     ] {
       expect refusal(ann, Server.trips.start(lake_trip(Stay { arrives, leaves }))) == reason
     }
+  })
+}
+
+test "moving a trip redraws its chart, and tells those whose dates no longer fit"
+    with scenarios, test_tabs {
+  play(() => {
+    (lake, _) = with_stove()
+    tab = lake.open(lake.ann)
+    tab.click("Edit trip")
+    tab.type("First day", "2027-07-03")
+    tab.type("Last day", "2027-07-07")
+    tab.click("Save")
+    expect tab.texts(css(".square")) == ["1 of 1", "0 of 1", "0 of 1", "–"]
+
+    notice = "The trip's dates have changed, and you're still down for Fri Jul 2 – Sun Jul 4."
+    expect lake.open(lake.bo, "/gear").is_visible(notice)
+    expect not lake.open(lake.cy, "/gear").is_visible(css(".alert"))
+  })
+}
+
+test "only the organizer edits or deletes a trip, and their others stay" with scenarios, test_tabs {
+  play(() => {
+    ((lake, stove), details) = (with_stove(), lake_trip(days(2, 6)))
+    lake.hand_over(lake.bo, stove, lake.cy)
+    _ = lake.ann.send(Server.trips.start(TripDetails { ..details, name: "Hills" }))
+    only_organizer = "Only the organizer can do that."
+    expect refusal(lake.bo, Server.trips.update(lake.trip, Edit.of(details, details)))
+      == only_organizer
+    expect refusal(lake.bo, Server.trips.delete(lake.trip, Seen.of(details))) == only_organizer
+    expect not lake.open(lake.bo, "/gear").is_visible("Edit trip")
+
+    tab = lake.open(lake.ann, "/gear")
+    tab.click("Edit trip")
+    tab.click("Delete trip")
+    tab.click("Delete it")
+    expect tab.texts(css(".trip-card h2")) == ["Hills"]
+    expect lake.bo.send(Server.plans.mine()).is_empty()
   })
 }

@@ -14,9 +14,10 @@ pub view FormDialog(title: Str, on.close, children: view()) {
   </dialog.Dialog>
 }
 
-pub view FormButtons(submit: Str, on.cancel) {
+pub view FormButtons(submit: Str, on.cancel, children: view()) {
   <footer>
     <button class="primary">{submit}</button>
     <button type="button" on.click={on.cancel()}>"Cancel"</button>
+    children()
   </footer>
 }

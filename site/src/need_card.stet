@@ -1,8 +1,11 @@
 // One need on the gear screen.
+import calls
 import icons { Icon }
+import widgets/dialog
 import widgets/menus
 import ../../share/need { Need }
 import ../../share/plan { Plan }
+import ../../src/needs { Removal }
 import ./need_forms { EditNeedDialog }
 import ./pledge_form { PledgeDialog }
 import ./pledge_row { PledgeRow }
@@ -38,11 +41,27 @@ pub view NeedCard(plan: Plan, need: Need, short_nights: Int) {
 }
 
 view NeedMenu(plan: Plan, need: Need) {
+  live item_ids = plan.pledges_for(need).map(pledge => pledge.gear.id)
+  live decision = calls.deciding_on(Removal { need, item_ids: @item_ids })
   var is_editing = false
+
+  fn remove() {
+    pledged = @item_ids.size.with_noun("pledged item", "pledged items")
+    detail = if @item_ids.is_empty() { "" } else { "That takes {pledged} off people's lists too." }
+    if await dialog.confirm(
+      "Remove “{need.details.name}”?",
+      detail: detail,
+      accept: "Remove it",
+      is_destructive: true,
+    ) {
+      await Server.needs.remove(plan.trip_id, @decision.seen)
+    }
+  }
 
   <menus.Menu aria-label="Change {need.details.name}" class="ghost icon">
     view label() { <Icon name={icons.ellipsis}/> }
     <menus.MenuItem on.click={@is_editing = true}>"Edit"</menus.MenuItem>
+    <menus.MenuItem on.click={await remove()}>"Remove"</menus.MenuItem>
   </menus.Menu>
   if @is_editing {
     <EditNeedDialog trip_id={plan.trip_id} need={need} on.close={@is_editing = false}/>

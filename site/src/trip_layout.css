@@ -1,16 +1,17 @@
 nav .badge { color: #fff; background: #b93c1c; font-weight: 600 }
 
 .banner {
-  display: flex;
-  align-items: start;
-  justify-content: space-between;
-  gap: 1rem;
+  display: grid;
+  gap: 0.4rem;
   padding: 1.6rem 1.75rem;
   border-radius: calc(var(--radius) * 1.5);
   --scene-height: 7.25rem;
 }
 
-.banner h1 { margin-bottom: 0.4rem; font-size: 2rem; line-height: 1.15 }
+.banner .row { --gap: 0.4rem 1rem }
+.banner h1 { margin: 0; font-size: 2rem; line-height: 1.15 }
+.banner button { color: inherit; background: #ffffff22 }
+.banner button:hover { background: #ffffff3a }
 
 @media (max-width: 48rem) {
   .banner { padding: 1rem 1.1rem 2.5rem; --scene-height: 5rem }
