@@ -44,14 +44,11 @@ pub view CamperMenu(trip_id: Text, camper: Camper) {
 pub view LeaveSection(trip_id: Text) {
   <section>
     <h2>"Can't come after all?"</h2>
-    <p><button on.click={leave(trip_id)}>"Drop out of this trip"</button></p>
+    <p><button on.click={await leave(trip_id)}>"Drop out of this trip"</button></p>
   </section>
 }
 
-// This isn't in the view, which goes as soon as its trip can no longer be read.
-action leave(trip_id: Text) {
-  skip if running
-
+fn leave(trip_id: Text) {
   detail =
     "Your pledges are taken back, and anything that you were keeping goes home with its owner."
   if await dialog.confirm("Drop out?", detail: detail, accept: "Drop out", is_destructive: true) {

@@ -1,5 +1,5 @@
 // The forms that start a trip and edit one.
-import calls { Seen }
+import calls
 import editing { Draft }
 import router
 import widgets/dialog
@@ -44,28 +44,24 @@ pub view EditTripDialog(trip_id: Text, details: TripDetails, on.close) {
         </p>
       }
       <FormButtons submit="Save" on.cancel={on.close()}>
-        <button type="button" class="ghost danger" on.click={delete_trip(trip_id, details)}>
-          "Delete trip"
-        </button>
+        <DeleteButton trip_id={trip_id} details={details}/>
       </FormButtons>
     </form>
   </FormDialog>
 }
 
-// This isn't in the view, which goes as soon as its trip does.
-action delete_trip(trip_id: Text, details: TripDetails) {
-  skip if running
+view DeleteButton(trip_id: Text, details: TripDetails) {
+  live decision = calls.deciding_on(details)
 
-  detail = "Everyone's dates, pledges and lists go with it. This can't be undone."
-  if await dialog.confirm(
-    "Delete “{details.name}”?",
-    detail: detail,
-    accept: "Delete it",
-    is_destructive: true,
-  ) {
-    await Server.trips.delete(trip_id, Seen.of(details))
-    router.replace("/")
+  fn delete() {
+    detail = "Everyone's dates, pledges and lists go with it. This can't be undone."
+    if await dialog.confirm("Delete “{details.name}”?", detail: detail, accept: "Delete it", is_destructive: true) {
+      await Server.trips.delete(trip_id, @decision.seen)
+      router.replace("/")
+    }
   }
+
+  <button type="button" class="ghost danger" on.click={await delete()}>"Delete trip"</button>
 }
 
 view TripFields(edit trip: Draft<TripDetails>) {
