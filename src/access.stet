@@ -93,15 +93,8 @@ pub fn Viewer.campers(self, db: State) -> List<Camper> {
 
 pub fn Viewer.me(self, db: State) -> Camper { @camper(db, @id) }
 
-// Once someone has gone home, it's too late for them to change what they brought.
 pub fn Viewer.has_left(self, db: State, now: Moment) -> Bool {
   calendar.has_passed(@me(db).stay.leaves, now)
-}
-
-pub fn Viewer.check_has_not_left(self, db: State, now: Moment) {
-  if @has_left(db, now) {
-    fail calls.invalid("By your dates, you've already left the camp.")
-  }
 }
 
 pub fn Viewer.need(self, db: State, id: Str) -> Need {

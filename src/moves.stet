@@ -7,9 +7,10 @@ import ./calendar
 
 // Returns why this camper may not make this move, or none if they may.
 pub fn refusal(gear: Gear, camper: Camper, move: Move, now: Moment) -> Text? {
-  // A late yes would have the chart count something that has really gone home.
-  if calendar.has_passed(gear.owner.stay.leaves, now) {
-    return "It's too late to change that, since {gear.owner.name} has already left the camp."
+  // A late yes would have the chart count something that has really gone home. But a handover
+  // that never happened can still be called off, which puts the chart right.
+  if move is not :call_off and calendar.has_passed(gear.owner.stay.leaves, now) {
+    return "It's too late for that, since {gear.owner.name} has already left the camp."
   }
 
   is_owner = camper.id == gear.owner.id

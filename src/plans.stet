@@ -21,27 +21,22 @@ fn plan_for(db: State, viewer: Viewer, now: Moment) -> Plan {
     is_over: viewer.is_trip_over(now),
     me: viewer.me(db),
     may_organize: viewer.is_organizer(),
-    may_pledge: may_pledge(db, viewer, now),
+    may_pledge: not viewer.is_trip_over(now) and not viewer.has_left(db, now),
     campers: viewer.campers(db).sorted_by(it => (it.stay.arrives, it.stay.leaves, it.name[..])),
     needs: viewer.needs(db),
     pledges: pledges_for(db, viewer, now),
   }
 }
 
-fn may_pledge(db: State, viewer: Viewer, now: Moment) -> Bool {
-  not viewer.is_trip_over(now) and not viewer.has_left(db, now)
-}
-
 fn pledges_for(db: State, viewer: Viewer, now: Moment) -> List<Pledge> {
-  (me, may_withdraw_own) = (viewer.me(db), may_pledge(db, viewer, now))
-  open_moves: List<Move> = if viewer.is_trip_over(now) { [] } else { Move.all }
+  (me, is_over) = (viewer.me(db), viewer.is_trip_over(now))
   with_titles(viewer.all_gear(db)).map(((gear, title)) => {
     item = viewer.item(db, gear.id)
     Pledge {
       gear,
       title,
-      may_withdraw: may_withdraw_own and item.owner_id == me.id,
-      moves: open_moves.filter(move => moves.refusal(gear, me, move, now) is none),
+      may_withdraw: not is_over and item.owner_id == me.id,
+      moves: Move.all.filter(move => not is_over and moves.refusal(gear, me, move, now) is none),
       is_packed: item.is_packed,
       is_loaded: item.loaded_by == me.id,
     }

@@ -21,7 +21,10 @@ export mutation add(
   viewer = access.planner(db, tx, trip_id)
   need = viewer.need(db, seen.value.id)
   seen.check_unchanged(need)
-  viewer.check_has_not_left(db, tx.now)
+  if viewer.has_left(db, tx.now) {
+    fail calls.invalid("By your dates, you've already left the camp.")
+  }
+
   limits.check_room_for_items(db, trip_id, viewer.id, count)
   for _ in 0..count {
     db.items.insert((trip_id, tx.new_id()), Item { need_id: need.id, owner_id: viewer.id, label })
@@ -33,6 +36,5 @@ export mutation withdraw(edit db: State, edit tx: Tx, trip_id: Text, seen: Seen<
   item_id = seen.value.id
   _ = viewer.own_item(db, item_id)
   seen.check_unchanged(viewer.gear(db, item_id))
-  viewer.check_has_not_left(db, tx.now)
   db.items.remove((trip_id, item_id))
 }

@@ -55,7 +55,12 @@ view DeleteButton(trip_id: Text, details: TripDetails) {
 
   fn delete() {
     detail = "Everyone's dates, pledges and lists go with it. This can't be undone."
-    if await dialog.confirm("Delete “{details.name}”?", detail: detail, accept: "Delete it", is_destructive: true) {
+    if await dialog.confirm(
+      "Delete “{details.name}”?",
+      detail: detail,
+      accept: "Delete it",
+      is_destructive: true,
+    ) {
       await Server.trips.delete(trip_id, @decision.seen)
       router.replace("/")
     }
