@@ -1,14 +1,15 @@
 import calls { Edit, Seen }
 import server/access_test { Customer }
-import server/scenarios
+import server/scenarios { anonymous }
+import server/two_worlds
 import ../share/stay { days }
 import ../share/trip_details { TripDetails }
 import ./account { joined }
-import ./group { Group }
+import ./group { Group, lake_group }
 import ./main { play }
 import ./trips { lake_trip }
 import ./invitations
-import ./needs
+import ./needs { Removal }
 import ./pledges
 import ./packing
 import ./campers
@@ -27,6 +28,30 @@ test "each route keeps groups apart" with scenarios {
   ])
 }
 
+// This plays a scene twice, changing only the secret, and fails if any route then sends an outsider
+// something different.
+test "even with the link, an outsider learns nothing of a trip's notes, gear or campers' dates"
+    with scenarios {
+  set_time_limit(5m)
+  two_worlds.run(
+    play,
+    worlds => {
+      (lake, outsider) = (lake_group(), joined("Mal"))
+      _ = outsider.send(Server.invitations.preview(lake.trip, lake.code))
+      _ = worlds.secretly(owner: lake.ann, outsiders: [outsider, anonymous()], () => {
+        lake.change_stay(lake.bo, days(3, 4))
+        _ = lake.pledge(lake.bo, lake.add_need("Stove"))
+        details = lake_trip(days(2, 6))
+        with_notes = Edit.of(details, TripDetails { ..details, notes: "The gate's code is 4471." })
+        lake.ann.post_call(Server.trips.update(lake.trip, with_notes))
+      })
+
+      _ = outsider.post_call(Server.campers.leave(lake.trip))
+    },
+    except: ["POST /_calls/invitations/accept"],
+  )
+}
+
 // This is called for each of two groups, on one server.
 fn set_up_group(name: Str) -> Customer {
   (organizer, signed_out) = (joined(name), joined("old-{name}"))
@@ -41,16 +66,7 @@ fn set_up_group(name: Str) -> Customer {
   _ = group.bo.send(Server.invitations.preview(trip, code))
   group.add_camper(group.bo, days(2, 4))
   group.add_camper(group.cy, days(3, 5))
-  group.ann.send(Server.needs.add_basics(trip))
-  stove = group.add_need("{name}'s stove")
-  _ = group.ann.send(Server.needs.update(trip, stove.id, Edit.of(stove.details, stove.details)))
-  item = group.pledge(group.bo, stove)
-  group.offer(group.ann, item)
-  group.call_off(group.bo, item)
-  group.hand_over(group.bo, item, group.ann)
-  group.bo.send(Server.packing.set_packed(item, trip, true))
-  group.ann.send(Server.packing.set_loaded(item, trip, true))
-  group.bo.send(Server.pledges.withdraw(trip, group.seen(group.pledge(group.bo, stove))))
+  plan_gear(group, name)
 
   removing_cy = group.ann.new_call(Server.campers.remove(trip, Seen.of(group.plan(group.cy).me)))
   Customer {
@@ -58,4 +74,22 @@ fn set_up_group(name: Str) -> Customer {
     refused: [(signed_out, "/_calls/account/my_name")],
     leavers: [(group.cy, removing_cy)],
   }
+}
+
+// Sends the calls whose arguments have to agree, which the tests above can't make up.
+fn plan_gear(group: Group, name: Str) {
+  trip = group.trip
+  group.ann.send(Server.needs.add_basics(trip))
+  unwanted = Removal { need: group.add_need("{name}'s kayak"), item_ids: [] }
+  group.ann.send(Server.needs.remove(trip, Seen.of(unwanted)))
+  stove = group.add_need("{name}'s stove")
+  _ = group.ann.send(Server.needs.update(trip, stove.id, Edit.of(stove.details, stove.details)))
+
+  item = group.pledge(group.bo, stove)
+  group.offer(group.ann, item)
+  group.call_off(group.bo, item)
+  group.hand_over(group.bo, item, group.ann)
+  group.bo.send(Server.packing.set_packed(item, trip, true))
+  group.ann.send(Server.packing.set_loaded(item, trip, true))
+  group.bo.send(Server.pledges.withdraw(trip, group.seen(group.pledge(group.bo, stove))))
 }
