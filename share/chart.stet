@@ -62,3 +62,11 @@ pub fn Chart.short_nights(self) -> Int {
   short_cells = @rows.flat_map(row => row.cells.filter(cell => cell.shortfall() > 0))
   Set.of(short_cells.map(cell => cell.night)).size
 }
+
+// For each need, the first night that's short after some of it has gone home. The earliest is
+// first.
+pub fn Chart.departures(self) -> List<(Need, Cell)> {
+  @rows
+    .filter_map(row => (row.need, try row.cells.first_where(it => it.status() is :gone_home)))
+    .sorted_by(((_, cell)) => cell.night)
+}

@@ -83,3 +83,16 @@ test "a trip with no needs isn't called covered, and nor is one with no pledges"
     expect becomes_true(5s, () => tab.is_visible("Something is short every night"))
   })
 }
+
+test "the three earliest departures are picked out, and the rest are counted"
+    with scenarios, test_tabs {
+  play(() => {
+    lake = lake_group()
+    for name in ["Axe", "Pot", "Tarp"] { _ = lake.pledge(lake.cy, lake.add_need(name)) }
+    _ = lake.pledge(lake.bo, lake.add_need("Stove"))
+    tab = lake.open(lake.ann)
+    expect tab.texts(css(".departure strong"))
+      == ["Stove: none on Sun Jul 4", "Axe: none on Mon Jul 5", "Pot: none on Mon Jul 5"]
+    expect tab.is_visible("The chart has 1 more, in red.")
+  })
+}

@@ -49,6 +49,7 @@ test "a newcomer follows the copied link, creates an account and joins" with sce
     expect anns_tab.copied() is some(link) and link.ends_with(path)
 
     tab = open_tab(path)
+    expect tab.has_text(css(".alert"), "You've been invited on a trip.")
     join_by_form(tab, "Di")
     expect tab.is_visible("Ann invites you to") and tab.is_visible("Lake week")
     tab.type("I arrive", "2027-07-05")

@@ -63,7 +63,8 @@ test "a keeper is warned of a tight handover, and of dates that would end it"
     tab = lake.open(lake.cy, "/gear")
     expect tab.is_visible("Cy arrives on the day that Bo leaves, so agree on a time.")
 
-    tab.click("Campers")
+    tab.click("My list")
+    expect tab.has_text(css(".take-home"), "so agree on a time.")
     tab.click("Change my dates")
     expect not tab.is_visible(css("dialog .alert"))
     tab.type("I arrive", "2027-07-05")

@@ -42,11 +42,8 @@ pub view CellDialog(plan: Plan, chart: Chart, spot: Spot, on.close) {
         if pledges.is_empty() { <li class="muted">"Nobody has pledged one yet."</li> }
       </ul>
       <footer class="row">
-        if plan.may_pledge and plan.me.stay.arrives <= spot.night {
-          <button
-            class.primary={cell.shortfall() > 0 and plan.me.stay.has_night(spot.night)}
-            on.click={@is_pledging = true}
-          >
+        if plan.may_pledge and plan.me.stay.has_night(spot.night) {
+          <button class.primary={cell.shortfall() > 0} on.click={@is_pledging = true}>
             "Pledge one"
           </button>
         }

@@ -1,4 +1,5 @@
 .notes { white-space: pre-line; overflow-wrap: anywhere }
+.empty .row { margin-top: 0.75rem }
 .departures { display: grid; gap: 0.6rem; grid-template-columns: repeat(auto-fill, minmax(min(100%, 19rem), 1fr)) }
 .departures:not(:has(button)) { display: none }
 

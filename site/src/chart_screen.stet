@@ -26,8 +26,8 @@ view ChartScreen(trip_id: Text) at "/trips/{trip_id}" in TripLayout {
       </hgroup>
     </header>
     <Departures plan={@plan} chart={@chart} on.open={@opened = value}/>
+    <ChartTable chart={@chart} campers={@plan.campers} on.open={@opened = value}/>
   }
-  <ChartTable chart={@chart} campers={@plan.campers} on.open={@opened = value}/>
   if @opened is some(spot) {
     <CellDialog plan={@plan} chart={@chart} spot={spot} on.close={@opened = none}/>
   }
@@ -39,28 +39,35 @@ fn headline(chart: Chart) -> Text {
   "Something is short on {chart.short_nights()} of {dates.nights(chart.nights.size)}"
 }
 
-// For each need, the first shortage that comes of gear going home.
+// Any more would push the chart off the screen.
+const max_departures = 3
+
 view Departures(plan: Plan, chart: Chart, on.open: Spot) {
+  live departures = chart.departures()
+
   <div class="departures">
-    for row in chart.rows key row.need.id {
-      cell = row.cells.first_where(it => it.status() is :gone_home) else continue
+    for (need, cell) in @departures[..min(@departures.size, max_departures)] key need.id {
       <button
         class="plain departure"
-        on.click={on.open(Spot { need_id: row.need.id, night: cell.night })}
+        on.click={on.open(Spot { need_id: need.id, night: cell.night })}
       >
         <Icon name={icons.car}/>
         <span>
-          <strong>{wording.shortage(row.need, cell)}</strong>
-          <small>{wording.who_took(plan.pledges_for(row.need), cell.night)}</small>
+          <strong>{wording.shortage(need, cell)}</strong>
+          <small>{wording.who_took(plan.pledges_for(need), cell.night)}</small>
         </span>
         <Icon name={icons.chevron_right}/>
       </button>
+    }
+    if @departures.size > max_departures {
+      <small class="muted">"The chart has {@departures.size - max_departures} more, in red."</small>
     }
   </div>
 }
 
 view FirstSteps(plan: Plan) {
   <div class="empty">
+    <Icon name={icons.moon_star}/>
     <h2>"There's no gear to chart yet"</h2>
     if plan.may_edit_needs() {
       <p>"List what the camp needs, and then invite the others."</p>

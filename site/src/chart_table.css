@@ -1,8 +1,11 @@
 /* The data table draws most of the cells, so these rules reach them with :global. */
 .chart { padding: 0.75rem 1.25rem 1rem; --background: var(--card) }
+
+/* The table gives itself a width that suits text, and these columns can be much narrower. */
+.chart :global(table) { width: 100% !important; min-width: 0 !important; table-layout: auto }
 .chart :global(tr) { --row-background: var(--card) }
 .chart :global(td) { height: auto; padding: 3px; border: 0; background: var(--card) }
-.chart :global(td:first-child) { width: 13rem; min-width: 9rem; padding-inline: 0 0.5rem; line-height: 1.25; white-space: normal; overflow-wrap: anywhere }
+.chart :global(td:first-child) { width: 13rem; min-width: 12rem; padding-inline: 0 0.5rem; line-height: 1.25; white-space: normal; overflow-wrap: anywhere }
 .chart th { padding: 0.4rem 0 0.5rem; border: 0; box-shadow: none; background: var(--card) }
 .chart small { display: block; color: var(--muted-foreground); font-weight: 400 }
 .chart th.night { color: var(--foreground); text-align: center }
@@ -39,7 +42,10 @@ td:has(+ td .bar) .bar { margin-inline-end: 0; border-start-end-radius: 0; borde
 
 @media (max-width: 48rem) {
   .chart { padding-inline: 0.75rem; font-size: 0.85rem }
-  .chart :global(td:first-child) { width: 5.5rem; min-width: 5.5rem }
+  .chart :global(td:first-child) { width: 4.75rem; min-width: 4.75rem; padding-inline: 0 }
+  .chart th.night { font-size: 0.75rem }
+  .night span { display: block }
+  .night small { font-size: 0.65rem; white-space: nowrap }
   .chart :global(td) small { display: none }
-  .square { flex-direction: column; gap: 0; min-width: 3.4rem; height: 2.75rem; font-size: 0.8rem }
+  .square { flex-direction: column; gap: 0; min-width: 2.75rem; height: 2.75rem; font-size: 0.75rem }
 }

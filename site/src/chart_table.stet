@@ -38,6 +38,7 @@ pub view ChartTable(chart: Chart, campers: [Camper], on.open: Spot) {
       label="Gear and campers on each night"
       cards={false}
       class="pin-first"
+      style.max-height="85dvh"
     >
       view header(index, column) {
         if chart.nights.get(index - 1) is some(night) {
@@ -69,13 +70,13 @@ pub view ChartTable(chart: Chart, campers: [Camper], on.open: Spot) {
         for camper in campers { <StayRow camper={camper} nights={chart.nights}/> }
       }
     </data_table.Table>
-    if not chart.rows.is_empty() { <Legend/> }
+    <Legend/>
   </div>
 }
 
 view NightHeader(night: Night) {
   <th scope="col" class="night">
-    <strong>{dates.day(night.date)}</strong>
+    <strong><span>"{dates.weekday(night.date)} "</span>{dates.month_and_day(night.date)}</strong>
     <small>{night.people.with_noun("person", "people")}</small>
   </th>
 }

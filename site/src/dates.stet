@@ -6,8 +6,11 @@ import ../../share/stay { Stay }
 // As in "Fri".
 pub fn weekday(date: Date) -> Text { locale.date(date, :short_weekday) }
 
+// As in "Jul 2".
+pub fn month_and_day(date: Date) -> Text { locale.date(date, :month_and_day) }
+
 // As in "Fri Jul 2".
-pub fn day(date: Date) -> Text { "{weekday(date)} {locale.date(date, :month_and_day)}" }
+pub fn day(date: Date) -> Text { "{weekday(date)} {month_and_day(date)}" }
 
 pub fn span(stay: Stay) -> Text { "{day(stay.arrives)} – {day(stay.leaves)}" }
 

@@ -20,6 +20,7 @@ pub view NewTripDialog(on.close) {
       }
     >
       <TripFields trip={edit @draft}/>
+      <p class="muted">"You'll be down for every night. You can change that under Campers."</p>
       <FormButtons submit="Start planning" on.cancel={on.close()}/>
     </form>
   </FormDialog>

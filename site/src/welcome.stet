@@ -1,3 +1,4 @@
+import router
 import ./sign_in { SignInForm }
 
 // What a visitor sees in place of any screen that needs an account.
@@ -10,6 +11,11 @@ pub view Welcome() {
       </p>
     </div>
     <div class="stack entry">
+      if router.segments().first() == "join" {
+        <p class="alert primary sign-in">
+          "You've been invited on a trip. Sign in, or create an account, to see it."
+        </p>
+      }
       <SignInForm/>
     </div>
   </main>
