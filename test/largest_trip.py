@@ -1,0 +1,99 @@
+#!/usr/bin/env python3
+"""Fills a trip to every limit on the built server, and then reads it, changes it and deletes it."""
+import http.client
+import json
+import os
+import re
+import subprocess
+import time
+import uuid
+from datetime import date, timedelta
+from pathlib import Path
+
+LOG = Path("server.log")
+DATES = {"arrives": str(date.today()), "leaves": str(date.today() + timedelta(days=30))}
+
+
+def wait_for_log(pattern, start=0):
+    for _ in range(3000):
+        if found := re.search(pattern, LOG.read_text()[start:]):
+            return found
+        time.sleep(0.01)
+    raise TimeoutError(f"the server never logged {pattern}:\n{LOG.read_text()[start:]}")
+
+
+class Camper:
+    def __init__(self, name):
+        self.cookie = ""
+        account = {"name": name, "email": f"{name}@example.com", "password": "a-long-password"}
+        start = len(LOG.read_text())
+        self.call("account/join", **account)
+        code = wait_for_log(r"mail: +(\w{4}-\w{4}-\w{4})", start)[1]
+        self.call("account/join", **account, code=code)
+
+    def call(self, export, **arguments):
+        connection = http.client.HTTPConnection("127.0.0.1", int(os.environ["PORT"]), timeout=60)
+        connection.request("POST", f"/_calls/{export}", json.dumps(arguments), {
+            "content-type": "application/json",
+            "cookie": self.cookie,
+            "idempotency-key": str(uuid.uuid4()),
+            "origin": os.environ["URL"],
+        })
+        reply = connection.getresponse()
+        body = reply.read()
+        assert reply.status == 200, f"{export} got {reply.status}: {body}"
+        if cookies := reply.headers.get_all("set-cookie"):
+            self.cookie = "; ".join(cookie.split(";")[0] for cookie in cookies)
+        return json.loads(body)
+
+    def timed(self, export, **arguments):
+        began = time.monotonic()
+        result = self.call(export, **arguments)
+        print(f"{export} took {time.monotonic() - began:.2f} s")
+        return result
+
+
+def fill_trip(organizer, details):
+    trip = organizer.call("trips/start", details=details)
+    for number in range(100):
+        organizer.call("needs/add", trip_id=trip, details={"name": f"Thing {number}"})
+
+    code = organizer.call("invitations/code", trip_id=trip)
+    others = [Camper(f"camper{number}") for number in range(49)]
+    for camper in others:
+        attendance = {"stay": DATES, "party": 12}
+        camper.call("invitations/accept", trip_id=trip, code=code, attendance=attendance)
+
+    needs = organizer.call("plans/one", trip_id=trip)["needs"]
+    for camper in [organizer] + others:
+        for _ in range(10):
+            need = needs.pop(0)
+            needs.append(need)
+            camper.call("pledges/add", trip_id=trip, seen=need, count=10, label="")
+    return trip
+
+
+def check_largest_trip():
+    organizer = Camper("ann")
+    details = {"name": "Jamboree", "place": "", "dates": DATES, "notes": ""}
+    trip = fill_trip(organizer, details)
+
+    assert len(organizer.timed("plans/one", trip_id=trip)["pledges"]) == 5000
+    [summary] = organizer.timed("plans/mine")
+    assert (summary["people"], summary["short_nights"]) == (1 + 49 * 12, 0)
+
+    change = {"was": {"stay": DATES, "party": 1}, "now": {"stay": DATES, "party": 2}}
+    organizer.timed("campers/set_dates", trip_id=trip, change=change)
+    organizer.timed("trips/delete", trip_id=trip, seen=details)
+    assert organizer.call("plans/mine") == []
+
+
+with LOG.open("w") as log:
+    settings = os.environ | {"SMTP": "log"}
+    server = subprocess.Popen([os.environ["PROGRAM"]], env=settings, stdout=log, stderr=log)
+try:
+    wait_for_log("listening on")
+    check_largest_trip()
+finally:
+    server.terminate()
+    server.wait()
