@@ -5,8 +5,8 @@ The brief leaves these open. Each says what the app does for now.
 
 - **Does gear count if its keeper arrives before its owner?** No. It comes with its owner, so it counts from the owner's first night.
 - **Can a keeper arrive on the day that the owner leaves?** Yes, though they share no night. Both are told to agree on a time.
-- **Can a keeper pass an item on to a second keeper?** No. The keeper takes it home. Until the owner has left, either can call it off, and someone else can be asked.
-- **Does an agreement survive a change of dates?** Yes, while the keeper is still there on the day that the owner leaves, and stays longer. Otherwise it's off, and has to be agreed afresh.
+- **Can a keeper pass an item on to a second keeper?** No. The keeper takes it home. Either can call it off, and until the owner has left, someone else can then be asked.
+- **Does an agreement survive a change of dates?** Yes, while the keeper is still there on the day that the owner leaves, and stays longer, even if they'd now keep it for more nights. Otherwise it's off, and has to be agreed afresh.
 - **Who is the organizer?** Whoever starts a trip. Nobody is in charge of the whole site.
 
 ## Rules that always hold
@@ -27,3 +27,15 @@ Gear:
 - Every item is on one person's list to bring, and on one person's list to take home.
 
 ## Other rules
+- You're there from the night of the day that you arrive until the night before the day that you leave. Your dates have to be inside the trip's when you enter them.
+- A camper's party can have up to 12 people, who all count toward needs. Nothing is needed on a night when nobody is there.
+- Every listed need is essential, and no two on a trip have the same name. People may pledge more than is needed.
+- Editing a need keeps its pledges, and removing it removes them.
+- An item has one open request or offer at a time. These show in the app, and aren't mailed.
+- Moving a trip leaves everyone's dates alone. Those whose dates no longer fit are asked to change them.
+- Dropping out, or being removed, takes back your pledges and ends your handovers. Removing someone also replaces the invitation link.
+- An organizer has to hand the job to another camper before dropping out.
+- A day has passed once it's over in every time zone. A trip can't be given dates that have all passed.
+- Once the day that you leave has passed, you can't pledge, and nobody can become your gear's keeper. A pledge or a handover can still be called off, in case it never happened.
+- Once a trip is over, nobody can join it, enter dates, or edit its needs, pledges or handovers. People can still tick their lists and drop out, and the organizer can still edit or delete the trip.
+- A trip has up to 30 nights, 50 campers and 100 needs. A camper can pledge 100 items for each trip, and be on 100 trips.
