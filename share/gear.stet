@@ -20,7 +20,7 @@ pub data Gear {
 // Who takes it home. The server calls off a handover whose dates don't fit, but testing them here
 // lets the claims below hold for any Gear at all.
 pub fn Gear.carrier(self) -> Camper {
-  if @handover is :agreed(keeper) and keeper.stay.can_take_over_from(@owner.stay) {
+  if @handover.keeper() is some(keeper) and keeper.stay.can_take_over_from(@owner.stay) {
     keeper
   } else {
     @owner

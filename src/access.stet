@@ -1,6 +1,5 @@
-// Who may see and do what. A trip's rows can only be read through a Viewer, and only its campers
-// can get one. So queries and mutations don't test the caller themselves. moves.stet has the part
-// that's about handovers.
+// Who may see and do what. Queries and mutations get a trip's rows from a Viewer, which only its
+// campers can have, and don't test the caller themselves. moves.stet has the part about handovers.
 import calls
 import sha256
 import server/backend { Tx, User }

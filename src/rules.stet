@@ -65,8 +65,8 @@ pub State is saved_state.Stored {
     proved require kept_consent
 
     one_keeper = items.all_changes(before.items, (_, old_item, new_item) => {
-      match (old_item?.handover.keeper(), new_item?.handover.partner()) {
-        (some(keeper), some(partner)) => keeper == partner
+      match (old_item?.handover, new_item?.handover) {
+        (some(:agreed(keeper)), some(:asked(id) | :offered(id) | :agreed(id))) => id == keeper
         else => true
       }
     })
