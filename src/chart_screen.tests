@@ -27,6 +27,7 @@ test "the chart has each night's people, and what's there of what's needed"
       == ["Stove: none on Sun Jul 4", "Tent: 1 short on Sun Jul 4"]
     expect tab.texts(css(".departure small")) == ["1 goes home with Bo", "1 goes home with Bo"]
 
+    expect tab.texts(css(".stay td:first-child")) == ["Bo", "Ann", "Cy +2"]
     expect tab.count(css(".bar")) == 8 and tab.count(css(".bar[aria-label^=Cy]")) == 2
     expect tab.count(css(".stay td:nth-child(3) .bar")) == 3
       and tab.count(css(".stay td:nth-child(5) .bar")) == 1
@@ -94,5 +95,17 @@ test "the three earliest departures are picked out, and the rest are counted"
     expect tab.texts(css(".departure strong"))
       == ["Stove: none on Sun Jul 4", "Axe: none on Mon Jul 5", "Pot: none on Mon Jul 5"]
     expect tab.is_visible("The chart has 1 more, in red.")
+  })
+}
+
+test "a keeper who leaves early is the one who takes the stove home" with scenarios, test_tabs {
+  play(() => {
+    (lake, stove) = with_stove()
+    lake.hand_over(lake.bo, stove, lake.cy)
+    tab = lake.open(lake.ann)
+    expect squares(tab, "Stove") == ["1 of 1", "1 of 1", "1 of 1", "0 of 1"]
+    expect tab.is_visible("Stove: none on Mon Jul 5") and tab.is_visible("1 goes home with Cy")
+    tab.click(css(".departure"))
+    expect tab.is_visible("Gone home with Cy")
   })
 }

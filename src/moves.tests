@@ -33,6 +33,7 @@ test "Bo asks Cy, who says no, and then takes up Ann's offer" with scenarios, te
     expect ann.has_text(css("body"), "has changed since")
     ann.click("Offer to keep it: Bo's Stove")
     wait(5s)
+    expect bo.is_visible("Ann offers to keep it from Sun Jul 4, and take it home on Tue Jul 6.")
     bo.click("Accept: Bo's Stove")
     expect bo.has_text(css(".pledge"), "Ann keeps it from Sun Jul 4 to Tue Jul 6.")
 

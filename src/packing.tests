@@ -21,6 +21,7 @@ test "an item moves to its keeper's list to take home when they accept" with sce
     expect cy.texts(css(".take-home strong")) == ["Bo's Stove"]
       and cy.count(css(".bring strong")) == 0
     expect cy.is_visible("Get it from Bo by Sun Jul 4, and give it back after the trip.")
+    expect cy.is_visible("Bring on Sat Jul 3") and cy.is_visible("Take home on Mon Jul 5")
     expect cy.count(css("nav .badge")) == 0
 
     bo = lake.open(lake.bo, "/mine")

@@ -1,7 +1,10 @@
+import calls { Edit }
 import test_tabs { css }
 import server/scenarios { wait }
+import ../share/need { NeedDetails }
 import ./group { lake_group }
 import ./main { play, refusal }
+import ./needs
 
 test "a camper pledges two tents, and takes one back" with scenarios, test_tabs {
   play(() => {
@@ -39,5 +42,15 @@ test "an item is pledged once, whatever the network does" with scenarios, test_t
     tab.click("I'll bring it")
     wait(45s)
     expect lake.plan(lake.ann).pledges.size == 1 and not tab.is_visible("I'll bring it")
+  })
+}
+
+test "nobody pledges a kayak when their screen says stove" with scenarios {
+  play(() => {
+    lake = lake_group()
+    stove = lake.add_need("Stove")
+    renaming = Edit.of(stove.details, NeedDetails { name: "Kayak" })
+    _ = lake.ann.send(Server.needs.update(lake.trip, stove.id, renaming))
+    expect lake.pledge(lake.bo, stove) fails e and e.code == "changed_elsewhere"
   })
 }
