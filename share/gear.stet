@@ -20,6 +20,17 @@ pub data Gear {
 // Who takes it home. The server calls off a handover whose dates don't fit, but testing them here
 // lets the claims below hold for any Gear at all.
 pub fn Gear.carrier(self) -> Camper {
+  // It's the agreed keeper, if they're there to take it over, or else the owner.
+  claim if @handover is :agreed(keeper)
+      and keeper.stay.arrives <= @owner.stay.leaves < keeper.stay.leaves {
+    result == keeper
+  } else {
+    result == @owner
+  }
+
+  // Nobody drives off with it while its owner is still camping.
+  claim result.stay.leaves >= @owner.stay.leaves
+
   if @handover.keeper() is some(keeper) and keeper.stay.can_take_over_from(@owner.stay) {
     keeper
   } else {
