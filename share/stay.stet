@@ -10,7 +10,14 @@ pub fn Stay.night_count(self) -> Int { time.days_between(@arrives, @leaves) }
 
 pub fn Stay.has_night(self, night: Date) -> Bool { @arrives <= night and night < @leaves }
 
-pub fn Stay.nights(self) -> List<Date> { @arrives.through(@leaves).filter(day => @has_night(day)) }
+pub fn Stay.nights(self) -> List<Date> {
+  claim every night: Date { result.has(night) == (@arrives <= night < @leaves) }
+  claim every i in 0..result.size {
+    every j in 0..i { result[j] < result[i] }
+  }
+
+  @arrives.through(@leaves).filter(day => @has_night(day))
+}
 
 pub fn Stay.is_valid(self) -> Bool { @arrives < @leaves and @night_count() <= max_nights }
 
