@@ -1,5 +1,6 @@
-import ./need { Rate }
+import ./need { NeedDetails }
 import ./plan { sample_camper, sample_plan, sample_tent }
+import ./stay { days, july }
 
 fn statuses(plan: Plan) -> Text {
   Chart(plan).rows[0].cells.map(it => it.status().name).join(" ")
@@ -19,67 +20,169 @@ test "a tent goes home with its owner unless a keeper is agreed" {
     == "covered covered covered covered gone_home gone_home"
 }
 
+test "a chart with no needs or no campers is never short" {
+  ann = sample_camper("Ann", 1, 7)
+  chart = Chart(each(sample_plan(:whole_camp, [], []), Plan {
+    ..sample_plan(:whole_camp, [ann], []),
+    needs: [],
+  }))
+
+  expect chart.nights.size == 6 and chart.short_nights() == 0 and chart.departures().is_empty()
+}
+
 type Small = Int where 1 <= it <= 6
+type Kind = tent | stove | lantern
+type Stage = asked | offered | declined | lapsed | unplanned
 
 data DrawnCamper { arrives: Small, nights: Small, party: Small }
-data DrawnTent { owner: u8, keeper: u8, is_agreed: Bool }
 
-test "the chart matches a camp that's acted out day by day" (
-  rate: Rate,
-  drawn_campers: List<DrawnCamper>,
-  drawn_tents: List<DrawnTent>,
-) {
+// `is_agreed` overrides `stage`, so that half of the items have a keeper.
+data DrawnItem { kind: Kind, owner: u8, keeper: u8, is_agreed: Bool, stage: Stage }
+
+// The trip may have been moved, so people can arrive before its first night or stay past its last.
+data DrawnCamp {
+  first_night: Small,
+  rates: (Rate, Rate, Rate),
+  campers: List<DrawnCamper>,
+  items: List<DrawnItem>,
+}
+
+test "the chart matches a camp that's acted out day by day" (camp: DrawnCamp) {
+  plan = camp.plan()
+  (chart, seen) = (Chart(plan), acted_out(plan))
+  expect chart.nights == seen.nights and chart.rows.map(row => row.need) == plan.needs
+  for row in chart.rows {
+    squares = seen.squares.filter(it => it.need == row.need)
+    expect row.cells.map(cell => Square {
+      need: row.need,
+      cell,
+      status: cell.status(),
+      missing: cell.shortfall(),
+    }) == squares
+
+    expect row.short_nights() == squares.count(it => it.missing > 0)
+  }
+
+  expect chart.short_nights() == seen.short_nights
+  expect chart.departures() == seen.departures
+}
+
+fn DrawnCamp.plan(self) -> Plan {
   var campers: List<Camper> = [sample_camper("Ann", 2, 4)]
-  for i, it in drawn_campers {
+  for i, it in @campers {
     campers.push(sample_camper("{i}", it.arrives, it.arrives + it.nights, it.party))
   }
 
-  tents = drawn_tents.map(it => {
-    keeper = campers[Int(it.keeper) % campers.size]
-    sample_tent(
-      campers[Int(it.owner) % campers.size],
-      if it.is_agreed { :agreed(keeper) } else { :asked(keeper) },
-    )
+  var plan = sample_plan(:whole_camp, campers, @items.map(it => it.gear(campers)))
+  plan.details.dates = days(@first_night, @first_night + 6)
+  rates = [@rates.0, @rates.1, @rates.2]
+  plan.needs = Kind.all.map(kind => Need {
+    id: kind.name,
+    details: NeedDetails { name: kind.name, rate: rates[Int(kind)] },
   })
 
-  cells = Chart(sample_plan(rate, campers, tents)).rows[0].cells
-  expect cells.map(cell => (Int(cell.needed), Int(cell.present))) == acted_out(rate, campers, tents)
+  plan
 }
 
-// Each day, people arrive with their tents. Those who are leaving then hand theirs to any agreed
-// keeper whom they can find, and drive off with the rest. Returns how many tents are needed on each
-// night, and how many are there.
-fn acted_out(rate: Rate, campers: [Camper], tents: [Gear]) -> List<(Int, Int)> {
-  var held = Map<Text, Int>(), people = 0, nights = List<(Int, Int)>()
-  for day in 1..=6 {
-    for arrival in campers.filter(it => it.stay.arrives.day == day) {
-      held[arrival.id] = tents.count(tent => tent.owner == arrival)
-      people += arrival.party
-    }
+fn DrawnItem.gear(self, campers: [Camper]) -> Gear {
+  (owner, keeper) = (campers[Int(@owner) % campers.size], campers[Int(@keeper) % campers.size])
+  Gear {
+    ..sample_tent(owner),
+    need_id: @kind.name,
+    handover: match @stage {
+      _ if @is_agreed => :agreed(keeper)
+      :asked => :asked(keeper)
+      :offered => :offered(keeper)
+      :declined => :declined(keeper)
+      :lapsed => :lapsed
+      :unplanned => :unplanned
+    },
+  }
+}
 
-    for tent in tents.filter(it => it.owner.stay.leaves.day == day) {
-      if tent.handover is :agreed(keeper) and held.has(keeper.id) {
-        held.get_or_insert(keeper.id, 0) += 1
+data Square { need: Need, cell: Cell, status: Status, missing: Int }
+
+// What someone notes down who walks round the camp each evening.
+data Diary {
+  nights: List<Night> = [],
+  squares: List<Square> = [],
+  short_nights: Int = 0,
+  departures: List<(Need, Cell)> = [],
+}
+
+type Place = at_home | held_by(Camper) | driven_off
+data Item { gear: Gear, place: Place = :at_home }
+
+// Each day, people arrive with their gear. Those who are leaving then hand theirs to any agreed
+// keeper whom they can find, and drive off with the rest.
+fn acted_out(plan: Plan) -> Diary {
+  var here = List<Camper>(), diary = Diary {}
+  var items = plan.pledges.map(it => Item { gear: it.gear })
+  for day in 1..plan.details.dates.leaves.day {
+    here.extend(plan.campers.filter(it => it.stay.arrives.day == day))
+    for edit item in items {
+      Gear { owner, handover, .. } = item.gear
+      if owner.stay.arrives.day == day { item.place = :held_by(owner) }
+      if owner.stay.leaves.day == day and handover is :agreed(keeper) and here.has(keeper) {
+        item.place = :held_by(keeper)
+      }
+
+      if item.place is :held_by(holder) and holder.stay.leaves.day == day {
+        item.place = :driven_off
       }
     }
 
-    for leaver in campers.filter(it => it.stay.leaves.day == day) {
-      _ = held.swap_remove(leaver.id)
-      people -= leaver.party
+    here.retain(it => it.stay.leaves.day != day)
+    if day >= plan.details.dates.arrives.day {
+      diary.add(Night { date: july(day), people: here.sum(it => it.party) }, plan.needs, items)
     }
-
-    nights.push((tents_to_pitch(rate, people), held.values().sum()))
   }
 
-  nights
+  diary
 }
 
-fn tents_to_pitch(rate: Rate, people: Int) -> Int {
-  var outside = people, pitched = 0
-  while outside > 0 {
-    outside -= if rate is :one_per(sharers) { sharers } else { people }
-    pitched += 1
+fn Diary.add(edit self, night: Night, needs: [Need], items: [Item]) {
+  squares = needs.map(
+    need => look_round(
+      night,
+      need,
+      items.filter(it => it.gear.need_id == need.id).map(it => it.place),
+    )
+  )
+  for it in squares {
+    if it.status is :gone_home and not @departures.any(earlier => earlier.0 == it.need) {
+      @departures.push((it.need, it.cell))
+    }
   }
 
-  pitched
+  if squares.any(it => it.missing > 0) { @short_nights += 1 }
+  @nights.push(night)
+  @squares.extend(squares)
+}
+
+fn look_round(night: Night, need: Need, places: [Place]) -> Square {
+  cell = Cell {
+    night: night.date,
+    needed: items_to_set_up(need.details.rate, night.people),
+    present: places.count(it => it is :held_by(_)),
+    gone_home: places.count(it => it is :driven_off),
+  }
+
+  if night.people == 0 {
+    return Square { need, cell, status: :nobody_there, missing: 0 }
+  }
+
+  missing = cell.needed - cell.present
+  if missing <= 0 { return Square { need, cell, status: :covered, missing: 0 } }
+  Square { need, cell, status: if places.has(:driven_off) { :gone_home } else { :short }, missing }
+}
+
+fn items_to_set_up(rate: Rate, people: Int) -> Int {
+  var waiting = people, set_up = 0
+  while waiting > 0 {
+    waiting -= if rate is :one_per(sharers) { sharers } else { people }
+    set_up += 1
+  }
+
+  set_up
 }
