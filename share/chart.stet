@@ -77,6 +77,7 @@ fn Night.new(date: Date, campers: [Camper]) -> Night {
 }
 
 fn Row.new(need: Need, plan: Plan, nights: [Night]) -> Row {
+  claim result.cells.map(cell => cell.night) == nights.map(night => night.date)
   claim every cell in result.cells { counts_gear_for(cell, need, plan.pledges) }
 
   pledged = plan.pledges_for(need).map(pledge => pledge.gear)

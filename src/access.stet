@@ -14,6 +14,7 @@ import ./state { Item, State, Trip }
 
 // Someone who is on a trip. Only this module can make one.
 pub check Viewer { pub readonly id: Text, pub readonly trip_id: Text, trip: Trip, reader: Reader }
+  where reader.owner == trip_id
 
 const no_such_trip = "There's no such trip, or you aren't on it."
 
@@ -81,6 +82,8 @@ pub fn Viewer.is_trip_over(self, now: Moment) -> Bool {
 }
 
 pub fn Viewer.camper(self, db: State, id: Str) -> Camper {
+  claim if succeeds { result.id == id and db.has_camper(@trip_id, result) }
+
   stored = db.campers.get((@trip_id, id)) else fail calls.not_found("They aren't on this trip.")
   membership = stored.read(@reader) else panic("a camper's row belongs to their trip")
   Camper { id, name: account.name_of(db, id), stay: membership.stay, party: membership.party }
@@ -123,6 +126,8 @@ pub fn Viewer.item_to_take_home(self, db: State, id: Str) -> Item {
 }
 
 pub fn Viewer.gear(self, db: State, id: Str) -> Gear {
+  claim if succeeds { result.id == id and db.has_gear(@trip_id, result) }
+
   item = @item(db, id)
   Gear {
     id,
@@ -142,7 +147,21 @@ pub fn Viewer.gear(self, db: State, id: Str) -> Gear {
 }
 
 pub fn Viewer.item_ids(self, db: State) -> List<Text> {
+  claim every id: Text { result.has(id) == db.items.has((@trip_id, id)) }
+
   db.items.all().under(@trip_id).keys().map(key => key.1)
 }
 
-pub fn Viewer.all_gear(self, db: State) -> List<Gear> { @item_ids(db).map(id => @gear(db, id)) }
+pub fn Viewer.all_gear(self, db: State) -> List<Gear> {
+  claim if succeeds {
+    every gear in result { db.has_gear(@trip_id, gear) }
+  }
+
+  claim if succeeds {
+    every id: Text {
+      result.any(gear => gear.id == id) == db.items.has((@trip_id, id))
+    }
+  }
+
+  @item_ids(db).map(id => @gear(db, id))
+}

@@ -18,17 +18,52 @@ export mutation set_dates(
   trip_id: Text,
   change: Edit<Attendance>,
 ) -> Attendance {
+  claim if succeeds { db.has_only_fair_endings(old db, tx.user_id) }
+
   viewer = access.planner(db, tx, trip_id)
   me = viewer.me(db)
   Attendance { stay, party } = change.over(Attendance { stay: me.stay, party: me.party })
   calendar.check_stay(stay, viewer.details().dates)
-  for gear in viewer.all_gear(db).filter(it => it.would_lapse(viewer.id, stay)) {
-    keeping.save(edit db, viewer, gear.id, :lapsed)
-  }
-
   db.campers.put((trip_id, viewer.id), Private(trip_id, Membership { stay, party }))
+  lapse_handovers(edit db, viewer)
   Attendance { stay, party }
 }
+
+// Calls off just those of the viewer's handovers whose dates no longer fit.
+fn lapse_handovers(edit db: State, viewer: Viewer) {
+  claim if succeeds {
+    every key: (Text, Text) {
+      was = (old db).items.row(key)
+      db.items.row(key) == if no_longer_fits(old db, viewer, key) { lapsed(was) } else { was }
+    }
+  }
+
+  me = viewer.me(db)
+  lapsing = viewer.all_gear(db).filter(it => it.would_lapse(me.id, me.stay)).map(it => it.id)
+  prove every id: Text {
+    lapsing.has(id) == no_longer_fits(db, viewer, (viewer.trip_id, id))
+  }
+
+  for done, item_id in lapsing {
+    invariant every key: (Text, Text) {
+      was = (old db).items.row(key)
+      is_done = key.0 == viewer.trip_id and lapsing[..done].has(key.1)
+      db.items.row(key) == if is_done { lapsed(was) } else { was }
+    }
+
+    keeping.save(edit db, viewer, item_id, :lapsed)
+  }
+}
+
+spec fn no_longer_fits(db: State, viewer: Viewer, key: (Text, Text)) -> Bool {
+  item = db.items.row(key) else return false
+  keeper_id = item.handover.partner() else return false
+  key.0 == viewer.trip_id
+    and (viewer.id == item.owner_id or viewer.id == keeper_id)
+    and not db.can_hand_over(key.0, item.owner_id, keeper_id)
+}
+
+spec fn lapsed(saved: Item?) -> Item? { Item { ..try saved, handover: :lapsed } }
 
 export mutation leave(edit db: State, edit tx: Tx, trip_id: Text) {
   viewer = access.editor(db, tx, trip_id)
@@ -49,7 +84,18 @@ fn take_off_trip(edit db: State, viewer: Viewer, camper_id: Str) {
     fail calls.invalid("Make someone else the organizer first, or delete the trip.")
   }
 
-  for item_id in viewer.item_ids(db) {
+  item_ids = viewer.item_ids(db)
+  for done, item_id in item_ids {
+    invariant every each: (Text, Text) {
+      was = (old db).items.row(each)
+      db.items.row(each)
+        == if each.0 == viewer.trip_id and item_ids[..done].has(each.1) {
+          without(was, camper_id)
+        } else {
+          was
+        }
+    }
+
     key = (viewer.trip_id, item_id)
     item = viewer.item(db, item_id)
     if item.owner_id == camper_id {
@@ -62,6 +108,17 @@ fn take_off_trip(edit db: State, viewer: Viewer, camper_id: Str) {
   }
 
   db.campers.remove((viewer.trip_id, camper_id))
+}
+
+// What becomes of an item when this camper is taken off its trip.
+spec fn without(saved: Item?, camper_id: Str) -> Item? {
+  item = try saved
+  if item.owner_id == camper_id { return none }
+  match item.handover {
+    :asked(id) | :offered(id) | :agreed(id) if id == camper_id => Item { ..item, handover: :lapsed }
+    :declined(id) if id == camper_id => Item { ..item, handover: :unplanned }
+    else => item
+  }
 }
 
 export mutation make_organizer(edit db: State, edit tx: Tx, trip_id: Text, seen: Seen<Camper>) {

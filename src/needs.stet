@@ -61,7 +61,19 @@ export mutation remove(edit db: State, edit tx: Tx, trip_id: Text, seen: Seen<Re
   need = viewer.need(db, seen.value.need.id)
   item_ids = viewer.all_gear(db).filter(it => it.need_id == need.id).map(it => it.id)
   seen.check_unchanged(Removal { need, item_ids })
-  for item_id in item_ids { db.items.remove((trip_id, item_id)) }
+  for done, item_id in item_ids {
+    invariant every key: (Text, Text) {
+      db.items.row(key)
+        == if key.0 == trip_id and item_ids[..done].has(key.1) {
+          none
+        } else {
+          (old db).items.row(key)
+        }
+    }
+
+    db.items.remove((trip_id, item_id))
+  }
+
   db.needs.remove((trip_id, need.id))
 }
 

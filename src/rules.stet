@@ -66,14 +66,33 @@ pub State is saved_state.Stored {
 
     one_keeper = items.all_changes(before.items, (_, old_item, new_item) => {
       match (old_item?.handover, new_item?.handover) {
-        (some(:agreed(keeper)), some(:asked(id) | :offered(id) | :agreed(id))) => id == keeper
+        (
+          some(:asked(first) | :offered(first) | :agreed(first)),
+          some(:asked(id) | :offered(id) | :agreed(id)),
+        ) => id == first
         else => true
       }
     })
 
-    kept_one_keeper =
-      tx.keeps_rule("while an item has a keeper, nobody else is lined up", one_keeper)
+    kept_one_keeper = tx.keeps_rule(
+      "while an item has a keeper, a request or an offer, nobody else is lined up",
+      one_keeper,
+    )
     proved require kept_one_keeper
+
+    all_end_fairly = items.all_changes(before.items, (key, old_item, new_item) => {
+      if new_item is some(item) {
+        after.is_fair_ending(key.0, old_item?.handover else :unplanned, item, tx.user_id)
+      } else {
+        true
+      }
+    })
+
+    kept_endings = tx.keeps_rule(
+      "a handover ends only if one of its two people says so, or it can no longer happen",
+      all_end_fairly,
+    )
+    proved require kept_endings
   }
 
   // This is checked after every change, and on the rows that a new release starts with.
@@ -100,7 +119,30 @@ fn has_consent(was: Handover<Text>, item: Item, user_id: Str) -> Bool {
     :offered(keeper) => user_id == keeper
     :agreed(keeper) => (was == :asked(keeper) and user_id == keeper)
       or (was == :offered(keeper) and user_id == item.owner_id)
-    :unplanned | :declined(_) | :lapsed => true
+    :unplanned | :declined(_) | :lapsed => true  // These are for `is_fair_ending`.
+  }
+}
+
+pub spec fn State.has_only_fair_endings(self, before: State, user_id: Str) -> Bool {
+  every key: (Text, Text) {
+    was = before.items.row(key)?.handover else :unplanned
+    if @items.row(key) is some(item) { @is_fair_ending(key.0, was, item, user_id) }
+  }
+}
+
+// Like `has_consent`, for a handover that's now off. `self` is the state after the change.
+fn State.is_fair_ending(self, trip_id: Str, was: Handover<Text>, item: Item, user_id: Str) -> Bool {
+  if item.handover == was { return true }
+  match (was, item.handover) {
+    (_, :asked(_) | :offered(_) | :agreed(_)) => true  // These are for `has_consent`.
+    (:asked(id) | :offered(id) | :agreed(id), :declined(refuser)) => refuser == id and user_id == id
+    (:asked(id) | :offered(id) | :agreed(id), :lapsed) => not @campers.has((trip_id, id))
+      or ((user_id == id or user_id == item.owner_id)
+        and not @can_hand_over(trip_id, item.owner_id, id))
+    (_, :declined(_) | :lapsed) => false
+    // A refusal is forgotten when whoever gave it is off the trip.
+    (:declined(id), :unplanned) if not @campers.has((trip_id, id)) => true
+    (_, :unplanned) => user_id == item.owner_id
   }
 }
 
@@ -124,7 +166,16 @@ fn State.is_sound(self, trip_id: Str, item: Item) -> Bool {
   handover_fits and @needs.has((trip_id, item.need_id))
 }
 
-fn State.stay_of(self, trip_id: Str, user_id: Str) -> Stay? {
+// This doesn't call `can_take_over_from`, or a mistake there would change the rule with the code.
+pub fn State.can_hand_over(self, trip_id: Str, owner_id: Str, keeper_id: Str) -> Bool {
+  @stay_of(trip_id, owner_id) is some(owner)
+    and @stay_of(trip_id, keeper_id) is some(keeper)
+    and keeper.arrives <= owner.leaves < keeper.leaves
+}
+
+fn State.stay_of(self, trip_id: Str, user_id: Str) -> Stay? { @membership(trip_id, user_id)?.stay }
+
+fn State.membership(self, trip_id: Str, user_id: Str) -> Membership? {
   stored = try @campers.get((trip_id, user_id))
-  stored.read(private_rows.read_as(trip_id))?.stay
+  copy (try stored.read(private_rows.read_as(trip_id)))
 }

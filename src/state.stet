@@ -1,13 +1,14 @@
 // What the server saves. Rows are held in memory, and each change is synced to a log on disk before
 // the reply is sent.
+part as_saved
 part rules
 
 import server/members
 import server/private_rows { Private }
 import server/saved_state
 import server/store
-import ../share/camper { PartySize }
-import ../share/gear { Label }
+import ../share/camper { Camper, PartySize }
+import ../share/gear { Gear, Label }
 import ../share/handover { Handover }
 import ../share/need { NeedDetails }
 import ../share/stay { Stay }

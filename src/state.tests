@@ -109,8 +109,35 @@ test "nobody becomes a keeper unless they and the owner agree" {
   expect not is_allowed("bo", db => db.items.put(("lake", "2"), already_kept))
 }
 
-test "while an item has a keeper, nobody else is lined up" {
-  expect who_may(:agreed("cy"), each(:asked("ann"), :offered("ann"), :agreed("ann"))) == ""
+test "while an item has a keeper, a request or an offer, nobody else is lined up" {
+  with_cy: Handover<Text> = each(:asked("cy"), :offered("cy"), :agreed("cy"))
+  expect who_may(with_cy, each(:asked("ann"), :offered("ann"), :agreed("ann"))) == ""
+}
+
+test "only the two people in a handover call it off, each in their own name" {
+  with_cy: Handover<Text> = each(:asked("cy"), :offered("cy"), :agreed("cy"))
+  expect who_may(with_cy, :unplanned) == "bo"
+  expect who_may(with_cy, :declined("cy")) == "cy"
+  expect who_may(with_cy, :declined("ann")) == ""
+  expect who_may(each(:unplanned, :declined("ann")), each(:declined("cy"), :lapsed)) == ""
+  expect who_may(each(:declined("cy"), :lapsed), :unplanned) == "bo"
+}
+
+// Whether this user may have Cy's agreement to keep the stove lapse, along with another edit.
+fn may_lapse(user_id: Str, make_edit: fn(edit State)) -> Bool {
+  is_allowed_from(with_handover(:agreed("cy")), user_id, db => {
+    make_edit(edit db)
+    db.items.put(("lake", "1"), Item { ..stove_of("bo"), handover: :lapsed })
+  })
+}
+
+test "a handover lapses only when its dates stop fitting, or its keeper is off the trip" {
+  expect who_may(each(:asked("cy"), :offered("cy"), :agreed("cy")), :lapsed) == ""
+  expect may_lapse("cy", db => put_camper(edit db, "cy", 5, 6))
+  expect not may_lapse("cy", db => put_camper(edit db, "cy", 4, 5))
+  expect may_lapse("bo", db => put_camper(edit db, "bo", 2, 6))
+  expect not may_lapse("bo", db => put_camper(edit db, "bo", 2, 5))
+  expect may_lapse(each("ann", "cy"), db => db.campers.remove(("lake", "cy")))
 }
 
 test "a keeper is on the trip, is there when the owner leaves, and stays longer" {

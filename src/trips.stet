@@ -40,8 +40,8 @@ export mutation update(
 export mutation delete(edit db: State, edit tx: Tx, trip_id: Text, seen: Seen<TripDetails>) {
   viewer = access.editor(db, tx, trip_id)
   seen.check_unchanged(viewer.trip_to_organize().details)
-  for item_id in viewer.item_ids(db) { db.items.remove((trip_id, item_id)) }
-  for need in viewer.needs(db) { db.needs.remove((trip_id, need.id)) }
-  for camper in viewer.campers(db) { db.campers.remove((trip_id, camper.id)) }
+  _ = db.items.remove_range(:under(trip_id))
+  _ = db.needs.remove_range(:under(trip_id))
+  _ = db.campers.remove_range(:under(trip_id))
   db.trips.remove(trip_id)
 }
