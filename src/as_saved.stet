@@ -2,7 +2,8 @@
 part of state
 
 pub spec fn State.has_camper(self, trip_id: Str, camper: Camper) -> Bool {
-  @membership(trip_id, camper.id) is some(saved)
+  stored = @campers.row((trip_id, camper.id)) else return false
+  stored.read(private_rows.read_as(trip_id)) is some(saved)
     and saved.stay == camper.stay
     and saved.party == camper.party
 }

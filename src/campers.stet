@@ -1,13 +1,12 @@
 // Who is on a trip, and when.
 import calls { Edit, Seen }
 import server/backend { Tx }
-import server/private_rows { Private }
 import ../share/camper { Camper, PartySize }
 import ../share/stay { Stay }
 import ./access { Viewer }
 import ./calendar
 import ./keeping
-import ./state { Item, Membership, State, Trip }
+import ./state { Item, Membership, State, Trip, private_to }
 
 // What a camper enters about themselves.
 pub data Attendance { stay: Stay, party: PartySize }
@@ -19,13 +18,18 @@ export mutation set_dates(
   change: Edit<Attendance>,
 ) -> Attendance {
   claim if succeeds { db.has_only_fair_endings(old db, tx.user_id) }
+  claim if succeeds and (old db).is_valid() { db.is_valid() }
 
   viewer = access.planner(db, tx, trip_id)
   me = viewer.me(db)
   Attendance { stay, party } = change.over(Attendance { stay: me.stay, party: me.party })
   calendar.check_stay(stay, viewer.details().dates)
-  db.campers.put((trip_id, viewer.id), Private(trip_id, Membership { stay, party }))
+  db.campers.put((trip_id, viewer.id), private_to(trip_id, Membership { stay, party }))
   lapse_handovers(edit db, viewer)
+  prove every key: (Text, Text) {
+    key == (trip_id, tx.user_id) or db.stay_of(key.0, key.1) == (old db).stay_of(key.0, key.1)
+  }
+
   Attendance { stay, party }
 }
 
@@ -76,7 +80,7 @@ export mutation remove(edit db: State, edit tx: Tx, trip_id: Text, seen: Seen<Ca
   trip = viewer.trip_to_organize()
   seen.check_unchanged(viewer.camper(db, seen.value.id))
   take_off_trip(edit db, viewer, seen.value.id)
-  db.trips.put(trip_id, Private(trip_id, Trip { ..trip, invitation_code: tx.new_id() }))
+  db.trips.put(trip_id, private_to(trip_id, Trip { ..trip, invitation_code: tx.new_id() }))
 }
 
 fn take_off_trip(edit db: State, viewer: Viewer, camper_id: Str) {
@@ -125,5 +129,5 @@ export mutation make_organizer(edit db: State, edit tx: Tx, trip_id: Text, seen:
   viewer = access.editor(db, tx, trip_id)
   trip = viewer.trip_to_organize()
   seen.check_unchanged(viewer.camper(db, seen.value.id))
-  db.trips.put(trip_id, Private(trip_id, Trip { ..trip, organizer_id: seen.value.id }))
+  db.trips.put(trip_id, private_to(trip_id, Trip { ..trip, organizer_id: seen.value.id }))
 }

@@ -1,14 +1,13 @@
 // Joining a trip. Each has one invitation link, with a code that can't be guessed.
 import calls
 import server/backend { Now, Tx, User }
-import server/private_rows { Private }
 import ../share/stay { Stay }
 import ./access
 import ./account
 import ./calendar
 import ./campers { Attendance }
 import ./limits
-import ./state { Membership, State, Trip }
+import ./state { Membership, State, Trip, private_to }
 
 export query code(user: User, db: State, trip_id: Text) -> Text {
   access.viewer(db, user, trip_id).trip_to_organize().invitation_code
@@ -17,7 +16,7 @@ export query code(user: User, db: State, trip_id: Text) -> Text {
 // Makes a new link, and the old one stops working.
 export mutation renew(edit db: State, edit tx: Tx, trip_id: Text) {
   trip = access.editor(db, tx, trip_id).trip_to_organize()
-  db.trips.put(trip_id, Private(trip_id, Trip { ..trip, invitation_code: tx.new_id() }))
+  db.trips.put(trip_id, private_to(trip_id, Trip { ..trip, invitation_code: tx.new_id() }))
 }
 
 // All that a link shows. The trip's notes are left out, since they may have a gate's code.
@@ -56,5 +55,5 @@ export mutation accept(
   calendar.check_stay(stay, trip_dates)
   limits.check_room_for_camper(db, trip_id)
   limits.check_room_for_trip(db, tx.user_id)
-  db.campers.put((trip_id, tx.user_id), Private(trip_id, Membership { stay, party }))
+  db.campers.put((trip_id, tx.user_id), private_to(trip_id, Membership { stay, party }))
 }

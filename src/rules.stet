@@ -93,16 +93,50 @@ pub State is saved_state.Stored {
       all_end_fairly,
     )
     proved require kept_endings
+
+    // No mutation makes the rows disagree. This comes before the checks in `invariants`, so it
+    // can't rest on them.
+    if not tx.skips_proof {
+      proved require if before.is_valid() { after.is_valid() }
+    }
   }
 
-  // This is checked after every change, and on the rows that a new release starts with.
+  // These are checked after every change, and on the rows that a new release starts with.
   fn invariants(before: State, after: State, edit checks: saved_state.Checks) {
-    nothing_dangles = after.items.all_changes(before.items, (key, _, new_item) => {
-      if new_item is some(item) { after.is_sound(key.0, item) } else { true }
-    })
-      and after.campers.all_changes(before.campers, (key, _, _) => after.are_items_sound(key.0))
-      and after.needs.all_changes(before.needs, (key, _, _) => after.are_items_sound(key.0))
+    State { trips, campers, needs, items, .. } = after
+
+    organizers_camp = trips.all_changes(before.trips, (id, _, _) => after.is_organizer_on_trip(id))
+      and campers.all_changes(before.campers, (key, _, _) => after.is_organizer_on_trip(key.0))
+    checks.guard_rule("a trip's organizer is one of its campers", organizers_camp)
+
+    trips_exist = campers.all_changes(
+      before.campers,
+      (key, _, row) => row is none or (row?.owner == key.0 and trips.has(key.0)),
+    )
+      and needs.all_changes(before.needs, (key, _, row) => row is none or trips.has(key.0))
+      and trips.all_changes(
+        before.trips,
+        (id, _, row) => row is not none
+          or (campers.count_under(id) == 0 and needs.count_under(id) == 0),
+      )
+    checks.guard_rule("campers and needs belong to a trip that exists", trips_exist)
+
+    // At a start, `before` is empty. One pass then does, where the other branch would go over a
+    // trip's items again for each of its campers and needs.
+    nothing_dangles = if before.items.size() == 0 {
+      after.are_all_items_sound()
+    } else {
+      items.all_changes(before.items, (key, _, new_item) => {
+        if new_item is some(item) { after.is_sound(key.0, item) } else { true }
+      })
+        and campers.all_changes(before.campers, (key, _, _) => after.are_items_sound(key.0))
+        and needs.all_changes(before.needs, (key, _, _) => after.are_items_sound(key.0))
+    }
+
     checks.guard_rule("each item agrees with its trip's needs and campers", nothing_dangles)
+
+    // The checks miss nothing, so a server never starts on rows that aren't valid.
+    proved require if before.is_valid() and checks.have_passed() { after.is_valid() }
   }
 }
 
@@ -148,34 +182,4 @@ fn State.is_fair_ending(self, trip_id: Str, was: Handover<Text>, item: Item, use
 
 fn Item.is_same_pledge(self, other: Item) -> Bool {
   @need_id == other.need_id and @owner_id == other.owner_id and @label == other.label
-}
-
-fn State.are_items_sound(self, trip_id: Str) -> Bool {
-  @items.all().under(trip_id).values().all(item => @is_sound(trip_id, item))
-}
-
-fn State.is_sound(self, trip_id: Str, item: Item) -> Bool {
-  owners_stay = @stay_of(trip_id, item.owner_id) else return false
-  handover_fits = match item.handover {
-    :asked(id) | :offered(id) | :agreed(id) =>
-      @stay_of(trip_id, id) is some(stay) and stay.can_take_over_from(owners_stay)
-    :declined(id) => @campers.has((trip_id, id))
-    :unplanned | :lapsed => true
-  }
-
-  handover_fits and @needs.has((trip_id, item.need_id))
-}
-
-// This doesn't call `can_take_over_from`, or a mistake there would change the rule with the code.
-pub fn State.can_hand_over(self, trip_id: Str, owner_id: Str, keeper_id: Str) -> Bool {
-  @stay_of(trip_id, owner_id) is some(owner)
-    and @stay_of(trip_id, keeper_id) is some(keeper)
-    and keeper.arrives <= owner.leaves < keeper.leaves
-}
-
-fn State.stay_of(self, trip_id: Str, user_id: Str) -> Stay? { @membership(trip_id, user_id)?.stay }
-
-fn State.membership(self, trip_id: Str, user_id: Str) -> Membership? {
-  stored = try @campers.get((trip_id, user_id))
-  copy (try stored.read(private_rows.read_as(trip_id)))
 }

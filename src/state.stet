@@ -2,6 +2,7 @@
 // the reply is sent.
 part as_saved
 part rules
+part validity
 
 import server/members
 import server/private_rows { Private }
@@ -56,6 +57,31 @@ pub type State {
 }
 
 pub State is store.Tables
+
+// Makes a private row for this trip. Unlike `Private.new`, it tells proofs what's inside.
+pub fn private_to<T: Copy>(trip_id: Str, row: T) -> Private<T> {
+  claim result.read(private_rows.read_as(trip_id)) is some(inside) and identical(inside, row)
+
+  Private(trip_id, row)
+}
+
+// Removes all of a trip's rows, and none of any other's.
+pub fn State.remove_trip(edit self, trip_id: Str) {
+  claim not @trips.has(trip_id)
+  claim if (old self).is_valid() { @is_valid() }
+
+  _ = @items.remove_range(:under(trip_id))
+  _ = @needs.remove_range(:under(trip_id))
+  _ = @campers.remove_range(:under(trip_id))
+  @trips.remove(trip_id)
+  prove every key: (Text, Text) {
+    if @items.row(key) is some(item) {
+      key.0 != trip_id and @is_sound(key.0, item) == (old self).is_sound(key.0, item)
+    }
+  } by {
+    if @items.row(key) is some(item) { soundness_rests_on_its_rows(self, old self, key.0, item) }
+  }
+}
 
 pub const database = saved_state.Database<State>.new()
 

@@ -37,10 +37,19 @@ fn is_allowed(user_id: Str, make_edit: fn(edit State)) -> Bool {
 }
 
 fn is_allowed_from(before: State, user_id: Str, make_edit: fn(edit State)) -> Bool {
+  broken_from(before, user_id, make_edit) is none
+}
+
+// Names the first rule that this edit breaks.
+fn broken_by(user_id: Str, make_edit: fn(edit State)) -> Text? {
+  broken_from(sample_state(), user_id, make_edit)
+}
+
+fn broken_from(before: State, user_id: Str, make_edit: fn(edit State)) -> Text? {
   var after = copy before, tx = saved_state.fake_tx(user_id, Moment.epoch())
   make_edit(edit after)
   saved_state.run_rules(before, after, edit tx)
-  tx.broken_rule is none
+  "{try tx.broken_rule}"
 }
 
 test "only you set your name" {
@@ -79,6 +88,38 @@ test "each item is for a listed need, and its owner is on the trip" {
   expect not is_allowed("di", db => db.items.put(("lake", "2"), stove_of("di")))
   expect not is_allowed("bo", db => db.campers.remove(("lake", "bo")))
   expect not is_allowed("ann", db => db.needs.remove(("lake", "stove")))
+}
+
+test "the very first item is checked too" {
+  var bare = sample_state()
+  bare.items.remove(("lake", "1"))
+  expect is_allowed_from(bare, "cy", db => db.items.put(("lake", "2"), stove_of("cy")))
+  expect not is_allowed_from(bare, "di", db => db.items.put(("lake", "2"), stove_of("di")))
+}
+
+test "a trip's organizer is one of its campers" {
+  rule = "a trip's organizer is one of its campers"
+  expect broken_by("ann", db => db.campers.remove(("lake", "ann"))) == rule
+  expect broken_by("ann", db => put_trip(edit db, "lake", "di")) == rule
+  expect broken_by("ann", db => put_trip(edit db, "hills", "ann")) == rule
+}
+
+type Part = campers | needs
+
+fn delete_trip(edit db: State, forgetting: Part?) {
+  db.trips.remove("lake")
+  db.items.remove(("lake", "1"))
+  if forgetting != :campers { _ = db.campers.remove_range(:under("lake")) }
+  if forgetting != :needs { db.needs.remove(("lake", "stove")) }
+}
+
+test "campers and needs belong to a trip that exists" {
+  rule = "campers and needs belong to a trip that exists"
+  expect is_allowed("ann", db => delete_trip(edit db, none))
+  expect broken_by("ann", db => delete_trip(edit db, each(Part.campers, :needs))) == rule
+
+  misfiled = Private("hills", Membership { stay: days(2, 4), party: 1 })
+  expect broken_by("di", db => db.campers.put((each("hills", "lake"), "di"), misfiled)) == rule
 }
 
 fn with_handover(handover: Handover<Text>) -> State {

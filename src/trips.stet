@@ -1,12 +1,11 @@
 // Starting a trip, and changing or deleting it.
 import calls { Edit, Seen }
 import server/backend { Tx }
-import server/private_rows { Private }
 import ../share/trip_details { TripDetails }
 import ./access
 import ./calendar
 import ./limits
-import ./state { Membership, State, Trip }
+import ./state { Membership, State, Trip, private_to }
 
 // Returns the new trip's id. Its organizer is down for all of it, until they say otherwise.
 export mutation start(edit db: State, edit tx: Tx, details: TripDetails) -> Text {
@@ -14,8 +13,8 @@ export mutation start(edit db: State, edit tx: Tx, details: TripDetails) -> Text
   limits.check_room_for_trip(db, tx.user_id)
   (trip_id, invitation_code) = (tx.new_id(), tx.new_id())
   trip = Trip { details, organizer_id: tx.user_id, invitation_code }
-  db.trips.insert(trip_id, Private(trip_id, trip))
-  db.campers.put((trip_id, tx.user_id), Private(trip_id, Membership {
+  db.trips.insert(trip_id, private_to(trip_id, trip))
+  db.campers.put((trip_id, tx.user_id), private_to(trip_id, Membership {
     stay: details.dates,
     party: 1,
   }))
@@ -33,15 +32,12 @@ export mutation update(
   trip = access.editor(db, tx, trip_id).trip_to_organize()
   details = change.over(trip.details)
   if details.dates != trip.details.dates { calendar.check_trip_dates(details.dates, tx.now) }
-  db.trips.put(trip_id, Private(trip_id, Trip { ..trip, details }))
+  db.trips.put(trip_id, private_to(trip_id, Trip { ..trip, details }))
   details
 }
 
 export mutation delete(edit db: State, edit tx: Tx, trip_id: Text, seen: Seen<TripDetails>) {
   viewer = access.editor(db, tx, trip_id)
   seen.check_unchanged(viewer.trip_to_organize().details)
-  _ = db.items.remove_range(:under(trip_id))
-  _ = db.needs.remove_range(:under(trip_id))
-  _ = db.campers.remove_range(:under(trip_id))
-  db.trips.remove(trip_id)
+  db.remove_trip(trip_id)
 }
