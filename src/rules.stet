@@ -41,8 +41,10 @@ pub State is saved_state.Stored {
       match (old_item, new_item) {
         (none, _) => new_item?.owner_id == tx.user_id
         (some(was), some(item)) => item.is_same_pledge(was)
-        (some(was), none) =>
-          was.owner_id == tx.user_id or is_organized_by(before.trips.get(key.0), tx.user_id)
+        (some(was), none) if was.owner_id == tx.user_id => true
+        // The organizer can only remove it along with its need or its owner.
+        (some(was), none) => is_organized_by(before.trips.get(key.0), tx.user_id)
+          and not (needs.has((key.0, was.need_id)) and campers.has((key.0, was.owner_id)))
       }
     })
 
@@ -94,9 +96,21 @@ pub State is saved_state.Stored {
     )
     proved require kept_endings
 
-    // No mutation makes the rows disagree. This comes before the checks in `invariants`, so it
-    // can't rest on them.
+    only_own_ticks = items.all_changes(before.items, (_, old_item, new_item) => {
+      if old_item is some(was) and new_item is some(item) {
+        has_only_own_ticks(was, item, tx.user_id)
+      } else {
+        true
+      }
+    })
+
+    tx.guard_rule("only you tick your lists", only_own_ticks)
+
     if not tx.skips_proof {
+      proved require if before.is_valid() { only_own_ticks }
+
+      // No mutation makes the rows disagree. This comes before the checks in `invariants`, so it
+      // can't rest on them.
       proved require if before.is_valid() { after.is_valid() }
     }
   }
@@ -178,6 +192,13 @@ fn State.is_fair_ending(self, trip_id: Str, was: Handover<Text>, item: Item, use
     (:declined(id), :unplanned) if not @campers.has((trip_id, id)) => true
     (_, :unplanned) => user_id == item.owner_id
   }
+}
+
+fn has_only_own_ticks(was: Item, item: Item, user_id: Str) -> Bool {
+  is_owner = user_id == item.owner_id
+  takes_it_home = if item.handover is :agreed(keeper) { user_id == keeper } else { is_owner }
+  is_own_load = takes_it_home and (item.loaded_by is none or item.loaded_by == user_id)
+  (item.is_packed == was.is_packed or is_owner) and (item.loaded_by == was.loaded_by or is_own_load)
 }
 
 fn Item.is_same_pledge(self, other: Item) -> Bool {

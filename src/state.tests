@@ -80,8 +80,16 @@ test "only you pledge your gear, and only you or the organizer removes it" {
   expect is_allowed("cy", db => db.items.put(("lake", "2"), stove_of("cy")))
   expect not is_allowed("ann", db => db.items.put(("lake", "2"), stove_of("cy")))
   expect not is_allowed(each("bo", "cy"), db => db.items.put(("lake", "1"), stove_of("cy")))
-  expect is_allowed(each("ann", "bo"), db => db.items.remove(("lake", "1")))
-  expect not is_allowed("cy", db => db.items.remove(("lake", "1")))
+  expect is_allowed("bo", db => db.items.remove(("lake", "1")))
+  expect not is_allowed(each("ann", "cy"), db => db.items.remove(("lake", "1")))
+  expect is_allowed("ann", db => {
+    db.items.remove(("lake", "1"))
+    if each(true, false) {
+      db.needs.remove(("lake", "stove"))
+    } else {
+      db.campers.remove(("lake", "bo"))
+    }
+  })
 }
 
 test "each item is for a listed need, and its owner is on the trip" {
@@ -130,7 +138,10 @@ fn with_handover(handover: Handover<Text>) -> State {
 
 // Lists who may take the handover of Bo's stove from one stage to another.
 fn who_may(was: Handover<Text>, handover: Handover<Text>) -> Text {
-  stove = Item { ..stove_of("bo"), handover }
+  who_may_save(was, Item { ..stove_of("bo"), handover })
+}
+
+fn who_may_save(was: Handover<Text>, stove: Item) -> Text {
   ["ann", "bo", "cy"]
     .filter(id => is_allowed_from(with_handover(was), id, db => db.items.put(("lake", "1"), stove)))
     .join(" ")
@@ -187,4 +198,16 @@ test "a keeper is on the trip, is there when the owner leaves, and stays longer"
   expect not is_allowed_from(kept, "cy", db => put_camper(edit db, "cy", 5, 6))
   expect not is_allowed_from(kept, "bo", db => put_camper(edit db, "bo", 2, 6))
   expect not is_allowed_from(kept, "cy", db => db.campers.remove(("lake", "cy")))
+}
+
+test "only you tick your lists" {
+  (asked, kept) = (
+    Item { ..stove_of("bo"), handover: :asked("cy") },
+    Item { ..stove_of("bo"), handover: :agreed("cy") },
+  )
+  expect who_may_save(kept.handover, Item { ..kept, is_packed: true }) == "bo"
+  expect who_may_save(kept.handover, Item { ..kept, loaded_by: "cy" }) == "cy"
+  expect who_may_save(kept.handover, Item { ..kept, loaded_by: "bo" }) == ""
+  expect who_may_save(asked.handover, Item { ..asked, loaded_by: "bo" }) == "bo"
+  expect who_may_save(asked.handover, Item { ..asked, loaded_by: "cy" }) == ""
 }
