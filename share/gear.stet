@@ -72,6 +72,8 @@ pub fn Gear.would_lapse(self, camper_id: Str, stay: Stay) -> Bool {
 
 // Gives each item a title, which has a number if its owner brings several of that kind.
 pub fn with_titles(items: [Gear]) -> List<(Gear, Text)> {
+  claim result.map(it => it.0) == items
+
   var totals = Map<(Text, Text), Int>(), numbers = List<Int>()
   for item in items {
     edit total = totals.get_or_insert((item.owner.id, item.need_id), 0)

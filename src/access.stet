@@ -90,7 +90,11 @@ pub fn Viewer.camper(self, db: State, id: Str) -> Camper {
 }
 
 pub fn Viewer.campers(self, db: State) -> List<Camper> {
-  db.campers.all().under(@trip_id).keys().map(key => @camper(db, key.1))
+  claim if succeeds { db.has_just_campers(@trip_id, result) }
+
+  ids = db.campers.keys_in(:under(@trip_id)).map(key => key.1)
+  prove ids.all_distinct(id => id)
+  ids.map(id => @camper(db, id))
 }
 
 pub fn Viewer.me(self, db: State) -> Camper { @camper(db, @id) }
@@ -106,7 +110,12 @@ pub fn Viewer.need(self, db: State, id: Str) -> Need {
 }
 
 pub fn Viewer.needs(self, db: State) -> List<Need> {
-  db.needs.all().under(@trip_id).map(row => Need { id: row.key().1, details: row.value().details })
+  claim db.has_just_needs(@trip_id, result)
+
+  db.needs.all()
+    .under(@trip_id)
+    .to_list()
+    .map(((key, saved)) => Need { id: key.1, details: saved.details })
 }
 
 pub fn Viewer.item(self, db: State, id: Str) -> Item {
@@ -148,20 +157,13 @@ pub fn Viewer.gear(self, db: State, id: Str) -> Gear {
 
 pub fn Viewer.item_ids(self, db: State) -> List<Text> {
   claim every id: Text { result.has(id) == db.items.has((@trip_id, id)) }
+  claim result.all_distinct(id => id)
 
   db.items.all().under(@trip_id).keys().map(key => key.1)
 }
 
 pub fn Viewer.all_gear(self, db: State) -> List<Gear> {
-  claim if succeeds {
-    every gear in result { db.has_gear(@trip_id, gear) }
-  }
-
-  claim if succeeds {
-    every id: Text {
-      result.any(gear => gear.id == id) == db.items.has((@trip_id, id))
-    }
-  }
+  claim if succeeds { db.has_just_gear(@trip_id, result) }
 
   @item_ids(db).map(id => @gear(db, id))
 }

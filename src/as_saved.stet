@@ -1,6 +1,11 @@
 // For claims: whether what a camper is shown is just what's saved. None of this is ever run.
 part of state
 
+pub spec fn State.has_details(self, trip_id: Str, details: TripDetails) -> Bool {
+  stored = @trips.row(trip_id) else return false
+  stored.read(private_rows.read_as(trip_id)) is some(saved) and saved.details == details
+}
+
 pub spec fn State.has_camper(self, trip_id: Str, camper: Camper) -> Bool {
   stored = @campers.row((trip_id, camper.id)) else return false
   stored.read(private_rows.read_as(trip_id)) is some(saved)
@@ -23,4 +28,24 @@ pub spec fn State.has_gear(self, trip_id: Str, gear: Gear) -> Bool {
     and gear.need_id == item.need_id
     and gear.owner.id == item.owner_id
     and @has_camper(trip_id, gear.owner)
+}
+
+pub spec fn State.has_just_campers(self, trip_id: Str, campers: [Camper]) -> Bool {
+  campers.all(it => @has_camper(trip_id, it))
+    and campers.all_distinct(it => it.id)
+    and every id: Text {
+      campers.any(it => it.id == id) == @campers.has((trip_id, id))
+    }
+}
+
+pub spec fn State.has_just_needs(self, trip_id: Str, needs: [Need]) -> Bool {
+  needs.all(it => @needs.row((trip_id, it.id))?.details == it.details)
+    and needs.all_distinct(it => it.id)
+    and every id: Text { needs.any(it => it.id == id) == @needs.has((trip_id, id)) }
+}
+
+pub spec fn State.has_just_gear(self, trip_id: Str, gear: [Gear]) -> Bool {
+  gear.all(it => @has_gear(trip_id, it))
+    and gear.all_distinct(it => it.id)
+    and every id: Text { gear.any(it => it.id == id) == @items.has((trip_id, id)) }
 }

@@ -7,6 +7,8 @@ import ./calendar
 
 // Returns why this camper may not make this move, or none if they may.
 pub fn refusal(gear: Gear, camper: Camper, move: Move, now: Moment) -> Text? {
+  claim (result is none) == may_move(gear, camper, move, now)
+
   // A late yes would have the chart count something that has really gone home. But a handover
   // that never happened can still be called off, which puts the chart right.
   if move is not :call_off and calendar.has_passed(gear.owner.stay.leaves, now) {
@@ -22,6 +24,21 @@ pub fn refusal(gear: Gear, camper: Camper, move: Move, now: Moment) -> Text? {
     :call_off if gear.handover.partner() is none => "That has already been called off."
     :call_off if is_owner or gear.handover.partner()?.id == camper.id => none
     :call_off => "Only the two people in a handover can call it off."
+  }
+}
+
+spec fn may_move(gear: Gear, camper: Camper, move: Move, now: Moment) -> Bool {
+  (is_owner, leaving_day) = (camper.id == gear.owner.id, gear.owner.stay.leaves)
+  match (move, gear.handover) {
+    (:call_off, :asked(keeper) | :offered(keeper) | :agreed(keeper)) =>
+      is_owner or camper.id == keeper.id
+    _ if calendar.has_passed(leaving_day, now) => false
+    (:ask, :unplanned | :declined(_) | :lapsed) => is_owner
+    (:offer, :unplanned | :declined(_) | :lapsed) =>
+      not is_owner and camper.stay.arrives <= leaving_day < camper.stay.leaves
+    (:accept, :asked(keeper)) => camper.id == keeper.id
+    (:accept, :offered(_)) => is_owner
+    else => false
   }
 }
 

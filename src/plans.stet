@@ -10,6 +10,18 @@ import ./moves
 import ./state { State }
 
 export query one(user: User, db: State, now: Now, trip_id: Text) -> Plan {
+  // The charts and lists are worked out from just what's saved, with each row in the plan once.
+  claim if succeeds {
+    db.has_details(trip_id, result.details)
+      and db.has_just_campers(trip_id, result.campers)
+      and db.has_just_needs(trip_id, result.needs)
+      and db.has_just_gear(trip_id, result.pledges.map(it => it.gear))
+  }
+
+  claim if succeeds {
+    result.me.id == user.id and db.has_camper(trip_id, result.me)
+  }
+
   plan_for(db, access.viewer(db, user, trip_id), now)
 }
 
@@ -29,6 +41,8 @@ fn plan_for(db: State, viewer: Viewer, now: Moment) -> Plan {
 }
 
 fn pledges_for(db: State, viewer: Viewer, now: Moment) -> List<Pledge> {
+  claim if succeeds { db.has_just_gear(viewer.trip_id, result.map(it => it.gear)) }
+
   (me, is_over) = (viewer.me(db), viewer.is_trip_over(now))
   with_titles(viewer.all_gear(db)).map(((gear, title)) => {
     item = viewer.item(db, gear.id)

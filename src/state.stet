@@ -11,7 +11,7 @@ import server/store
 import ../share/camper { Camper, PartySize }
 import ../share/gear { Gear, Label }
 import ../share/handover { Handover }
-import ../share/need { NeedDetails }
+import ../share/need { Need, NeedDetails }
 import ../share/stay { Stay }
 import ../share/trip_details { TripDetails }
 
