@@ -1,0 +1,271 @@
+// Four people take generated steps on the server and on the model in model.tests, while the days
+// go by. After each step, all that each of them is sent has to match.
+import calls { Edit, Seen }
+import time { Date }
+import server/scenarios { TestClient, kill, start, wait }
+import ../share/camper { Camper }
+import ../share/gear { Gear }
+import ../share/handover { Handover, Move }
+import ../share/need { Need, NeedDetails }
+import ../share/packing_list { PackingList }
+import ../share/plan { Plan, Pledge }
+import ../share/stay { Stay }
+import ./account { joined }
+import ./campers { Attendance }
+import ./invitations
+import ./keeping { with_stove }
+import ./main { play }
+import ./model { Days, HandoverStep, ItemStep, Kind, Model, ModelItem, Step, TripStep, Who }
+import ./needs { Removal }
+import ./packing
+import ./plans
+import ./pledges
+import ./trips { lake_trip }
+
+data Turn { who: Who, step: Step }
+type Turns = List<Turn> where it.size <= 60
+
+// Bo and Cy each bring two things. There's a keeper, a request, an offer and a refusal.
+const opening: List<Turn> = [
+  Turn { who: :bo, step: :on_trip(:join(Days { first: 1, nights: 1 }, 1)) },
+  Turn { who: :cy, step: :on_trip(:join(Days { first: 2, nights: 1 }, 3)) },
+  Turn { who: :di, step: :on_trip(:join(Days { first: 1, nights: 3 }, 2)) },
+  Turn { who: :ann, step: :on_trip(:add_need(:stove)) },
+  Turn { who: :ann, step: :on_trip(:add_need(:tent)) },
+  Turn { who: :bo, step: :pledge(:stove) },
+  Turn { who: :cy, step: :pledge(:tent) },
+  Turn { who: :bo, step: :pledge(:tent) },
+  Turn { who: :cy, step: :pledge(:stove) },
+  Turn { who: :cy, step: :on_handover(0, :offer) },
+  Turn { who: :bo, step: :on_handover(0, :accept) },
+  Turn { who: :cy, step: :on_handover(1, :ask(:di)) },
+  Turn { who: :ann, step: :on_handover(2, :offer) },
+  Turn { who: :di, step: :on_handover(3, :offer) },
+  Turn { who: :di, step: :on_handover(3, :call_off) },
+]
+
+test "the server agrees with a plain model of a trip" (turns: Turns) with scenarios {
+  set_time_limit(5m)
+  play(() => play_turns(turns))
+}
+
+const one_of_each_step: List<Step> = [
+  :on_handover(0, :call_off),
+  :on_handover(1, :accept),
+  :on_handover(2, :accept),
+  :on_handover(3, :ask(:ann)),
+  :on_handover(0, :offer),
+  :on_item(1, :pack(true)),
+  :on_item(1, :load(true)),
+  :on_item(2, :withdraw),
+  :pledge(:tent),
+  :on_trip(:move_trip(Days { first: 1, nights: 1 })),
+  :on_trip(:set_dates(Days { first: 1, nights: 1 }, 2)),
+  :on_trip(:remove_need(:tent)),
+  :on_trip(:add_need(:tent)),
+  :on_trip(:drop_out),
+  :on_trip(:join(Days { first: 1, nights: 1 }, 1)),
+  :on_trip(:remove(:cy)),
+  :on_trip(:make_organizer(:di)),
+]
+
+// Generated steps seldom get as far as the end of the trip. If it's cut short, it's over while some
+// campers are still down as being there.
+test "they agree on each kind of step, on each day until the trip is over" with scenarios {
+  set_time_limit(5m)
+  var steps: List<Step> = [:on_trip(:move_trip(Days { first: 1, nights: each(1, 4) }))]
+  steps.extend(List.filled(each(0..=11), Step.pause(:twelve_hours)))
+  steps.extend(one_of_each_step)
+  play(() => play_turns(steps.map(step => Turn { who: :bo, step })))
+}
+
+fn play_turns(turns: [Turn]) {
+  var model = Model(:ann, Days { first: 1, nights: 4 })
+  camp = Camp(model.days)
+  for turn in opening { expect camp.take_turn(edit model, turn) }
+  for turn in turns {
+    _ = camp.take_turn(edit model, turn)
+    camp.compare_with(model)
+  }
+
+  deleting = Server.trips.delete(camp.trip, Seen.of(lake_trip(in_march(model.days))))
+  camp.client(model.organizer).send(deleting)
+  lake_id = camp.lake_plan.trip_id
+  for client in camp.clients {
+    expect client.send(Server.plans.mine()).map(it => it.id) == [lake_id]
+  }
+
+  expect camp.client(:ann).send(Server.plans.one(lake_id)) == camp.lake_plan
+}
+
+// The real trip, with its `clients` in the order of `Who.all`. All four are also going to the lake
+// in July, and nothing that's done here may touch that trip.
+data Camp { trip: Text, clients: List<TestClient>, lake_plan: Plan }
+
+fn Camp.new(days: Days) -> Camp {
+  ((lake, stove), di) = (with_stove(), joined("Di"))
+  lake.add_camper(di, lake.plan(lake.ann).details.dates)
+  lake.hand_over(lake.bo, stove, lake.cy)
+  Camp {
+    trip: lake.ann.send(Server.trips.start(lake_trip(in_march(days)))),
+    clients: [lake.ann, lake.bo, lake.cy, di],
+    lake_plan: lake.plan(lake.ann),
+  }
+}
+
+fn Camp.client(self, who: Who) -> TestClient { @clients[Int(who)] }
+
+fn Camp.plan(self, who: Who) -> Plan { @client(who).send(Server.plans.one(@trip)) }
+
+fn in_march(days: Days) -> Stay {
+  Stay { arrives: march(days.first), leaves: march(days.last()) }
+}
+
+fn march(day: Int) -> Date { Date.of(2027, 3, day) else panic("March has no such day") }
+
+// Everyone who may not take the step tries it, and has to be refused. Then `turn.who` takes it, or
+// else the next person who may. Returns whether anyone did.
+fn Camp.take_turn(self, edit model: Model, turn: Turn) -> Bool {
+  people = Who.all[Int(turn.who)..] + Who.all[..Int(turn.who)]
+  for other in people.filter(it => not model.allows(it, turn.step)) {
+    expect @send(model, @client(other), turn.step) fails e
+      and e.kind is :forbidden | :invalid | :not_found
+  }
+
+  who = people.first_where(it => model.allows(it, turn.step)) else return false
+  @send(model, @client(who), turn.step)
+  model.apply(who, turn.step)
+  true
+}
+
+// Everyone acts on what the organizer's screen shows, even someone who is off the trip.
+fn Camp.send(self, model: Model, client: TestClient, step: Step) {
+  plan = @plan(model.organizer)
+  match step {
+    :on_trip(it) => @send_on_trip(plan, client, it)
+    :pledge(kind) => client.send(Server.pledges.add(@trip, Seen.of(@need_in(plan, kind)), 1, ""))
+    :on_item(number, it) => @send_on_item(@gear_in(plan, model.position(number)), client, it)
+    :on_handover(number, it) =>
+      @send_on_handover(Seen.of(@gear_in(plan, model.position(number))), client, it)
+    :pause(:twelve_hours) => wait(12h)
+    :pause(:restart) => {
+      kill()
+      start([])
+    }
+  }
+}
+
+fn Camp.send_on_trip(self, plan: Plan, client: TestClient, step: TripStep) {
+  match step {
+    :join(days, party) => {
+      code = @client(who_is(plan.me)).send(Server.invitations.code(@trip))
+      client.send(Server.invitations.accept(@trip, code, Attendance {
+        stay: in_march(days),
+        party,
+      }))
+    }
+    :set_dates(days, party) => {
+      me = client.send(Server.plans.one(@trip)).me
+      was = Attendance { stay: me.stay, party: me.party }
+      change = Edit.of(was, Attendance { stay: in_march(days), party })
+      _ = client.send(Server.campers.set_dates(@trip, change))
+    }
+    :drop_out => client.send(Server.campers.leave(@trip))
+    :remove(other) => client.send(Server.campers.remove(@trip, Seen.of(@camper_in(plan, other))))
+    :make_organizer(other) =>
+      client.send(Server.campers.make_organizer(@trip, Seen.of(@camper_in(plan, other))))
+    :move_trip(days) =>
+      _ = client.send(Server.trips.update(@trip, Edit.of(plan.details, lake_trip(in_march(days)))))
+    :add_need(kind) => _ = client.send(Server.needs.add(@trip, NeedDetails { name: kind.name }))
+    :remove_need(kind) => {
+      need = @need_in(plan, kind)
+      item_ids = plan.pledges_for(need).map(it => it.gear.id)
+      client.send(Server.needs.remove(@trip, Seen.of(Removal { need, item_ids })))
+    }
+  }
+}
+
+fn Camp.send_on_item(self, gear: Gear, client: TestClient, step: ItemStep) {
+  client.send(match step {
+    :withdraw => Server.pledges.withdraw(@trip, Seen.of(gear))
+    :pack(is_packed) => Server.packing.set_packed(gear.id, @trip, is_packed)
+    :load(is_loaded) => Server.packing.set_loaded(gear.id, @trip, is_loaded)
+  })
+}
+
+fn Camp.send_on_handover(self, seen: Seen<Gear>, client: TestClient, step: HandoverStep) {
+  client.send(match step {
+    :ask(keeper) => Server.keeping.ask(@trip, seen, @camper_in(@lake_plan, keeper).id)
+    :offer => Server.keeping.offer(@trip, seen)
+    :accept => Server.keeping.accept(@trip, seen)
+    :call_off => Server.keeping.call_off(@trip, seen)
+  })
+}
+
+// If this trip has no such camper, need or item, these three give the lake's, which has to be
+// refused.
+fn Camp.camper_in(self, plan: Plan, who: Who) -> Camper {
+  (plan.campers + @lake_plan.campers).first_where(it => who_is(it) == who)
+    else panic("everyone goes to the lake")
+}
+
+fn Camp.need_in(self, plan: Plan, kind: Kind) -> Need {
+  plan.needs.first_where(it => it.details.name == kind.name) else @lake_plan.needs[0]
+}
+
+fn Camp.gear_in(self, plan: Plan, at: Int) -> Gear {
+  (plan.pledges.get(at) else @lake_plan.pledges[0]).gear
+}
+
+fn who_is(camper: Camper) -> Who {
+  Who.from_name(camper.name.lower_ascii()) else panic("a stranger")
+}
+
+fn Camp.compare_with(self, model: Model) {
+  for who in Who.all {
+    if model.campers.has(who) {
+      compare_plan(@plan(who), model, who)
+    } else {
+      expect @plan(who) fails e and e.kind is :not_found
+    }
+  }
+}
+
+fn compare_plan(plan: Plan, model: Model, who: Who) {
+  expect plan.details.dates == in_march(model.days) and plan.is_over == model.is_over()
+  expect who_is(plan.me) == who and plan.may_pledge == model.may_pledge(who)
+  expect plan.may_organize == (who == model.organizer)
+  expect plan.may_organize == (plan.me.id == plan.organizer_id)
+  expect plan.needs.map(it => it.details.name).join(" ") == model.needs.map(it => it.name).join(" ")
+  expect plan.campers.size == model.campers.size
+  for camper in plan.campers {
+    expect model.campers.get(who_is(camper)) is some(it)
+      and camper.stay == in_march(it.days)
+      and camper.party == it.party
+  }
+
+  list = PackingList(plan.pledges, plan.me.id)
+  expect plan.pledges.size == model.items.size
+  for at, pledge in plan.pledges {
+    item = model.items[at]
+    compare_pledge(pledge, item, model, who)
+    expect list.bring.has(pledge) == (who == item.owner)
+    expect list.take_home.has(pledge) == (who == item.driver())
+    expect plan.possible_keepers(pledge.gear).has(plan.me) == model.could_keep(who, item)
+  }
+}
+
+fn compare_pledge(pledge: Pledge, item: ModelItem, model: Model, who: Who) {
+  expect pledge.gear.name == item.kind.name and who_is(pledge.gear.owner) == item.owner
+  expect pledge.is_packed == item.is_packed and pledge.is_loaded == (item.loaded_by == who)
+  expect pledge.may_withdraw == model.allows_on_item(who, item, :withdraw)
+  expect pledge.moves == Move.all.filter(move => model.allows_move(who, item, move))
+  expect item.handover == match pledge.gear.handover {
+    :unplanned => :unplanned
+    :asked(camper) => :asked(who_is(camper))
+    :offered(camper) => :offered(who_is(camper))
+    :agreed(camper) => :agreed(who_is(camper))
+    :declined(camper) => :declined(who_is(camper))
+    :lapsed => :lapsed
+  }
+}
