@@ -6,6 +6,7 @@ import ./account { joined }
 import ./group { Group }
 import ./keeping { with_stove }
 import ./main { play, refusal }
+import ./needs
 import ./pledges
 import ./trips { lake_trip }
 
@@ -61,6 +62,10 @@ test "a trip that's over can be read and ticked off, but not joined or planned"
     expect lake.add_camper(joined("Di"), in_march(1, 3)) fails e and e.message == over
     expect lake.change_stay(lake.bo, in_march(1, 3)) fails e and e.message == over
     expect lake.add_need("Axe") fails e and e.message == over
+    need = lake.plan(lake.ann).needs[0]
+    editing = Server.needs.update(lake.trip, need.id, Edit.of(need.details, need.details))
+    expect refusal(lake.ann, editing) == over
+    expect refusal(lake.ann, Server.needs.add_basics(lake.trip)) == over
     expect lake.offer(lake.cy, stove) fails e and e.message == over
     expect refusal(lake.bo, Server.pledges.withdraw(lake.trip, lake.seen(stove))) == over
 

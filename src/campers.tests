@@ -90,3 +90,18 @@ test "a trip always has one organizer, who alone removes people" with scenarios,
     lake.ann.send(Server.campers.leave(lake.trip))
   })
 }
+
+test "nobody is removed or made the organizer over dates that they've since changed"
+    with scenarios {
+  play(() => {
+    lake = lake_group()
+    bo = Seen.of(lake.plan(lake.bo).me)
+    lake.change_stay(lake.bo, days(3, 6))
+    for call in [
+      Server.campers.remove(lake.trip, bo),
+      Server.campers.make_organizer(lake.trip, bo),
+    ] {
+      expect lake.ann.send(call) fails e and e.code == "changed_elsewhere"
+    }
+  })
+}

@@ -54,3 +54,13 @@ test "nobody pledges a kayak when their screen says stove" with scenarios {
     expect lake.pledge(lake.bo, stove) fails e and e.code == "changed_elsewhere"
   })
 }
+
+test "an owner doesn't take back a pledge without seeing that it now has a keeper" with scenarios {
+  play(() => {
+    lake = lake_group()
+    stove = lake.pledge(lake.bo, lake.add_need("Stove"))
+    withdrawing = Server.pledges.withdraw(lake.trip, lake.seen(stove))
+    lake.hand_over(lake.bo, stove, lake.cy)
+    expect lake.bo.send(withdrawing) fails e and e.code == "changed_elsewhere"
+  })
+}

@@ -69,3 +69,13 @@ test "only the organizer edits or deletes a trip, and their others stay" with sc
     expect lake.bo.send(Server.plans.mine()).is_empty()
   })
 }
+
+test "a trip isn't deleted from a screen that shows its old dates" with scenarios {
+  play(() => {
+    (ann, details) = (joined("Ann"), lake_trip(days(2, 6)))
+    trip = ann.send(Server.trips.start(details))
+    _ = ann.send(Server.trips.update(trip, Edit.of(details, lake_trip(days(9, 13)))))
+    expect ann.send(Server.trips.delete(trip, Seen.of(details))) fails e
+      and e.code == "changed_elsewhere"
+  })
+}
