@@ -1,7 +1,9 @@
+import calls { Edit }
 import tasks
 import server/scenarios { kill, start }
 import ../share/stay { days }
 import ./account { joined }
+import ./campers { Attendance }
 import ./group { Group, lake_group }
 import ./main { play, refusal }
 
@@ -105,6 +107,27 @@ test "of two offers and a request that are sent at once, just one gets through" 
     replies =
       simulate(only: [], () => tasks.map_index(sent.size, i => sent[i].0.post_call(sent[i].1)))
     expect replies.map(reply => reply.status()).sorted() == [200, 403, 403]
+  })
+}
+
+test "a yes that crosses with new dates or a removal leaves no keeper" with scenarios {
+  play(() => {
+    (lake, stove) = with_stove()
+    lake.offer(lake.cy, stove)
+    leaving_with_bo =
+      Edit.of(Attendance { stay: days(3, 5), party: 3 }, Attendance { stay: days(3, 4), party: 3 })
+    accepting = Server.keeping.accept(lake.trip, lake.seen(stove))
+    removing = Server.campers.remove(lake.trip, Seen.of(lake.plan(lake.cy).me))
+    is_removed = each(true, false)
+    replies = simulate(only: [], () => tasks.map_index(2, i => {
+      if i == 0 { return lake.bo.post_call(accepting) }
+      if is_removed { return lake.ann.post_call(removing) }
+      lake.cy.post_call(Server.campers.set_dates(lake.trip, leaving_with_bo))
+    }))
+
+    // The yes is refused if it comes second.
+    expect replies[0].status() is 200 | 403 and replies[1].status() == 200
+    expect lake.handover(stove) is :lapsed
   })
 }
 
