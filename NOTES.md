@@ -15,14 +15,17 @@ Who may see and do what:
 - Anyone who is signed in can start a trip, or join one by its invitation link.
 - Only a trip's campers can see it. Its link shows just its name, place, dates and organizer, and only the organizer is shown that link.
 - Only the organizer changes or deletes a trip, lists what it needs, or removes someone else.
-- Only you enter your dates.
+- A trip's organizer is one of its campers, and its campers, needs and pledges go when it does.
+- Only you enter your dates, or tick your lists.
 - Nobody pledges gear in your name, and only you ask someone to keep it or take up their offer.
+- Only you take back your pledge, unless the organizer removes you, its need or the trip.
 
 Gear:
 - Gear counts only on nights when its owner or an agreed keeper is there.
 - Needs always round up to whole items.
 - Nobody becomes a keeper without accepting. Offering to keep an item counts as accepting.
 - An item has only one keeper at a time.
+- Only the two people in a handover call it off, and nobody says no in someone else's name. It lapses only when their dates stop fitting, or the keeper is off the trip.
 - A keeper is on the trip, is there on the day that the owner leaves, and stays longer.
 - Every item is on one person's list to bring, and on one person's list to take home.
 

@@ -9,27 +9,50 @@ A shared camping list for a group whose members come and go on different days. T
 It starts with no settings and no data. Create an account with the code that `stet run` prints in place of a mail. A built server prints its mail if you set SMTP=log.
 
 ## What's proved
-For every mutation, in src/rules.stet:
+**Who changes what,** for every mutation (src/rules.stet):
 - Nobody becomes a keeper unless they accepted the owner's request, or the owner accepted their offer.
-- An item names at most one keeper, and while it has one, nobody else is asked, offers or takes over.
-- Only you enter your dates or pledge your gear, and only you or the organizer removes them.
+- An item has at most one keeper, request or offer, and nobody else is lined up until that's off.
+- While an item is pledged, only its owner or the other person in its handover can call that off, and nobody says no in someone else's name. It lapses only if one of the two enters dates that don't fit, or the keeper is off the trip.
+- Only you enter your dates, pledge your gear or tick your lists.
+- Only you or the organizer takes you off a trip. Only you take back your pledge, unless the organizer removes you, its need or the whole trip.
 - Only the organizer changes a trip or its needs.
 
-For the functions in share/ that the screens use:
-- An item counts only on nights when its owner or an agreed keeper is there, and never before its owner arrives. It does count on all of the owner's nights, and then on those of a keeper who takes over.
-- A night's people are the parties of the campers who are there, and a need rounds up to the fewest whole items that serve them.
-- An item is on its owner's list to bring, and then on either their list to take home or their list to hand over. It never counts once the person who takes it home has left.
+**That the saved rows agree,** after every mutation (src/validity.stet):
+- A keeper is on the trip, is there on the day that the owner leaves, and stays longer. So is anyone who has been asked or has offered.
+- An item's owner is on the trip, and its need is listed.
+- A trip's organizer is one of its campers, and campers and needs belong to a trip that exists.
+
+Both lists are also checked after every change, and a release won't start on older rows that break the second. They say what's never saved, so a server that refused everything would keep them too.
+
+**What the server sends,** when it doesn't refuse (src/plans.stet):
+- A trip's plan goes only to its campers. It has the trip's saved details, and each of its campers, needs and items once, with their saved dates, parties, rates and handovers.
+
+**What outsiders learn** (src/privacy.stet):
+- If someone who isn't on a trip asks for its plan, link or invitation, the reply or refusal depends only on the name, place, dates and organizer that their link shows. Without a link that works, it's the same as if there were no such trip. This doesn't cover other queries, mutations or timing.
+- The query for a trip's link answers only its organizer.
+
+**The chart and the lists,** for any plan (share/):
+- The chart has a column for each of the trip's nights, a row for each need, and a square for each pair.
+- A night's people are the parties of the campers who are there, and a square needs the fewest whole items that serve them.
+- A square counts just the items that are pledged for its need and are at the camp: on their owner's nights, and then on those of an agreed keeper who is there to take over. After that it counts them as gone home.
+- A square is covered just when something is needed and there's enough, and is marked as gone home just when it's short and some has left. A night counts as short once, if any of its squares is. The departures are each need's first square with that mark, earliest first.
+- An item is on its owner's list to bring, and on nobody else's. It's on just one list to take home: its agreed keeper's, or else its owner's. Whoever has it on its last night takes it home the next day.
+
+The proofs are about calls that return, and take the store's word for how its tables work.
+
+## What's only checked at run time
+- Only you set your name.
 
 ## What's only tested
-- Putting those functions together into the chart, which is compared with a camp that's acted out day by day. So is all that the screens show.
-- That what's allowed really works, who may call off a handover or tick a list, and what's refused once a date has passed.
-- That a keeper's dates fit the owner's. The server also checks that after every change.
-- That outsiders see nothing of a trip beyond what its link shows. Trips and dates are private rows, and the compiler limits which functions can open one.
+- That what's allowed really works and saves what was asked for, and what's refused once a date has passed. src/against_model.tests compares the server with a plain model, while four people take generated steps and the days go by. The function that says who may ask, offer, accept or call off is proved exact, but telling when a day has passed is only tested.
+- That your dates are inside the trip's when you enter them, that joining takes the link, that no two needs have the same name, and the limits.
+- All that the screens draw from a plan, and the summaries on the first screen. The chart is also compared with a camp that's acted out day by day.
+- That no other route gives a trip away to an outsider, and that a visitor can only create an account, sign in or reset a password. Trips and dates are private rows, and the compiler limits which functions can open one. The test for leaks can't try reset/set_password.
 - Stale screens, races, lost replies, crashes, and a trip that's filled to every limit.
 
 ## Reading the code
 - share/ has the plain logic, from stay.stet up to chart.stet and packing_list.stet.
-- src/ is the server. Start with state.stet, rules.stet, access.stet and moves.stet. The scenes in its .tests files drive the page too.
+- src/ is the server. Start with state.stet, rules.stet, validity.stet, access.stet and moves.stet. The scenes in its .tests files drive the page too.
 - site/src/ is the page, which starts in app.stet.
 
 The page uses Stet's look, data table, dialogs, menus, toasts, tooltips, avatars and icons. It leaves out widgets/tabs, since each of a trip's screens has an address and so is a link, and widgets/combobox, since an owner chooses a keeper by comparing a few people's dates, and not by typing a name.

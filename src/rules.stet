@@ -171,6 +171,7 @@ fn has_consent(was: Handover<Text>, item: Item, user_id: Str) -> Bool {
   }
 }
 
+// For a mutation to claim, where the prover can't follow the rule about endings by itself.
 pub spec fn State.has_only_fair_endings(self, before: State, user_id: Str) -> Bool {
   every key: (Text, Text) {
     was = before.items.row(key)?.handover else :unplanned
