@@ -97,10 +97,10 @@ pub State is saved_state.Stored {
     proved require kept_endings
 
     only_own_ticks = items.all_changes(before.items, (_, old_item, new_item) => {
-      if old_item is some(was) and new_item is some(item) {
-        has_only_own_ticks(was, item, tx.user_id)
-      } else {
-        true
+      match (old_item, new_item) {
+        (some(was), some(item)) => has_only_own_ticks(was, item, tx.user_id)
+        (none, some(item)) => item.loaded_by is none
+        (_, none) => true
       }
     })
 

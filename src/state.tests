@@ -210,4 +210,7 @@ test "only you tick your lists" {
   expect who_may_save(kept.handover, Item { ..kept, loaded_by: "bo" }) == ""
   expect who_may_save(asked.handover, Item { ..asked, loaded_by: "bo" }) == "bo"
   expect who_may_save(asked.handover, Item { ..asked, loaded_by: "cy" }) == ""
+
+  already_loaded = Item { ..stove_of("bo"), loaded_by: "cy" }
+  expect not is_allowed("bo", db => db.items.put(("lake", "2"), already_loaded))
 }
