@@ -79,3 +79,25 @@ test "a trip isn't deleted from a screen that shows its old dates" with scenario
       and e.code == "changed_elsewhere"
   })
 }
+
+test "a postponed trip isn't called covered while people are down for its old dates"
+    with scenarios, test_tabs {
+  play(() => {
+    (lake, stove) = with_stove()
+    lake.hand_over(lake.bo, stove, lake.ann)
+
+    // Either nobody is down for the new dates, or Ann is, with a stove that Bo can't have brought.
+    later = each(days(9, 13), days(5, 6))
+    moving = Edit.of(lake_trip(days(2, 6)), lake_trip(later))
+    _ = lake.ann.send(Server.trips.update(lake.trip, moving))
+    expect lake.bo.open_tab("/").texts(css(".trip-card .badge"))
+      == ["5 people", "Waiting for new dates"]
+    expect lake.open(lake.bo, "/gear").texts(css(".about .badge")) == ["Waiting for new dates"]
+    lake.change_stay(lake.cy, later)
+    _ = lake.pledge(lake.cy, lake.plan(lake.cy).needs[0])
+    expect lake.open(lake.cy).is_visible("Waiting for new dates from 2 campers")
+
+    for camper in [lake.ann, lake.bo] { lake.change_stay(camper, later) }
+    expect lake.open(lake.cy).is_visible("Every night is covered")
+  })
+}
