@@ -1,6 +1,7 @@
 // What campers read: the list of their trips, and each trip's plan.
 import server/backend { Now, User }
 import ../share/chart { Chart }
+import ../share/coverage { Coverage }
 import ../share/gear { with_titles }
 import ../share/handover { Move }
 import ../share/plan { Plan, Pledge }
@@ -63,7 +64,7 @@ pub data TripSummary {
   is_over: Bool,
   people: Int,
   has_needs: Bool,
-  short_nights: Int,
+  coverage: Coverage,
   questions: Int,
 }
 
@@ -81,7 +82,7 @@ fn summary(plan: Plan) -> TripSummary {
     is_over: plan.is_over,
     people: plan.campers.sum(camper => camper.party),
     has_needs: not plan.needs.is_empty(),
-    short_nights: Chart(plan).short_nights(),
+    coverage: Coverage(plan, Chart(plan).short_nights()),
     questions: plan.questions().size,
   }
 }

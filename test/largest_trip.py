@@ -80,7 +80,7 @@ def check_largest_trip():
 
     assert len(organizer.timed("plans/one", trip_id=trip)["pledges"]) == 5000
     [summary] = organizer.timed("plans/mine")
-    assert (summary["people"], summary["short_nights"]) == (1 + 49 * 12, 0)
+    assert (summary["people"], summary["coverage"]) == (1 + 49 * 12, "covered")
 
     change = {"was": {"stay": DATES, "party": 1}, "now": {"stay": DATES, "party": 2}}
     organizer.timed("campers/set_dates", trip_id=trip, change=change)

@@ -1,6 +1,7 @@
 // A trip's first screen shows what's short on each night.
 import icons { Icon }
 import ../../share/chart { Chart }
+import ../../share/coverage { Coverage }
 import ../../share/plan { Plan }
 import ../../src/plans
 import ./cell_dialog { CellDialog }
@@ -21,7 +22,7 @@ view ChartScreen(trip_id: Text) at "/trips/{trip_id}" in TripLayout {
   } else {
     <header>
       <hgroup>
-        <h2>{headline(@chart)}</h2>
+        <h2>{headline(@plan, @chart)}</h2>
         <p>"Choose any square to see who has what on that night."</p>
       </hgroup>
     </header>
@@ -33,10 +34,12 @@ view ChartScreen(trip_id: Text) at "/trips/{trip_id}" in TripLayout {
   }
 }
 
-fn headline(chart: Chart) -> Text {
-  if chart.short_nights() == 0 { return "Every night is covered" }
-  if chart.short_nights() == chart.nights.size { return "Something is short every night" }
-  "Something is short on {chart.short_nights()} of {dates.nights(chart.nights.size)}"
+fn headline(plan: Plan, chart: Chart) -> Text {
+  match Coverage(plan, chart.short_nights()) {
+    :covered => "Every night is covered"
+    :short(nights) if nights == chart.nights.size => "Something is short every night"
+    :short(nights) => "Something is short on {nights} of {dates.nights(chart.nights.size)}"
+  }
 }
 
 // Any more would push the chart off the screen.

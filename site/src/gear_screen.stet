@@ -1,6 +1,7 @@
 // What the camp needs, and who has pledged what.
 import icons { Icon }
 import ../../share/chart { Chart }
+import ../../share/coverage { Coverage }
 import ../../share/plan { Plan }
 import ../../src/needs
 import ../../src/plans
@@ -24,7 +25,7 @@ view GearScreen(trip_id: Text) at "/trips/{trip_id}/gear" in TripLayout {
   if @plan.needs.is_empty() { <NoNeeds plan={@plan}/> }
   <div class="stack">
     for row in Chart(@plan).rows key row.need.id {
-      <NeedCard plan={@plan} need={row.need} short_nights={row.short_nights()}/>
+      <NeedCard plan={@plan} need={row.need} coverage={Coverage(@plan, row.short_nights())}/>
     }
   </div>
   if @is_adding {

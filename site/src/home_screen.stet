@@ -2,7 +2,7 @@
 import icons { Icon }
 import ../../src/plans { TripSummary }
 import ./layout { HomeLayout }
-import ./trip_facts { ShortageBadge, TripFacts }
+import ./trip_facts { CoverageBadge, TripFacts }
 import ./trip_forms { NewTripDialog }
 
 view HomeScreen() at "/" in HomeLayout {
@@ -47,7 +47,7 @@ view TripCards(trips: [TripSummary]) {
           <TripFacts when={trip.details.dates} place={trip.details.place}/>
           <p class="row">
             <span class="badge">{trip.people.with_noun("person", "people")}</span>
-            if trip.has_needs { <ShortageBadge short_nights={trip.short_nights}/> }
+            if trip.has_needs { <CoverageBadge coverage={trip.coverage}/> }
             if trip.questions > 0 {
               <span class="badge danger">
                 "{trip.questions.with_noun("question", "questions")} for you"

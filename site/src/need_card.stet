@@ -3,15 +3,16 @@ import calls
 import icons { Icon }
 import widgets/dialog
 import widgets/menus
+import ../../share/coverage { Coverage }
 import ../../share/need { Need }
 import ../../share/plan { Plan }
 import ../../src/needs { Removal }
 import ./need_forms { EditNeedDialog }
 import ./pledge_form { PledgeDialog }
 import ./pledge_row { PledgeRow }
-import ./trip_facts { ShortageBadge }
+import ./trip_facts { CoverageBadge }
 
-pub view NeedCard(plan: Plan, need: Need, short_nights: Int) {
+pub view NeedCard(plan: Plan, need: Need, coverage: Coverage) {
   live pledges = plan.pledges_for(need)
   var is_pledging = false
 
@@ -20,7 +21,7 @@ pub view NeedCard(plan: Plan, need: Need, short_nights: Int) {
       <h3>{need.details.name}</h3>
       <p class="muted">{need.details.rate.in_words()}</p>
       if not need.details.note.is_blank() { <p class="muted note">{need.details.note}</p> }
-      <ShortageBadge short_nights={short_nights}/>
+      <CoverageBadge coverage={coverage}/>
     </div>
     <ul class="pledges">
       for pledge in @pledges key pledge.gear.id { <PledgeRow plan={plan} pledge={pledge}/> }

@@ -1,4 +1,5 @@
 import icons { Icon }
+import ../../share/coverage { Coverage }
 import ../../share/stay { Stay }
 import ./dates
 
@@ -10,10 +11,9 @@ pub view TripFacts(when: Stay, place: Str) {
   </p>
 }
 
-pub view ShortageBadge(short_nights: Int) {
-  if short_nights == 0 {
-    <span class="badge success">"Covered every night"</span>
-  } else {
-    <span class="badge warning">"Short on {dates.nights(short_nights)}"</span>
+pub view CoverageBadge(coverage: Coverage) {
+  match coverage {
+    :covered => <span class="badge success">"Covered every night"</span>
+    :short(nights) => <span class="badge warning">"Short on {dates.nights(nights)}"</span>
   }
 }

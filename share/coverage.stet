@@ -1,0 +1,22 @@
+// The verdict that the screens give on a trip, or on one of its needs.
+import time { Date }
+import ./chart { Chart, Row }
+import ./plan { Plan }
+
+pub type Coverage = covered | short(nights: Int)
+
+pub fn Coverage.new(_plan: Plan, short_nights: Int) -> Coverage {
+  claim if short_nights > 0 { result == :short(short_nights) } else { result is not :short(_) }
+
+  if short_nights > 0 { :short(short_nights) } else { :covered }
+}
+
+// Whoever is told that a need or a trip is covered has enough on each night that they're down for.
+pub proof fn covered_means_that_nobody_goes_short(plan: Plan, row: Row, night: Date) {
+  require Chart(plan).rows.has(row)
+  require plan.campers.any(it => it.stay.arrives <= night < it.stay.leaves)
+  claim if Coverage(plan, row.short_nights()) is :covered
+      or Coverage(plan, Chart(plan).short_nights()) is :covered {
+    row.cells.any(cell => cell.night == night and cell.present >= cell.needed)
+  }
+}
