@@ -35,7 +35,7 @@ Gear:
 - Every listed need is essential, and no two on a trip have the same name. People may pledge more than is needed.
 - Editing a need keeps its pledges, and removing it removes them.
 - An item has one open request or offer at a time. These show in the app, and aren't mailed.
-- Moving a trip leaves everyone's dates alone. Those whose dates no longer fit are asked to change them.
+- Moving a trip leaves everyone's dates alone. Those whose dates no longer fit are asked to change them, and until they all have, neither the trip nor a need is called covered.
 - Dropping out, or being removed, takes back your pledges and ends your handovers. Removing someone also replaces the invitation link.
 - An organizer has to hand the job to another camper before dropping out.
 - A day has passed once it's over in every time zone. A trip can't be given dates that have all passed.

@@ -36,6 +36,7 @@ Both lists are also checked after every change, and a release won't start on old
 - A night's people are the parties of the campers who are there, and a square needs the fewest whole items that serve them.
 - A square counts just the items that are pledged for its need and are at the camp: on their owner's nights, and then on those of an agreed keeper who is there to take over. After that it counts them as gone home.
 - A square is covered just when something is needed and there's enough, and is marked as gone home just when it's short and some has left. A night counts as short once, if any of its squares is. The departures are each need's first square with that mark, earliest first.
+- A trip or a need is called covered just when none of its nights is short and everyone's dates are inside the trip's. There's then enough on every night that anyone is down for.
 - An item is on its owner's list to bring, and on nobody else's. It's on just one list to take home: its agreed keeper's if they're there to take over, or else its owner's. Whoever has it on its last night takes it home the next day.
 
 The proofs are about calls that return, and take the store's word for how its tables work.

@@ -3,12 +3,20 @@ import time { Date }
 import ./chart { Chart, Row }
 import ./plan { Plan }
 
-pub type Coverage = covered | short(nights: Int)
+// Once a trip has moved, a night may only seem covered because people are down for the old dates.
+pub type Coverage = covered | short(nights: Int) | awaiting_dates(campers: Int)
 
-pub fn Coverage.new(_plan: Plan, short_nights: Int) -> Coverage {
+pub fn Coverage.new(plan: Plan, short_nights: Int) -> Coverage {
+  spec trip = plan.details.dates
   claim if short_nights > 0 { result == :short(short_nights) } else { result is not :short(_) }
+  claim if short_nights == 0 {
+    (result is :covered)
+      == plan.campers.all(it => trip.arrives <= it.stay.arrives and it.stay.leaves <= trip.leaves)
+  }
 
-  if short_nights > 0 { :short(short_nights) } else { :covered }
+  if short_nights > 0 { return :short(short_nights) }
+  awaited = plan.campers.count(it => not it.stay.is_within(plan.details.dates))
+  if awaited > 0 { :awaiting_dates(awaited) } else { :covered }
 }
 
 // Whoever is told that a need or a trip is covered has enough on each night that they're down for.

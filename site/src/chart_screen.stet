@@ -39,6 +39,7 @@ fn headline(plan: Plan, chart: Chart) -> Text {
     :covered => "Every night is covered"
     :short(nights) if nights == chart.nights.size => "Something is short every night"
     :short(nights) => "Something is short on {nights} of {dates.nights(chart.nights.size)}"
+    :awaiting_dates(count) => "Waiting for new dates from {count.with_noun("camper", "campers")}"
   }
 }
 

@@ -15,5 +15,6 @@ pub view CoverageBadge(coverage: Coverage) {
   match coverage {
     :covered => <span class="badge success">"Covered every night"</span>
     :short(nights) => <span class="badge warning">"Short on {dates.nights(nights)}"</span>
+    :awaiting_dates(_) => <span class="badge warning">"Waiting for new dates"</span>
   }
 }
