@@ -60,3 +60,16 @@ test "nobody ticks someone else's list, and a keeper doesn't inherit a tick" wit
       == "Only its owner can do that."
   })
 }
+
+test "an item that comes back to someone's list to take home isn't still ticked" with scenarios {
+  play(() => {
+    (lake, stove) = with_stove()
+    lake.bo.send(Server.packing.set_loaded(stove, lake.trip, true))
+    lake.ask(lake.bo, stove, lake.cy)
+    expect lake.plan(lake.bo).pledges[0].is_loaded
+
+    lake.accept(lake.cy, stove)
+    lake.call_off(lake.cy, stove)
+    expect not lake.plan(lake.bo).pledges[0].is_loaded
+  })
+}
