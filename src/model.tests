@@ -83,6 +83,11 @@ pub fn Model.apply(edit self, who: Who, step: Step) {
     :on_handover(number, it) => @items[@position(number)].apply(who, it)
     :pause(it) => if it is :twelve_hours { @hour += 12 }
   }
+
+  // A tick lasts only while the item is on that person's list.
+  for edit item in @items {
+    if item.loaded_by != item.driver() { item.loaded_by = none }
+  }
 }
 
 pub fn Model.position(self, number: u8) -> Int { Int(number) % max(@items.size, 1) }

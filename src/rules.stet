@@ -106,6 +106,17 @@ pub State is saved_state.Stored {
 
     tx.guard_rule("only you tick your lists", only_own_ticks)
 
+    no_old_ticks = items.all_changes(before.items, (_, old_item, new_item) => {
+      match (old_item, new_item) {
+        (some(was), some(item)) if has_changed_lists(was, item) => item.loaded_by is none
+        else => true
+      }
+    })
+
+    kept_no_old_ticks =
+      tx.keeps_rule("an item isn't ticked when it moves to another list to take home", no_old_ticks)
+    proved require kept_no_old_ticks
+
     if not tx.skips_proof {
       proved require if before.is_valid() { only_own_ticks }
 
@@ -200,6 +211,11 @@ fn has_only_own_ticks(was: Item, item: Item, user_id: Str) -> Bool {
   takes_it_home = if item.handover is :agreed(keeper) { user_id == keeper } else { is_owner }
   is_own_load = takes_it_home and (item.loaded_by is none or item.loaded_by == user_id)
   (item.is_packed == was.is_packed or is_owner) and (item.loaded_by == was.loaded_by or is_own_load)
+}
+
+// Whether someone else now takes it home.
+fn has_changed_lists(was: Item, item: Item) -> Bool {
+  item.handover != was.handover and (was.handover is :agreed(_) or item.handover is :agreed(_))
 }
 
 fn Item.is_same_pledge(self, other: Item) -> Bool {
