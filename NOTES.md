@@ -27,7 +27,7 @@ Gear:
 - An item has only one keeper at a time.
 - Only the two people in a handover call it off, and nobody says no in someone else's name. It lapses only when their dates stop fitting, or the keeper is off the trip.
 - A keeper is on the trip, is there on the day that the owner leaves, and stays longer.
-- Every item is on one person's list to bring, and on one person's list to take home.
+- Every item is on one person's list to bring, and on one person's list to take home. When it moves to another's, it isn't ticked there.
 
 ## Other rules
 - You're there from the night of the day that you arrive until the night before the day that you leave. Your dates have to be inside the trip's when you enter them.

@@ -13,7 +13,7 @@ It starts with no settings and no data. Create an account with the code that `st
 - Nobody becomes a keeper unless they accepted the owner's request, or the owner accepted their offer.
 - An item has at most one keeper, request or offer, and nobody else is lined up until that's off.
 - While an item is pledged, only its owner or the other person in its handover can call that off, and nobody says no in someone else's name. It lapses only if one of the two enters dates that don't fit, or the keeper is off the trip.
-- Only you enter your dates, pledge your gear or tick your lists.
+- Only you enter your dates, pledge your gear or tick your lists. An item loses its tick when it moves from one person's list to take home to another's.
 - Only you or the organizer takes you off a trip. Only you take back your pledge, unless the organizer removes you, its need or the whole trip.
 - Only the organizer changes a trip or its needs.
 

@@ -67,7 +67,11 @@ spec fn no_longer_fits(db: State, viewer: Viewer, key: (Text, Text)) -> Bool {
     and not db.can_hand_over(key.0, item.owner_id, keeper_id)
 }
 
-spec fn lapsed(saved: Item?) -> Item? { Item { ..try saved, handover: :lapsed } }
+spec fn lapsed(saved: Item?) -> Item? {
+  item = try saved
+  loaded_by = if item.handover is :agreed(_) { none } else { item.loaded_by }
+  Item { ..item, handover: :lapsed, loaded_by }
+}
 
 export mutation leave(edit db: State, edit tx: Tx, trip_id: Text) {
   viewer = access.editor(db, tx, trip_id)
@@ -105,9 +109,9 @@ fn take_off_trip(edit db: State, viewer: Viewer, camper_id: Str) {
     if item.owner_id == camper_id {
       db.items.remove(key)
     } else if item.handover.partner() == camper_id {
-      db.items.put(key, Item { ..item, handover: :lapsed })
+      db.items.put(key, item.with_handover(:lapsed))
     } else if item.handover is :declined(id) and id == camper_id {
-      db.items.put(key, Item { ..item, handover: :unplanned })
+      db.items.put(key, item.with_handover(:unplanned))
     }
   }
 
@@ -119,7 +123,7 @@ spec fn without(saved: Item?, camper_id: Str) -> Item? {
   item = try saved
   if item.owner_id == camper_id { return none }
   match item.handover {
-    :asked(id) | :offered(id) | :agreed(id) if id == camper_id => Item { ..item, handover: :lapsed }
+    :asked(id) | :offered(id) | :agreed(id) if id == camper_id => lapsed(saved)
     :declined(id) if id == camper_id => Item { ..item, handover: :unplanned }
     else => item
   }

@@ -6,7 +6,7 @@ import ../share/gear { Gear }
 import ../share/handover { Handover, Move }
 import ./access { Viewer }
 import ./moves
-import ./state { Item, State }
+import ./state { State }
 
 export mutation ask(edit db: State, edit tx: Tx, trip_id: Text, seen: Seen<Gear>, keeper_id: Text) {
   viewer = access.planner(db, tx, trip_id)
@@ -53,5 +53,5 @@ fn gear_to_move(db: State, viewer: Viewer, seen: Seen<Gear>, move: Move, now: Mo
 
 pub fn save(edit db: State, viewer: Viewer, item_id: Str, take handover: Handover<Text>) {
   item = viewer.item(db, item_id)
-  db.items.put((viewer.trip_id, item_id), Item { ..item, handover })
+  db.items.put((viewer.trip_id, item_id), item.with_handover(handover))
 }

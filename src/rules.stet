@@ -210,7 +210,9 @@ fn has_only_own_ticks(was: Item, item: Item, user_id: Str) -> Bool {
   is_owner = user_id == item.owner_id
   takes_it_home = if item.handover is :agreed(keeper) { user_id == keeper } else { is_owner }
   is_own_load = takes_it_home and (item.loaded_by is none or item.loaded_by == user_id)
-  (item.is_packed == was.is_packed or is_owner) and (item.loaded_by == was.loaded_by or is_own_load)
+  is_cleared_by_move = has_changed_lists(was, item) and item.loaded_by is none
+  (item.is_packed == was.is_packed or is_owner)
+    and (item.loaded_by == was.loaded_by or is_own_load or is_cleared_by_move)
 }
 
 // Whether someone else now takes it home.

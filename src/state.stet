@@ -38,8 +38,13 @@ pub data Item {
   label: Label,
   handover: Handover<Text> = :unplanned,
   is_packed: Bool = false,
-  // Who has ticked it off for the way home. It's an id so that a new keeper starts with no tick.
-  loaded_by: Text? = none,
+  loaded_by: Text? = none,  // who has ticked it off for the way home
+}
+
+// If someone else now takes it home, they have yet to load it.
+pub fn Item.with_handover(self, take handover: Handover<Text>) -> Item {
+  loaded_by = if handover.keeper() == @handover.keeper() { @loaded_by } else { none }
+  Item { ..self, handover, loaded_by }
 }
 
 pub type State {

@@ -214,3 +214,18 @@ test "only you tick your lists" {
   already_loaded = Item { ..stove_of("bo"), loaded_by: "cy" }
   expect not is_allowed("bo", db => db.items.put(("lake", "2"), already_loaded))
 }
+
+test "an item's tick is cleared when it moves to another list to take home, and only then" {
+  loaded = Item { ..stove_of("bo"), handover: :asked("cy"), loaded_by: "bo" }
+  var before = sample_state()
+  before.items.put(("lake", "1"), loaded)
+  (says_yes, is_cleared) = (each(true, false), each(true, false))
+  stove = Item {
+    ..loaded,
+    handover: if says_yes { :agreed("cy") } else { :declined("cy") },
+    loaded_by: if is_cleared { none } else { loaded.loaded_by },
+  }
+
+  expect is_allowed_from(before, "cy", db => db.items.put(("lake", "1"), stove))
+    == (says_yes == is_cleared)
+}
