@@ -79,3 +79,12 @@ test "removing a need removes its pledges, but none that the organizer hasn't se
     expect lake.pledge(lake.bo, stove) fails e and e.message == "That's no longer on the list."
   })
 }
+
+test "a doubled space doesn't make a new name" with scenarios {
+  play(() => {
+    lake = lake_group()
+    _ = lake.add_need("Water jug")
+    expect refusal(lake.ann, Server.needs.add(lake.trip, NeedDetails { name: "Water  jug" }))
+      == "“Water jug” is already on the list."
+  })
+}
