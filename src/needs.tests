@@ -88,3 +88,49 @@ test "a doubled space doesn't make a new name" with scenarios {
       == "“Water jug” is already on the list."
   })
 }
+
+table Gap  | text: Str {
+  single   | " "
+  doubled  | "  "
+  tab      | "\t"
+  no_break | "\u{a0}"
+}
+
+table Unseen     | text: Str {
+  nothing        | ""
+  soft_hyphen    | "\u{ad}"
+  zero_width     | "\u{200b}"
+  direction_mark | "\u{200e}"
+}
+
+data Disguise { is_capital: Bool, gap: Gap, unseen: Unseen }
+
+// Each character takes the next disguise, until they run out.
+fn disguised(name: Str, disguises: [Disguise]) -> Text {
+  var typed = "", left = disguises.reversed()
+  for char in name.chars {
+    it = left.pop() else Disguise { is_capital: false, gap: :single, unseen: :nothing }
+    letter = if it.is_capital { unicode.upper_char(char) } else { char }
+    typed.add(if char == ' ' { it.gap.text } else { "{letter}" })
+    typed.add(it.unseen.text)
+  }
+
+  typed
+}
+
+test "a name is taken just when it reads the same as another" (
+  first: List<Disguise>,
+  second: List<Disguise>,
+) {
+  names = ["water jug", "waterjug", "water jugs", "pâté tin", "pate tin"]
+  for listed in names {
+    need = Need { id: "1", details: NeedDetails { name: disguised(listed, first) } }
+    for name in names {
+      if name == listed {
+        expect check_name_is_free([need], disguised(name, second)) fails _
+      } else {
+        check_name_is_free([need], disguised(name, second))
+      }
+    }
+  }
+}
