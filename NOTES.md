@@ -32,7 +32,7 @@ Gear:
 ## Other rules
 - You're there from the night of the day that you arrive until the night before the day that you leave. Your dates have to be inside the trip's when you enter them.
 - A camper's party can have up to 12 people, who all count toward needs. Nothing is needed on a night when nobody is there.
-- Every listed need is essential, and no two on a trip have the same name. People may pledge more than is needed.
+- Every listed need is essential, and no two on a trip have the same name, ignoring capitals, extra spaces and invisible characters. People may pledge more than is needed.
 - Editing a need keeps its pledges, and removing it removes them.
 - An item has one open request or offer at a time. These show in the app, and aren't mailed.
 - Moving a trip leaves everyone's dates alone. Those whose dates no longer fit are asked to change them, and until they all have, neither the trip nor a need is called covered.

@@ -78,8 +78,13 @@ export mutation remove(edit db: State, edit tx: Tx, trip_id: Text, seen: Seen<Re
 }
 
 fn check_name_is_free(others: [Need], name: Str) {
-  if others.first_where(it => unicode.name_key(it.details.name) == unicode.name_key(name))
-      is some(same) {
+  if others.first_where(it => as_read(it.details.name) == as_read(name)) is some(same) {
     fail calls.invalid("“{same.details.name}” is already on the list.")
   }
+}
+
+// A page draws a run of spaces as one, and some characters not at all.
+fn as_read(name: Str) -> Text {
+  visible = unicode.split_where(name, unicode.is_default_ignorable).join("")
+  unicode.name_key(unicode.words(visible).join(" "))
 }
