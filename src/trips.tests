@@ -101,3 +101,16 @@ test "a postponed trip isn't called covered while people are down for its old da
     expect lake.open(lake.cy).is_visible("Every night is covered")
   })
 }
+
+test "a click beside the form doesn't throw a trip's notes away" with scenarios, test_tabs {
+  play(() => {
+    tab = joined("Ann").open_tab("/")
+    tab.click("Start a trip")
+    tab.type("Notes for the group", "Turn left at the mill.")
+    tab.point_at(css("dialog"), -20.0, 0.0)
+    tab.pointer_down()
+    tab.pointer_up()
+    tab.click("Keep editing")
+    expect tab.value("Notes for the group") == "Turn left at the mill."
+  })
+}
