@@ -41,4 +41,5 @@ Gear:
 - A day has passed once it's over in every time zone. A trip can't be given dates that have all passed.
 - Once the day that you leave has passed, you can't pledge, and nobody can become your gear's keeper. A pledge or a handover can still be called off, in case it never happened.
 - Once a trip is over, nobody can join it, enter dates, or edit its needs, pledges or handovers. People can still tick their lists and drop out, and the organizer can still edit or delete the trip.
+- Once something has been entered in a dialog's form, Escape or a click outside asks before discarding it. Cancel doesn't ask.
 - A trip has up to 30 nights, 50 campers and 100 needs. A camper can pledge 100 items for each trip, and be on 100 trips.

@@ -6,8 +6,24 @@ import widgets/dialog
 pub view Field(label: Str, ...input) {<div><label>{label} <input .../></label></div>}
 
 pub view FormDialog(title: Str, on.close, children: view()) {
-  <dialog.Dialog aria-label={title} on.close={on.close()}>
-    <div class="stack">
+  var has_entries = false
+
+  // Unlike Cancel, Escape or a click outside may be a slip.
+  fn dismiss() {
+    if @has_entries and not await dialog.confirm(
+      "Discard what you've entered?",
+      accept: "Discard",
+      decline: "Keep editing",
+      is_destructive: true,
+    ) {
+      return
+    }
+
+    await on.close()
+  }
+
+  <dialog.Dialog aria-label={title} on.close={await dismiss()}>
+    <div class="stack" on.input={@has_entries = true}>
       <h2>{title}</h2>
       children()
     </div>
