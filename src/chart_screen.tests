@@ -1,8 +1,10 @@
+import calls { Seen }
 import test_tabs { BrowserTab, css }
 import server/scenarios { becomes_true }
 import ./group { lake_group }
 import ./keeping { with_stove }
 import ./main { play }
+import ./needs { Removal }
 
 fn squares(tab: BrowserTab, need: Str, kind: Str = ".square") -> List<Text> {
   tab.texts(css("button{kind}[aria-label^={need}]"))
@@ -107,5 +109,21 @@ test "a keeper who leaves early is the one who takes the stove home" with scenar
     expect tab.is_visible("Stove: none on Mon Jul 5") and tab.is_visible("1 goes home with Cy")
     tab.click(css(".departure"))
     expect tab.is_visible("Gone home with Cy")
+  })
+}
+
+test "a square opens afresh after another has gone from under its dialog"
+    with scenarios, test_tabs {
+  play(() => {
+    lake = lake_group()
+    (stove, _) = (lake.add_need("Stove"), lake.add_need("Tent"))
+    tab = lake.open(lake.bo)
+    tab.click("Stove on Fri Jul 2: 0 of 1. Short")
+    tab.click("Pledge one")
+    lake.ann.send(Server.needs.remove(lake.trip, Seen.of(Removal { need: stove, item_ids: [] })))
+    expect becomes_true(5s, () => tab.count(css("dialog")) == 0)
+
+    tab.click("Tent on Fri Jul 2: 0 of 1. Short")
+    expect tab.texts(css("dialog h2")) == ["Tent on Fri Jul 2"]
   })
 }
