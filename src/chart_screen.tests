@@ -1,10 +1,12 @@
-import calls { Seen }
+import calls { Edit, Seen }
 import test_tabs { BrowserTab, css }
 import server/scenarios { becomes_true }
+import ../share/stay { days, july }
 import ./group { lake_group }
 import ./keeping { with_stove }
 import ./main { play }
 import ./needs { Removal }
+import ./trips { lake_trip }
 
 fn squares(tab: BrowserTab, need: Str, kind: Str = ".square") -> List<Text> {
   tab.texts(css("button{kind}[aria-label^={need}]"))
@@ -125,5 +127,23 @@ test "a square opens afresh after another has gone from under its dialog"
 
     tab.click("Tent on Fri Jul 2: 0 of 1. Short")
     expect tab.texts(css("dialog h2")) == ["Tent on Fri Jul 2"]
+  })
+}
+
+test "a square's dialogs stay open just until it's first off the chart" with scenarios, test_tabs {
+  play(() => {
+    (lake, _) = with_stove()
+    tab = lake.open(lake.bo)
+    tab.click("Stove on Sat Jul 3: 1 of 1. Covered")
+    var open = each(1, 2), dates = days(2, 6)
+    if open == 2 { tab.click("Pledge one") }
+
+    for moved in [days(3, 6), each(days(4, 6), days(2, 3)), days(2, 6)] {
+      _ = lake.ann.send(Server.trips.update(lake.trip, Edit.of(lake_trip(dates), lake_trip(moved))))
+      dates = moved
+      if not moved.has_night(july(3)) { open = 0 }
+      expect becomes_true(5s, () => tab.count(css(".night")) == moved.night_count())
+      expect tab.count(css("dialog")) == open
+    }
   })
 }
