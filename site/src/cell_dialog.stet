@@ -12,6 +12,13 @@ pub view CellDialog(plan: Plan, chart: Chart, spot: Spot, on.close) {
   var is_pledging = false
 
   // The organizer may remove the need, or move the trip, while this is open.
+  task close_once_off_chart {
+    run while not chart.rows.any(it => it.need.id == spot.need_id)
+      or not chart.nights.any(it => it.date == spot.night)
+
+    on.close()
+  }
+
   row = chart.rows.first_where(it => it.need.id == spot.need_id) else return
   cell = row.cells.first_where(it => it.night == spot.night) else return
   night = chart.nights.first_where(it => it.date == spot.night) else return
