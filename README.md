@@ -26,10 +26,12 @@ Both lists are also checked after every change, and a release won't start on old
 
 **What the server sends,** when it doesn't refuse (src/plans.stet):
 - A trip's plan goes only to its campers. It has the trip's saved details, and each of its campers, needs and items once, with their saved dates, parties, rates and handovers.
+- The first screen lists only trips that you're on, with their saved details.
 
 **What outsiders learn** (src/privacy.stet):
 - If someone who isn't on a trip asks for its plan, link or invitation, the reply or refusal depends only on the name, place, dates and organizer that their link shows. Without a link that works, it's the same as if there were no such trip. This doesn't cover other queries, mutations or timing.
 - The query for a trip's link answers only its organizer.
+- Accepting an invitation takes the trip's current link (src/invitations.stet). No rule would stop a new mutation from letting someone join without one.
 
 **The chart and the lists,** for any plan (share/):
 - The chart has a column for each of the trip's nights, a row for each need, and a square for each pair.
@@ -46,7 +48,7 @@ The proofs are about calls that return, and take the store's word for how its ta
 
 ## What's only tested
 - That what's allowed really works and saves what was asked for, and what's refused once a date has passed. src/against_model.tests compares the server with a plain model, while four people take generated steps and the days go by. The function that says who may ask, offer, accept or call off is proved exact, but telling when a day has passed is only tested.
-- That your dates are inside the trip's when you enter them, that joining takes the link, that no two needs have the same name, and the limits.
+- That your dates are inside the trip's when you enter them, that removing someone replaces the link, that no two needs have the same name, and the limits.
 - All that the screens draw from a plan, and the summaries on the first screen. The chart is also compared with a camp that's acted out day by day.
 - That no other route gives a trip away to an outsider, and that a visitor can only create an account, sign in or reset a password. Trips and dates are private rows, and the compiler limits which functions can open one. The test for leaks can't try reset/set_password.
 - Stale screens, races, lost replies, crashes, and a trip that's filled to every limit.

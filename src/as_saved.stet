@@ -1,9 +1,15 @@
-// For claims: whether what a camper is shown is just what's saved. None of this is ever run.
+// For claims: what's saved, and whether a camper is shown just that. None of this is ever run.
 part of state
 
 pub spec fn State.has_details(self, trip_id: Str, details: TripDetails) -> Bool {
   stored = @trips.row(trip_id) else return false
   stored.read(private_rows.read_as(trip_id)) is some(saved) and saved.details == details
+}
+
+pub spec fn State.opened_by_link(self, trip_id: Str, code: Str) -> Trip? {
+  stored = try @trips.row(trip_id)
+  trip = try stored.read(private_rows.read_as(trip_id))
+  if trip.invitation_code == code { trip } else { none }
 }
 
 pub spec fn State.has_camper(self, trip_id: Str, camper: Camper) -> Bool {

@@ -48,6 +48,9 @@ export mutation accept(
   code: Text,
   attendance: Attendance,
 ) {
+  // rules.stet lets anyone add their own row to a trip, since a rule can't see what link they had.
+  claim if succeeds { (old db).opened_by_link(trip_id, code) is not none }
+
   trip_dates = access.invited_trip(db, trip_id, code).details.dates
   Attendance { stay, party } = attendance
   if db.campers.has((trip_id, tx.user_id)) { fail calls.invalid("You're already on this trip.") }

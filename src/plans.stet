@@ -70,6 +70,12 @@ pub data TripSummary {
 
 // Lists the soonest trip first.
 export query mine(user: User, db: State, now: Now) -> List<TripSummary> {
+  claim if succeeds {
+    every trip in result {
+      db.campers.has((trip.id, user.id)) and db.has_details(trip.id, trip.details)
+    }
+  }
+
   access.own_trips(db, user)
     .map(trip_id => summary(plan_for(db, access.viewer(db, user, trip_id), now)))
     .sorted_by(trip => trip.details.dates.arrives)

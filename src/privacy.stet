@@ -2,11 +2,10 @@
 import calls { CallError }
 import error
 import server/backend { Now, User }
-import server/private_rows
 import ../share/plan { Plan }
 import ./invitations { Invitation }
 import ./plans
-import ./state { State, Trip }
+import ./state { State }
 
 // Every query that takes a trip's id. Add a case for each new one.
 pub type Question = plan | code | preview
@@ -52,7 +51,7 @@ pub proof fn outsider_learns_only_what_the_link_shows(
 }
 
 spec fn link_shows_the_same(one: State, other: State, trip_id: Str, code: Str) -> Bool {
-  match (opened_by_link(one, trip_id, code), opened_by_link(other, trip_id, code)) {
+  match (one.opened_by_link(trip_id, code), other.opened_by_link(trip_id, code)) {
     (none, none) => true
     (some(a), some(b)) => a.details.name == b.details.name
       and a.details.place == b.details.place
@@ -62,14 +61,8 @@ spec fn link_shows_the_same(one: State, other: State, trip_id: Str, code: Str) -
   }
 }
 
-spec fn opened_by_link(db: State, trip_id: Str, code: Str) -> Trip? {
-  stored = try db.trips.row(trip_id)
-  trip = try stored.read(private_rows.read_as(trip_id))
-  if trip.invitation_code == code { trip } else { none }
-}
-
 pub proof fn only_the_organizer_is_given_the_link(db: State, user: User, trip_id: Str) {
   claim if invitations.code(user, db, trip_id) returns code {
-    opened_by_link(db, trip_id, code)?.organizer_id == user.id
+    db.opened_by_link(trip_id, code)?.organizer_id == user.id
   }
 }
