@@ -50,7 +50,7 @@ The proofs are about calls that return, and take the store's word for how its ta
 - That what's allowed really works and saves what was asked for, and what's refused once a date has passed. src/against_model.tests compares the server with a plain model, while four people take generated steps and the days go by. The function that says who may ask, offer, accept or call off is proved exact, but telling when a day has passed is only tested.
 - That your dates are inside the trip's when you enter them, that removing someone replaces the link, that no two needs have the same name, and the limits.
 - All that the screens draw from a plan, and the summaries on the first screen. The chart is also compared with a camp that's acted out day by day.
-- That no other route gives a trip away to an outsider, and that a visitor can only create an account, sign in or reset a password. Trips and dates are private rows, and the compiler limits which functions can open one. The test for leaks can't try reset/set_password.
+- That no other route gives a trip away to an outsider, and that a visitor can only create an account, sign in or reset a password. Trips and dates are private rows, and the compiler limits which functions can open one.
 - Stale screens, races, lost replies, crashes, and a trip that's filled to every limit.
 
 ## Reading the code

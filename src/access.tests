@@ -1,10 +1,10 @@
 import calls { Edit, Seen }
 import server/access_test { Customer }
-import server/scenarios { anonymous }
+import server/scenarios { anonymous, checkpoint }
 import server/two_worlds
 import ../share/stay { days }
 import ../share/trip_details { TripDetails }
-import ./account { joined }
+import ./account { joined, mailed_code }
 import ./group { Group, lake_group }
 import ./main { play }
 import ./trips { lake_trip }
@@ -13,6 +13,7 @@ import ./needs { Removal }
 import ./pledges
 import ./packing
 import ./campers
+import ./reset
 
 // This fails if one group can see or change another's trip. It finds each export by itself.
 test "each route keeps groups apart" with scenarios {
@@ -47,6 +48,13 @@ test "even with the link, an outsider learns nothing of a trip's notes, gear or 
       })
 
       _ = outsider.post_call(Server.campers.leave(lake.trip))
+
+      // A reset signs its account out, so these use other accounts than the outsiders' own.
+      for (caller, name) in [(outsider, "eve"), (anonymous(), "flo")] {
+        (_, since) = (joined(name), checkpoint())
+        caller.send(Server.reset.send_link("{name}@example.com"))
+        caller.send(Server.reset.set_password(mailed_code(name, since), "another-password"))
+      }
     },
     except: ["POST /_calls/invitations/accept"],
   )
