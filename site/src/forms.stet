@@ -10,15 +10,7 @@ pub view FormDialog(title: Str, on.close, children: view()) {
 
   // Unlike Cancel, Escape or a click outside may be a slip.
   fn dismiss() {
-    if @has_entries and not await dialog.confirm(
-      "Discard what you've entered?",
-      accept: "Discard",
-      decline: "Keep editing",
-      is_destructive: true,
-    ) {
-      return
-    }
-
+    if @has_entries and not await confirm_discard() { return }
     await on.close()
   }
 
@@ -28,6 +20,11 @@ pub view FormDialog(title: Str, on.close, children: view()) {
       children()
     </div>
   </dialog.Dialog>
+}
+
+fn confirm_discard() -> Bool {
+  question = "Discard what you've entered?"
+  await dialog.confirm(question, accept: "Discard", decline: "Keep editing", is_destructive: true)
 }
 
 pub view FormButtons(submit: Str, on.cancel, children: view()) {
