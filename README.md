@@ -10,12 +10,12 @@ It starts with no settings and no data. Create an account with the code that `st
 
 ## What's proved
 **Who changes what,** for every mutation (src/rules.stet):
-- Nobody becomes a keeper unless they accepted the owner's request, or the owner accepted their offer.
+- Nobody becomes a keeper unless they accepted the owner's request, or the owner accepted their offer. That doesn't fix which nights they keep it for, since either can still change their dates.
 - An item has at most one keeper, request or offer, and nobody else is lined up until that's off.
 - While an item is pledged, only its owner or the other person in its handover can call that off, and nobody says no in someone else's name. It lapses only if one of the two enters dates that don't fit, or the keeper is off the trip.
 - Only you enter your dates, pledge your gear or tick your lists. An item loses its tick when it moves from one person's list to take home to another's.
 - Only you or the organizer takes you off a trip. Only you take back your pledge, unless the organizer removes you, its need or the whole trip.
-- Only the organizer changes a trip or its needs.
+- Only the organizer changes a trip or its needs. A pledge goes by its need's name, so renaming a need changes what its owner is shown as bringing.
 
 **That the saved rows agree,** after every mutation (src/validity.stet):
 - A keeper is on the trip, is there on the day that the owner leaves, and stays longer. So is anyone who has been asked or has offered.
@@ -49,7 +49,7 @@ The proofs are about calls that return, and take the store's word for how its ta
 ## What's only tested
 - That what's allowed really works and saves what was asked for, and what's refused once a date has passed. src/against_model.tests compares the server with a plain model, while four people take generated steps and the days go by. The function that says who may ask, offer, accept or call off is proved exact, but telling when a day has passed is only tested.
 - That your dates are inside the trip's when you enter them, that removing someone replaces the link, that no two needs have the same name, and the limits.
-- All that the screens draw from a plan, and the summaries on the first screen. The chart is also compared with a camp that's acted out day by day.
+- All that the screens draw from a plan, and the figures on the first screen. The chart is also compared with a camp that's acted out day by day.
 - That no other route gives a trip away to an outsider, and that a visitor can only create an account, sign in or reset a password. Trips and dates are private rows, and the compiler limits which functions can open one.
 - Stale screens, races, lost replies, crashes, and a trip that's filled to every limit.
 
