@@ -134,3 +134,15 @@ test "a name is taken just when it reads the same as another" (
     }
   }
 }
+
+test "a soft hyphen alone doesn't name a need" with scenarios, test_tabs {
+  play(() => {
+    lake = lake_group()
+    tab = lake.open(lake.ann, "/gear")
+    tab.click("Add a need")
+    tab.type("Name", "\u{ad}")
+    tab.click("Add to the list")
+    expect lake.plan(lake.ann).needs.is_empty()
+    expect tab.is_visible("Enter a name that people can see.")
+  })
+}
