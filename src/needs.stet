@@ -1,10 +1,10 @@
 // The organizer's list of what a camp needs.
 import calls { Edit, Seen }
-import unicode
 import server/backend { Tx }
 import ../share/need { Need, NeedDetails }
 import ./access
 import ./limits
+import ./naming { as_read }
 import ./state { SavedNeed, State }
 
 // Returns the new need's id.
@@ -81,10 +81,4 @@ fn check_name_is_free(others: [Need], name: Str) {
   if others.first_where(it => as_read(it.details.name) == as_read(name)) is some(same) {
     fail calls.invalid("“{same.details.name}” is already on the list.")
   }
-}
-
-// A page draws a run of spaces as one, and some characters not at all.
-fn as_read(name: Str) -> Text {
-  visible = unicode.split_where(name, unicode.is_default_ignorable).join("")
-  unicode.name_key(unicode.words(visible).join(" "))
 }

@@ -12,6 +12,15 @@ pub State is saved_state.Stored {
     only_own_name = names.all_changes(before.names, (user_id, _, _) => user_id == tx.user_id)
     tx.guard_rule("only you set your name", only_own_name)
 
+    // Older rows may have names that can't be seen, so the names' types can't say this.
+    people_are_named = names.all_new_values(before.names, name => name, name => as_read(name) != "")
+    tx.guard_rule("a person's new name can be seen", people_are_named)
+
+    needs_are_named =
+      needs.all_new_values(before.needs, need => need.details.name, name => as_read(name) != "")
+    kept_need_names = tx.keeps_rule("a need's new name can be seen", needs_are_named)
+    proved require kept_need_names
+
     organizer_edits_trip = trips.all_changes(before.trips, (_, old_trip, new_trip) => {
       is_organized_by(old_trip else new_trip, tx.user_id)
     })

@@ -57,6 +57,17 @@ test "only you set your name" {
   expect not is_allowed("bo", db => db.names.put("ann", "Ann"))
 }
 
+fn name_need(edit db: State, id: Str, name: Str) {
+  db.needs.put(("lake", id), SavedNeed { details: NeedDetails { name } })
+}
+
+test "a new name can be seen" {
+  unseen = each("\u{ad}", "\u{a0}\u{200e}", "\u{200b} \u{3164}")
+  expect broken_by("ann", db => db.names.put("ann", unseen)) == "a person's new name can be seen"
+  expect broken_by("ann", db => name_need(edit db, "tent", unseen))
+    == "a need's new name can be seen"
+}
+
 test "only its organizer changes a trip" {
   expect is_allowed("ann", db => put_trip(edit db, "lake", "bo"))
   expect not is_allowed("bo", db => put_trip(edit db, "lake", "bo"))
