@@ -1,6 +1,7 @@
 // Joining, signing in, and a user's own account.
 import server/backend { Password, Session, User }
 import ./account_mail
+import ./naming
 import ./state { database, State }
 
 pub type UserName = state.UserName
@@ -21,6 +22,7 @@ export mutation join(
 ) by anyone {
   safe to repeat
 
+  naming.check_is_visible(name)
   account_mail.check_can_send()
   backend.sign_up_with_code(edit session, email, password, code, database, (draft, user) => {
     draft.state.names.insert(user.id, name)

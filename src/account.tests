@@ -3,7 +3,7 @@ import test_tabs { BrowserTab, open_tab }
 import server/scenarios {
   Checkpoint, Reply, TestClient, anonymous, as_user, becomes_true, checkpoint, last_as_reply,
 }
-import ./main { play }
+import ./main { play, refusal }
 
 // `Server.FILE.NAME(…)` makes the call that the page would. A client's `send` sends it and returns
 // the result, or fails as it would on the page. `post_call` returns the whole reply.
@@ -74,5 +74,15 @@ test "someone joins by the form, and signing out clears every tab" with scenario
     other_tab.click("Account")
     other_tab.click("Sign out")
     expect tab.is_visible("Sign in")
+  })
+}
+
+test "nobody creates an account with a name that can't be seen" with scenarios {
+  play(() => {
+    since = checkpoint()
+    _ = post_join("ann", none)
+    code: Text? = if each(true, false) { mailed_code("ann", since) } else { none }
+    joining = Server.account.join("\u{ad} \u{200b}", "ann@example.com", "a-password", code)
+    expect refusal(anonymous(), joining) == "Enter a name that people can see."
   })
 }

@@ -11,6 +11,7 @@ import ./state { SavedNeed, State }
 export mutation add(edit db: State, edit tx: Tx, trip_id: Text, details: NeedDetails) -> Text {
   viewer = access.planner(db, tx, trip_id)
   viewer.check_is_organizer()
+  naming.check_is_visible(details.name)
   check_name_is_free(viewer.needs(db), details.name)
   limits.check_room_for_need(db, trip_id)
   need_id = tx.new_id()
@@ -33,6 +34,7 @@ export mutation add_basics(edit db: State, edit tx: Tx, trip_id: Text) {
   access.planner(db, tx, trip_id).check_is_organizer()
   if db.needs.count_under(trip_id) > 0 { fail calls.invalid("The list has already been started.") }
   for details in basics {
+    naming.check_is_visible(details.name)
     db.needs.insert((trip_id, tx.new_id()), SavedNeed { details })
   }
 }
@@ -46,7 +48,9 @@ export mutation update(
 ) -> NeedDetails {
   viewer = access.planner(db, tx, trip_id)
   viewer.check_is_organizer()
-  details = change.over(viewer.need(db, need_id).details)
+  was = viewer.need(db, need_id).details
+  details = change.over(was)
+  if details.name != was.name { naming.check_is_visible(details.name) }
   check_name_is_free(viewer.needs(db).filter(other => other.id != need_id), details.name)
   db.needs.put((trip_id, need_id), SavedNeed { details })
   details

@@ -123,7 +123,8 @@ test "a name is taken just when it reads the same as another" (
   first: List<Disguise>,
   second: List<Disguise>,
 ) {
-  names = ["water jug", "waterjug", "water jugs", "pâté tin", "pate tin"]
+  // The last has a Cyrillic letter that looks like an a.
+  names = ["water jug", "waterjug", "water jugs", "pâté tin", "pate tin", "p\u{430}te tin"]
   for listed in names {
     need = Need { id: "1", details: NeedDetails { name: disguised(listed, first) } }
     for name in names {
@@ -146,4 +147,11 @@ test "a soft hyphen alone doesn't name a need" with scenarios, test_tabs {
     expect lake.plan(lake.ann).needs.is_empty()
     expect tab.is_visible("Enter a name that people can see.")
   })
+}
+
+test "a name is visible just when it has more than spaces and invisible characters" (
+  disguises: List<Disguise>,
+) {
+  expect naming.check_is_visible(disguised("    ", disguises)) fails _
+  for name in ["  x  ", "-", "⛺"] { naming.check_is_visible(disguised(name, disguises)) }
 }
