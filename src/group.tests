@@ -1,13 +1,13 @@
 // The group that most scenes begin with.
 import calls { Edit, Seen }
 import test_tabs { BrowserTab }
-import server/scenarios { TestClient }
+import server/scenarios { TestClient, anonymous, as_user, checkpoint, move_clock }
 import ../share/camper { Camper }
 import ../share/gear { Gear }
 import ../share/handover { Handover }
 import ../share/need { Need, NeedDetails, Rate }
 import ../share/plan { Plan }
-import ../share/stay { Stay, days }
+import ../share/stay { Stay, days, july }
 import ./account { joined }
 import ./campers { Attendance }
 import ./invitations
@@ -34,6 +34,22 @@ pub fn lake_group() -> Group {
   group.add_camper(group.bo, days(2, 4))
   group.add_camper(group.cy, days(3, 5), party: 3)
   group
+}
+
+// Skips to this time on a day in July, in UTC. Sessions don't last that long, so each signs in
+// again.
+pub fn Group.on_july(self, day: Int, time: Duration) -> Group {
+  skip_to_july(day, time)
+  Group { ..self, ann: signed_in("Ann"), bo: signed_in("Bo"), cy: signed_in("Cy") }
+}
+
+pub fn skip_to_july(day: Int, time: Duration) {
+  move_clock(Duration.from_ms((july(day).start_of_day() + time).ms() - checkpoint().at))
+}
+
+fn signed_in(name: Str) -> TestClient {
+  signing_in = Server.account.sign_in("{name}@example.com", "a-password")
+  as_user(name).with_login(anonymous().post_call(signing_in))
 }
 
 pub fn Group.add_camper(self, camper: TestClient, stay: Stay, party: Int = 1) {

@@ -75,3 +75,14 @@ test "a keeper is warned of a tight handover, and of dates that would end it"
     expect tab.has_text(css(".pledge"), "Its handover is off, because someone's plans changed.")
   })
 }
+
+test "a request that it's too late to accept says so" with scenarios, test_tabs {
+  play(() => {
+    (in_march, stove) = with_stove()
+    in_march.ask(in_march.bo, stove, in_march.cy)
+    lake = in_march.on_july(5, 12h)
+    expect lake.open(lake.ann, "/gear").texts(css(".pledge small")) == [
+      "Arrives on Fri Jul 2. Goes home with Bo on Sun Jul 4. Cy was asked to keep it, but it's too late to accept.",
+    ]
+  })
+}
