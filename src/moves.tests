@@ -1,9 +1,11 @@
 // Handovers, through the page.
+import calls { Edit }
 import test_tabs { BrowserTab, css }
 import server/scenarios { becomes_true, wait }
 import ../share/stay { days }
 import ./keeping { with_stove }
 import ./main { play }
+import ./trips { lake_trip }
 
 fn buttons(tab: BrowserTab) -> List<Text> { tab.texts(css(".pledge button:not(.icon)")) }
 
@@ -84,5 +86,34 @@ test "a request that it's too late to accept says so" with scenarios, test_tabs 
     expect lake.open(lake.ann, "/gear").texts(css(".pledge small")) == [
       "Arrives on Fri Jul 2. Goes home with Bo on Sun Jul 4. Cy was asked to keep it, but it's too late to accept.",
     ]
+  })
+}
+
+// Bo leaves on July 4. A trip that's cut short can be over before then.
+test "the lists hold out hope of a handover just while it can be accepted"
+    with scenarios, test_tabs {
+  (last_day, today, time) =
+    each((6, 5, 11h + 58m), (6, 5, 12h), (6, 10, 0h), (3, 4, 11h + 58m), (3, 4, 12h))
+  is_offer = each(true, false)
+  play(() => {
+    (early, stove) = with_stove()
+    early.change_stay(early.cy, days(4, 6))
+    if is_offer { early.offer(early.cy, stove) } else { early.ask(early.bo, stove, early.cy) }
+    moving = Edit.of(lake_trip(days(2, 6)), lake_trip(days(2, last_day)))
+    _ = early.ann.send(Server.trips.update(early.trip, moving))
+
+    lake = early.on_july(today, time)
+    var tabs: List<BrowserTab> = [lake.open(lake.bo, "/mine")]
+    for camper in [lake.ann, lake.bo, lake.cy] { tabs.push(lake.open(camper, "/gear")) }
+    screens = tabs.map(tab => tab.texts(css(".pledge small")).join(" "))
+
+    answerer = if is_offer { lake.bo } else { lake.cy }
+    is_open = answerer.post_call(Server.keeping.accept(lake.trip, lake.seen(stove))).status() == 200
+    for words in screens {
+      expect ["unless", "asks you", "offers to"].any(it => words.contains(it)) == is_open
+      expect words.contains("agree on a time") == is_open
+      expect words.contains("too late to accept") != is_open
+      expect words.contains("Goes home with Bo") != is_open
+    }
   })
 }
