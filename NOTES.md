@@ -42,7 +42,7 @@ Gear:
 - Joining asks what you'll be called on that trip, which can't be another camper's name, compared as needs' names are. The trip's screens, their header and its invitation all use it, and it can't be changed. Whoever starts a trip goes by their account's name, as does anyone who joined without being asked.
 - A new name, for a need or a person, is refused if it's empty without its spaces and invisible characters. Those are the ones that Unicode calls default ignorable.
 - A name that's already saved stays, even if it would now be refused, and doesn't stop any other edit.
-- An item has one open request or offer at a time. These show in the app, and aren't mailed. One that it's too late to accept still shows, until it's called off.
+- An item has one open request or offer at a time. These show in the app, and aren't mailed. Once it's too late to accept one, every camper reads that, and that the item goes home with its owner.
 - When an owner moves their leaving day earlier and the dates still fit, each offer or agreement for their gear becomes a request to the same person, even if it's too late to accept. The form warns of that. Any other change that fits leaves a handover alone.
 - While an item is in a keeper's hands, even after the trip:
   - Neither of the two can drop out, and its owner can't take back the pledge. The buttons stay, and the refusal names the item and who has it.

@@ -12,6 +12,7 @@ pub data Pledge {
   title: Text,  // "Tent", or "Tent #2" if its owner brings several
   may_withdraw: Bool = false,
   moves: List<Move> = [],
+  is_too_late: Bool = false,  // It has a request or an offer that can no longer be accepted.
   is_packed: Bool = false,  // by its owner, for the way there
   is_loaded: Bool = false,  // by this camper, for the way home
 }

@@ -7,6 +7,7 @@ import ../share/handover { Move }
 import ../share/plan { Plan, Pledge }
 import ../share/trip_details { TripDetails }
 import ./access { Viewer }
+import ./calendar
 import ./moves
 import ./state { State }
 
@@ -52,6 +53,8 @@ fn pledges_for(db: State, viewer: Viewer, now: Moment) -> List<Pledge> {
       title,
       may_withdraw: not is_over and item.owner_id == me.id,
       moves: Move.all.filter(move => not is_over and moves.refusal(gear, me, move, now) is none),
+      is_too_late: gear.handover is :asked(_) | :offered(_)
+        and (is_over or calendar.has_passed(gear.owner.stay.leaves, now)),
       is_packed: item.is_packed,
       is_loaded: item.loaded_by == me.id,
     }

@@ -1,6 +1,5 @@
 // A camper's own lists: what's waiting for their answer, what to bring, and what to take home.
 import icons { Icon }
-import ../../share/gear { Gear }
 import ../../share/packing_list { PackingList }
 import ../../share/plan { Plan, Pledge }
 import ../../src/packing
@@ -51,8 +50,8 @@ view BringList(plan: Plan, pledges: [Pledge]) {
         <li class="pledge">
           <Tick
             title={pledge.title}
-            gear={pledge.gear}
-            detail={wording.arrangement(pledge.gear)}
+            pledge={pledge}
+            detail={wording.arrangement(pledge)}
             aria-label="Packed: {pledge.title}"
             checked={Server.packing.set_packed.pending_for(id)?.is_packed else pledge.is_packed}
             on.change={Server.packing.set_packed(id, plan.trip_id, checked)}
@@ -96,7 +95,7 @@ view TakeHomeRow(plan: Plan, pledge: Pledge) {
     title = if @is_own { pledge.title } else { pledge.full_title() }
     <Tick
       title={title}
-      gear={pledge.gear}
+      pledge={pledge}
       detail={if @is_own { "" } else { wording.keepers_duty(pledge.gear) }}
       aria-label="Loaded: {title}"
       checked={Server.packing.set_loaded.pending_for(@id)?.is_loaded else pledge.is_loaded}
@@ -106,13 +105,13 @@ view TakeHomeRow(plan: Plan, pledge: Pledge) {
   </li>
 }
 
-view Tick(title: Str, gear: Gear, detail: Str, ...input) {
+view Tick(title: Str, pledge: Pledge, detail: Str, ...input) {
   <label class="tick">
     <input type="checkbox" .../>
     <span class="words">
-      <span class="row"><strong>{title}</strong> <span class="muted">{gear.label}</span></span>
+      <span class="row"><strong>{title}</strong> <span class="muted">{pledge.gear.label}</span></span>
       <small class="muted">{detail}</small>
-      if wording.timing_warning(gear) is some(warning) { <small class="warning">{warning}</small> }
+      if wording.timing_warning(pledge) is some(warning) { <small class="warning">{warning}</small> }
     </span>
   </label>
 }

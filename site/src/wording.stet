@@ -15,14 +15,20 @@ pub fn summary(pledge: Pledge) -> Text {
     return "{proposal} to keep it from {dates.day(owner.stay.leaves)}, and take it home on {dates.day(keeper.stay.leaves)}."
   }
 
-  "Arrives on {dates.day(owner.stay.arrives)}. {arrangement(pledge.gear)}"
+  "Arrives on {dates.day(owner.stay.arrives)}. {arrangement(pledge)}"
 }
 
-pub fn arrangement(gear: Gear) -> Text {
+pub fn arrangement(pledge: Pledge) -> Text {
+  gear = pledge.gear
   leaving = dates.day(gear.owner.stay.leaves)
   goes_home = "Goes home on {leaving}"
+  goes_with_owner = "Goes home with {gear.owner.name} on {leaving}"
   match gear.handover {
     :unplanned => "{goes_home}."
+    :asked(keeper) if pledge.is_too_late =>
+      "{goes_with_owner}. {keeper.name} was asked to keep it, but it's too late to accept."
+    :offered(keeper) if pledge.is_too_late =>
+      "{goes_with_owner}. {keeper.name} offered to keep it, but it's too late to accept."
     :asked(keeper) => "{goes_home}, unless {keeper.name} agrees to keep it."
     :offered(keeper) => "{goes_home}, unless {gear.owner.name} accepts {keeper.name}'s offer."
     :agreed(keeper) => "{keeper.name} keeps it from {leaving} to {dates.day(keeper.stay.leaves)}."
@@ -37,9 +43,10 @@ pub fn keepers_duty(gear: Gear) -> Text {
 }
 
 // If the owner and the keeper share no night, they could miss each other.
-pub fn timing_warning(gear: Gear) -> Text? {
+pub fn timing_warning(pledge: Pledge) -> Text? {
+  gear = pledge.gear
   keeper = try gear.handover.partner()
-  if keeper.stay.arrives != gear.owner.stay.leaves { return none }
+  if pledge.is_too_late or keeper.stay.arrives != gear.owner.stay.leaves { return none }
   "{keeper.name} arrives on the day that {gear.owner.name} leaves, so agree on a time."
 }
 
