@@ -88,6 +88,19 @@ test "an agreement lapses for good when dates stop fitting, and only then" with 
   })
 }
 
+test "a late yes doesn't count once the owner's leaving day is put back" with scenarios {
+  play(() => {
+    (early, stove) = with_stove()
+    lake = early.on_july(5, 13h)
+    lake.change_stay(lake.bo, days(2, 5))
+    lake.hand_over(lake.bo, stove, lake.ann)
+    lake.change_stay(lake.bo, days(2, 4))
+    expect lake.handover(stove) == :asked(lake.plan(lake.ann).me)
+    expect lake.accept(lake.ann, stove) fails e
+      and e.message == "It's too late for that, since Bo has already left the camp."
+  })
+}
+
 test "nobody accepts on dates that they haven't seen" with scenarios {
   play(() => {
     (lake, stove) = with_stove()
