@@ -75,6 +75,16 @@ pub State is saved_state.Stored {
       tx.keeps_rule("nobody becomes a keeper unless they and the owner agree", all_consent)
     proved require kept_consent
 
+    no_unseen_nights = campers.all_changes(before.campers, (key, _, _) => {
+      not after.leaves_earlier(before, key.0, key.1) or after.has_no_willing_keeper(key.0, key.1)
+    })
+
+    kept_nights = tx.keeps_rule(
+      "nobody keeps an item from an earlier day than they agreed to",
+      no_unseen_nights,
+    )
+    proved require kept_nights
+
     one_keeper = items.all_changes(before.items, (_, old_item, new_item) => {
       match (old_item?.handover, new_item?.handover) {
         (
@@ -189,6 +199,20 @@ fn has_consent(was: Handover<Text>, item: Item, user_id: Str) -> Bool {
       or (was == :offered(keeper) and user_id == item.owner_id)
     :unplanned | :declined(_) | :lapsed => true  // These are for `is_fair_ending`.
   }
+}
+
+fn State.leaves_earlier(self, before: State, trip_id: Str, user_id: Str) -> Bool {
+  before.stay_of(trip_id, user_id) is some(was)
+    and @stay_of(trip_id, user_id) is some(stay)
+    and stay.leaves < was.leaves
+}
+
+// Whether nobody has offered or agreed to keep any of this owner's gear.
+fn State.has_no_willing_keeper(self, trip_id: Str, owner_id: Str) -> Bool {
+  @items.all()
+    .under(trip_id)
+    .values()
+    .all(item => item.owner_id != owner_id or item.handover is not :offered(_) | :agreed(_))
 }
 
 // For a mutation to claim, where the prover can't follow the rule about endings by itself.

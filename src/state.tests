@@ -172,6 +172,17 @@ test "nobody becomes a keeper unless they and the owner agree" {
   expect not is_allowed("bo", db => db.items.put(("lake", "2"), already_kept))
 }
 
+test "nobody keeps an item from an earlier day than they agreed to" {
+  willing = with_handover(each(:offered("cy"), :agreed("cy")))
+  expect broken_from(willing, "bo", db => put_camper(edit db, "bo", 2, 3))
+    == "nobody keeps an item from an earlier day than they agreed to"
+  expect is_allowed_from(willing, "bo", db => put_camper(edit db, "bo", 3, each(4, 5)))
+  expect is_allowed_from(willing, "bo", db => {
+    put_camper(edit db, "bo", 2, 3)
+    db.items.put(("lake", "1"), Item { ..stove_of("bo"), handover: :asked("cy") })
+  })
+}
+
 test "while an item has a keeper, a request or an offer, nobody else is lined up" {
   with_cy: Handover<Text> = each(:asked("cy"), :offered("cy"), :agreed("cy"))
   expect who_may(with_cy, each(:asked("ann"), :offered("ann"), :agreed("ann"))) == ""
