@@ -70,6 +70,13 @@ pub fn Gear.would_lapse(self, camper_id: Str, stay: Stay) -> Bool {
     or (camper_id == partner.id and not stay.can_take_over_from(@owner.stay))
 }
 
+// Who would be asked again to keep it, if this camper changed to this stay.
+pub fn Gear.would_ask_again(self, camper_id: Str, stay: Stay) -> Camper? {
+  leaves_earlier = camper_id == @owner.id and stay.leaves < @owner.stay.leaves
+  if not leaves_earlier or @would_lapse(camper_id, stay) { return none }
+  @handover.willing_keeper()
+}
+
 // Gives each item a title, which has a number if its owner brings several of that kind.
 pub fn with_titles(items: [Gear]) -> List<(Gear, Text)> {
   claim result.map(it => it.0) == items

@@ -14,6 +14,11 @@ pub fn Handover.keeper<Person: Copy>(self) -> Person? {
   if self is :agreed(person) { person } else { none }
 }
 
+// The keeper, or whoever has offered to be.
+pub fn Handover.willing_keeper<Person: Copy>(self) -> Person? {
+  if self is :offered(person) | :agreed(person) { person } else { none }
+}
+
 // The keeper, or whoever is one answer away from being the keeper.
 pub fn Handover.partner<Person: Copy>(self) -> Person? {
   match self {

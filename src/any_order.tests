@@ -1,4 +1,5 @@
 // Three campers take generated steps, in orders that nobody would think to write down.
+import time { Date }
 import server/scenarios { TestClient }
 import ../share/gear { Gear }
 import ../share/stay { days }
@@ -17,16 +18,18 @@ test "the plan offers just the moves that work, and a keeper has always said yes
   set_time_limit(5m)
   play(() => {
     (lake, stove) = with_stove()
-    var willing = Set<Text>()
+    var willing_from = Map<Text, Date>()
     for (who, step) in steps {
       camper = client(lake, who)
       has_worked = take_step(lake, stove, camper, step)
-      if has_worked and step is :offer | :accept { willing.add(lake.plan(camper).me.id) }
-
       Gear { owner, handover, .. } = lake.seen(stove).value
-      if handover.partner() is none { willing = Set() }
+      if has_worked and step is :offer | :accept {
+        willing_from[lake.plan(camper).me.id] = owner.stay.leaves
+      }
+
+      if handover.partner() is none { willing_from = Map() }
       if handover is :agreed(keeper) {
-        expect willing.has(keeper.id)
+        expect willing_from.get(keeper.id) is some(day) and day <= owner.stay.leaves
         expect keeper.stay.arrives <= owner.stay.leaves < keeper.stay.leaves
       }
     }

@@ -26,6 +26,7 @@ export mutation set_dates(
   calendar.check_stay(stay, viewer.details().dates)
   db.campers.put((trip_id, viewer.id), private_to(trip_id, Membership { stay, party }))
   lapse_handovers(edit db, viewer)
+  if stay.leaves < me.stay.leaves { ask_keepers_again(edit db, viewer) }
   prove every key: (Text, Text) {
     key == (trip_id, tx.user_id) or db.stay_of(key.0, key.1) == (old db).stay_of(key.0, key.1)
   }
@@ -71,6 +72,16 @@ spec fn lapsed(saved: Item?) -> Item? {
   item = try saved
   loaded_by = if item.handover is :agreed(_) { none } else { item.loaded_by }
   Item { ..item, handover: :lapsed, loaded_by }
+}
+
+// Turns each offer or agreement for the viewer's gear into a request to the same person.
+fn ask_keepers_again(edit db: State, viewer: Viewer) {
+  for item_id in viewer.item_ids(db) {
+    item = viewer.item(db, item_id)
+    if item.owner_id == viewer.id and item.handover.willing_keeper() is some(keeper_id) {
+      keeping.save(edit db, viewer, item_id, :asked(keeper_id))
+    }
+  }
 }
 
 export mutation leave(edit db: State, edit tx: Tx, trip_id: Text) {

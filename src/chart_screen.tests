@@ -147,3 +147,63 @@ test "a square's dialogs stay open just until it's first off the chart" with sce
     }
   })
 }
+
+test "an owner who leaves earlier is warned, and their keeper is asked again"
+    with scenarios, test_tabs {
+  set_time_limit(2m)
+  play(() => {
+    (lake, stove) = with_stove()
+    lake.offer(lake.cy, stove)
+    if each(true, false) { lake.accept(lake.bo, stove) }
+
+    bo = lake.open(lake.bo, "/mine")
+    bo.click("Change my dates")
+    bo.type("I leave", "2027-07-03")
+    expect bo.texts(css("dialog .alert")) == [
+      "Cy will be asked again to keep your Stove. Without a yes by Sat Jul 3, your gear goes home with you.",
+    ]
+    bo.click("Save")
+    expect bo.texts(css(".take-home strong")) == ["Stove"]
+    expect lake.accept(lake.bo, stove) fails e and e.message == "Only Cy can accept that."
+    bo.click("Nights")
+    expect squares(bo, "Stove") == ["1 of 1", "0 of 1", "0 of 1", "0 of 1"]
+
+    cy = lake.open(lake.cy, "/mine")
+    expect cy.is_visible("Bo asks you to keep it from Sat Jul 3, and take it home on Mon Jul 5.")
+    cy.click("Accept: Bo's Stove")
+    cy.click("Nights")
+    expect squares(cy, "Stove") == ["1 of 1", "1 of 1", "1 of 1", "0 of 1"]
+  })
+}
+
+test "an owner who stays longer keeps their keeper" with scenarios, test_tabs {
+  play(() => {
+    (lake, stove) = with_stove()
+    lake.hand_over(lake.bo, stove, lake.ann)
+    bo = lake.open(lake.bo, "/mine")
+    bo.click("Change my dates")
+    bo.type("I leave", "2027-07-05")
+    expect not bo.is_visible(css("dialog .alert"))
+    bo.click("Save")
+    bo.click("Nights")
+    expect bo.is_visible("Every night is covered") and lake.handover(stove).keeper()?.name == "Ann"
+    expect [lake.ann, lake.bo, lake.cy].all(it => lake.plan(it).questions().is_empty())
+  })
+}
+
+test "nobody's chart counts a yes that dodged the deadline" with scenarios, test_tabs {
+  set_time_limit(2m)
+  play(() => {
+    (early, stove) = with_stove()
+    lake = early.on_july(5, 13h)
+    lake.change_stay(lake.bo, days(2, 5))
+    lake.hand_over(lake.bo, stove, lake.ann)
+    lake.change_stay(lake.bo, days(2, 4))
+    for camper in [lake.ann, lake.bo, lake.cy] {
+      tab = lake.open(camper)
+      expect squares(tab, "Stove") == ["1 of 1", "1 of 1", "0 of 1", "0 of 1"]
+      tab.click(css(".departure"))
+      expect tab.screen().contains("too late to accept") and not tab.screen().contains("unless")
+    }
+  })
+}

@@ -201,10 +201,14 @@ fn Model.has_days(self, days: Days) -> Bool {
 }
 
 fn Model.set_dates(edit self, who: Who, camper: ModelCamper) {
+  leaves_earlier = @campers.get(who) is some(was) and camper.days.last() < was.days.last()
   @campers[who] = camper
   for at, item in copy @items {
-    if item.lined_up() is some(keeper) and not @could_keep(keeper, item) {
+    keeper = item.lined_up() else continue
+    if not @could_keep(keeper, item) {
       @items[at].handover = :lapsed
+    } else if leaves_earlier and item.owner == who {
+      @items[at].handover = :asked(keeper)
     }
   }
 }

@@ -78,11 +78,42 @@ test "a keeper is warned of a tight handover, and of dates that would end it"
   })
 }
 
+test "an earlier leaving day does to each handover just what the form warns of"
+    with scenarios, test_tabs {
+  play(() => {
+    (lake, stove) = with_stove()
+    lake.change_stay(lake.cy, days(4, 6))
+    lake.hand_over(lake.bo, stove, lake.cy)
+    items = ["Axe", "Pot", "Tarp"].map(name => lake.pledge(lake.bo, lake.add_need(name)))
+    lake.hand_over(lake.bo, items[0], lake.ann)
+    lake.offer(lake.ann, items[1])
+    lake.ask(lake.bo, items[2], lake.ann)
+
+    // A keeper's own leaving day changes nothing while it fits.
+    ann = lake.open(lake.ann, "/mine")
+    ann.click("Change my dates")
+    ann.type("I leave", "2027-07-05")
+    expect not ann.is_visible(css("dialog .alert"))
+    ann.click("Save")
+
+    bo = lake.open(lake.bo, "/mine")
+    bo.click("Change my dates")
+    bo.type("I leave", "2027-07-03")
+    expect bo.texts(css("dialog .alert")) == [
+      "These dates would call off the handover of Bo's Stove.",
+      "Ann will be asked again to keep your Axe and Pot. Without a yes by Sat Jul 3, your gear goes home with you.",
+    ]
+    bo.click("Save")
+    expect lake.handover(stove) is :lapsed
+    expect items.all(it => lake.handover(it) == :asked(lake.plan(lake.ann).me))
+  })
+}
+
 test "a request that it's too late to accept says so" with scenarios, test_tabs {
   play(() => {
-    (in_march, stove) = with_stove()
-    in_march.ask(in_march.bo, stove, in_march.cy)
-    lake = in_march.on_july(5, 12h)
+    (early, stove) = with_stove()
+    early.ask(early.bo, stove, early.cy)
+    lake = early.on_july(5, 12h)
     expect lake.open(lake.ann, "/gear").texts(css(".pledge small")) == [
       "Arrives on Fri Jul 2. Goes home with Bo on Sun Jul 4. Cy was asked to keep it, but it's too late to accept.",
     ]

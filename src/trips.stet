@@ -14,7 +14,7 @@ export mutation start(edit db: State, edit tx: Tx, details: TripDetails) -> Text
   (trip_id, invitation_code) = (tx.new_id(), tx.new_id())
   trip = Trip { details, organizer_id: tx.user_id, invitation_code }
   db.trips.insert(trip_id, private_to(trip_id, trip))
-  db.campers.put((trip_id, tx.user_id), private_to(trip_id, Membership {
+  db.campers.insert((trip_id, tx.user_id), private_to(trip_id, Membership {
     stay: details.dates,
     party: 1,
   }))

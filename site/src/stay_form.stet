@@ -29,7 +29,10 @@ view StayDialog(plan: Plan, on.close) {
       }
     >
       <AttendanceFields attendance={edit @draft}/>
-      if @draft.stay.value() is some(stay) { <LapseWarning plan={plan} stay={stay}/> }
+      if @draft.stay.value() is some(stay) {
+        <LapseWarning plan={plan} stay={stay}/>
+        <AskAgainWarning plan={plan} stay={stay}/>
+      }
       <FormButtons submit="Save" on.cancel={on.close()}/>
     </form>
   </FormDialog>
@@ -42,6 +45,22 @@ view LapseWarning(plan: Plan, stay: Stay) {
   if not @items.is_empty() {
     <p class="alert warning" role="status">
       "These dates would call off the handover of {locale.list(@items)}."
+    </p>
+  }
+}
+
+view AskAgainWarning(plan: Plan, stay: Stay) {
+  live requests =
+    plan.pledges.filter_map(it => (it.title, try it.gear.would_ask_again(plan.me.id, stay)))
+  live keepers = Map.of(@requests, ((_, keeper)) => (keeper.id, keeper)).values()
+
+  if not @requests.is_empty() {
+    <p class="alert warning" role="status">
+      for keeper in @keepers {
+        titles = @requests.filter(it => it.1.id == keeper.id).map(it => it.0)
+        "{keeper.name} will be asked again to keep your {locale.list(titles)}. "
+      }
+      "Without a yes by {dates.day(stay.leaves)}, your gear goes home with you."
     </p>
   }
 }
