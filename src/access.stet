@@ -118,6 +118,10 @@ pub fn Viewer.needs(self, db: State) -> List<Need> {
     .map(((key, saved)) => Need { id: key.1, details: saved.details })
 }
 
+pub fn Viewer.has_pledges_for(self, db: State, need_id: Str) -> Bool {
+  db.items.all().under(@trip_id).values().any(item => item.need_id == need_id)
+}
+
 pub fn Viewer.item(self, db: State, id: Str) -> Item {
   db.items.get((@trip_id, id)) else fail calls.not_found("That item is no longer pledged.")
 }

@@ -61,8 +61,10 @@ const one_of_each_step: List<Step> = [
   :pledge(:tent),
   :on_trip(:move_trip(Days { first: 1, nights: 1 })),
   :on_trip(:set_dates(Days { first: 1, nights: 1 }, 2)),
+  :on_trip(:rename_need(:tent, :kayak)),
   :on_trip(:remove_need(:tent)),
   :on_trip(:add_need(:tent)),
+  :on_trip(:rename_need(:tent, :kayak)),
   :on_trip(:drop_out),
   :on_trip(:join(Days { first: 1, nights: 1 }, 1)),
   :on_trip(:remove(:cy)),
@@ -177,6 +179,11 @@ fn Camp.send_on_trip(self, plan: Plan, client: TestClient, step: TripStep) {
     :move_trip(days) =>
       _ = client.send(Server.trips.update(@trip, Edit.of(plan.details, lake_trip(in_march(days)))))
     :add_need(kind) => _ = client.send(Server.needs.add(@trip, NeedDetails { name: kind.name }))
+    :rename_need(kind, to) => {
+      need = @need_in(plan, kind)
+      change = Edit.of(need.details, NeedDetails { name: to.name })
+      _ = client.send(Server.needs.update(@trip, need.id, change))
+    }
     :remove_need(kind) => {
       need = @need_in(plan, kind)
       item_ids = plan.pledges_for(need).map(it => it.gear.id)

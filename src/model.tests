@@ -3,7 +3,7 @@
 import ../share/handover { Handover, Move }
 
 pub type Who = ann | bo | cy | di
-pub type Kind = stove | tent
+pub type Kind = stove | tent | kayak
 pub type Party = Int where 1 <= it <= 3
 
 // Days of March 2027.
@@ -21,6 +21,7 @@ pub type TripStep =
   | make_organizer(Who)
   | move_trip(Days)
   | add_need(Kind)
+  | rename_need(Kind, to: Kind)
   | remove_need(Kind)
 
 pub type ItemStep = withdraw | pack(Bool) | load(Bool)
@@ -103,6 +104,9 @@ fn Model.allows_on_trip(self, who: Who, step: TripStep) -> Bool {
     :join(days, _) => not is_camper and @has_days(days)
     :set_dates(days, _) => is_camper and @has_days(days)
     :add_need(kind) => is_organizer and not @needs.has(kind)
+    :rename_need(kind, to) => is_organizer
+      and @needs.has(kind)
+      and (to == kind or not (@needs.has(to) or @items.any(it => it.kind == kind)))
     :remove_need(kind) => is_organizer and @needs.has(kind)
   }
 }
@@ -115,6 +119,7 @@ fn Model.apply_to_trip(edit self, who: Who, step: TripStep) {
     :make_organizer(other) => @organizer = other
     :move_trip(days) => @days = days
     :add_need(kind) => @needs.push(kind)
+    :rename_need(kind, to) => @needs = @needs.map(it => if it == kind { to } else { it })
     :remove_need(kind) => {
       @needs.retain(it => it != kind)
       @items.retain(it => it.kind != kind)

@@ -50,8 +50,18 @@ export mutation update(
   viewer.check_is_organizer()
   was = viewer.need(db, need_id).details
   details = change.over(was)
-  if details.name != was.name { naming.check_is_visible(details.name) }
-  check_name_is_free(viewer.needs(db).filter(other => other.id != need_id), details.name)
+  if as_read(details.name) != as_read(was.name) and viewer.has_pledges_for(db, need_id) {
+    fail calls.invalid(
+      "“{was.name}” has been pledged, so it can't be renamed. Add a new need instead."
+    )
+  }
+
+  // An older name may break today's rules, which mustn't stop other edits.
+  if details.name != was.name {
+    naming.check_is_visible(details.name)
+    check_name_is_free(viewer.needs(db).filter(other => other.id != need_id), details.name)
+  }
+
   db.needs.put((trip_id, need_id), SavedNeed { details })
   details
 }

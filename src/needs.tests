@@ -1,8 +1,13 @@
+import calls { ExportCall }
 import test_tabs { css }
 import unicode
+import server/saved_state
 import server/scenarios
-import ./group { lake_group }
+import ./group { Group, lake_group }
+import ./keeping { with_stove }
 import ./main { play, refusal }
+import ./pledges
+import ./state { name_need, sample_state }
 
 test "only the organizer lists what's needed" with scenarios, test_tabs {
   play(() => {
@@ -154,4 +159,42 @@ test "a name is visible just when it has more than spaces and invisible characte
 ) {
   expect naming.check_is_visible(disguised("    ", disguises)) fails _
   for name in ["  x  ", "-", "⛺"] { naming.check_is_visible(disguised(name, disguises)) }
+}
+
+fn editing_first_need(lake: Group, details: NeedDetails) -> ExportCall<NeedDetails> {
+  need = lake.plan(lake.ann).needs[0]
+  Server.needs.update(lake.trip, need.id, Edit.of(need.details, details))
+}
+
+test "a need can be respelled or edited while it has a pledge, but not renamed" with scenarios {
+  play(() => {
+    (lake, stove) = with_stove()
+    _ = lake.pledge(lake.cy, lake.add_need("Tent"))
+    for name in ["Kayak", "Tent", "\u{ad}"] {
+      expect refusal(lake.ann, editing_first_need(lake, NeedDetails { name }))
+        == "“Stove” has been pledged, so it can't be renamed. Add a new need instead."
+    }
+
+    edited = NeedDetails { name: "STOVE", rate: :one_per(4), note: "With fuel" }
+    _ = lake.ann.send(editing_first_need(lake, edited))
+    expect lake.plan(lake.bo).needs[0].details == edited
+
+    lake.bo.send(Server.pledges.withdraw(lake.trip, lake.seen(stove)))
+    _ = lake.ann.send(editing_first_need(lake, NeedDetails { name: "Kayak" }))
+    expect refusal(lake.ann, editing_first_need(lake, NeedDetails { name: "\u{ad}" }))
+      == "Enter a name that people can see."
+    expect lake.plan(lake.bo).needs.map(it => it.details.name) == ["Kayak", "Tent"]
+  })
+}
+
+test "a pledged need can be edited, though its older name would now be refused" {
+  var db = sample_state(), tx = saved_state.fake_tx("ann", Moment.epoch())
+  was = NeedDetails { name: each("\u{ad}", "Water  jug") }
+  name_need(edit db, "stove", was.name)
+  name_need(edit db, "jug", "Water jug")
+
+  (before, edited) = (copy db, NeedDetails { ..was, note: "A big one" })
+  expect update(edit db, edit tx, "lake", "stove", Edit.of(was, edited)) == edited
+  saved_state.run_rules(before, db, edit tx)
+  expect tx.broken_rule is none
 }

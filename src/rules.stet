@@ -63,6 +63,18 @@ pub State is saved_state.Stored {
     )
     proved require kept_pledges
 
+    // The rule above keeps a pledge with its need, whose name it goes by.
+    pledges_keep_names = needs.all_changes(before.needs, (key, old_need, new_need) => {
+      match (old_need, new_need) {
+        (some(was), some(need)) if as_read(need.details.name) != as_read(was.details.name) =>
+          items.all().under(key.0).values().all(item => item.need_id != key.1)
+        else => true
+      }
+    })
+
+    kept_things = tx.keeps_rule("a pledge never turns into a different thing", pledges_keep_names)
+    proved require kept_things
+
     all_consent = items.all_changes(before.items, (_, old_item, new_item) => {
       if new_item is some(item) {
         has_consent(old_item?.handover else :unplanned, item, tx.user_id)

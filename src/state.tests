@@ -4,7 +4,7 @@ import ../share/stay { days }
 import ./trips { lake_trip }
 
 // Ann organizes the trip "lake". Bo brings the stove, and leaves before she and Cy do.
-fn sample_state() -> State {
+pub fn sample_state() -> State {
   var sample = State {}
   put_trip(edit sample, "lake", "ann")
   put_camper(edit sample, "ann", 2, 6)
@@ -57,7 +57,7 @@ test "only you set your name" {
   expect not is_allowed("bo", db => db.names.put("ann", "Ann"))
 }
 
-fn name_need(edit db: State, id: Str, name: Str) {
+pub fn name_need(edit db: State, id: Str, name: Str) {
   db.needs.put(("lake", id), SavedNeed { details: NeedDetails { name } })
 }
 
@@ -101,6 +101,22 @@ test "only you pledge your gear, and only you or the organizer removes it" {
       db.campers.remove(("lake", "bo"))
     }
   })
+}
+
+test "a pledge never turns into a different thing" {
+  expect broken_by("ann", db => name_need(edit db, "stove", each("Kayak", "Stoves", "Sto ve")))
+    == "a pledge never turns into a different thing"
+  expect is_allowed("ann", db => name_need(edit db, "stove", " STO\u{ad}VE"))
+
+  var with_kayak = sample_state()
+  name_need(edit with_kayak, "kayak", "Kayak")
+  expect is_allowed_from(with_kayak, "ann", db => name_need(edit db, "kayak", "Canoe"))
+  kayak = Item { ..stove_of("bo"), need_id: "kayak" }
+  expect not is_allowed_from(
+    with_kayak,
+    each("ann", "bo"),
+    db => db.items.put(("lake", "1"), kayak),
+  )
 }
 
 test "each item is for a listed need, and its owner is on the trip" {
