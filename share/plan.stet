@@ -13,8 +13,8 @@ pub data Pledge {
   may_withdraw: Bool = false,
   moves: List<Move> = [],
   is_too_late: Bool = false,  // It has a request or an offer that can no longer be accepted.
-  is_packed: Bool = false,  // by its owner, for the way there
-  is_loaded: Bool = false,  // by this camper, for the way home
+  is_packed: Bool = false,    // by its owner, for the way there
+  is_loaded: Bool = false,    // by this camper, for the way home
 }
 
 pub fn Pledge.full_title(self) -> Text { "{@gear.owner.name}'s {@title}" }

@@ -10,7 +10,7 @@ import ../share/need { Need }
 import ../share/trip_details { TripDetails }
 import ./account
 import ./calendar
-import ./state { Item, State, Trip }
+import ./state { Item, Membership, State, Trip }
 
 // Someone who is on a trip. Only this module can make one.
 pub check Viewer { pub readonly id: Text, pub readonly trip_id: Text, trip: Trip, reader: Reader }
@@ -43,14 +43,16 @@ pub fn planner(db: State, tx: Tx, trip_id: Str) -> Viewer {
   admitted
 }
 
-// Whoever has a trip's link gets its own row, but no Viewer for the rest.
-pub fn invited_trip(db: State, trip_id: Str, code: Str) -> Trip {
-  claim if succeeds { result.invitation_code == code }
+// Whoever has a trip's link gets its own row and its organizer's name, but no Viewer for the rest.
+pub fn invited_trip(db: State, trip_id: Str, code: Str) -> (Trip, Text) {
+  claim if succeeds { result.0.invitation_code == code }
 
+  reader = private_rows.read_as(trip_id)
   if db.trips.get(trip_id) is some(stored)
-      and stored.read(private_rows.read_as(trip_id)) is some(trip)
+      and stored.read(reader) is some(trip)
       and sha256.constant_time_eq(trip.invitation_code, code) {
-    return trip
+    organizer = db.campers.get((trip_id, trip.organizer_id))
+    return (trip, organizer?.read(reader)?.name else account.name_of(db, trip.organizer_id))
   }
 
   fail calls.not_found("That invitation doesn't work. Ask the organizer for a new link.")
@@ -81,12 +83,16 @@ pub fn Viewer.is_trip_over(self, now: Moment) -> Bool {
   calendar.has_passed(@trip.details.dates.leaves, now)
 }
 
+pub fn Viewer.membership(self, db: State, id: Str) -> Membership {
+  stored = db.campers.get((@trip_id, id)) else fail calls.not_found("They aren't on this trip.")
+  stored.read(@reader) else panic("a camper's row belongs to their trip")
+}
+
 pub fn Viewer.camper(self, db: State, id: Str) -> Camper {
   claim if succeeds { result.id == id and db.has_camper(@trip_id, result) }
 
-  stored = db.campers.get((@trip_id, id)) else fail calls.not_found("They aren't on this trip.")
-  membership = stored.read(@reader) else panic("a camper's row belongs to their trip")
-  Camper { id, name: account.name_of(db, id), stay: membership.stay, party: membership.party }
+  Membership { stay, party, name } = @membership(db, id)
+  Camper { id, name: name else account.name_of(db, id), stay, party }
 }
 
 pub fn Viewer.campers(self, db: State) -> List<Camper> {

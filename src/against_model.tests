@@ -161,10 +161,9 @@ fn Camp.send_on_trip(self, plan: Plan, client: TestClient, step: TripStep) {
   match step {
     :join(days, party) => {
       code = @client(who_is(plan.me)).send(Server.invitations.code(@trip))
-      client.send(Server.invitations.accept(@trip, code, Attendance {
-        stay: in_march(days),
-        party,
-      }))
+      name = client.send(Server.account.my_name())
+      attendance = Attendance { stay: in_march(days), party }
+      client.send(Server.invitations.accept(@trip, code, attendance, name))
     }
     :set_dates(days, party) => {
       me = client.send(Server.plans.one(@trip)).me

@@ -17,6 +17,7 @@ pub spec fn State.has_camper(self, trip_id: Str, camper: Camper) -> Bool {
   stored.read(private_rows.read_as(trip_id)) is some(saved)
     and saved.stay == camper.stay
     and saved.party == camper.party
+    and @name_on_trip(trip_id, camper.id) == camper.name
 }
 
 pub spec fn State.has_gear(self, trip_id: Str, gear: Gear) -> Bool {

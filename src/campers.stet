@@ -24,7 +24,8 @@ export mutation set_dates(
   me = viewer.me(db)
   Attendance { stay, party } = change.over(Attendance { stay: me.stay, party: me.party })
   calendar.check_stay(stay, viewer.details().dates)
-  db.campers.put((trip_id, viewer.id), private_to(trip_id, Membership { stay, party }))
+  membership = Membership { ..viewer.membership(db, viewer.id), stay, party }
+  db.campers.put((trip_id, viewer.id), private_to(trip_id, membership))
   lapse_handovers(edit db, viewer)
   if stay.leaves < me.stay.leaves { ask_keepers_again(edit db, viewer) }
   prove every key: (Text, Text) {

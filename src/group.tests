@@ -52,8 +52,9 @@ fn signed_in(name: Str) -> TestClient {
   as_user(name).with_login(anonymous().post_call(signing_in))
 }
 
-pub fn Group.add_camper(self, camper: TestClient, stay: Stay, party: Int = 1) {
-  camper.send(Server.invitations.accept(@trip, @code, Attendance { stay, party }))
+pub fn Group.add_camper(self, camper: TestClient, stay: Stay, party: Int = 1, name: Text? = none) {
+  chosen = name else camper.send(Server.account.my_name())
+  camper.send(Server.invitations.accept(@trip, @code, Attendance { stay, party }, chosen))
 }
 
 pub fn Group.plan(self, camper: TestClient) -> Plan { camper.send(Server.plans.one(@trip)) }

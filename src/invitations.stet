@@ -3,11 +3,11 @@ import calls
 import server/backend { Now, Tx, User }
 import ../share/stay { Stay }
 import ./access
-import ./account
 import ./calendar
 import ./campers { Attendance }
 import ./limits
-import ./state { Membership, State, Trip, private_to }
+import ./naming { as_read }
+import ./state { Membership, State, Trip, UserName, private_to }
 
 export query code(user: User, db: State, trip_id: Text) -> Text {
   access.viewer(db, user, trip_id).trip_to_organize().invitation_code
@@ -30,12 +30,12 @@ pub data Invitation {
 }
 
 export query preview(user: User, db: State, now: Now, trip_id: Text, code: Text) -> Invitation {
-  Trip { details, organizer_id, .. } = access.invited_trip(db, trip_id, code)
+  (Trip { details, .. }, organizer) = access.invited_trip(db, trip_id, code)
   Invitation {
     name: details.name,
     place: details.place,
     dates: details.dates,
-    organizer: account.name_of(db, organizer_id),
+    organizer,
     is_over: calendar.has_passed(details.dates.leaves, now),
     has_joined: db.campers.has((trip_id, user.id)),
   }
@@ -47,16 +47,25 @@ export mutation accept(
   trip_id: Text,
   code: Text,
   attendance: Attendance,
+  name: UserName,
 ) {
   // rules.stet lets anyone add their own row to a trip, since a rule can't see what link they had.
   claim if succeeds { (old db).opened_by_link(trip_id, code) is not none }
 
-  trip_dates = access.invited_trip(db, trip_id, code).details.dates
+  (trip, _) = access.invited_trip(db, trip_id, code)
+  trip_dates = trip.details.dates
   Attendance { stay, party } = attendance
   if db.campers.has((trip_id, tx.user_id)) { fail calls.invalid("You're already on this trip.") }
   calendar.check_not_over(trip_dates, tx.now)
   calendar.check_stay(stay, trip_dates)
   limits.check_room_for_camper(db, trip_id)
   limits.check_room_for_trip(db, tx.user_id)
-  db.campers.put((trip_id, tx.user_id), private_to(trip_id, Membership { stay, party }))
+  naming.check_is_visible(name)
+  db.campers.put((trip_id, tx.user_id), private_to(trip_id, Membership { stay, party, name }))
+
+  // Only a camper can read the others' names, so this comes last. A refusal undoes the joining.
+  everyone = access.editor(db, tx, trip_id).campers(db)
+  if everyone.any(it => it.id != tx.user_id and as_read(it.name) == as_read(name)) {
+    fail calls.invalid("Someone on this trip already has that name. Choose another.", field: "name")
+  }
 }

@@ -9,5 +9,7 @@ pub fn as_read(name: Str) -> Text {
 }
 
 pub fn check_is_visible(name: Str) {
-  if as_read(name) == "" { fail calls.invalid("Enter a name that people can see.", field: "name") }
+  if as_read(name) == "" {
+    fail calls.invalid("Enter a name that people can see.", field: "name")
+  }
 }

@@ -56,7 +56,7 @@ spec fn link_shows_the_same(one: State, other: State, trip_id: Str, code: Str) -
     (some(a), some(b)) => a.details.name == b.details.name
       and a.details.place == b.details.place
       and a.details.dates == b.details.dates
-      and one.names.row(a.organizer_id) == other.names.row(b.organizer_id)
+      and one.name_on_trip(trip_id, a.organizer_id) == other.name_on_trip(trip_id, b.organizer_id)
     else => false
   }
 }

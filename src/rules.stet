@@ -39,6 +39,20 @@ pub State is saved_state.Stored {
     )
     proved require kept_dates
 
+    names_tell_apart = campers.all_changes(before.campers, (key, old_row, new_row) => {
+      match (old_row, new_row) {
+        (some(_), some(_)) => after.name_on_trip(key.0, key.1) == before.name_on_trip(key.0, key.1)
+        (none, some(_)) if before.trips.has(key.0) => after.has_own_name(key.0, key.1)
+        else => true
+      }
+    })
+
+    kept_camper_names = tx.keeps_rule(
+      "you join a trip under a visible name that nobody there has, and keep it",
+      names_tell_apart,
+    )
+    proved require kept_camper_names
+
     organizer_lists_needs = needs.all_changes(before.needs, (key, _, _) => {
       is_organized_by(before.trips.get(key.0), tx.user_id)
     })
@@ -199,6 +213,13 @@ pub State is saved_state.Stored {
 fn is_organized_by(trip: Private<Trip>?, user_id: Str) -> Bool {
   stored = trip else return false
   stored.read(private_rows.read_as(stored.owner)) is some(found) and found.organizer_id == user_id
+}
+
+fn State.has_own_name(self, trip_id: Str, user_id: Str) -> Bool {
+  name = as_read(@name_on_trip(trip_id, user_id))
+  name != ""
+    and @campers.keys_in(:under(trip_id))
+      .all(key => key.1 == user_id or as_read(@name_on_trip(trip_id, key.1)) != name)
 }
 
 // Whether this user may take an item's handover from what it `was` to what it is now.

@@ -23,7 +23,8 @@ pub type UserName = Text
 pub data Trip { details: TripDetails, organizer_id: Text, invitation_code: Text }
   where details.dates.is_valid()
 
-pub data Membership { stay: Stay, party: PartySize } where stay.is_valid()
+// `name` is the one that they chose on joining. Without one, they go by their account's.
+pub data Membership { stay: Stay, party: PartySize, name: UserName? = none } where stay.is_valid()
 
 pub data CamperIndexes { user: store.Index<Text> }
 

@@ -6,6 +6,7 @@ import ./trips { lake_trip }
 // Ann organizes the trip "lake". Bo brings the stove, and leaves before she and Cy do.
 pub fn sample_state() -> State {
   var sample = State {}
+  for id in ["ann", "bo", "cy", "di"] { sample.names.put(id, id) }
   put_trip(edit sample, "lake", "ann")
   put_camper(edit sample, "ann", 2, 6)
   put_camper(edit sample, "bo", 2, 4)
@@ -79,6 +80,20 @@ test "only you enter your dates, though the organizer can remove you" {
   expect not is_allowed(each("ann", "bo"), db => put_camper(edit db, each("cy", "di"), 2, 6))
   expect is_allowed(each("ann", "cy"), db => db.campers.remove(("lake", "cy")))
   expect not is_allowed("bo", db => db.campers.remove(("lake", "cy")))
+}
+
+fn name_camper(edit db: State, id: Str, name: Str) {
+  db.campers.put(("lake", id), Private("lake", Membership { stay: days(3, 6), party: 1, name }))
+}
+
+test "you join a trip under a visible name that nobody there has, and keep it" {
+  rule = "you join a trip under a visible name that nobody there has, and keep it"
+  var named = sample_state()
+  name_camper(edit named, "cy", "Skipper")
+  expect is_allowed_from(named, "di", db => name_camper(edit db, "di", "Bo K"))
+  refused = each(" bo ", "SKIPPER", "\u{ad}")
+  expect broken_from(named, "di", db => name_camper(edit db, "di", refused)) == rule
+  expect broken_from(named, "cy", db => name_camper(edit db, "cy", "Cy")) == rule
 }
 
 test "only the organizer lists what's needed" {

@@ -58,7 +58,12 @@ pub fn State.can_hand_over(self, trip_id: Str, owner_id: Str, keeper_id: Str) ->
     and keeper.arrives <= owner.leaves < keeper.leaves
 }
 
-// This and `can_hand_over` are public only for proofs. The claim in main.stet keeps exports from
+pub fn State.name_on_trip(self, trip_id: Str, user_id: Str) -> Text {
+  stored = @campers.get((trip_id, user_id))
+  stored?.read(private_rows.read_as(trip_id))?.name else @names.get(user_id) else ""
+}
+
+// This and the two above are public only for proofs. The claim in main.stet keeps exports from
 // calling them.
 pub fn State.stay_of(self, trip_id: Str, user_id: Str) -> Stay? {
   stored = try @campers.get((trip_id, user_id))

@@ -24,7 +24,7 @@ def wait_for_log(pattern, start=0):
 
 class Camper:
     def __init__(self, name):
-        self.cookie = ""
+        self.name, self.cookie = name, ""
         account = {"name": name, "email": f"{name}@example.com", "password": "a-long-password"}
         start = len(LOG.read_text())
         self.call("account/join", **account)
@@ -62,7 +62,8 @@ def fill_trip(organizer, details):
     others = [Camper(f"camper{number}") for number in range(49)]
     for camper in others:
         attendance = {"stay": DATES, "party": 12}
-        camper.call("invitations/accept", trip_id=trip, code=code, attendance=attendance)
+        camper.call("invitations/accept", trip_id=trip, code=code, attendance=attendance,
+                    name=camper.name)
 
     needs = organizer.call("plans/one", trip_id=trip)["needs"]
     for camper in [organizer] + others:

@@ -2,14 +2,17 @@
 import editing { Draft }
 import router
 import ../../share/stay { Stay }
+import ../../src/account
 import ../../src/campers { Attendance }
 import ../../src/invitations
+import ./forms { Field }
 import ./layout { HomeLayout }
 import ./stay_form { AttendanceFields }
 import ./trip_facts { TripFacts }
 
 view JoinScreen(trip_id: Text, code: Text) at "/join/{trip_id}/{code}" in HomeLayout {
   live invitation = await Server.invitations.preview(trip_id, code)
+  live account_name = await Server.account.my_name()
 
   <title>"Join {@invitation.name}"</title>
   <main class="flow narrow">
@@ -23,12 +26,12 @@ view JoinScreen(trip_id: Text, code: Text) at "/join/{trip_id}/{code}" in HomeLa
     } else if @invitation.is_over {
       <p class="alert">"This trip is over."</p>
     } else {
-      <JoinForm trip_id={trip_id} code={code} trip_dates={@invitation.dates}/>
+      <JoinForm trip_id={trip_id} code={code} trip_dates={@invitation.dates} name={@account_name}/>
     }
   </main>
 }
 
-view JoinForm(trip_id: Text, code: Text, trip_dates: Stay) {
+view JoinForm(trip_id: Text, code: Text, trip_dates: Stay, name: Text) {
   var draft = Draft<Attendance>.blank()
     .preset((edit new) => new.set(Attendance { stay: trip_dates, party: 1 }))
 
@@ -41,6 +44,7 @@ view JoinForm(trip_id: Text, code: Text, trip_dates: Stay) {
       router.replace("/trips/{trip_id}")
     }
   >
+    <Field label="Your name on this trip" name="name" value={name} required/>
     <h2>"When will you be there?"</h2>
     <AttendanceFields attendance={edit @draft}/>
     <button class="primary">"Join the trip"</button>

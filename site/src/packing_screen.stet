@@ -109,9 +109,13 @@ view Tick(title: Str, pledge: Pledge, detail: Str, ...input) {
   <label class="tick">
     <input type="checkbox" .../>
     <span class="words">
-      <span class="row"><strong>{title}</strong> <span class="muted">{pledge.gear.label}</span></span>
+      <span class="row">
+        <strong>{title}</strong> <span class="muted">{pledge.gear.label}</span>
+      </span>
       <small class="muted">{detail}</small>
-      if wording.timing_warning(pledge) is some(warning) { <small class="warning">{warning}</small> }
+      if wording.timing_warning(pledge) is some(warning) {
+        <small class="warning">{warning}</small>
+      }
     </span>
   </label>
 }

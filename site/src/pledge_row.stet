@@ -17,7 +17,9 @@ pub view PledgeRow(plan: Plan, pledge: Pledge, children: view()) {
         children()
       </p>
       <small class="muted">{wording.summary(pledge)}</small>
-      if wording.timing_warning(pledge) is some(warning) { <small class="warning">{warning}</small> }
+      if wording.timing_warning(pledge) is some(warning) {
+        <small class="warning">{warning}</small>
+      }
     </div>
     <PledgeButtons plan={plan} pledge={pledge}/>
   </li>
