@@ -15,6 +15,11 @@ pub data Gear {
   label: Label,
   owner: Camper,
   handover: Handover<Camper>,
+  is_in_keepers_hands: Bool = false,  // It's agreed, and its owner's leaving day has begun.
+}
+
+pub fn Gear.is_owned_or_kept_by(self, camper_id: Str) -> Bool {
+  @owner.id == camper_id or @handover.keeper()?.id == camper_id
 }
 
 // Who takes it home. The server calls off a handover whose dates don't fit, but testing them here

@@ -9,8 +9,8 @@ import ./trip_details { TripDetails }
 // has changed since it was shown. So whatever can change harmlessly goes beside it.
 pub data Pledge {
   gear: Gear,
-  title: Text,  // "Tent", or "Tent #2" if its owner brings several
-  may_withdraw: Bool = false,
+  title: Text,                 // "Tent", or "Tent #2" if its owner brings several
+  may_withdraw: Bool = false,  // or be told why not, if it's in a keeper's hands
   moves: List<Move> = [],
   is_too_late: Bool = false,  // It has a request or an offer that can no longer be accepted.
   is_packed: Bool = false,    // by its owner, for the way there

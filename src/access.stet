@@ -39,7 +39,7 @@ pub fn editor(db: State, tx: Tx, trip_id: Str) -> Viewer { admit(db, tx.user_id,
 // The same, for a change that makes no sense once the trip is over.
 pub fn planner(db: State, tx: Tx, trip_id: Str) -> Viewer {
   admitted = editor(db, tx, trip_id)
-  calendar.check_not_over(admitted.trip.details.dates, tx.now)
+  admitted.check_trip_is_not_over(tx.now)
   admitted
 }
 
@@ -81,6 +81,10 @@ pub fn Viewer.trip_to_organize(self) -> Trip {
 
 pub fn Viewer.is_trip_over(self, now: Moment) -> Bool {
   calendar.has_passed(@trip.details.dates.leaves, now)
+}
+
+pub fn Viewer.check_trip_is_not_over(self, now: Moment) {
+  calendar.check_not_over(@trip.details.dates, now)
 }
 
 pub fn Viewer.membership(self, db: State, id: Str) -> Membership {
@@ -138,22 +142,23 @@ pub fn Viewer.own_item(self, db: State, id: Str) -> Item {
   item
 }
 
-pub fn Viewer.item_to_take_home(self, db: State, id: Str) -> Item {
-  carrier = @gear(db, id).carrier()
+pub fn Viewer.item_to_take_home(self, db: State, id: Str, now: Moment) -> Item {
+  carrier = @gear(db, id, now).carrier()
   if carrier.id != @id { fail calls.forbidden("{carrier.name} is taking that home.") }
   @item(db, id)
 }
 
-pub fn Viewer.gear(self, db: State, id: Str) -> Gear {
+pub fn Viewer.gear(self, db: State, id: Str, now: Moment) -> Gear {
   claim if succeeds { result.id == id and db.has_gear(@trip_id, result) }
 
   item = @item(db, id)
+  owner = @camper(db, item.owner_id)
   Gear {
     id,
     need_id: item.need_id,
     name: @need(db, item.need_id).details.name,
     label: item.label,
-    owner: @camper(db, item.owner_id),
+    owner,
     handover: match item.handover {
       :unplanned => :unplanned
       :asked(person) => :asked(@camper(db, person))
@@ -162,6 +167,7 @@ pub fn Viewer.gear(self, db: State, id: Str) -> Gear {
       :declined(person) => :declined(@camper(db, person))
       :lapsed => :lapsed
     },
+    is_in_keepers_hands: item.handover is :agreed(_) and calendar.has_begun(owner.stay.leaves, now),
   }
 }
 
@@ -172,8 +178,8 @@ pub fn Viewer.item_ids(self, db: State) -> List<Text> {
   db.items.all().under(@trip_id).keys().map(key => key.1)
 }
 
-pub fn Viewer.all_gear(self, db: State) -> List<Gear> {
+pub fn Viewer.all_gear(self, db: State, now: Moment) -> List<Gear> {
   claim if succeeds { db.has_just_gear(@trip_id, result) }
 
-  @item_ids(db).map(id => @gear(db, id))
+  @item_ids(db).map(id => @gear(db, id, now))
 }

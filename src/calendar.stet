@@ -7,6 +7,9 @@ import ../share/stay { Stay, max_nights }
 // which is twelve hours after it ends in UTC.
 pub fn has_passed(day: Date, now: Moment) -> Bool { day < time.date(now - 12h) }
 
+// A day has begun once it has anywhere, which is fourteen hours before it does in UTC.
+pub fn has_begun(day: Date, now: Moment) -> Bool { day <= time.date(now + 14h) }
+
 pub fn check_trip_dates(dates: Stay, now: Moment) {
   if dates.leaves <= dates.arrives {
     fail calls.invalid("The last day has to be after the first.")

@@ -16,6 +16,12 @@ test "a day has passed only once it's over in every time zone" {
   expect has_passed(july(4), noon_next_day)
 }
 
+test "a day has begun once it has in any time zone" {
+  ten_the_day_before = july(3).start_of_day() + 10h
+  expect not has_begun(july(4), ten_the_day_before - 1ms)
+  expect has_begun(july(4), ten_the_day_before)
+}
+
 fn in_march(arrives: Int, leaves: Int) -> Stay {
   Stay { arrives: Date { ..july(arrives), month: 3 }, leaves: Date { ..july(leaves), month: 3 } }
 }

@@ -2,10 +2,12 @@
 import calls { Edit, Seen }
 import server/backend { Tx }
 import ../share/camper { Camper, PartySize }
+import ../share/custody
 import ../share/stay { Stay }
 import ./access { Viewer }
 import ./calendar
 import ./keeping
+import ./plans
 import ./state { Item, Membership, State, Trip, private_to }
 
 // What a camper enters about themselves.
@@ -26,7 +28,7 @@ export mutation set_dates(
   calendar.check_stay(stay, viewer.details().dates)
   membership = Membership { ..viewer.membership(db, viewer.id), stay, party }
   db.campers.put((trip_id, viewer.id), private_to(trip_id, membership))
-  lapse_handovers(edit db, viewer)
+  lapse_handovers(edit db, viewer, tx.now)
   if stay.leaves < me.stay.leaves { ask_keepers_again(edit db, viewer) }
   prove every key: (Text, Text) {
     key == (trip_id, tx.user_id) or db.stay_of(key.0, key.1) == (old db).stay_of(key.0, key.1)
@@ -36,7 +38,7 @@ export mutation set_dates(
 }
 
 // Calls off just those of the viewer's handovers whose dates no longer fit.
-fn lapse_handovers(edit db: State, viewer: Viewer) {
+fn lapse_handovers(edit db: State, viewer: Viewer, now: Moment) {
   claim if succeeds {
     every key: (Text, Text) {
       was = (old db).items.row(key)
@@ -45,7 +47,7 @@ fn lapse_handovers(edit db: State, viewer: Viewer) {
   }
 
   me = viewer.me(db)
-  lapsing = viewer.all_gear(db).filter(it => it.would_lapse(me.id, me.stay)).map(it => it.id)
+  lapsing = viewer.all_gear(db, now).filter(it => it.would_lapse(me.id, me.stay)).map(it => it.id)
   prove every id: Text {
     lapsing.has(id) == no_longer_fits(db, viewer, (viewer.trip_id, id))
   }
@@ -87,6 +89,14 @@ fn ask_keepers_again(edit db: State, viewer: Viewer) {
 
 export mutation leave(edit db: State, edit tx: Tx, trip_id: Text) {
   viewer = access.editor(db, tx, trip_id)
+  held = plans.pledges_for(db, viewer, tx.now)
+    .filter(it => it.gear.is_in_keepers_hands and it.gear.is_owned_or_kept_by(viewer.id))
+  if not held.is_empty() {
+    fail calls.invalid(
+      "{custody.who_has(held)} You can't drop out until that gear is returned and its handover is called off."
+    )
+  }
+
   take_off_trip(edit db, viewer, viewer.id)
 }
 

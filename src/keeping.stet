@@ -31,9 +31,14 @@ export mutation accept(edit db: State, edit tx: Tx, trip_id: Text, seen: Seen<Ge
   save(edit db, viewer, gear.id, :agreed(keeper.id))
 }
 
-// Either side can say no, take back what they've said, or end an agreement.
+// Either side can say no, take back what they've said, or end an agreement. A keeper may give an
+// item back after the trip, so that can be called off at any time.
 export mutation call_off(edit db: State, edit tx: Tx, trip_id: Text, seen: Seen<Gear>) {
-  viewer = access.planner(db, tx, trip_id)
+  viewer = access.editor(db, tx, trip_id)
+  if not viewer.gear(db, seen.value.id, tx.now).is_in_keepers_hands {
+    viewer.check_trip_is_not_over(tx.now)
+  }
+
   gear = gear_to_move(db, viewer, seen, :call_off, tx.now)
   save(
     edit db,
@@ -45,7 +50,7 @@ export mutation call_off(edit db: State, edit tx: Tx, trip_id: Text, seen: Seen<
 
 // The move is tested first, since its refusal says more than that something has changed.
 fn gear_to_move(db: State, viewer: Viewer, seen: Seen<Gear>, move: Move, now: Moment) -> Gear {
-  gear = viewer.gear(db, seen.value.id)
+  gear = viewer.gear(db, seen.value.id, now)
   if moves.refusal(gear, viewer.me(db), move, now) is some(reason) { fail calls.forbidden(reason) }
   seen.check_unchanged(gear)
   gear

@@ -96,7 +96,9 @@ pub fn Model.position(self, number: u8) -> Int { Int(number) % max(@items.size, 
 fn Model.allows_on_trip(self, who: Who, step: TripStep) -> Bool {
   (is_camper, is_organizer) = (@campers.has(who), who == @organizer)
   match step {
-    :drop_out => is_camper and not is_organizer
+    :drop_out => is_camper
+      and not is_organizer
+      and not @items.any(it => @is_with_keeper(it) and (who == it.owner or who == it.driver()))
     :remove(other) => is_organizer and other != who and @campers.has(other)
     :make_organizer(other) => is_organizer and @campers.has(other)
     :move_trip(days) => is_organizer and (days == @days or not @has_passed(days.last()))
@@ -127,9 +129,9 @@ fn Model.apply_to_trip(edit self, who: Who, step: TripStep) {
   }
 }
 
-pub fn Model.allows_on_item(self, who: Who, item: ModelItem, step: ItemStep) -> Bool {
+fn Model.allows_on_item(self, who: Who, item: ModelItem, step: ItemStep) -> Bool {
   match step {
-    :withdraw => who == item.owner and not @is_over()
+    :withdraw => who == item.owner and not @is_over() and not @is_with_keeper(item)
     :pack(_) => who == item.owner
     :load(_) => who == item.driver()
   }
@@ -164,6 +166,7 @@ fn ModelItem.apply(edit self, who: Who, step: HandoverStep) {
 pub fn Model.allows_move(self, who: Who, item: ModelItem, move: Move) -> Bool {
   (is_owner, is_free) = (who == item.owner, item.lined_up() is none)
   match move {
+    :call_off if @is_with_keeper(item) => is_owner or who == item.driver()
     _ if @is_over() => false
     :call_off => not is_free and (is_owner or item.lined_up() == who)
     _ if @has_left(item.owner) => false
@@ -196,6 +199,12 @@ fn ModelItem.lined_up(self) -> Who? {
 
 // The last time zone is twelve hours behind UTC.
 fn Model.has_passed(self, day: Int) -> Bool { @hour >= day * 24 + 12 }
+
+// From 10:00 UTC on the day before its owner leaves.
+pub fn Model.is_with_keeper(self, item: ModelItem) -> Bool {
+  owner = @campers.get(item.owner) else panic("an item's owner is on the trip")
+  item.handover is :agreed(_) and @hour >= (owner.days.last() - 2) * 24 + 10
+}
 
 fn Model.has_left(self, who: Who) -> Bool {
   @campers.get(who) is some(camper) and @has_passed(camper.days.last())

@@ -73,7 +73,7 @@ export mutation remove(edit db: State, edit tx: Tx, trip_id: Text, seen: Seen<Re
   viewer = access.planner(db, tx, trip_id)
   viewer.check_is_organizer()
   need = viewer.need(db, seen.value.need.id)
-  item_ids = viewer.all_gear(db).filter(it => it.need_id == need.id).map(it => it.id)
+  item_ids = viewer.all_gear(db, tx.now).filter(it => it.need_id == need.id).map(it => it.id)
   seen.check_unchanged(Removal { need, item_ids })
   for done, item_id in item_ids {
     invariant every key: (Text, Text) {

@@ -21,7 +21,7 @@ export mutation set_loaded(
   trip_id: Text,
   is_loaded: Bool,
 ) {
-  item = access.editor(db, tx, trip_id).item_to_take_home(db, item_id)
+  item = access.editor(db, tx, trip_id).item_to_take_home(db, item_id, tx.now)
   db.items.put((trip_id, item_id), Item {
     ..item,
     loaded_by: if is_loaded { tx.user_id } else { none },

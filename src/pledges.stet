@@ -1,10 +1,12 @@
 // Pledging gear, and taking a pledge back.
 import calls { Seen }
 import server/backend { Tx }
+import ../share/custody
 import ../share/gear { Gear, Label }
 import ../share/need { Need }
 import ./access
 import ./limits
+import ./plans
 import ./state { Item, State }
 
 pub type Count = Int where 1 <= it <= 12, "Pledge from 1 to 12 at a time."
@@ -32,9 +34,18 @@ export mutation add(
 }
 
 export mutation withdraw(edit db: State, edit tx: Tx, trip_id: Text, seen: Seen<Gear>) {
-  viewer = access.planner(db, tx, trip_id)
+  viewer = access.editor(db, tx, trip_id)
   item_id = seen.value.id
   _ = viewer.own_item(db, item_id)
-  seen.check_unchanged(viewer.gear(db, item_id))
+  gear = viewer.gear(db, item_id, tx.now)
+  if gear.is_in_keepers_hands {
+    held = plans.pledges_for(db, viewer, tx.now).filter(it => it.gear.id == item_id)
+    fail calls.invalid(
+      "{custody.who_has(held)} You can't take back your pledge until it's returned and the handover is called off."
+    )
+  }
+
+  viewer.check_trip_is_not_over(tx.now)
+  seen.check_unchanged(gear)
   db.items.remove((trip_id, item_id))
 }

@@ -141,6 +141,24 @@ pub State is saved_state.Stored {
     )
     proved require kept_endings
 
+    stays_with_keeper = items.all_changes(before.items, (key, old_item, new_item) => {
+      if old_item is some(was) and before.is_in_keepers_hands(key.0, was, tx.now) {
+        has_dropped_out = trips.has(key.0) and not campers.has((key.0, tx.user_id))
+        is_taken_back = new_item is none
+          and needs.has((key.0, was.need_id))
+          and campers.has((key.0, was.owner_id))
+        not has_dropped_out and not is_taken_back
+      } else {
+        true
+      }
+    })
+
+    kept_custody = tx.keeps_rule(
+      "gear in a keeper's hands never leaves their list by a drop-out, or a pledge taken back",
+      stays_with_keeper,
+    )
+    proved require kept_custody
+
     only_own_ticks = items.all_changes(before.items, (_, old_item, new_item) => {
       match (old_item, new_item) {
         (some(was), some(item)) => has_only_own_ticks(was, item, tx.user_id)
@@ -270,6 +288,12 @@ fn State.is_fair_ending(self, trip_id: Str, was: Handover<Text>, item: Item, use
     (:declined(id), :unplanned) if not @campers.has((trip_id, id)) => true
     (_, :unplanned) => user_id == item.owner_id
   }
+}
+
+fn State.is_in_keepers_hands(self, trip_id: Str, item: Item, now: Moment) -> Bool {
+  item.handover is :agreed(_)
+    and @stay_of(trip_id, item.owner_id) is some(stay)
+    and calendar.has_begun(stay.leaves, now)
 }
 
 fn has_only_own_ticks(was: Item, item: Item, user_id: Str) -> Bool {

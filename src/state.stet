@@ -14,6 +14,7 @@ import ../share/handover { Handover }
 import ../share/need { Need, NeedDetails }
 import ../share/stay { Stay }
 import ../share/trip_details { TripDetails }
+import ./calendar
 import ./naming { as_read }
 
 // A form shows the message that follows each `where`.

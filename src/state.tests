@@ -1,6 +1,6 @@
 // These tests break each rule on purpose. The mutations never do, so nothing else would notice if a
 // rule were weakened or removed.
-import ../share/stay { days }
+import ../share/stay { days, july }
 import ./trips { lake_trip }
 
 // Ann organizes the trip "lake". Bo brings the stove, and leaves before she and Cy do.
@@ -47,7 +47,11 @@ fn broken_by(user_id: Str, make_edit: fn(edit State)) -> Text? {
 }
 
 fn broken_from(before: State, user_id: Str, make_edit: fn(edit State)) -> Text? {
-  var after = copy before, tx = saved_state.fake_tx(user_id, Moment.epoch())
+  broken_at(Moment.epoch(), before, user_id, make_edit)
+}
+
+fn broken_at(now: Moment, before: State, user_id: Str, make_edit: fn(edit State)) -> Text? {
+  var after = copy before, tx = saved_state.fake_tx(user_id, now)
   make_edit(edit after)
   saved_state.run_rules(before, after, edit tx)
   "{try tx.broken_rule}"
@@ -251,6 +255,23 @@ test "a keeper is on the trip, is there when the owner leaves, and stays longer"
   expect not is_allowed_from(kept, "cy", db => put_camper(edit db, "cy", 5, 6))
   expect not is_allowed_from(kept, "bo", db => put_camper(edit db, "bo", 2, 6))
   expect not is_allowed_from(kept, "cy", db => db.campers.remove(("lake", "cy")))
+}
+
+test "gear in a keeper's hands never leaves their list by a drop-out, or a pledge taken back" {
+  rule = "gear in a keeper's hands never leaves their list by a drop-out, or a pledge taken back"
+  (user_id, drops_out) = each(("bo", true), ("bo", false), ("cy", true))
+  is_early = each(true, false)
+  now = july(3).start_of_day() + if is_early { 10h - 1ms } else { 10h }
+  broken = broken_at(now, with_handover(:agreed("cy")), user_id, db => {
+    if drops_out { db.campers.remove(("lake", user_id)) }
+    if user_id == "bo" {
+      db.items.remove(("lake", "1"))
+    } else {
+      db.items.put(("lake", "1"), Item { ..stove_of("bo"), handover: :lapsed })
+    }
+  })
+
+  expect if is_early { broken is none } else { broken == rule }
 }
 
 test "only you tick your lists" {

@@ -6,6 +6,7 @@ import ../../share/plan { Plan, Pledge }
 import ../../src/keeping
 import ../../src/pledges
 import ./keeper_form { KeeperDialog }
+import ./wording
 
 pub view PledgeButtons(plan: Plan, pledge: Pledge) {
   live decision = calls.deciding_on(pledge.gear)
@@ -14,10 +15,9 @@ pub view PledgeButtons(plan: Plan, pledge: Pledge) {
 
   fn call_off() {
     if pledge.gear.handover is :agreed(_) {
-      detail = "It will go home with {pledge.gear.owner.name}, which may leave the camp short."
       if not await dialog.confirm(
         "Call off this handover?",
-        detail: detail,
+        detail: wording.call_off_warning(pledge),
         accept: "Call it off",
       ) {
         return

@@ -2,6 +2,7 @@
 import locale
 import time { Date }
 import ../../share/chart { Cell }
+import ../../share/custody
 import ../../share/gear { Gear }
 import ../../share/need { Need }
 import ../../share/plan { Pledge }
@@ -40,6 +41,15 @@ pub fn arrangement(pledge: Pledge) -> Text {
 pub fn keepers_duty(gear: Gear) -> Text {
   deadline = dates.day(gear.owner.stay.leaves)
   "Get it from {gear.owner.name} by {deadline}, and give it back after the trip."
+}
+
+pub fn call_off_warning(pledge: Pledge) -> Text {
+  owner = pledge.gear.owner.name
+  if pledge.gear.is_in_keepers_hands {
+    "{custody.who_has([pledge])} Call this off only if {owner} has it back, or never left it."
+  } else {
+    "It will go home with {owner}, which may leave the camp short."
+  }
 }
 
 // If the owner and the keeper share no night, they could miss each other.

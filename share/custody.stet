@@ -1,0 +1,21 @@
+// Says who has the gear that's in a keeper's hands, for refusals and for questions.
+import ./plan { Pledge }
+
+// As in "Cy has Bo's Stove and Bo's Tent. Di has Bo's Axe." It leaves out any other pledges.
+pub fn who_has(pledges: [Pledge]) -> Text {
+  var by_keeper = Map<Text, List<Pledge>>()
+  for pledge in pledges.filter(it => it.gear.is_in_keepers_hands) {
+    by_keeper.get_or_insert(pledge.gear.carrier().id, []).push(pledge)
+  }
+
+  by_keeper
+    .map(
+      (_, held) => "{held[0].gear.carrier().name} has {listed(held.map(it => it.full_title()))}."
+    )
+    .join(" ")
+}
+
+fn listed(titles: [Text]) -> Text {
+  last = titles.size - 1
+  if last == 0 { titles[0] } else { "{titles[..last].join(", ")} and {titles[last]}" }
+}
