@@ -1,5 +1,15 @@
 // Says who has the gear that's in a keeper's hands, for refusals and for questions.
+import ./gear { Gear }
 import ./plan { Pledge }
+
+// A decision that affects such gear lists these, so it's refused if its question left one out.
+pub data Custody { item_id: Text, keeper_id: Text }
+
+pub fn among(items: [Gear]) -> List<Custody> {
+  items
+    .filter(it => it.is_in_keepers_hands)
+    .map(it => Custody { item_id: it.id, keeper_id: it.carrier().id })
+}
 
 // As in "Cy has Bo's Stove and Bo's Tent. Di has Bo's Axe." It leaves out any other pledges.
 pub fn who_has(pledges: [Pledge]) -> Text {

@@ -76,7 +76,7 @@ fn set_up_group(name: Str) -> Customer {
   group.add_camper(group.cy, days(3, 5))
   plan_gear(group, name)
 
-  removing_cy = group.ann.new_call(Server.campers.remove(trip, Seen.of(group.plan(group.cy).me)))
+  removing_cy = group.ann.new_call(group.removing(group.plan(group.cy).me))
   Customer {
     people: [group.ann, group.bo],
     refused: [(signed_out, "/_calls/account/my_name")],

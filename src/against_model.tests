@@ -4,6 +4,7 @@ import calls { Edit, Seen }
 import time { Date }
 import server/scenarios { TestClient, kill, start, wait }
 import ../share/camper { Camper }
+import ../share/custody { Custody }
 import ../share/gear { Gear }
 import ../share/handover { Handover, Move }
 import ../share/need { Need, NeedDetails }
@@ -11,7 +12,7 @@ import ../share/packing_list { PackingList }
 import ../share/plan { Plan, Pledge }
 import ../share/stay { Stay }
 import ./account { joined }
-import ./campers { Attendance }
+import ./campers { Attendance, CamperRemoval }
 import ./invitations
 import ./keeping { with_stove }
 import ./main { play }
@@ -20,7 +21,7 @@ import ./needs { Removal }
 import ./packing
 import ./plans
 import ./pledges
-import ./trips { lake_trip }
+import ./trips { Deletion, lake_trip }
 
 data Turn { who: Who, step: Step }
 type Turns = List<Turn> where it.size <= 60
@@ -90,8 +91,12 @@ fn play_turns(turns: [Turn]) {
     camp.compare_with(model)
   }
 
-  deleting = Server.trips.delete(camp.trip, Seen.of(lake_trip(in_march(model.days))))
-  camp.client(model.organizer).send(deleting)
+  deletion = Deletion {
+    details: lake_trip(in_march(model.days)),
+    held: camp.held(model, _ => true),
+  }
+
+  camp.client(model.organizer).send(Server.trips.delete(camp.trip, Seen.of(deletion)))
   lake_id = camp.lake_plan.trip_id
   for client in camp.clients {
     expect client.send(Server.plans.mine()).map(it => it.id) == [lake_id]
@@ -144,7 +149,7 @@ fn Camp.take_turn(self, edit model: Model, turn: Turn) -> Bool {
 fn Camp.send(self, model: Model, client: TestClient, step: Step) {
   plan = @plan(model.organizer)
   match step {
-    :on_trip(it) => @send_on_trip(plan, client, it)
+    :on_trip(it) => @send_on_trip(model, plan, client, it)
     :pledge(kind) => client.send(Server.pledges.add(@trip, Seen.of(@need_in(plan, kind)), 1, ""))
     :on_item(number, it) => @send_on_item(@gear_in(plan, model.position(number)), client, it)
     :on_handover(number, it) =>
@@ -157,7 +162,7 @@ fn Camp.send(self, model: Model, client: TestClient, step: Step) {
   }
 }
 
-fn Camp.send_on_trip(self, plan: Plan, client: TestClient, step: TripStep) {
+fn Camp.send_on_trip(self, model: Model, plan: Plan, client: TestClient, step: TripStep) {
   match step {
     :join(days, party) => {
       code = @client(who_is(plan.me)).send(Server.invitations.code(@trip))
@@ -172,7 +177,11 @@ fn Camp.send_on_trip(self, plan: Plan, client: TestClient, step: TripStep) {
       _ = client.send(Server.campers.set_dates(@trip, change))
     }
     :drop_out => client.send(Server.campers.leave(@trip))
-    :remove(other) => client.send(Server.campers.remove(@trip, Seen.of(@camper_in(plan, other))))
+    :remove(other) => {
+      held = @held(model, it => other == it.owner or other == it.driver())
+      removal = CamperRemoval { camper: @camper_in(plan, other), held }
+      client.send(Server.campers.remove(@trip, Seen.of(removal)))
+    }
     :make_organizer(other) =>
       client.send(Server.campers.make_organizer(@trip, Seen.of(@camper_in(plan, other))))
     :move_trip(days) =>
@@ -186,9 +195,24 @@ fn Camp.send_on_trip(self, plan: Plan, client: TestClient, step: TripStep) {
     :remove_need(kind) => {
       need = @need_in(plan, kind)
       item_ids = plan.pledges_for(need).map(it => it.gear.id)
-      client.send(Server.needs.remove(@trip, Seen.of(Removal { need, item_ids })))
+      held = @held(model, it => it.kind == kind)
+      client.send(Server.needs.remove(@trip, Seen.of(Removal { need, item_ids, held })))
     }
   }
+}
+
+// What the model says that the organizer's question has to name.
+fn Camp.held(self, model: Model, is_affected: fn(ModelItem) -> Bool) -> List<Custody> {
+  plan = @plan(model.organizer)
+  var held = List<Custody>()
+  for at, item in model.items {
+    if model.is_with_keeper(item) and is_affected(item) {
+      keeper = @camper_in(plan, item.driver())
+      held.push(Custody { item_id: plan.pledges[at].gear.id, keeper_id: keeper.id })
+    }
+  }
+
+  held
 }
 
 fn Camp.send_on_item(self, gear: Gear, client: TestClient, step: ItemStep) {

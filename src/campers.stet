@@ -2,7 +2,7 @@
 import calls { Edit, Seen }
 import server/backend { Tx }
 import ../share/camper { Camper, PartySize }
-import ../share/custody
+import ../share/custody { Custody }
 import ../share/stay { Stay }
 import ./access { Viewer }
 import ./calendar
@@ -100,12 +100,17 @@ export mutation leave(edit db: State, edit tx: Tx, trip_id: Text) {
   take_off_trip(edit db, viewer, viewer.id)
 }
 
+// What the organizer saw when they chose to remove someone.
+pub data CamperRemoval { camper: Camper, held: List<Custody> = [] }
+
 // This also replaces the invitation link, or they could come straight back.
-export mutation remove(edit db: State, edit tx: Tx, trip_id: Text, seen: Seen<Camper>) {
+export mutation remove(edit db: State, edit tx: Tx, trip_id: Text, seen: Seen<CamperRemoval>) {
   viewer = access.editor(db, tx, trip_id)
   trip = viewer.trip_to_organize()
-  seen.check_unchanged(viewer.camper(db, seen.value.id))
-  take_off_trip(edit db, viewer, seen.value.id)
+  camper = viewer.camper(db, seen.value.camper.id)
+  affected = viewer.all_gear(db, tx.now).filter(it => it.is_owned_or_kept_by(camper.id))
+  seen.check_unchanged(CamperRemoval { camper, held: custody.among(affected) })
+  take_off_trip(edit db, viewer, camper.id)
   db.trips.put(trip_id, private_to(trip_id, Trip { ..trip, invitation_code: tx.new_id() }))
 }
 

@@ -73,7 +73,7 @@ test "a trip always has one organizer, who alone removes people" with scenarios,
   play(() => {
     lake = lake_group()
     (ann, cy) = (Seen.of(lake.plan(lake.ann).me), Seen.of(lake.plan(lake.cy).me))
-    for call in [Server.campers.leave(lake.trip), Server.campers.remove(lake.trip, ann)] {
+    for call in [Server.campers.leave(lake.trip), lake.removing(ann.value)] {
       expect refusal(lake.ann, call) == "Make someone else the organizer first, or delete the trip."
     }
 
@@ -82,10 +82,7 @@ test "a trip always has one organizer, who alone removes people" with scenarios,
     tab.click("Make organizer")
     tab.click("Hand it over")
     expect not tab.is_visible("Options for Cy") and lake.plan(lake.bo).may_organize
-    for call in [
-      Server.campers.remove(lake.trip, cy),
-      Server.campers.make_organizer(lake.trip, ann),
-    ] {
+    for call in [lake.removing(cy.value), Server.campers.make_organizer(lake.trip, ann)] {
       expect refusal(lake.ann, call) == "Only the organizer can do that."
     }
 
@@ -99,10 +96,7 @@ test "nobody is removed or made the organizer over dates that they've since chan
     lake = lake_group()
     bo = Seen.of(lake.plan(lake.bo).me)
     lake.change_stay(lake.bo, days(3, 6))
-    for call in [
-      Server.campers.remove(lake.trip, bo),
-      Server.campers.make_organizer(lake.trip, bo),
-    ] {
+    for call in [lake.removing(bo.value), Server.campers.make_organizer(lake.trip, bo)] {
       expect lake.ann.send(call) fails e and e.code == "changed_elsewhere"
     }
   })

@@ -1,11 +1,13 @@
 // Gear that's in a keeper's hands.
-import test_tabs { css }
+import tasks
+import test_tabs { BrowserTab, css }
 import server/scenarios { wait }
 import ./campers
 import ./group { Group }
 import ./keeping { with_stove }
 import ./main { play, refusal }
 import ./pledges
+import ./plans
 
 // Cy has agreed to keep Bo's stove, and it's now this time on a day in July. Bo leaves on the 4th.
 fn with_kept_stove(day: Int, time: Duration) -> (Group, Text) {
@@ -75,5 +77,108 @@ test "a screen from before the keeper had it doesn't call it off unwarned"
     expect tab.has_text(css("dialog"), "only if Bo has it back, or never left it.")
     tab.click("Call it off")
     expect lake.handover(stove) is :unplanned
+  })
+}
+
+test "of a yes and a drop-out that cross on the owner's leaving day, just one gets through"
+    with scenarios {
+  play(() => {
+    (early, stove) = with_stove()
+    early.offer(early.cy, stove)
+    lake = early.on_july(4, 12h)
+    sent = [
+      (lake.bo, Server.keeping.accept(lake.trip, lake.seen(stove))),
+      (lake.cy, Server.campers.leave(lake.trip)),
+    ]
+    replies = simulate(only: [], () => tasks.map_index(2, i => sent[i].0.post_call(sent[i].1)))
+    if replies[0].status() == 200 {
+      expect replies[1].contains(cant_drop_out) and lake.handover(stove) is :agreed(_)
+    } else {
+      expect replies[1].status() == 200 and lake.handover(stove) is :lapsed
+    }
+  })
+}
+
+// What the organizer presses to remove something, and then to go ahead.
+table Target | screen: Str | menu: Str        | choice: Str            | answer: Str {
+  owner      | "/campers"  | "Options for Bo" | "Remove from the trip" | "Remove them"
+  keeper     | "/campers"  | "Options for Cy" | "Remove from the trip" | "Remove them"
+  need       | "/gear"     | "Change Stove"   | "Remove"               | "Remove it"
+  trip       | "/gear"     | "Edit trip"      | "Delete trip"          | "Delete it"
+}
+
+fn Target.open_question(self, lake: Group) -> BrowserTab {
+  tab = lake.open(lake.ann, @screen)
+  tab.click(@menu)
+  tab.click(@choice)
+  tab
+}
+
+fn is_anything_kept(lake: Group) -> Bool {
+  not lake.ann.send(Server.plans.mine()).is_empty()
+    and lake.plan(lake.ann).pledges.any(it => it.gear.handover is :agreed(_))
+}
+
+test "the organizer is told who has the stove, and can go ahead, even after the trip"
+    with scenarios, test_tabs {
+  set_time_limit(2m)
+  (target, day) = (each(Target.all), each(4, 10))
+  play(() => {
+    (lake, _) = with_kept_stove(day, 12h)
+    tab = target.open_question(lake)
+    expect tab.screen().contains("Cy has Bo's Stove.")
+    tab.click(target.answer)
+    expect not is_anything_kept(lake)
+    if target is :owner {
+      plan = lake.plan(lake.ann)
+      expect plan.campers.map(it => it.name) == ["Ann", "Cy"] and plan.pledges.is_empty()
+    }
+  })
+}
+
+test "the organizer is asked again if the keeper has taken over since the question was drawn"
+    with scenarios, test_tabs {
+  set_time_limit(2m)
+  target = each(Target.all)
+  play(() => {
+    (lake, _) = with_kept_stove(3, 9h + 59m)
+    tab = target.open_question(lake)
+    expect not tab.screen().contains("Cy has")
+    wait(1m)
+    tab.click(target.answer)
+    expect is_anything_kept(lake)
+
+    if target is not :trip { tab.click(target.menu) }
+    tab.click(target.choice)
+    expect tab.screen().contains("Cy has Bo's Stove.")
+    tab.click(target.answer)
+    expect not is_anything_kept(lake)
+  })
+}
+
+test "a question names just the items in keepers' hands that it affects" with scenarios, test_tabs {
+  set_time_limit(2m)
+  play(() => {
+    (lake, _) = with_kept_stove(3, 12h)
+    tent = lake.add_need("Tent")
+    for keeper in [lake.cy, lake.ann, lake.cy] {
+      lake.hand_over(lake.bo, lake.pledge(lake.bo, tent), keeper)
+    }
+
+    // Cy's leaving day hasn't begun, and nobody has agreed to keep the axe.
+    lake.hand_over(lake.cy, lake.pledge(lake.cy, tent), lake.ann)
+    lake.ask(lake.bo, lake.pledge(lake.bo, lake.add_need("Axe")), lake.cy)
+
+    with_cy = "Cy has Bo's Stove, Bo's Tent #1 and Bo's Tent #3."
+    for target in Target.all {
+      beginning = match target {
+        :owner => "{with_cy} Ann has Bo's Tent #2. Bo's pledges go too."
+        :keeper => "{with_cy} Cy's pledges go too."
+        :need => "Cy has Bo's Stove. That takes 1 pledged item"
+        :trip => "{with_cy} Ann has Bo's Tent #2. Everyone's dates,"
+      }
+
+      expect target.open_question(lake).texts(css("dialog p")).any(it => it.starts_with(beginning))
+    }
   })
 }

@@ -1,5 +1,5 @@
 // The group that most scenes begin with.
-import calls { Edit, Seen }
+import calls { Edit, ExportCall, Seen }
 import test_tabs { BrowserTab }
 import server/scenarios { TestClient, anonymous, as_user, checkpoint, move_clock }
 import ../share/camper { Camper }
@@ -9,7 +9,7 @@ import ../share/need { Need, NeedDetails, Rate }
 import ../share/plan { Plan }
 import ../share/stay { Stay, days, july }
 import ./account { joined }
-import ./campers { Attendance }
+import ./campers { Attendance, CamperRemoval }
 import ./invitations
 import ./keeping
 import ./needs
@@ -68,6 +68,11 @@ pub fn Group.change_stay(self, camper: TestClient, stay: Stay) {
   change =
     Edit.of(Attendance { stay: me.stay, party: me.party }, Attendance { stay, party: me.party })
   _ = camper.send(Server.campers.set_dates(@trip, change))
+}
+
+// The call that removes a camper, from a screen that shows no gear of theirs in a keeper's hands.
+pub fn Group.removing(self, camper: Camper) -> ExportCall<()> {
+  Server.campers.remove(@trip, Seen.of(CamperRemoval { camper }))
 }
 
 pub fn Group.add_need(self, name: Str, rate: Rate = :whole_camp) -> Need {

@@ -130,7 +130,7 @@ test "a yes that crosses with new dates or a removal leaves no keeper" with scen
     leaving_with_bo =
       Edit.of(Attendance { stay: days(3, 5), party: 3 }, Attendance { stay: days(3, 4), party: 3 })
     accepting = Server.keeping.accept(lake.trip, lake.seen(stove))
-    removing = Server.campers.remove(lake.trip, Seen.of(lake.plan(lake.cy).me))
+    removing = lake.removing(lake.plan(lake.cy).me)
     is_removed = each(true, false)
     replies = simulate(only: [], () => tasks.map_index(2, i => {
       if i == 0 { return lake.bo.post_call(accepting) }

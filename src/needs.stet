@@ -1,6 +1,7 @@
 // The organizer's list of what a camp needs.
 import calls { Edit, Seen }
 import server/backend { Tx }
+import ../share/custody { Custody }
 import ../share/need { Need, NeedDetails }
 import ./access
 import ./limits
@@ -67,14 +68,16 @@ export mutation update(
 }
 
 // What the organizer saw when they chose to remove a need.
-pub data Removal { need: Need, item_ids: List<Text> }
+pub data Removal { need: Need, item_ids: List<Text>, held: List<Custody> = [] }
 
 export mutation remove(edit db: State, edit tx: Tx, trip_id: Text, seen: Seen<Removal>) {
-  viewer = access.planner(db, tx, trip_id)
+  viewer = access.editor(db, tx, trip_id)
   viewer.check_is_organizer()
   need = viewer.need(db, seen.value.need.id)
-  item_ids = viewer.all_gear(db, tx.now).filter(it => it.need_id == need.id).map(it => it.id)
-  seen.check_unchanged(Removal { need, item_ids })
+  pledged = viewer.all_gear(db, tx.now).filter(it => it.need_id == need.id)
+  (item_ids, held) = (pledged.map(it => it.id), custody.among(pledged))
+  if held.is_empty() { viewer.check_trip_is_not_over(tx.now) }
+  seen.check_unchanged(Removal { need, item_ids, held })
   for done, item_id in item_ids {
     invariant every key: (Text, Text) {
       db.items.row(key)

@@ -1,6 +1,7 @@
 // Starting a trip, and changing or deleting it.
 import calls { Edit, Seen }
 import server/backend { Tx }
+import ../share/custody { Custody }
 import ../share/trip_details { TripDetails }
 import ./access
 import ./calendar
@@ -36,8 +37,12 @@ export mutation update(
   details
 }
 
-export mutation delete(edit db: State, edit tx: Tx, trip_id: Text, seen: Seen<TripDetails>) {
+// What the organizer saw when they chose to delete a trip.
+pub data Deletion { details: TripDetails, held: List<Custody> = [] }
+
+export mutation delete(edit db: State, edit tx: Tx, trip_id: Text, seen: Seen<Deletion>) {
   viewer = access.editor(db, tx, trip_id)
-  seen.check_unchanged(viewer.trip_to_organize().details)
+  details = viewer.trip_to_organize().details
+  seen.check_unchanged(Deletion { details, held: custody.among(viewer.all_gear(db, tx.now)) })
   db.remove_trip(trip_id)
 }

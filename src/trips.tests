@@ -58,7 +58,8 @@ test "only the organizer edits or deletes a trip, and their others stay" with sc
     only_organizer = "Only the organizer can do that."
     expect refusal(lake.bo, Server.trips.update(lake.trip, Edit.of(details, details)))
       == only_organizer
-    expect refusal(lake.bo, Server.trips.delete(lake.trip, Seen.of(details))) == only_organizer
+    expect refusal(lake.bo, Server.trips.delete(lake.trip, Seen.of(Deletion { details })))
+      == only_organizer
     expect not lake.open(lake.bo, "/gear").is_visible("Edit trip")
 
     tab = lake.open(lake.ann, "/gear")
@@ -75,7 +76,7 @@ test "a trip isn't deleted from a screen that shows its old dates" with scenario
     (ann, details) = (joined("Ann"), lake_trip(days(2, 6)))
     trip = ann.send(Server.trips.start(details))
     _ = ann.send(Server.trips.update(trip, Edit.of(details, lake_trip(days(9, 13)))))
-    expect ann.send(Server.trips.delete(trip, Seen.of(details))) fails e
+    expect ann.send(Server.trips.delete(trip, Seen.of(Deletion { details }))) fails e
       and e.code == "changed_elsewhere"
   })
 }

@@ -5,11 +5,17 @@ import router
 import widgets/dialog
 import widgets/menus
 import ../../share/camper { Camper }
-import ../../src/campers
+import ../../share/custody
+import ../../share/plan { Pledge }
+import ../../src/campers { CamperRemoval }
+import ./wording
 
 // What the organizer can do about another camper.
-pub view CamperMenu(trip_id: Text, camper: Camper) {
+pub view CamperMenu(trip_id: Text, camper: Camper, pledges: [Pledge]) {
   live decision = calls.deciding_on(camper)
+  live affected = pledges.filter(it => it.gear.is_owned_or_kept_by(camper.id))
+  live removal =
+    calls.deciding_on(CamperRemoval { camper, held: custody.among(@affected.map(it => it.gear)) })
 
   fn make_organizer() {
     detail = "You'll stay on the trip as an ordinary camper."
@@ -23,14 +29,15 @@ pub view CamperMenu(trip_id: Text, camper: Camper) {
   }
 
   fn remove() {
-    detail = "Their pledges go too. The invitation link is replaced, so that they can't rejoin."
+    detail =
+      "{camper.name}'s pledges go too. The invitation link is replaced, so that they can't rejoin."
     if await dialog.confirm(
       "Remove {camper.name}?",
-      detail: detail,
+      detail: wording.with_custody(@affected, detail),
       accept: "Remove them",
       is_destructive: true,
     ) {
-      await Server.campers.remove(trip_id, @decision.seen)
+      await Server.campers.remove(trip_id, @removal.seen)
     }
   }
 

@@ -69,7 +69,7 @@ view CamperTable(plan: Plan) {
         "leaves" => "{dates.day(row.leaves)}"
         "actions" => if plan.may_organize and row.id != plan.me.id {
           camper = plan.campers.first_where(it => it.id == row.id) else return
-          <CamperMenu trip_id={plan.trip_id} camper={camper}/>
+          <CamperMenu trip_id={plan.trip_id} camper={camper} pledges={plan.pledges}/>
         }
         else => "{@table.cell_text(row, field)}"
       }

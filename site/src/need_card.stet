@@ -4,6 +4,7 @@ import icons { Icon }
 import widgets/dialog
 import widgets/menus
 import ../../share/coverage { Coverage }
+import ../../share/custody
 import ../../share/need { Need }
 import ../../share/plan { Plan }
 import ../../src/needs { Removal }
@@ -11,6 +12,7 @@ import ./need_forms { EditNeedDialog }
 import ./pledge_form { PledgeDialog }
 import ./pledge_row { PledgeRow }
 import ./trip_facts { CoverageBadge }
+import ./wording
 
 pub view NeedCard(plan: Plan, need: Need, coverage: Coverage) {
   live pledges = plan.pledges_for(need)
@@ -33,7 +35,7 @@ pub view NeedCard(plan: Plan, need: Need, coverage: Coverage) {
           <Icon name={icons.hand}/>"Pledge"
         </button>
       }
-      if plan.may_edit_needs() { <NeedMenu plan={plan} need={need}/> }
+      if plan.may_remove(need) { <NeedMenu plan={plan} need={need}/> }
     </div>
   </article>
   if @is_pledging {
@@ -42,8 +44,10 @@ pub view NeedCard(plan: Plan, need: Need, coverage: Coverage) {
 }
 
 view NeedMenu(plan: Plan, need: Need) {
-  live item_ids = plan.pledges_for(need).map(pledge => pledge.gear.id)
-  live decision = calls.deciding_on(Removal { need, item_ids: @item_ids })
+  live pledges = plan.pledges_for(need)
+  live item_ids = @pledges.map(pledge => pledge.gear.id)
+  live held = custody.among(@pledges.map(pledge => pledge.gear))
+  live decision = calls.deciding_on(Removal { need, item_ids: @item_ids, held: @held })
   var is_editing = false
 
   fn remove() {
@@ -51,7 +55,7 @@ view NeedMenu(plan: Plan, need: Need) {
     detail = if @item_ids.is_empty() { "" } else { "That takes {pledged} off people's lists too." }
     if await dialog.confirm(
       "Remove “{need.details.name}”?",
-      detail: detail,
+      detail: wording.with_custody(@pledges, detail),
       accept: "Remove it",
       is_destructive: true,
     ) {
@@ -61,7 +65,9 @@ view NeedMenu(plan: Plan, need: Need) {
 
   <menus.Menu aria-label="Change {need.details.name}" class="ghost icon">
     view label() { <Icon name={icons.ellipsis}/> }
-    <menus.MenuItem on.click={@is_editing = true}>"Edit"</menus.MenuItem>
+    if plan.may_edit_needs() {
+      <menus.MenuItem on.click={@is_editing = true}>"Edit"</menus.MenuItem>
+    }
     <menus.MenuItem on.click={await remove()}>"Remove"</menus.MenuItem>
   </menus.Menu>
   if @is_editing {

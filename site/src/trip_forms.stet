@@ -3,9 +3,12 @@ import calls
 import editing { Draft }
 import router
 import widgets/dialog
+import ../../share/custody
+import ../../share/plan { Pledge }
 import ../../share/trip_details { TripDetails }
-import ../../src/trips
+import ../../src/trips { Deletion }
 import ./forms { Field, FormButtons, FormDialog }
+import ./wording
 
 pub view NewTripDialog(on.close) {
   var draft = Draft<TripDetails>.blank()
@@ -26,7 +29,7 @@ pub view NewTripDialog(on.close) {
   </FormDialog>
 }
 
-pub view EditTripDialog(trip_id: Text, details: TripDetails, on.close) {
+pub view EditTripDialog(trip_id: Text, details: TripDetails, pledges: [Pledge], on.close) {
   var draft = Draft.of(details)
 
   <FormDialog title="Edit the trip" on.close={on.close()}>
@@ -45,20 +48,21 @@ pub view EditTripDialog(trip_id: Text, details: TripDetails, on.close) {
         </p>
       }
       <FormButtons submit="Save" on.cancel={on.close()}>
-        <DeleteButton trip_id={trip_id} details={details}/>
+        <DeleteButton trip_id={trip_id} details={details} pledges={pledges}/>
       </FormButtons>
     </form>
   </FormDialog>
 }
 
-view DeleteButton(trip_id: Text, details: TripDetails) {
-  live decision = calls.deciding_on(details)
+view DeleteButton(trip_id: Text, details: TripDetails, pledges: [Pledge]) {
+  live decision =
+    calls.deciding_on(Deletion { details, held: custody.among(pledges.map(it => it.gear)) })
 
   fn delete() {
     detail = "Everyone's dates, pledges and lists go with it. This can't be undone."
     if await dialog.confirm(
       "Delete “{details.name}”?",
-      detail: detail,
+      detail: wording.with_custody(pledges, detail),
       accept: "Delete it",
       is_destructive: true,
     ) {

@@ -63,7 +63,12 @@ view Banner(plan: Plan) {
     <TripFacts when={plan.details.dates} place={plan.details.place}/>
   </div>
   if @is_editing {
-    <EditTripDialog trip_id={plan.trip_id} details={plan.details} on.close={@is_editing = false}/>
+    <EditTripDialog
+      trip_id={plan.trip_id}
+      details={plan.details}
+      pledges={plan.pledges}
+      on.close={@is_editing = false}
+    />
   }
 }
 

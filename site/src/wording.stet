@@ -46,10 +46,15 @@ pub fn keepers_duty(gear: Gear) -> Text {
 pub fn call_off_warning(pledge: Pledge) -> Text {
   owner = pledge.gear.owner.name
   if pledge.gear.is_in_keepers_hands {
-    "{custody.who_has([pledge])} Call this off only if {owner} has it back, or never left it."
+    with_custody([pledge], "Call this off only if {owner} has it back, or never left it.")
   } else {
     "It will go home with {owner}, which may leave the camp short."
   }
+}
+
+// Begins a question's detail with who has any of these items that are in a keeper's hands.
+pub fn with_custody(affected: [Pledge], detail: Str) -> Text {
+  "{custody.who_has(affected)} {detail}".trim()
 }
 
 // If the owner and the keeper share no night, they could miss each other.
