@@ -7,11 +7,13 @@ import re
 import subprocess
 import time
 import uuid
-from datetime import date, timedelta
+from concurrent.futures import ThreadPoolExecutor
+from datetime import datetime, timedelta, timezone
 from pathlib import Path
 
 LOG = Path("server.log")
-DATES = {"arrives": str(date.today()), "leaves": str(date.today() + timedelta(days=30))}
+TODAY = datetime.now(timezone.utc).date()
+DATES = {"arrives": str(TODAY - timedelta(days=2)), "leaves": str(TODAY + timedelta(days=28))}
 
 
 def wait_for_log(pattern, start=0):
@@ -31,7 +33,7 @@ class Camper:
         code = wait_for_log(r"mail: +(\w{4}-\w{4}-\w{4})", start)[1]
         self.call("account/join", **account, code=code)
 
-    def call(self, export, **arguments):
+    def call(self, export, status=200, **arguments):
         connection = http.client.HTTPConnection("127.0.0.1", int(os.environ["PORT"]), timeout=60)
         connection.request("POST", f"/_calls/{export}", json.dumps(arguments), {
             "content-type": "application/json",
@@ -41,7 +43,7 @@ class Camper:
         })
         reply = connection.getresponse()
         body = reply.read()
-        assert reply.status == 200, f"{export} got {reply.status}: {body}"
+        assert reply.status == status, f"{export} got {reply.status}: {body}"
         if cookies := reply.headers.get_all("set-cookie"):
             self.cookie = "; ".join(cookie.split(";")[0] for cookie in cookies)
         return json.loads(body)
@@ -71,13 +73,61 @@ def fill_trip(organizer, details):
             need = needs.pop(0)
             needs.append(need)
             camper.call("pledges/add", trip_id=trip, seen=need, count=10, label="")
-    return trip
+    return trip, others
+
+
+def leave_on(camper, trip, was, day):
+    before, after = [{"stay": DATES | {"leaves": str(it)}, "party": 12} for it in (was, day)]
+    camper.call("campers/set_dates", trip_id=trip, change={"was": before, "now": after})
+
+
+def all_gear(camper, trip):
+    return [pledge["gear"] for pledge in camper.call("plans/one", trip_id=trip)["pledges"]]
+
+
+def hand_everything_over(organizer, others, trip):
+    owners = {camper.name: camper for camper in others}
+    for camper in others:
+        leave_on(camper, trip, DATES["leaves"], TODAY)
+
+    def offer(gear):
+        organizer.call("keeping/offer", trip_id=trip, seen=gear)
+
+    def accept(gear):
+        owners[gear["owner"]["name"]].call("keeping/accept", trip_id=trip, seen=gear)
+
+    for step in (offer, accept):
+        theirs = [gear for gear in all_gear(organizer, trip) if gear["owner"]["name"] in owners]
+        with ThreadPoolExecutor(8) as pool:
+            list(pool.map(step, theirs))
+
+
+def check_gear_in_keepers_hands(organizer, others, trip, details):
+    keeper_id = organizer.timed("plans/one", trip_id=trip)["me"]["id"]
+
+    def held(items):
+        return [{"item_id": it["id"], "keeper_id": keeper_id}
+                for it in items if it["is_in_keepers_hands"]]
+
+    gear = all_gear(organizer, trip)
+    assert len(held(gear)) == 4900
+    refusal = organizer.timed("campers/leave", status=400, trip_id=trip)
+    assert json.dumps(refusal).count("'s Thing") == 4900
+    refusal = others[-1].timed("pledges/withdraw", status=400, trip_id=trip, seen=gear[-1])
+    assert "ann has camper48's Thing 99 #10." in json.dumps(refusal)
+
+    leave_on(others[0], trip, TODAY, TODAY - timedelta(days=1))
+    removal = {"camper": gear[-1]["owner"], "held": held(gear[-100:])}
+    organizer.timed("campers/remove", trip_id=trip, seen=removal)
+    deletion = {"details": details, "held": held(all_gear(organizer, trip))}
+    assert len(deletion["held"]) == 4700
+    organizer.timed("trips/delete", trip_id=trip, seen=deletion)
 
 
 def check_largest_trip():
     organizer = Camper("ann")
     details = {"name": "Jamboree", "place": "", "dates": DATES, "notes": ""}
-    trip = fill_trip(organizer, details)
+    trip, others = fill_trip(organizer, details)
 
     assert len(organizer.timed("plans/one", trip_id=trip)["pledges"]) == 5000
     [summary] = organizer.timed("plans/mine")
@@ -85,7 +135,8 @@ def check_largest_trip():
 
     change = {"was": {"stay": DATES, "party": 1}, "now": {"stay": DATES, "party": 2}}
     organizer.timed("campers/set_dates", trip_id=trip, change=change)
-    organizer.timed("trips/delete", trip_id=trip, seen=details)
+    hand_everything_over(organizer, others, trip)
+    check_gear_in_keepers_hands(organizer, others, trip, details)
     assert organizer.call("plans/mine") == []
 
 
