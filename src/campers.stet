@@ -20,16 +20,17 @@ export mutation set_dates(
   change: Edit<Attendance>,
 ) -> Attendance {
   claim if succeeds { db.has_only_fair_endings(old db, tx.user_id) }
+  claim if succeeds { db.has_no_unseen_nights(old db) }
   claim if succeeds and (old db).is_valid() { db.is_valid() }
 
   viewer = access.planner(db, tx, trip_id)
   me = viewer.me(db)
   Attendance { stay, party } = change.over(Attendance { stay: me.stay, party: me.party })
   calendar.check_stay(stay, viewer.details().dates)
+  if stay.leaves < me.stay.leaves { ask_keepers_again(edit db, viewer) }
   membership = Membership { ..viewer.membership(db, viewer.id), stay, party }
   db.campers.put((trip_id, viewer.id), private_to(trip_id, membership))
   lapse_handovers(edit db, viewer, tx.now)
-  if stay.leaves < me.stay.leaves { ask_keepers_again(edit db, viewer) }
   prove every key: (Text, Text) {
     key == (trip_id, tx.user_id) or db.stay_of(key.0, key.1) == (old db).stay_of(key.0, key.1)
   }
@@ -79,7 +80,22 @@ spec fn lapsed(saved: Item?) -> Item? {
 
 // Turns each offer or agreement for the viewer's gear into a request to the same person.
 fn ask_keepers_again(edit db: State, viewer: Viewer) {
-  for item_id in viewer.item_ids(db) {
+  claim if succeeds {
+    every key: (Text, Text) {
+      was = (old db).items.row(key)
+      db.items.row(key) == if key.0 == viewer.trip_id { asked_again(was, viewer.id) } else { was }
+    }
+  }
+  claim if succeeds and (old db).is_valid() { db.is_valid() }
+
+  item_ids = viewer.item_ids(db)
+  for done, item_id in item_ids {
+    invariant every key: (Text, Text) {
+      was = (old db).items.row(key)
+      is_done = key.0 == viewer.trip_id and item_ids[..done].has(key.1)
+      db.items.row(key) == if is_done { asked_again(was, viewer.id) } else { was }
+    }
+
     item = viewer.item(db, item_id)
     if item.owner_id == viewer.id and item.handover.willing_keeper() is some(keeper_id) {
       keeping.save(edit db, viewer, item_id, :asked(keeper_id))
@@ -87,17 +103,39 @@ fn ask_keepers_again(edit db: State, viewer: Viewer) {
   }
 }
 
+spec fn asked_again(saved: Item?, owner_id: Str) -> Item? {
+  item = try saved
+  if item.owner_id != owner_id { return item }
+  match item.handover {
+    :offered(id) => Item { ..item, handover: :asked(id) }
+    :agreed(id) => Item { ..item, handover: :asked(id), loaded_by: none }
+    else => item
+  }
+}
+
 export mutation leave(edit db: State, edit tx: Tx, trip_id: Text) {
   viewer = access.editor(db, tx, trip_id)
-  held = plans.pledges_for(db, viewer, tx.now)
+  check_free_to_leave(db, viewer, tx.now)
+  take_off_trip(edit db, viewer, viewer.id)
+}
+
+fn check_free_to_leave(db: State, viewer: Viewer, now: Moment) {
+  claim if succeeds {
+    every id: Text {
+      if db.items.row((viewer.trip_id, id)) is some(item)
+          and db.is_in_keepers_hands(viewer.trip_id, item, now) {
+        item.owner_id != viewer.id and item.handover != :agreed(viewer.id)
+      }
+    }
+  }
+
+  held = plans.pledges_for(db, viewer, now)
     .filter(it => it.gear.is_in_keepers_hands and it.gear.is_owned_or_kept_by(viewer.id))
   if not held.is_empty() {
     fail calls.invalid(
       "{custody.who_has(held)} You can't drop out until that gear is returned and its handover is called off."
     )
   }
-
-  take_off_trip(edit db, viewer, viewer.id)
 }
 
 // What the organizer saw when they chose to remove someone.

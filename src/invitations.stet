@@ -2,7 +2,7 @@
 import calls
 import server/backend { Now, Tx, User }
 import ../share/stay { Stay }
-import ./access
+import ./access { Viewer }
 import ./calendar
 import ./campers { Attendance }
 import ./limits
@@ -51,6 +51,7 @@ export mutation accept(
 ) {
   // rules.stet lets anyone add their own row to a trip, since a rule can't see what link they had.
   claim if succeeds { (old db).opened_by_link(trip_id, code) is not none }
+  claim if succeeds { db.is_told_apart(trip_id, tx.user_id) }
 
   (trip, _) = access.invited_trip(db, trip_id, code)
   trip_dates = trip.details.dates
@@ -64,8 +65,19 @@ export mutation accept(
   db.campers.put((trip_id, tx.user_id), private_to(trip_id, Membership { stay, party, name }))
 
   // Only a camper can read the others' names, so this comes last. A refusal undoes the joining.
-  everyone = access.editor(db, tx, trip_id).campers(db)
-  if everyone.any(it => it.id != tx.user_id and as_read(it.name) == as_read(name)) {
+  check_name_is_free(db, access.editor(db, tx, trip_id), name)
+}
+
+fn check_name_is_free(db: State, viewer: Viewer, name: Str) {
+  claim if succeeds {
+    every id: Text {
+      if id != viewer.id and db.campers.has((viewer.trip_id, id)) {
+        as_read(db.name_on_trip(viewer.trip_id, id)) != as_read(name)
+      }
+    }
+  }
+
+  if viewer.campers(db).any(it => it.id != viewer.id and as_read(it.name) == as_read(name)) {
     fail calls.invalid("Someone on this trip already has that name. Choose another.", field: "name")
   }
 }

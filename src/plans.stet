@@ -44,6 +44,12 @@ fn plan_for(db: State, viewer: Viewer, now: Moment) -> Plan {
 
 pub fn pledges_for(db: State, viewer: Viewer, now: Moment) -> List<Pledge> {
   claim if succeeds { db.has_just_gear(viewer.trip_id, result.map(it => it.gear)) }
+  claim if succeeds {
+    every it in result {
+      it.gear.is_in_keepers_hands
+        == (it.gear.handover is :agreed(_) and calendar.has_begun(it.gear.owner.stay.leaves, now))
+    }
+  }
 
   (me, is_over) = (viewer.me(db), viewer.is_trip_over(now))
   with_titles(viewer.all_gear(db, now)).map(((gear, title)) => {

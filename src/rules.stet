@@ -234,10 +234,19 @@ fn is_organized_by(trip: Private<Trip>?, user_id: Str) -> Bool {
 }
 
 fn State.has_own_name(self, trip_id: Str, user_id: Str) -> Bool {
+  claim result == @is_told_apart(trip_id, user_id)
+
   name = as_read(@name_on_trip(trip_id, user_id))
   name != ""
     and @campers.keys_in(:under(trip_id))
       .all(key => key.1 == user_id or as_read(@name_on_trip(trip_id, key.1)) != name)
+}
+
+pub spec fn State.is_told_apart(self, trip_id: Str, user_id: Str) -> Bool {
+  name = as_read(@name_on_trip(trip_id, user_id))
+  name != "" and every id: Text {
+    if id != user_id and @campers.has((trip_id, id)) { as_read(@name_on_trip(trip_id, id)) != name }
+  }
 }
 
 // Whether this user may take an item's handover from what it `was` to what it is now.
@@ -252,6 +261,15 @@ fn has_consent(was: Handover<Text>, item: Item, user_id: Str) -> Bool {
   }
 }
 
+// The rule about earlier days, for a mutation to claim.
+pub spec fn State.has_no_unseen_nights(self, before: State) -> Bool {
+  every key: (Text, Text) {
+    if @items.row(key) is some(item) and @leaves_earlier(before, key.0, item.owner_id) {
+      item.handover is not :offered(_) | :agreed(_)
+    }
+  }
+}
+
 fn State.leaves_earlier(self, before: State, trip_id: Str, user_id: Str) -> Bool {
   before.stay_of(trip_id, user_id) is some(was)
     and @stay_of(trip_id, user_id) is some(stay)
@@ -260,6 +278,12 @@ fn State.leaves_earlier(self, before: State, trip_id: Str, user_id: Str) -> Bool
 
 // Whether nobody has offered or agreed to keep any of this owner's gear.
 fn State.has_no_willing_keeper(self, trip_id: Str, owner_id: Str) -> Bool {
+  claim result == every key: (Text, Text) {
+    if key.0 == trip_id and @items.row(key) is some(item) and item.owner_id == owner_id {
+      item.handover is not :offered(_) | :agreed(_)
+    }
+  }
+
   @items.all()
     .under(trip_id)
     .values()
@@ -290,7 +314,7 @@ fn State.is_fair_ending(self, trip_id: Str, was: Handover<Text>, item: Item, use
   }
 }
 
-fn State.is_in_keepers_hands(self, trip_id: Str, item: Item, now: Moment) -> Bool {
+pub fn State.is_in_keepers_hands(self, trip_id: Str, item: Item, now: Moment) -> Bool {
   item.handover is :agreed(_)
     and @stay_of(trip_id, item.owner_id) is some(stay)
     and calendar.has_begun(stay.leaves, now)
