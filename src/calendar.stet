@@ -5,10 +5,21 @@ import ../share/stay { Stay, max_nights }
 
 // The server doesn't know a camp's time zone. So a day has passed only once it's over everywhere,
 // which is twelve hours after it ends in UTC.
-pub fn has_passed(day: Date, now: Moment) -> Bool { day < time.date(now - 12h) }
+pub fn has_passed(day: Date, now: Moment) -> Bool {
+  claim if is_in_our_era(now) { result == (now >= day.start_of_day() + 36h) }
+
+  day < time.date(now - 12h)
+}
 
 // A day has begun once it has anywhere, which is fourteen hours before it does in UTC.
-pub fn has_begun(day: Date, now: Moment) -> Bool { day <= time.date(now + 14h) }
+pub fn has_begun(day: Date, now: Moment) -> Bool {
+  claim if is_in_our_era(now) { result == (now >= day.start_of_day() - 14h) }
+
+  day <= time.date(now + 14h)
+}
+
+// From 1970 until about the year 9900, since a Date ends at 9999.
+spec fn is_in_our_era(now: Moment) -> Bool { 0 <= now.micros() <= 250_000_000_000_000_000 }
 
 pub fn check_trip_dates(dates: Stay, now: Moment) {
   if dates.leaves <= dates.arrives {
