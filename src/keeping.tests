@@ -144,6 +144,22 @@ test "a yes that crosses with new dates or a removal leaves no keeper" with scen
   })
 }
 
+test "a yes that crosses with an earlier leaving day leaves a request" with scenarios {
+  play(() => {
+    (lake, stove) = with_stove()
+    lake.ask(lake.bo, stove, lake.cy)
+    accepting = Server.keeping.accept(lake.trip, lake.seen(stove))
+    a_day_earlier =
+      Edit.of(Attendance { stay: days(2, 4), party: 1 }, Attendance { stay: days(2, 3), party: 1 })
+    _ = simulate(only: [], () => tasks.map_index(2, i => {
+      if i == 0 { return lake.cy.post_call(accepting) }
+      lake.bo.post_call(Server.campers.set_dates(lake.trip, a_day_earlier))
+    }))
+
+    expect lake.plan(lake.bo).me.stay == days(2, 3) and lake.handover(stove) is :asked(_)
+  })
+}
+
 test "a yes outlasts a crash and a restart, and can safely be sent again" with scenarios {
   play(() => {
     (lake, stove) = with_stove()
