@@ -8,14 +8,22 @@ A shared camping list for a group whose members come and go on different days. T
 
 It starts with no settings and no data. Create an account with the code that `stet run` prints in place of a mail. A built server prints its mail if you set SMTP=log.
 
+## Known limits
+- A trip has no time zone, so a yes counts until noon UTC on the day after the owner leaves. That may be after they've driven off.
+- Look-alike letters, such as a Latin and a Cyrillic o, still make different names, for needs and for campers.
+
 ## What's proved
 **Who changes what,** for every mutation (src/rules.stet):
-- Nobody becomes a keeper unless they accepted the owner's request, or the owner accepted their offer. That doesn't fix which nights they keep it for, since either can still change their dates.
+- Nobody becomes a keeper unless they accepted the owner's request, or the owner accepted their offer.
+- Nobody keeps an item from an earlier day than they agreed to: no offer or agreement outlasts its owner's move to an earlier leaving day.
+- Gear in a keeper's hands never leaves their list because someone dropped out or took back a pledge. It still can if the handover is called off, either enters new dates, or the organizer removes something.
 - An item has at most one keeper, request or offer, and nobody else is lined up until that's off.
 - While an item is pledged, only its owner or the other person in its handover can call that off, and nobody says no in someone else's name. It lapses only if one of the two enters dates that don't fit, or the keeper is off the trip.
 - Only you enter your dates, pledge your gear or tick your lists. An item loses its tick when it moves from one person's list to take home to another's.
 - Only you or the organizer takes you off a trip. Only you take back your pledge, unless the organizer removes you, its need or the whole trip.
-- Only the organizer changes a trip or its needs. A pledge goes by its need's name, so renaming a need changes what its owner is shown as bringing.
+- Only the organizer changes a trip or its needs.
+- A pledge stays with its need, whose name can then only change to one that reads the same.
+- Whoever joins a trip has a name that can be seen, and that doesn't read the same as another camper's. A need's new name can be seen too. Working out how a name reads is only tested.
 
 **That the saved rows agree,** after every mutation (src/validity.stet):
 - A keeper is on the trip, is there on the day that the owner leaves, and stays longer. So is anyone who has been asked or has offered.
@@ -25,13 +33,15 @@ It starts with no settings and no data. Create an account with the code that `st
 Both lists are also checked after every change, and a release won't start on older rows that break the second. They say what's never saved, so a server that refused everything would keep them too.
 
 **What the server sends,** when it doesn't refuse (src/plans.stet):
-- A trip's plan goes only to its campers. It has the trip's saved details, and each of its campers, needs and items once, with their saved dates, parties, rates and handovers.
+- A trip's plan goes only to its campers. It has the trip's saved details, and each of its campers, needs and items once, with their saved dates, parties, rates and handovers, and each camper's name on that trip.
 - The first screen lists only trips that you're on, with their saved details.
 
 **What outsiders learn** (src/privacy.stet):
 - If someone who isn't on a trip asks for its plan, link or invitation, the reply or refusal depends only on the name, place, dates and organizer that their link shows. Without a link that works, it's the same as if there were no such trip. This doesn't cover other queries, mutations or timing.
 - The query for a trip's link answers only its organizer.
 - Accepting an invitation takes the trip's current link (src/invitations.stet). No rule would stop a new mutation from letting someone join without one.
+
+**The clock** (src/calendar.stet): a day begins at 10:00 UTC on the day before, and has passed at noon UTC on the day after.
 
 **The chart and the lists,** for any plan (share/):
 - The chart has a column for each of the trip's nights, a row for each need, and a square for each pair.
@@ -44,10 +54,12 @@ Both lists are also checked after every change, and a release won't start on old
 The proofs are about calls that return, and take the store's word for how its tables work.
 
 ## What's only checked at run time
-- Only you set your name.
+- Only you set your account's name, and a new one can be seen.
 
 ## What's only tested
-- That what's allowed really works and saves what was asked for, and what's refused once a date has passed. src/against_model.tests compares the server with a plain model, while four people take generated steps and the days go by. The function that says who may ask, offer, accept or call off is proved exact, but telling when a day has passed is only tested.
+- That what's allowed really works and saves what was asked for, and what's refused once a date has passed. src/against_model.tests compares the server with a plain model, while four people take generated steps and the days go by. The function that says who may ask, offer, accept or call off is proved exact, but what changes once a trip is over is only tested.
+- That an earlier leaving day asks the same keeper again, and that other dates that fit ask nobody.
+- That refusals and questions name the gear that's in a keeper's hands, and that a question which left some out is asked again.
 - That your dates are inside the trip's when you enter them, that removing someone replaces the link, that no two needs have the same name, and the limits.
 - All that the screens draw from a plan, and the figures on the first screen. The chart is also compared with a camp that's acted out day by day.
 - That no other route gives a trip away to an outsider, and that a visitor can only create an account, sign in or reset a password. Trips and dates are private rows, and the compiler limits which functions can open one.
