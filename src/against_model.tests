@@ -82,6 +82,19 @@ test "they agree on each kind of step, on each day until the trip is over" with 
   play(() => play_turns(steps.map(step => Turn { who: :bo, step })))
 }
 
+// Cy has Bo's stove, and no tent has a keeper.
+test "they agree on what can be done about gear in a keeper's hands once the trip is over"
+    with scenarios {
+  set_time_limit(5m)
+  var steps = List.filled(11, Step.pause(:twelve_hours))
+  steps.extend([:on_item(0, :withdraw), :on_trip(:drop_out), :on_trip(:remove_need(:tent))])
+  steps.push(
+    each(:on_trip(:remove_need(:stove)), :on_trip(:remove(:cy)), :on_handover(0, :call_off))
+  )
+  steps.push(:on_trip(:drop_out))
+  play(() => play_turns(steps.map(step => Turn { who: :bo, step })))
+}
+
 fn play_turns(turns: [Turn]) {
   var model = Model(:ann, Days { first: 1, nights: 4 })
   camp = Camp(model.days)

@@ -102,6 +102,7 @@ fn Model.allows_on_trip(self, who: Who, step: TripStep) -> Bool {
     :remove(other) => is_organizer and other != who and @campers.has(other)
     :make_organizer(other) => is_organizer and @campers.has(other)
     :move_trip(days) => is_organizer and (days == @days or not @has_passed(days.last()))
+    :remove_need(kind) if @items.any(it => it.kind == kind and @is_with_keeper(it)) => is_organizer
     _ if @is_over() => false
     :join(days, _) => not is_camper and @has_days(days)
     :set_dates(days, _) => is_camper and @has_days(days)
