@@ -7,7 +7,7 @@ import ../share/trip_details { TripDetails }
 import ./account { joined, mailed_code }
 import ./group { Group, lake_group }
 import ./main { play }
-import ./trips { lake_trip }
+import ./trips { Deletion, lake_trip }
 import ./invitations
 import ./needs { Removal }
 import ./pledges
@@ -74,7 +74,9 @@ fn set_up_group(name: Str) -> Customer {
   _ = group.bo.send(Server.invitations.preview(trip, code))
   group.add_camper(group.bo, days(2, 4))
   group.add_camper(group.cy, days(3, 5))
+  group.change_stay(group.cy, days(2, 5))
   plan_gear(group, name)
+  wind_up_another_trip(group)
 
   removing_cy = group.ann.new_call(group.removing(group.plan(group.cy).me))
   Customer {
@@ -100,4 +102,13 @@ fn plan_gear(group: Group, name: Str) {
   group.bo.send(Server.packing.set_packed(item, trip, true))
   group.ann.send(Server.packing.set_loaded(item, trip, true))
   group.bo.send(Server.pledges.withdraw(trip, group.seen(group.pledge(group.bo, stove))))
+}
+
+fn wind_up_another_trip(group: Group) {
+  details = lake_trip(days(9, 13))
+  trip = group.ann.send(Server.trips.start(details))
+  other = Group { ..group, trip, code: group.ann.send(Server.invitations.code(trip)) }
+  other.add_camper(other.bo, details.dates)
+  other.ann.send(other.removing(other.plan(other.bo).me))
+  other.ann.send(Server.trips.delete(trip, Seen.of(Deletion { details })))
 }
