@@ -45,14 +45,14 @@ Gear:
 - An item has one open request or offer at a time. These show in the app, and aren't mailed. Once it's too late to accept one, every camper reads that, and that the item goes home with its owner.
 - When an owner moves their leaving day earlier and the dates still fit, each offer or agreement for their gear becomes a request to the same person, even if it's too late to accept. The form warns of that. Any other change that fits leaves a handover alone.
 - While an item is in a keeper's hands, even after the trip:
-  - Neither of the two can drop out, and its owner can't take back the pledge. The buttons stay, and the refusal names the item and who has it.
+  - Neither of the two can drop out, and its owner can't take back the pledge. The refusal names the item and who has it.
   - Either can call the handover off, and is told to do so only if the owner has it back, or never left it.
   - The organizer can remove either of them or the need, or delete the trip. The question first names each such item and who has it, and has to be asked again if that has changed.
 - Moving a trip leaves everyone's dates alone. Those whose dates no longer fit are asked to change them, and until they all have, neither the trip nor a need is called covered.
 - Dropping out, or being removed, takes back your pledges and ends your handovers. Removing someone also replaces the invitation link.
 - An organizer has to hand the job to another camper before dropping out.
 - A day has passed once it's over in every time zone. A trip can't be given dates that have all passed.
-- Once the day that you leave has passed, you can't pledge, and nobody can become your gear's keeper. A pledge or a handover can still be called off, in case it never happened.
+- Once the day that you leave has passed, you can't pledge, and nobody can become your gear's keeper. A handover can still be called off, and then a pledge taken back, in case it never happened.
 - Once a trip is over, nobody can join it, enter dates, or edit its needs, pledges or handovers. People can still tick their lists and drop out, and the organizer can still remove them, hand the job over, and edit or delete the trip. Coming off the trip then still takes back pledges and ends handovers. Gear in a keeper's hands is the exception, as above.
 - Once something has been entered in a dialog's form, Escape or a click outside asks before discarding it. Cancel doesn't ask.
 - A trip has up to 30 nights, 50 campers and 100 needs. A camper can pledge 100 items for each trip, and be on 100 trips.

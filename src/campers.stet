@@ -86,6 +86,7 @@ fn ask_keepers_again(edit db: State, viewer: Viewer) {
       db.items.row(key) == if key.0 == viewer.trip_id { asked_again(was, viewer.id) } else { was }
     }
   }
+
   claim if succeeds and (old db).is_valid() { db.is_valid() }
 
   item_ids = viewer.item_ids(db)
