@@ -2,16 +2,19 @@
 
 ## Open questions
 Each says what the app does for now.
-- **Should new dates take an item out of its keeper's hands?** They can, since dates can be corrected until the trip is over. If Cy has Bo's stove and either enters dates that don't fit, or Bo moves his leaving day earlier, the form warns them, and the stove goes back on Bo's list. If Bo puts his leaving day off, it's out of Cy's hands until that day begins. Either could then drop out. Instead, such dates could be refused until the handover is called off.
-- **Can a need be removed once the trip is over?** Only while one of its items is in a keeper's hands, which is how we read "even after the trip". Instead, it could be never, or always.
+- **Does a handover stay happened if its giver puts their leaving day off?** No, since it goes by their dates as they now stand. If Cy has Bo's stove and Bo moves his leaving day to one that hasn't begun, the handover stays agreed, but the stove counts as Bo's until that day begins. Either could then drop out, or enter dates that end it. Instead, it could stay happened until it's called off.
 
 The owner has settled these:
 - **Does gear count if its keeper arrives before its owner?** No. It comes with its owner, so it counts from the owner's first night.
 - **Can a keeper arrive on the day that the owner leaves?** Yes, though they share no night. Both are told to agree on a time.
-- **Can a keeper pass an item on to a second keeper?** No. The keeper takes it home. Either can call it off, and until the owner has left, someone else can then be asked.
+- **Can a keeper pass an item on to a second keeper?** Yes, and the owner needn't approve.
+- **Should new dates take an item out of its keeper's hands?** No. Dates that would end a handover that has happened are refused until it's called off.
+- **Can a need be removed once the trip is over?** Only while one of its items is in a keeper's hands.
 - **Who is the organizer?** Whoever starts a trip. Nobody is in charge of the whole site.
 
 ## Rules that always hold
+An item's *line* is its owner and then its agreed keepers, in order. Each *handover* is between a *giver* and the next keeper. One has *happened* when it's agreed and its giver's leaving day has begun anywhere, which is at 10:00 UTC on the day before. The item is *in the hands* of the latest keeper whose handover has happened.
+
 Who may see and do what:
 - A visitor can only create an account, sign in or reset a password.
 - Anyone who is signed in can start a trip, or join one by its invitation link.
@@ -19,20 +22,20 @@ Who may see and do what:
 - Only the organizer changes or deletes a trip, lists what it needs, or removes someone else.
 - A trip's organizer is one of its campers, and its campers, needs and pledges go when it does.
 - Only you enter your dates, or tick your lists.
-- Nobody pledges gear in your name, and only you ask someone to keep it or take up their offer.
+- Nobody pledges gear in your name. Only the last person in an item's line asks someone to keep it, or takes up their offer.
 - Only you take back your pledge, unless the organizer removes you, its need or the trip.
 
 Gear:
-- Gear counts only on nights when its owner or an agreed keeper is there.
+- Gear counts only on nights when its owner or an agreed keeper is there. It counts with a keeper only if every handover from its owner to them was agreed by both of its people.
 - Needs always round up to whole items.
 - Nobody becomes a keeper without accepting. Offering to keep an item counts as accepting.
-- An item has only one keeper at a time.
+- An item is with one person at most on any night.
 - Nobody keeps an item from an earlier day than they agreed to.
-- Gear in a keeper's hands never leaves their list because someone dropped out or took back a pledge. It's in their hands when its handover is agreed and its owner's leaving day has begun anywhere, which is at 10:00 UTC on the day before.
+- No drop-out, taking back or new dates ever ends a handover that has happened.
 - A pledge never turns into a different thing.
-- Only the two people in a handover call it off, and nobody says no in someone else's name. It lapses only when their dates stop fitting, or the keeper is off the trip.
-- A keeper is on the trip, is there on the day that the owner leaves, and stays longer.
-- Every item is on one person's list to bring, and on one person's list to take home. When it moves to another's, it isn't ticked there.
+- Only a handover's two people or the item's owner call it off, and nobody says no in someone else's name. It lapses only when their dates stop fitting, its keeper is off the trip, or an earlier handover ends or becomes a request.
+- A keeper is on the trip, is there on the day that their giver leaves, and stays longer.
+- Every item is on one person's list to bring, and on exactly one list to take home, which is the last person's in its line. When it moves to another's, it isn't ticked there.
 
 ## Other rules
 - You're there from the night of the day that you arrive until the night before the day that you leave. Your dates have to be inside the trip's when you enter them.
@@ -42,17 +45,20 @@ Gear:
 - Joining asks what you'll be called on that trip, which can't be another camper's name, compared as needs' names are. The trip's screens, their header and its invitation all use it, and it can't be changed. Whoever starts a trip goes by their account's name, as does anyone who joined without being asked.
 - A new name, for a need or a person, is refused if it's empty without its spaces and invisible characters. Those are the ones that Unicode calls default ignorable.
 - A name that's already saved stays, even if it would now be refused, and doesn't stop any other edit.
-- An item has one open request or offer at a time. These show in the app, and aren't mailed. Once it's too late to accept one, every camper reads that, and that the item goes home with its owner.
-- When an owner moves their leaving day earlier and the dates still fit, each offer or agreement for their gear becomes a request to the same person, even if it's too late to accept. The form warns of that. Any other change that fits leaves a handover alone.
+- An item counts on its owner's nights, and then with each keeper, from the day that their giver leaves until their own last night. A square names whoever has it that night, or took it home. Every camper can read its whole line, with the days.
+- Everyone in a line but the last has the item under "Hand over before you go", naming the next. Each keeper reads whom to get it from and by when, and the last reads to give it back to its owner. Any pair who share no night are told to agree on a time.
+- An item has one open request or offer at a time, which its owner can call off too. These show in the app, and aren't mailed. Once it's too late to accept one, every camper reads that, and that the item goes home with the giver.
+- When a giver moves their leaving day earlier and the dates still fit, each offer or agreement to take an item from them becomes a request to the same person, even if it's too late to accept. The form warns of that. Any other change that fits leaves the line alone.
+- When a handover ends or becomes a request, all later ones lapse, and earlier ones stay. The dates form and the question before calling off first name the later keepers, and anyone who has been asked or has offered.
 - While an item is in a keeper's hands, even after the trip:
-  - Neither of the two can drop out, and its owner can't take back the pledge. The refusal names the item and who has it.
-  - Either can call the handover off, and is told to do so only if the owner has it back, or never left it.
-  - The organizer can remove either of them or the need, or delete the trip. The question first names each such item and who has it, and has to be asked again if that has changed.
+  - Its owner and each keeper that it has reached can't drop out, and the owner can't take back the pledge. New dates are refused if they would lapse a handover that has happened, or make it a request. Each refusal names the item and who has it, and so do "Drop out?" and the dates form beforehand.
+  - A handover that has happened can be called off, but only by the owner if a later one has happened too. The question says who has the item, and to go ahead only if that handover's giver has it back, or never left it.
+  - The organizer can remove its owner, a keeper that it has reached or the need, or delete the trip. The question first names each such item and who has it, and has to be asked again if that has changed.
 - Moving a trip leaves everyone's dates alone. Those whose dates no longer fit are asked to change them, and until they all have, neither the trip nor a need is called covered.
-- Dropping out, or being removed, takes back your pledges and ends your handovers. Removing someone also replaces the invitation link.
+- Dropping out, or being removed, takes back your pledges and ends your handovers, so what you were to keep goes home with your giver. Removing someone also replaces the invitation link.
 - An organizer has to hand the job to another camper before dropping out.
 - A day has passed once it's over in every time zone. A trip can't be given dates that have all passed.
-- Once the day that you leave has passed, you can't pledge, and nobody can become your gear's keeper. A handover can still be called off, and then a pledge taken back, in case it never happened.
-- Once a trip is over, nobody can join it, enter dates, or edit its needs, pledges or handovers. People can still tick their lists and drop out, and the organizer can still remove them, hand the job over, and edit or delete the trip. Coming off the trip then still takes back pledges and ends handovers. Gear in a keeper's hands is the exception, as above.
+- Once the day that you leave has passed, you can't pledge, and nobody can agree to take an item over from you. A handover can still be called off, and then a pledge taken back, in case the item never changed hands.
+- Once a trip is over, nobody can join it, enter dates, or edit its needs, pledges or handovers. People can still tick their lists and drop out, and the organizer can still remove them, hand the job over, and edit or delete the trip. Coming off the trip then still takes back pledges and ends handovers. A handover that has happened is the exception, as above.
 - Once something has been entered in a dialog's form, Escape or a click outside asks before discarding it. Cancel doesn't ask.
 - A trip has up to 30 nights, 50 campers and 100 needs. A camper can pledge 100 items for each trip, and be on 100 trips.
