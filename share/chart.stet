@@ -63,10 +63,9 @@ spec fn is_at_camp(gear: Gear, night: Date) -> Bool {
 }
 
 spec fn has_left_camp(gear: Gear, night: Date) -> Bool {
-  is_kept = gear.handover is :agreed(keeper)
-    and keeper.stay.arrives <= gear.owner.stay.leaves
-    and night < keeper.stay.leaves
-  gear.owner.stay.leaves <= night and not is_kept
+  every place in 0..=gear.keepers.size {
+    if gear.gets_to(place) { gear.in_line(place).stay.leaves <= night }
+  }
 }
 
 fn Night.new(date: Date, campers: [Camper]) -> Night {
@@ -91,7 +90,7 @@ fn Cell.new(need: Need, pledged: [Gear], night: Night) -> Cell {
   // The chart never promises more than the people who are there have with them.
   claim result.present <= pledged.count(it => {
     it.owner.stay.has_night(night.date)
-      or (it.handover is :agreed(keeper) and keeper.stay.has_night(night.date))
+      or it.keepers.any(keeper => keeper.stay.has_night(night.date))
   })
 
   Cell {

@@ -8,7 +8,7 @@ fn statuses(plan: Plan) -> Text {
 
 test "a tent counts from its owner's first night, even if its keeper came earlier" {
   (ann, bo, cy) = (sample_camper("Ann", 1, 6), sample_camper("Bo", 2, 3), sample_camper("Cy", 1, 5))
-  plan = sample_plan(:whole_camp, [ann, bo, cy], [sample_tent(bo, :agreed(cy))])
+  plan = sample_plan(:whole_camp, [ann, bo, cy], [sample_tent(bo, keepers: [cy])])
   expect statuses(plan) == "short covered covered covered gone_home nobody_there"
   expect Chart(plan).short_nights() == 2
 }
@@ -18,6 +18,18 @@ test "a tent goes home with its owner unless a keeper is agreed" {
   tent = sample_tent(bo, each(:unplanned, :asked(cy), :offered(cy), :declined(cy), :lapsed))
   expect statuses(sample_plan(:whole_camp, [bo, cy], [tent]))
     == "covered covered covered covered gone_home gone_home"
+}
+
+test "a tent passes down its line, as far as the dates fit" {
+  (bo, cy, di) = (sample_camper("Bo", 1, 3), sample_camper("Cy", 2, 4), sample_camper("Di", 4, 6))
+  tent = sample_tent(bo, keepers: [cy, di])
+  expect [1, 2, 3, 4, 5, 6].map(day => tent.holder_on(july(day))?.name else "-").join(" ")
+    == "Bo Bo Cy Di Di -"
+
+  // Di never meets Bo, so Ann never gets it from Di.
+  ann = sample_camper("Ann", 1, 7)
+  expect statuses(sample_plan(:whole_camp, [ann], [sample_tent(bo, keepers: [di, ann])]))
+    == "covered covered gone_home gone_home gone_home gone_home"
 }
 
 test "a chart with no needs or no campers is never short" {
@@ -36,8 +48,15 @@ type Stage = asked | offered | declined | lapsed | unplanned
 
 data DrawnCamper { arrives: Small, nights: Small, party: Small }
 
-// `is_agreed` overrides `stage`, so that half of the items have a keeper.
-data DrawnItem { kind: Kind, owner: u8, keeper: u8, is_agreed: Bool, stage: Stage }
+// `is_in_order` sorts its keepers by leaving day, so that long lines often fit.
+data DrawnItem {
+  kind: Kind,
+  owner: u8,
+  keepers: List<u8>,
+  is_in_order: Bool,
+  partner: u8,
+  stage: Stage,
+}
 
 // The trip may have been moved, so people can arrive before its first night or stay past its last.
 data DrawnCamp {
@@ -85,12 +104,18 @@ fn DrawnCamp.plan(self) -> Plan {
 }
 
 fn DrawnItem.gear(self, campers: [Camper]) -> Gear {
-  (owner, keeper) = (campers[Int(@owner) % campers.size], campers[Int(@keeper) % campers.size])
+  (owner, keeper) = (campers[Int(@owner) % campers.size], campers[Int(@partner) % campers.size])
+  var keepers = @keepers.map(it => campers[Int(it) % campers.size])
+  if @is_in_order {
+    later = keepers.filter(it => it.stay.leaves > owner.stay.leaves)
+    keepers = Map.of(later, it => (it.stay.leaves.day, it)).values().sorted_by(it => it.stay.leaves)
+  }
+
   Gear {
     ..sample_tent(owner),
     need_id: @kind.name,
-    handover: match @stage {
-      _ if @is_agreed => :agreed(keeper)
+    keepers,
+    next_handover: match @stage {
       :asked => :asked(keeper)
       :offered => :offered(keeper)
       :declined => :declined(keeper)
@@ -111,24 +136,27 @@ data Diary {
 }
 
 type Place = at_home | held_by(Camper) | driven_off
-data Item { gear: Gear, place: Place = :at_home }
+data Item { gear: Gear, place: Place = :at_home, handovers_done: Int = 0 }
 
-// Each day, people arrive with their gear. Those who are leaving then hand theirs to any agreed
-// keeper whom they can find, and drive off with the rest.
+// Each day, people arrive with their gear. Those who are leaving then hand what they have to its
+// next keeper, if they can find them and they're staying on, and drive off with the rest.
 fn acted_out(plan: Plan) -> Diary {
   var here = List<Camper>(), diary = Diary {}
   var items = plan.pledges.map(it => Item { gear: it.gear })
   for day in 1..plan.details.dates.leaves.day {
     here.extend(plan.campers.filter(it => it.stay.arrives.day == day))
     for edit item in items {
-      Gear { owner, handover, .. } = item.gear
+      Gear { owner, keepers, .. } = copy item.gear
       if owner.stay.arrives.day == day { item.place = :held_by(owner) }
-      if owner.stay.leaves.day == day and handover is :agreed(keeper) and here.has(keeper) {
-        item.place = :held_by(keeper)
-      }
-
       if item.place is :held_by(holder) and holder.stay.leaves.day == day {
-        item.place = :driven_off
+        if keepers.get(item.handovers_done) is some(keeper)
+            and here.has(keeper)
+            and keeper.stay.leaves.day != day {
+          item.place = :held_by(keeper)
+          item.handovers_done += 1
+        } else {
+          item.place = :driven_off
+        }
       }
     }
 

@@ -7,20 +7,23 @@ pub data Custody { item_id: Text, keeper_id: Text }
 
 pub fn among(items: [Gear]) -> List<Custody> {
   items
-    .filter(it => it.is_in_keepers_hands)
-    .map(it => Custody { item_id: it.id, keeper_id: it.carrier().id })
+    .filter(it => it.is_in_keepers_hands())
+    .map(it => Custody { item_id: it.id, keeper_id: it.in_hands_of().id })
 }
 
 // As in "Cy has Bo's Stove and Bo's Tent. Di has Bo's Axe." It leaves out any other pledges.
 pub fn who_has(pledges: [Pledge]) -> Text {
   var by_keeper = Map<Text, List<Pledge>>()
-  for pledge in pledges.filter(it => it.gear.is_in_keepers_hands) {
-    by_keeper.get_or_insert(pledge.gear.carrier().id, []).push(pledge)
+  for pledge in pledges.filter(it => it.gear.is_in_keepers_hands()) {
+    by_keeper.get_or_insert(pledge.gear.in_hands_of().id, []).push(pledge)
   }
 
   by_keeper
     .map(
-      (_, held) => "{held[0].gear.carrier().name} has {listed(held.map(it => it.full_title()))}."
+      (
+        _,
+        held,
+      ) => "{held[0].gear.in_hands_of().name} has {listed(held.map(it => it.full_title()))}."
     )
     .join(" ")
 }

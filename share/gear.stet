@@ -7,79 +7,149 @@ import ./stay { Stay }
 // What tells an item from others of its kind, such as "Green two-burner".
 pub type Label = Text where it.char_count() <= 60, "Describe it in up to 60 characters."
 
-// `name` is its need's name.
+// `name` is its need's name. Its line is its owner, at place 0, and then its agreed keepers.
+// Handover number `step` is from the person at that place to the next.
 pub data Gear {
   key id: Text,
   need_id: Text,
   name: Text,
   label: Label,
   owner: Camper,
-  handover: Handover<Camper>,
-  is_in_keepers_hands: Bool = false,  // It's agreed, and its owner's leaving day has begun.
+  keepers: List<Camper> = [],
+  next_handover: Handover<Camper> = :unplanned,
+  happened: Size = 0,  // how many handovers are agreed, with a giver whose leaving day has begun
+} where happened <= keepers.size
+
+pub fn Gear.in_line(self, place: Int) -> read Camper {
+  if place == 0 { @owner } else { @keepers[place - 1] }
 }
 
-pub fn Gear.is_owned_or_kept_by(self, camper_id: Str) -> Bool {
-  @owner.id == camper_id or @handover.keeper()?.id == camper_id
+pub fn Gear.last_in_line(self) -> read Camper { @in_line(@keepers.size) }
+
+pub fn Gear.place_of(self, camper_id: Str) -> Int? {
+  if @owner.id == camper_id { return 0 }
+  (try @keepers.find_where(it => it.id == camper_id)) + 1
 }
 
-// Who takes it home. The server calls off a handover whose dates don't fit, but testing them here
-// lets the claims below hold for any Gear at all.
-pub fn Gear.carrier(self) -> Camper {
-  // It's the agreed keeper, if they're there to take it over, or else the owner.
-  claim if @handover is :agreed(keeper)
-      and keeper.stay.arrives <= @owner.stay.leaves < keeper.stay.leaves {
-    result == keeper
-  } else {
-    result == @owner
+// This counts an open request or offer too.
+pub fn Gear.handover_count(self) -> Int {
+  @keepers.size + if @next_handover is :asked(_) | :offered(_) { 1 } else { 0 }
+}
+
+// The keeper in a handover, or whoever is one answer away from being that.
+pub fn Gear.receiver(self, step: Int) -> read Camper {
+  if step == @keepers.size and @next_handover is :asked(it) | :offered(it) { return it }
+  @keepers[step]
+}
+
+pub fn Gear.is_in_keepers_hands(self) -> Bool { @happened > 0 }
+
+pub fn Gear.in_hands_of(self) -> read Camper { @in_line(@happened) }
+
+// Whether this camper is in a handover of it that has happened.
+pub fn Gear.has_passed_through(self, camper_id: Str) -> Bool {
+  @is_in_keepers_hands()
+    and (@owner.id == camper_id or @keepers[..@happened].any(it => it.id == camper_id))
+}
+
+// Whether each handover up to this place has a keeper who is there to take it over.
+pub spec fn Gear.gets_to(self, place: Int) -> Bool {
+  0 <= place <= @keepers.size and every step in 0..place {
+    @keepers[step].stay.arrives <= @in_line(step).stay.leaves < @keepers[step].stay.leaves
+  }
+}
+
+pub spec fn Gear.ends_at(self, place: Int) -> Bool { @gets_to(place) and not @gets_to(place + 1) }
+
+// The place of whoever takes it home. The server calls off a handover whose dates don't fit, so
+// that's the last. But testing them here lets the claims below hold for any Gear at all.
+pub fn Gear.last_place(self) -> Int {
+  claim @ends_at(result)
+  claim every later in 0..=result {
+    every earlier in 0..later { @in_line(earlier).stay.leaves < @in_line(later).stay.leaves }
   }
 
-  // Nobody drives off with it while its owner is still camping.
-  claim result.stay.leaves >= @owner.stay.leaves
-
-  if @handover.keeper() is some(keeper) and keeper.stay.can_take_over_from(@owner.stay) {
-    keeper
-  } else {
-    @owner
+  for step, keeper in @keepers {
+    if not keeper.stay.can_take_over_from(@in_line(step).stay) { return step }
   }
+
+  @keepers.size
+}
+
+// Who takes it home.
+pub fn Gear.carrier(self) -> read Camper {
+  // It's the last keeper that it gets to, or else the owner.
+  claim every place in 0..=@keepers.size {
+    if @ends_at(place) { result == @in_line(place) }
+  }
+
+  // Nobody drives off with it while someone who had it before them is still camping.
+  claim every place in 0..=@keepers.size {
+    if @gets_to(place) { result.stay.leaves >= @in_line(place).stay.leaves }
+  }
+
+  @in_line(@last_place())
 }
 
 pub fn Gear.has_gone_home_by(self, night: Date) -> Bool { @carrier().stay.leaves <= night }
+
+// It's with its owner on their nights, and then with each keeper that it gets to, from the day that
+// their giver leaves.
+pub spec fn Gear.is_at(self, place: Int, night: Date) -> Bool {
+  @gets_to(place)
+    and night < @in_line(place).stay.leaves
+    and night >= if place == 0 { @owner.stay.arrives } else { @in_line(place - 1).stay.leaves }
+    and night >= @owner.stay.arrives
+}
 
 // Who has it at the camp on this night. If nobody does, it doesn't count.
 pub fn Gear.holder_on(self, night: Date) -> Camper? {
   // It counts only when its owner or an agreed keeper is there.
   claim if result is some(holder) {
-    holder.stay.arrives <= night < holder.stay.leaves
-      and (holder == @owner or @handover == :agreed(holder))
+    holder.stay.arrives <= night < holder.stay.leaves and (holder == @owner or @keepers.has(holder))
   }
 
   // It can't be there before its owner has brought it.
   claim if night < @owner.stay.arrives { result is none }
 
-  // It does count on all of its owner's nights, and then on the rest of its keeper's.
-  claim if @owner.stay.arrives <= night < @owner.stay.leaves { result == some(@owner) }
-  claim if @handover is :agreed(keeper)
-      and @owner.stay.arrives <= night
-      and keeper.stay.arrives <= @owner.stay.leaves <= night < keeper.stay.leaves {
-    result == some(keeper)
+  // It's with just the person whose turn it is.
+  claim every place in 0..=@keepers.size {
+    if @is_at(place, night) { result == some(@in_line(place)) }
+  }
+
+  claim if result is not none {
+    any place in 0..=@keepers.size { @is_at(place, night) }
   }
 
   if night < @owner.stay.arrives or @has_gone_home_by(night) { return none }
-  if night < @owner.stay.leaves { @owner } else { @carrier() }
+  if night < @owner.stay.leaves {
+    @owner
+  } else {
+    @keepers.first_where(it => night < it.stay.leaves)
+  }
 }
 
-// Whether the handover could no longer happen if this camper changed to this stay.
-pub fn Gear.would_lapse(self, camper_id: Str, stay: Stay) -> Bool {
-  partner = @handover.partner() else return false
-  (camper_id == @owner.id and not partner.stay.can_take_over_from(stay))
-    or (camper_id == partner.id and not stay.can_take_over_from(@owner.stay))
+// What new dates do to a handover. Either way, all the later ones lapse.
+pub type Upset = lapses | is_asked_again
+
+// The first handover that wouldn't stand if this camper changed to this stay.
+pub fn Gear.first_upset(self, camper_id: Str, stay: Stay) -> (Int, Upset)? {
+  for step in 0..@handover_count() {
+    if @upset(step, camper_id, stay) is some(upset) { return (step, upset) }
+  }
+
+  none
 }
 
-// Who would be asked again to keep it, if this camper changed to this stay.
-pub fn Gear.would_ask_again(self, camper_id: Str, stay: Stay) -> Camper? {
-  leaves_earlier = camper_id == @owner.id and stay.leaves < @owner.stay.leaves
-  if not leaves_earlier or @would_lapse(camper_id, stay) { return none }
-  @handover.willing_keeper()
+fn Gear.upset(self, step: Int, camper_id: Str, stay: Stay) -> Upset? {
+  giver = @in_line(step)
+  keeper = @receiver(step)
+  if giver.id != camper_id and keeper.id != camper_id { return none }
+  givers_stay = if giver.id == camper_id { stay } else { giver.stay }
+  keepers_stay = if keeper.id == camper_id { stay } else { keeper.stay }
+  if not keepers_stay.can_take_over_from(givers_stay) { return :lapses }
+  has_said_yes = step < @keepers.size or @next_handover is :offered(_)
+  if has_said_yes and givers_stay.leaves < giver.stay.leaves { :is_asked_again } else { none }
 }
 
 // Gives each item a title, which has a number if its owner brings several of that kind.

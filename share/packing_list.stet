@@ -1,5 +1,6 @@
 // What one camper has to bring, leave behind and take home.
 import time { Date }
+import ./gear { Gear }
 import ./plan { Pledge }
 
 pub data PackingList { bring: List<Pledge>, leave_behind: List<Pledge>, take_home: List<Pledge> }
@@ -10,31 +11,38 @@ pub fn PackingList.new(pledges: [Pledge], camper_id: Str) -> PackingList {
     result.take_home.has(it) == (it.gear.carrier().id == camper_id)
   }
 
-  // An agreed keeper who is there to take an item over takes it home. Otherwise its owner does.
+  // The last keeper that an item gets to takes it home, or else its owner does. Each earlier person
+  // in its line hands it over.
   claim every it in pledges {
-    owner = it.gear.owner
-    if it.gear.handover is :agreed(keeper)
-        and keeper.stay.arrives <= owner.stay.leaves < keeper.stay.leaves {
-      result.take_home.has(it) == (camper_id == keeper.id)
-    } else {
-      result.take_home.has(it) == (camper_id == owner.id)
+    every last in 0..=it.gear.keepers.size {
+      if it.gear.ends_at(last) {
+        is_last = it.gear.in_line(last).id == camper_id
+        is_earlier = any place in 0..last { it.gear.in_line(place).id == camper_id }
+        result.take_home.has(it) == is_last
+          and result.leave_behind.has(it) == (is_earlier and not is_last)
+      }
     }
   }
 
-  // Nobody is told to pack what wasn't pledged, or to hand over what they didn't bring.
+  // Nobody is told to pack or hand over what wasn't pledged.
   claim every it in result.bring { pledges.has(it) }
   claim every it in result.take_home { pledges.has(it) }
-  claim every it in result.leave_behind { result.bring.has(it) }
+  claim every it in result.leave_behind { pledges.has(it) }
 
   // Nothing that someone brings is forgotten when they go.
   claim every it in result.bring { result.take_home.has(it) != result.leave_behind.has(it) }
 
-  own = pledges.filter(it => it.gear.owner.id == camper_id)
   PackingList {
-    bring: own,
-    leave_behind: own.filter(it => it.gear.carrier().id != camper_id),
+    bring: pledges.filter(it => it.gear.owner.id == camper_id),
+    leave_behind: pledges.filter(it => is_handed_over_by(it.gear, camper_id)),
     take_home: pledges.filter(it => it.gear.carrier().id == camper_id),
   }
+}
+
+fn is_handed_over_by(gear: Gear, camper_id: Str) -> Bool {
+  gear.place_of(camper_id) is some(place)
+    and place < gear.last_place()
+    and gear.carrier().id != camper_id
 }
 
 // Nobody is told to drive off with something that the chart still counts.

@@ -37,7 +37,7 @@ pub data Plan {
 pub fn Plan.may_edit_needs(self) -> Bool { @may_organize and not @is_over }
 
 pub fn Plan.may_remove(self, need: Need) -> Bool {
-  @may_organize and (not @is_over or @pledges_for(need).any(it => it.gear.is_in_keepers_hands))
+  @may_organize and (not @is_over or @pledges_for(need).any(it => it.gear.is_in_keepers_hands()))
 }
 
 pub fn Plan.pledges_for(self, need: Need) -> List<Pledge> {

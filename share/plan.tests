@@ -7,8 +7,12 @@ pub fn sample_camper(name: Str, arrives: Int, leaves: Int, party: Int = 1) -> Ca
   Camper { id: name, name, stay: days(arrives, leaves), party }
 }
 
-pub fn sample_tent(owner: Camper, handover: Handover<Camper> = :unplanned) -> Gear {
-  Gear { id: owner.id, need_id: "tent", name: "Tent", label: "", owner, handover }
+pub fn sample_tent(
+  owner: Camper,
+  next_handover: Handover<Camper> = :unplanned,
+  keepers: [Camper] = [],
+) -> Gear {
+  Gear { id: owner.id, need_id: "tent", name: "Tent", label: "", owner, keepers, next_handover }
 }
 
 // A trip for the nights of July 1 to 6, which needs only tents.

@@ -25,7 +25,7 @@ pub fn Stay.is_within(self, outer: Stay) -> Bool {
   outer.arrives <= @arrives and @leaves <= outer.leaves
 }
 
-// Whether someone with this stay is there on the day that an item's owner leaves, and stays longer.
-pub fn Stay.can_take_over_from(self, owner: Stay) -> Bool {
-  @arrives <= owner.leaves and owner.leaves < @leaves
+// Whether someone with this stay is there on the day that a giver leaves, and stays longer.
+pub fn Stay.can_take_over_from(self, giver: Stay) -> Bool {
+  @arrives <= giver.leaves and giver.leaves < @leaves
 }

@@ -152,23 +152,33 @@ pub fn Viewer.gear(self, db: State, id: Str, now: Moment) -> Gear {
   claim if succeeds { result.id == id and db.has_gear(@trip_id, result) }
 
   item = @item(db, id)
-  owner = @camper(db, item.owner_id)
+  (owner, keepers) = (@camper(db, item.owner_id), item.keeper_ids.map(it => @camper(db, it)))
   Gear {
     id,
     need_id: item.need_id,
     name: @need(db, item.need_id).details.name,
     label: item.label,
     owner,
-    handover: match item.handover {
+    keepers,
+    next_handover: match item.next_handover {
       :unplanned => :unplanned
       :asked(person) => :asked(@camper(db, person))
       :offered(person) => :offered(@camper(db, person))
-      :agreed(person) => :agreed(@camper(db, person))
       :declined(person) => :declined(@camper(db, person))
       :lapsed => :lapsed
     },
-    is_in_keepers_hands: item.handover is :agreed(_) and calendar.has_begun(owner.stay.leaves, now),
+    happened: count_happened(owner, keepers, now),
   }
+}
+
+fn count_happened(owner: Camper, keepers: [Camper], now: Moment) -> Size {
+  if keepers.is_empty() { return 0 }
+  passers_on = keepers[..keepers.size - 1]
+  if passers_on.find_last_where(it => calendar.has_begun(it.stay.leaves, now)) is some(at) {
+    return at + 2
+  }
+
+  if calendar.has_begun(owner.stay.leaves, now) { 1 } else { 0 }
 }
 
 pub fn Viewer.item_ids(self, db: State) -> List<Text> {

@@ -302,15 +302,15 @@ fn compare_pledge(pledge: Pledge, item: ModelItem, model: Model, who: Who) {
   expect pledge.gear.name == item.kind.name and who_is(pledge.gear.owner) == item.owner
   expect pledge.is_packed == item.is_packed and pledge.is_loaded == (item.loaded_by == who)
   expect pledge.may_withdraw == (who == item.owner and not model.is_over())
-  expect pledge.gear.is_in_keepers_hands == model.is_with_keeper(item)
+  expect pledge.gear.is_in_keepers_hands() == model.is_with_keeper(item)
   can_be_accepted = Who.all.any(anyone => model.allows_move(anyone, item, :accept))
   expect pledge.is_too_late == (item.handover is :asked(_) | :offered(_) and not can_be_accepted)
   expect pledge.moves == Move.all.filter(move => model.allows_move(who, item, move))
-  expect item.handover == match pledge.gear.handover {
+  expect item.handover == match pledge.gear.next_handover {
+    :unplanned if pledge.gear.keepers is [keeper] => :agreed(who_is(keeper))
     :unplanned => :unplanned
     :asked(camper) => :asked(who_is(camper))
     :offered(camper) => :offered(who_is(camper))
-    :agreed(camper) => :agreed(who_is(camper))
     :declined(camper) => :declined(who_is(camper))
     :lapsed => :lapsed
   }

@@ -22,13 +22,13 @@ test "the plan offers just the moves that work, and a keeper has always said yes
     for (who, step) in steps {
       camper = client(lake, who)
       has_worked = take_step(lake, stove, camper, step)
-      Gear { owner, handover, .. } = lake.seen(stove).value
+      Gear { owner, keepers, next_handover, .. } = lake.seen(stove).value
       if has_worked and step is :offer | :accept {
         willing_from[lake.plan(camper).me.id] = owner.stay.leaves
       }
 
-      if handover.partner() is none { willing_from = Map() }
-      if handover is :agreed(keeper) {
+      if keepers.is_empty() and next_handover.partner() is none { willing_from = Map() }
+      if keepers.first() is some(keeper) {
         expect willing_from.get(keeper.id) is some(day) and day <= owner.stay.leaves
         expect keeper.stay.arrives <= owner.stay.leaves < keeper.stay.leaves
       }

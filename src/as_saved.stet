@@ -22,16 +22,20 @@ pub spec fn State.has_camper(self, trip_id: Str, camper: Camper) -> Bool {
 
 pub spec fn State.has_gear(self, trip_id: Str, gear: Gear) -> Bool {
   item = @items.row((trip_id, gear.id)) else return false
-  has_handover = match (item.handover, gear.handover) {
+  has_handover = match (item.next_handover, gear.next_handover) {
     (:unplanned, :unplanned) | (:lapsed, :lapsed) => true
     (:asked(id), :asked(person))
       | (:offered(id), :offered(person))
-      | (:agreed(id), :agreed(person))
       | (:declined(id), :declined(person)) => person.id == id and @has_camper(trip_id, person)
     else => false
   }
 
+  has_keepers = gear.keepers.size == item.keeper_ids.size and every step in 0..gear.keepers.size {
+    gear.keepers[step].id == item.keeper_ids[step] and @has_camper(trip_id, gear.keepers[step])
+  }
+
   has_handover
+    and has_keepers
     and gear.need_id == item.need_id
     and gear.owner.id == item.owner_id
     and @has_camper(trip_id, gear.owner)

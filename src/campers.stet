@@ -27,10 +27,9 @@ export mutation set_dates(
   me = viewer.me(db)
   Attendance { stay, party } = change.over(Attendance { stay: me.stay, party: me.party })
   calendar.check_stay(stay, viewer.details().dates)
-  if stay.leaves < me.stay.leaves { ask_keepers_again(edit db, viewer) }
+  refit_handovers(edit db, viewer, stay, tx.now)
   membership = Membership { ..viewer.membership(db, viewer.id), stay, party }
   db.campers.put((trip_id, viewer.id), private_to(trip_id, membership))
-  lapse_handovers(edit db, viewer, tx.now)
   prove every key: (Text, Text) {
     key == (trip_id, tx.user_id) or db.stay_of(key.0, key.1) == (old db).stay_of(key.0, key.1)
   }
@@ -38,79 +37,14 @@ export mutation set_dates(
   Attendance { stay, party }
 }
 
-// Calls off just those of the viewer's handovers whose dates no longer fit.
-fn lapse_handovers(edit db: State, viewer: Viewer, now: Moment) {
-  claim if succeeds {
-    every key: (Text, Text) {
-      was = (old db).items.row(key)
-      db.items.row(key) == if no_longer_fits(old db, viewer, key) { lapsed(was) } else { was }
-    }
-  }
-
-  me = viewer.me(db)
-  lapsing = viewer.all_gear(db, now).filter(it => it.would_lapse(me.id, me.stay)).map(it => it.id)
-  prove every id: Text {
-    lapsing.has(id) == no_longer_fits(db, viewer, (viewer.trip_id, id))
-  }
-
-  for done, item_id in lapsing {
-    invariant every key: (Text, Text) {
-      was = (old db).items.row(key)
-      is_done = key.0 == viewer.trip_id and lapsing[..done].has(key.1)
-      db.items.row(key) == if is_done { lapsed(was) } else { was }
-    }
-
-    keeping.save(edit db, viewer, item_id, :lapsed)
-  }
-}
-
-spec fn no_longer_fits(db: State, viewer: Viewer, key: (Text, Text)) -> Bool {
-  item = db.items.row(key) else return false
-  keeper_id = item.handover.partner() else return false
-  key.0 == viewer.trip_id
-    and (viewer.id == item.owner_id or viewer.id == keeper_id)
-    and not db.can_hand_over(key.0, item.owner_id, keeper_id)
-}
-
-spec fn lapsed(saved: Item?) -> Item? {
-  item = try saved
-  loaded_by = if item.handover is :agreed(_) { none } else { item.loaded_by }
-  Item { ..item, handover: :lapsed, loaded_by }
-}
-
-// Turns each offer or agreement for the viewer's gear into a request to the same person.
-fn ask_keepers_again(edit db: State, viewer: Viewer) {
-  claim if succeeds {
-    every key: (Text, Text) {
-      was = (old db).items.row(key)
-      db.items.row(key) == if key.0 == viewer.trip_id { asked_again(was, viewer.id) } else { was }
-    }
-  }
-
-  claim if succeeds and (old db).is_valid() { db.is_valid() }
-
-  item_ids = viewer.item_ids(db)
-  for done, item_id in item_ids {
-    invariant every key: (Text, Text) {
-      was = (old db).items.row(key)
-      is_done = key.0 == viewer.trip_id and item_ids[..done].has(key.1)
-      db.items.row(key) == if is_done { asked_again(was, viewer.id) } else { was }
-    }
-
-    item = viewer.item(db, item_id)
-    if item.owner_id == viewer.id and item.handover.willing_keeper() is some(keeper_id) {
-      keeping.save(edit db, viewer, item_id, :asked(keeper_id))
-    }
-  }
-}
-
-spec fn asked_again(saved: Item?, owner_id: Str) -> Item? {
-  item = try saved
-  if item.owner_id != owner_id { return item }
-  match item.handover {
-    :offered(id) => Item { ..item, handover: :asked(id) }
-    :agreed(id) => Item { ..item, handover: :asked(id), loaded_by: none }
-    else => item
+// Ends each line at the first handover that won't stand once the viewer has this stay.
+fn refit_handovers(edit db: State, viewer: Viewer, stay: Stay, now: Moment) {
+  for gear in viewer.all_gear(db, now) {
+    (step, upset) = gear.first_upset(viewer.id, stay) else continue
+    keeping.save(edit db, viewer, gear.id, step, match upset {
+      :lapses => :lapsed
+      :is_asked_again => :asked(gear.receiver(step).id)
+    })
   }
 }
 
@@ -123,15 +57,17 @@ export mutation leave(edit db: State, edit tx: Tx, trip_id: Text) {
 fn check_free_to_leave(db: State, viewer: Viewer, now: Moment) {
   claim if succeeds {
     every id: Text {
-      if db.items.row((viewer.trip_id, id)) is some(item)
-          and db.is_in_keepers_hands(viewer.trip_id, item, now) {
-        item.owner_id != viewer.id and item.handover != :agreed(viewer.id)
+      if db.items.row((viewer.trip_id, id)) is some(item) and item.keeper_ids.size > 0 {
+        every place in 0..=item.keeper_ids.size {
+          if item.in_line(place) == viewer.id {
+            not db.has_happened_from(viewer.trip_id, item, max(0, place - 1), now)
+          }
+        }
       }
     }
   }
 
-  held = plans.pledges_for(db, viewer, now)
-    .filter(it => it.gear.is_in_keepers_hands and it.gear.is_owned_or_kept_by(viewer.id))
+  held = plans.pledges_for(db, viewer, now).filter(it => it.gear.has_passed_through(viewer.id))
   if not held.is_empty() {
     fail calls.invalid(
       "{custody.who_has(held)} You can't drop out until that gear is returned and its handover is called off."
@@ -147,7 +83,7 @@ export mutation remove(edit db: State, edit tx: Tx, trip_id: Text, seen: Seen<Ca
   viewer = access.editor(db, tx, trip_id)
   trip = viewer.trip_to_organize()
   camper = viewer.camper(db, seen.value.camper.id)
-  affected = viewer.all_gear(db, tx.now).filter(it => it.is_owned_or_kept_by(camper.id))
+  affected = viewer.all_gear(db, tx.now).filter(it => it.has_passed_through(camper.id))
   seen.check_unchanged(CamperRemoval { camper, held: custody.among(affected) })
   take_off_trip(edit db, viewer, camper.id)
   db.trips.put(trip_id, private_to(trip_id, Trip { ..trip, invitation_code: tx.new_id() }))
@@ -174,10 +110,12 @@ fn take_off_trip(edit db: State, viewer: Viewer, camper_id: Str) {
     item = viewer.item(db, item_id)
     if item.owner_id == camper_id {
       db.items.remove(key)
-    } else if item.handover.partner() == camper_id {
-      db.items.put(key, item.with_handover(:lapsed))
-    } else if item.handover is :declined(id) and id == camper_id {
-      db.items.put(key, item.with_handover(:unplanned))
+    } else if item.keeper_ids.find(camper_id) is some(step) {
+      db.items.put(key, item.with_handover(step, :lapsed))
+    } else if item.next_handover.partner() == camper_id {
+      db.items.put(key, Item { ..item, next_handover: :lapsed })
+    } else if item.next_handover is :declined(id) and id == camper_id {
+      db.items.put(key, Item { ..item, next_handover: :unplanned })
     }
   }
 
@@ -188,9 +126,10 @@ fn take_off_trip(edit db: State, viewer: Viewer, camper_id: Str) {
 spec fn without(saved: Item?, camper_id: Str) -> Item? {
   item = try saved
   if item.owner_id == camper_id { return none }
-  match item.handover {
-    :asked(id) | :offered(id) | :agreed(id) if id == camper_id => lapsed(saved)
-    :declined(id) if id == camper_id => Item { ..item, handover: :unplanned }
+  if item.keeper_ids.find(camper_id) is some(step) { return item.with_handover(step, :lapsed) }
+  match item.next_handover {
+    :asked(id) | :offered(id) if id == camper_id => Item { ..item, next_handover: :lapsed }
+    :declined(id) if id == camper_id => Item { ..item, next_handover: :unplanned }
     else => item
   }
 }

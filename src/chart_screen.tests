@@ -186,7 +186,7 @@ test "an owner who stays longer keeps their keeper" with scenarios, test_tabs {
     expect not bo.is_visible(css("dialog .alert"))
     bo.click("Save")
     bo.click("Nights")
-    expect bo.is_visible("Every night is covered") and lake.handover(stove).keeper()?.name == "Ann"
+    expect bo.is_visible("Every night is covered") and lake.keepers(stove) == "Ann"
     expect [lake.ann, lake.bo, lake.cy].all(it => lake.plan(it).questions().is_empty())
   })
 }

@@ -42,7 +42,8 @@ test "a minute earlier, either can drop out, and the pledge can be taken back" w
       lake.bo.send(Server.pledges.withdraw(lake.trip, lake.seen(stove)))
     }
 
-    expect lake.plan(lake.ann).pledges.all(it => it.gear.handover is :lapsed)
+    expect lake.plan(lake.ann).pledges
+      .all(it => it.gear.keepers.is_empty() and it.gear.next_handover is :lapsed)
   })
 }
 
@@ -71,7 +72,7 @@ test "a screen from before the keeper had it doesn't call it off unwarned"
     expect tab.is_visible("It will go home with Bo, which may leave the camp short.")
     wait(1m)
     tab.click("Call it off")
-    expect lake.handover(stove) is :agreed(_)
+    expect lake.keepers(stove) == "Cy"
 
     tab.click("Call off: Bo's Stove")
     expect tab.has_text(css("dialog"), "only if Bo has it back, or never left it.")
@@ -92,7 +93,7 @@ test "of a yes and a drop-out that cross on the owner's leaving day, just one ge
     ]
     replies = simulate(only: [], () => tasks.map_index(2, i => sent[i].0.post_call(sent[i].1)))
     if replies[0].status() == 200 {
-      expect replies[1].contains(cant_drop_out) and lake.handover(stove) is :agreed(_)
+      expect replies[1].contains(cant_drop_out) and lake.keepers(stove) == "Cy"
     } else {
       expect replies[1].status() == 200 and lake.handover(stove) is :lapsed
     }
@@ -116,7 +117,7 @@ fn Target.open_question(self, lake: Group) -> BrowserTab {
 
 fn is_anything_kept(lake: Group) -> Bool {
   not lake.ann.send(Server.plans.mine()).is_empty()
-    and lake.plan(lake.ann).pledges.any(it => it.gear.handover is :agreed(_))
+    and lake.plan(lake.ann).pledges.any(it => not it.gear.keepers.is_empty())
 }
 
 test "the organizer is told who has the stove, and can go ahead, even after the trip"

@@ -92,7 +92,17 @@ pub fn Group.seen(self, item_id: Str) -> Seen<Gear> {
   Seen.of(pledged.first_where(it => it.gear.id == item_id)?.gear else panic("it isn't pledged"))
 }
 
-pub fn Group.handover(self, item_id: Str) -> Handover<Camper> { @seen(item_id).value.handover }
+// As in "Cy Di".
+pub fn Group.keepers(self, item_id: Str) -> Text {
+  @seen(item_id).value.keepers.map(it => it.name).join(" ")
+}
+
+// What's arranged for an item that has no keeper.
+pub fn Group.handover(self, item_id: Str) -> Handover<Camper> {
+  gear = @seen(item_id).value
+  expect gear.keepers.is_empty()
+  gear.next_handover
+}
 
 pub fn Group.ask(self, camper: TestClient, item_id: Str, keeper: TestClient) {
   camper.send(Server.keeping.ask(@trip, @seen(item_id), @plan(keeper).me.id))

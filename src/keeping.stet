@@ -15,27 +15,27 @@ export mutation ask(edit db: State, edit tx: Tx, trip_id: Text, seen: Seen<Gear>
     fail calls.invalid(reason)
   }
 
-  save(edit db, viewer, gear.id, :asked(keeper_id))
+  save(edit db, viewer, gear.id, gear.keepers.size, :asked(keeper_id))
 }
 
 export mutation offer(edit db: State, edit tx: Tx, trip_id: Text, seen: Seen<Gear>) {
   viewer = access.planner(db, tx, trip_id)
   gear = gear_to_move(db, viewer, seen, :offer, tx.now)
-  save(edit db, viewer, gear.id, :offered(viewer.id))
+  save(edit db, viewer, gear.id, gear.keepers.size, :offered(viewer.id))
 }
 
 export mutation accept(edit db: State, edit tx: Tx, trip_id: Text, seen: Seen<Gear>) {
   viewer = access.planner(db, tx, trip_id)
   gear = gear_to_move(db, viewer, seen, :accept, tx.now)
-  keeper = gear.handover.partner() else panic("only a request or an offer can be accepted")
-  save(edit db, viewer, gear.id, :agreed(keeper.id))
+  keeper = gear.next_handover.partner() else panic("only a request or an offer can be accepted")
+  db.items.put((trip_id, gear.id), viewer.item(db, gear.id).with_keeper(keeper.id))
 }
 
 // Either side can say no, take back what they've said, or end an agreement. A keeper may give an
 // item back after the trip, so that can be called off at any time.
 export mutation call_off(edit db: State, edit tx: Tx, trip_id: Text, seen: Seen<Gear>) {
   viewer = access.editor(db, tx, trip_id)
-  if not viewer.gear(db, seen.value.id, tx.now).is_in_keepers_hands {
+  if not viewer.gear(db, seen.value.id, tx.now).is_in_keepers_hands() {
     viewer.check_trip_is_not_over(tx.now)
   }
 
@@ -44,6 +44,7 @@ export mutation call_off(edit db: State, edit tx: Tx, trip_id: Text, seen: Seen<
     edit db,
     viewer,
     gear.id,
+    0,
     if viewer.id == gear.owner.id { :unplanned } else { :declined(viewer.id) },
   )
 }
@@ -56,7 +57,13 @@ fn gear_to_move(db: State, viewer: Viewer, seen: Seen<Gear>, move: Move, now: Mo
   gear
 }
 
-pub fn save(edit db: State, viewer: Viewer, item_id: Str, take handover: Handover<Text>) {
+pub fn save(
+  edit db: State,
+  viewer: Viewer,
+  item_id: Str,
+  step: Int,
+  take handover: Handover<Text>,
+) {
   item = viewer.item(db, item_id)
-  db.items.put((viewer.trip_id, item_id), item.with_handover(handover))
+  db.items.put((viewer.trip_id, item_id), item.with_handover(step, handover))
 }

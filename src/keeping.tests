@@ -27,7 +27,7 @@ test "only the owner asks, and only the person who was asked accepts" with scena
       and e.message == "Only Cy can accept that."
     expect lake.accept(joined("Mal"), stove) fails e and e.kind is :not_found
     lake.accept(lake.cy, stove)
-    expect lake.handover(stove).keeper()?.name == "Cy"
+    expect lake.keepers(stove) == "Cy"
   })
 }
 
@@ -38,7 +38,7 @@ test "an offer waits for the owner" with scenarios {
     expect lake.accept(each(lake.ann, lake.cy), stove) fails e
       and e.message == "Only Bo can accept that."
     lake.accept(lake.bo, stove)
-    expect lake.handover(stove).keeper()?.name == "Cy"
+    expect lake.keepers(stove) == "Cy"
   })
 }
 
@@ -53,7 +53,7 @@ test "a second keeper has to wait until the first is called off" with scenarios 
 
     lake.call_off(each(lake.bo, lake.cy), stove)
     lake.hand_over(lake.bo, stove, lake.ann)
-    expect lake.handover(stove).keeper()?.name == "Ann"
+    expect lake.keepers(stove) == "Ann"
   })
 }
 
@@ -78,7 +78,7 @@ test "an agreement lapses for good when dates stop fitting, and only then" with 
     lake.hand_over(lake.bo, stove, lake.cy)
     lake.change_stay(lake.ann, days(2, 3))
     lake.change_stay(lake.cy, days(4, 6))
-    expect lake.handover(stove) is :agreed(_)
+    expect lake.keepers(stove) == "Cy"
 
     (camper, stay) = each((lake.cy, days(5, 6)), (lake.cy, days(3, 4)), (lake.bo, days(2, 6)))
     as_it_was = lake.plan(camper).me.stay
@@ -170,6 +170,6 @@ test "a yes outlasts a crash and a restart, and can safely be sent again" with s
     same_call.send(accepting)
     kill()
     start([])
-    expect lake.handover(stove).keeper()?.name == "Cy"
+    expect lake.keepers(stove) == "Cy"
   })
 }

@@ -1,6 +1,6 @@
 // A plain model of one trip, written from NOTES.md. It calls none of the server's code, so that a
 // mistake there isn't made here too. against_model.tests compares the two.
-import ../share/handover { Handover, Move }
+import ../share/handover { Move }
 
 pub type Who = ann | bo | cy | di
 pub type Kind = stove | tent | kayak
@@ -38,10 +38,12 @@ pub type Step =
 
 pub data ModelCamper { days: Days, party: Party }
 
+pub type Stage = unplanned | asked(Who) | offered(Who) | agreed(Who) | declined(Who) | lapsed
+
 pub data ModelItem {
   kind: Kind,
   owner: Who,
-  handover: Handover<Who> = :unplanned,
+  handover: Stage = :unplanned,
   is_packed: Bool = false,
   loaded_by: Who? = none,
 }

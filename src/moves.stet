@@ -21,17 +21,20 @@ pub fn refusal(gear: Gear, camper: Camper, move: Move, now: Moment) -> Text? {
     :ask => "Only its owner can ask someone to keep it."
     :offer => if why_taken(gear) is some(reason) { reason } else { why_unfit(gear, camper) }
     :accept => why_not_accept(gear, camper)
-    :call_off if gear.handover.partner() is none => "That has already been called off."
-    :call_off if is_owner or gear.handover.partner()?.id == camper.id => none
+    :call_off if gear.handover_count() == 0 => "That has already been called off."
+    :call_off if is_owner or gear.receiver(0).id == camper.id => none
     :call_off => "Only the two people in a handover can call it off."
   }
 }
 
 spec fn may_move(gear: Gear, camper: Camper, move: Move, now: Moment) -> Bool {
   (is_owner, leaving_day) = (camper.id == gear.owner.id, gear.owner.stay.leaves)
-  match (move, gear.handover) {
-    (:call_off, :asked(keeper) | :offered(keeper) | :agreed(keeper)) =>
-      is_owner or camper.id == keeper.id
+  if gear.keepers.first() is some(keeper) {
+    return move is :call_off and (is_owner or camper.id == keeper.id)
+  }
+
+  match (move, gear.next_handover) {
+    (:call_off, :asked(keeper) | :offered(keeper)) => is_owner or camper.id == keeper.id
     _ if calendar.has_passed(leaving_day, now) => false
     (:ask, :unplanned | :declined(_) | :lapsed) => is_owner
     (:offer, :unplanned | :declined(_) | :lapsed) =>
@@ -50,19 +53,19 @@ pub fn why_unfit(gear: Gear, keeper: Camper) -> Text? {
 }
 
 fn why_taken(gear: Gear) -> Text? {
-  match gear.handover {
+  if gear.keepers.first() is some(keeper) { return "{keeper.name} is already keeping it." }
+  match gear.next_handover {
     :asked(keeper) => "{keeper.name} has already been asked to keep it."
     :offered(keeper) => "{keeper.name} has already offered to keep it."
-    :agreed(keeper) => "{keeper.name} is already keeping it."
     :unplanned | :declined(_) | :lapsed => none
   }
 }
 
 fn why_not_accept(gear: Gear, camper: Camper) -> Text? {
-  answerer = match gear.handover {
+  if not gear.keepers.is_empty() { return why_taken(gear) }
+  answerer = match gear.next_handover {
     :asked(keeper) => keeper
     :offered(_) => gear.owner
-    :agreed(_) => return why_taken(gear)
     :unplanned | :declined(_) | :lapsed => return "That's no longer waiting for an answer."
   }
 

@@ -44,24 +44,18 @@ fn plan_for(db: State, viewer: Viewer, now: Moment) -> Plan {
 
 pub fn pledges_for(db: State, viewer: Viewer, now: Moment) -> List<Pledge> {
   claim if succeeds { db.has_just_gear(viewer.trip_id, result.map(it => it.gear)) }
-  claim if succeeds {
-    every it in result {
-      it.gear.is_in_keepers_hands
-        == (it.gear.handover is :agreed(_) and calendar.has_begun(it.gear.owner.stay.leaves, now))
-    }
-  }
 
   (me, is_over) = (viewer.me(db), viewer.is_trip_over(now))
   with_titles(viewer.all_gear(db, now)).map(((gear, title)) => {
     item = viewer.item(db, gear.id)
-    is_settled = is_over and not gear.is_in_keepers_hands
+    is_settled = is_over and not gear.is_in_keepers_hands()
     Pledge {
       gear,
       title,
       may_withdraw: not is_over and item.owner_id == me.id,
       moves: Move.all.filter(move => not is_settled and moves.refusal(gear, me, move, now) is none),
-      is_too_late: gear.handover is :asked(_) | :offered(_)
-        and (is_over or calendar.has_passed(gear.owner.stay.leaves, now)),
+      is_too_late: gear.next_handover is :asked(_) | :offered(_)
+        and (is_over or calendar.has_passed(gear.last_in_line().stay.leaves, now)),
       is_packed: item.is_packed,
       is_loaded: item.loaded_by == me.id,
     }

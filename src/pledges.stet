@@ -38,7 +38,7 @@ export mutation withdraw(edit db: State, edit tx: Tx, trip_id: Text, seen: Seen<
   item_id = seen.value.id
   _ = viewer.own_item(db, item_id)
   gear = viewer.gear(db, item_id, tx.now)
-  if gear.is_in_keepers_hands {
+  if gear.is_in_keepers_hands() {
     held = plans.pledges_for(db, viewer, tx.now).filter(it => it.gear.id == item_id)
     fail calls.invalid(
       "{custody.who_has(held)} You can't take back your pledge until it's returned and the handover is called off."

@@ -91,14 +91,14 @@ pub State is saved_state.Stored {
 
     all_consent = items.all_changes(before.items, (_, old_item, new_item) => {
       if new_item is some(item) {
-        has_consent(old_item?.handover else :unplanned, item, tx.user_id)
+        has_consent(old_item else item.as_pledged(), item, tx.user_id)
       } else {
         true
       }
     })
 
     kept_consent =
-      tx.keeps_rule("nobody becomes a keeper unless they and the owner agree", all_consent)
+      tx.keeps_rule("nobody becomes a keeper unless they and their giver agree", all_consent)
     proved require kept_consent
 
     no_unseen_nights = campers.all_changes(before.campers, (key, _, _) => {
@@ -112,37 +112,35 @@ pub State is saved_state.Stored {
     proved require kept_nights
 
     one_keeper = items.all_changes(before.items, (_, old_item, new_item) => {
-      match (old_item?.handover, new_item?.handover) {
-        (
-          some(:asked(first) | :offered(first) | :agreed(first)),
-          some(:asked(id) | :offered(id) | :agreed(id)),
-        ) => id == first
+      match (old_item, new_item) {
+        (some(was), some(item)) => has_same_receiver(was, item)
         else => true
       }
     })
 
     kept_one_keeper = tx.keeps_rule(
-      "while an item has a keeper, a request or an offer, nobody else is lined up",
+      "while a giver has a keeper, a request or an offer, nobody else is lined up",
       one_keeper,
     )
     proved require kept_one_keeper
 
     all_end_fairly = items.all_changes(before.items, (key, old_item, new_item) => {
       if new_item is some(item) {
-        after.is_fair_ending(key.0, old_item?.handover else :unplanned, item, tx.user_id)
+        after.is_fair_ending(key.0, old_item else item.as_pledged(), item, tx.user_id)
       } else {
         true
       }
     })
 
     kept_endings = tx.keeps_rule(
-      "a handover ends only if one of its two people says so, or it can no longer happen",
+      "a handover ends only if one of its two people or the owner says so, or it can no longer happen",
       all_end_fairly,
     )
     proved require kept_endings
 
     stays_with_keeper = items.all_changes(before.items, (key, old_item, new_item) => {
-      if old_item is some(was) and before.is_in_keepers_hands(key.0, was, tx.now) {
+      first_ended = new_item?.keeper_ids.size else 0
+      if old_item is some(was) and before.has_happened_from(key.0, was, first_ended, tx.now) {
         has_dropped_out = trips.has(key.0) and not campers.has((key.0, tx.user_id))
         is_taken_back = new_item is none
           and needs.has((key.0, was.need_id))
@@ -154,7 +152,7 @@ pub State is saved_state.Stored {
     })
 
     kept_custody = tx.keeps_rule(
-      "gear in a keeper's hands never leaves their list by a drop-out, or a pledge taken back",
+      "no drop-out or taking back ends a handover that has happened",
       stays_with_keeper,
     )
     proved require kept_custody
@@ -249,23 +247,46 @@ pub spec fn State.is_told_apart(self, trip_id: Str, user_id: Str) -> Bool {
   }
 }
 
-// Whether this user may take an item's handover from what it `was` to what it is now.
-fn has_consent(was: Handover<Text>, item: Item, user_id: Str) -> Bool {
-  if item.handover == was { return true }
-  match item.handover {
-    :asked(_) => user_id == item.owner_id
+// The item as it was before anything was arranged for it.
+fn Item.as_pledged(self) -> Item { Item { ..self, keeper_ids: [], next_handover: :unplanned } }
+
+fn Item.has_same_handovers(self, other: Item) -> Bool {
+  @keeper_ids == other.keeper_ids and @next_handover == other.next_handover
+}
+
+// Whether this user may take an item's handovers from what they were to what they are now. A line
+// only grows at its end, by a yes, so nobody ever gets a giver that they didn't agree with.
+fn has_consent(was: Item, item: Item, user_id: Str) -> Bool {
+  if item.has_same_handovers(was) { return true }
+  is_agreed = was.keeper_ids.starts_with(item.keeper_ids) or match was.next_handover {
+    :asked(id) => user_id == id and item.keeper_ids == was.keeper_ids + [id]
+    :offered(id) => user_id == was.last_in_line() and item.keeper_ids == was.keeper_ids + [id]
+    :unplanned | :declined(_) | :lapsed => false
+  }
+
+  is_agreed and match item.next_handover {
+    :asked(_) => user_id == item.last_in_line()
     :offered(keeper) => user_id == keeper
-    :agreed(keeper) => (was == :asked(keeper) and user_id == keeper)
-      or (was == :offered(keeper) and user_id == item.owner_id)
     :unplanned | :declined(_) | :lapsed => true  // These are for `is_fair_ending`.
+  }
+}
+
+// `has_consent` covers the handovers that both lines have agreed, so this looks at the next.
+fn has_same_receiver(was: Item, item: Item) -> Bool {
+  step = min(was.keeper_ids.size, item.keeper_ids.size)
+  match (was.receiver(step), item.receiver(step)) {
+    (some(first), some(id)) => id == first
+    else => true
   }
 }
 
 // The rule about earlier days, for a mutation to claim.
 pub spec fn State.has_no_unseen_nights(self, before: State) -> Bool {
   every key: (Text, Text) {
-    if @items.row(key) is some(item) and @leaves_earlier(before, key.0, item.owner_id) {
-      item.handover is not :offered(_) | :agreed(_)
+    every giver_id: Text {
+      if @items.row(key) is some(item) and @leaves_earlier(before, key.0, giver_id) {
+        not item.has_yes_for(giver_id)
+      }
     }
   }
 }
@@ -276,53 +297,75 @@ fn State.leaves_earlier(self, before: State, trip_id: Str, user_id: Str) -> Bool
     and stay.leaves < was.leaves
 }
 
-// Whether nobody has offered or agreed to keep any of this owner's gear.
-fn State.has_no_willing_keeper(self, trip_id: Str, owner_id: Str) -> Bool {
+// Whether nobody has offered or agreed to take anything over from this giver.
+fn State.has_no_willing_keeper(self, trip_id: Str, giver_id: Str) -> Bool {
   claim result == every key: (Text, Text) {
-    if key.0 == trip_id and @items.row(key) is some(item) and item.owner_id == owner_id {
-      item.handover is not :offered(_) | :agreed(_)
-    }
+    if key.0 == trip_id and @items.row(key) is some(item) { not item.has_yes_for(giver_id) }
   }
 
-  @items.all()
-    .under(trip_id)
-    .values()
-    .all(item => item.owner_id != owner_id or item.handover is not :offered(_) | :agreed(_))
+  @items.all().under(trip_id).values().all(item => not item.has_yes_for(giver_id))
+}
+
+fn Item.has_yes_for(self, giver_id: Str) -> Bool {
+  claim result
+    == ((@next_handover is :offered(_) and @last_in_line() == giver_id)
+      or any step in 0..@keeper_ids.size { @in_line(step) == giver_id })
+
+  for step in 0..@keeper_ids.size {
+    if @in_line(step) == giver_id { return true }
+  }
+
+  @next_handover is :offered(_) and @last_in_line() == giver_id
 }
 
 // For a mutation to claim, where the prover can't follow the rule about endings by itself.
 pub spec fn State.has_only_fair_endings(self, before: State, user_id: Str) -> Bool {
   every key: (Text, Text) {
-    was = before.items.row(key)?.handover else :unplanned
-    if @items.row(key) is some(item) { @is_fair_ending(key.0, was, item, user_id) }
+    if @items.row(key) is some(item) {
+      @is_fair_ending(key.0, before.items.row(key) else item.as_pledged(), item, user_id)
+    }
   }
 }
 
-// Like `has_consent`, for a handover that's now off. `self` is the state after the change.
-fn State.is_fair_ending(self, trip_id: Str, was: Handover<Text>, item: Item, user_id: Str) -> Bool {
-  if item.handover == was { return true }
-  match (was, item.handover) {
-    (_, :asked(_) | :offered(_) | :agreed(_)) => true  // These are for `has_consent`.
-    (:asked(id) | :offered(id) | :agreed(id), :declined(refuser)) => refuser == id and user_id == id
-    (:asked(id) | :offered(id) | :agreed(id), :lapsed) => not @campers.has((trip_id, id))
-      or ((user_id == id or user_id == item.owner_id)
-        and not @can_hand_over(trip_id, item.owner_id, id))
-    (_, :declined(_) | :lapsed) => false
+// Like `has_consent`, for the first handover that's now off. Any later ones go with it. `self` is
+// the state after the change.
+fn State.is_fair_ending(self, trip_id: Str, was: Item, item: Item, user_id: Str) -> Bool {
+  if item.has_same_handovers(was) { return true }
+  (step, giver_id) = (item.keeper_ids.size, item.last_in_line())
+  if step > was.keeper_ids.size { return item.next_handover is :unplanned }
+  match (was.receiver(step), item.next_handover) {
+    (_, :asked(_) | :offered(_)) => true  // These are for `has_consent`.
+    (some(id), :declined(refuser)) => refuser == id and user_id == id
+    (some(id), :lapsed) => not @campers.has((trip_id, id))
+      or ((user_id == id or user_id == giver_id) and not @can_hand_over(trip_id, giver_id, id))
+    (none, :declined(_) | :lapsed) => false
     // A refusal is forgotten when whoever gave it is off the trip.
-    (:declined(id), :unplanned) if not @campers.has((trip_id, id)) => true
-    (_, :unplanned) => user_id == item.owner_id
+    (none, :unplanned) if was.next_handover is :declined(id) and not @campers.has((trip_id, id)) =>
+      true
+    (_, :unplanned) => user_id == giver_id or user_id == item.owner_id
   }
 }
 
-pub fn State.is_in_keepers_hands(self, trip_id: Str, item: Item, now: Moment) -> Bool {
-  item.handover is :agreed(_)
-    and @stay_of(trip_id, item.owner_id) is some(stay)
-    and calendar.has_begun(stay.leaves, now)
+// Whether this handover has happened, or any later one.
+pub fn State.has_happened_from(self, trip_id: Str, item: Item, first: Size, now: Moment) -> Bool {
+  claim result == any step in first..item.keeper_ids.size {
+    @has_begun_to_leave(trip_id, item.in_line(step), now)
+  }
+
+  for step in first..item.keeper_ids.size {
+    if @has_begun_to_leave(trip_id, item.in_line(step), now) { return true }
+  }
+
+  false
+}
+
+fn State.has_begun_to_leave(self, trip_id: Str, giver_id: Str, now: Moment) -> Bool {
+  @stay_of(trip_id, giver_id) is some(stay) and calendar.has_begun(stay.leaves, now)
 }
 
 fn has_only_own_ticks(was: Item, item: Item, user_id: Str) -> Bool {
   is_owner = user_id == item.owner_id
-  takes_it_home = if item.handover is :agreed(keeper) { user_id == keeper } else { is_owner }
+  takes_it_home = user_id == item.last_in_line()
   is_own_load = takes_it_home and (item.loaded_by is none or item.loaded_by == user_id)
   is_cleared_by_move = has_changed_lists(was, item) and item.loaded_by is none
   (item.is_packed == was.is_packed or is_owner)
@@ -330,9 +373,7 @@ fn has_only_own_ticks(was: Item, item: Item, user_id: Str) -> Bool {
 }
 
 // Whether someone else now takes it home.
-fn has_changed_lists(was: Item, item: Item) -> Bool {
-  item.handover != was.handover and (was.handover is :agreed(_) or item.handover is :agreed(_))
-}
+fn has_changed_lists(was: Item, item: Item) -> Bool { item.keeper_ids != was.keeper_ids }
 
 fn Item.is_same_pledge(self, other: Item) -> Bool {
   @need_id == other.need_id and @owner_id == other.owner_id and @label == other.label

@@ -1,6 +1,7 @@
 // What the server saves. Rows are held in memory, and each change is synced to a log on disk before
 // the reply is sent.
 part as_saved
+part old_rows
 part rules
 part validity
 
@@ -35,19 +36,37 @@ pub CamperIndexes is store.Indexes<(Text, Text), Private<Membership>> {
 
 pub data SavedNeed { details: NeedDetails }
 
+// As in a Gear, its line is its owner, at place 0, and then its agreed keepers.
 pub data Item {
   need_id: Text,
   owner_id: Text,
   label: Label,
-  handover: Handover<Text> = :unplanned,
+  keeper_ids: List<Text> = [],
+  next_handover: Handover<Text> = :unplanned,
   is_packed: Bool = false,
   loaded_by: Text? = none,  // who has ticked it off for the way home
 }
 
-// If someone else now takes it home, they have yet to load it.
-pub fn Item.with_handover(self, take handover: Handover<Text>) -> Item {
-  loaded_by = if handover.keeper() == @handover.keeper() { @loaded_by } else { none }
-  Item { ..self, handover, loaded_by }
+pub fn Item.in_line(self, place: Int) -> Str {
+  if place == 0 { @owner_id } else { @keeper_ids[place - 1] }
+}
+
+pub fn Item.last_in_line(self) -> Str { @in_line(@keeper_ids.size) }
+
+// The keeper in a handover, or whoever is one answer away from being that.
+pub fn Item.receiver(self, step: Int) -> Text? {
+  if step == @keeper_ids.size { @next_handover.partner() } else { @keeper_ids.get(step) }
+}
+
+// Replaces one handover, and drops all the later ones. If someone else now takes it home, they have
+// yet to load it.
+pub fn Item.with_handover(self, step: Int, take next_handover: Handover<Text>) -> Item {
+  loaded_by = if step == @keeper_ids.size { @loaded_by } else { none }
+  Item { ..self, keeper_ids: @keeper_ids[..step], next_handover, loaded_by }
+}
+
+pub fn Item.with_keeper(self, take keeper_id: Text) -> Item {
+  Item { ..self, keeper_ids: @keeper_ids + [keeper_id], next_handover: :unplanned, loaded_by: none }
 }
 
 pub type State {

@@ -176,18 +176,23 @@ test "campers and needs belong to a trip that exists" {
   expect broken_by("di", db => db.campers.put((each("hills", "lake"), "di"), misfiled)) == rule
 }
 
-fn with_handover(handover: Handover<Text>) -> State {
+// How far the first handover of Bo's stove has got. Earlier releases saved just this.
+type Stage = HandoverV1
+
+fn stove_at(handover: Stage) -> Item {
+  Item.upgrade(ItemV1 { need_id: "stove", owner_id: "bo", label: "", handover })
+}
+
+fn with_handover(handover: Stage) -> State {
   var sample = sample_state()
-  sample.items.put(("lake", "1"), Item { ..stove_of("bo"), handover })
+  sample.items.put(("lake", "1"), stove_at(handover))
   sample
 }
 
 // Lists who may take the handover of Bo's stove from one stage to another.
-fn who_may(was: Handover<Text>, handover: Handover<Text>) -> Text {
-  who_may_save(was, Item { ..stove_of("bo"), handover })
-}
+fn who_may(was: Stage, handover: Stage) -> Text { who_may_save(was, stove_at(handover)) }
 
-fn who_may_save(was: Handover<Text>, stove: Item) -> Text {
+fn who_may_save(was: Stage, stove: Item) -> Text {
   ["ann", "bo", "cy"]
     .filter(id => is_allowed_from(with_handover(was), id, db => db.items.put(("lake", "1"), stove)))
     .join(" ")
@@ -203,7 +208,7 @@ test "nobody becomes a keeper unless they and the owner agree" {
     :agreed("cy"),
   ) == ""
 
-  already_kept = Item { ..stove_of("bo"), handover: :agreed("cy") }
+  already_kept = stove_at(:agreed("cy"))
   expect not is_allowed("bo", db => db.items.put(("lake", "2"), already_kept))
 }
 
@@ -214,17 +219,17 @@ test "nobody keeps an item from an earlier day than they agreed to" {
   expect is_allowed_from(willing, "bo", db => put_camper(edit db, "bo", 3, each(4, 5)))
   expect is_allowed_from(willing, "bo", db => {
     put_camper(edit db, "bo", 2, 3)
-    db.items.put(("lake", "1"), Item { ..stove_of("bo"), handover: :asked("cy") })
+    db.items.put(("lake", "1"), stove_at(:asked("cy")))
   })
 }
 
 test "while an item has a keeper, a request or an offer, nobody else is lined up" {
-  with_cy: Handover<Text> = each(:asked("cy"), :offered("cy"), :agreed("cy"))
+  with_cy: Stage = each(:asked("cy"), :offered("cy"), :agreed("cy"))
   expect who_may(with_cy, each(:asked("ann"), :offered("ann"), :agreed("ann"))) == ""
 }
 
 test "only the two people in a handover call it off, each in their own name" {
-  with_cy: Handover<Text> = each(:asked("cy"), :offered("cy"), :agreed("cy"))
+  with_cy: Stage = each(:asked("cy"), :offered("cy"), :agreed("cy"))
   expect who_may(with_cy, :unplanned) == "bo"
   expect who_may(with_cy, :declined("cy")) == "cy"
   expect who_may(with_cy, :declined("ann")) == ""
@@ -236,7 +241,7 @@ test "only the two people in a handover call it off, each in their own name" {
 fn may_lapse(user_id: Str, make_edit: fn(edit State)) -> Bool {
   is_allowed_from(with_handover(:agreed("cy")), user_id, db => {
     make_edit(edit db)
-    db.items.put(("lake", "1"), Item { ..stove_of("bo"), handover: :lapsed })
+    db.items.put(("lake", "1"), stove_at(:lapsed))
   })
 }
 
@@ -257,8 +262,8 @@ test "a keeper is on the trip, is there when the owner leaves, and stays longer"
   expect not is_allowed_from(kept, "cy", db => db.campers.remove(("lake", "cy")))
 }
 
-test "gear in a keeper's hands never leaves their list by a drop-out, or a pledge taken back" {
-  rule = "gear in a keeper's hands never leaves their list by a drop-out, or a pledge taken back"
+test "no drop-out or taking back ends a handover that has happened" {
+  rule = "no drop-out or taking back ends a handover that has happened"
   (user_id, drops_out) = each(("bo", true), ("bo", false), ("cy", true))
   is_early = each(true, false)
   now = july(3).start_of_day() + if is_early { 10h - 1ms } else { 10h }
@@ -267,7 +272,7 @@ test "gear in a keeper's hands never leaves their list by a drop-out, or a pledg
     if user_id == "bo" {
       db.items.remove(("lake", "1"))
     } else {
-      db.items.put(("lake", "1"), Item { ..stove_of("bo"), handover: :lapsed })
+      db.items.put(("lake", "1"), stove_at(:lapsed))
     }
   })
 
@@ -275,31 +280,43 @@ test "gear in a keeper's hands never leaves their list by a drop-out, or a pledg
 }
 
 test "only you tick your lists" {
-  (asked, kept) = (
-    Item { ..stove_of("bo"), handover: :asked("cy") },
-    Item { ..stove_of("bo"), handover: :agreed("cy") },
-  )
-  expect who_may_save(kept.handover, Item { ..kept, is_packed: true }) == "bo"
-  expect who_may_save(kept.handover, Item { ..kept, loaded_by: "cy" }) == "cy"
-  expect who_may_save(kept.handover, Item { ..kept, loaded_by: "bo" }) == ""
-  expect who_may_save(asked.handover, Item { ..asked, loaded_by: "bo" }) == "bo"
-  expect who_may_save(asked.handover, Item { ..asked, loaded_by: "cy" }) == ""
+  (asked, kept) = (stove_at(:asked("cy")), stove_at(:agreed("cy")))
+  expect who_may_save(:agreed("cy"), Item { ..kept, is_packed: true }) == "bo"
+  expect who_may_save(:agreed("cy"), Item { ..kept, loaded_by: "cy" }) == "cy"
+  expect who_may_save(:agreed("cy"), Item { ..kept, loaded_by: "bo" }) == ""
+  expect who_may_save(:asked("cy"), Item { ..asked, loaded_by: "bo" }) == "bo"
+  expect who_may_save(:asked("cy"), Item { ..asked, loaded_by: "cy" }) == ""
 
   already_loaded = Item { ..stove_of("bo"), loaded_by: "cy" }
   expect not is_allowed("bo", db => db.items.put(("lake", "2"), already_loaded))
 }
 
 test "an item's tick is cleared when it moves to another list to take home, and only then" {
-  loaded = Item { ..stove_of("bo"), handover: :asked("cy"), loaded_by: "bo" }
+  loaded = Item { ..stove_at(:asked("cy")), loaded_by: "bo" }
   var before = sample_state()
   before.items.put(("lake", "1"), loaded)
   (says_yes, is_cleared) = (each(true, false), each(true, false))
   stove = Item {
-    ..loaded,
-    handover: if says_yes { :agreed("cy") } else { :declined("cy") },
+    ..stove_at(if says_yes { :agreed("cy") } else { :declined("cy") }),
     loaded_by: if is_cleared { none } else { loaded.loaded_by },
   }
 
   expect is_allowed_from(before, "cy", db => db.items.put(("lake", "1"), stove))
     == (says_yes == is_cleared)
+}
+
+test "an item that an earlier release saved keeps its keeper, or its request, and its ticks" {
+  saved = ItemV1 {
+    need_id: "stove",
+    owner_id: "bo",
+    label: "Green",
+    is_packed: true,
+    loaded_by: "cy",
+  }
+
+  item = Item { need_id: "stove", owner_id: "bo", label: "Green", is_packed: true, loaded_by: "cy" }
+  expect Item.upgrade(ItemV1 { ..saved, handover: :agreed("cy") })
+    == Item { ..item, keeper_ids: ["cy"] }
+  expect Item.upgrade(ItemV1 { ..saved, handover: :asked("cy") })
+    == Item { ..item, next_handover: :asked("cy") }
 }

@@ -42,20 +42,35 @@ fn State.are_all_items_sound(self) -> Bool {
 }
 
 fn State.is_sound(self, trip_id: Str, item: Item) -> Bool {
-  handover_fits = match item.handover {
-    :asked(id) | :offered(id) | :agreed(id) => @can_hand_over(trip_id, item.owner_id, id)
+  next_fits = match item.next_handover {
+    :asked(id) | :offered(id) => @can_hand_over(trip_id, item.last_in_line(), id)
     :declined(id) => @campers.has((trip_id, id))
     :unplanned | :lapsed => true
   }
 
-  handover_fits and @campers.has((trip_id, item.owner_id)) and @needs.has((trip_id, item.need_id))
+  next_fits
+    and @does_line_fit(trip_id, item)
+    and @campers.has((trip_id, item.owner_id))
+    and @needs.has((trip_id, item.need_id))
+}
+
+fn State.does_line_fit(self, trip_id: Str, item: Item) -> Bool {
+  claim result == every step in 0..item.keeper_ids.size {
+    @can_hand_over(trip_id, item.in_line(step), item.keeper_ids[step])
+  }
+
+  for step, keeper_id in item.keeper_ids {
+    if not @can_hand_over(trip_id, item.in_line(step), keeper_id) { return false }
+  }
+
+  true
 }
 
 // This doesn't call `can_take_over_from`, or a mistake there would change the rule with the code.
-pub fn State.can_hand_over(self, trip_id: Str, owner_id: Str, keeper_id: Str) -> Bool {
-  @stay_of(trip_id, owner_id) is some(owner)
+pub fn State.can_hand_over(self, trip_id: Str, giver_id: Str, keeper_id: Str) -> Bool {
+  @stay_of(trip_id, giver_id) is some(giver)
     and @stay_of(trip_id, keeper_id) is some(keeper)
-    and keeper.arrives <= owner.leaves < keeper.leaves
+    and keeper.arrives <= giver.leaves < keeper.leaves
 }
 
 pub fn State.name_on_trip(self, trip_id: Str, user_id: Str) -> Text {

@@ -107,7 +107,7 @@ def check_gear_in_keepers_hands(organizer, others, trip, details):
 
     def held(items):
         return [{"item_id": it["id"], "keeper_id": keeper_id}
-                for it in items if it["is_in_keepers_hands"]]
+                for it in items if it["happened"]]
 
     gear = all_gear(organizer, trip)
     assert len(held(gear)) == 4900

@@ -13,7 +13,7 @@ import ./wording
 // What the organizer can do about another camper.
 pub view CamperMenu(trip_id: Text, camper: Camper, pledges: [Pledge]) {
   live decision = calls.deciding_on(camper)
-  live affected = pledges.filter(it => it.gear.is_owned_or_kept_by(camper.id))
+  live affected = pledges.filter(it => it.gear.has_passed_through(camper.id))
   live removal =
     calls.deciding_on(CamperRemoval { camper, held: custody.among(@affected.map(it => it.gear)) })
 

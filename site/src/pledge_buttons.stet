@@ -14,7 +14,7 @@ pub view PledgeButtons(plan: Plan, pledge: Pledge) {
   var is_asking = false
 
   fn call_off() {
-    if pledge.gear.handover is :agreed(_) {
+    if not pledge.gear.keepers.is_empty() {
       if not await dialog.confirm(
         "Call off this handover?",
         detail: wording.call_off_warning(pledge),

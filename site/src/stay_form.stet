@@ -39,8 +39,9 @@ view StayDialog(plan: Plan, on.close) {
 }
 
 view LapseWarning(plan: Plan, stay: Stay) {
-  live items =
-    plan.pledges.filter(it => it.gear.would_lapse(plan.me.id, stay)).map(it => it.full_title())
+  live items = plan.pledges
+    .filter(it => it.gear.first_upset(plan.me.id, stay) is some((_, :lapses)))
+    .map(it => it.full_title())
 
   if not @items.is_empty() {
     <p class="alert warning" role="status">
@@ -50,8 +51,11 @@ view LapseWarning(plan: Plan, stay: Stay) {
 }
 
 view AskAgainWarning(plan: Plan, stay: Stay) {
-  live requests =
-    plan.pledges.filter_map(it => (it.title, try it.gear.would_ask_again(plan.me.id, stay)))
+  live requests = plan.pledges.filter_map(it => {
+    (step, :is_asked_again) = try it.gear.first_upset(plan.me.id, stay) else return none
+    (it.title, copy it.gear.receiver(step))
+  })
+
   live keepers = Map.of(@requests, ((_, keeper)) => (keeper.id, keeper)).values()
 
   if not @requests.is_empty() {

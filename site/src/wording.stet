@@ -10,7 +10,7 @@ import ./dates
 
 // What to say under an item's name. If it's waiting for this camper's answer, that's the question.
 pub fn summary(pledge: Pledge) -> Text {
-  Gear { owner, handover, .. } = pledge.gear
+  Gear { owner, next_handover: handover, .. } = pledge.gear
   if pledge.awaits_my_answer() and handover.partner() is some(keeper) {
     proposal = if handover is :asked(_) { "{owner.name} asks you" } else { "{keeper.name} offers" }
     return "{proposal} to keep it from {dates.day(owner.stay.leaves)}, and take it home on {dates.day(keeper.stay.leaves)}."
@@ -24,7 +24,11 @@ pub fn arrangement(pledge: Pledge) -> Text {
   leaving = dates.day(gear.owner.stay.leaves)
   goes_home = "Goes home on {leaving}"
   goes_with_owner = "Goes home with {gear.owner.name} on {leaving}"
-  match gear.handover {
+  if gear.keepers.first() is some(keeper) {
+    return "{keeper.name} keeps it from {leaving} to {dates.day(keeper.stay.leaves)}."
+  }
+
+  match gear.next_handover {
     :unplanned => "{goes_home}."
     :asked(keeper) if pledge.is_too_late =>
       "{goes_with_owner}. {keeper.name} was asked to keep it, but it's too late to accept."
@@ -32,7 +36,6 @@ pub fn arrangement(pledge: Pledge) -> Text {
       "{goes_with_owner}. {keeper.name} offered to keep it, but it's too late to accept."
     :asked(keeper) => "{goes_home}, unless {keeper.name} agrees to keep it."
     :offered(keeper) => "{goes_home}, unless {gear.owner.name} accepts {keeper.name}'s offer."
-    :agreed(keeper) => "{keeper.name} keeps it from {leaving} to {dates.day(keeper.stay.leaves)}."
     :declined(keeper) => "{goes_home}. {keeper.name} can't keep it."
     :lapsed => "{goes_home}. Its handover is off, because someone's plans changed."
   }
@@ -45,7 +48,7 @@ pub fn keepers_duty(gear: Gear) -> Text {
 
 pub fn call_off_warning(pledge: Pledge) -> Text {
   owner = pledge.gear.owner.name
-  if pledge.gear.is_in_keepers_hands {
+  if pledge.gear.is_in_keepers_hands() {
     with_custody([pledge], "Call this off only if {owner} has it back, or never left it.")
   } else {
     "It will go home with {owner}, which may leave the camp short."
@@ -60,7 +63,8 @@ pub fn with_custody(affected: [Pledge], detail: Str) -> Text {
 // If the owner and the keeper share no night, they could miss each other.
 pub fn timing_warning(pledge: Pledge) -> Text? {
   gear = pledge.gear
-  keeper = try gear.handover.partner()
+  if gear.handover_count() == 0 { return none }
+  keeper = gear.receiver(0)
   if pledge.is_too_late or keeper.stay.arrives != gear.owner.stay.leaves { return none }
   "{keeper.name} arrives on the day that {gear.owner.name} leaves, so agree on a time."
 }
