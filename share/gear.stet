@@ -42,6 +42,8 @@ pub fn Gear.receiver(self, step: Int) -> read Camper {
   @keepers[step]
 }
 
+pub fn Gear.has_happened(self, step: Int) -> Bool { step < @happened }
+
 pub fn Gear.is_in_keepers_hands(self) -> Bool { @happened > 0 }
 
 pub fn Gear.in_hands_of(self) -> read Camper { @in_line(@happened) }

@@ -8,7 +8,7 @@ pub type Handover<Person> =
   | declined(Person)  // They said no, or backed out.
   | lapsed            // It was called off because someone's dates changed, or they left the trip.
 
-pub type Move = ask | offer | accept | call_off
+pub type Move = ask | offer | accept | call_off(step: Size)
 
 // Whoever is one answer away from being a keeper.
 pub fn Handover.partner<Person: Copy>(self) -> Person? {

@@ -47,7 +47,7 @@ pub fn Plan.pledges_for(self, need: Need) -> List<Pledge> {
 // Lists whoever stays longest first.
 pub fn Plan.possible_keepers(self, item: Gear) -> List<Camper> {
   @campers
-    .filter(it => it.stay.can_take_over_from(item.owner.stay))
+    .filter(it => it.stay.can_take_over_from(item.last_in_line().stay))
     .sorted_by(it => -it.stay.leaves.day_number())
 }
 

@@ -42,7 +42,7 @@ const opening: List<Turn> = [
   Turn { who: :cy, step: :on_handover(1, :ask(:di)) },
   Turn { who: :ann, step: :on_handover(2, :offer) },
   Turn { who: :di, step: :on_handover(3, :offer) },
-  Turn { who: :di, step: :on_handover(3, :call_off) },
+  Turn { who: :di, step: :on_handover(3, :call_off(0)) },
 ]
 
 test "the server agrees with a plain model of a trip" (turns: Turns) with scenarios {
@@ -50,8 +50,51 @@ test "the server agrees with a plain model of a trip" (turns: Turns) with scenar
   play(() => play_turns(turns))
 }
 
+// Bo's stove goes on to Di and Ann, and Cy's tent to Di, who asks Ann.
+const passing_on: List<Step> = [
+  :on_handover(0, :ask(:di)),
+  :on_handover(0, :accept),
+  :on_handover(0, :offer),
+  :on_handover(0, :accept),
+  :on_handover(1, :accept),
+  :on_handover(1, :ask(:ann)),
+  :on_item(0, :load(true)),
+]
+
+type HalfDays = Int where 0 <= it <= 6
+
+fn passed_on(half_days: Int) -> List<Turn> {
+  (passing_on + List.filled(half_days, Step.pause(:twelve_hours))).map(step => Turn {
+    who: :bo,
+    step,
+  })
+}
+
+test "they agree on a trip whose items are passed on" (half_days: HalfDays, turns: Turns)
+    with scenarios {
+  set_time_limit(5m)
+  play(() => play_turns(passed_on(half_days) + turns))
+}
+
+// By then none, one, two and all three of the stove's handovers have happened, and then the trip is
+// over. Each step is tried on what the one before it has left of the line.
+test "they agree on each way to end a handover, as a stove goes down its line" with scenarios {
+  set_time_limit(5m)
+  half_days = each(0, 1, 3, 5, 11)
+  steps: List<Step> = each(
+    [:on_handover(0, :call_off(2)), :on_handover(0, :call_off(1)), :on_handover(0, :call_off(0))],
+    [:on_handover(1, :call_off(1)), :on_handover(0, :call_off(1)), :on_trip(:drop_out)],
+    [:on_trip(:drop_out), :on_trip(:remove(:cy)), :on_handover(0, :call_off(0))],
+    [
+      :on_trip(:set_dates(Days { first: 1, nights: 2 }, 1)),
+      :on_trip(:set_dates(Days { first: 3, nights: 2 }, 1)),
+    ],
+  )
+  play(() => play_turns(passed_on(half_days) + steps.map(step => Turn { who: :di, step })))
+}
+
 const one_of_each_step: List<Step> = [
-  :on_handover(0, :call_off),
+  :on_handover(0, :call_off(0)),
   :on_handover(1, :accept),
   :on_handover(2, :accept),
   :on_handover(3, :ask(:ann)),
@@ -89,7 +132,7 @@ test "they agree on what can be done about gear in a keeper's hands once the tri
   var steps = List.filled(11, Step.pause(:twelve_hours))
   steps.extend([:on_item(0, :withdraw), :on_trip(:drop_out), :on_trip(:remove_need(:tent))])
   steps.push(
-    each(:on_trip(:remove_need(:stove)), :on_trip(:remove(:cy)), :on_handover(0, :call_off))
+    each(:on_trip(:remove_need(:stove)), :on_trip(:remove(:cy)), :on_handover(0, :call_off(0)))
   )
   steps.push(:on_trip(:drop_out))
   play(() => play_turns(steps.map(step => Turn { who: :bo, step })))
@@ -191,7 +234,7 @@ fn Camp.send_on_trip(self, model: Model, plan: Plan, client: TestClient, step: T
     }
     :drop_out => client.send(Server.campers.leave(@trip))
     :remove(other) => {
-      held = @held(model, it => other == it.owner or other == it.driver())
+      held = @held(model, it => model.have_had(it).has(other))
       removal = CamperRemoval { camper: @camper_in(plan, other), held }
       client.send(Server.campers.remove(@trip, Seen.of(removal)))
     }
@@ -219,8 +262,8 @@ fn Camp.held(self, model: Model, is_affected: fn(ModelItem) -> Bool) -> List<Cus
   plan = @plan(model.organizer)
   var held = List<Custody>()
   for at, item in model.items {
-    if model.is_with_keeper(item) and is_affected(item) {
-      keeper = @camper_in(plan, item.driver())
+    if model.have_had(item).last() is some(holder) and is_affected(item) {
+      keeper = @camper_in(plan, holder)
       held.push(Custody { item_id: plan.pledges[at].gear.id, keeper_id: keeper.id })
     }
   }
@@ -241,7 +284,7 @@ fn Camp.send_on_handover(self, seen: Seen<Gear>, client: TestClient, step: Hando
     :ask(keeper) => Server.keeping.ask(@trip, seen, @camper_in(@lake_plan, keeper).id)
     :offer => Server.keeping.offer(@trip, seen)
     :accept => Server.keeping.accept(@trip, seen)
-    :call_off => Server.keeping.call_off(@trip, seen)
+    :call_off(at) => Server.keeping.call_off(@trip, seen, at)
   })
 }
 
@@ -294,6 +337,7 @@ fn compare_plan(plan: Plan, model: Model, who: Who) {
     compare_pledge(pledge, item, model, who)
     expect list.bring.has(pledge) == (who == item.owner)
     expect list.take_home.has(pledge) == (who == item.driver())
+    expect list.leave_behind.has(pledge) == (item.line().has(who) and who != item.driver())
     expect plan.possible_keepers(pledge.gear).has(plan.me) == model.could_keep(who, item)
   }
 }
@@ -303,11 +347,13 @@ fn compare_pledge(pledge: Pledge, item: ModelItem, model: Model, who: Who) {
   expect pledge.is_packed == item.is_packed and pledge.is_loaded == (item.loaded_by == who)
   expect pledge.may_withdraw == (who == item.owner and not model.is_over())
   expect pledge.gear.is_in_keepers_hands() == model.is_with_keeper(item)
+  expect who_is(pledge.gear.in_hands_of()) == (model.have_had(item).last() else item.owner)
   can_be_accepted = Who.all.any(anyone => model.allows_move(anyone, item, :accept))
-  expect pledge.is_too_late == (item.handover is :asked(_) | :offered(_) and not can_be_accepted)
-  expect pledge.moves == Move.all.filter(move => model.allows_move(who, item, move))
-  expect item.handover == match pledge.gear.next_handover {
-    :unplanned if pledge.gear.keepers is [keeper] => :agreed(who_is(keeper))
+  expect pledge.is_too_late == (item.next is :asked(_) | :offered(_) and not can_be_accepted)
+  moves: List<Move> = [:ask, :offer, :accept, :call_off(0), :call_off(1), :call_off(2)]
+  expect pledge.moves == moves.filter(move => model.allows_move(who, item, move))
+  expect pledge.gear.keepers.map(it => who_is(it)) == item.keepers
+  expect item.next == match pledge.gear.next_handover {
     :unplanned => :unplanned
     :asked(camper) => :asked(who_is(camper))
     :offered(camper) => :offered(who_is(camper))

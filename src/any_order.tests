@@ -10,7 +10,15 @@ import ./main { play }
 
 type Who = ann | bo | cy
 type Day = Int where 2 <= it <= 5
-type Step = ask(Who) | offer | accept | call_off | set_dates(Day, Day) | cy_drops_out_and_rejoins
+type Place = Int where 0 <= it <= 2
+
+type Step =
+  | ask(Who)
+  | offer
+  | accept
+  | call_off(Place)
+  | set_dates(Day, Day)
+  | cy_drops_out_and_rejoins
 
 test "the plan offers just the moves that work, and a keeper has always said yes" (
   steps: List<(Who, Step)>,
@@ -23,14 +31,18 @@ test "the plan offers just the moves that work, and a keeper has always said yes
       camper = client(lake, who)
       has_worked = take_step(lake, stove, camper, step)
       Gear { owner, keepers, next_handover, .. } = lake.seen(stove).value
-      if has_worked and step is :offer | :accept {
-        willing_from[lake.plan(camper).me.id] = owner.stay.leaves
+      (line, me) = ([owner] + keepers, lake.plan(camper).me)
+      if has_worked and step is :offer { willing_from[me.id] = line[line.size - 1].stay.leaves }
+      if has_worked and step is :accept and keepers.last() == me {
+        willing_from[me.id] = line[line.size - 2].stay.leaves
       }
 
-      if keepers.is_empty() and next_handover.partner() is none { willing_from = Map() }
-      if keepers.first() is some(keeper) {
-        expect willing_from.get(keeper.id) is some(day) and day <= owner.stay.leaves
-        expect keeper.stay.arrives <= owner.stay.leaves < keeper.stay.leaves
+      willing_from.retain(
+        (id, _) => keepers.any(it => it.id == id) or next_handover.partner()?.id == id
+      )
+      for at, keeper in keepers {
+        expect willing_from.get(keeper.id) is some(day) and day <= line[at].stay.leaves
+        expect keeper.stay.arrives <= line[at].stay.leaves < keeper.stay.leaves
       }
     }
   })
@@ -64,7 +76,7 @@ fn is_offered(lake: Group, camper: TestClient, step: Step) -> Bool {
       and plan.possible_keepers(pledge.gear).has(lake.plan(client(lake, keeper)).me)
     :offer => pledge.moves.has(:offer)
     :accept => pledge.moves.has(:accept)
-    :call_off => pledge.moves.has(:call_off)
+    :call_off(at) => pledge.moves.has(:call_off(at))
     :set_dates(_, _) | :cy_drops_out_and_rejoins => true
   }
 }
@@ -74,7 +86,7 @@ fn send_step(lake: Group, stove: Str, camper: TestClient, step: Step) {
     :ask(keeper) => lake.ask(camper, stove, client(lake, keeper))
     :offer => lake.offer(camper, stove)
     :accept => lake.accept(camper, stove)
-    :call_off => lake.call_off(camper, stove)
+    :call_off(at) => lake.call_off(camper, stove, step: at)
     :set_dates(one, other) => lake.change_stay(camper, days(min(one, other), max(one, other) + 1))
     :cy_drops_out_and_rejoins => {
       lake.cy.send(Server.campers.leave(lake.trip))

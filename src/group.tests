@@ -47,7 +47,7 @@ pub fn skip_to_july(day: Int, time: Duration) {
   move_clock(Duration.from_ms((july(day).start_of_day() + time).ms() - checkpoint().at))
 }
 
-fn signed_in(name: Str) -> TestClient {
+pub fn signed_in(name: Str) -> TestClient {
   signing_in = Server.account.sign_in("{name}@example.com", "a-password")
   as_user(name).with_login(anonymous().post_call(signing_in))
 }
@@ -116,11 +116,11 @@ pub fn Group.accept(self, camper: TestClient, item_id: Str) {
   camper.send(Server.keeping.accept(@trip, @seen(item_id)))
 }
 
-pub fn Group.call_off(self, camper: TestClient, item_id: Str) {
-  camper.send(Server.keeping.call_off(@trip, @seen(item_id)))
+pub fn Group.call_off(self, camper: TestClient, item_id: Str, step: Int = 0) {
+  camper.send(Server.keeping.call_off(@trip, @seen(item_id), step))
 }
 
-pub fn Group.hand_over(self, owner: TestClient, item_id: Str, keeper: TestClient) {
-  @ask(owner, item_id, keeper)
+pub fn Group.hand_over(self, giver: TestClient, item_id: Str, keeper: TestClient) {
+  @ask(giver, item_id, keeper)
   @accept(keeper, item_id)
 }

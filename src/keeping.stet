@@ -1,5 +1,5 @@
-// Leaving an item with someone who stays longer. Its owner asks or they offer, and the other
-// accepts.
+// Leaving an item with someone who stays longer. The last person in its line asks or they offer,
+// and the other accepts.
 import calls { Seen }
 import server/backend { Tx }
 import ../share/gear { Gear }
@@ -31,22 +31,18 @@ export mutation accept(edit db: State, edit tx: Tx, trip_id: Text, seen: Seen<Ge
   db.items.put((trip_id, gear.id), viewer.item(db, gear.id).with_keeper(keeper.id))
 }
 
-// Either side can say no, take back what they've said, or end an agreement. A keeper may give an
-// item back after the trip, so that can be called off at any time.
-export mutation call_off(edit db: State, edit tx: Tx, trip_id: Text, seen: Seen<Gear>) {
+// Either side can say no, take back what they've said, or end an agreement, and the item's owner
+// can call it off too. A keeper may give an item back after the trip, so a handover that has
+// happened can be called off at any time.
+export mutation call_off(edit db: State, edit tx: Tx, trip_id: Text, seen: Seen<Gear>, step: Size) {
   viewer = access.editor(db, tx, trip_id)
-  if not viewer.gear(db, seen.value.id, tx.now).is_in_keepers_hands() {
+  if not viewer.gear(db, seen.value.id, tx.now).has_happened(step) {
     viewer.check_trip_is_not_over(tx.now)
   }
 
-  gear = gear_to_move(db, viewer, seen, :call_off, tx.now)
-  save(
-    edit db,
-    viewer,
-    gear.id,
-    0,
-    if viewer.id == gear.owner.id { :unplanned } else { :declined(viewer.id) },
-  )
+  gear = gear_to_move(db, viewer, seen, :call_off(step), tx.now)
+  is_receiver = viewer.id == gear.receiver(step).id
+  save(edit db, viewer, gear.id, step, if is_receiver { :declined(viewer.id) } else { :unplanned })
 }
 
 // The move is tested first, since its refusal says more than that something has changed.

@@ -42,14 +42,14 @@ test "an offer waits for the owner" with scenarios {
   })
 }
 
-test "a second keeper has to wait until the first is called off" with scenarios {
+test "an owner has to call their keeper off before asking someone else" with scenarios {
   play(() => {
     (lake, stove) = with_stove()
     lake.hand_over(lake.bo, stove, lake.cy)
-    expect lake.ask(lake.bo, stove, lake.ann) fails e and e.message == "Cy is already keeping it."
-    expect lake.offer(lake.ann, stove) fails e and e.message == "Cy is already keeping it."
+    expect lake.ask(lake.bo, stove, lake.ann) fails e
+      and e.message == "Cy is its last keeper, so only they can ask someone else."
     expect lake.call_off(lake.ann, stove) fails e
-      and e.message == "Only the two people in a handover can call it off."
+      and e.message == "Only the two people in a handover can call it off, or the item's owner."
 
     lake.call_off(each(lake.bo, lake.cy), stove)
     lake.hand_over(lake.bo, stove, lake.ann)

@@ -1,6 +1,6 @@
 // A plain model of one trip, written from NOTES.md. It calls none of the server's code, so that a
 // mistake there isn't made here too. against_model.tests compares the two.
-import ../share/handover { Move }
+import ../share/handover { Handover, Move }
 
 pub type Who = ann | bo | cy | di
 pub type Kind = stove | tent | kayak
@@ -25,7 +25,8 @@ pub type TripStep =
   | remove_need(Kind)
 
 pub type ItemStep = withdraw | pack(Bool) | load(Bool)
-pub type HandoverStep = ask(Who) | offer | accept | call_off
+pub type Place = Int where 0 <= it <= 2  // a giver's, in a line
+pub type HandoverStep = ask(Who) | offer | accept | call_off(Place)
 pub type Pause = twelve_hours | restart
 
 // Each of these is drawn about as often. A number picks an item.
@@ -38,12 +39,11 @@ pub type Step =
 
 pub data ModelCamper { days: Days, party: Party }
 
-pub type Stage = unplanned | asked(Who) | offered(Who) | agreed(Who) | declined(Who) | lapsed
-
 pub data ModelItem {
   kind: Kind,
   owner: Who,
-  handover: Stage = :unplanned,
+  keepers: List<Who> = [],
+  next: Handover<Who> = :unplanned,
   is_packed: Bool = false,
   loaded_by: Who? = none,
 }
@@ -98,9 +98,7 @@ pub fn Model.position(self, number: u8) -> Int { Int(number) % max(@items.size, 
 fn Model.allows_on_trip(self, who: Who, step: TripStep) -> Bool {
   (is_camper, is_organizer) = (@campers.has(who), who == @organizer)
   match step {
-    :drop_out => is_camper
-      and not is_organizer
-      and not @items.any(it => @is_with_keeper(it) and (who == it.owner or who == it.driver()))
+    :drop_out => is_camper and not is_organizer and not @items.any(it => @have_had(it).has(who))
     :remove(other) => is_organizer and other != who and @campers.has(other)
     :make_organizer(other) => is_organizer and @campers.has(other)
     :move_trip(days) => is_organizer and (days == @days or not @has_passed(days.last()))
@@ -153,30 +151,43 @@ fn Model.allows_on_handover(self, who: Who, item: ModelItem, step: HandoverStep)
     :ask(keeper) => @allows_move(who, item, :ask) and @could_keep(keeper, item)
     :offer => @allows_move(who, item, :offer)
     :accept => @allows_move(who, item, :accept)
-    :call_off => @allows_move(who, item, :call_off)
+    :call_off(at) => @allows_move(who, item, :call_off(at))
   }
 }
 
 fn ModelItem.apply(edit self, who: Who, step: HandoverStep) {
-  @handover = match step {
-    :ask(keeper) => :asked(keeper)
-    :offer => :offered(who)
-    :accept => :agreed(@lined_up() else panic("nobody is lined up"))
-    :call_off => if who == @owner { :unplanned } else { :declined(who) }
+  match step {
+    :ask(keeper) => @next = :asked(keeper)
+    :offer => @next = :offered(who)
+    :accept => {
+      @keepers = @lined_up()[1..]
+      @next = :unplanned
+    }
+    :call_off(at) => @cut(at, if who == @lined_up()[at + 1] { :declined(who) } else { :unplanned })
   }
 }
 
+// The handover from this place ends or becomes a request, and all the later ones go.
+fn ModelItem.cut(edit self, at: Int, next: Handover<Who>) {
+  @keepers.truncate(at)
+  @next = next
+}
+
 pub fn Model.allows_move(self, who: Who, item: ModelItem, move: Move) -> Bool {
-  (is_owner, is_free) = (who == item.owner, item.lined_up() is none)
+  (is_last, is_free) = (who == item.driver(), item.lined_up() == item.line())
   match move {
-    :call_off if @is_with_keeper(item) => is_owner or who == item.driver()
-    _ if @is_over() => false
-    :call_off => not is_free and (is_owner or item.lined_up() == who)
-    _ if @has_left(item.owner) => false
-    :ask => is_free and is_owner
+    :call_off(at) => @allows_call_off(who, item, at)
+    _ if @is_over() or @has_left(item.driver()) => false
+    :ask => is_free and is_last
     :offer => is_free and @could_keep(who, item)
-    :accept => item.handover == :asked(who) or (is_owner and item.handover is :offered(_))
+    :accept => item.next == :asked(who) or (is_last and item.next is :offered(_))
   }
+}
+
+fn Model.allows_call_off(self, who: Who, item: ModelItem, at: Int) -> Bool {
+  pair = item.lined_up().slice(at, at + 2) else return false
+  if @is_over() and not @has_happened(item, at) { return false }
+  who == item.owner or (pair.has(who) and not @has_happened(item, at + 1))
 }
 
 pub fn Model.may_pledge(self, who: Who) -> Bool {
@@ -185,28 +196,44 @@ pub fn Model.may_pledge(self, who: Who) -> Bool {
 
 pub fn Model.is_over(self) -> Bool { @has_passed(@days.last()) }
 
-pub fn Model.could_keep(self, who: Who, item: ModelItem) -> Bool {
-  keeper = @campers.get(who) else return false
-  owner = @campers.get(item.owner) else panic("an item's owner is on the trip")
-  keeper.days.first <= owner.days.last() < keeper.days.last()
+pub fn Model.could_keep(self, who: Who, item: ModelItem) -> Bool { @fit(item.driver(), who) }
+
+fn Model.fit(self, giver: Who, who: Who) -> Bool {
+  @campers.get(who) is some(keeper) and keeper.days.first <= @last_day(giver) < keeper.days.last()
 }
+
+fn Model.last_day(self, who: Who) -> Int {
+  @campers.get(who)?.days.last() else panic("everyone in a line is on the trip")
+}
+
+pub fn ModelItem.line(self) -> List<Who> { [@owner] + @keepers }
 
 // Who takes it home.
-pub fn ModelItem.driver(self) -> Who {
-  if @handover is :agreed(keeper) { keeper } else { @owner }
-}
+pub fn ModelItem.driver(self) -> Who { @keepers.last() else @owner }
 
-fn ModelItem.lined_up(self) -> Who? {
-  if @handover is :asked(who) | :offered(who) | :agreed(who) { who } else { none }
+// The line, and anyone who has been asked or has offered.
+fn ModelItem.lined_up(self) -> List<Who> {
+  if @next is :asked(who) | :offered(who) { @line() + [who] } else { @line() }
 }
 
 // The last time zone is twelve hours behind UTC.
 fn Model.has_passed(self, day: Int) -> Bool { @hour >= day * 24 + 12 }
 
-// From 10:00 UTC on the day before its owner leaves.
-pub fn Model.is_with_keeper(self, item: ModelItem) -> Bool {
-  owner = @campers.get(item.owner) else panic("an item's owner is on the trip")
-  item.handover is :agreed(_) and @hour >= (owner.days.last() - 2) * 24 + 10
+// From 10:00 UTC on the day before its giver leaves.
+fn Model.has_happened(self, item: ModelItem, at: Int) -> Bool {
+  at < item.keepers.size and @hour >= (@last_day(item.line()[at]) - 2) * 24 + 10
+}
+
+pub fn Model.is_with_keeper(self, item: ModelItem) -> Bool { @has_happened(item, 0) }
+
+// Everyone in the handovers that have happened. The last of them has the item.
+pub fn Model.have_had(self, item: ModelItem) -> List<Who> {
+  var people = List<Who>()
+  for at in 0..item.keepers.size {
+    if @has_happened(item, at) { people = item.line()[..at + 2] }
+  }
+
+  people
 }
 
 fn Model.has_left(self, who: Who) -> Bool {
@@ -220,12 +247,16 @@ fn Model.has_days(self, days: Days) -> Bool {
 fn Model.set_dates(edit self, who: Who, camper: ModelCamper) {
   leaves_earlier = @campers.get(who) is some(was) and camper.days.last() < was.days.last()
   @campers[who] = camper
-  for at, item in copy @items {
-    keeper = item.lined_up() else continue
-    if not @could_keep(keeper, item) {
-      @items[at].handover = :lapsed
-    } else if leaves_earlier and item.owner == who {
-      @items[at].handover = :asked(keeper)
+  for number, item in copy @items {
+    people = item.lined_up()
+
+    // An earlier handover comes later here, since it outweighs those that follow it.
+    for at in reverse 0..people.size - 1 {
+      if not @fit(people[at], people[at + 1]) {
+        @items[number].cut(at, :lapsed)
+      } else if leaves_earlier and people[at] == who {
+        @items[number].cut(at, :asked(people[at + 1]))
+      }
     }
   }
 }
@@ -234,7 +265,7 @@ fn Model.take_off(edit self, who: Who) {
   _ = @campers.swap_remove(who)
   @items.retain(item => item.owner != who)
   for edit item in @items {
-    if item.lined_up() == who { item.handover = :lapsed }
-    if item.handover == :declined(who) { item.handover = :unplanned }
+    if item.lined_up().find(who) is some(at) { item.cut(at - 1, :lapsed) }
+    if item.next == :declined(who) { item.next = :unplanned }
   }
 }

@@ -1,4 +1,4 @@
-// Who may do what about an item's handover. The plan asks this too, so the page offers only what
+// Who may do what about an item's handovers. The plan asks this too, so the page offers only what
 // the server would allow.
 import ../share/camper { Camper }
 import ../share/gear { Gear }
@@ -9,51 +9,50 @@ import ./calendar
 pub fn refusal(gear: Gear, camper: Camper, move: Move, now: Moment) -> Text? {
   claim (result is none) == may_move(gear, camper, move, now)
 
-  // A late yes would have the chart count something that has really gone home. But a handover
-  // that never happened can still be called off, which puts the chart right.
-  if move is not :call_off and calendar.has_passed(gear.owner.stay.leaves, now) {
-    return "It's too late for that, since {gear.owner.name} has already left the camp."
-  }
-
-  is_owner = camper.id == gear.owner.id
+  giver = gear.last_in_line()
   match move {
-    :ask if is_owner => why_taken(gear)
-    :ask => "Only its owner can ask someone to keep it."
+    :call_off(step) => why_not_call_off(gear, camper, step)
+    // A late yes would have the chart count something that has really gone home. But a handover
+    // can still be called off, which puts the chart right if the item never changed hands.
+    _ if calendar.has_passed(giver.stay.leaves, now) =>
+      "It's too late for that, since {giver.name} has already left the camp."
+    :ask if camper.id == giver.id => why_taken(gear)
+    :ask if gear.keepers.is_empty() => "Only its owner can ask someone to keep it."
+    :ask => "{giver.name} is its last keeper, so only they can ask someone else."
     :offer => if why_taken(gear) is some(reason) { reason } else { why_unfit(gear, camper) }
     :accept => why_not_accept(gear, camper)
-    :call_off if gear.handover_count() == 0 => "That has already been called off."
-    :call_off if is_owner or gear.receiver(0).id == camper.id => none
-    :call_off => "Only the two people in a handover can call it off."
   }
 }
 
 spec fn may_move(gear: Gear, camper: Camper, move: Move, now: Moment) -> Bool {
-  (is_owner, leaving_day) = (camper.id == gear.owner.id, gear.owner.stay.leaves)
-  if gear.keepers.first() is some(keeper) {
-    return move is :call_off and (is_owner or camper.id == keeper.id)
-  }
-
+  (last, is_owner) = (gear.keepers.last() else gear.owner, camper.id == gear.owner.id)
   match (move, gear.next_handover) {
-    (:call_off, :asked(keeper) | :offered(keeper)) => is_owner or camper.id == keeper.id
-    _ if calendar.has_passed(leaving_day, now) => false
-    (:ask, :unplanned | :declined(_) | :lapsed) => is_owner
+    (:call_off(step), _) if step < gear.keepers.size => {
+      is_in_it =
+        camper.id == gear.keepers[step].id or (step > 0 and camper.id == gear.keepers[step - 1].id)
+      is_owner or (is_in_it and gear.happened <= step + 1)
+    }
+    (:call_off(step), :asked(keeper) | :offered(keeper)) =>
+      step == gear.keepers.size and (is_owner or camper.id == last.id or camper.id == keeper.id)
+    _ if calendar.has_passed(last.stay.leaves, now) => false
+    (:ask, :unplanned | :declined(_) | :lapsed) => camper.id == last.id
     (:offer, :unplanned | :declined(_) | :lapsed) =>
-      not is_owner and camper.stay.arrives <= leaving_day < camper.stay.leaves
+      not is_owner and camper.stay.arrives <= last.stay.leaves < camper.stay.leaves
     (:accept, :asked(keeper)) => camper.id == keeper.id
-    (:accept, :offered(_)) => is_owner
+    (:accept, :offered(_)) => camper.id == last.id
     else => false
   }
 }
 
-// Returns why this camper can't be the item's keeper, or none if they can.
+// Returns why this camper can't be the item's next keeper, or none if they can.
 pub fn why_unfit(gear: Gear, keeper: Camper) -> Text? {
+  giver = gear.last_in_line()
   if keeper.id == gear.owner.id { return "An item's keeper can't be its owner." }
-  if keeper.stay.can_take_over_from(gear.owner.stay) { return none }
-  "A keeper has to be there on the day that {gear.owner.name} leaves, and stay longer."
+  if keeper.stay.can_take_over_from(giver.stay) { return none }
+  "A keeper has to be there on the day that {giver.name} leaves, and stay longer."
 }
 
 fn why_taken(gear: Gear) -> Text? {
-  if gear.keepers.first() is some(keeper) { return "{keeper.name} is already keeping it." }
   match gear.next_handover {
     :asked(keeper) => "{keeper.name} has already been asked to keep it."
     :offered(keeper) => "{keeper.name} has already offered to keep it."
@@ -62,12 +61,22 @@ fn why_taken(gear: Gear) -> Text? {
 }
 
 fn why_not_accept(gear: Gear, camper: Camper) -> Text? {
-  if not gear.keepers.is_empty() { return why_taken(gear) }
   answerer = match gear.next_handover {
     :asked(keeper) => keeper
-    :offered(_) => gear.owner
+    :offered(_) => gear.last_in_line()
     :unplanned | :declined(_) | :lapsed => return "That's no longer waiting for an answer."
   }
 
   if camper.id == answerer.id { none } else { "Only {answerer.name} can accept that." }
+}
+
+fn why_not_call_off(gear: Gear, camper: Camper, step: Size) -> Text? {
+  if step >= gear.handover_count() { return "That has already been called off." }
+  if camper.id == gear.owner.id { return none }
+  if camper.id != gear.in_line(step).id and camper.id != gear.receiver(step).id {
+    return "Only the two people in a handover can call it off, or the item's owner."
+  }
+
+  if not gear.has_happened(step + 1) { return none }
+  "It has since been passed on to {gear.in_hands_of().name}, so only {gear.owner.name} can call that off."
 }

@@ -1,8 +1,9 @@
 // What campers read: the list of their trips, and each trip's plan.
 import server/backend { Now, User }
+import ../share/camper { Camper }
 import ../share/chart { Chart }
 import ../share/coverage { Coverage }
-import ../share/gear { with_titles }
+import ../share/gear { Gear, with_titles }
 import ../share/handover { Move }
 import ../share/plan { Plan, Pledge }
 import ../share/trip_details { TripDetails }
@@ -48,18 +49,26 @@ pub fn pledges_for(db: State, viewer: Viewer, now: Moment) -> List<Pledge> {
   (me, is_over) = (viewer.me(db), viewer.is_trip_over(now))
   with_titles(viewer.all_gear(db, now)).map(((gear, title)) => {
     item = viewer.item(db, gear.id)
-    is_settled = is_over and not gear.is_in_keepers_hands()
     Pledge {
       gear,
       title,
       may_withdraw: not is_over and item.owner_id == me.id,
-      moves: Move.all.filter(move => not is_settled and moves.refusal(gear, me, move, now) is none),
+      moves: allowed_moves(gear, me, is_over, now),
       is_too_late: gear.next_handover is :asked(_) | :offered(_)
         and (is_over or calendar.has_passed(gear.last_in_line().stay.leaves, now)),
       is_packed: item.is_packed,
       is_loaded: item.loaded_by == me.id,
     }
   })
+}
+
+fn allowed_moves(gear: Gear, me: Camper, is_over: Bool, now: Moment) -> List<Move> {
+  var tried: List<Move> = if is_over { [] } else { [:ask, :offer, :accept] }
+  for step in 0..gear.handover_count() {
+    if not is_over or gear.has_happened(step) { tried.push(:call_off(step)) }
+  }
+
+  tried.filter(move => moves.refusal(gear, me, move, now) is none)
 }
 
 pub data TripSummary {

@@ -320,3 +320,59 @@ test "an item that an earlier release saved keeps its keeper, or its request, an
   expect Item.upgrade(ItemV1 { ..saved, handover: :asked("cy") })
     == Item { ..item, next_handover: :asked("cy") }
 }
+
+fn stove_with(keeper_ids: [Text], next_handover: Handover<Text> = :unplanned) -> Item {
+  Item { ..stove_of("bo"), keeper_ids, next_handover }
+}
+
+// Bo leaves on the 4th, and Cy, Di and Ann each a day later than the one before.
+fn with_line(stove: Item) -> State {
+  var sample = sample_state()
+  for (id, leaves) in [("cy", 5), ("di", 6), ("ann", 7)] { put_camper(edit sample, id, 2, leaves) }
+  sample.items.put(("lake", "1"), stove)
+  sample
+}
+
+fn who_may_change(was: Item, stove: Item, now: Moment = Moment.epoch()) -> Text {
+  ["ann", "bo", "cy", "di"]
+    .filter(
+      id => broken_at(now, with_line(was), id, db => db.items.put(("lake", "1"), stove)) is none
+    )
+    .join(" ")
+}
+
+test "a line only grows at its end, when its last person and the next agree" {
+  (kept, passed_on) = (stove_with(["cy"]), stove_with(["cy", "di"]))
+  (asked, offered) = (stove_with(["cy"], :asked("di")), stove_with(["cy"], :offered("di")))
+  expect who_may_change(kept, asked) == "cy" and who_may_change(asked, passed_on) == "di"
+  expect who_may_change(kept, offered) == "di" and who_may_change(offered, passed_on) == "cy"
+  expect who_may_change(kept, passed_on) == ""
+
+  // Nobody is skipped or slipped in, and an offer to one giver isn't an offer to another.
+  expect who_may_change(each(asked, offered, passed_on), stove_with(["di"])) == ""
+  expect who_may_change(stove_with(["di"]), passed_on) == ""
+  expect who_may_change(offered, stove_with([], :offered("di"))) == ""
+  expect who_may_change(asked, stove_with(["cy", "di", "ann"])) == ""
+}
+
+test "a later handover is called off by its two people or the owner, and takes the rest with it" {
+  was = each(stove_with(["cy", "di", "ann"]), stove_with(["cy"], :asked("di")))
+  expect who_may_change(was, stove_with(["cy"])) == "bo cy"
+  expect who_may_change(was, stove_with(["cy"], :declined("di"))) == "di"
+  expect who_may_change(was, stove_with(["cy"], each(:lapsed, :declined("ann"), :asked("ann"))))
+    == ""
+  expect who_may_change(was, stove_with([])) == "bo"
+}
+
+test "a later keeper is there when their own giver leaves, and from no earlier than they agreed" {
+  before = with_line(each(stove_with(["cy", "di"]), stove_with(["cy"], :offered("di"))))
+  expect is_allowed_from(before, "di", db => put_camper(edit db, "di", 5, 6))
+  expect not is_allowed_from(before, "di", db => put_camper(edit db, "di", each(2, 4), 5))
+  expect not is_allowed_from(before, "di", db => put_camper(edit db, "di", 6, 7))
+
+  var later = copy before
+  put_camper(edit later, "di", 2, 7)
+  put_camper(edit later, "cy", 2, 6)
+  expect broken_from(later, "cy", db => put_camper(edit db, "cy", 2, 5))
+    == "nobody keeps an item from an earlier day than they agreed to"
+}

@@ -13,8 +13,8 @@ pub view PledgeButtons(plan: Plan, pledge: Pledge) {
   live item = pledge.full_title()
   var is_asking = false
 
-  fn call_off() {
-    if not pledge.gear.keepers.is_empty() {
+  fn call_off(step: Size) {
+    if step < pledge.gear.keepers.size {
       if not await dialog.confirm(
         "Call off this handover?",
         detail: wording.call_off_warning(pledge),
@@ -24,7 +24,7 @@ pub view PledgeButtons(plan: Plan, pledge: Pledge) {
       }
     }
 
-    await Server.keeping.call_off(plan.trip_id, @decision.seen)
+    await Server.keeping.call_off(plan.trip_id, @decision.seen, step)
   }
 
   fn withdraw() {
@@ -51,10 +51,10 @@ pub view PledgeButtons(plan: Plan, pledge: Pledge) {
           class="primary"
           on.click={await Server.keeping.accept(plan.trip_id, @decision.seen)}
         />
-        :call_off => <ItemButton
+        :call_off(step) => <ItemButton
           label={if pledge.awaits_my_answer() { "Say no" } else { "Call off" }}
           item={@item}
-          on.click={await call_off()}
+          on.click={await call_off(step)}
         />
       }
     }
