@@ -8,7 +8,7 @@ import ./main { play }
 import ./needs { Removal }
 import ./trips { lake_trip }
 
-fn squares(tab: BrowserTab, need: Str, kind: Str = ".square") -> List<Text> {
+pub fn squares(tab: BrowserTab, need: Str, kind: Str = ".square") -> List<Text> {
   tab.texts(css("button{kind}[aria-label^={need}]"))
 }
 

@@ -20,7 +20,7 @@ test "an item moves to its keeper's list to take home when they accept" with sce
     cy.click("Accept: Bo's Stove")
     expect cy.texts(css(".take-home strong")) == ["Bo's Stove"]
       and cy.count(css(".bring strong")) == 0
-    expect cy.is_visible("Get it from Bo by Sun Jul 4, and give it back after the trip.")
+    expect cy.is_visible("Get it from Bo by Sun Jul 4, and give it back to Bo after the trip.")
     expect cy.is_visible("Bring on Sat Jul 3") and cy.is_visible("Take home on Mon Jul 5")
     expect cy.count(css("nav .badge")) == 0
 

@@ -4,14 +4,17 @@ import ../../src/keeping
 import ./dates
 import ./forms { FormButtons, FormDialog }
 
-// Where an owner chooses whom to ask.
+// Where the last person in an item's line chooses whom to ask.
 pub view KeeperDialog(plan: Plan, pledge: Pledge, on.close) {
   live decision = calls.deciding_on(pledge.gear)
-  live leaving = pledge.gear.owner.stay.leaves
+  live leaving = pledge.gear.last_in_line().stay.leaves
+  live is_own = pledge.gear.owner.id == plan.me.id
+  live item = if @is_own { "your {pledge.title}" } else { pledge.full_title() }
+  live owner = if @is_own { "you" } else { pledge.gear.owner.name }
 
-  <FormDialog title="Who could keep your {pledge.title}?" on.close={on.close()}>
+  <FormDialog title="Who could keep {@item}?" on.close={on.close()}>
     <p class="muted">
-      "You leave on {dates.day(@leaving)}. If they accept, it stays at the camp until they go, and they take it home for you."
+      "You leave on {dates.day(@leaving)}. If they accept, it stays at the camp until they go, and they take it home for {@owner}."
     </p>
     <form
       on.submit={

@@ -50,6 +50,7 @@ view BringList(plan: Plan, pledges: [Pledge]) {
         <li class="pledge">
           <Tick
             title={pledge.title}
+            plan={plan}
             pledge={pledge}
             detail={wording.arrangement(pledge)}
             aria-label="Packed: {pledge.title}"
@@ -79,9 +80,7 @@ view LeavingList(plan: Plan, list: PackingList) {
     if not list.leave_behind.is_empty() {
       <h3 class="second"><Icon name={icons.handshake}/>"Hand over before you go"</h3>
       <ul class="pledges leave-behind">
-        for pledge in list.leave_behind key pledge.gear.id {
-          <li><strong>{pledge.title}</strong> " to {pledge.gear.carrier().name}"</li>
-        }
+        for pledge in list.leave_behind key pledge.gear.id { <HandOverRow plan={plan} pledge={pledge}/> }
       </ul>
     }
   </div>
@@ -95,17 +94,45 @@ view TakeHomeRow(plan: Plan, pledge: Pledge) {
     title = if @is_own { pledge.title } else { pledge.full_title() }
     <Tick
       title={title}
+      plan={plan}
       pledge={pledge}
-      detail={if @is_own { "" } else { wording.keepers_duty(pledge.gear) }}
+      detail={if @is_own { "" } else { wording.keepers_duty(pledge, pledge.gear.keepers.size) }}
       aria-label="Loaded: {title}"
       checked={Server.packing.set_loaded.pending_for(@id)?.is_loaded else pledge.is_loaded}
       on.change={Server.packing.set_loaded(@id, plan.trip_id, checked)}
     />
-    if not @is_own { <PledgeButtons plan={plan} pledge={pledge}/> }
+    if not @is_own and not pledge.awaits_my_answer() { <PledgeButtons plan={plan} pledge={pledge}/> }
   </li>
 }
 
-view Tick(title: Str, pledge: Pledge, detail: Str, ...input) {
+// An owner has the details and the buttons on their list to bring.
+view HandOverRow(plan: Plan, pledge: Pledge) {
+  place = pledge.gear.place_of(plan.me.id) else return
+  next = pledge.gear.receiver(place).name
+  if place == 0 {
+    <li class="pledge"><span><strong>{pledge.title}</strong> " to {next}"</span></li>
+  } else {
+    <li class="pledge">
+      <div class="words">
+        <span class="row">
+          <span><strong>{pledge.full_title()}</strong> " to {next}"</span>
+          <span class="muted">{pledge.gear.label}</span>
+        </span>
+        <small class="muted">{wording.keepers_duty(pledge, place)}</small>
+        <TimingWarning plan={plan} pledge={pledge}/>
+      </div>
+      <PledgeButtons plan={plan} pledge={pledge}/>
+    </li>
+  }
+}
+
+view TimingWarning(plan: Plan, pledge: Pledge) {
+  if wording.timing_warning(pledge, only_for: plan.me.id) is some(warning) {
+    <small class="warning">{warning}</small>
+  }
+}
+
+view Tick(title: Str, plan: Plan, pledge: Pledge, detail: Str, ...input) {
   <label class="tick">
     <input type="checkbox" .../>
     <span class="words">
@@ -113,9 +140,7 @@ view Tick(title: Str, pledge: Pledge, detail: Str, ...input) {
         <strong>{title}</strong> <span class="muted">{pledge.gear.label}</span>
       </span>
       <small class="muted">{detail}</small>
-      if wording.timing_warning(pledge) is some(warning) {
-        <small class="warning">{warning}</small>
-      }
+      <TimingWarning plan={plan} pledge={pledge}/>
     </span>
   </label>
 }

@@ -11,13 +11,15 @@ import ./wording
 pub view PledgeButtons(plan: Plan, pledge: Pledge) {
   live decision = calls.deciding_on(pledge.gear)
   live item = pledge.full_title()
+  // This keeps Say no next to Accept.
+  live moves = pledge.moves.sorted_by(it => it is :call_off(step) and step < pledge.gear.keepers.size)
   var is_asking = false
 
   fn call_off(step: Size) {
     if step < pledge.gear.keepers.size {
       if not await dialog.confirm(
         "Call off this handover?",
-        detail: wording.call_off_warning(pledge),
+        detail: wording.call_off_warning(pledge, step),
         accept: "Call it off",
       ) {
         return
@@ -35,7 +37,7 @@ pub view PledgeButtons(plan: Plan, pledge: Pledge) {
   }
 
   <div class="row pledge-buttons">
-    for move in pledge.moves key move {
+    for move in @moves key move {
       match move {
         :ask => if not plan.possible_keepers(pledge.gear).is_empty() {
           <ItemButton label="Find a keeper" item={@item} on.click={@is_asking = true}/>
@@ -52,7 +54,7 @@ pub view PledgeButtons(plan: Plan, pledge: Pledge) {
           on.click={await Server.keeping.accept(plan.trip_id, @decision.seen)}
         />
         :call_off(step) => <ItemButton
-          label={if pledge.awaits_my_answer() { "Say no" } else { "Call off" }}
+          label={call_off_label(pledge, step)}
           item={@item}
           on.click={await call_off(step)}
         />
@@ -72,6 +74,13 @@ pub view PledgeButtons(plan: Plan, pledge: Pledge) {
   if @is_asking {
     <KeeperDialog plan={plan} pledge={pledge} on.close={@is_asking = false}/>
   }
+}
+
+fn call_off_label(pledge: Pledge, step: Int) -> Text {
+  gear = pledge.gear
+  if step == gear.keepers.size and pledge.awaits_my_answer() { return "Say no" }
+  if gear.handover_count() == 1 { return "Call off" }
+  "Call off {gear.in_line(step).name} to {gear.receiver(step).name}"
 }
 
 // A list has many buttons with the same label, so a screen reader hears the item's name too.

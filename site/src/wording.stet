@@ -10,49 +10,78 @@ import ./dates
 
 // What to say under an item's name. If it's waiting for this camper's answer, that's the question.
 pub fn summary(pledge: Pledge) -> Text {
-  Gear { owner, next_handover: handover, .. } = pledge.gear
-  if pledge.awaits_my_answer() and handover.partner() is some(keeper) {
-    proposal = if handover is :asked(_) { "{owner.name} asks you" } else { "{keeper.name} offers" }
-    return "{proposal} to keep it from {dates.day(owner.stay.leaves)}, and take it home on {dates.day(keeper.stay.leaves)}."
-  }
-
-  "Arrives on {dates.day(owner.stay.arrives)}. {arrangement(pledge)}"
-}
-
-pub fn arrangement(pledge: Pledge) -> Text {
   gear = pledge.gear
-  leaving = dates.day(gear.owner.stay.leaves)
-  goes_home = "Goes home on {leaving}"
-  goes_with_owner = "Goes home with {gear.owner.name} on {leaving}"
-  if gear.keepers.first() is some(keeper) {
-    return "{keeper.name} keeps it from {leaving} to {dates.day(keeper.stay.leaves)}."
+  if pledge.awaits_my_answer() and gear.next_handover.partner() is some(keeper) {
+    giver = gear.last_in_line()
+    proposal = if gear.next_handover is :asked(_) { "{giver.name} asks you" } else { "{keeper.name} offers" }
+    return sentences([
+      agreed_line(gear),
+      "{proposal} to keep it from {dates.day(giver.stay.leaves)}, and take it home on {dates.day(keeper.stay.leaves)}.",
+    ])
   }
 
+  "Arrives on {dates.day(gear.owner.stay.arrives)}. {arrangement(pledge)}"
+}
+
+pub fn arrangement(pledge: Pledge) -> Text { sentences([agreed_line(pledge.gear), outlook(pledge)]) }
+
+// Leaves out the parts that are empty.
+fn sentences(parts: [Text]) -> Text { parts.filter(it => not it.is_empty()).join(" ") }
+
+fn agreed_line(gear: Gear) -> Text {
+  sentences(List.filled_by(gear.keepers.size, step => {
+    keeper = gear.keepers[step]
+    "{keeper.name} keeps it from {dates.day(gear.in_line(step).stay.leaves)} to {dates.day(keeper.stay.leaves)}."
+  }))
+}
+
+// What becomes of an item when the last person in its line leaves.
+fn outlook(pledge: Pledge) -> Text {
+  gear = pledge.gear
+  giver = gear.last_in_line()
+  leaving = dates.day(giver.stay.leaves)
+  goes_with_giver = "Goes home with {giver.name} on {leaving}"
+  goes_home = if gear.keepers.is_empty() { "Goes home on {leaving}" } else { goes_with_giver }
   match gear.next_handover {
-    :unplanned => "{goes_home}."
+    :unplanned => if gear.keepers.is_empty() { "{goes_home}." } else { "" }
     :asked(keeper) if pledge.is_too_late =>
-      "{goes_with_owner}. {keeper.name} was asked to keep it, but it's too late to accept."
+      "{goes_with_giver}. {keeper.name} was asked to keep it, but it's too late to accept."
     :offered(keeper) if pledge.is_too_late =>
-      "{goes_with_owner}. {keeper.name} offered to keep it, but it's too late to accept."
+      "{goes_with_giver}. {keeper.name} offered to keep it, but it's too late to accept."
     :asked(keeper) => "{goes_home}, unless {keeper.name} agrees to keep it."
-    :offered(keeper) => "{goes_home}, unless {gear.owner.name} accepts {keeper.name}'s offer."
+    :offered(keeper) => "{goes_home}, unless {giver.name} accepts {keeper.name}'s offer."
     :declined(keeper) => "{goes_home}. {keeper.name} can't keep it."
-    :lapsed => "{goes_home}. Its handover is off, because someone's plans changed."
+    :lapsed if gear.keepers.is_empty() => "{goes_home}. Its handover is off, because someone's plans changed."
+    :lapsed => "{goes_home}. Its next handover is off, because someone's plans changed."
   }
 }
 
-pub fn keepers_duty(gear: Gear) -> Text {
-  deadline = dates.day(gear.owner.stay.leaves)
-  "Get it from {gear.owner.name} by {deadline}, and give it back after the trip."
+// What the keeper at this place in an item's line has to do.
+pub fn keepers_duty(pledge: Pledge, place: Int) -> Text {
+  gear = pledge.gear
+  giver = gear.in_line(place - 1)
+  get_it = "Get it from {giver.name} by {dates.day(giver.stay.leaves)}"
+  if place < gear.keepers.size { return "{get_it}." }
+  sentences(["{get_it}, and give it back to {gear.owner.name} after the trip.", outlook(pledge)])
 }
 
-pub fn call_off_warning(pledge: Pledge) -> Text {
-  owner = pledge.gear.owner.name
-  if pledge.gear.is_in_keepers_hands() {
-    with_custody([pledge], "Call this off only if {owner} has it back, or never left it.")
+pub fn call_off_warning(pledge: Pledge, step: Int) -> Text {
+  giver = pledge.gear.in_line(step).name
+  warning = if pledge.gear.has_happened(step) {
+    with_custody([pledge], "Call this off only if {giver} has it back, or never left it.")
   } else {
-    "It will go home with {owner}, which may leave the camp short."
+    "It will go home with {giver}, which may leave the camp short."
   }
+
+  sentences([warning, later_handovers(pledge, step) else ""])
+}
+
+// Names those who lose an item if this handover ends or becomes a request.
+pub fn later_handovers(pledge: Pledge, step: Int) -> Text? {
+  names = List.filled_by(pledge.gear.handover_count() - step - 1, i => pledge.gear.receiver(step + 1 + i).name)
+  if names.is_empty() { return none }
+  handovers = if names.size == 1 { "handover" } else { "handovers" }
+  "The later {handovers} of {pledge.full_title()} to {locale.list(names)} will be off."
 }
 
 // Begins a question's detail with who has any of these items that are in a keeper's hands.
@@ -60,13 +89,21 @@ pub fn with_custody(affected: [Pledge], detail: Str) -> Text {
   "{custody.who_has(affected)} {detail}".trim()
 }
 
-// If the owner and the keeper share no night, they could miss each other.
-pub fn timing_warning(pledge: Pledge) -> Text? {
+// If a giver and a keeper share no night, they could miss each other. With `only_for`, this leaves
+// out the pairs that that camper isn't in.
+pub fn timing_warning(pledge: Pledge, only_for: Text? = none) -> Text? {
   gear = pledge.gear
-  if gear.handover_count() == 0 { return none }
-  keeper = gear.receiver(0)
-  if pledge.is_too_late or keeper.stay.arrives != gear.owner.stay.leaves { return none }
-  "{keeper.name} arrives on the day that {gear.owner.name} leaves, so agree on a time."
+  var warnings = List<Text>()
+  for step in 0..if pledge.is_too_late { gear.keepers.size } else { gear.handover_count() } {
+    giver = gear.in_line(step)
+    keeper = gear.receiver(step)
+    if only_for is some(id) and id != giver.id and id != keeper.id { continue }
+    if keeper.stay.arrives == giver.stay.leaves {
+      warnings.push("{keeper.name} arrives on the day that {giver.name} leaves, so agree on a time.")
+    }
+  }
+
+  if warnings.is_empty() { none } else { sentences(warnings) }
 }
 
 pub fn whereabouts(gear: Gear, night: Date) -> Text {

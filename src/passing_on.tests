@@ -1,0 +1,216 @@
+// A stove that goes from keeper to keeper.
+import test_tabs { BrowserTab, css }
+import server/scenarios { TestClient }
+import ../share/stay { days }
+import ./account { joined }
+import ./campers
+import ./chart_screen { squares }
+import ./group { Group, signed_in }
+import ./invitations
+import ./main { play, refusal }
+import ./trips { lake_trip }
+
+// `stove` is the id of Bo's, and `di` is the fourth camper.
+//
+//     Night  Fri 2  Sat 3  Sun 4  Mon 5  Tue 6  Wed 7  Thu 8
+//     Bo       x      x
+//     Cy              x      x      x
+//     Di                            x      x      x
+//     Ann                                                x
+data LongTrip { group: Group, di: TestClient, stove: Text }
+
+fn kept_by_cy() -> LongTrip {
+  (ann, di) = (joined("Ann"), joined("Di"))
+  trip = ann.send(Server.trips.start(lake_trip(days(2, 9))))
+  code = ann.send(Server.invitations.code(trip))
+  group = Group { trip, code, ann, bo: joined("Bo"), cy: joined("Cy") }
+  group.change_stay(ann, days(8, 9))
+  group.add_camper(group.bo, days(2, 4))
+  group.add_camper(group.cy, days(3, 6))
+  group.add_camper(di, days(5, 8))
+  stove = group.pledge(group.bo, group.add_need("Stove"))
+  group.hand_over(group.bo, stove, group.cy)
+  LongTrip { group, di, stove }
+}
+
+fn full_line() -> LongTrip {
+  LongTrip { group, di, stove } = kept_by_cy()
+  group.hand_over(group.cy, stove, di)
+  group.hand_over(di, stove, group.ann)
+  LongTrip { group, di, stove }
+}
+
+fn LongTrip.on_july(self, day: Int, time: Duration) -> LongTrip {
+  group = @group.on_july(day, time)
+  LongTrip { group, di: signed_in("Di"), stove: @stove }
+}
+
+// How many stoves the chart has on each night, as in "1111000".
+fn stoves(group: Group) -> Text {
+  squares(group.open(group.ann), "Stove").map(it => it.replace(" of 1", "")).join("")
+}
+
+// Whose screens have the stove in this list.
+fn who_lists_it(group: Group, list: Str) -> Text {
+  group.plan(group.ann).campers
+    .map(it => it.name)
+    .filter(name => group.open(signed_in(name), "/mine").count(css("{list} strong")) > 0)
+    .join(" ")
+}
+
+fn buttons(tab: BrowserTab) -> List<Text> { tab.texts(css(".pledge button:not(.icon)")) }
+
+fn question(tab: BrowserTab) -> Text { tab.texts(css("dialog[open] p")).join(" ") }
+
+test "Cy passes the stove on to Di, who takes up Ann's offer" with scenarios, test_tabs {
+  set_time_limit(2m)
+  play(() => {
+    LongTrip { group, di, stove } = kept_by_cy()
+    expect stoves(group) == "1111000"
+    expect group.ask(group.bo, stove, di) fails e and e.kind is :forbidden
+    expect group.ask(group.cy, stove, group.ann) fails e
+      and e.message == "A keeper has to be there on the day that Cy leaves, and stay longer."
+    expect buttons(group.open(group.bo, "/gear")) == ["Call off"]
+
+    cy = group.open(group.cy, "/mine")
+    cy.click("Find a keeper: Bo's Stove")
+    expect cy.is_visible("Who could keep Bo's Stove?")
+    expect question(cy)
+      == "You leave on Tue Jul 6. If they accept, it stays at the camp until they go, and they take it home for Bo."
+    expect cy.texts(css("dialog label")) == ["Di, until Thu Jul 8"]
+    cy.click("Di, until Thu Jul 8")
+    cy.click("Ask them")
+    expect cy.has_text(
+      css(".take-home"),
+      "Goes home with Cy on Tue Jul 6, unless Di agrees to keep it.",
+    )
+    expect stoves(group) == "1111000"
+
+    dis_tab = group.open(di, "/mine")
+    expect dis_tab.is_visible(
+      "Cy keeps it from Sun Jul 4 to Tue Jul 6. Cy asks you to keep it from Tue Jul 6, and take it home on Thu Jul 8."
+    )
+    dis_tab.click("Accept: Bo's Stove")
+    expect stoves(group) == "1111110"
+
+    ann = group.open(group.ann)
+    expect ann.is_visible("1 goes home with Di")
+    ann.click(css(".departure"))
+    expect ann.is_visible("Gone home with Di")
+    ann.click("Offer to keep it: Bo's Stove")
+    for camper in [group.bo, group.cy] {
+      expect group.accept(camper, stove) fails e and e.message == "Only Di can accept that."
+    }
+
+    dis_tab.reload()
+    expect buttons(dis_tab) == ["Accept", "Say no", "Call off Cy to Di"]
+    dis_tab.click("Accept: Bo's Stove")
+    chart = group.open(group.bo)
+    expect chart.is_visible("Every night is covered")
+    for (night, holder) in [
+      ("Sat Jul 3", "Bo"), ("Mon Jul 5", "Cy"), ("Tue Jul 6", "Di"), ("Thu Jul 8", "Ann"),
+    ] {
+      chart.click("Stove on {night}: 1 of 1. Covered")
+      expect chart.texts(css("dialog .badge")) == ["Here, with {holder}"]
+      chart.click("Close")
+    }
+  })
+}
+
+test "each person in the line reads their own part in it" with scenarios, test_tabs {
+  set_time_limit(2m)
+  play(() => {
+    LongTrip { group, di, .. } = full_line()
+    expect who_lists_it(group, ".bring") == "Bo" and who_lists_it(group, ".take-home") == "Ann"
+
+    line = "Cy keeps it from Sun Jul 4 to Tue Jul 6. Di keeps it from Tue Jul 6 to Thu Jul 8. Ann keeps it from Thu Jul 8 to Fri Jul 9."
+    tight = "Ann arrives on the day that Di leaves, so agree on a time."
+    for (camper, handing_over, details) in [
+      (group.bo, "Stove to Cy", line),
+      (group.cy, "Bo's Stove to Di", "Get it from Bo by Sun Jul 4."),
+      (di, "Bo's Stove to Ann", "Get it from Cy by Tue Jul 6. {tight}"),
+      (
+        group.ann,
+        "",
+        "Get it from Di by Thu Jul 8, and give it back to Bo after the trip. {tight}",
+      ),
+    ] {
+      tab = group.open(camper, "/mine")
+      expect tab.texts(css(".leave-behind span:has(> strong)")).join("") == handing_over
+      expect tab.texts(css(".pledge small")).join(" ") == details
+      expect group.open(camper, "/gear").is_visible("Arrives on Fri Jul 2. {line}")
+    }
+  })
+}
+
+test "calling off a handover in the middle ends the later one, and leaves the earlier"
+    with scenarios, test_tabs {
+  set_time_limit(2m)
+  play(() => {
+    LongTrip { group, di, stove } = full_line()
+    ann = group.open(group.ann, "/mine")
+    ann.click("Loaded: Bo's Stove")
+    expect buttons(ann) == ["Call off Di to Ann"]
+    expect group.call_off(group.ann, stove, step: 1) fails e and e.kind is :forbidden
+
+    tab = group.open(each(di, group.bo), "/mine")
+    tab.click("Call off Cy to Di: Bo's Stove")
+    expect question(tab)
+      == "It will go home with Cy, which may leave the camp short. The later handover of Bo's Stove to Ann will be off."
+    tab.click("Call it off")
+    expect group.keepers(stove) == "Cy" and stoves(group) == "1111000"
+    expect who_lists_it(group, ".take-home") == "Cy"
+    expect not group.open(group.cy, "/mine").is_checked("Loaded: Bo's Stove")
+  })
+}
+
+test "it's too late once the giver's leaving day has passed, whenever the owner left"
+    with scenarios, test_tabs {
+  set_time_limit(2m)
+  is_in_time = each(true, false)
+  play(() => {
+    early = kept_by_cy()
+    early.group.ask(early.group.cy, early.stove, early.di)
+    LongTrip { group, di, stove } = early.on_july(7, if is_in_time { 11h + 59m } else { 12h })
+    if is_in_time {
+      group.accept(di, stove)
+      expect group.keepers(stove) == "Cy Di"
+      return
+    }
+
+    expect group.accept(di, stove) fails e
+      and e.message == "It's too late for that, since Cy has already left the camp."
+    too_late =
+      "Goes home with Cy on Tue Jul 6. Di was asked to keep it, but it's too late to accept."
+    for camper in [group.ann, group.bo, group.cy, di] {
+      expect group.open(camper, "/gear").has_text(css(".pledge"), too_late)
+    }
+
+    expect group.open(group.cy, "/mine").has_text(css(".take-home"), too_late)
+  })
+}
+
+test "after the trip, only the owner calls off a handover that another has followed"
+    with scenarios, test_tabs {
+  set_time_limit(2m)
+  play(() => {
+    LongTrip { group, di, stove } = full_line().on_july(12, 12h)
+    expect group.call_off(di, stove, step: 1) fails e
+      and e.message == "It has since been passed on to Ann, so only Bo can call that off."
+    expect buttons(group.open(di, "/mine")) == ["Call off Di to Ann"]
+
+    ann = group.open(group.ann, "/mine")
+    ann.click("Call off Di to Ann: Bo's Stove")
+    expect question(ann)
+      == "Ann has Bo's Stove. Call this off only if Di has it back, or never left it."
+    ann.click("Cancel")
+
+    bo = group.open(group.bo, "/mine")
+    bo.click("Call off Bo to Cy: Bo's Stove")
+    expect question(bo)
+      == "Ann has Bo's Stove. Call this off only if Bo has it back, or never left it. The later handovers of Bo's Stove to Di and Ann will be off."
+    bo.click("Call it off")
+    expect who_lists_it(group, ".take-home") == "Bo"
+    for camper in [group.cy, di] { camper.send(Server.campers.leave(group.trip)) }
+  })
+}
