@@ -143,6 +143,11 @@ pub fn Gear.first_upset(self, camper_id: Str, stay: Stay) -> (Int, Upset)? {
   none
 }
 
+// Whether this stay would end a handover that has happened, or make it a request.
+pub fn Gear.would_undo_handover(self, camper_id: Str, stay: Stay) -> Bool {
+  @first_upset(camper_id, stay) is some((step, _)) and @has_happened(step)
+}
+
 fn Gear.upset(self, step: Int, camper_id: Str, stay: Stay) -> Upset? {
   giver = @in_line(step)
   keeper = @receiver(step)

@@ -27,6 +27,7 @@ export mutation set_dates(
   me = viewer.me(db)
   Attendance { stay, party } = change.over(Attendance { stay: me.stay, party: me.party })
   calendar.check_stay(stay, viewer.details().dates)
+  check_free_to_change(db, viewer, stay, tx.now)
   refit_handovers(edit db, viewer, stay, tx.now)
   membership = Membership { ..viewer.membership(db, viewer.id), stay, party }
   db.campers.put((trip_id, viewer.id), private_to(trip_id, membership))
@@ -35,6 +36,16 @@ export mutation set_dates(
   }
 
   Attendance { stay, party }
+}
+
+fn check_free_to_change(db: State, viewer: Viewer, stay: Stay, now: Moment) {
+  held =
+    plans.pledges_for(db, viewer, now).filter(it => it.gear.would_undo_handover(viewer.id, stay))
+  if not held.is_empty() {
+    fail calls.invalid(
+      "{custody.who_has(held)} You can't save these dates until that gear is returned and its handover is called off."
+    )
+  }
 }
 
 // Ends each line at the first handover that won't stand once the viewer has this stay.

@@ -198,12 +198,19 @@ test "nobody's chart counts a yes that dodged the deadline" with scenarios, test
     lake = early.on_july(5, 13h)
     lake.change_stay(lake.bo, days(2, 5))
     lake.hand_over(lake.bo, stove, lake.ann)
+    expect lake.change_stay(lake.bo, days(2, 4)) fails e and e.kind is :invalid
+    lake.call_off(lake.bo, stove)
+
+    // An offer isn't a handover that has happened, so it still becomes a request.
+    is_offered = each(true, false)
+    if is_offered { lake.offer(lake.ann, stove) }
     lake.change_stay(lake.bo, days(2, 4))
     for camper in [lake.ann, lake.bo, lake.cy] {
       tab = lake.open(camper)
       expect squares(tab, "Stove") == ["1 of 1", "1 of 1", "0 of 1", "0 of 1"]
       tab.click(css(".departure"))
-      expect tab.screen().contains("too late to accept") and not tab.screen().contains("unless")
+      expect tab.screen().contains("too late to accept") == is_offered
+      expect not tab.screen().contains("unless") and not tab.screen().contains("Find a keeper")
     }
   })
 }

@@ -88,15 +88,19 @@ test "an agreement lapses for good when dates stop fitting, and only then" with 
   })
 }
 
-test "a late yes doesn't count once the owner's leaving day is put back" with scenarios {
+test "a late yes has to be called off before the owner's leaving day is put back" with scenarios {
   play(() => {
     (early, stove) = with_stove()
     lake = early.on_july(5, 13h)
     lake.change_stay(lake.bo, days(2, 5))
     lake.hand_over(lake.bo, stove, lake.ann)
+    expect lake.change_stay(lake.bo, days(2, 4)) fails e
+      and e.message.starts_with("Ann has Bo's Stove.")
+    expect lake.keepers(stove) == "Ann"
+
+    lake.call_off(lake.bo, stove)
     lake.change_stay(lake.bo, days(2, 4))
-    expect lake.handover(stove) == :asked(lake.plan(lake.ann).me)
-    expect lake.accept(lake.ann, stove) fails e
+    expect lake.ask(lake.bo, stove, lake.ann) fails e
       and e.message == "It's too late for that, since Bo has already left the camp."
   })
 }

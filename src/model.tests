@@ -105,7 +105,8 @@ fn Model.allows_on_trip(self, who: Who, step: TripStep) -> Bool {
     :remove_need(kind) if @items.any(it => it.kind == kind and @is_with_keeper(it)) => is_organizer
     _ if @is_over() => false
     :join(days, _) => not is_camper and @has_days(days)
-    :set_dates(days, _) => is_camper and @has_days(days)
+    :set_dates(days, party) =>
+      is_camper and @has_days(days) and not @would_undo(who, ModelCamper { days, party })
     :add_need(kind) => is_organizer and not @needs.has(kind)
     :rename_need(kind, to) => is_organizer
       and @needs.has(kind)
@@ -242,6 +243,17 @@ fn Model.has_left(self, who: Who) -> Bool {
 
 fn Model.has_days(self, days: Days) -> Bool {
   @days.first <= days.first and days.last() <= @days.last()
+}
+
+// Whether these dates would leave any item without a keeper that it has reached.
+fn Model.would_undo(self, who: Who, camper: ModelCamper) -> Bool {
+  var tried = copy self
+  tried.set_dates(who, camper)
+  for number, item in @items {
+    if not tried.items[number].line().starts_with(@have_had(item)) { return true }
+  }
+
+  false
 }
 
 fn Model.set_dates(edit self, who: Who, camper: ModelCamper) {

@@ -1,4 +1,5 @@
 // A stove that goes from keeper to keeper.
+import tasks
 import test_tabs { BrowserTab, css }
 import server/scenarios { TestClient }
 import ../share/stay { days }
@@ -7,6 +8,7 @@ import ./campers
 import ./chart_screen { squares }
 import ./group { Group, signed_in }
 import ./invitations
+import ./keeping
 import ./main { play, refusal }
 import ./trips { lake_trip }
 
@@ -212,5 +214,128 @@ test "after the trip, only the owner calls off a handover that another has follo
     bo.click("Call it off")
     expect who_lists_it(group, ".take-home") == "Bo"
     for camper in [group.cy, di] { camper.send(Server.campers.leave(group.trip)) }
+  })
+}
+
+// Opens this camper's form, and changes one of its dates to a day in July.
+fn enter_date(group: Group, camper: TestClient, field: Str, day: Int) -> BrowserTab {
+  tab = group.open(camper, "/mine")
+  tab.click("Change my dates")
+  tab.type(field, "2027-07-0{day}")
+  tab
+}
+
+test "a keeper who leaves earlier asks the next again, and the later handover is off"
+    with scenarios, test_tabs {
+  set_time_limit(2m)
+  play(() => {
+    LongTrip { group, di, .. } = full_line()
+    cy = enter_date(group, group.cy, "I leave", 5)
+    expect cy.texts(css("dialog .alert")) == [
+      "Di will be asked again to keep Bo's Stove. Without a yes by Mon Jul 5, that gear goes home with you.",
+      "The later handover of Bo's Stove to Ann will be off.",
+    ]
+    cy.click("Save")
+    expect stoves(group) == "1110000" and who_lists_it(group, ".take-home") == "Cy"
+
+    tab = group.open(di, "/mine")
+    expect tab.has_text(css(".questions"), "Cy asks you to keep it from Mon Jul 5")
+    tab.click("Accept: Bo's Stove")
+    expect stoves(group) == "1111110"
+  })
+}
+
+test "a keeper who stays longer has it for longer, and nobody is asked" with scenarios, test_tabs {
+  set_time_limit(2m)
+  play(() => {
+    LongTrip { group, di, .. } = full_line()
+    cy = enter_date(group, group.cy, "I leave", 7)
+    expect not cy.is_visible(css("dialog .alert"))
+    cy.click("Save")
+    expect [group.ann, group.bo, group.cy, di].all(it => group.plan(it).questions().is_empty())
+
+    chart = group.open(group.ann)
+    expect chart.is_visible("Every night is covered")
+    chart.click("Stove on Tue Jul 6: 1 of 1. Covered")
+    expect chart.is_visible("Here, with Cy")
+  })
+}
+
+test "dates that don't fit name the handover that lapses, and the later ones"
+    with scenarios, test_tabs {
+  play(() => {
+    LongTrip { group, stove, .. } = full_line()
+    cy = enter_date(group, group.cy, "I leave", 8)
+    expect cy.texts(css("dialog .alert")) == [
+      "These dates would call off the handover of Bo's Stove to Di.",
+      "The later handover of Bo's Stove to Ann will be off.",
+    ]
+    cy.type("I arrive", "2027-07-05")
+    expect cy.texts(css("dialog .alert")) == [
+      "These dates would call off the handover of Bo's Stove to Cy.",
+      "The later handovers of Bo's Stove to Di and Ann will be off.",
+    ]
+    cy.click("Save")
+    expect group.handover(stove) is :lapsed
+  })
+}
+
+const cant_drop_out = "Di has Bo's Stove. You can't drop out until that gear is returned and its handover is called off."
+const cant_save = "Di has Bo's Stove. You can't save these dates until that gear is returned and its handover is called off."
+
+test "once the stove has reached Di, nobody that it has been with can undo that by accident"
+    with scenarios, test_tabs {
+  set_time_limit(2m)
+  play(() => {
+    LongTrip { group, di, stove } = full_line().on_july(5, 10h)
+    for camper in [group.bo, group.cy, di] {
+      expect refusal(camper, Server.campers.leave(group.trip)) == cant_drop_out
+    }
+
+    expect group.change_stay(group.bo, days(2, 3)) fails e and e.message == cant_save
+    tab = enter_date(group, di, "I arrive", 7)
+    expect tab.texts(css("dialog .alert"))
+      == ["Di has Bo's Stove. These dates would undo a handover that has happened."]
+    tab.click("Save")
+    expect tab.is_visible(cant_save)
+    expect group.call_off(group.cy, stove) fails e and e.kind is :forbidden
+
+    group.change_stay(di, days(6, 8))
+    expect group.keepers(stove) == "Cy Di Ann"
+    group.call_off(group.ann, stove, step: 2)
+    expect who_lists_it(group, ".take-home") == "Di"
+
+    ann = group.open(group.ann, "/campers")
+    ann.click("Options for Cy")
+    ann.click("Remove from the trip")
+    expect question(ann).starts_with("Di has Bo's Stove.")
+    ann.click("Remove them")
+    expect group.handover(stove) is :lapsed
+  })
+}
+
+test "a giver can put their leaving day off after a handover, if the dates fit" with scenarios {
+  play(() => {
+    LongTrip { group, stove, .. } = full_line().on_july(5, 10h)
+    expect group.change_stay(group.cy, days(3, 8)) fails e and e.message == cant_save
+    group.change_stay(group.bo, days(2, 5))
+    group.change_stay(group.cy, days(3, 7))
+    expect group.keepers(stove) == "Cy Di Ann"
+  })
+}
+
+test "of a yes and an earlier call-off that cross, the line never skips a keeper" with scenarios {
+  play(() => {
+    LongTrip { group, di, stove } = kept_by_cy()
+    group.ask(group.cy, stove, di)
+    sent = [
+      (di, Server.keeping.accept(group.trip, group.seen(stove))),
+      (group.bo, Server.keeping.call_off(group.trip, group.seen(stove), 0)),
+    ]
+    replies = simulate(only: [], () => tasks.map_index(2, i => sent[i].0.post_call(sent[i].1)))
+
+    // Bo's question didn't name Di as a keeper, so he's refused if he comes second.
+    expect replies.count(it => it.status() == 200) == 1
+    expect group.keepers(stove) == if replies[0].status() == 200 { "Cy Di" } else { "" }
   })
 }

@@ -142,20 +142,38 @@ pub State is saved_state.Stored {
       first_ended = new_item?.keeper_ids.size else 0
       if old_item is some(was) and before.has_happened_from(key.0, was, first_ended, tx.now) {
         has_dropped_out = trips.has(key.0) and not campers.has((key.0, tx.user_id))
+        has_new_dates =
+          trips.has(key.0) and after.stay_of(key.0, tx.user_id) != before.stay_of(key.0, tx.user_id)
         is_taken_back = new_item is none
           and needs.has((key.0, was.need_id))
           and campers.has((key.0, was.owner_id))
-        not has_dropped_out and not is_taken_back
+        not has_dropped_out and not has_new_dates and not is_taken_back
       } else {
         true
       }
     })
 
     kept_custody = tx.keeps_rule(
-      "no drop-out or taking back ends a handover that has happened",
+      "no drop-out, taking back or new dates ends a handover that has happened",
       stays_with_keeper,
     )
     proved require kept_custody
+
+    owner_calls_off = items.all_changes(before.items, (key, old_item, new_item) => {
+      match (old_item, new_item) {
+        (some(was), some(item))
+          if before.has_happened_from(key.0, was, item.keeper_ids.size + 1, tx.now) => tx.user_id
+              == was.owner_id
+            or not campers.has((key.0, was.keeper_ids[item.keeper_ids.size]))
+        else => true
+      }
+    })
+
+    kept_earlier_handovers = tx.keeps_rule(
+      "once a later handover has happened, only the item's owner calls off an earlier one",
+      owner_calls_off,
+    )
+    proved require kept_earlier_handovers
 
     only_own_ticks = items.all_changes(before.items, (_, old_item, new_item) => {
       match (old_item, new_item) {

@@ -262,8 +262,8 @@ test "a keeper is on the trip, is there when the owner leaves, and stays longer"
   expect not is_allowed_from(kept, "cy", db => db.campers.remove(("lake", "cy")))
 }
 
-test "no drop-out or taking back ends a handover that has happened" {
-  rule = "no drop-out or taking back ends a handover that has happened"
+test "no drop-out, taking back or new dates ends a handover that has happened" {
+  rule = "no drop-out, taking back or new dates ends a handover that has happened"
   (user_id, drops_out) = each(("bo", true), ("bo", false), ("cy", true))
   is_early = each(true, false)
   now = july(3).start_of_day() + if is_early { 10h - 1ms } else { 10h }
@@ -375,4 +375,44 @@ test "a later keeper is there when their own giver leaves, and from no earlier t
   put_camper(edit later, "cy", 2, 6)
   expect broken_from(later, "cy", db => put_camper(edit db, "cy", 2, 5))
     == "nobody keeps an item from an earlier day than they agreed to"
+}
+
+// Cy's leaving day begins at 10:00 on the 4th.
+test "a later keeper's drop-out or new dates can end just a handover that hasn't happened" {
+  is_early = each(true, false)
+  now = july(4).start_of_day() + if is_early { 10h - 1ms } else { 10h }
+  (user_id, stay) = each(("di", some((6, 7))), ("cy", some((2, 6))), ("di", none))
+  broken = broken_at(now, with_line(stove_with(["cy", "di"])), user_id, db => {
+    if stay is some((arrives, leaves)) {
+      put_camper(edit db, user_id, arrives, leaves)
+    } else {
+      db.campers.remove(("lake", user_id))
+    }
+
+    db.items.put(("lake", "1"), stove_with(["cy"], :lapsed))
+  })
+
+  expect broken
+    == if is_early {
+      none
+    } else {
+      some("no drop-out, taking back or new dates ends a handover that has happened")
+    }
+}
+
+test "an earlier leaving day doesn't make a request of a handover that has happened" {
+  broken = broken_at(july(4).start_of_day(), with_handover(:agreed("cy")), "bo", db => {
+    put_camper(edit db, "bo", 2, 3)
+    db.items.put(("lake", "1"), stove_at(:asked("cy")))
+  })
+
+  expect broken == "no drop-out, taking back or new dates ends a handover that has happened"
+}
+
+test "once a later handover has happened, only the item's owner calls off an earlier one" {
+  (was, backed_out) = (stove_with(["cy", "di"]), stove_with([], :declined("cy")))
+  passed_on = july(4).start_of_day() + 10h
+  expect who_may_change(was, backed_out, now: passed_on - 1ms) == "cy"
+  expect who_may_change(was, backed_out, now: passed_on) == ""
+  expect who_may_change(was, stove_with([]), now: passed_on) == "bo"
 }

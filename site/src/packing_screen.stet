@@ -80,7 +80,9 @@ view LeavingList(plan: Plan, list: PackingList) {
     if not list.leave_behind.is_empty() {
       <h3 class="second"><Icon name={icons.handshake}/>"Hand over before you go"</h3>
       <ul class="pledges leave-behind">
-        for pledge in list.leave_behind key pledge.gear.id { <HandOverRow plan={plan} pledge={pledge}/> }
+        for pledge in list.leave_behind key pledge.gear.id {
+          <HandOverRow plan={plan} pledge={pledge}/>
+        }
       </ul>
     }
   </div>
@@ -101,7 +103,9 @@ view TakeHomeRow(plan: Plan, pledge: Pledge) {
       checked={Server.packing.set_loaded.pending_for(@id)?.is_loaded else pledge.is_loaded}
       on.change={Server.packing.set_loaded(@id, plan.trip_id, checked)}
     />
-    if not @is_own and not pledge.awaits_my_answer() { <PledgeButtons plan={plan} pledge={pledge}/> }
+    if not @is_own and not pledge.awaits_my_answer() {
+      <PledgeButtons plan={plan} pledge={pledge}/>
+    }
   </li>
 }
 
@@ -109,6 +113,7 @@ view TakeHomeRow(plan: Plan, pledge: Pledge) {
 view HandOverRow(plan: Plan, pledge: Pledge) {
   place = pledge.gear.place_of(plan.me.id) else return
   next = pledge.gear.receiver(place).name
+
   if place == 0 {
     <li class="pledge"><span><strong>{pledge.title}</strong> " to {next}"</span></li>
   } else {

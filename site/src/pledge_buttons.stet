@@ -11,8 +11,10 @@ import ./wording
 pub view PledgeButtons(plan: Plan, pledge: Pledge) {
   live decision = calls.deciding_on(pledge.gear)
   live item = pledge.full_title()
+
   // This keeps Say no next to Accept.
-  live moves = pledge.moves.sorted_by(it => it is :call_off(step) and step < pledge.gear.keepers.size)
+  live moves =
+    pledge.moves.sorted_by(it => it is :call_off(step) and step < pledge.gear.keepers.size)
   var is_asking = false
 
   fn call_off(step: Size) {

@@ -1,11 +1,10 @@
 // Where a camper says when they're there.
 import editing { Draft }
-import locale
 import ../../share/plan { Plan }
 import ../../src/campers { Attendance }
 import ./dates
+import ./dates_warnings { warnings }
 import ./forms { Field, FormButtons, FormDialog }
-import ../../share/stay { Stay }
 
 pub view ChangeDatesButton(plan: Plan, ...button) {
   var is_open = false
@@ -30,43 +29,13 @@ view StayDialog(plan: Plan, on.close) {
     >
       <AttendanceFields attendance={edit @draft}/>
       if @draft.stay.value() is some(stay) {
-        <LapseWarning plan={plan} stay={stay}/>
-        <AskAgainWarning plan={plan} stay={stay}/>
+        for warning in warnings(plan, stay) {
+          <p class="alert warning" role="status">{warning}</p>
+        }
       }
       <FormButtons submit="Save" on.cancel={on.close()}/>
     </form>
   </FormDialog>
-}
-
-view LapseWarning(plan: Plan, stay: Stay) {
-  live items = plan.pledges
-    .filter(it => it.gear.first_upset(plan.me.id, stay) is some((_, :lapses)))
-    .map(it => it.full_title())
-
-  if not @items.is_empty() {
-    <p class="alert warning" role="status">
-      "These dates would call off the handover of {locale.list(@items)}."
-    </p>
-  }
-}
-
-view AskAgainWarning(plan: Plan, stay: Stay) {
-  live requests = plan.pledges.filter_map(it => {
-    (step, :is_asked_again) = try it.gear.first_upset(plan.me.id, stay) else return none
-    (it.title, copy it.gear.receiver(step))
-  })
-
-  live keepers = Map.of(@requests, ((_, keeper)) => (keeper.id, keeper)).values()
-
-  if not @requests.is_empty() {
-    <p class="alert warning" role="status">
-      for keeper in @keepers {
-        titles = @requests.filter(it => it.1.id == keeper.id).map(it => it.0)
-        "{keeper.name} will be asked again to keep your {locale.list(titles)}. "
-      }
-      "Without a yes by {dates.day(stay.leaves)}, your gear goes home with you."
-    </p>
-  }
 }
 
 pub view AttendanceFields(edit attendance: Draft<Attendance>) {

@@ -13,7 +13,12 @@ pub fn summary(pledge: Pledge) -> Text {
   gear = pledge.gear
   if pledge.awaits_my_answer() and gear.next_handover.partner() is some(keeper) {
     giver = gear.last_in_line()
-    proposal = if gear.next_handover is :asked(_) { "{giver.name} asks you" } else { "{keeper.name} offers" }
+    proposal = if gear.next_handover is :asked(_) {
+      "{giver.name} asks you"
+    } else {
+      "{keeper.name} offers"
+    }
+
     return sentences([
       agreed_line(gear),
       "{proposal} to keep it from {dates.day(giver.stay.leaves)}, and take it home on {dates.day(keeper.stay.leaves)}.",
@@ -23,7 +28,9 @@ pub fn summary(pledge: Pledge) -> Text {
   "Arrives on {dates.day(gear.owner.stay.arrives)}. {arrangement(pledge)}"
 }
 
-pub fn arrangement(pledge: Pledge) -> Text { sentences([agreed_line(pledge.gear), outlook(pledge)]) }
+pub fn arrangement(pledge: Pledge) -> Text {
+  sentences([agreed_line(pledge.gear), outlook(pledge)])
+}
 
 // Leaves out the parts that are empty.
 fn sentences(parts: [Text]) -> Text { parts.filter(it => not it.is_empty()).join(" ") }
@@ -51,7 +58,8 @@ fn outlook(pledge: Pledge) -> Text {
     :asked(keeper) => "{goes_home}, unless {keeper.name} agrees to keep it."
     :offered(keeper) => "{goes_home}, unless {giver.name} accepts {keeper.name}'s offer."
     :declined(keeper) => "{goes_home}. {keeper.name} can't keep it."
-    :lapsed if gear.keepers.is_empty() => "{goes_home}. Its handover is off, because someone's plans changed."
+    :lapsed if gear.keepers.is_empty() =>
+      "{goes_home}. Its handover is off, because someone's plans changed."
     :lapsed => "{goes_home}. Its next handover is off, because someone's plans changed."
   }
 }
@@ -78,7 +86,10 @@ pub fn call_off_warning(pledge: Pledge, step: Int) -> Text {
 
 // Names those who lose an item if this handover ends or becomes a request.
 pub fn later_handovers(pledge: Pledge, step: Int) -> Text? {
-  names = List.filled_by(pledge.gear.handover_count() - step - 1, i => pledge.gear.receiver(step + 1 + i).name)
+  names = List.filled_by(
+    pledge.gear.handover_count() - step - 1,
+    i => pledge.gear.receiver(step + 1 + i).name,
+  )
   if names.is_empty() { return none }
   handovers = if names.size == 1 { "handover" } else { "handovers" }
   "The later {handovers} of {pledge.full_title()} to {locale.list(names)} will be off."
@@ -99,7 +110,9 @@ pub fn timing_warning(pledge: Pledge, only_for: Text? = none) -> Text? {
     keeper = gear.receiver(step)
     if only_for is some(id) and id != giver.id and id != keeper.id { continue }
     if keeper.stay.arrives == giver.stay.leaves {
-      warnings.push("{keeper.name} arrives on the day that {giver.name} leaves, so agree on a time.")
+      warnings.push(
+        "{keeper.name} arrives on the day that {giver.name} leaves, so agree on a time."
+      )
     }
   }
 
