@@ -339,3 +339,41 @@ test "of a yes and an earlier call-off that cross, the line never skips a keeper
     expect group.keepers(stove) == if replies[0].status() == 200 { "Cy Di" } else { "" }
   })
 }
+
+fn open_drop_out(group: Group, camper: TestClient) -> BrowserTab {
+  tab = group.open(camper, "/campers")
+  tab.click("Drop out of this trip")
+  tab
+}
+
+test "until it reaches Di, Di can drop out, and reads that it goes home with the giver"
+    with scenarios, test_tabs {
+  set_time_limit(2m)
+  play(() => {
+    LongTrip { group, di, stove } = if each(true, false) {
+      full_line()
+    } else {
+      full_line().on_july(5, 9h + 59m)
+    }
+
+    tab = open_drop_out(group, di)
+    expect question(tab)
+      == "Your pledges are taken back. Anything that you were to keep goes home with whoever would have handed it to you, and its later handovers are off."
+    tab.click("Drop out")
+    expect group.keepers(stove) == "Cy" and who_lists_it(group, ".take-home") == "Cy"
+    expect squares(group.open(group.ann), "Stove")[3..] == ["1 of 1", "–", "–", "0 of 1"]
+  })
+}
+
+test "someone who can't drop out isn't told that the stove would go home"
+    with scenarios, test_tabs {
+  set_time_limit(2m)
+  play(() => {
+    LongTrip { group, .. } = full_line().on_july(5, 10h)
+    tab = open_drop_out(group, group.cy)
+    expect question(tab)
+      == "Di has Bo's Stove. That gear has to be returned, and its handover called off, before you can drop out."
+    tab.click("Drop out")
+    expect tab.is_visible(cant_drop_out)
+  })
+}

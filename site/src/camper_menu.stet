@@ -6,7 +6,7 @@ import widgets/dialog
 import widgets/menus
 import ../../share/camper { Camper }
 import ../../share/custody
-import ../../share/plan { Pledge }
+import ../../share/plan { Plan, Pledge }
 import ../../src/campers { CamperRemoval }
 import ./wording
 
@@ -48,18 +48,23 @@ pub view CamperMenu(trip_id: Text, camper: Camper, pledges: [Pledge]) {
   </menus.Menu>
 }
 
-pub view LeaveSection(trip_id: Text) {
+pub view LeaveSection(plan: Plan) {
   <section>
     <h2>"Can't come after all?"</h2>
-    <p><button on.click={await leave(trip_id)}>"Drop out of this trip"</button></p>
+    <p><button on.click={await leave(plan)}>"Drop out of this trip"</button></p>
   </section>
 }
 
-fn leave(trip_id: Text) {
-  detail =
-    "Your pledges are taken back, and anything that you were keeping goes home with its owner."
+fn leave(plan: Plan) {
+  held = plan.pledges.filter(it => it.gear.has_passed_through(plan.me.id))
+  detail = if held.is_empty() {
+    "Your pledges are taken back. Anything that you were to keep goes home with whoever would have handed it to you, and its later handovers are off."
+  } else {
+    wording.with_custody(held, "That gear has to be returned, and its handover called off, before you can drop out.")
+  }
+
   if await dialog.confirm("Drop out?", detail: detail, accept: "Drop out", is_destructive: true) {
-    await Server.campers.leave(trip_id)
+    await Server.campers.leave(plan.trip_id)
     router.replace("/")
   }
 }

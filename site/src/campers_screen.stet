@@ -22,7 +22,7 @@ view CampersScreen(trip_id: Text) at "/trips/{trip_id}/campers" in TripLayout {
   </header>
   <CamperTable plan={@plan}/>
   if @plan.may_organize and not @plan.is_over { <InvitationLink trip_id={trip_id}/> }
-  if not @plan.may_organize { <LeaveSection trip_id={trip_id}/> }
+  if not @plan.may_organize { <LeaveSection plan={@plan}/> }
 }
 
 data CamperRow { id: Text, name: Text, arrives: Date, leaves: Date, nights: Int, party: Int }
