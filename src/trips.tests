@@ -3,6 +3,7 @@ import time { Date }
 import server/scenarios { anonymous }
 import ../share/stay { Stay, days, july }
 import ./account { joined }
+import ./group { lake_group }
 import ./keeping { with_stove }
 import ./main { play, refusal }
 import ./plans
@@ -113,5 +114,20 @@ test "a click beside the form doesn't throw a trip's notes away" with scenarios,
     tab.pointer_up()
     tab.click("Keep editing")
     expect tab.value("Notes for the group") == "Turn left at the mill."
+  })
+}
+
+// The moon is part of a picture along the bottom, which is 64 pixels high on a trip's banner, and
+// 128 on its invitation's.
+test "on a phone, the place's name ends above the moon" with scenarios, test_tabs {
+  set_time_limit(2m)
+  play(() => {
+    lake = lake_group()
+    (trip, invitation) = (lake.open(lake.bo), lake.bo.open_tab("/join/{lake.trip}/{lake.code}"))
+    for (tab, picture_height) in [(trip, 64.0), (invitation, 128.0)] {
+      tab.resize(390, 800)
+      (sky, facts) = (tab.bounding_box(css(".night-sky")), tab.bounding_box(css(".facts")))
+      expect facts.y + facts.height <= sky.y + sky.height - picture_height
+    }
   })
 }

@@ -14,7 +14,8 @@ nav .badge { color: #fff; background: #b93c1c; font-weight: 600 }
 .banner button:hover { background: #ffffff3a }
 
 @media (max-width: 48rem) {
-  .banner { padding: 1rem 1.1rem 2.5rem; --scene-height: 5rem }
+  /* The words can fill the width here, so the whole scene goes below them. */
+  .banner { padding: 1rem 1.1rem var(--scene-height); --scene-height: 4rem }
   .banner h1 { font-size: 1.4rem }
 }
 
