@@ -40,6 +40,7 @@ main > section { border-top: 1px solid var(--border) }
 .pledge .words { display: grid; flex: 1 1 12rem; overflow-wrap: anywhere }
 .pledge .words .row { margin: 0; --gap: 0.1rem 0.5rem }
 .pledge-buttons { margin-inline-start: auto }
+.pledge-buttons button { max-width: 100%; height: auto; white-space: normal; overflow-wrap: anywhere }
 .pledge-buttons:not(:has(button)) { display: none }
 
 @media print {

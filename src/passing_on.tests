@@ -377,3 +377,17 @@ test "someone who can't drop out isn't told that the stove would go home"
     expect tab.is_visible(cant_drop_out)
   })
 }
+
+test "a button that names two people fits on a phone, however long their names"
+    with scenarios, test_tabs {
+  set_time_limit(2m)
+  play(() => {
+    (LongTrip { group, stove, .. }, ed) = (kept_by_cy(), joined("Ed"))
+    group.add_camper(ed, days(5, 8), name: "W".repeat(100))
+    group.hand_over(group.cy, stove, ed)
+    tab = group.open(group.bo, "/mine")
+    tab.resize(390, 800)
+    expect tab.bounding_boxes(css(".pledge button"))
+      .all(it => 0.0 <= it.x and it.x + it.width <= 390.0)
+  })
+}
