@@ -1,10 +1,15 @@
 #!/usr/bin/env python3
-"""Fills a trip to every limit on the built server, and then reads it, changes it and deletes it."""
+"""Fills a trip to every limit on the built server, and then reads it, changes it and deletes it.
+
+It then passes one camper's items down the longest line that 30 nights allow. With --everyone, it
+does that for all 50 campers' items, as slow/longest_lines.sh has it do.
+"""
 import http.client
 import json
 import os
 import re
 import subprocess
+import sys
 import time
 import uuid
 from concurrent.futures import ThreadPoolExecutor
@@ -76,9 +81,9 @@ def fill_trip(organizer, details):
     return trip, others
 
 
-def leave_on(camper, trip, was, day):
+def leave_on(camper, trip, was, day, status=200):
     before, after = [{"stay": DATES | {"leaves": str(it)}, "party": 12} for it in (was, day)]
-    camper.call("campers/set_dates", trip_id=trip, change={"was": before, "now": after})
+    camper.call("campers/set_dates", status, trip_id=trip, change={"was": before, "now": after})
 
 
 def all_gear(camper, trip):
@@ -116,12 +121,77 @@ def check_gear_in_keepers_hands(organizer, others, trip, details):
     refusal = others[-1].timed("pledges/withdraw", status=400, trip_id=trip, seen=gear[-1])
     assert "ann has camper48's Thing 99 #10." in json.dumps(refusal)
 
-    leave_on(others[0], trip, TODAY, TODAY - timedelta(days=1))
+    leave_on(others[0], trip, TODAY, TODAY - timedelta(days=1), status=400)
+    leave_on(others[0], trip, TODAY, TODAY + timedelta(days=3))
     removal = {"camper": gear[-1]["owner"], "held": held(gear[-100:])}
     organizer.timed("campers/remove", trip_id=trip, seen=removal)
     deletion = {"details": details, "held": held(all_gear(organizer, trip))}
     assert len(deletion["held"]) == 4700
     organizer.timed("trips/delete", trip_id=trip, seen=deletion)
+
+
+def start_relay(organizer, others, details):
+    """Returns a trip, and 30 campers who each leave a day after the last. The rest leave first."""
+    trip = organizer.call("trips/start", details=details)
+    organizer.call("needs/add", trip_id=trip, details={"name": "Stove"})
+    code = organizer.call("invitations/code", trip_id=trip)
+    for number, camper in enumerate(others):
+        leaves = TODAY + timedelta(days=number if number < 29 else 0)
+        attendance = {"stay": details["dates"] | {"leaves": str(leaves)}, "party": 1}
+        camper.call("invitations/accept", trip_id=trip, code=code, attendance=attendance,
+                    name=camper.name)
+
+    [need] = organizer.call("plans/one", trip_id=trip)["needs"]
+    for camper in others + [organizer] if "--everyone" in sys.argv else others[:1]:
+        for _ in range(10):
+            camper.call("pledges/add", trip_id=trip, seen=need, count=10, label="")
+    return trip, others[:29] + [organizer]
+
+
+def pass_everything_on(relay, everyone, trip):
+    by_name = {camper.name: camper for camper in everyone}
+    for days, keeper in enumerate(relay[1:]):
+        def last_in_line(gear):
+            return ([gear["owner"]] + gear["keepers"])[-1]
+
+        def offer(gear):
+            keeper.call("keeping/offer", trip_id=trip, seen=gear)
+
+        def accept(gear):
+            by_name[last_in_line(gear)["name"]].call("keeping/accept", trip_id=trip, seen=gear)
+
+        leaving_day = str(TODAY + timedelta(days=days))
+        for step in (offer, accept):
+            leaving = [gear for gear in all_gear(keeper, trip)
+                       if last_in_line(gear)["stay"]["leaves"] == leaving_day]
+            with ThreadPoolExecutor(8) as pool:
+                list(pool.map(step, leaving))
+
+
+def check_longest_lines(organizer, others):
+    dates = {"arrives": str(TODAY - timedelta(days=1)), "leaves": str(TODAY + timedelta(days=29))}
+    details = {"name": "Relay", "place": "", "dates": dates, "notes": ""}
+    trip, relay = start_relay(organizer, others, details)
+    pass_everything_on(relay, others + [organizer], trip)
+
+    def first_item():
+        return organizer.timed("plans/one", trip_id=trip)["pledges"][0]["gear"]
+
+    def leave_earlier(place, status):
+        was, now = [{"stay": dates | {"leaves": str(TODAY + timedelta(days=it))}, "party": 1}
+                    for it in (place, place - 1)]
+        relay[place].timed("campers/set_dates", status=status, trip_id=trip,
+                           change={"was": was, "now": now})
+
+    assert len(first_item()["keepers"]) == 29
+    assert organizer.timed("plans/mine")[0]["coverage"] == "covered"
+    leave_earlier(1, status=400)
+    relay[1].timed("campers/leave", status=400, trip_id=trip)
+    relay[0].timed("keeping/call_off", trip_id=trip, seen=first_item(), step=28)
+    leave_earlier(27, status=200)
+    assert len(first_item()["keepers"]) == 26
+    relay[20].timed("campers/leave", trip_id=trip)
+    assert len(first_item()["keepers"]) == 19
 
 
 def check_largest_trip():
@@ -138,6 +208,7 @@ def check_largest_trip():
     hand_everything_over(organizer, others, trip)
     check_gear_in_keepers_hands(organizer, others, trip, details)
     assert organizer.call("plans/mine") == []
+    check_longest_lines(organizer, others)
 
 
 with LOG.open("w") as log:
