@@ -93,6 +93,16 @@ fn Cell.new(need: Need, pledged: [Gear], night: Night) -> Cell {
       or it.keepers.any(keeper => keeper.stay.has_night(night.date))
   })
 
+  proof count_same(
+    pledged,
+    it => it.holder_on(night.date) is not none,
+    it => is_at_camp(it, night.date),
+  )
+  proof count_same(
+    pledged,
+    it => it.has_gone_home_by(night.date),
+    it => has_left_camp(it, night.date),
+  )
   Cell {
     night: night.date,
     needed: need.details.rate.needed_for(night.people),

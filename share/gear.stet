@@ -93,7 +93,13 @@ pub fn Gear.carrier(self) -> read Camper {
   @in_line(@last_place())
 }
 
-pub fn Gear.has_gone_home_by(self, night: Date) -> Bool { @carrier().stay.leaves <= night }
+pub fn Gear.has_gone_home_by(self, night: Date) -> Bool {
+  claim result == every place in 0..=@keepers.size {
+    if @gets_to(place) { @in_line(place).stay.leaves <= night }
+  }
+
+  @carrier().stay.leaves <= night
+}
 
 // It's with its owner on their nights, and then with each keeper that it gets to, from the day that
 // their giver leaves.
@@ -114,6 +120,9 @@ pub fn Gear.holder_on(self, night: Date) -> Camper? {
   // It can't be there before its owner has brought it.
   claim if night < @owner.stay.arrives { result is none }
 
+  // From then on it's at the camp until it goes home.
+  claim (result is not none) == (@owner.stay.arrives <= night and not @has_gone_home_by(night))
+
   // It's with just the person whose turn it is.
   claim every place in 0..=@keepers.size {
     if @is_at(place, night) { result == some(@in_line(place)) }
@@ -131,11 +140,27 @@ pub fn Gear.holder_on(self, night: Date) -> Camper? {
   }
 }
 
+// No two people's turns with an item overlap.
+pub proof fn is_with_one_person_at_most(gear: Gear, night: Date, one: Int, other: Int) {
+  require gear.is_at(one, night) and gear.is_at(other, night)
+  claim one == other
+
+  prove one <= gear.last_place() and other <= gear.last_place()
+}
+
 // What new dates do to a handover. Either way, all the later ones lapse.
 pub type Upset = lapses | is_asked_again
 
 // The first handover that wouldn't stand if this camper changed to this stay.
 pub fn Gear.first_upset(self, camper_id: Str, stay: Stay) -> (Int, Upset)? {
+  claim every step in 0..(result?.0 else @handover_count()) {
+    @upset(step, camper_id, stay) is none
+  }
+
+  claim if result is some((step, upset)) {
+    0 <= step < @handover_count() and @upset(step, camper_id, stay) == upset
+  }
+
   for step in 0..@handover_count() {
     if @upset(step, camper_id, stay) is some(upset) { return (step, upset) }
   }
@@ -148,7 +173,7 @@ pub fn Gear.would_undo_handover(self, camper_id: Str, stay: Stay) -> Bool {
   @first_upset(camper_id, stay) is some((step, _)) and @has_happened(step)
 }
 
-fn Gear.upset(self, step: Int, camper_id: Str, stay: Stay) -> Upset? {
+pub fn Gear.upset(self, step: Int, camper_id: Str, stay: Stay) -> Upset? {
   giver = @in_line(step)
   keeper = @receiver(step)
   if giver.id != camper_id and keeper.id != camper_id { return none }

@@ -143,13 +143,18 @@ pub fn Viewer.own_item(self, db: State, id: Str) -> Item {
 }
 
 pub fn Viewer.item_to_take_home(self, db: State, id: Str, now: Moment) -> Item {
-  carrier = @gear(db, id, now).carrier()
+  claim if succeeds and db.is_valid() { result.last_in_line() == @id }
+
+  gear = @gear(db, id, now)
+  proof state.last_in_line_takes_it_home(db, @trip_id, gear)
+  carrier = gear.carrier()
   if carrier.id != @id { fail calls.forbidden("{carrier.name} is taking that home.") }
   @item(db, id)
 }
 
 pub fn Viewer.gear(self, db: State, id: Str, now: Moment) -> Gear {
   claim if succeeds { result.id == id and db.has_gear(@trip_id, result) }
+  claim if succeeds { db.agrees_on_what_happened(@trip_id, result, now) }
 
   item = @item(db, id)
   (owner, keepers) = (@camper(db, item.owner_id), item.keeper_ids.map(it => @camper(db, it)))
@@ -172,6 +177,11 @@ pub fn Viewer.gear(self, db: State, id: Str, now: Moment) -> Gear {
 }
 
 fn count_happened(owner: Camper, keepers: [Camper], now: Moment) -> Size {
+  spec givers = [owner] + keepers
+  claim result <= keepers.size
+  claim if result > 0 { calendar.has_begun(givers[result - 1].stay.leaves, now) }
+  claim every step in result..keepers.size { not calendar.has_begun(givers[step].stay.leaves, now) }
+
   if keepers.is_empty() { return 0 }
   passers_on = keepers[..keepers.size - 1]
   if passers_on.find_last_where(it => calendar.has_begun(it.stay.leaves, now)) is some(at) {
@@ -190,6 +200,9 @@ pub fn Viewer.item_ids(self, db: State) -> List<Text> {
 
 pub fn Viewer.all_gear(self, db: State, now: Moment) -> List<Gear> {
   claim if succeeds { db.has_just_gear(@trip_id, result) }
+  claim if succeeds {
+    result.all(it => db.agrees_on_what_happened(@trip_id, it, now))
+  }
 
   @item_ids(db).map(id => @gear(db, id, now))
 }

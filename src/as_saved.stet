@@ -41,6 +41,31 @@ pub spec fn State.has_gear(self, trip_id: Str, gear: Gear) -> Bool {
     and @has_camper(trip_id, gear.owner)
 }
 
+// A saved line always fits, so the chart and the lists follow it to its end.
+pub proof fn last_in_line_takes_it_home(db: State, trip_id: Str, gear: Gear) {
+  require db.has_gear(trip_id, gear)
+  claim if db.is_valid() { gear.ends_at(gear.keepers.size) }
+
+  item = db.items.row((trip_id, gear.id)) else return
+  if db.is_valid() {
+    prove db.is_sound(trip_id, item)
+    prove every place in 0..=gear.keepers.size {
+      db.stay_of(trip_id, item.in_line(place)) == gear.in_line(place).stay
+    }
+
+    prove every step in 0..gear.keepers.size {
+      db.can_hand_over(trip_id, item.in_line(step), item.in_line(step + 1))
+    }
+  }
+}
+
+pub spec fn State.agrees_on_what_happened(self, trip_id: Str, gear: Gear, now: Moment) -> Bool {
+  item = @items.row((trip_id, gear.id)) else return false
+  every step: Size {
+    gear.has_happened(step) == @has_happened_from(trip_id, item, step, now)
+  }
+}
+
 pub spec fn State.has_just_campers(self, trip_id: Str, campers: [Camper]) -> Bool {
   campers.all(it => @has_camper(trip_id, it))
     and campers.all_distinct(it => it.id)

@@ -8,7 +8,7 @@ import ./access { Viewer }
 import ./calendar
 import ./keeping
 import ./plans
-import ./state { Item, Membership, State, Trip, private_to }
+import ./state { Item, Membership, NewDates, State, Trip, private_to }
 
 // What a camper enters about themselves.
 pub data Attendance { stay: Stay, party: PartySize }
@@ -19,7 +19,7 @@ export mutation set_dates(
   trip_id: Text,
   change: Edit<Attendance>,
 ) -> Attendance {
-  claim if succeeds { db.has_only_fair_endings(old db, tx.user_id) }
+  claim if succeeds { db.has_only_fair_cuts(old db, tx.user_id, tx.now) }
   claim if succeeds { db.has_no_unseen_nights(old db) }
   claim if succeeds and (old db).is_valid() { db.is_valid() }
 
@@ -31,16 +31,25 @@ export mutation set_dates(
   refit_handovers(edit db, viewer, stay, tx.now)
   membership = Membership { ..viewer.membership(db, viewer.id), stay, party }
   db.campers.put((trip_id, viewer.id), private_to(trip_id, membership))
-  prove every key: (Text, Text) {
-    key == (trip_id, tx.user_id) or db.stay_of(key.0, key.1) == (old db).stay_of(key.0, key.1)
-  }
-
+  spec dates = NewDates { trip_id, user_id: tx.user_id, stay, now: tx.now }
+  proof state.new_dates_keep_the_rules(dates, old db, db)
   Attendance { stay, party }
 }
 
 fn check_free_to_change(db: State, viewer: Viewer, stay: Stay, now: Moment) {
-  held =
-    plans.pledges_for(db, viewer, now).filter(it => it.gear.would_undo_handover(viewer.id, stay))
+  spec dates = NewDates { trip_id: viewer.trip_id, user_id: viewer.id, stay, now }
+  claim if succeeds {
+    every id: Text {
+      if db.items.row((viewer.trip_id, id)) is some(item) { dates.spares(db, item) }
+    }
+  }
+
+  pledges = plans.pledges_for(db, viewer, now)
+  prove every it in pledges { dates.sees_the_same(db, it.gear) } by {
+    state.gear_is_upset_as_its_row_is(dates, db, it.gear)
+  }
+
+  held = pledges.filter(it => it.gear.would_undo_handover(viewer.id, stay))
   if not held.is_empty() {
     fail calls.invalid(
       "{custody.who_has(held)} You can't save these dates until that gear is returned and its handover is called off."
@@ -50,7 +59,19 @@ fn check_free_to_change(db: State, viewer: Viewer, stay: Stay, now: Moment) {
 
 // Ends each line at the first handover that won't stand once the viewer has this stay.
 fn refit_handovers(edit db: State, viewer: Viewer, stay: Stay, now: Moment) {
-  for gear in viewer.all_gear(db, now) {
+  spec dates = NewDates { trip_id: viewer.trip_id, user_id: viewer.id, stay, now }
+  claim if succeeds {
+    every key: (Text, Text) { db.items.row(key) == dates.row(old db, key) }
+  }
+
+  all_gear = viewer.all_gear(db, now)
+  for done, gear in all_gear {
+    invariant every key: (Text, Text) {
+      is_done = key.0 == viewer.trip_id and all_gear[..done].any(it => it.id == key.1)
+      db.items.row(key) == if is_done { dates.row(old db, key) } else { (old db).items.row(key) }
+    }
+
+    proof state.gear_is_upset_as_its_row_is(dates, old db, gear)
     (step, upset) = gear.first_upset(viewer.id, stay) else continue
     keeping.save(edit db, viewer, gear.id, step, match upset {
       :lapses => :lapsed
@@ -68,12 +89,9 @@ export mutation leave(edit db: State, edit tx: Tx, trip_id: Text) {
 fn check_free_to_leave(db: State, viewer: Viewer, now: Moment) {
   claim if succeeds {
     every id: Text {
-      if db.items.row((viewer.trip_id, id)) is some(item) and item.keeper_ids.size > 0 {
-        every place in 0..=item.keeper_ids.size {
-          if item.in_line(place) == viewer.id {
-            not db.has_happened_from(viewer.trip_id, item, max(0, place - 1), now)
-          }
-        }
+      if db.items.row((viewer.trip_id, id)) is some(item) {
+        first_ended = state.without(item, viewer.id)?.keeper_ids.size else 0
+        not db.has_happened_from(viewer.trip_id, item, first_ended, now)
       }
     }
   }
@@ -101,6 +119,9 @@ export mutation remove(edit db: State, edit tx: Tx, trip_id: Text, seen: Seen<Ca
 }
 
 fn take_off_trip(edit db: State, viewer: Viewer, camper_id: Str) {
+  claim if succeeds { db.is_without(old db, viewer.trip_id, camper_id) }
+  claim if succeeds and (old db).is_valid() { db.items_are_sound() }
+
   if camper_id == viewer.organizer_id() {
     fail calls.invalid("Make someone else the organizer first, or delete the trip.")
   }
@@ -111,7 +132,7 @@ fn take_off_trip(edit db: State, viewer: Viewer, camper_id: Str) {
       was = (old db).items.row(each)
       db.items.row(each)
         == if each.0 == viewer.trip_id and item_ids[..done].has(each.1) {
-          without(was, camper_id)
+          state.without(was, camper_id)
         } else {
           was
         }
@@ -131,18 +152,7 @@ fn take_off_trip(edit db: State, viewer: Viewer, camper_id: Str) {
   }
 
   db.campers.remove((viewer.trip_id, camper_id))
-}
-
-// What becomes of an item when this camper is taken off its trip.
-spec fn without(saved: Item?, camper_id: Str) -> Item? {
-  item = try saved
-  if item.owner_id == camper_id { return none }
-  if item.keeper_ids.find(camper_id) is some(step) { return item.with_handover(step, :lapsed) }
-  match item.next_handover {
-    :asked(id) | :offered(id) if id == camper_id => Item { ..item, next_handover: :lapsed }
-    :declined(id) if id == camper_id => Item { ..item, next_handover: :unplanned }
-    else => item
-  }
+  proof state.taking_off_keeps_items_sound(old db, db, viewer.trip_id, camper_id)
 }
 
 export mutation make_organizer(edit db: State, edit tx: Tx, trip_id: Text, seen: Seen<Camper>) {

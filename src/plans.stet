@@ -45,6 +45,9 @@ fn plan_for(db: State, viewer: Viewer, now: Moment) -> Plan {
 
 pub fn pledges_for(db: State, viewer: Viewer, now: Moment) -> List<Pledge> {
   claim if succeeds { db.has_just_gear(viewer.trip_id, result.map(it => it.gear)) }
+  claim if succeeds {
+    result.all(it => db.agrees_on_what_happened(viewer.trip_id, it.gear, now))
+  }
 
   (me, is_over) = (viewer.me(db), viewer.is_trip_over(now))
   with_titles(viewer.all_gear(db, now)).map(((gear, title)) => {

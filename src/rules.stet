@@ -125,10 +125,10 @@ pub State is saved_state.Stored {
     proved require kept_one_keeper
 
     all_end_fairly = items.all_changes(before.items, (key, old_item, new_item) => {
-      if new_item is some(item) {
-        after.is_fair_ending(key.0, old_item else item.as_pledged(), item, tx.user_id)
-      } else {
-        true
+      match (old_item, new_item) {
+        (some(was), some(item)) => after.is_fair_ending(key.0, was, item, tx.user_id)
+        (none, some(item)) => item.next_handover is not :declined(_) | :lapsed
+        (_, none) => true
       }
     })
 
@@ -301,11 +301,7 @@ fn has_same_receiver(was: Item, item: Item) -> Bool {
 // The rule about earlier days, for a mutation to claim.
 pub spec fn State.has_no_unseen_nights(self, before: State) -> Bool {
   every key: (Text, Text) {
-    every giver_id: Text {
-      if @items.row(key) is some(item) and @leaves_earlier(before, key.0, giver_id) {
-        not item.has_yes_for(giver_id)
-      }
-    }
+    if @leaves_earlier(before, key.0, key.1) { @has_no_yes_for(key.0, key.1) }
   }
 }
 
@@ -317,11 +313,15 @@ fn State.leaves_earlier(self, before: State, trip_id: Str, user_id: Str) -> Bool
 
 // Whether nobody has offered or agreed to take anything over from this giver.
 fn State.has_no_willing_keeper(self, trip_id: Str, giver_id: Str) -> Bool {
-  claim result == every key: (Text, Text) {
-    if key.0 == trip_id and @items.row(key) is some(item) { not item.has_yes_for(giver_id) }
-  }
+  claim result == @has_no_yes_for(trip_id, giver_id)
 
   @items.all().under(trip_id).values().all(item => not item.has_yes_for(giver_id))
+}
+
+spec fn State.has_no_yes_for(self, trip_id: Str, giver_id: Str) -> Bool {
+  every key: (Text, Text) {
+    if key.0 == trip_id and @items.row(key) is some(item) { not item.has_yes_for(giver_id) }
+  }
 }
 
 fn Item.has_yes_for(self, giver_id: Str) -> Bool {
@@ -336,13 +336,33 @@ fn Item.has_yes_for(self, giver_id: Str) -> Bool {
   @next_handover is :offered(_) and @last_in_line() == giver_id
 }
 
-// For a mutation to claim, where the prover can't follow the rule about endings by itself.
-pub spec fn State.has_only_fair_endings(self, before: State, user_id: Str) -> Bool {
+// For a mutation to claim, where the prover can't follow the rules about handovers by itself.
+pub spec fn State.has_only_fair_cuts(self, before: State, user_id: Str, now: Moment) -> Bool {
   every key: (Text, Text) {
-    if @items.row(key) is some(item) {
-      @is_fair_ending(key.0, before.items.row(key) else item.as_pledged(), item, user_id)
-    }
+    @items.row(key) == before.items.row(key)
+      or (before.items.row(key) is some(was)
+        and @items.row(key) is some(item)
+        and @is_fair_cut(before, key.0, was, item, user_id, now))
   }
+}
+
+// Whether this user may cut an item's line short like this, whatever else they've changed.
+spec fn State.is_fair_cut(
+  self,
+  before: State,
+  trip_id: Str,
+  was: Item,
+  item: Item,
+  user_id: Str,
+  now: Moment,
+) -> Bool {
+  item.is_same_pledge(was)
+    and has_consent(was, item, user_id)
+    and has_same_receiver(was, item)
+    and @is_fair_ending(trip_id, was, item, user_id)
+    and not before.has_happened_from(trip_id, was, item.keeper_ids.size, now)
+    and has_only_own_ticks(was, item, user_id)
+    and (if has_changed_lists(was, item) { item.loaded_by is none })
 }
 
 // Like `has_consent`, for the first handover that's now off. Any later ones go with it. `self` is

@@ -1,8 +1,10 @@
 // What the server saves. Rows are held in memory, and each change is synced to a log on disk before
 // the reply is sent.
 part as_saved
+part new_dates
 part old_rows
 part rules
+part taking_off
 part validity
 
 import server/members
@@ -10,7 +12,7 @@ import server/private_rows { Private }
 import server/saved_state
 import server/store
 import ../share/camper { Camper, PartySize }
-import ../share/gear { Gear, Label }
+import ../share/gear { Gear, Label, Upset }
 import ../share/handover { Handover }
 import ../share/need { Need, NeedDetails }
 import ../share/stay { Stay }

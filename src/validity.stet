@@ -18,7 +18,7 @@ spec fn State.trips_exist(self) -> Bool {
   }
 }
 
-spec fn State.items_are_sound(self) -> Bool {
+pub spec fn State.items_are_sound(self) -> Bool {
   every key: (Text, Text) {
     if @items.row(key) is some(item) { @is_sound(key.0, item) }
   }
