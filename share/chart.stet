@@ -40,7 +40,8 @@ pub fn Chart.new(plan: Plan) -> Chart {
   Chart { nights, rows: plan.needs.map(need => Row(need, plan, nights)) }
 }
 
-// These say what the chart has to show. They share no helper with the code that works it out.
+// These say what the chart has to show. They share no helper with the code that works it out,
+// apart from `in_line`, which has its own proof.
 spec fn people_on(night: Date, campers: [Camper]) -> Int {
   campers.sum(it => if it.stay.arrives <= night < it.stay.leaves { it.party } else { 0 })
 }

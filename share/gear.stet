@@ -24,6 +24,10 @@ pub fn Gear.in_line(self, place: Int) -> read Camper {
   if place == 0 { @owner } else { @keepers[place - 1] }
 }
 
+pub proof fn line_is_its_owner_and_then_its_keepers(gear: Gear) {
+  claim every place, camper in [gear.owner] + gear.keepers { gear.in_line(place) == camper }
+}
+
 pub fn Gear.last_in_line(self) -> read Camper { @in_line(@keepers.size) }
 
 pub fn Gear.place_of(self, camper_id: Str) -> Int? {

@@ -53,6 +53,10 @@ pub fn Item.in_line(self, place: Int) -> Str {
   if place == 0 { @owner_id } else { @keeper_ids[place - 1] }
 }
 
+pub proof fn line_is_its_owner_and_then_its_keepers(item: Item) {
+  claim every place, id in [item.owner_id] + item.keeper_ids { item.in_line(place) == id }
+}
+
 pub fn Item.last_in_line(self) -> Str { @in_line(@keeper_ids.size) }
 
 // The keeper in a handover, or whoever is one answer away from being that.
