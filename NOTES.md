@@ -29,9 +29,9 @@ Gear:
 - Gear counts only on nights when its owner or an agreed keeper is there. It counts with a keeper only if every handover from its owner to them was agreed by both of its people.
 - Needs always round up to whole items.
 - Nobody becomes a keeper without accepting. Offering to keep an item counts as accepting.
-- An item is with one person at most on any night.
+- An item has only one keeper at a time, and is with one person at most on any night.
 - Nobody keeps an item from an earlier day than they agreed to.
-- No drop-out, taking back or new dates ever ends a handover that has happened.
+- No drop-out, taking back or new dates ever ends a handover that has happened, so none takes gear in a keeper's hands off their lists.
 - A pledge never turns into a different thing.
 - Only a handover's two people or the item's owner call it off, and nobody says no in someone else's name. It lapses only when their dates stop fitting, its keeper is off the trip, or an earlier handover ends or becomes a request.
 - A keeper is on the trip, is there on the day that their giver leaves, and stays longer.

@@ -1,24 +1,29 @@
 # Who Brings the Stove
 
-A shared camping list for a group whose members come and go on different days. The organizer starts a trip, lists what it needs and shares a link. Campers enter their dates, pledge gear, and can leave an item with someone who stays longer. A chart shows what's short on each night, and everyone gets a list to bring and a list to take home. NOTES.md has the rules.
+A shared camping list for a group whose members come and go on different days. The organizer starts a trip, lists what it needs and shares a link. Campers enter their dates, pledge gear, and can leave an item with someone who stays longer, who can pass it on in turn. A chart shows what's short on each night, and everyone gets a list to bring and a list to take home. NOTES.md has the rules.
 
     stet run --watch       # serves it at http://127.0.0.1:8081, and needs Node 22.15 or later
     stet test --scripts    # also needs Chromium and Python 3
     stet prove
+    slow/longest_lines.sh  # times the longest lines of keepers on a full trip, in about four minutes
 
 It starts with no settings and no data. Create an account with the code that `stet run` prints in place of a mail. A built server prints its mail if you set SMTP=log.
 
 ## Known limits
-- A trip has no time zone, so a yes counts until noon UTC on the day after the owner leaves. That may be after they've driven off.
+- A trip has no time zone, so a yes counts until noon UTC on the day after the giver leaves. That may be after they've driven off.
+- A plan has each item's whole line. If all 5,000 items of a full trip go down lines of up to 29 keepers, it takes about half a second to fetch.
 - Look-alike letters, such as a Latin and a Cyrillic o, still make different names, for needs and for campers.
 
 ## What's proved
+An item's line is its owner and then its agreed keepers. Each handover is from a giver to the next keeper, and has happened once it's agreed and the giver's leaving day has begun.
+
 **Who changes what,** for every mutation (src/rules.stet):
-- Nobody becomes a keeper unless they accepted the owner's request, or the owner accepted their offer.
-- Nobody keeps an item from an earlier day than they agreed to: no offer or agreement outlasts its owner's move to an earlier leaving day.
-- Gear in a keeper's hands never leaves their list because someone dropped out or took back a pledge. It still can if the handover is called off, either enters new dates, or the organizer removes something.
-- An item has at most one keeper, request or offer, and nobody else is lined up until that's off.
-- While an item is pledged, only its owner or the other person in its handover can call that off, and nobody says no in someone else's name. It lapses only if one of the two enters dates that don't fit, or the keeper is off the trip.
+- A line only grows at its end, when the new keeper accepts the last person's request, or the last person accepts their offer. Otherwise it's only cut short, so every handover in it was agreed by both of its people.
+- Nobody keeps an item from an earlier day than they agreed to: no offer or agreement outlasts its giver's move to an earlier leaving day.
+- No drop-out, taking back or new dates ends a handover that has happened. One can still be called off, or end because the organizer removes something. A giver who puts their leaving day off to one that hasn't begun makes it one that has yet to happen.
+- Once a later handover has happened too, only the item's owner calls one off.
+- A giver has at most one keeper, request or offer for an item, and nobody else is lined up until that's off.
+- While an item is pledged, only its owner or a handover's two people can call that off, and nobody says no in someone else's name. It lapses only if one of the two enters dates that don't fit, its keeper is off the trip, or an earlier one ends or is open again.
 - Only you enter your dates, pledge your gear or tick your lists. An item loses its tick when it moves from one person's list to take home to another's.
 - Only you or the organizer takes you off a trip. Only you take back your pledge, unless the organizer removes you, its need or the whole trip.
 - Only the organizer changes a trip or its needs.
@@ -26,14 +31,14 @@ It starts with no settings and no data. Create an account with the code that `st
 - Whoever joins a trip has a name that can be seen, and that doesn't read the same as another camper's. A need's new name can be seen too. Working out how a name reads is only tested.
 
 **That the saved rows agree,** after every mutation (src/validity.stet):
-- A keeper is on the trip, is there on the day that the owner leaves, and stays longer. So is anyone who has been asked or has offered.
+- A keeper is on the trip, is there on the day that their giver leaves, and stays longer. So is anyone who has been asked or has offered.
 - An item's owner is on the trip, and its need is listed.
 - A trip's organizer is one of its campers, and campers and needs belong to a trip that exists.
 
 Both lists are also checked after every change, and a release won't start on older rows that break the second. They say what's never saved, so a server that refused everything would keep them too.
 
 **What the server sends,** when it doesn't refuse (src/plans.stet):
-- A trip's plan goes only to its campers. It has the trip's saved details, and each of its campers, needs and items once, with their saved dates, parties, rates and handovers, and each camper's name on that trip.
+- A trip's plan goes only to its campers. It has the trip's saved details, and each of its campers, needs and items once, with their saved dates, parties, rates, keepers and requests, and each camper's name on that trip.
 - The first screen lists only trips that you're on, with their saved details.
 
 **What outsiders learn** (src/privacy.stet):
@@ -46,10 +51,11 @@ Both lists are also checked after every change, and a release won't start on old
 **The chart and the lists,** for any plan (share/):
 - The chart has a column for each of the trip's nights, a row for each need, and a square for each pair.
 - A night's people are the parties of the campers who are there, and a square needs the fewest whole items that serve them.
-- A square counts just the items that are pledged for its need and are at the camp: on their owner's nights, and then on those of an agreed keeper who is there to take over. After that it counts them as gone home.
+- A square counts just the items that are pledged for its need and are at the camp: on their owner's nights, and then with each keeper in turn, as long as each is there to take over. After that it counts them as gone home.
+- An item is with one person at most on any night, and that's the person that the chart is given to name.
 - A square is covered just when something is needed and there's enough, and is marked as gone home just when it's short and some has left. A night counts as short once, if any of its squares is. The departures are each need's first square with that mark, earliest first.
 - A trip or a need is called covered just when none of its nights is short and everyone's dates are inside the trip's. There's then enough on every night that anyone is down for.
-- An item is on its owner's list to bring, and on nobody else's. It's on just one list to take home: its agreed keeper's if they're there to take over, or else its owner's. Whoever has it on its last night takes it home the next day.
+- An item is on its owner's list to bring, and on nobody else's. It's on just one list to take home: that of the last keeper that it gets to, or else its owner's. Each earlier person in its line has it to hand over. Whoever has it on its last night takes it home the next day.
 
 The proofs are about calls that return, and take the store's word for how its tables work.
 
@@ -59,18 +65,20 @@ The proofs are about calls that return, and take the store's word for how its ta
 ## What's only tested
 - That what's allowed really works and saves what was asked for, and what's refused once a date has passed. src/against_model.tests compares the server with a plain model, while four people take generated steps and the days go by. The function that says who may ask, offer, accept or call off is proved exact, but what changes once a trip is over is only tested.
 - That an earlier leaving day asks the same keeper again, and that other dates that fit ask nobody.
+- That the dates form warns of just what new dates will do, and that questions name the later keepers.
+- That items saved by an earlier release keep their keeper, request or offer, and their ticks.
 - That refusals and questions name the gear that's in a keeper's hands, and that a question which left some out is asked again.
 - That your dates are inside the trip's when you enter them, that removing someone replaces the link, that no two needs have the same name, and the limits.
 - All that the screens draw from a plan, and the figures on the first screen. The chart is also compared with a camp that's acted out day by day.
 - That no other route gives a trip away to an outsider, and that a visitor can only create an account, sign in or reset a password. Trips and dates are private rows, and the compiler limits which functions can open one.
-- Stale screens, races, lost replies, crashes, and a trip that's filled to every limit.
+- Stale screens, races, lost replies, crashes, a trip that's filled to every limit, and the longest line that 30 nights allow.
 
 ## Reading the code
 - share/ has the plain logic, from stay.stet up to chart.stet and packing_list.stet.
-- src/ is the server. Start with state.stet, rules.stet, validity.stet, access.stet and moves.stet. The scenes in its .tests files drive the page too.
+- src/ is the server. Start with state.stet, rules.stet, validity.stet, access.stet and moves.stet. as_saved.stet, new_dates.stet and taking_off.stet are only for proofs. The scenes in its .tests files drive the page too.
 - site/src/ is the page, which starts in app.stet.
 
-The page uses Stet's look, data table, dialogs, menus, toasts, tooltips, avatars and icons. It leaves out widgets/tabs, since each of a trip's screens has an address and so is a link, and widgets/combobox, since an owner chooses a keeper by comparing a few people's dates, and not by typing a name.
+The page uses Stet's look, data table, dialogs, menus, toasts, tooltips, avatars and icons. It leaves out widgets/tabs, since each of a trip's screens has an address and so is a link, and widgets/combobox, since a giver chooses a keeper by comparing a few people's dates, and not by typing a name.
 
 ## Putting it online
 Stet's pages are experimental.
