@@ -2,13 +2,15 @@
 
 ## Open questions
 Each says what the app does for now.
-- **Does a handover stay happened if its giver puts their leaving day off?** No, since it goes by their dates as they now stand. If Cy has Bo's stove and Bo moves his leaving day to one that hasn't begun, the handover stays agreed, but the stove counts as Bo's until that day begins. Either could then drop out, or enter dates that end it. Instead, it could stay happened until it's called off.
+- **What should "Leave everything with…" do with an item that already has an open request or offer?** It leaves that one as it is, and the form says so, since an item has one at a time. Such items still count toward the two that bring the button, so the form may have nothing to send. Instead, it could call those off and ask the chosen person.
 
 The owner has settled these:
 - **Does gear count if its keeper arrives before its owner?** No. It comes with its owner, so it counts from the owner's first night.
 - **Can a keeper arrive on the day that the owner leaves?** Yes, though they share no night. Both are told to agree on a time.
 - **Can a keeper pass an item on to a second keeper?** Yes, and the owner needn't approve.
 - **Should new dates take an item out of its keeper's hands?** No. Dates that would end a handover that has happened are refused until it's called off.
+- **Does a handover stay happened if its giver puts their leaving day off?** No. It goes by their dates as they now stand.
+- **Can an owner call off an open request or offer between two other people?** Yes.
 - **Can a need be removed once the trip is over?** Only while one of its items is in a keeper's hands.
 - **Who is the organizer?** Whoever starts a trip. Nobody is in charge of the whole site.
 
@@ -36,6 +38,7 @@ Gear:
 - Only a handover's two people or the item's owner call it off, and nobody says no in someone else's name. It lapses only when their dates stop fitting, its keeper is off the trip, or an earlier handover ends or becomes a request.
 - A keeper is on the trip, is there on the day that their giver leaves, and stays longer.
 - Every item is on one person's list to bring, and on exactly one list to take home, which is the last person's in its line. When it moves to another's, it isn't ticked there.
+- A press of "Leave everything with…" or "Accept all" that's refused saves nothing, and neither changes anything on another trip.
 
 ## Other rules
 - You're there from the night of the day that you arrive until the night before the day that you leave. Your dates have to be inside the trip's when you enter them.
@@ -48,6 +51,10 @@ Gear:
 - An item counts on its owner's nights, and then with each keeper, from the day that their giver leaves until their own last night. A square names whoever has it that night, or took it home. Every camper can read its whole line, with the days.
 - Everyone in a line but the last has the item under "Hand over before you go", naming the next. Each keeper reads whom to get it from and by when, and the last reads to give it back to its owner. Any pair who share no night are told to agree on a time.
 - An item has one open request or offer at a time, which its owner can call off too. These show in the app, and aren't mailed. Once it's too late to accept one, every camper reads that, and that the item goes home with the giver.
+- "Leave everything with…" is by a list to take home that has two or more items, if somebody could take over and it isn't too late to ask. Its form names the items and the day, and sends one person an ordinary request for each, including any that they've said no to before.
+- "Accept all" is there when two or more requests or offers are waiting for your answer, and says yes to them with no further question.
+- Those two buttons act only on the items that were shown, and aren't printed. If one of those items has gone, its next handover's people or days have changed, or it's too late for it, the whole press is refused.
+- An owner's call-off buttons are in the order of the line. Anyone else's begin with the open request or offer.
 - When a giver moves their leaving day earlier and the dates still fit, each offer or agreement to take an item from them becomes a request to the same person, even if it's too late to accept. The form warns of that. Any other change that fits leaves the line alone.
 - When a handover ends or becomes a request, all later ones lapse, and earlier ones stay. The dates form and the question before calling off first name the later keepers, and anyone who has been asked or has offered.
 - While an item is in a keeper's hands, even after the trip:
