@@ -37,7 +37,8 @@ main > section { border-top: 1px solid var(--border) }
 .pledges { display: grid; gap: 0.75rem; margin: 0; padding: 0; list-style: none }
 .pledge { display: flex; flex-wrap: wrap; align-items: center; gap: 0.4rem 0.75rem; margin: 0 }
 .pledge + .pledge { padding-top: 0.75rem; border-top: 1px solid var(--border) }
-.pledge .words { display: grid; flex: 1 1 12rem; overflow-wrap: anywhere }
+/* Buttons that would leave the words less than this go below them. */
+.pledge .words { display: grid; flex: 1 1 max(12rem, 60%); overflow-wrap: anywhere }
 .pledge .words .row { margin: 0; --gap: 0.1rem 0.5rem }
 .pledge-buttons { margin-inline-start: auto }
 .pledge-buttons button { max-width: 100%; height: auto; white-space: normal; overflow-wrap: anywhere }

@@ -391,3 +391,25 @@ test "a button that names two people fits on a phone, however long their names"
       .all(it => 0.0 <= it.x and it.x + it.width <= 390.0)
   })
 }
+
+test "an owner's call-off buttons follow the line, and leave its words their room"
+    with scenarios, test_tabs {
+  set_time_limit(2m)
+  play(() => {
+    LongTrip { group, di, stove } = kept_by_cy()
+    group.hand_over(group.cy, stove, di)
+    group.offer(group.ann, stove)
+    in_order: List<Text> = ["Call off Bo to Cy", "Call off Cy to Di", "Call off Di to Ann"]
+    tab = group.open(group.bo, "/gear")
+    tab.resize(1200, 800)
+    expect buttons(tab) == in_order
+    expect tab.bounding_box(css(".pledge small.muted")).width
+      >= tab.bounding_box(css(".need")).width / 2.0
+
+    tab.visit("/trips/{group.trip}/mine")
+    expect buttons(tab) == in_order
+    tab.visit("/trips/{group.trip}")
+    tab.click(css(".departure"))
+    expect buttons(tab) == in_order
+  })
+}

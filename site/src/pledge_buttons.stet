@@ -12,9 +12,13 @@ pub view PledgeButtons(plan: Plan, pledge: Pledge) {
   live decision = calls.deciding_on(pledge.gear)
   live item = pledge.full_title()
 
-  // This keeps Say no next to Accept.
-  live moves =
+  // An owner's buttons follow the line. For a keeper, this keeps Say no next to Accept.
+  live is_own = pledge.gear.owner.id == plan.me.id
+  live moves = if @is_own {
+    pledge.moves
+  } else {
     pledge.moves.sorted_by(it => it is :call_off(step) and step < pledge.gear.keepers.size)
+  }
   var is_asking = false
 
   fn call_off(step: Size) {
