@@ -39,7 +39,12 @@ test "even with the link, an outsider learns nothing of a trip's notes, gear or 
     worlds => {
       (lake, outsider) = (lake_group(), joined("Mal"))
       _ = outsider.send(Server.invitations.preview(lake.trip, lake.code))
+
+      // This guess about the tent is right only in the world without the secret.
+      tent = lake.pledge(lake.cy, lake.add_need("Tent"))
+      guess = lake.accepting_all([tent])
       _ = worlds.secretly(owner: lake.ann, outsiders: [outsider, anonymous()], () => {
+        lake.offer(lake.ann, tent)
         lake.change_stay(lake.bo, days(3, 4))
         _ = lake.pledge(lake.bo, lake.add_need("Stove"))
         details = lake_trip(days(2, 6))
@@ -48,6 +53,7 @@ test "even with the link, an outsider learns nothing of a trip's notes, gear or 
       })
 
       _ = outsider.post_call(Server.campers.leave(lake.trip))
+      for caller in [outsider, anonymous()] { _ = caller.post_call(guess) }
 
       // A reset signs its account out, so these use other accounts than the outsiders' own.
       for (caller, name) in [(outsider, "eve"), (anonymous(), "flo")] {
@@ -102,6 +108,10 @@ fn plan_gear(group: Group, name: Str) {
   group.bo.send(Server.packing.set_packed(item, trip, true))
   group.ann.send(Server.packing.set_loaded(item, trip, true))
   group.bo.send(Server.pledges.withdraw(trip, group.seen(group.pledge(group.bo, stove))))
+
+  spare = group.pledge(group.bo, stove)
+  group.ask(group.bo, spare, group.ann)
+  group.ann.send(group.accepting_all([spare]))
 }
 
 fn wind_up_another_trip(group: Group) {

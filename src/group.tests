@@ -8,6 +8,7 @@ import ../share/handover { Handover }
 import ../share/need { Need, NeedDetails, Rate }
 import ../share/plan { Plan }
 import ../share/stay { Stay, days, july }
+import ../share/terms { Terms }
 import ./account { joined }
 import ./campers { Attendance, CamperRemoval }
 import ./invitations
@@ -114,6 +115,11 @@ pub fn Group.offer(self, camper: TestClient, item_id: Str) {
 
 pub fn Group.accept(self, camper: TestClient, item_id: Str) {
   camper.send(Server.keeping.accept(@trip, @seen(item_id)))
+}
+
+// The call that a screen which is up to date would send for these items.
+pub fn Group.accepting_all(self, item_ids: [Text]) -> ExportCall<()> {
+  Server.keeping.accept_all(@trip, Seen.of(item_ids.map(id => Terms(@seen(id).value))))
 }
 
 pub fn Group.call_off(self, camper: TestClient, item_id: Str, step: Int = 0) {

@@ -4,6 +4,7 @@ import calls { Seen }
 import server/backend { Tx }
 import ../share/gear { Gear }
 import ../share/handover { Handover, Move }
+import ../share/terms { Terms }
 import ./access { Viewer }
 import ./moves
 import ./state { State }
@@ -27,8 +28,12 @@ export mutation offer(edit db: State, edit tx: Tx, trip_id: Text, seen: Seen<Gea
 export mutation accept(edit db: State, edit tx: Tx, trip_id: Text, seen: Seen<Gear>) {
   viewer = access.planner(db, tx, trip_id)
   gear = gear_to_move(db, viewer, seen, :accept, tx.now)
-  keeper = gear.next_handover.partner() else panic("only a request or an offer can be accepted")
-  db.items.put((trip_id, gear.id), viewer.item(db, gear.id).with_keeper(keeper.id))
+  save_yes(edit db, viewer, gear)
+}
+
+export mutation accept_all(edit db: State, edit tx: Tx, trip_id: Text, seen: Seen<List<Terms>>) {
+  viewer = access.planner(db, tx, trip_id)
+  for gear in all_to_move(db, viewer, seen, :accept, tx.now) { save_yes(edit db, viewer, gear) }
 }
 
 // Either side can say no, take back what they've said, or end an agreement, and the item's owner
@@ -51,6 +56,30 @@ fn gear_to_move(db: State, viewer: Viewer, seen: Seen<Gear>, move: Move, now: Mo
   if moves.refusal(gear, viewer.me(db), move, now) is some(reason) { fail calls.forbidden(reason) }
   seen.check_unchanged(gear)
   gear
+}
+
+// Gives just the items that were shown, each once. Here a change is tested first, since most of a
+// move's refusals wouldn't say which item they're about.
+fn all_to_move(
+  db: State,
+  viewer: Viewer,
+  seen: Seen<List<Terms>>,
+  move: Move,
+  now: Moment,
+) -> List<Gear> {
+  (me, shown) = (viewer.me(db), Set.of(seen.value.map(it => it.item_id)))
+  items = viewer.item_ids(db).filter(id => shown.has(id)).map(id => viewer.gear(db, id, now))
+  seen.check_unchanged(items.map(it => Terms(it)))
+  for gear in items {
+    if moves.refusal(gear, me, move, now) is some(reason) { fail calls.forbidden(reason) }
+  }
+
+  items
+}
+
+fn save_yes(edit db: State, viewer: Viewer, gear: Gear) {
+  keeper = gear.next_handover.partner() else panic("only a request or an offer can be accepted")
+  db.items.put((viewer.trip_id, gear.id), viewer.item(db, gear.id).with_keeper(keeper.id))
 }
 
 pub fn save(

@@ -21,7 +21,8 @@ import ./trips { lake_trip }
 //     Ann                                                x
 data LongTrip { group: Group, di: TestClient, stove: Text }
 
-fn kept_by_cy() -> LongTrip {
+// Returns the group, and Di.
+pub fn staggered_group() -> (Group, TestClient) {
   (ann, di) = (joined("Ann"), joined("Di"))
   trip = ann.send(Server.trips.start(lake_trip(days(2, 9))))
   code = ann.send(Server.invitations.code(trip))
@@ -30,6 +31,11 @@ fn kept_by_cy() -> LongTrip {
   group.add_camper(group.bo, days(2, 4))
   group.add_camper(group.cy, days(3, 6))
   group.add_camper(di, days(5, 8))
+  (group, di)
+}
+
+fn kept_by_cy() -> LongTrip {
+  (group, di) = staggered_group()
   stove = group.pledge(group.bo, group.add_need("Stove"))
   group.hand_over(group.bo, stove, group.cy)
   LongTrip { group, di, stove }

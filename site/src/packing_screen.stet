@@ -1,7 +1,10 @@
 // A camper's own lists: what's waiting for their answer, what to bring, and what to take home.
+import calls
 import icons { Icon }
 import ../../share/packing_list { PackingList }
 import ../../share/plan { Plan, Pledge }
+import ../../share/terms { Terms }
+import ../../src/keeping
 import ../../src/packing
 import ../../src/plans
 import ./dates
@@ -31,13 +34,24 @@ view PackingScreen(trip_id: Text) at "/trips/{trip_id}/mine" in TripLayout {
 }
 
 view Questions(plan: Plan) {
+  live questions = plan.questions()
+  live decision = calls.deciding_on(@questions.map(it => Terms(it.gear)))
+
   <div class="card stack questions screen-only">
     <h3>"Waiting for your answer"</h3>
     <ul class="pledges">
-      for pledge in plan.questions() key pledge.gear.id {
+      for pledge in @questions key pledge.gear.id {
         <PledgeRow plan={plan} pledge={pledge}/>
       }
     </ul>
+    if @questions.size >= 2 {
+      <button
+        class="primary for-all"
+        on.click={await Server.keeping.accept_all(plan.trip_id, @decision.seen)}
+      >
+        "Accept all"
+      </button>
+    }
   </div>
 }
 

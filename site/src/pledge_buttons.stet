@@ -19,6 +19,7 @@ pub view PledgeButtons(plan: Plan, pledge: Pledge) {
   } else {
     pledge.moves.sorted_by(it => it is :call_off(step) and step < pledge.gear.keepers.size)
   }
+
   var is_asking = false
 
   fn call_off(step: Size) {
