@@ -44,11 +44,21 @@ pub fn Plan.pledges_for(self, need: Need) -> List<Pledge> {
   @pledges.filter(pledge => pledge.gear.need_id == need.id)
 }
 
-// Lists whoever stays longest first.
 pub fn Plan.possible_keepers(self, item: Gear) -> List<Camper> {
+  @who_could_take_over(item.last_in_line())
+}
+
+// Lists whoever stays longest first.
+pub fn Plan.who_could_take_over(self, giver: Camper) -> List<Camper> {
   @campers
-    .filter(it => it.stay.can_take_over_from(item.last_in_line().stay))
+    .filter(it => it.stay.can_take_over_from(giver.stay))
     .sorted_by(it => -it.stay.leaves.day_number())
+}
+
+// It's too late to ask just when it's too late to pledge: once the trip is over, or this camper's
+// leaving day has passed.
+pub fn Plan.may_find_keeper(self) -> Bool {
+  @may_pledge and not @who_could_take_over(@me).is_empty()
 }
 
 // The requests and offers that are waiting for this camper's answer.

@@ -40,9 +40,9 @@ test "even with the link, an outsider learns nothing of a trip's notes, gear or 
       (lake, outsider) = (lake_group(), joined("Mal"))
       _ = outsider.send(Server.invitations.preview(lake.trip, lake.code))
 
-      // This guess about the tent is right only in the world without the secret.
+      // These guesses about the tent are right only in the world without the secret.
       tent = lake.pledge(lake.cy, lake.add_need("Tent"))
-      guess = lake.accepting_all([tent])
+      guesses = [lake.asking_all([tent], lake.ann), lake.accepting_all([tent])]
       _ = worlds.secretly(owner: lake.ann, outsiders: [outsider, anonymous()], () => {
         lake.offer(lake.ann, tent)
         lake.change_stay(lake.bo, days(3, 4))
@@ -53,7 +53,9 @@ test "even with the link, an outsider learns nothing of a trip's notes, gear or 
       })
 
       _ = outsider.post_call(Server.campers.leave(lake.trip))
-      for caller in [outsider, anonymous()] { _ = caller.post_call(guess) }
+      for caller in [outsider, anonymous()] {
+        for guess in guesses { _ = caller.post_call(guess) }
+      }
 
       // A reset signs its account out, so these use other accounts than the outsiders' own.
       for (caller, name) in [(outsider, "eve"), (anonymous(), "flo")] {
@@ -110,7 +112,7 @@ fn plan_gear(group: Group, name: Str) {
   group.bo.send(Server.pledges.withdraw(trip, group.seen(group.pledge(group.bo, stove))))
 
   spare = group.pledge(group.bo, stove)
-  group.ask(group.bo, spare, group.ann)
+  group.bo.send(group.asking_all([spare], group.ann))
   group.ann.send(group.accepting_all([spare]))
 }
 

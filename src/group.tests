@@ -117,9 +117,17 @@ pub fn Group.accept(self, camper: TestClient, item_id: Str) {
   camper.send(Server.keeping.accept(@trip, @seen(item_id)))
 }
 
-// The call that a screen which is up to date would send for these items.
+// Several items, as a screen that's up to date shows them.
+fn Group.all_seen(self, item_ids: [Text]) -> Seen<List<Terms>> {
+  Seen.of(item_ids.map(id => Terms(@seen(id).value)))
+}
+
+pub fn Group.asking_all(self, item_ids: [Text], keeper: TestClient) -> ExportCall<()> {
+  Server.keeping.ask_all(@trip, @all_seen(item_ids), @plan(keeper).me.id)
+}
+
 pub fn Group.accepting_all(self, item_ids: [Text]) -> ExportCall<()> {
-  Server.keeping.accept_all(@trip, Seen.of(item_ids.map(id => Terms(@seen(id).value))))
+  Server.keeping.accept_all(@trip, @all_seen(item_ids))
 }
 
 pub fn Group.call_off(self, camper: TestClient, item_id: Str, step: Int = 0) {

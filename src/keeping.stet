@@ -2,6 +2,7 @@
 // and the other accepts.
 import calls { Seen }
 import server/backend { Tx }
+import ../share/camper { Camper }
 import ../share/gear { Gear }
 import ../share/handover { Handover, Move }
 import ../share/terms { Terms }
@@ -12,11 +13,24 @@ import ./state { State }
 export mutation ask(edit db: State, edit tx: Tx, trip_id: Text, seen: Seen<Gear>, keeper_id: Text) {
   viewer = access.planner(db, tx, trip_id)
   gear = gear_to_move(db, viewer, seen, :ask, tx.now)
-  if moves.why_unfit(gear, viewer.camper(db, keeper_id)) is some(reason) {
-    fail calls.invalid(reason)
-  }
-
+  check_fit(gear, viewer.camper(db, keeper_id))
   save(edit db, viewer, gear.id, gear.keepers.size, :asked(keeper_id))
+}
+
+export mutation ask_all(
+  edit db: State,
+  edit tx: Tx,
+  trip_id: Text,
+  seen: Seen<List<Terms>>,
+  keeper_id: Text,
+) {
+  viewer = access.planner(db, tx, trip_id)
+  items = all_to_move(db, viewer, seen, :ask, tx.now)
+  keeper = viewer.camper(db, keeper_id)
+  for gear in items { check_fit(gear, keeper) }
+  for gear in items {
+    save(edit db, viewer, gear.id, gear.keepers.size, :asked(keeper_id))
+  }
 }
 
 export mutation offer(edit db: State, edit tx: Tx, trip_id: Text, seen: Seen<Gear>) {
@@ -75,6 +89,10 @@ fn all_to_move(
   }
 
   items
+}
+
+fn check_fit(gear: Gear, keeper: Camper) {
+  if moves.why_unfit(gear, keeper) is some(reason) { fail calls.invalid(reason) }
 }
 
 fn save_yes(edit db: State, viewer: Viewer, gear: Gear) {

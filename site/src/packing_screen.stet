@@ -8,6 +8,7 @@ import ../../src/keeping
 import ../../src/packing
 import ../../src/plans
 import ./dates
+import ./keeper_form { EverythingDialog }
 import ./pledge_buttons { PledgeButtons }
 import ./pledge_row { PledgeRow }
 import ./stay_form { ChangeDatesButton }
@@ -91,6 +92,7 @@ view LeavingList(plan: Plan, list: PackingList) {
       for pledge in list.take_home key pledge.gear.id { <TakeHomeRow plan={plan} pledge={pledge}/> }
       if list.take_home.is_empty() { <li class="muted">"You have nothing to take home."</li> }
     </ul>
+    <EverythingButton plan={plan} pledges={list.take_home}/>
     if not list.leave_behind.is_empty() {
       <h3 class="second"><Icon name={icons.handshake}/>"Hand over before you go"</h3>
       <ul class="pledges leave-behind">
@@ -100,6 +102,18 @@ view LeavingList(plan: Plan, list: PackingList) {
       </ul>
     }
   </div>
+}
+
+// The form outlasts its button, so that it can still say why it was refused.
+view EverythingButton(plan: Plan, pledges: [Pledge]) {
+  var is_open = false
+
+  if pledges.size >= 2 and plan.may_find_keeper() {
+    <button class="for-all screen-only" on.click={@is_open = true}>"Leave everything with…"</button>
+  }
+  if @is_open {
+    <EverythingDialog plan={plan} pledges={pledges} on.close={@is_open = false}/>
+  }
 }
 
 view TakeHomeRow(plan: Plan, pledge: Pledge) {

@@ -1,0 +1,2 @@
+li, p, label { overflow-wrap: anywhere }
+p:focus { outline: none }
