@@ -11,12 +11,15 @@ import ../share/need { Need, NeedDetails }
 import ../share/packing_list { PackingList }
 import ../share/plan { Plan, Pledge }
 import ../share/stay { Stay }
+import ../share/terms { Terms }
 import ./account { joined }
 import ./campers { Attendance, CamperRemoval }
 import ./invitations
 import ./keeping { with_stove }
 import ./main { play }
-import ./model { Days, HandoverStep, ItemStep, Kind, Model, ModelItem, Step, TripStep, Who }
+import ./model {
+  BulkStep, Days, HandoverStep, ItemStep, Kind, Model, ModelItem, Step, TripStep, Who,
+}
 import ./needs { Removal }
 import ./packing
 import ./plans
@@ -91,6 +94,20 @@ test "they agree on each way to end a handover, as a stove goes down its line" w
     ],
   )
   play(() => play_turns(passed_on(half_days) + steps.map(step => Turn { who: :di, step })))
+}
+
+// Gear goes on to Di and then Ann, for as long as there's time. The days pass before it's asked
+// for, or while it waits for an answer.
+test "they agree on leaving everything and accepting all, on each day of the trip" with scenarios {
+  set_time_limit(5m)
+  steps: List<BulkStep> = [:ask_all(:di), :accept_all, :accept_all, :ask_all(:ann), :accept_all]
+  (half_days, done_first) = (each(0, 3, 5, 7, 11), each(0, 1, 4))
+  var turns = steps.map(it => Turn { who: :di, step: :in_bulk(it) })
+  for _ in 0..half_days {
+    turns.insert(done_first, Turn { who: :di, step: :pause(:twelve_hours) })
+  }
+
+  play(() => play_turns(turns))
 }
 
 const one_of_each_step: List<Step> = [
@@ -169,6 +186,7 @@ fn Camp.new(days: Days) -> Camp {
   ((lake, stove), di) = (with_stove(), joined("Di"))
   lake.add_camper(di, lake.plan(lake.ann).details.dates)
   lake.hand_over(lake.bo, stove, lake.cy)
+  lake.offer(di, lake.pledge(lake.cy, lake.add_need("Tent")))
   Camp {
     trip: lake.ann.send(Server.trips.start(lake_trip(in_march(days)))),
     clients: [lake.ann, lake.bo, lake.cy, di],
@@ -210,6 +228,7 @@ fn Camp.send(self, model: Model, client: TestClient, step: Step) {
     :on_item(number, it) => @send_on_item(@gear_in(plan, model.position(number)), client, it)
     :on_handover(number, it) =>
       @send_on_handover(Seen.of(@gear_in(plan, model.position(number))), client, it)
+    :in_bulk(it) => @send_in_bulk(client, it)
     :pause(:twelve_hours) => wait(12h)
     :pause(:restart) => {
       kill()
@@ -288,6 +307,24 @@ fn Camp.send_on_handover(self, seen: Seen<Gear>, client: TestClient, step: Hando
   })
 }
 
+// This sends what the caller's own screen has. If that's nothing, it sends the lake's items, which
+// have to be refused.
+fn Camp.send_in_bulk(self, client: TestClient, step: BulkStep) {
+  plan = client.send(Server.plans.one(@trip))
+  shown = match step {
+    :ask_all(_) => PackingList(plan.pledges, plan.me.id).take_home
+      .filter(it => it.gear.next_handover.partner() is none)
+    :accept_all => plan.questions()
+  }
+
+  seen =
+    Seen.of((if shown.is_empty() { @lake_plan.pledges } else { shown }).map(it => Terms(it.gear)))
+  client.send(match step {
+    :ask_all(keeper) => Server.keeping.ask_all(@trip, seen, @camper_in(@lake_plan, keeper).id)
+    :accept_all => Server.keeping.accept_all(@trip, seen)
+  })
+}
+
 // If this trip has no such camper, need or item, these three give the lake's, which has to be
 // refused.
 fn Camp.camper_in(self, plan: Plan, who: Who) -> Camper {
@@ -320,6 +357,7 @@ fn Camp.compare_with(self, model: Model) {
 fn compare_plan(plan: Plan, model: Model, who: Who) {
   expect plan.details.dates == in_march(model.days) and plan.is_over == model.is_over()
   expect who_is(plan.me) == who and plan.may_pledge == model.may_pledge(who)
+  expect plan.may_find_keeper() == model.may_find_keeper(who)
   expect plan.may_organize == (who == model.organizer)
   expect plan.may_organize == (plan.me.id == plan.organizer_id)
   expect plan.needs.map(it => it.details.name).join(" ") == model.needs.map(it => it.name).join(" ")

@@ -27,6 +27,7 @@ pub type TripStep =
 pub type ItemStep = withdraw | pack(Bool) | load(Bool)
 pub type Place = Int where 0 <= it <= 2  // a giver's, in a line
 pub type HandoverStep = ask(Who) | offer | accept | call_off(Place)
+pub type BulkStep = ask_all(Who) | accept_all
 pub type Pause = twelve_hours | restart
 
 // Each of these is drawn about as often. A number picks an item.
@@ -35,6 +36,7 @@ pub type Step =
   | pledge(Kind)
   | on_item(u8, ItemStep)
   | on_handover(u8, HandoverStep)
+  | in_bulk(BulkStep)
   | pause(Pause)
 
 pub data ModelCamper { days: Days, party: Party }
@@ -73,6 +75,7 @@ pub fn Model.allows(self, who: Who, step: Step) -> Bool {
       @items.get(@position(number)) is some(item) and @allows_on_item(who, item, it)
     :on_handover(number, it) =>
       @items.get(@position(number)) is some(item) and @allows_on_handover(who, item, it)
+    :in_bulk(it) => @allows_in_bulk(who, it)
     :pause(_) => true
   }
 }
@@ -84,6 +87,12 @@ pub fn Model.apply(edit self, who: Who, step: Step) {
     :pledge(kind) => @items.push(ModelItem { kind, owner: who })
     :on_item(number, it) => @apply_to_item(who, @position(number), it)
     :on_handover(number, it) => @items[@position(number)].apply(who, it)
+    :in_bulk(it) => {
+      before = copy self
+      for edit item in @items {
+        if before.is_included(who, item, it) { item.apply(who, it.for_one()) }
+      }
+    }
     :pause(it) => if it is :twelve_hours { @hour += 12 }
   }
 
@@ -154,6 +163,27 @@ fn Model.allows_on_handover(self, who: Who, item: ModelItem, step: HandoverStep)
     :accept => @allows_move(who, item, :accept)
     :call_off(at) => @allows_move(who, item, :call_off(at))
   }
+}
+
+// The page also wants two items or more, but the server takes any number.
+fn Model.allows_in_bulk(self, who: Who, step: BulkStep) -> Bool {
+  included = @items.filter(it => @is_included(who, it, step))
+  not included.is_empty() and included.all(it => @allows_on_handover(who, it, step.for_one()))
+}
+
+fn Model.is_included(self, who: Who, item: ModelItem, step: BulkStep) -> Bool {
+  match step {
+    :ask_all(_) => who == item.driver() and item.lined_up() == item.line()
+    :accept_all => @allows_move(who, item, :accept)
+  }
+}
+
+fn BulkStep.for_one(self) -> HandoverStep {
+  if self is :ask_all(keeper) { :ask(keeper) } else { :accept }
+}
+
+pub fn Model.may_find_keeper(self, who: Who) -> Bool {
+  not @is_over() and not @has_left(who) and Who.all.any(keeper => @fit(who, keeper))
 }
 
 fn ModelItem.apply(edit self, who: Who, step: HandoverStep) {
