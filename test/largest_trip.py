@@ -2,7 +2,8 @@
 """Fills a trip to every limit on the built server, and then reads it, changes it and deletes it.
 
 It then passes one camper's items down the longest line that 30 nights allow. With --everyone, it
-does that for all 50 campers' items, as slow/longest_lines.sh has it do.
+does that for all 50 campers' items, as slow/longest_lines.sh has it do. Last, it passes a full
+trip's items on in bulk, through the last two keepers of that line, or with --everyone through all.
 """
 import http.client
 import json
@@ -19,6 +20,7 @@ from pathlib import Path
 LOG = Path("server.log")
 TODAY = datetime.now(timezone.utc).date()
 DATES = {"arrives": str(TODAY - timedelta(days=2)), "leaves": str(TODAY + timedelta(days=28))}
+RELAY_DATES = {"arrives": str(TODAY - timedelta(days=1)), "leaves": str(TODAY + timedelta(days=29))}
 
 
 def wait_for_log(pattern, start=0):
@@ -130,19 +132,20 @@ def check_gear_in_keepers_hands(organizer, others, trip, details):
     organizer.timed("trips/delete", trip_id=trip, seen=deletion)
 
 
-def start_relay(organizer, others, details):
+def start_relay(organizer, others, owners):
     """Returns a trip, and 30 campers who each leave a day after the last. The rest leave first."""
+    details = {"name": "Relay", "place": "", "dates": RELAY_DATES, "notes": ""}
     trip = organizer.call("trips/start", details=details)
     organizer.call("needs/add", trip_id=trip, details={"name": "Stove"})
     code = organizer.call("invitations/code", trip_id=trip)
     for number, camper in enumerate(others):
         leaves = TODAY + timedelta(days=number if number < 29 else 0)
-        attendance = {"stay": details["dates"] | {"leaves": str(leaves)}, "party": 1}
+        attendance = {"stay": RELAY_DATES | {"leaves": str(leaves)}, "party": 1}
         camper.call("invitations/accept", trip_id=trip, code=code, attendance=attendance,
                     name=camper.name)
 
     [need] = organizer.call("plans/one", trip_id=trip)["needs"]
-    for camper in others + [organizer] if "--everyone" in sys.argv else others[:1]:
+    for camper in owners:
         for _ in range(10):
             camper.call("pledges/add", trip_id=trip, seen=need, count=10, label="")
     return trip, others[:29] + [organizer]
@@ -169,16 +172,15 @@ def pass_everything_on(relay, everyone, trip):
 
 
 def check_longest_lines(organizer, others):
-    dates = {"arrives": str(TODAY - timedelta(days=1)), "leaves": str(TODAY + timedelta(days=29))}
-    details = {"name": "Relay", "place": "", "dates": dates, "notes": ""}
-    trip, relay = start_relay(organizer, others, details)
+    owners = others + [organizer] if "--everyone" in sys.argv else others[:1]
+    trip, relay = start_relay(organizer, others, owners)
     pass_everything_on(relay, others + [organizer], trip)
 
     def first_item():
         return organizer.timed("plans/one", trip_id=trip)["pledges"][0]["gear"]
 
     def leave_earlier(place, status):
-        was, now = [{"stay": dates | {"leaves": str(TODAY + timedelta(days=it))}, "party": 1}
+        was, now = [{"stay": RELAY_DATES | {"leaves": str(TODAY + timedelta(days=it))}, "party": 1}
                     for it in (place, place - 1)]
         relay[place].timed("campers/set_dates", status=status, trip_id=trip,
                            change={"was": was, "now": now})
@@ -192,6 +194,34 @@ def check_longest_lines(organizer, others):
     assert len(first_item()["keepers"]) == 26
     relay[20].timed("campers/leave", trip_id=trip)
     assert len(first_item()["keepers"]) == 19
+
+
+def check_everything_at_once(organizer, others):
+    trip, relay = start_relay(organizer, others, others + [organizer])
+    plan = organizer.call("plans/one", trip_id=trip)
+    shown = {camper["name"]: camper for camper in plan["campers"]}
+    by_name = {camper.name: camper for camper in others}
+    giver_of = {it["gear"]["id"]: it["gear"]["owner"]["name"] for it in plan["pledges"]}
+
+    def terms(item_ids, keeper=None):
+        return [{"item_id": it, "giver_id": shown[giver_of[it]]["id"],
+                 "day": shown[giver_of[it]]["stay"]["leaves"],
+                 "keeper": keeper and [keeper["id"], keeper["stay"]]} for it in item_ids]
+
+    keepers = relay[1:] if "--everyone" in sys.argv else relay[-2:]
+    for keeper in keepers:
+        send = Camper.timed if keeper is organizer else Camper.call
+        last_day = shown[keeper.name]["stay"]["leaves"]
+        leaving = [it for it in giver_of if shown[giver_of[it]]["stay"]["leaves"] < last_day]
+        for giver in {giver_of[it] for it in leaving}:
+            send(by_name[giver], "keeping/ask_all", trip_id=trip, keeper_id=shown[keeper.name]["id"],
+                 seen=terms(it for it in leaving if giver_of[it] == giver))
+        send(keeper, "keeping/accept_all", trip_id=trip, seen=terms(leaving, shown[keeper.name]))
+        giver_of |= dict.fromkeys(leaving, keeper.name)
+
+    lines = [gear["keepers"] for gear in all_gear(organizer, trip) if gear["keepers"]]
+    assert len(lines) == 4900 and all(line[-1]["name"] == "ann" for line in lines)
+    assert [it["name"] for it in lines[0]] == [it.name for it in keepers]
 
 
 def check_largest_trip():
@@ -209,6 +239,7 @@ def check_largest_trip():
     check_gear_in_keepers_hands(organizer, others, trip, details)
     assert organizer.call("plans/mine") == []
     check_longest_lines(organizer, others)
+    check_everything_at_once(organizer, others)
 
 
 with LOG.open("w") as log:
