@@ -17,6 +17,7 @@ export mutation ask(edit db: State, edit tx: Tx, trip_id: Text, seen: Seen<Gear>
   save(edit db, viewer, gear.id, gear.keepers.size, :asked(keeper_id))
 }
 
+// This and `accept_all` test every item before they save any.
 export mutation ask_all(
   edit db: State,
   edit tx: Tx,
@@ -24,11 +25,23 @@ export mutation ask_all(
   seen: Seen<List<Terms>>,
   keeper_id: Text,
 ) {
+  claim if fails { identical(db, old db) }
+  claim db.differs_only_in(old db, trip_id, seen.value)
+  claim if succeeds {
+    every shown in seen.value {
+      db.items.row((trip_id, shown.item_id)) is some(item)
+        and item.next_handover == :asked(keeper_id)
+    }
+  }
+
   viewer = access.planner(db, tx, trip_id)
   items = all_to_move(db, viewer, seen, :ask, tx.now)
   keeper = viewer.camper(db, keeper_id)
   for gear in items { check_fit(gear, keeper) }
-  for gear in items {
+  prove every gear in items { db.can_hand_over(trip_id, gear.last_in_line().id, keeper_id) }
+  for done, gear in items {
+    invariant db.has_changed_just(old db, trip_id, items[..done], :ask(keeper_id))
+
     save(edit db, viewer, gear.id, gear.keepers.size, :asked(keeper_id))
   }
 }
@@ -46,8 +59,19 @@ export mutation accept(edit db: State, edit tx: Tx, trip_id: Text, seen: Seen<Ge
 }
 
 export mutation accept_all(edit db: State, edit tx: Tx, trip_id: Text, seen: Seen<List<Terms>>) {
+  claim if fails { identical(db, old db) }
+  claim db.differs_only_in(old db, trip_id, seen.value)
+  claim if succeeds {
+    every shown in seen.value { db.has_agreed(trip_id, shown) }
+  }
+
   viewer = access.planner(db, tx, trip_id)
-  for gear in all_to_move(db, viewer, seen, :accept, tx.now) { save_yes(edit db, viewer, gear) }
+  items = all_to_move(db, viewer, seen, :accept, tx.now)
+  for done, gear in items {
+    invariant db.has_changed_just(old db, trip_id, items[..done], :accept)
+
+    save_yes(edit db, viewer, gear)
+  }
 }
 
 // Either side can say no, take back what they've said, or end an agreement, and the item's owner
@@ -81,6 +105,25 @@ fn all_to_move(
   move: Move,
   now: Moment,
 ) -> List<Gear> {
+  claim if succeeds {
+    result.all_distinct(it => it.id)
+      and result.all(it => db.has_gear(viewer.trip_id, it))
+      and result.map(it => Terms(it)) == seen.value
+  }
+
+  // Each is the viewer's to ask about, or to answer.
+  claim if succeeds {
+    every gear in result {
+      is_mine = viewer.id == gear.last_in_line().id
+      match (move, gear.next_handover) {
+        (:ask, next) => is_mine and next.partner() is none
+        (:accept, :asked(keeper)) => viewer.id == keeper.id
+        (:accept, next) => is_mine and next is :offered(_)
+        else => true
+      }
+    }
+  }
+
   (me, shown) = (viewer.me(db), Set.of(seen.value.map(it => it.item_id)))
   items = viewer.item_ids(db).filter(id => shown.has(id)).map(id => viewer.gear(db, id, now))
   seen.check_unchanged(items.map(it => Terms(it)))

@@ -1,6 +1,7 @@
 // What the server saves. Rows are held in memory, and each change is synced to a log on disk before
 // the reply is sent.
 part as_saved
+part in_bulk
 part new_dates
 part old_rows
 part rules
@@ -16,6 +17,7 @@ import ../share/gear { Gear, Label, Upset }
 import ../share/handover { Handover }
 import ../share/need { Need, NeedDetails }
 import ../share/stay { Stay }
+import ../share/terms { Terms }
 import ../share/trip_details { TripDetails }
 import ./calendar
 import ./naming { as_read }
