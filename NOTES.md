@@ -53,7 +53,7 @@ Gear:
 - An item has one open request or offer at a time, which its owner can call off too. These show in the app, and aren't mailed. Once it's too late to accept one, every camper reads that, and that the item goes home with the giver.
 - "Leave everything with…" is by a list to take home that has two or more items, if somebody could take over and it isn't too late to ask. Its form names the items and the day, and sends one person an ordinary request for each, including any that they've said no to before.
 - "Accept all" is there when two or more requests or offers are waiting for your answer, and says yes to them with no further question.
-- Those two buttons act only on the items that were shown, and aren't printed. If one of those items has gone, its next handover's people or days have changed, or it's too late for it, the whole press is refused.
+- Those two buttons act only on the items that were shown, and aren't printed. If one of those items has gone, its next handover's people or days have changed, or it's too late for it, the whole press is refused. So is the first press after someone else has changed which items are shown.
 - An owner's call-off buttons are in the order of the line. Anyone else's begin with the open request or offer.
 - When a giver moves their leaving day earlier and the dates still fit, each offer or agreement to take an item from them becomes a request to the same person, even if it's too late to accept. The form warns of that. Any other change that fits leaves the line alone.
 - When a handover ends or becomes a request, all later ones lapse, and earlier ones stay. The dates form and the question before calling off first name the later keepers, and anyone who has been asked or has offered.

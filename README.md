@@ -1,6 +1,6 @@
 # Who Brings the Stove
 
-A shared camping list for a group whose members come and go on different days. The organizer starts a trip, lists what it needs and shares a link. Campers enter their dates, pledge gear, and can leave an item with someone who stays longer, who can pass it on in turn. A chart shows what's short on each night, and everyone gets a list to bring and a list to take home. NOTES.md has the rules.
+A shared camping list for a group whose members come and go on different days. The organizer starts a trip, lists what it needs and shares a link. Campers enter their dates, pledge gear, and can leave an item with someone who stays longer, who can pass it on in turn. One form leaves everything with one person, and one press accepts all that's waiting. A chart shows what's short on each night, and everyone gets a list to bring and a list to take home. NOTES.md has the rules.
 
     stet run --watch       # serves it at http://127.0.0.1:8081, and needs Node 22.15 or later
     stet test --scripts    # also needs Chromium and Python 3
@@ -11,7 +11,7 @@ It starts with no settings and no data. Create an account with the code that `st
 
 ## Known limits
 - A trip has no time zone, so a yes counts until noon UTC on the day after the giver leaves. That may be after they've driven off.
-- A plan has each item's whole line. If all 5,000 items of a full trip go down lines of up to 29 keepers, it takes about half a second to fetch.
+- A plan has each item's whole line. If all 5,000 items of a full trip go down lines of up to 29 keepers, it takes about half a second to fetch, and about as long to leave them all with one person or to accept them all.
 - Look-alike letters, such as a Latin and a Cyrillic o, still make different names, for needs and for campers.
 
 ## What's proved
@@ -36,6 +36,14 @@ An item's line is its owner and then its agreed keepers. Each handover is from a
 - A trip's organizer is one of its campers, and campers and needs belong to a trip that exists.
 
 Both lists are also checked after every change, and a release won't start on older rows that break the second. They say what's never saved, so a server that refused everything would keep them too.
+
+**"Leave everything with…" and "Accept all"** (src/keeping.stet), besides all of the above:
+- A call that's refused saves nothing.
+- Neither changes anything on another trip, or anything on this one but the items that the page sent.
+- If the first goes through, each of those items has a request to the chosen person.
+- If the second does, each has its new keeper, with the giver and the days that the page sent.
+
+That the page sends just the items that it shows is only tested.
 
 **What the server sends,** when it doesn't refuse (src/plans.stet):
 - A trip's plan goes only to its campers. It has the trip's saved details, and each of its campers, needs and items once, with their saved dates, parties, rates, keepers and requests, and each camper's name on that trip.
@@ -65,6 +73,7 @@ The proofs are about calls that return, and take the store's word for how its ta
 ## What's only tested
 - That what's allowed really works and saves what was asked for, and what's refused once a date has passed. src/against_model.tests compares the server with a plain model, while four people take generated steps and the days go by. The function that says who may ask, offer, accept or call off is proved exact, but what changes once a trip is over is only tested.
 - That an earlier leaving day asks the same keeper again, and that other dates that fit ask nobody.
+- When "Leave everything with…" and "Accept all" appear, which items they cover, that they fit on a phone and aren't printed, and the order of call-off buttons.
 - That the dates form warns of just what new dates will do, and that questions name the later keepers.
 - That items saved by an earlier release keep their keeper, request or offer, and their ticks.
 - That refusals and questions name the gear that's in a keeper's hands, and that a question which left some out is asked again.
@@ -75,7 +84,7 @@ The proofs are about calls that return, and take the store's word for how its ta
 
 ## Reading the code
 - share/ has the plain logic, from stay.stet up to chart.stet and packing_list.stet.
-- src/ is the server. Start with state.stet, rules.stet, validity.stet, access.stet and moves.stet. as_saved.stet, new_dates.stet and taking_off.stet are only for proofs. The scenes in its .tests files drive the page too.
+- src/ is the server. Start with state.stet, rules.stet, validity.stet, access.stet and moves.stet. as_saved.stet, in_bulk.stet, new_dates.stet and taking_off.stet are only for proofs. The scenes in its .tests files drive the page too.
 - site/src/ is the page, which starts in app.stet.
 
 The page uses Stet's look, data table, dialogs, menus, toasts, tooltips, avatars and icons. It leaves out widgets/tabs, since each of a trip's screens has an address and so is a link, and widgets/combobox, since a giver chooses a keeper by comparing a few people's dates, and not by typing a name.
