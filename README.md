@@ -5,7 +5,7 @@ A shared camping list for a group whose members come and go on different days. T
     stet run --watch       # serves it at http://127.0.0.1:8081, and needs Node 22.15 or later
     stet test --scripts    # also needs Chromium and Python 3
     stet prove
-    slow/longest_lines.sh  # times the longest lines of keepers on a full trip, in about four minutes
+    slow/longest_lines.sh  # times the longest lines of keepers on a full trip, in four to seven minutes
 
 It starts with no settings and no data. Create an account with the code that `stet run` prints in place of a mail. A built server prints its mail if you set SMTP=log.
 
