@@ -15,38 +15,39 @@ It starts with no settings and no data. Create an account with the code that `st
 - Look-alike letters, such as a Latin and a Cyrillic o, still make different names, for needs and for campers.
 
 ## What's proved
-An item's line is its owner and then its agreed keepers. Each handover is from a giver to the next keeper, and has happened once it's agreed and the giver's leaving day has begun.
+An item's *line* is its owner and then its agreed keepers. Each *handover* is from a *giver* to the next keeper. It has *happened* once it's agreed and the giver's leaving day has begun, whether or not the item really changed hands.
+
+No proof covers what a screen draws, or what its buttons send. That's only tested.
 
 **Who changes what,** for every mutation (src/rules.stet):
 - A line only grows at its end, when the new keeper accepts the last person's request, or the last person accepts their offer. Otherwise it's only cut short, so every handover in it was agreed by both of its people.
-- Nobody keeps an item from an earlier day than they agreed to: no offer or agreement outlasts its giver's move to an earlier leaving day.
-- No drop-out, taking back or new dates ends a handover that has happened. One can still be called off, or end because the organizer removes something. A giver who puts their leaving day off to one that hasn't begun makes it one that has yet to happen.
-- Once a later handover has happened too, only the item's owner calls one off.
+- Nobody keeps an item from an earlier day than they agreed to. What's proved is that no offer or agreement outlasts its giver's move to an earlier leaving day. It isn't proved that "Accept" or "Offer to keep it" is refused on a screen that still shows the old day.
+- No drop-out, taking back or new dates ends a handover that has happened. It can still be called off, or end because the organizer removes something. If its giver moves their leaving day to one that hasn't begun, it no longer counts as having happened.
+- Once a later handover has happened, only the item's owner can call off an earlier one.
 - A giver has at most one keeper, request or offer for an item, and nobody else is lined up until that's off.
-- While an item is pledged, only its owner or a handover's two people can call that off, and nobody says no in someone else's name. It lapses only if one of the two enters dates that don't fit, its keeper is off the trip, or an earlier one ends or is open again.
+- Only a handover's two people, or the item's owner, can call it off, and nobody says no in someone else's name.
+- Otherwise a handover ends only if one of the two enters dates that don't fit, its keeper is off the trip, the pledge goes, or an earlier handover ends or needs a new yes.
 - Only you enter your dates, pledge your gear or tick your lists. An item loses its tick when it moves from one person's list to take home to another's.
 - Only you or the organizer takes you off a trip. Only you take back your pledge, unless the organizer removes you, its need or the whole trip.
 - Only the organizer changes a trip or its needs.
 - A pledge stays with its need, whose name can then only change to one that reads the same.
-- Whoever joins a trip has a name that can be seen, and that doesn't read the same as another camper's. A need's new name can be seen too. Working out how a name reads is only tested.
+- Whoever joins a trip has a name that can be seen, and that doesn't read the same as another camper's. A need's new name can be seen too. Working out how a name reads is only tested, and it's fooled by look-alike letters, blank symbols and text that's set to run backwards.
 
 **That the saved rows agree,** after every mutation (src/validity.stet):
 - A keeper is on the trip, is there on the day that their giver leaves, and stays longer. So is anyone who has been asked or has offered.
 - An item's owner is on the trip, and its need is listed.
 - A trip's organizer is one of its campers, and campers and needs belong to a trip that exists.
 
-Both lists are also checked after every change, and a release won't start on older rows that break the second. They say what's never saved, so a server that refused everything would keep them too.
+All of the rules above are also checked after every change, and a release won't start on older rows that don't agree. The rules say what's never saved, and not that what's allowed goes through.
 
 **"Leave everything with…" and "Accept all"** (src/keeping.stet), besides all of the above:
 - A call that's refused saves nothing.
 - Neither changes anything on another trip, or anything on this one but the items that the page sent.
-- If the first goes through, each of those items has a request to the chosen person.
-- If the second does, each has its new keeper, with the giver and the days that the page sent.
-
-That the page sends just the items that it shows is only tested.
+- If "Leave everything with…" goes through, each of those items has a request to the chosen person.
+- If "Accept all" does, each has its new keeper, with the giver and the days that the page sent.
 
 **What the server sends,** when it doesn't refuse (src/plans.stet):
-- A trip's plan goes only to its campers. It has the trip's saved details, and each of its campers, needs and items once, with their saved dates, parties, rates, keepers and requests, and each camper's name on that trip.
+- A trip's plan goes only to its campers. It has the trip's saved details, and each of its campers, needs and items once, with their saved dates, parties, rates, keepers and requests, and each camper's name on that trip. An item's name, description and ticks are only tested.
 - The first screen lists only trips that you're on, with their saved details.
 
 **What outsiders learn** (src/privacy.stet):
@@ -60,8 +61,10 @@ That the page sends just the items that it shows is only tested.
 - The chart has a column for each of the trip's nights, a row for each need, and a square for each pair.
 - A night's people are the parties of the campers who are there, and a square needs the fewest whole items that serve them.
 - A square counts just the items that are pledged for its need and are at the camp: on their owner's nights, and then with each keeper in turn, as long as each is there to take over. After that it counts them as gone home.
-- An item is with one person at most on any night, and that's the person that the chart is given to name.
-- A square is covered just when something is needed and there's enough, and is marked as gone home just when it's short and some has left. A night counts as short once, if any of its squares is. The departures are each need's first square with that mark, earliest first.
+- An item is with one person at most on any night, and that's whoever's turn it is in its line.
+- A square is covered just when something is needed and there's enough. It's marked as gone home just when it's short and some has left.
+- The warnings above the chart are taken from each need's first square that's marked as gone home, earliest first.
+- A night counts as short once, however many of its squares are short.
 - A trip or a need is called covered just when none of its nights is short and everyone's dates are inside the trip's. There's then enough on every night that anyone is down for.
 - An item is on its owner's list to bring, and on nobody else's. It's on just one list to take home: that of the last keeper that it gets to, or else its owner's. Each earlier person in its line has it to hand over. Whoever has it on its last night takes it home the next day.
 
