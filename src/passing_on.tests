@@ -19,7 +19,7 @@ import ./trips { lake_trip }
 //     Cy              x      x      x
 //     Di                            x      x      x
 //     Ann                                                x
-data LongTrip { group: Group, di: TestClient, stove: Text }
+pub data LongTrip { group: Group, di: TestClient, stove: Text }
 
 // Returns the group, and Di.
 pub fn staggered_group() -> (Group, TestClient) {
@@ -34,21 +34,21 @@ pub fn staggered_group() -> (Group, TestClient) {
   (group, di)
 }
 
-fn kept_by_cy() -> LongTrip {
+pub fn kept_by_cy() -> LongTrip {
   (group, di) = staggered_group()
   stove = group.pledge(group.bo, group.add_need("Stove"))
   group.hand_over(group.bo, stove, group.cy)
   LongTrip { group, di, stove }
 }
 
-fn full_line() -> LongTrip {
+pub fn full_line() -> LongTrip {
   LongTrip { group, di, stove } = kept_by_cy()
   group.hand_over(group.cy, stove, di)
   group.hand_over(di, stove, group.ann)
   LongTrip { group, di, stove }
 }
 
-fn LongTrip.on_july(self, day: Int, time: Duration) -> LongTrip {
+pub fn LongTrip.on_july(self, day: Int, time: Duration) -> LongTrip {
   group = @group.on_july(day, time)
   LongTrip { group, di: signed_in("Di"), stove: @stove }
 }
@@ -59,7 +59,7 @@ fn stoves(group: Group) -> Text {
 }
 
 // Whose screens have the stove in this list.
-fn who_lists_it(group: Group, list: Str) -> Text {
+pub fn who_lists_it(group: Group, list: Str) -> Text {
   group.plan(group.ann).campers
     .map(it => it.name)
     .filter(name => group.open(signed_in(name), "/mine").count(css("{list} strong")) > 0)
@@ -68,7 +68,7 @@ fn who_lists_it(group: Group, list: Str) -> Text {
 
 fn buttons(tab: BrowserTab) -> List<Text> { tab.texts(css(".pledge button:not(.icon)")) }
 
-fn question(tab: BrowserTab) -> Text { tab.texts(css("dialog[open] p")).join(" ") }
+pub fn question(tab: BrowserTab) -> Text { tab.texts(css("dialog[open] p")).join(" ") }
 
 test "Cy passes the stove on to Di, who takes up Ann's offer" with scenarios, test_tabs {
   set_time_limit(2m)
@@ -224,7 +224,7 @@ test "after the trip, only the owner calls off a handover that another has follo
 }
 
 // Opens this camper's form, and changes one of its dates to a day in July.
-fn enter_date(group: Group, camper: TestClient, field: Str, day: Int) -> BrowserTab {
+pub fn enter_date(group: Group, camper: TestClient, field: Str, day: Int) -> BrowserTab {
   tab = group.open(camper, "/mine")
   tab.click("Change my dates")
   tab.type(field, "2027-07-0{day}")
@@ -346,7 +346,7 @@ test "of a yes and an earlier call-off that cross, the line never skips a keeper
   })
 }
 
-fn open_drop_out(group: Group, camper: TestClient) -> BrowserTab {
+pub fn open_drop_out(group: Group, camper: TestClient) -> BrowserTab {
   tab = group.open(camper, "/campers")
   tab.click("Drop out of this trip")
   tab

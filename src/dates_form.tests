@@ -1,0 +1,85 @@
+// What the dates form warns of, and saves that arrive once that's no longer right.
+import test_tabs { BrowserTab, css }
+import server/scenarios { wait }
+import ../share/stay { days }
+import ./main { play }
+import ./packing
+import ./passing_on { LongTrip, enter_date, staggered_group, who_lists_it }
+
+fn asked_of_cy() -> LongTrip {
+  (group, di) = staggered_group()
+  stove = group.pledge(group.bo, group.add_need("Stove"))
+  group.ask(group.bo, stove, group.cy)
+  LongTrip { group, di, stove }
+}
+
+fn warnings(tab: BrowserTab) -> List<Text> { tab.texts(css("dialog .alert")) }
+
+// Presses Save, and then brings the connection back.
+fn save_and_reconnect(tab: BrowserTab) {
+  tab.click("Save")
+  tab.set_network(:ok)
+  wait(10s)
+}
+
+test "an earlier leaving day isn't saved over handovers that were agreed during a stall"
+    with scenarios, test_tabs {
+  set_time_limit(2m)
+  play(() => {
+    LongTrip { group, di, stove } = asked_of_cy()
+    bo = group.open(group.bo, "/mine")
+    bo.set_network(:offline)
+    group.accept(group.cy, stove)
+    group.hand_over(group.cy, stove, di)
+    bo.click("Change my dates")
+    bo.type("I leave", "2027-07-03")
+    expect warnings(bo).is_empty()
+    save_and_reconnect(bo)
+    expect group.plan(group.bo).me.stay == days(2, 4) and group.keepers(stove) == "Cy Di"
+    expect bo.value("I leave") == "2027-07-03"
+    expect warnings(bo) == [
+      "Cy will be asked again to keep your Stove. Without a yes by Sat Jul 3, your gear goes home with you.",
+      "The later handover of Bo's Stove to Di will be off.",
+    ]
+
+    bo.click("Save")
+    expect group.handover(stove) == :asked(group.plan(group.cy).me)
+    expect who_lists_it(group, ".take-home") == "Bo"
+  })
+}
+
+test "dates that don't fit aren't saved until the form has named the later keeper"
+    with scenarios, test_tabs {
+  set_time_limit(2m)
+  play(() => {
+    LongTrip { group, di, stove } = asked_of_cy()
+    bo = enter_date(group, group.bo, "I leave", 6)
+    bo.set_network(:offline)
+    group.accept(group.cy, stove)
+    group.hand_over(group.cy, stove, di)
+    expect warnings(bo) == ["These dates would call off the handover of Bo's Stove."]
+    save_and_reconnect(bo)
+    expect group.plan(group.bo).me.stay == days(2, 4) and group.keepers(stove) == "Cy Di"
+    expect warnings(bo) == [
+      "These dates would call off the handover of Bo's Stove to Cy.",
+      "The later handover of Bo's Stove to Di will be off.",
+    ]
+
+    bo.click("Save")
+    expect group.handover(stove) is :lapsed
+  })
+}
+
+test "a change that leaves the warning the same doesn't stop a save" with scenarios, test_tabs {
+  set_time_limit(2m)
+  play(() => {
+    LongTrip { group, stove, .. } = asked_of_cy()
+    bo = enter_date(group, group.bo, "I leave", 6)
+    bo.set_network(:offline)
+    cys_stove = group.pledge(group.cy, group.plan(group.cy).needs[0])
+    group.cy.send(Server.packing.set_packed(cys_stove, group.trip, true))
+    if each(true, false) { group.accept(group.cy, stove) }
+    save_and_reconnect(bo)
+    expect group.plan(group.bo).me.stay == days(2, 6) and group.handover(stove) is :lapsed
+  })
+}
