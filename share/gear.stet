@@ -46,6 +46,11 @@ pub fn Gear.receiver(self, step: Int) -> read Camper {
   @keepers[step]
 }
 
+// The receivers in this handover and all the later ones.
+pub fn Gear.receivers_from(self, step: Int) -> List<Camper> {
+  List.filled_by(@handover_count() - step, i => @receiver(step + i))
+}
+
 pub fn Gear.has_happened(self, step: Int) -> Bool { step < @happened }
 
 pub fn Gear.is_in_keepers_hands(self) -> Bool { @happened > 0 }

@@ -10,6 +10,7 @@ import ../share/handover { Handover, Move }
 import ../share/need { Need, NeedDetails }
 import ../share/packing_list { PackingList }
 import ../share/plan { Plan, Pledge }
+import ../share/setbacks { Warning }
 import ../share/stay { Stay }
 import ../share/terms { Terms }
 import ./account { joined }
@@ -18,7 +19,7 @@ import ./invitations
 import ./keeping { with_stove }
 import ./main { play }
 import ./model {
-  BulkStep, Days, HandoverStep, ItemStep, Kind, Model, ModelItem, Step, TripStep, Who,
+  BulkStep, Days, HandoverStep, ItemStep, Kind, Model, ModelCamper, ModelItem, Step, TripStep, Who,
 }
 import ./needs { Removal }
 import ./packing
@@ -249,7 +250,8 @@ fn Camp.send_on_trip(self, model: Model, plan: Plan, client: TestClient, step: T
       me = client.send(Server.plans.one(@trip)).me
       was = Attendance { stay: me.stay, party: me.party }
       change = Edit.of(was, Attendance { stay: in_march(days), party })
-      _ = client.send(Server.campers.set_dates(@trip, change))
+      warned = @warnings(model, plan, who_is(me), ModelCamper { days, party })
+      _ = client.send(Server.campers.set_dates(@trip, Seen.of(warned), change))
     }
     :drop_out => client.send(Server.campers.leave(@trip))
     :remove(other) => {
@@ -274,6 +276,24 @@ fn Camp.send_on_trip(self, model: Model, plan: Plan, client: TestClient, step: T
       client.send(Server.needs.remove(@trip, Seen.of(Removal { need, item_ids, held })))
     }
   }
+}
+
+// What the model says that the dates form has to warn of.
+fn Camp.warnings(self, model: Model, plan: Plan, who: Who, camper: ModelCamper) -> List<Warning> {
+  var warnings = List<Warning>()
+  for at, item in model.items {
+    (people, is_asked_again) = model.let_down(who, camper, at)
+    if people.is_empty() { continue }
+    ids = people.map(it => @camper_in(plan, it).id)
+    warnings.push(Warning {
+      item_id: plan.pledges[at].gear.id,
+      outcome: if is_asked_again { :is_asked_again } else { :lapses },
+      keeper_id: if is_asked_again or item.lined_up().size > 2 { ids[0] } else { none },
+      later_ids: ids[1..],
+    })
+  }
+
+  warnings
 }
 
 // What the model says that the organizer's question has to name.

@@ -3,6 +3,7 @@ import calls { Edit, Seen }
 import server/backend { Tx }
 import ../share/camper { Camper, PartySize }
 import ../share/custody { Custody }
+import ../share/setbacks { Warning }
 import ../share/stay { Stay }
 import ./access { Viewer }
 import ./calendar
@@ -17,6 +18,7 @@ export mutation set_dates(
   edit db: State,
   edit tx: Tx,
   trip_id: Text,
+  warned: Seen<List<Warning>>,
   change: Edit<Attendance>,
 ) -> Attendance {
   claim if succeeds { db.has_only_fair_cuts(old db, tx.user_id, tx.now) }
@@ -27,7 +29,7 @@ export mutation set_dates(
   me = viewer.me(db)
   Attendance { stay, party } = change.over(Attendance { stay: me.stay, party: me.party })
   calendar.check_stay(stay, viewer.details().dates)
-  check_free_to_change(db, viewer, stay, tx.now)
+  check_free_to_change(db, viewer, stay, warned, tx.now)
   refit_handovers(edit db, viewer, stay, tx.now)
   membership = Membership { ..viewer.membership(db, viewer.id), stay, party }
   db.campers.put((trip_id, viewer.id), private_to(trip_id, membership))
@@ -36,7 +38,13 @@ export mutation set_dates(
   Attendance { stay, party }
 }
 
-fn check_free_to_change(db: State, viewer: Viewer, stay: Stay, now: Moment) {
+fn check_free_to_change(
+  db: State,
+  viewer: Viewer,
+  stay: Stay,
+  warned: Seen<List<Warning>>,
+  now: Moment,
+) {
   spec dates = NewDates { trip_id: viewer.trip_id, user_id: viewer.id, stay, now }
   claim if succeeds {
     every id: Text {
@@ -55,6 +63,11 @@ fn check_free_to_change(db: State, viewer: Viewer, stay: Stay, now: Moment) {
       "{custody.who_has(held)} You can't save these dates until that gear is returned and its handover is called off."
     )
   }
+
+  warned.check_unchanged(
+    setbacks.from_dates(pledges, viewer.id, stay).map(it => Warning(it)),
+    message: "What these dates would do to handovers has changed, so nothing was saved. Check it, and save again.",
+  )
 }
 
 // Ends each line at the first handover that won't stand once the viewer has this stay.

@@ -16,7 +16,7 @@ test "a camper changes their dates, but not past the trip's or from an old scree
 
     late =
       Edit.of(Attendance { stay: days(2, 4), party: 1 }, Attendance { stay: days(2, 4), party: 2 })
-    expect lake.bo.send(Server.campers.set_dates(lake.trip, late)) fails e
+    expect lake.bo.send(Server.campers.set_dates(lake.trip, Seen.of([]), late)) fails e
       and e.code == "changed_elsewhere"
     expect lake.plan(lake.bo).me.stay == days(3, 6)
   })
@@ -107,7 +107,13 @@ test "two campers who already share a name keep it, and can change their dates" 
   for id in ["bo", "cy"] { db.names.put(id, "Bo") }
 
   (before, was) = (copy db, Attendance { stay: days(3, 6), party: 1 })
-  _ = set_dates(edit db, edit tx, "lake", Edit.of(was, Attendance { stay: days(2, 5), party: 2 }))
+  _ = set_dates(
+    edit db,
+    edit tx,
+    "lake",
+    Seen.of([]),
+    Edit.of(was, Attendance { stay: days(2, 5), party: 2 }),
+  )
   saved_state.run_rules(before, db, edit tx)
   expect tx.broken_rule is none
   expect access.editor(db, tx, "lake").campers(db).map(it => it.name) == ["ann", "Bo", "Bo"]

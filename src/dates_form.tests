@@ -13,7 +13,7 @@ fn asked_of_cy() -> LongTrip {
   LongTrip { group, di, stove }
 }
 
-fn warnings(tab: BrowserTab) -> List<Text> { tab.texts(css("dialog .alert")) }
+pub fn warnings(tab: BrowserTab) -> List<Text> { tab.texts(css("dialog .alert")) }
 
 // Presses Save, and then brings the connection back.
 fn save_and_reconnect(tab: BrowserTab) {

@@ -7,6 +7,7 @@ import ../share/gear { Gear }
 import ../share/handover { Handover }
 import ../share/need { Need, NeedDetails, Rate }
 import ../share/plan { Plan }
+import ../share/setbacks { Warning }
 import ../share/stay { Stay, days, july }
 import ../share/terms { Terms }
 import ./account { joined }
@@ -64,11 +65,17 @@ pub fn Group.open(self, camper: TestClient, screen: Str = "") -> BrowserTab {
   camper.open_tab("/trips/{@trip}{screen}")
 }
 
-pub fn Group.change_stay(self, camper: TestClient, stay: Stay) {
-  me = @plan(camper).me
+// The call that saves new dates, from a form that's up to date.
+pub fn Group.changing_stay(self, camper: TestClient, stay: Stay) -> ExportCall<Attendance> {
+  Plan { me, pledges: all, .. } = @plan(camper)
   change =
     Edit.of(Attendance { stay: me.stay, party: me.party }, Attendance { stay, party: me.party })
-  _ = camper.send(Server.campers.set_dates(@trip, change))
+  warned = setbacks.from_dates(all, me.id, stay).map(it => Warning(it))
+  Server.campers.set_dates(@trip, Seen.of(warned), change)
+}
+
+pub fn Group.change_stay(self, camper: TestClient, stay: Stay) {
+  _ = camper.send(@changing_stay(camper, stay))
 }
 
 // The call that removes a camper, from a screen that shows no gear of theirs in a keeper's hands.

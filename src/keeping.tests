@@ -1,9 +1,7 @@
-import calls { Edit }
 import tasks
 import server/scenarios { kill, start }
 import ../share/stay { days }
 import ./account { joined }
-import ./campers { Attendance }
 import ./group { Group, lake_group }
 import ./main { play, refusal }
 
@@ -131,15 +129,14 @@ test "a yes that crosses with new dates or a removal leaves no keeper" with scen
   play(() => {
     (lake, stove) = with_stove()
     lake.offer(lake.cy, stove)
-    leaving_with_bo =
-      Edit.of(Attendance { stay: days(3, 5), party: 3 }, Attendance { stay: days(3, 4), party: 3 })
+    leaving_with_bo = lake.changing_stay(lake.cy, days(3, 4))
     accepting = Server.keeping.accept(lake.trip, lake.seen(stove))
     removing = lake.removing(lake.plan(lake.cy).me)
     is_removed = each(true, false)
     replies = simulate(only: [], () => tasks.map_index(2, i => {
       if i == 0 { return lake.bo.post_call(accepting) }
       if is_removed { return lake.ann.post_call(removing) }
-      lake.cy.post_call(Server.campers.set_dates(lake.trip, leaving_with_bo))
+      lake.cy.post_call(leaving_with_bo)
     }))
 
     // The yes is refused if it comes second.
@@ -148,17 +145,22 @@ test "a yes that crosses with new dates or a removal leaves no keeper" with scen
   })
 }
 
-test "a yes that crosses with an earlier leaving day leaves a request" with scenarios {
+test "of a yes and an earlier leaving day that cross, just one gets through" with scenarios {
   play(() => {
     (lake, stove) = with_stove()
     lake.ask(lake.bo, stove, lake.cy)
     accepting = Server.keeping.accept(lake.trip, lake.seen(stove))
-    a_day_earlier =
-      Edit.of(Attendance { stay: days(2, 4), party: 1 }, Attendance { stay: days(2, 3), party: 1 })
-    _ = simulate(only: [], () => tasks.map_index(2, i => {
-      if i == 0 { return lake.cy.post_call(accepting) }
-      lake.bo.post_call(Server.campers.set_dates(lake.trip, a_day_earlier))
+    a_day_earlier = lake.changing_stay(lake.bo, days(2, 3))
+    replies = simulate(only: [], () => tasks.map_index(2, i => {
+      if i == 0 { lake.cy.post_call(accepting) } else { lake.bo.post_call(a_day_earlier) }
     }))
+
+    // Bo's form had no warning, so he has to save again if he comes second.
+    expect replies.count(it => it.status() == 200) == 1
+    if replies[0].status() == 200 {
+      expect lake.plan(lake.bo).me.stay == days(2, 4) and lake.keepers(stove) == "Cy"
+      lake.change_stay(lake.bo, days(2, 3))
+    }
 
     expect lake.plan(lake.bo).me.stay == days(2, 3) and lake.handover(stove) is :asked(_)
   })

@@ -243,7 +243,7 @@ pub fn ModelItem.line(self) -> List<Who> { [@owner] + @keepers }
 pub fn ModelItem.driver(self) -> Who { @keepers.last() else @owner }
 
 // The line, and anyone who has been asked or has offered.
-fn ModelItem.lined_up(self) -> List<Who> {
+pub fn ModelItem.lined_up(self) -> List<Who> {
   if @next is :asked(who) | :offered(who) { @line() + [who] } else { @line() }
 }
 
@@ -284,6 +284,16 @@ fn Model.would_undo(self, who: Who, camper: ModelCamper) -> Bool {
   }
 
   false
+}
+
+// Those who lose their place in an item's line by these dates, or their yes, and whether the first
+// of them is asked again.
+pub fn Model.let_down(self, who: Who, camper: ModelCamper, number: Int) -> (List<Who>, Bool) {
+  var tried = copy self
+  tried.set_dates(who, camper)
+  (was, item) = (@items[number], tried.items[number])
+  if item == was { return ([], false) }
+  (was.lined_up()[item.line().size..], item.next is :asked(_))
 }
 
 fn Model.set_dates(edit self, who: Who, camper: ModelCamper) {

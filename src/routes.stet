@@ -21,10 +21,13 @@ pub fn config() -> http.Config {
   }
 }
 
+// On a full trip, a warning can name 29 keepers for each of 5,000 items, which takes about 6 MB.
+const room_for_warnings = http.Options { max_body: 8_000_000 }
+
 // A file's add_routes serves its queries and mutations.
 pub fn add(edit router: backend.Router) {
   account.add_routes(edit router)
-  campers.add_routes(edit router)
+  router.with(room_for_warnings, group => campers.add_routes(edit group))
   invitations.add_routes(edit router)
   keeping.add_routes(edit router)
   needs.add_routes(edit router)

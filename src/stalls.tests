@@ -4,9 +4,10 @@ import test_tabs { BrowserTab }
 import server/scenarios { wait }
 import ../share/gear { Gear }
 import ../share/stay { days }
+import ./dates_form { warnings }
 import ./group { Group, signed_in }
 import ./main { play }
-import ./passing_on { question, staggered_group }
+import ./passing_on { staggered_group }
 
 // In the order that they leave.
 table Who | called: Str {
@@ -90,14 +91,14 @@ test "new dates are saved just when their warning is still right, and do no more
   play(() => {
     (group, stove) = with_line(shown)
     tab = change.enter(group, "phone")
-    warning = question(tab)
+    warning = warnings(tab)
     tab.set_network(:offline)
     arrange(group, stove, real)
-    (before, right_warning) = (group.plan(group.ann), question(change.enter(group, "laptop")))
+    (before, right_warning) = (group.plan(group.ann), warnings(change.enter(group, "laptop")))
 
     press_and_reconnect(tab, "Save")
     if warning != right_warning {
-      expect group.plan(group.ann) == before and question(tab) == right_warning
+      expect group.plan(group.ann) == before and warnings(tab) == right_warning
       tab.click("Save")
     }
 
@@ -106,9 +107,10 @@ test "new dates are saved just when their warning is still right, and do no more
     // The form needn't say whom an item's only handover is to.
     was = before.pledges[0].gear
     names = let_down(was, group.seen(stove).value)
-    expect right_warning.contains("Stove") == not names.is_empty()
+    words = right_warning.join(" ")
+    expect words.contains("Stove") == not names.is_empty()
     if lined_up(was).size > 1 {
-      for (name, _) in lined_up(was) { expect right_warning.contains(name) == names.has(name) }
+      for (name, _) in lined_up(was) { expect words.contains(name) == names.has(name) }
     }
   })
 }

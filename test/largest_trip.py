@@ -85,7 +85,8 @@ def fill_trip(organizer, details):
 
 def leave_on(camper, trip, was, day, status=200):
     before, after = [{"stay": DATES | {"leaves": str(it)}, "party": 12} for it in (was, day)]
-    camper.call("campers/set_dates", status, trip_id=trip, change={"was": before, "now": after})
+    camper.call("campers/set_dates", status, trip_id=trip, warned=[],
+                change={"was": before, "now": after})
 
 
 def all_gear(camper, trip):
@@ -182,7 +183,12 @@ def check_longest_lines(organizer, others):
     def leave_earlier(place, status):
         was, now = [{"stay": RELAY_DATES | {"leaves": str(TODAY + timedelta(days=it))}, "party": 1}
                     for it in (place, place - 1)]
-        relay[place].timed("campers/set_dates", status=status, trip_id=trip,
+        # Whoever gave it to them leaves on that day, so their own handover no longer fits.
+        warned = [{"item_id": gear["id"], "outcome": "lapses",
+                   "keeper_id": gear["keepers"][place - 1]["id"],
+                   "later_ids": [it["id"] for it in gear["keepers"][place:]]}
+                  for gear in all_gear(organizer, trip) if gear["keepers"]]
+        relay[place].timed("campers/set_dates", status=status, trip_id=trip, warned=warned,
                            change={"was": was, "now": now})
 
     assert len(first_item()["keepers"]) == 29
@@ -234,7 +240,7 @@ def check_largest_trip():
     assert (summary["people"], summary["coverage"]) == (1 + 49 * 12, "covered")
 
     change = {"was": {"stay": DATES, "party": 1}, "now": {"stay": DATES, "party": 2}}
-    organizer.timed("campers/set_dates", trip_id=trip, change=change)
+    organizer.timed("campers/set_dates", trip_id=trip, warned=[], change=change)
     hand_everything_over(organizer, others, trip)
     check_gear_in_keepers_hands(organizer, others, trip, details)
     assert organizer.call("plans/mine") == []

@@ -1,29 +1,20 @@
 // What a camper's new dates would do to handovers, for the form to say before they're saved.
 import locale
 import ../../share/custody
-import ../../share/gear { Upset }
-import ../../share/plan { Plan, Pledge }
+import ../../share/setbacks { Setback }
 import ../../share/stay { Stay }
 import ./dates
 import ./wording
 
-// The first of an item's handovers that wouldn't stand.
-data Setback { pledge: Pledge, step: Int, upset: Upset }
-
-pub fn warnings(plan: Plan, stay: Stay) -> List<Text> {
-  held = plan.pledges.filter(it => it.gear.would_undo_handover(plan.me.id, stay))
+pub fn warnings(setbacks: [Setback], stay: Stay) -> List<Text> {
+  held = setbacks.filter(it => it.outcome is :is_refused).map(it => it.pledge)
   if not held.is_empty() {
     return ["{custody.who_has(held)} These dates would undo a handover that has happened."]
   }
 
-  setbacks = plan.pledges.filter_map(pledge => {
-    (step, upset) = try pledge.gear.first_upset(plan.me.id, stay)
-    Setback { pledge, step, upset }
-  })
-
   [
-    lapses(setbacks.filter(it => it.upset is :lapses)),
-    requests(setbacks.filter(it => it.upset is :is_asked_again), stay),
+    lapses(setbacks.filter(it => it.outcome is :lapses)),
+    requests(setbacks.filter(it => it.outcome is :is_asked_again), stay),
     setbacks.filter_map(it => wording.later_handovers(it.pledge, it.step)).join(" "),
   ].filter(it => not it.is_empty())
 }
@@ -32,7 +23,7 @@ fn lapses(setbacks: [Setback]) -> Text {
   if setbacks.is_empty() { return "" }
   items = setbacks.map(it => {
     (gear, title) = (it.pledge.gear, it.pledge.full_title())
-    if gear.handover_count() == 1 { title } else { "{title} to {gear.receiver(it.step).name}" }
+    if it.names_keeper() { "{title} to {gear.receiver(it.step).name}" } else { title }
   })
 
   "These dates would call off the handover of {locale.list(items)}."

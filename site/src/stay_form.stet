@@ -1,6 +1,8 @@
 // Where a camper says when they're there.
+import calls { Seen }
 import editing { Draft }
 import ../../share/plan { Plan }
+import ../../share/setbacks { Warning }
 import ../../src/campers { Attendance }
 import ./dates
 import ./dates_warnings { warnings }
@@ -17,19 +19,23 @@ pub view ChangeDatesButton(plan: Plan, ...button) {
 
 view StayDialog(plan: Plan, on.close) {
   var draft = Draft.of(Attendance { stay: plan.me.stay, party: plan.me.party })
+  live shown =
+    @draft.stay.value().map(it => setbacks.from_dates(plan.pledges, plan.me.id, it)) else []
 
   <FormDialog title="Your dates" on.close={on.close()}>
     <form
       edits={edit @draft}
       key={plan.trip_id}
       on.submit={
-        await Server.campers.set_dates(plan.trip_id, form)
+        // allow(unchecked-edit): the warning is right above Save, and changes as they type.
+        warned = Seen.of(@shown.map(it => Warning(it)))
+        await Server.campers.set_dates(plan.trip_id, warned, form)
         on.close()
       }
     >
       <AttendanceFields attendance={edit @draft}/>
       if @draft.stay.value() is some(stay) {
-        for warning in warnings(plan, stay) {
+        for warning in warnings(@shown, stay) {
           <p class="alert warning" role="status">{warning}</p>
         }
       }

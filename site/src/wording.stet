@@ -86,10 +86,7 @@ pub fn call_off_warning(pledge: Pledge, step: Int) -> Text {
 
 // Names those who lose an item if this handover ends or becomes a request.
 pub fn later_handovers(pledge: Pledge, step: Int) -> Text? {
-  names = List.filled_by(
-    pledge.gear.handover_count() - step - 1,
-    i => pledge.gear.receiver(step + 1 + i).name,
-  )
+  names = pledge.gear.receivers_from(step + 1).map(it => it.name)
   if names.is_empty() { return none }
   handovers = if names.size == 1 { "handover" } else { "handovers" }
   "The later {handovers} of {pledge.full_title()} to {locale.list(names)} will be off."

@@ -1,0 +1,44 @@
+// What a camper's new dates would do to handovers. The dates form warns of it, and a save is
+// refused if the server then works out a different warning.
+import ./plan { Pledge }
+import ./stay { Stay }
+
+// Dates that would undo a handover that has happened are refused.
+pub type Outcome = lapses | is_asked_again | is_refused
+
+// The first of an item's handovers that wouldn't stand. All the later ones lapse.
+pub data Setback { pledge: Pledge, step: Int, outcome: Outcome }
+
+pub fn from_dates(pledges: [Pledge], camper_id: Str, stay: Stay) -> List<Setback> {
+  pledges.filter_map(pledge => {
+    (step, upset) = try pledge.gear.first_upset(camper_id, stay)
+    Setback {
+      pledge,
+      step,
+      outcome: match upset {
+        _ if pledge.gear.has_happened(step) => :is_refused
+        :lapses => :lapses
+        :is_asked_again => :is_asked_again
+      },
+    }
+  })
+}
+
+// If an item's only handover lapses, the form needn't say which.
+pub fn Setback.names_keeper(self) -> Bool {
+  @outcome is not :lapses or @pledge.gear.handover_count() > 1
+}
+
+// All that the form says of a setback. It has no more, or a change that leaves the words the same
+// would stop a save.
+pub data Warning { item_id: Text, outcome: Outcome, keeper_id: Text?, later_ids: List<Text> }
+
+pub fn Warning.new(setback: Setback) -> Warning {
+  (gear, step) = (setback.pledge.gear, setback.step)
+  Warning {
+    item_id: gear.id,
+    outcome: setback.outcome,
+    keeper_id: if setback.names_keeper() { gear.receiver(step).id } else { none },
+    later_ids: gear.receivers_from(step + 1).map(it => it.id),
+  }
+}
