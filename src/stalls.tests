@@ -7,7 +7,8 @@ import ../share/stay { days }
 import ./dates_form { warnings }
 import ./group { Group, signed_in }
 import ./main { play }
-import ./passing_on { staggered_group }
+import ./passing_on { question, staggered_group }
+import ./questions { ask_to_remove }
 
 // In the order that they leave.
 table Who | called: Str {
@@ -56,8 +57,9 @@ fn lined_up(gear: Gear) -> List<(Text, Bool)> {
 }
 
 // Those whose handover has ended, or become a request.
-fn let_down(before: Gear, after: Gear) -> List<Text> {
-  lined_up(before).filter(it => not lined_up(after).has(it)).map(it => it.0)
+fn let_down(before: Gear, after: Gear?) -> List<Text> {
+  left = after.map(it => lined_up(it)) else []
+  lined_up(before).filter(it => not left.has(it)).map(it => it.0)
 }
 
 fn press_and_reconnect(tab: BrowserTab, button: Str) {
@@ -112,5 +114,63 @@ test "new dates are saved just when their warning is still right, and do no more
     if lined_up(was).size > 1 {
       for (name, _) in lined_up(was) { expect words.contains(name) == names.has(name) }
     }
+  })
+}
+
+type Decision = remove_bo | remove_cy | remove_di | take_back
+
+// Draws the question, and returns the button that goes ahead.
+fn Decision.ask(self, tab: BrowserTab) -> Text {
+  match self {
+    :remove_bo => ask_to_remove(tab, "Bo")
+    :remove_cy => ask_to_remove(tab, "Cy")
+    :remove_di => ask_to_remove(tab, "Di")
+    :take_back => tab.click("Take back: Bo's Stove")
+  }
+
+  if self is :take_back { "Take it back" } else { "Remove them" }
+}
+
+fn named_keepers(tab: BrowserTab) -> List<Text> {
+  words = question(tab)
+  keepers = words.cut_text("Bo's Stove to ").1 else ""
+  Who.all.map(it => Text(it.called)).filter(it => keepers.contains(it))
+}
+
+test "a removal or a taking back ends just the handovers that its question named" (
+  shown: Line,
+  real: Line,
+  decision: Decision,
+  is_stalled: Bool,
+) with scenarios, test_tabs {
+  set_time_limit(5m)
+  play(() => {
+    (group, stove) = with_line(shown)
+    tab = if decision is :take_back {
+      group.open(group.bo, "/gear")
+    } else {
+      group.open(group.ann, "/campers")
+    }
+
+    button = decision.ask(tab)
+    var named = named_keepers(tab)
+    drawn_from = group.seen(stove).value
+    if is_stalled { tab.set_network(:offline) }
+    arrange(group, stove, real)
+    wait(5s)
+    before = group.plan(group.ann)
+    was = before.pledges[0].gear
+
+    press_and_reconnect(tab, button)
+    if group.plan(group.ann) == before {
+      expect was != drawn_from or (decision is :take_back and not is_stalled)
+      _ = decision.ask(tab)
+      named = named_keepers(tab)
+      tab.click(button)
+    }
+
+    after = group.plan(group.ann)
+    expect after != before
+    expect named == let_down(was, after.pledges.first()?.gear)
   })
 }
