@@ -34,7 +34,7 @@ Gear:
 - An item has only one keeper at a time, and is with one person at most on any night.
 - Nobody keeps an item from an earlier day than they agreed to.
 - No drop-out, taking back or new dates ever ends a handover that has happened, so none takes gear in a keeper's hands off their lists.
-- New dates never end a handover, or make it a request, unless whoever saves them was warned of that first.
+- New dates, removing a camper and taking back a pledge never end a handover, or make it a request, unless whoever does it was warned of that first.
 - A pledge never turns into a different thing.
 - Only a handover's two people or the item's owner call it off, and nobody says no in someone else's name. It lapses only when their dates stop fitting, its keeper is off the trip, or an earlier handover ends or becomes a request.
 - A keeper is on the trip, is there on the day that their giver leaves, and stays longer.
@@ -59,8 +59,9 @@ Gear:
 - When a giver moves their leaving day earlier and the dates still fit, each offer or agreement to take an item from them becomes a request to the same person, even if it's too late to accept. The form warns of that. Any other change that fits leaves the line alone.
 - When a handover ends or becomes a request, all later ones lapse, and earlier ones stay. The dates form and the question before calling off first name the later keepers, and anyone who has been asked or has offered.
 - If the dates form's warning is no longer right when a save arrives, nothing is saved. The form keeps its entries and shows the right warning. A change that leaves the warning the same doesn't stop a save, even if an item's only handover is now to someone else.
+- The questions before removing a camper and taking back a pledge name each handover that would end, by item and keeper, including anyone who has been asked or has offered. Past ten items, they count the rest. If those handovers change, as when a request is accepted, nothing is saved until the question is asked again.
 - While an item is in a keeper's hands, even after the trip:
-  - Its owner and each keeper that it has reached can't drop out, and the owner can't take back the pledge. New dates are refused if they would lapse a handover that has happened, or make it a request. Each refusal names the item and who has it, and so do "Drop out?" and the dates form beforehand.
+  - Its owner and each keeper that it has reached can't drop out, and the owner can't take back the pledge. New dates are refused if they would lapse a handover that has happened, or make it a request. Each refusal names the item and who has it, and so do "Drop out?", "Take back your pledge?" and the dates form beforehand.
   - A handover that has happened can be called off, but only by the owner if a later one has happened too. The question says who has the item, and to go ahead only if that handover's giver has it back, or never left it.
   - The organizer can remove its owner, a keeper that it has reached or the need, or delete the trip. The question first names each such item and who has it, and has to be asked again if that has changed.
 - Moving a trip leaves everyone's dates alone. Those whose dates no longer fit are asked to change them, and until they all have, neither the trip nor a need is called covered.

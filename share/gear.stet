@@ -157,6 +157,15 @@ pub proof fn is_with_one_person_at_most(gear: Gear, night: Date, one: Int, other
   prove one <= gear.last_place() and other <= gear.last_place()
 }
 
+// The first handover that would end if this camper came off the trip. All the later ones would too.
+pub fn Gear.first_ended_without(self, camper_id: Str) -> Int? {
+  for step in 0..@handover_count() {
+    if @owner.id == camper_id or @receiver(step).id == camper_id { return step }
+  }
+
+  none
+}
+
 // What new dates do to a handover. Either way, all the later ones lapse.
 pub type Upset = lapses | is_asked_again
 

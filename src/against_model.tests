@@ -5,6 +5,7 @@ import time { Date }
 import server/scenarios { TestClient, kill, start, wait }
 import ../share/camper { Camper }
 import ../share/custody { Custody }
+import ../share/ending { Ending }
 import ../share/gear { Gear }
 import ../share/handover { Handover, Move }
 import ../share/need { Need, NeedDetails }
@@ -257,7 +258,8 @@ fn Camp.send_on_trip(self, model: Model, plan: Plan, client: TestClient, step: T
     :remove(other) => {
       held = @held(model, it => model.have_had(it).has(other))
       removal = CamperRemoval { camper: @camper_in(plan, other), held }
-      client.send(Server.campers.remove(@trip, Seen.of(removal)))
+      warned = @endings(model, plan, other)
+      client.send(Server.campers.remove(@trip, Seen.of(removal), Seen.of(warned)))
     }
     :make_organizer(other) =>
       client.send(Server.campers.make_organizer(@trip, Seen.of(@camper_in(plan, other))))
@@ -294,6 +296,24 @@ fn Camp.warnings(self, model: Model, plan: Plan, who: Who, camper: ModelCamper) 
   }
 
   warnings
+}
+
+// The handovers that the model says would end if this camper were removed.
+fn Camp.endings(self, model: Model, plan: Plan, who: Who) -> List<Ending> {
+  var endings = List<Ending>()
+  for at, item in model.items {
+    people = item.lined_up()
+    first = max(people.find(who) else people.size, 1)
+    if first == people.size { continue }
+    endings.push(Ending {
+      item_id: plan.pledges[at].gear.id,
+      giver_id: @camper_in(plan, people[first - 1]).id,
+      keeper_ids: people[first..].map(it => @camper_in(plan, it).id),
+      is_last_agreed: people == item.line(),
+    })
+  }
+
+  endings
 }
 
 // What the model says that the organizer's question has to name.

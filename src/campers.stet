@@ -3,6 +3,7 @@ import calls { Edit, Seen }
 import server/backend { Tx }
 import ../share/camper { Camper, PartySize }
 import ../share/custody { Custody }
+import ../share/ending { Ending }
 import ../share/setbacks { Warning }
 import ../share/stay { Stay }
 import ./access { Viewer }
@@ -121,12 +122,23 @@ fn check_free_to_leave(db: State, viewer: Viewer, now: Moment) {
 pub data CamperRemoval { camper: Camper, held: List<Custody> = [] }
 
 // This also replaces the invitation link, or they could come straight back.
-export mutation remove(edit db: State, edit tx: Tx, trip_id: Text, seen: Seen<CamperRemoval>) {
+export mutation remove(
+  edit db: State,
+  edit tx: Tx,
+  trip_id: Text,
+  seen: Seen<CamperRemoval>,
+  warned: Seen<List<Ending>>,
+) {
   viewer = access.editor(db, tx, trip_id)
   trip = viewer.trip_to_organize()
   camper = viewer.camper(db, seen.value.camper.id)
-  affected = viewer.all_gear(db, tx.now).filter(it => it.has_passed_through(camper.id))
+  all_gear = viewer.all_gear(db, tx.now)
+  affected = all_gear.filter(it => it.has_passed_through(camper.id))
   seen.check_unchanged(CamperRemoval { camper, held: custody.among(affected) })
+  warned.check_unchanged(
+    ending.without(all_gear, camper.id),
+    message: "The handovers that this would end have changed, so {camper.name} wasn't removed. Try again to see them.",
+  )
   take_off_trip(edit db, viewer, camper.id)
   db.trips.put(trip_id, private_to(trip_id, Trip { ..trip, invitation_code: tx.new_id() }))
 }

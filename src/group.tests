@@ -3,6 +3,7 @@ import calls { Edit, ExportCall, Seen }
 import test_tabs { BrowserTab }
 import server/scenarios { TestClient, anonymous, as_user, checkpoint, move_clock }
 import ../share/camper { Camper }
+import ../share/ending
 import ../share/gear { Gear }
 import ../share/handover { Handover }
 import ../share/need { Need, NeedDetails, Rate }
@@ -80,7 +81,8 @@ pub fn Group.change_stay(self, camper: TestClient, stay: Stay) {
 
 // The call that removes a camper, from a screen that shows no gear of theirs in a keeper's hands.
 pub fn Group.removing(self, camper: Camper) -> ExportCall<()> {
-  Server.campers.remove(@trip, Seen.of(CamperRemoval { camper }))
+  warned = ending.without(@plan(@ann).pledges.map(it => it.gear), camper.id)
+  Server.campers.remove(@trip, Seen.of(CamperRemoval { camper }), Seen.of(warned))
 }
 
 pub fn Group.add_need(self, name: Str, rate: Rate = :whole_camp) -> Need {

@@ -139,8 +139,15 @@ test "a yes that crosses with new dates or a removal leaves no keeper" with scen
       lake.cy.post_call(leaving_with_bo)
     }))
 
-    // The yes is refused if it comes second.
-    expect replies[0].status() is 200 | 403 and replies[1].status() == 200
+    // The yes is refused if it comes second. So is the removal, whose question was about an offer.
+    expect replies[0].status() is 200 | 403
+    if is_removed and replies[0].status() == 200 {
+      expect replies[1].contains("changed_elsewhere") and lake.keepers(stove) == "Cy"
+      lake.ann.send(lake.removing(lake.plan(lake.cy).me))
+    } else {
+      expect replies[1].status() == 200
+    }
+
     expect lake.handover(stove) is :lapsed
   })
 }

@@ -1,5 +1,5 @@
 // The questions before removing a camper, and before taking back a pledge.
-import test_tabs { BrowserTab }
+import test_tabs { BrowserTab, css }
 import server/scenarios { wait }
 import ./account { joined }
 import ./group { Group }
@@ -7,8 +7,8 @@ import ./invitations
 import ./main { play }
 import ./passing_on { LongTrip, kept_by_cy, question, who_lists_it }
 
-pub fn open_removal(group: Group, name: Str, browser: Str = "") -> BrowserTab {
-  tab = group.ann.open_tab("/trips/{group.trip}/campers", browser: browser)
+fn open_removal(group: Group, name: Str) -> BrowserTab {
+  tab = group.open(group.ann, "/campers")
   ask_to_remove(tab, name)
   tab
 }
@@ -18,7 +18,7 @@ pub fn ask_to_remove(tab: BrowserTab, name: Str) {
   tab.click("Remove from the trip")
 }
 
-pub fn open_taking_back(group: Group, item: Str) -> BrowserTab {
+fn open_taking_back(group: Group, item: Str) -> BrowserTab {
   tab = group.open(group.bo, "/mine")
   tab.click("Take back: {item}")
   tab
@@ -37,7 +37,7 @@ test "each question names the handovers that it would end, and no others"
     group.offer(group.ann, stove)
     _ = group.pledge(group.bo, group.add_need("Axe"))
 
-    all_three = "The handovers of Bo's Stove to Cy, Di and Ann will be off."
+    all_three = "The handovers of Bo's Stove to Cy, Di, and Ann will be off."
     expect question(open_taking_back(group, "Bo's Stove")) == all_three
     expect question(open_taking_back(group, "Bo's Axe")) == ""
     for (name, ending) in [
@@ -67,5 +67,47 @@ test "nobody is removed over a handover that was agreed during a stall" with sce
     expect question(ann).ends_with("The handovers of Bo's Stove to Cy and Di will be off.")
     ann.click("Remove them")
     expect who_lists_it(group, ".take-home") == "Bo"
+  })
+}
+
+test "a removal's question names ten items and counts the rest, but any of them can stop it"
+    with scenarios, test_tabs {
+  set_time_limit(2m)
+  play(() => {
+    LongTrip { group, di, .. } = kept_by_cy()
+    tent = group.add_need("Tent")
+    tents = List.filled_by(11, _ => group.pledge(group.bo, tent))
+    group.bo.send(group.asking_all(tents, group.cy))
+
+    ann = open_removal(group, "Cy")
+    expect question(ann)
+      .ends_with("The handover of Bo's Tent #9 to Cy will be off. So will those of 2 more items.")
+    group.hand_over(group.cy, group.pledge(group.cy, tent), di)
+    wait(5s)
+    ann.click("Remove them")
+    expect group.plan(group.ann).campers.size == 4
+    expect ann.has_text(css("body"), "so Cy wasn't removed.")
+  })
+}
+
+test "a change to a handover that would stay doesn't stop a removal" with scenarios, test_tabs {
+  set_time_limit(2m)
+  play(() => {
+    LongTrip { group, stove, .. } = kept_by_cy()
+    ann = open_removal(group, "Di")
+    expect question(ann) == usual_words("Di")
+    group.call_off(group.cy, stove)
+    wait(5s)
+    ann.click("Remove them")
+    expect group.plan(group.ann).campers.map(it => it.name) == ["Bo", "Cy", "Ann"]
+  })
+}
+
+test "an owner who can't take back a pledge isn't told that its handover will be off"
+    with scenarios, test_tabs {
+  play(() => {
+    LongTrip { group, .. } = kept_by_cy().on_july(4, 12h)
+    expect question(open_taking_back(group, "Bo's Stove"))
+      == "Cy has Bo's Stove. It has to be returned, and its handover called off, before you can take back your pledge."
   })
 }

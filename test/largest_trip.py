@@ -93,6 +93,12 @@ def all_gear(camper, trip):
     return [pledge["gear"] for pledge in camper.call("plans/one", trip_id=trip)["pledges"]]
 
 
+def endings(items, step):
+    return [{"item_id": gear["id"], "giver_id": ([gear["owner"]] + gear["keepers"])[step]["id"],
+             "keeper_ids": [it["id"] for it in gear["keepers"][step:]], "is_last_agreed": True}
+            for gear in items if gear["keepers"]]
+
+
 def hand_everything_over(organizer, others, trip):
     owners = {camper.name: camper for camper in others}
     for camper in others:
@@ -127,7 +133,7 @@ def check_gear_in_keepers_hands(organizer, others, trip, details):
     leave_on(others[0], trip, TODAY, TODAY - timedelta(days=1), status=400)
     leave_on(others[0], trip, TODAY, TODAY + timedelta(days=3))
     removal = {"camper": gear[-1]["owner"], "held": held(gear[-100:])}
-    organizer.timed("campers/remove", trip_id=trip, seen=removal)
+    organizer.timed("campers/remove", trip_id=trip, seen=removal, warned=endings(gear[-100:], 0))
     deletion = {"details": details, "held": held(all_gear(organizer, trip))}
     assert len(deletion["held"]) == 4700
     organizer.timed("trips/delete", trip_id=trip, seen=deletion)
@@ -228,6 +234,15 @@ def check_everything_at_once(organizer, others):
     lines = [gear["keepers"] for gear in all_gear(organizer, trip) if gear["keepers"]]
     assert len(lines) == 4900 and all(line[-1]["name"] == "ann" for line in lines)
     assert [it["name"] for it in lines[0]] == [it.name for it in keepers]
+
+    # Nearly every line begins with this keeper, so no removal has more to warn of.
+    first = shown[keepers[0].name]
+    affected = [it for it in all_gear(organizer, trip) if first in [it["owner"]] + it["keepers"]]
+    held = [{"item_id": it["id"], "keeper_id": it["keepers"][it["happened"] - 1]["id"]}
+            for it in affected if it["happened"]]
+    organizer.timed("campers/remove", trip_id=trip, seen={"camper": first, "held": held},
+                    warned=endings(affected, 0))
+    assert first not in organizer.call("plans/one", trip_id=trip)["campers"]
 
 
 def check_largest_trip():

@@ -1,11 +1,12 @@
 // The ways that someone comes off a trip, or takes it over.
-import calls
+import calls { Seen }
 import icons { Icon }
 import router
 import widgets/dialog
 import widgets/menus
 import ../../share/camper { Camper }
 import ../../share/custody
+import ../../share/ending
 import ../../share/plan { Plan, Pledge }
 import ../../src/campers { CamperRemoval }
 import ./wording
@@ -29,15 +30,15 @@ pub view CamperMenu(trip_id: Text, camper: Camper, pledges: [Pledge]) {
   }
 
   fn remove() {
-    detail =
-      "{camper.name}'s pledges go too. The invitation link is replaced, so that they can't rejoin."
+    // allow(unchecked-edit): this is taken as the question is drawn, and not when it's answered.
+    warned = Seen.of(ending.without(pledges.map(it => it.gear), camper.id))
     if await dialog.confirm(
       "Remove {camper.name}?",
-      detail: wording.with_custody(@affected, detail),
+      detail: wording.removal_warning(pledges, camper),
       accept: "Remove them",
       is_destructive: true,
     ) {
-      await Server.campers.remove(trip_id, @removal.seen)
+      await Server.campers.remove(trip_id, @removal.seen, warned)
     }
   }
 

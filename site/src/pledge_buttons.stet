@@ -38,7 +38,12 @@ pub view PledgeButtons(plan: Plan, pledge: Pledge) {
 
   fn withdraw() {
     question = "Take back your pledge of “{pledge.title}”?"
-    if await dialog.confirm(question, accept: "Take it back", is_destructive: true) {
+    if await dialog.confirm(
+      question,
+      detail: wording.taking_back_warning(pledge),
+      accept: "Take it back",
+      is_destructive: true,
+    ) {
       await Server.pledges.withdraw(plan.trip_id, @decision.seen)
     }
   }

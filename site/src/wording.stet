@@ -1,6 +1,7 @@
 // The sentences that say where an item is, and what's been arranged for it.
 import locale
 import time { Date }
+import ../../share/camper { Camper }
 import ../../share/chart { Cell }
 import ../../share/custody
 import ../../share/gear { Gear }
@@ -86,10 +87,40 @@ pub fn call_off_warning(pledge: Pledge, step: Int) -> Text {
 
 // Names those who lose an item if this handover ends or becomes a request.
 pub fn later_handovers(pledge: Pledge, step: Int) -> Text? {
-  names = pledge.gear.receivers_from(step + 1).map(it => it.name)
+  "The later {try handovers_from(pledge, step + 1)} will be off."
+}
+
+// As in "handovers of Bo's Stove to Cy and Di".
+fn handovers_from(pledge: Pledge, step: Int) -> Text? {
+  names = pledge.gear.receivers_from(step).map(it => it.name)
   if names.is_empty() { return none }
   handovers = if names.size == 1 { "handover" } else { "handovers" }
-  "The later {handovers} of {pledge.full_title()} to {locale.list(names)} will be off."
+  "{handovers} of {pledge.full_title()} to {locale.list(names)}"
+}
+
+const max_items_named = 10
+
+pub fn removal_warning(pledges: [Pledge], camper: Camper) -> Text {
+  ended = pledges.filter_map(it => handovers_from(it, try it.gear.first_ended_without(camper.id)))
+  named = ended[..min(ended.size, max_items_named)]
+  more = (ended.size - named.size).with_noun("more item", "more items")
+  sentences([
+    custody.who_has(pledges.filter(it => it.gear.has_passed_through(camper.id))),
+    "{camper.name}'s pledges go too. The invitation link is replaced, so that they can't rejoin.",
+    sentences(named.map(it => "The {it} will be off.")),
+    if named.size < ended.size { "So will those of {more}." } else { "" },
+  ])
+}
+
+pub fn taking_back_warning(pledge: Pledge) -> Text {
+  if pledge.gear.is_in_keepers_hands() {
+    return with_custody(
+      [pledge],
+      "It has to be returned, and its handover called off, before you can take back your pledge.",
+    )
+  }
+
+  handovers_from(pledge, 0).map(it => "The {it} will be off.") else ""
 }
 
 // Begins a question's detail with who has any of these items that are in a keeper's hands.
