@@ -2,6 +2,7 @@
 import test_tabs { BrowserTab, css }
 import server/scenarios { wait }
 import ../share/stay { days }
+import ./group { Group }
 import ./main { play }
 import ./packing
 import ./passing_on { LongTrip, enter_date, staggered_group, who_lists_it }
@@ -81,5 +82,59 @@ test "a change that leaves the warning the same doesn't stop a save" with scenar
     if each(true, false) { group.accept(group.cy, stove) }
     save_and_reconnect(bo)
     expect group.plan(group.bo).me.stay == days(2, 6) and group.handover(stove) is :lapsed
+  })
+}
+
+// Bo is down for July 2 to 8, and Cy, who has agreed to keep his stove, for July 2 to 9.
+fn with_long_stays() -> (Group, Text) {
+  (group, _) = staggered_group()
+  group.change_stay(group.bo, days(2, 8))
+  group.change_stay(group.cy, days(2, 9))
+  stove = group.pledge(group.bo, group.add_need("Stove"))
+  group.hand_over(group.bo, stove, group.cy)
+  (group, stove)
+}
+
+const too_late = "That leaving day has passed, so it's too late for Cy to accept. Your Stove will count as gone home with you. If Cy has it, leave your dates as they are."
+
+test "a leaving day that has passed isn't said to bring a new request" with scenarios, test_tabs {
+  set_time_limit(2m)
+  play(() => {
+    (early, stove) = with_long_stays()
+    group = early.on_july(6, 13h)
+    bo = enter_date(group, group.bo, "I leave", 6)
+    expect warnings(bo) == [
+      "Cy will be asked again to keep your Stove. Without a yes by Tue Jul 6, your gear goes home with you.",
+    ]
+    bo.type("I leave", "2027-07-04")
+    expect warnings(bo) == [too_late]
+    if each(true, false) {
+      bo.click("Cancel")
+      expect who_lists_it(group, ".take-home") == "Cy"
+    } else {
+      bo.click("Save")
+      expect who_lists_it(group, ".take-home") == "Bo"
+      expect group.accept(group.cy, stove) fails e
+        and e.message == "It's too late for that, since Bo has already left the camp."
+    }
+  })
+}
+
+test "dates aren't saved if it has become too late for a yes while they were on their way"
+    with scenarios, test_tabs {
+  set_time_limit(2m)
+  play(() => {
+    (early, stove) = with_long_stays()
+    group = early.on_july(5, 11h + 59m)
+    bo = enter_date(group, group.bo, "I leave", 4)
+    wait(45s)
+    expect warnings(bo)[0].starts_with("Cy will be asked again")
+    bo.set_network(:offline)
+    bo.click("Save")
+    wait(20s)
+    bo.set_network(:ok)
+    wait(10s)
+    expect group.plan(group.bo).me.stay == days(2, 8) and group.keepers(stove) == "Cy"
+    expect warnings(bo) == [too_late]
   })
 }
