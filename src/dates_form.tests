@@ -2,7 +2,8 @@
 import test_tabs { BrowserTab, css }
 import server/scenarios { wait }
 import ../share/stay { days }
-import ./group { Group }
+import ./group { Group, signed_in }
+import ./keeping
 import ./main { play }
 import ./packing
 import ./passing_on { LongTrip, enter_date, staggered_group, who_lists_it }
@@ -136,5 +137,35 @@ test "dates aren't saved if it has become too late for a yes while they were on 
     wait(10s)
     expect group.plan(group.bo).me.stay == days(2, 8) and group.keepers(stove) == "Cy"
     expect warnings(bo) == [too_late]
+  })
+}
+
+// The giver is the stove's owner, or its first keeper.
+test "the form holds out hope of a yes just when one can be given" with scenarios, test_tabs {
+  set_time_limit(5m)
+  (today, time) = each((5, 11h + 58m), (5, 12h), (6, 12h))
+  (leaves, is_owner, is_agreed) = (each(4, 5), each(true, false), each(true, false))
+  play(() => {
+    (early, di) = staggered_group()
+    early.change_stay(early.bo, days(2, if is_owner { 8 } else { 3 }))
+    early.change_stay(early.cy, days(2, 8))
+    early.change_stay(di, days(2, 9))
+    stove = early.pledge(early.bo, early.add_need("Stove"))
+    if not is_owner { early.hand_over(early.bo, stove, early.cy) }
+    early.offer(di, stove)
+    if is_agreed {
+      early.accept(if is_owner { early.bo } else { early.cy }, stove)
+    }
+
+    group = early.on_july(today, time)
+    tab = enter_date(group, if is_owner { group.bo } else { group.cy }, "I leave", leaves)
+    words = warnings(tab).join(" ")
+    tab.click("Save")
+    expect group.seen(stove).value.next_handover is :asked(_)
+
+    reply = signed_in("Di").post_call(Server.keeping.accept(group.trip, group.seen(stove)))
+    is_open = reply.status() == 200
+    expect words.contains("Di will be asked again") == is_open
+    expect words.contains("too late for Di to accept") != is_open
   })
 }
