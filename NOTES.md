@@ -56,7 +56,7 @@ Gear:
 - "Accept all" is there when two or more requests or offers are waiting for your answer, and says yes to them with no further question.
 - Those two buttons act only on the items that were shown, and aren't printed. If one of those items has gone, its next handover's people or days have changed, or it's too late for it, the whole press is refused. So is the first press after someone else has changed which items are shown.
 - An owner's call-off buttons are in the order of the line. Anyone else's begin with the open request or offer.
-- When a giver moves their leaving day earlier and the dates still fit, each offer or agreement to take an item from them becomes a request to the same person, even if it's too late to accept. The form warns of that. Any other change that fits leaves the line alone.
+- When a giver moves their leaving day earlier and the dates still fit, each offer or agreement to take an item from them becomes a request to the same person, even if it's too late to accept. The form warns of that. If the new leaving day has passed, it says instead that it's too late to accept, that the item will count as gone home with the giver, and to leave the dates as they are if the keeper has it. Any other change that fits leaves the line alone.
 - When a handover ends or becomes a request, all later ones lapse, and earlier ones stay. The dates form and the question before calling off first name the later keepers, and anyone who has been asked or has offered.
 - If the dates form's warning is no longer right when a save arrives, nothing is saved. The form keeps its entries and shows the right warning. A change that leaves the warning the same doesn't stop a save, even if an item's only handover is now to someone else.
 - The questions before removing a camper and taking back a pledge name each handover that would end, by item and keeper, including anyone who has been asked or has offered. Past ten items, they count the rest. If those handovers change, as when a request is accepted, nothing is saved until the question is asked again.

@@ -1,4 +1,5 @@
 // All that a camper may see of a trip. The screens work out their charts and lists from it.
+import time { Date }
 import ./camper { Camper }
 import ./gear { Gear }
 import ./handover { Move }
@@ -26,6 +27,7 @@ pub data Plan {
   details: TripDetails,
   organizer_id: Text,
   is_over: Bool,
+  first_day_left: Date,  // Earlier days have passed, by the server's clock.
   me: Camper,
   may_organize: Bool,
   may_pledge: Bool,

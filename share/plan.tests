@@ -1,7 +1,7 @@
 // Builds plans for the tests of the chart and the packing lists.
 import ./handover { Handover }
 import ./need { NeedDetails, Rate }
-import ./stay { days }
+import ./stay { days, july }
 
 pub fn sample_camper(name: Str, arrives: Int, leaves: Int, party: Int = 1) -> Camper {
   Camper { id: name, name, stay: days(arrives, leaves), party }
@@ -22,6 +22,7 @@ pub fn sample_plan(rate: Rate, campers: [Camper], tents: [Gear]) -> Plan {
     details: TripDetails { name: "Lake week", place: "", dates: days(1, 7), notes: "" },
     organizer_id: "Ann",
     is_over: false,
+    first_day_left: july(1),
     me: sample_camper("Ann", 1, 7),
     may_organize: true,
     may_pledge: true,

@@ -1,15 +1,19 @@
 // What a camper's new dates would do to handovers. The dates form warns of it, and a save is
 // refused if the server then works out a different warning.
+import time { Date }
 import ./plan { Pledge }
 import ./stay { Stay }
 
-// Dates that would undo a handover that has happened are refused.
-pub type Outcome = lapses | is_asked_again | is_refused
+pub type Outcome =
+  | lapses
+  | is_asked_again
+  | is_too_late  // It becomes a request, but the new leaving day has passed.
+  | is_refused  // It has happened, so the dates can't be saved.
 
 // The first of an item's handovers that wouldn't stand. All the later ones lapse.
 pub data Setback { pledge: Pledge, step: Int, outcome: Outcome }
 
-pub fn from_dates(pledges: [Pledge], camper_id: Str, stay: Stay) -> List<Setback> {
+pub fn from_dates(pledges: [Pledge], camper_id: Str, stay: Stay, first_day_left: Date) -> List<Setback> {
   pledges.filter_map(pledge => {
     (step, upset) = try pledge.gear.first_upset(camper_id, stay)
     Setback {
@@ -18,7 +22,7 @@ pub fn from_dates(pledges: [Pledge], camper_id: Str, stay: Stay) -> List<Setback
       outcome: match upset {
         _ if pledge.gear.has_happened(step) => :is_refused
         :lapses => :lapses
-        :is_asked_again => :is_asked_again
+        :is_asked_again => if stay.leaves < first_day_left { :is_too_late } else { :is_asked_again }
       },
     }
   })

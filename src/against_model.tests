@@ -177,7 +177,8 @@ fn play_turns(turns: [Turn]) {
     expect client.send(Server.plans.mine()).map(it => it.id) == [lake_id]
   }
 
-  expect camp.client(:ann).send(Server.plans.one(lake_id)) == camp.lake_plan
+  lake_plan = camp.client(:ann).send(Server.plans.one(lake_id))
+  expect lake_plan == Plan { ..camp.lake_plan, first_day_left: lake_plan.first_day_left }
 }
 
 // The real trip, with its `clients` in the order of `Who.all`. All four are also going to the lake
@@ -289,7 +290,11 @@ fn Camp.warnings(self, model: Model, plan: Plan, who: Who, camper: ModelCamper) 
     ids = people.map(it => @camper_in(plan, it).id)
     warnings.push(Warning {
       item_id: plan.pledges[at].gear.id,
-      outcome: if is_asked_again { :is_asked_again } else { :lapses },
+      outcome: match (is_asked_again, model.has_passed(camper.days.last())) {
+        (false, _) => :lapses
+        (true, false) => :is_asked_again
+        (true, true) => :is_too_late
+      },
       keeper_id: if is_asked_again or item.lined_up().size > 2 { ids[0] } else { none },
       later_ids: ids[1..],
     })
@@ -396,6 +401,10 @@ fn Camp.compare_with(self, model: Model) {
 
 fn compare_plan(plan: Plan, model: Model, who: Who) {
   expect plan.details.dates == in_march(model.days) and plan.is_over == model.is_over()
+  for day in 1..=7 {
+    expect (march(day) < plan.first_day_left) == model.has_passed(day)
+  }
+
   expect who_is(plan.me) == who and plan.may_pledge == model.may_pledge(who)
   expect plan.may_find_keeper() == model.may_find_keeper(who)
   expect plan.may_organize == (who == model.organizer)

@@ -8,8 +8,11 @@ import ../share/stay { Stay, max_nights }
 pub fn has_passed(day: Date, now: Moment) -> Bool {
   claim if is_in_our_era(now) { result == (now >= day.start_of_day() + 36h) }
 
-  day < time.date(now - 12h)
+  day < first_day_left(now)
 }
+
+// The earliest day that hasn't passed.
+pub fn first_day_left(now: Moment) -> Date { time.date(now - 12h) }
 
 // A day has begun once it has anywhere, which is fourteen hours before it does in UTC.
 pub fn has_begun(day: Date, now: Moment) -> Bool {

@@ -96,7 +96,7 @@ fn with_long_stays() -> (Group, Text) {
   (group, stove)
 }
 
-const too_late = "That leaving day has passed, so it's too late for Cy to accept. Your Stove will count as gone home with you. If Cy has it, leave your dates as they are."
+const too_late = "That leaving day has passed. It's too late for Cy to accept, so your Stove will count as gone home with you. If Cy has it, leave your dates as they are."
 
 test "a leaving day that has passed isn't said to bring a new request" with scenarios, test_tabs {
   set_time_limit(2m)

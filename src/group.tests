@@ -68,10 +68,10 @@ pub fn Group.open(self, camper: TestClient, screen: Str = "") -> BrowserTab {
 
 // The call that saves new dates, from a form that's up to date.
 pub fn Group.changing_stay(self, camper: TestClient, stay: Stay) -> ExportCall<Attendance> {
-  Plan { me, pledges: all, .. } = @plan(camper)
+  Plan { me, pledges: all, first_day_left, .. } = @plan(camper)
   change =
     Edit.of(Attendance { stay: me.stay, party: me.party }, Attendance { stay, party: me.party })
-  warned = setbacks.from_dates(all, me.id, stay).map(it => Warning(it))
+  warned = setbacks.from_dates(all, me.id, stay, first_day_left).map(it => Warning(it))
   Server.campers.set_dates(@trip, Seen.of(warned), change)
 }
 

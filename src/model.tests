@@ -248,7 +248,7 @@ pub fn ModelItem.lined_up(self) -> List<Who> {
 }
 
 // The last time zone is twelve hours behind UTC.
-fn Model.has_passed(self, day: Int) -> Bool { @hour >= day * 24 + 12 }
+pub fn Model.has_passed(self, day: Int) -> Bool { @hour >= day * 24 + 12 }
 
 // From 10:00 UTC on the day before its giver leaves.
 fn Model.has_happened(self, item: ModelItem, at: Int) -> Bool {

@@ -34,6 +34,7 @@ fn plan_for(db: State, viewer: Viewer, now: Moment) -> Plan {
     details: viewer.details(),
     organizer_id: viewer.organizer_id(),
     is_over: viewer.is_trip_over(now),
+    first_day_left: calendar.first_day_left(now),
     me: viewer.me(db),
     may_organize: viewer.is_organizer(),
     may_pledge: not viewer.is_trip_over(now) and not viewer.has_left(db, now),

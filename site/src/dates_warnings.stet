@@ -15,6 +15,7 @@ pub fn warnings(setbacks: [Setback], stay: Stay) -> List<Text> {
   [
     lapses(setbacks.filter(it => it.outcome is :lapses)),
     requests(setbacks.filter(it => it.outcome is :is_asked_again), stay),
+    late_requests(setbacks.filter(it => it.outcome is :is_too_late)),
     setbacks.filter_map(it => wording.later_handovers(it.pledge, it.step)).join(" "),
   ].filter(it => not it.is_empty())
 }
@@ -32,13 +33,27 @@ fn lapses(setbacks: [Setback]) -> Text {
 // It's the giver who reads this, so at step 0 the item is their own.
 fn requests(setbacks: [Setback], stay: Stay) -> Text {
   if setbacks.is_empty() { return "" }
-  by_keeper = setbacks.group_by(it => it.pledge.gear.receiver(it.step).id).map((_, theirs) => {
-    keeper = theirs[0].pledge.gear.receiver(theirs[0].step)
-    "{keeper.name} will be asked again to keep {item_list(theirs)}."
+  asked = by_keeper(setbacks, (name, theirs) => "{name} will be asked again to keep {item_list(theirs)}.")
+  gear = if setbacks.all(it => it.step == 0) { "your gear" } else { "that gear" }
+  "{asked} Without a yes by {dates.day(stay.leaves)}, {gear} goes home with you."
+}
+
+fn late_requests(setbacks: [Setback]) -> Text {
+  if setbacks.is_empty() { return "" }
+  too_late = by_keeper(setbacks, (name, theirs) => {
+    held = if theirs.size == 1 { "it" } else { "any of them" }
+    "It's too late for {name} to accept, so {item_list(theirs)} will count as gone home with you. If {name} has {held}, leave your dates as they are."
   })
 
-  gear = if setbacks.all(it => it.step == 0) { "your gear" } else { "that gear" }
-  "{by_keeper.join(" ")} Without a yes by {dates.day(stay.leaves)}, {gear} goes home with you."
+  "That leaving day has passed. {too_late}"
+}
+
+// Joins what `words` says of each keeper, given their name and their items.
+fn by_keeper(setbacks: [Setback], words: fn(Str, [Setback]) -> Text) -> Text {
+  setbacks
+    .group_by(it => it.pledge.gear.receiver(it.step).id)
+    .map((_, theirs) => words(theirs[0].pledge.gear.receiver(theirs[0].step).name, theirs))
+    .join(" ")
 }
 
 // As in "your Axe, Pot and Bo's Stove".
