@@ -3,7 +3,7 @@ import test_tabs
 import server/scenarios
 import ./campers
 import ./main { play, refusal }
-import ./passing_on { LongTrip, kept_by_cy, open_drop_out, question }
+import ./passing_on { LongTrip, full_line, kept_by_cy, open_drop_out, question }
 
 const advice = "If Bo has the Stove back, Bo should call off its handover to Cy instead."
 
@@ -34,5 +34,32 @@ test "with one keeper, there's no other handover to call off instead" with scena
     LongTrip { group, .. } = kept_by_cy().on_july(12, 12h)
     expect question(open_drop_out(group, group.cy))
       == "Cy has Bo's Stove. That gear has to be returned, and its handover called off, before you can drop out."
+  })
+}
+
+// By then none, one, two and all three of the stove's handovers have happened.
+test "whoever would leave the stove with a keeper that it has gone past is pointed to its owner"
+    with scenarios, test_tabs {
+  set_time_limit(5m)
+  (today, happened) = each((2, 0), (4, 1), (6, 2), (8, 3))
+  play(() => {
+    LongTrip { group, di, .. } = full_line().on_july(today, 12h)
+    labels = ["Call off Bo to Cy", "Call off Cy to Di", "Call off Di to Ann"]
+    for camper in [group.bo, group.cy, di, group.ann] {
+      tab = group.open(camper, "/gear")
+      for step, label in labels {
+        if not group.plan(camper).pledges[0].moves.has(:call_off(step)) { continue }
+        tab.click("{label}: Bo's Stove")
+        expect question(tab).contains(advice) == (happened >= 2 and step > 0)
+        tab.click("Cancel")
+      }
+    }
+
+    for camper in [di, group.cy, group.bo] {
+      asked = question(open_drop_out(group, camper))
+      for words in [asked, refusal(camper, Server.campers.leave(group.trip))] {
+        expect words.contains(advice) == (happened >= 2)
+      }
+    }
   })
 }
