@@ -63,6 +63,7 @@ Gear:
 - While an item is in a keeper's hands, even after the trip:
   - Its owner and each keeper that it has reached can't drop out, and the owner can't take back the pledge. New dates are refused if they would lapse a handover that has happened, or make it a request. Each refusal names the item and who has it, and so do "Drop out?", "Take back your pledge?" and the dates form beforehand.
   - A handover that has happened can be called off, but only by the owner if a later one has happened too. The question says who has the item, and to go ahead only if that handover's giver has it back, or never left it.
+  - Once it has reached a second keeper, the question before calling off any handover but the first adds that, if the owner has it back, the owner should call off the first instead. So do "Drop out?" and its refusal, for anyone whom it stops.
   - The organizer can remove its owner, a keeper that it has reached or the need, or delete the trip. The question first names each such item and who has it, and has to be asked again if that has changed.
 - Moving a trip leaves everyone's dates alone. Those whose dates no longer fit are asked to change them, and until they all have, neither the trip nor a need is called covered.
 - Dropping out, or being removed, takes back your pledges and ends your handovers, so what you were to keep goes home with your giver. Removing someone also replaces the invitation link.

@@ -28,6 +28,21 @@ pub fn who_has(pledges: [Pledge]) -> Text {
     .join(" ")
 }
 
+// Calling off a later handover puts an item in an earlier keeper's hands, which is wrong if it went
+// back to its owner. So this adds what to do then, for any that have reached a second keeper.
+pub fn with_way_back(words: Str, pledges: [Pledge]) -> Text {
+  advice = pledges
+    .filter(it => it.gear.has_happened(1))
+    .group_by(it => (it.gear.owner.id, it.gear.keepers[0].id))
+    .map((_, theirs) => {
+      (owner, keeper) = (theirs[0].gear.owner.name, theirs[0].gear.keepers[0].name)
+      items = theirs.map(it => "the {it.title}").join(" or ")
+      " If {owner} has {items} back, {owner} should call off its handover to {keeper} instead."
+    })
+
+  words + advice.join("")
+}
+
 fn listed(titles: [Text]) -> Text {
   last = titles.size - 1
   if last == 0 { titles[0] } else { "{titles[..last].join(", ")} and {titles[last]}" }

@@ -112,9 +112,8 @@ fn check_free_to_leave(db: State, viewer: Viewer, now: Moment) {
 
   held = plans.pledges_for(db, viewer, now).filter(it => it.gear.has_passed_through(viewer.id))
   if not held.is_empty() {
-    fail calls.invalid(
-      "{custody.who_has(held)} You can't drop out until that gear is returned and its handover is called off."
-    )
+    reason = "{custody.who_has(held)} You can't drop out until that gear is returned and its handover is called off."
+    fail calls.invalid(custody.with_way_back(reason, held))
   }
 }
 

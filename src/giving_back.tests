@@ -3,9 +3,7 @@ import test_tabs
 import server/scenarios
 import ./campers
 import ./main { play, refusal }
-import ./passing_on { LongTrip, full_line, kept_by_cy, open_drop_out, question }
-
-const advice = "If Bo has the Stove back, Bo should call off its handover to Cy instead."
+import ./passing_on { LongTrip, full_line, kept_by_cy, open_drop_out, question, way_back }
 
 test "a second keeper who has given the stove back is told to have Bo call off the first handover"
     with scenarios, test_tabs {
@@ -17,11 +15,11 @@ test "a second keeper who has given the stove back is told to have Bo call off t
     tab = group.open(di, "/mine")
     tab.click("Call off Cy to Di: Bo's Stove")
     expect question(tab)
-      == "Di has Bo's Stove. Call this off only if Cy has it back, or never left it. {advice}"
+      == "Di has Bo's Stove. Call this off only if Cy has it back, or never left it. {way_back}"
     expect question(open_drop_out(group, di))
-      == "Di has Bo's Stove. That gear has to be returned, and its handover called off, before you can drop out. {advice}"
+      == "Di has Bo's Stove. That gear has to be returned, and its handover called off, before you can drop out. {way_back}"
     expect refusal(di, Server.campers.leave(group.trip))
-      == "Di has Bo's Stove. You can't drop out until that gear is returned and its handover is called off. {advice}"
+      == "Di has Bo's Stove. You can't drop out until that gear is returned and its handover is called off. {way_back}"
 
     group.call_off(group.bo, stove)
     for camper in [group.cy, di] { camper.send(Server.campers.leave(group.trip)) }
@@ -50,7 +48,7 @@ test "whoever would leave the stove with a keeper that it has gone past is point
       for step, label in labels {
         if not group.plan(camper).pledges[0].moves.has(:call_off(step)) { continue }
         tab.click("{label}: Bo's Stove")
-        expect question(tab).contains(advice) == (happened >= 2 and step > 0)
+        expect question(tab).contains(way_back) == (happened >= 2 and step > 0)
         tab.click("Cancel")
       }
     }
@@ -58,8 +56,26 @@ test "whoever would leave the stove with a keeper that it has gone past is point
     for camper in [di, group.cy, group.bo] {
       asked = question(open_drop_out(group, camper))
       for words in [asked, refusal(camper, Server.campers.leave(group.trip))] {
-        expect words.contains(advice) == (happened >= 2)
+        expect words.contains(way_back) == (happened >= 2)
       }
     }
+  })
+}
+
+test "a refusal to drop out covers just the items that have reached a second keeper"
+    with scenarios {
+  play(() => {
+    LongTrip { group: early, di, stove } = kept_by_cy()
+    (axe, pot) = (early.add_need("Axe"), early.add_need("Pot"))
+    bos_axe = early.pledge(early.bo, axe)
+    for item in [bos_axe, early.pledge(early.bo, pot)] { early.hand_over(early.bo, item, early.cy) }
+    for item in [stove, bos_axe, early.pledge(early.cy, axe)] {
+      early.hand_over(early.cy, item, di)
+    }
+
+    group = early.on_july(12, 12h)
+    expect refusal(group.cy, Server.campers.leave(group.trip)).ends_with(
+      "is called off. If Bo has the Stove or the Axe back, Bo should call off its handover to Cy instead."
+    )
   })
 }

@@ -198,6 +198,8 @@ test "it's too late once the giver's leaving day has passed, whenever the owner 
   })
 }
 
+pub const way_back = "If Bo has the Stove back, Bo should call off its handover to Cy instead."
+
 test "after the trip, only the owner calls off a handover that another has followed"
     with scenarios, test_tabs {
   set_time_limit(2m)
@@ -210,7 +212,7 @@ test "after the trip, only the owner calls off a handover that another has follo
     ann = group.open(group.ann, "/mine")
     ann.click("Call off Di to Ann: Bo's Stove")
     expect question(ann)
-      == "Ann has Bo's Stove. Call this off only if Di has it back, or never left it."
+      == "Ann has Bo's Stove. Call this off only if Di has it back, or never left it. {way_back}"
     ann.click("Cancel")
 
     bo = group.open(group.bo, "/mine")
@@ -286,7 +288,7 @@ test "dates that don't fit name the handover that lapses, and the later ones"
   })
 }
 
-const cant_drop_out = "Di has Bo's Stove. You can't drop out until that gear is returned and its handover is called off."
+const cant_drop_out = "Di has Bo's Stove. You can't drop out until that gear is returned and its handover is called off. {way_back}"
 const cant_save = "Di has Bo's Stove. You can't save these dates until that gear is returned and its handover is called off."
 
 test "once the stove has reached Di, nobody that it has been with can undo that by accident"
@@ -378,7 +380,7 @@ test "someone who can't drop out isn't told that the stove would go home"
     LongTrip { group, .. } = full_line().on_july(5, 10h)
     tab = open_drop_out(group, group.cy)
     expect question(tab)
-      == "Di has Bo's Stove. That gear has to be returned, and its handover called off, before you can drop out."
+      == "Di has Bo's Stove. That gear has to be returned, and its handover called off, before you can drop out. {way_back}"
     tab.click("Drop out")
     expect tab.is_visible(cant_drop_out)
   })

@@ -61,10 +61,8 @@ fn leave(plan: Plan) {
   detail = if held.is_empty() {
     "Your pledges are taken back. Anything that you were to keep goes home with whoever would have handed it to you, and its later handovers are off."
   } else {
-    wording.with_custody(
-      held,
-      "That gear has to be returned, and its handover called off, before you can drop out.",
-    )
+    reason = "That gear has to be returned, and its handover called off, before you can drop out."
+    custody.with_way_back(wording.with_custody(held, reason), held)
   }
 
   if await dialog.confirm("Drop out?", detail: detail, accept: "Drop out", is_destructive: true) {

@@ -82,7 +82,8 @@ pub fn call_off_warning(pledge: Pledge, step: Int) -> Text {
     "It will go home with {giver}, which may leave the camp short."
   }
 
-  sentences([warning, later_handovers(pledge, step) else ""])
+  words = sentences([warning, later_handovers(pledge, step) else ""])
+  if step == 0 { words } else { custody.with_way_back(words, [pledge]) }
 }
 
 // Names those who lose an item if this handover ends or becomes a request.
