@@ -8,12 +8,17 @@ pub type Outcome =
   | lapses
   | is_asked_again
   | is_too_late  // It becomes a request, but the new leaving day has passed.
-  | is_refused  // It has happened, so the dates can't be saved.
+  | is_refused   // It has happened, so the dates can't be saved.
 
 // The first of an item's handovers that wouldn't stand. All the later ones lapse.
 pub data Setback { pledge: Pledge, step: Int, outcome: Outcome }
 
-pub fn from_dates(pledges: [Pledge], camper_id: Str, stay: Stay, first_day_left: Date) -> List<Setback> {
+pub fn from_dates(
+  pledges: [Pledge],
+  camper_id: Str,
+  stay: Stay,
+  first_day_left: Date,
+) -> List<Setback> {
   pledges.filter_map(pledge => {
     (step, upset) = try pledge.gear.first_upset(camper_id, stay)
     Setback {

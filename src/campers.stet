@@ -66,7 +66,8 @@ fn check_free_to_change(
   }
 
   warned.check_unchanged(
-    setbacks.from_dates(pledges, viewer.id, stay, calendar.first_day_left(now)).map(it => Warning(it)),
+    setbacks.from_dates(pledges, viewer.id, stay, calendar.first_day_left(now))
+      .map(it => Warning(it)),
     message: "What these dates would do to handovers has changed, so nothing was saved. Check it, and save again.",
   )
 }

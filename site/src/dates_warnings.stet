@@ -33,7 +33,8 @@ fn lapses(setbacks: [Setback]) -> Text {
 // It's the giver who reads this, so at step 0 the item is their own.
 fn requests(setbacks: [Setback], stay: Stay) -> Text {
   if setbacks.is_empty() { return "" }
-  asked = by_keeper(setbacks, (name, theirs) => "{name} will be asked again to keep {item_list(theirs)}.")
+  asked =
+    by_keeper(setbacks, (name, theirs) => "{name} will be asked again to keep {item_list(theirs)}.")
   gear = if setbacks.all(it => it.step == 0) { "your gear" } else { "that gear" }
   "{asked} Without a yes by {dates.day(stay.leaves)}, {gear} goes home with you."
 }

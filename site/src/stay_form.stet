@@ -19,8 +19,9 @@ pub view ChangeDatesButton(plan: Plan, ...button) {
 
 view StayDialog(plan: Plan, on.close) {
   var draft = Draft.of(Attendance { stay: plan.me.stay, party: plan.me.party })
-  live shown =
-    @draft.stay.value().map(it => setbacks.from_dates(plan.pledges, plan.me.id, it, plan.first_day_left)) else []
+  live shown = @draft.stay.value()
+      .map(it => setbacks.from_dates(plan.pledges, plan.me.id, it, plan.first_day_left))
+    else []
 
   <FormDialog title="Your dates" on.close={on.close()}>
     <form
