@@ -1,4 +1,4 @@
-// Names, of needs and of people, go by how they read on the page.
+// Names, of trips, needs and people, go by how they read on the page.
 import calls
 import unicode
 
@@ -6,6 +6,28 @@ import unicode
 pub fn as_read(name: Str) -> Text {
   visible = unicode.split_where(name, unicode.is_default_ignorable).join("")
   unicode.name_key(unicode.words(visible).join(" "))
+}
+
+// Whether anything may be given this as a new name.
+pub fn is_fit(name: Str) -> Bool {
+  claim if result { as_read(name) != "" }
+  claim if result {
+    every c in name.chars {
+      c is not '\u{202a}'..='\u{202e}' | '\u{2066}'..='\u{2069}'
+        and (c is not '\u{0}'..='\u{1f}' | '\u{7f}'..='\u{9f}' or c.is_space())
+    }
+  }
+
+  as_read(name) != "" and not name.chars.any(is_control)
+}
+
+fn is_control(c: Char) -> Bool {
+  match c {
+    // These set the direction of the text that follows, even past the end of a name.
+    '\u{202a}'..='\u{202e}' | '\u{2066}'..='\u{2069}' => true
+    '\u{0}'..='\u{1f}' | '\u{7f}'..='\u{9f}' => not c.is_space()
+    else => false
+  }
 }
 
 pub fn check_is_visible(name: Str) {

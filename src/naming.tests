@@ -12,7 +12,7 @@ import ./group { lake_group }
 import ./invitations
 import ./main { play, refusal }
 import ./needs
-import ./state { Trip, private_to, sample_state }
+import ./state { name_trip, sample_state }
 import ./trips { lake_trip }
 
 const unseen = "Enter a name that people can see."
@@ -81,14 +81,24 @@ test "a trip's forms say why its name is refused" with scenarios, test_tabs {
 test "a trip's notes can be edited, though its older name would now be refused" {
   var db = sample_state(), tx = saved_state.fake_tx("ann", Moment.epoch())
   was = trip_called(each("\u{ad}", "\u{2800}", "\u{202e}ekaL"))
-  db.trips.put("lake", private_to("lake", Trip {
-    details: was,
-    organizer_id: "ann",
-    invitation_code: "code",
-  }))
+  name_trip(edit db, was.name)
 
   (before, edited) = (copy db, TripDetails { ..was, notes: "Turn left at the mill." })
   expect trips.update(edit db, edit tx, "lake", Edit.of(was, edited)) == edited
   saved_state.run_rules(before, db, edit tx)
   expect tx.broken_rule is none
+}
+
+// This goes by Unicode's own tables, which `is_fit` doesn't use for control characters.
+test "each character is refused in a name, or as a whole name, just when it should be" {
+  set_time_limit(2m)
+  for code in 0..=0x10ffff {
+    c = Char.of(code) else continue
+    is_refused = 0x202a <= code <= 0x202e
+      or 0x2066 <= code <= 0x2069
+      or (unicode.category(c) is :control and not c.is_space())
+    is_blank = c.is_space() or unicode.is_default_ignorable(c) or code == 0x2800
+    expect is_fit("E{c}d") == not is_refused
+    expect is_fit("{c}") == not (is_refused or is_blank)
+  }
 }

@@ -20,7 +20,7 @@ import ../share/stay { Stay }
 import ../share/terms { Terms }
 import ../share/trip_details { TripDetails }
 import ./calendar
-import ./naming { as_read }
+import ./naming { as_read, is_fit }
 
 // A form shows the message that follows each `where`.
 pub type UserName = Text

@@ -66,11 +66,22 @@ pub fn name_need(edit db: State, id: Str, name: Str) {
   db.needs.put(("lake", id), SavedNeed { details: NeedDetails { name } })
 }
 
-test "a new name can be seen" {
-  unseen = each("\u{ad}", "\u{a0}\u{200e}", "\u{200b} \u{3164}")
-  expect broken_by("ann", db => db.names.put("ann", unseen)) == "a person's new name can be seen"
-  expect broken_by("ann", db => name_need(edit db, "tent", unseen))
-    == "a need's new name can be seen"
+pub fn name_trip(edit db: State, name: Str) {
+  details = TripDetails { ..lake_trip(days(2, 6)), name }
+  db.trips.put("lake", Private("lake", Trip {
+    details,
+    organizer_id: "ann",
+    invitation_code: "code",
+  }))
+}
+
+test "a new name can be seen, and has no control character" {
+  unfit = each("\u{ad}", "\u{a0}\u{200e}", "\u{200b} \u{3164}", "\u{202e}oB", "Ed\u{1}")
+  rule = "new name can be seen, and has no control character"
+  expect broken_by("ann", db => db.names.put("ann", unfit)) == "an account's {rule}"
+  expect broken_by("di", db => name_camper(edit db, "di", unfit)) == "a camper's {rule}"
+  expect broken_by("ann", db => name_need(edit db, "tent", unfit)) == "a need's {rule}"
+  expect broken_by("ann", db => name_trip(edit db, unfit)) == "a trip's {rule}"
 }
 
 test "only its organizer changes a trip" {
@@ -95,9 +106,13 @@ test "you join a trip under a visible name that nobody there has, and keep it" {
   var named = sample_state()
   name_camper(edit named, "cy", "Skipper")
   expect is_allowed_from(named, "di", db => name_camper(edit db, "di", "Bo K"))
-  refused = each(" bo ", "SKIPPER", "\u{ad}")
+  refused = each(" bo ", "SKIPPER")
   expect broken_from(named, "di", db => name_camper(edit db, "di", refused)) == rule
   expect broken_from(named, "cy", db => name_camper(edit db, "cy", "Cy")) == rule
+
+  // Without a name of their own choosing, they'd go by their account's.
+  named.names.put("di", "\u{ad}")
+  expect broken_from(named, "di", db => put_camper(edit db, "di", 3, 6)) == rule
 }
 
 test "only the organizer lists what's needed" {
