@@ -27,6 +27,9 @@ Who may see and do what:
 - Nobody pledges gear in your name. Only the last person in an item's line asks someone to keep it, or takes up their offer.
 - Only you take back your pledge, unless the organizer removes you, its need or the trip.
 
+Names:
+- No new name, for a person, a need or a trip, is blank, or has one of U+202A to U+202E or U+2066 to U+2069, or a control character that isn't white space. It's refused with the reason.
+
 Gear:
 - Gear counts only on nights when its owner or an agreed keeper is there. It counts with a keeper only if every handover from its owner to them was agreed by both of its people.
 - Needs always round up to whole items.
@@ -47,7 +50,7 @@ Gear:
 - Every listed need is essential, and no two on a trip have the same name, ignoring capitals, extra spaces and invisible characters. People may pledge more than is needed.
 - Editing a need keeps its pledges, and removing it removes them. While it has any, its name can change only in capitals, extra spaces or invisible characters.
 - Joining asks what you'll be called on that trip, which can't be another camper's name, compared as needs' names are. The trip's screens, their header and its invitation all use it, and it can't be changed. Whoever starts a trip goes by their account's name, as does anyone who joined without being asked.
-- A new name, for a need or a person, is refused if it's empty without its spaces and invisible characters. Those are the ones that Unicode calls default ignorable.
+- A name is blank if it's empty without its spaces and invisible characters. U+2800, the blank Braille cell, counts as a space, and the invisible ones are those that Unicode calls default ignorable.
 - A name that's already saved stays, even if it would now be refused, and doesn't stop any other edit.
 - An item counts on its owner's nights, and then with each keeper, from the day that their giver leaves until their own last night. A square names whoever has it that night, or took it home. Every camper can read its whole line, with the days.
 - Everyone in a line but the last has the item under "Hand over before you go", naming the next. Each keeper reads whom to get it from and by when, and the last reads to give it back to its owner. Any pair who share no night are told to agree on a time.

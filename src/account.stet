@@ -22,7 +22,7 @@ export mutation join(
 ) by anyone {
   safe to repeat
 
-  naming.check_is_visible(name)
+  naming.check_is_fit(name)
   account_mail.check_can_send()
   backend.sign_up_with_code(edit session, email, password, code, database, (draft, user) => {
     draft.state.names.insert(user.id, name)

@@ -61,7 +61,7 @@ export mutation accept(
   calendar.check_stay(stay, trip_dates)
   limits.check_room_for_camper(db, trip_id)
   limits.check_room_for_trip(db, tx.user_id)
-  naming.check_is_visible(name)
+  naming.check_is_fit(name)
   db.campers.put((trip_id, tx.user_id), private_to(trip_id, Membership { stay, party, name }))
 
   // Only a camper can read the others' names, so this comes last. A refusal undoes the joining.

@@ -2,10 +2,11 @@
 import calls
 import unicode
 
-// A page draws a run of spaces as one, and some characters not at all.
+// A page draws a run of spaces as one, a blank Braille cell as a space, and some characters not at
+// all.
 pub fn as_read(name: Str) -> Text {
   visible = unicode.split_where(name, unicode.is_default_ignorable).join("")
-  unicode.name_key(unicode.words(visible).join(" "))
+  unicode.name_key(unicode.words(visible.replace("\u{2800}", " ")).join(" "))
 }
 
 // Whether anything may be given this as a new name.
@@ -30,8 +31,13 @@ fn is_control(c: Char) -> Bool {
   }
 }
 
-pub fn check_is_visible(name: Str) {
-  if as_read(name) == "" {
-    fail calls.invalid("Enter a name that people can see.", field: "name")
+pub fn check_is_fit(name: Str) {
+  if is_fit(name) { return }
+  reason = if name.chars.any(is_control) {
+    "That name has a hidden control character, which could garble the text around it. Type it again."
+  } else {
+    "Enter a name that people can see."
   }
+
+  fail calls.invalid(reason, field: "name")
 }

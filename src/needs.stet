@@ -12,7 +12,7 @@ import ./state { SavedNeed, State }
 export mutation add(edit db: State, edit tx: Tx, trip_id: Text, details: NeedDetails) -> Text {
   viewer = access.planner(db, tx, trip_id)
   viewer.check_is_organizer()
-  naming.check_is_visible(details.name)
+  naming.check_is_fit(details.name)
   check_name_is_free(viewer.needs(db), details.name)
   limits.check_room_for_need(db, trip_id)
   need_id = tx.new_id()
@@ -35,7 +35,7 @@ export mutation add_basics(edit db: State, edit tx: Tx, trip_id: Text) {
   access.planner(db, tx, trip_id).check_is_organizer()
   if db.needs.count_under(trip_id) > 0 { fail calls.invalid("The list has already been started.") }
   for details in basics {
-    naming.check_is_visible(details.name)
+    naming.check_is_fit(details.name)
     db.needs.insert((trip_id, tx.new_id()), SavedNeed { details })
   }
 }
@@ -59,7 +59,7 @@ export mutation update(
 
   // An older name may break today's rules, which mustn't stop other edits.
   if details.name != was.name {
-    naming.check_is_visible(details.name)
+    naming.check_is_fit(details.name)
     check_name_is_free(viewer.needs(db).filter(other => other.id != need_id), details.name)
   }
 

@@ -100,6 +100,7 @@ table Gap  | text: Str {
   doubled  | "  "
   tab      | "\t"
   no_break | "\u{a0}"
+  braille  | "\u{2800}"
 }
 
 table Unseen     | text: Str {
@@ -157,8 +158,8 @@ test "a soft hyphen alone doesn't name a need" with scenarios, test_tabs {
 test "a name is visible just when it has more than spaces and invisible characters" (
   disguises: List<Disguise>,
 ) {
-  expect naming.check_is_visible(disguised("    ", disguises)) fails _
-  for name in ["  x  ", "-", "⛺"] { naming.check_is_visible(disguised(name, disguises)) }
+  expect naming.check_is_fit(disguised("    ", disguises)) fails _
+  for name in ["  x  ", "-", "⛺"] { naming.check_is_fit(disguised(name, disguises)) }
 }
 
 fn editing_first_need(lake: Group, details: NeedDetails) -> ExportCall<NeedDetails> {

@@ -6,10 +6,12 @@ import ../share/trip_details { TripDetails }
 import ./access
 import ./calendar
 import ./limits
+import ./naming
 import ./state { Membership, State, Trip, private_to }
 
 // Returns the new trip's id. Its organizer is down for all of it, until they say otherwise.
 export mutation start(edit db: State, edit tx: Tx, details: TripDetails) -> Text {
+  naming.check_is_fit(details.name)
   calendar.check_trip_dates(details.dates, tx.now)
   limits.check_room_for_trip(db, tx.user_id)
   (trip_id, invitation_code) = (tx.new_id(), tx.new_id())
@@ -32,6 +34,9 @@ export mutation update(
 ) -> TripDetails {
   trip = access.editor(db, tx, trip_id).trip_to_organize()
   details = change.over(trip.details)
+
+  // An older name may break today's rules, which mustn't stop other edits.
+  if details.name != trip.details.name { naming.check_is_fit(details.name) }
   if details.dates != trip.details.dates { calendar.check_trip_dates(details.dates, tx.now) }
   db.trips.put(trip_id, private_to(trip_id, Trip { ..trip, details }))
   details
