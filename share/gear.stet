@@ -48,6 +48,8 @@ pub fn Gear.receiver(self, step: Int) -> read Camper {
 
 // The receivers in this handover and all the later ones.
 pub fn Gear.receivers_from(self, step: Int) -> List<Camper> {
+  claim every later in step..@handover_count() { result.has(@receiver(later)) }
+
   List.filled_by(@handover_count() - step, i => @receiver(step + i))
 }
 
@@ -159,6 +161,12 @@ pub proof fn is_with_one_person_at_most(gear: Gear, night: Date, one: Int, other
 
 // The first handover that would end if this camper came off the trip. All the later ones would too.
 pub fn Gear.first_ended_without(self, camper_id: Str) -> Int? {
+  claim every step in 0..(result else @handover_count()) {
+    @owner.id != camper_id and @receiver(step).id != camper_id
+  }
+
+  claim if result is some(step) { 0 <= step < @handover_count() }
+
   for step in 0..@handover_count() {
     if @owner.id == camper_id or @receiver(step).id == camper_id { return step }
   }

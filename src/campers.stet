@@ -24,6 +24,7 @@ export mutation set_dates(
 ) -> Attendance {
   claim if succeeds { db.has_only_fair_cuts(old db, tx.user_id, tx.now) }
   claim if succeeds { db.has_no_unseen_nights(old db) }
+  claim if succeeds { db.has_undone_only(old db, trip_id, warned.value) }
   claim if succeeds and (old db).is_valid() { db.is_valid() }
 
   viewer = access.planner(db, tx, trip_id)
@@ -36,6 +37,7 @@ export mutation set_dates(
   db.campers.put((trip_id, viewer.id), private_to(trip_id, membership))
   spec dates = NewDates { trip_id, user_id: tx.user_id, stay, now: tx.now }
   proof state.new_dates_keep_the_rules(dates, old db, db)
+  proof state.new_dates_undo_what_is_told(dates, old db, db, warned.value)
   Attendance { stay, party }
 }
 
@@ -53,6 +55,10 @@ fn check_free_to_change(
     }
   }
 
+  claim if succeeds {
+    every id: Text { dates.is_told(db, id, warned.value) }
+  }
+
   pledges = plans.pledges_for(db, viewer, now)
   prove every it in pledges { dates.sees_the_same(db, it.gear) } by {
     state.gear_is_upset_as_its_row_is(dates, db, it.gear)
@@ -66,10 +72,10 @@ fn check_free_to_change(
   }
 
   warned.check_unchanged(
-    setbacks.from_dates(pledges, viewer.id, stay, calendar.first_day_left(now))
-      .map(it => Warning(it)),
+    setbacks.warnings_for(pledges, viewer.id, stay, calendar.first_day_left(now)),
     message: "What these dates would do to handovers has changed, so nothing was saved. Check it, and save again.",
   )
+  proof state.covered_dates_are_told(dates, db, pledges, warned.value)
 }
 
 // Ends each line at the first handover that won't stand once the viewer has this stay.
@@ -129,6 +135,8 @@ export mutation remove(
   seen: Seen<CamperRemoval>,
   warned: Seen<List<Ending>>,
 ) {
+  claim if succeeds { db.has_ended_only(old db, trip_id, warned.value) }
+
   viewer = access.editor(db, tx, trip_id)
   trip = viewer.trip_to_organize()
   camper = viewer.camper(db, seen.value.camper.id)
@@ -140,6 +148,7 @@ export mutation remove(
     message: "The handovers that this would end have changed, so {camper.name} wasn't removed. Try again to see them.",
   )
   take_off_trip(edit db, viewer, camper.id)
+  proof state.removal_ends_what_is_covered(old db, db, trip_id, camper.id, all_gear, warned.value)
   db.trips.put(trip_id, private_to(trip_id, Trip { ..trip, invitation_code: tx.new_id() }))
 }
 

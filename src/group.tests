@@ -8,7 +8,7 @@ import ../share/gear { Gear }
 import ../share/handover { Handover }
 import ../share/need { Need, NeedDetails, Rate }
 import ../share/plan { Plan }
-import ../share/setbacks { Warning }
+import ../share/setbacks
 import ../share/stay { Stay, days, july }
 import ../share/terms { Terms }
 import ./account { joined }
@@ -71,7 +71,7 @@ pub fn Group.changing_stay(self, camper: TestClient, stay: Stay) -> ExportCall<A
   Plan { me, pledges: all, first_day_left, .. } = @plan(camper)
   change =
     Edit.of(Attendance { stay: me.stay, party: me.party }, Attendance { stay, party: me.party })
-  warned = setbacks.from_dates(all, me.id, stay, first_day_left).map(it => Warning(it))
+  warned = setbacks.warnings_for(all, me.id, stay, first_day_left)
   Server.campers.set_dates(@trip, Seen.of(warned), change)
 }
 

@@ -34,6 +34,12 @@ export mutation add(
 }
 
 export mutation withdraw(edit db: State, edit tx: Tx, trip_id: Text, seen: Seen<Gear>) {
+  // Just that item goes, with the keepers and the request or offer that its owner was shown.
+  claim if succeeds {
+    (old db).has_gear(trip_id, seen.value)
+      and db.items.differs_only_at((old db).items, (trip_id, seen.value.id))
+  }
+
   viewer = access.editor(db, tx, trip_id)
   item_id = seen.value.id
   _ = viewer.own_item(db, item_id)

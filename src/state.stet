@@ -7,15 +7,19 @@ part old_rows
 part rules
 part taking_off
 part validity
+part warned
 
 import server/members
 import server/private_rows { Private }
 import server/saved_state
 import server/store
 import ../share/camper { Camper, PartySize }
+import ../share/ending { Ending }
 import ../share/gear { Gear, Label, Upset }
 import ../share/handover { Handover }
 import ../share/need { Need, NeedDetails }
+import ../share/plan { Pledge }
+import ../share/setbacks { Warning }
 import ../share/stay { Stay }
 import ../share/terms { Terms }
 import ../share/trip_details { TripDetails }
