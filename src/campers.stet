@@ -23,6 +23,7 @@ export mutation set_dates(
   change: Edit<Attendance>,
 ) -> Attendance {
   claim if succeeds { db.has_only_fair_cuts(old db, tx.user_id, tx.now) }
+  claim if succeeds { db.has_only_fair_endings(old db, tx.user_id) }
   claim if succeeds { db.has_no_unseen_nights(old db) }
   claim if succeeds { db.has_undone_only(old db, trip_id, warned.value) }
   claim if succeeds and (old db).is_valid() { db.is_valid() }

@@ -11,10 +11,14 @@ import ./moves
 import ./state { State }
 
 export mutation ask(edit db: State, edit tx: Tx, trip_id: Text, seen: Seen<Gear>, keeper_id: Text) {
+  claim if succeeds and (old db).is_valid() { db.is_valid() }
+
   viewer = access.planner(db, tx, trip_id)
   gear = gear_to_move(db, viewer, seen, :ask, tx.now)
   check_fit(gear, viewer.camper(db, keeper_id))
+  prove db.can_hand_over(trip_id, gear.last_in_line().id, keeper_id)
   save(edit db, viewer, gear.id, gear.keepers.size, :asked(keeper_id))
+  proof state.asking_keeps_rows_valid(old db, db, (trip_id, gear.id), keeper_id)
 }
 
 // This and `accept_all` test every item before they save any.

@@ -101,6 +101,7 @@ pub proof fn new_dates_keep_the_rules(dates: NewDates, before: State, after: Sta
   }
 
   claim after.has_only_fair_cuts(before, dates.user_id, dates.now)
+  claim after.has_only_fair_endings(before, dates.user_id)
   claim after.has_no_unseen_nights(before)
   claim if before.items_are_sound() { after.items_are_sound() }
 

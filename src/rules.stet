@@ -146,17 +146,9 @@ pub State is saved_state.Stored {
     )
     proved require kept_one_keeper
 
-    all_end_fairly = items.all_changes(before.items, (key, old_item, new_item) => {
-      match (old_item, new_item) {
-        (some(was), some(item)) => after.is_fair_ending(key.0, was, item, tx.user_id)
-        (none, some(item)) => item.next_handover is not :declined(_) | :lapsed
-        (_, none) => true
-      }
-    })
-
     kept_endings = tx.keeps_rule(
       "a handover ends only if one of its two people or the owner says so, or it can no longer happen",
-      all_end_fairly,
+      after.all_end_fairly(before, tx.user_id),
     )
     proved require kept_endings
 
@@ -400,6 +392,30 @@ spec fn State.is_fair_cut(
     and not before.has_happened_from(trip_id, was, item.keeper_ids.size, now)
     and has_only_own_ticks(was, item, user_id)
     and (if has_changed_lists(was, item) { item.loaded_by is none })
+}
+
+fn State.all_end_fairly(self, before: State, user_id: Str) -> Bool {
+  claim if @has_only_fair_endings(before, user_id) { result }
+
+  @items.all_changes(before.items, (key, old_item, new_item) => {
+    match (old_item, new_item) {
+      (some(was), some(item)) => @is_fair_ending(key.0, was, item, user_id)
+      (none, some(item)) => item.next_handover is not :declined(_) | :lapsed
+      (_, none) => true
+    }
+  })
+}
+
+// For a mutation to claim, where the prover can't get from fair cuts to the rule above. It's
+// opaque, or it would distract the proofs for the others.
+pub spec fn State.has_only_fair_endings(self, before: State, user_id: Str) -> Bool {
+  opaque
+
+  every key: (Text, Text) {
+    if @items.row(key) is some(item) {
+      before.items.row(key) is some(was) and @is_fair_ending(key.0, was, item, user_id)
+    }
+  }
 }
 
 // Like `has_consent`, for the first handover that's now off. Any later ones go with it. `self` is
