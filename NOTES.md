@@ -2,9 +2,10 @@
 
 ## Open questions
 Each says what the app does for now.
-- **What should "Leave everything with…" do with an item that already has an open request or offer?** It leaves that one as it is, and the form says so, since an item has one at a time. Such items still count toward the two that bring the button, so the form may have nothing to send. Instead, it could call those off and ask the chosen person.
+- **Should "Drop out?" and the question before removing a need name the handovers that they end?** They don't. The first says that later handovers are off, and the second counts the items, and neither is asked again if a handover that hasn't happened is agreed meanwhile.
 
 The owner has settled these:
+- **What does "Leave everything with…" do with an item that already has an open request or offer?** It leaves that one out, and the form says so. Such items still count toward the two that bring the button, so the form may have nothing to send.
 - **Does gear count if its keeper arrives before its owner?** No. It comes with its owner, so it counts from the owner's first night.
 - **Can a keeper arrive on the day that the owner leaves?** Yes, though they share no night. Both are told to agree on a time.
 - **Can a keeper pass an item on to a second keeper?** Yes, and the owner needn't approve.
@@ -62,7 +63,7 @@ Gear:
 - When a giver moves their leaving day earlier and the dates still fit, each offer or agreement to take an item from them becomes a request to the same person, even if it's too late to accept. The form warns of that. If the new leaving day has passed, it says instead that it's too late to accept, that the item will count as gone home with the giver, and to leave the dates as they are if the keeper has it. Any other change that fits leaves the line alone.
 - When a handover ends or becomes a request, all later ones lapse, and earlier ones stay. The dates form and the question before calling off first name the later keepers, and anyone who has been asked or has offered.
 - If the dates form's warning is no longer right when a save arrives, nothing is saved. The form keeps its entries and shows the right warning. A change that leaves the warning the same doesn't stop a save, even if an item's only handover is now to someone else.
-- The questions before removing a camper and taking back a pledge name each handover that would end, by item and keeper, including anyone who has been asked or has offered. Past ten items, they count the rest. If those handovers change, as when a request is accepted, nothing is saved until the question is asked again.
+- The questions before removing a camper and taking back a pledge name each handover that would end, by item and keeper, including anyone who has been asked or has offered. Past ten items, the first counts the rest. If those handovers change, as when a request is accepted, nothing is saved until the question is asked again.
 - While an item is in a keeper's hands, even after the trip:
   - Its owner and each keeper that it has reached can't drop out, and the owner can't take back the pledge. New dates are refused if they would lapse a handover that has happened, or make it a request. Each refusal names the item and who has it, and so do "Drop out?", "Take back your pledge?" and the dates form beforehand.
   - A handover that has happened can be called off, but only by the owner if a later one has happened too. The question says who has the item, and to go ahead only if that handover's giver has it back, or never left it.

@@ -13,6 +13,7 @@ It starts with no settings and no data. Create an account with the code that `st
 - A trip has no time zone, so a yes counts until noon UTC on the day after the giver leaves. That may be after they've driven off.
 - A plan has each item's whole line. If all 5,000 items of a full trip go down lines of up to 29 keepers, it takes about half a second to fetch, and about as long to leave them all with one person or to accept them all.
 - Look-alike letters, such as a Latin and a Cyrillic o, still make different names, for needs and for campers.
+- A name that was saved before control characters were refused stays, and can still turn the text around it backwards.
 
 ## What's proved
 An item's *line* is its owner and then its agreed keepers. Each *handover* is from a *giver* to the next keeper. It has *happened* once it's agreed and the giver's leaving day has begun, whether or not the item really changed hands.
@@ -31,7 +32,7 @@ No proof covers what a screen draws, or what its buttons send. That's only teste
 - Only you or the organizer takes you off a trip. Only you take back your pledge, unless the organizer removes you, its need or the whole trip.
 - Only the organizer changes a trip or its needs.
 - A pledge stays with its need, whose name can then only change to one that reads the same.
-- Whoever joins a trip has a name that can be seen, and that doesn't read the same as another camper's. A need's new name can be seen too. Working out how a name reads is only tested, and it's fooled by look-alike letters, blank symbols and text that's set to run backwards.
+- A new name for a camper, a need or a trip can be seen, and has none of the control characters that NOTES.md lists. Whoever joins a trip has a name that doesn't read the same as another camper's. Working out how a name reads, and so whether it can be seen, is only tested, and it's fooled by look-alike letters.
 
 **That the saved rows agree,** after every mutation (src/validity.stet):
 - A keeper is on the trip, is there on the day that their giver leaves, and stays longer. So is anyone who has been asked or has offered.
@@ -45,6 +46,13 @@ All of the rules above are also checked after every change, and a release won't 
 - Neither changes anything on another trip, or anything on this one but the items that the page sent.
 - If "Leave everything with…" goes through, each of those items has a request to the chosen person.
 - If "Accept all" does, each has its new keeper, with the giver and the days that the page sent.
+
+**That nobody undoes a handover unwarned** (src/warned.stet and src/pledges.stet), for these three calls:
+- New dates end a handover, or make it a request, only if the warning that the page sent with them said so, by item and keeper. If it's the item's only handover and it ends, the warning needn't name its keeper.
+- Removing a camper ends only handovers that the page sent, by item and keeper, and makes none a request.
+- Taking back a pledge changes just that item, and only while its keepers and its request or offer are as the page sent them.
+
+That the page says in words what it sends is only tested.
 
 **What the server sends,** when it doesn't refuse (src/plans.stet):
 - A trip's plan goes only to its campers. It has the trip's saved details, and each of its campers, needs and items once, with their saved dates, parties, rates, keepers and requests, and each camper's name on that trip. An item's name, description and ticks are only tested.
@@ -71,13 +79,14 @@ All of the rules above are also checked after every change, and a release won't 
 The proofs are about calls that return, and take the store's word for how its tables work.
 
 ## What's only checked at run time
-- Only you set your account's name, and a new one can be seen.
+- Only you set your account's name, and a new one can be seen and has none of those control characters.
 
 ## What's only tested
 - That what's allowed really works and saves what was asked for, and what's refused once a date has passed. src/against_model.tests compares the server with a plain model, while four people take generated steps and the days go by. The function that says who may ask, offer, accept or call off is proved exact, but what changes once a trip is over is only tested.
 - That an earlier leaving day asks the same keeper again, and that other dates that fit ask nobody.
 - When "Leave everything with…" and "Accept all" appear, which items they cover, that they fit on a phone and aren't printed, and the order of call-off buttons.
-- That the dates form warns of just what new dates will do, and that questions name the later keepers.
+- That the dates form warns of just what new dates will do, and says when it's too late for a yes. That a save is stopped just when its warning has changed, and that questions name the keepers whom they let down. src/stalls.tests tries these on generated lines that change behind a stalled screen.
+- That once an item has reached a second keeper, questions and refusals point to its owner's first handover.
 - That items saved by an earlier release keep their keeper, request or offer, and their ticks.
 - That refusals and questions name the gear that's in a keeper's hands, and that a question which left some out is asked again.
 - That your dates are inside the trip's when you enter them, that removing someone replaces the link, that no two needs have the same name, and the limits.
@@ -87,7 +96,7 @@ The proofs are about calls that return, and take the store's word for how its ta
 
 ## Reading the code
 - share/ has the plain logic, from stay.stet up to chart.stet and packing_list.stet.
-- src/ is the server. Start with state.stet, rules.stet, validity.stet, access.stet and moves.stet. as_saved.stet, in_bulk.stet, new_dates.stet and taking_off.stet are only for proofs. The scenes in its .tests files drive the page too.
+- src/ is the server. Start with state.stet, rules.stet, validity.stet, access.stet and moves.stet. as_saved.stet, in_bulk.stet, new_dates.stet, taking_off.stet and warned.stet are only for proofs. The scenes in its .tests files drive the page too.
 - site/src/ is the page, which starts in app.stet.
 
 The page uses Stet's look, data table, dialogs, menus, toasts, tooltips, avatars and icons. It leaves out widgets/tabs, since each of a trip's screens has an address and so is a link, and widgets/combobox, since a giver chooses a keeper by comparing a few people's dates, and not by typing a name.
