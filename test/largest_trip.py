@@ -178,6 +178,15 @@ def pass_everything_on(relay, everyone, trip):
                 list(pool.map(step, leaving))
 
 
+def warnings_for_a_day_earlier(camper, items):
+    """In a relay, they'd then leave with their giver. Their own items' keepers are asked again."""
+    return [{"item_id": gear["id"], "outcome": "lapses" if place else "is_asked_again",
+             "keeper_id": gear["keepers"][max(place - 1, 0)]["id"],
+             "later_ids": [it["id"] for it in gear["keepers"][max(place, 1):]]}
+            for gear in items for place, person in enumerate([gear["owner"]] + gear["keepers"])
+            if person["name"] == camper.name]
+
+
 def check_longest_lines(organizer, others):
     owners = others + [organizer] if "--everyone" in sys.argv else others[:1]
     trip, relay = start_relay(organizer, others, owners)
@@ -189,11 +198,7 @@ def check_longest_lines(organizer, others):
     def leave_earlier(place, status):
         was, now = [{"stay": RELAY_DATES | {"leaves": str(TODAY + timedelta(days=it))}, "party": 1}
                     for it in (place, place - 1)]
-        # Whoever gave it to them leaves on that day, so their own handover no longer fits.
-        warned = [{"item_id": gear["id"], "outcome": "lapses",
-                   "keeper_id": gear["keepers"][place - 1]["id"],
-                   "later_ids": [it["id"] for it in gear["keepers"][place:]]}
-                  for gear in all_gear(organizer, trip) if gear["keepers"]]
+        warned = warnings_for_a_day_earlier(relay[place], all_gear(organizer, trip))
         relay[place].timed("campers/set_dates", status=status, trip_id=trip, warned=warned,
                            change={"was": was, "now": now})
 
