@@ -50,7 +50,7 @@ All of the rules above are also checked after every change, and a release won't 
 **That nobody undoes a handover unwarned** (src/warned.stet and src/pledges.stet), for these three calls:
 - New dates end a handover, or make it a request, only if the warning that the page sent with them said so, by item and keeper. If it's the item's only handover and it ends, the warning needn't name its keeper.
 - Removing a camper ends only handovers that the page sent, by item and keeper, and makes none a request.
-- Taking back a pledge changes just that item, and only while its keepers and its request or offer are as the page sent them.
+- Taking back a pledge changes no other item, and goes through only while its keepers and its request or offer are as the page sent them.
 
 That the page says in words what it sends is only tested.
 
