@@ -5,9 +5,9 @@ import server/two_worlds
 import ../share/stay { days }
 import ../share/trip_details { TripDetails }
 import ./account { joined, mailed_code }
-import ./group { Group, lake_group }
+import ./group { Group, lake_group, lake_trip }
 import ./main { play }
-import ./trips { Deletion, lake_trip }
+import ./trips { Deletion }
 import ./invitations
 import ./needs { Removal }
 import ./pledges
@@ -78,7 +78,15 @@ fn set_up_group(name: Str) -> Customer {
   }))
 
   code = organizer.send(Server.invitations.code(trip))
-  group = Group { trip, code, ann: organizer, bo: joined("bo-{name}"), cy: joined("cy-{name}") }
+  group = Group {
+    trip,
+    code,
+    ann: organizer,
+    bo: joined("bo-{name}"),
+    cy: joined("cy-{name}"),
+    di: joined("di-{name}"),
+  }
+
   _ = group.bo.send(Server.invitations.preview(trip, code))
   group.add_camper(group.bo, days(2, 4))
   group.add_camper(group.cy, days(3, 5))

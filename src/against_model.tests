@@ -14,10 +14,11 @@ import ../share/plan { Plan, Pledge }
 import ../share/setbacks { Warning }
 import ../share/stay { Stay }
 import ../share/terms { Terms }
-import ./account { joined }
+import ./account
 import ./campers { Attendance, CamperRemoval }
+import ./group { lake_trip, with_stove }
 import ./invitations
-import ./keeping { with_stove }
+import ./keeping
 import ./main { play }
 import ./model {
   BulkStep, Days, HandoverStep, ItemStep, Kind, Model, ModelCamper, ModelItem, Step, TripStep, Who,
@@ -26,7 +27,7 @@ import ./needs { Removal }
 import ./packing
 import ./plans
 import ./pledges
-import ./trips { Deletion, lake_trip }
+import ./trips { Deletion }
 
 data Turn { who: Who, step: Step }
 type Turns = List<Turn> where it.size <= 60
@@ -186,13 +187,13 @@ fn play_turns(turns: [Turn]) {
 data Camp { trip: Text, clients: List<TestClient>, lake_plan: Plan }
 
 fn Camp.new(days: Days) -> Camp {
-  ((lake, stove), di) = (with_stove(), joined("Di"))
-  lake.add_camper(di, lake.plan(lake.ann).details.dates)
+  (lake, stove) = with_stove()
+  lake.add_camper(lake.di, lake.plan(lake.ann).details.dates)
   lake.hand_over(lake.bo, stove, lake.cy)
-  lake.offer(di, lake.pledge(lake.cy, lake.add_need("Tent")))
+  lake.offer(lake.di, lake.pledge(lake.cy, lake.add_need("Tent")))
   Camp {
     trip: lake.ann.send(Server.trips.start(lake_trip(in_march(days)))),
-    clients: [lake.ann, lake.bo, lake.cy, di],
+    clients: [lake.ann, lake.bo, lake.cy, lake.di],
     lake_plan: lake.plan(lake.ann),
   }
 }

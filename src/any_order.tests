@@ -4,8 +4,7 @@ import server/scenarios { TestClient }
 import ../share/gear { Gear }
 import ../share/stay { days }
 import ./campers
-import ./group { Group }
-import ./keeping { with_stove }
+import ./group { Group, with_stove }
 import ./main { play }
 
 type Who = ann | bo | cy

@@ -2,13 +2,11 @@ import calls { Edit }
 import test_tabs { css }
 import server/scenarios { wait }
 import ../share/stay { days, july }
-import ./account { joined }
-import ./group { Group }
-import ./keeping { with_stove }
+import ./group { Group, lake_trip, with_stove }
 import ./main { play, refusal }
 import ./needs
 import ./pledges
-import ./trips { lake_trip }
+import ./trips
 
 test "a day has passed only once it's over in every time zone" {
   noon_next_day = july(5).start_of_day() + 12h
@@ -65,7 +63,7 @@ test "a trip that's over can be read and ticked off, but not joined or planned"
     wait(76h)
 
     over = "This trip is over."
-    expect lake.add_camper(joined("Di"), in_march(1, 3)) fails e and e.message == over
+    expect lake.add_camper(lake.di, in_march(1, 3)) fails e and e.message == over
     expect lake.change_stay(lake.bo, in_march(1, 3)) fails e and e.message == over
     expect lake.add_need("Axe") fails e and e.message == over
     need = lake.plan(lake.ann).needs[0]

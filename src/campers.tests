@@ -2,8 +2,7 @@ import test_tabs { css }
 import server/saved_state
 import server/scenarios { becomes_true }
 import ../share/stay { days }
-import ./group { lake_group }
-import ./keeping { with_stove }
+import ./group { lake_group, with_stove }
 import ./main { play, refusal }
 import ./state { sample_state }
 

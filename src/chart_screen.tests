@@ -2,11 +2,10 @@ import calls { Edit, Seen }
 import test_tabs { BrowserTab, css }
 import server/scenarios { becomes_true }
 import ../share/stay { days, july }
-import ./group { lake_group }
-import ./keeping { with_stove }
+import ./group { lake_group, lake_trip, with_stove }
 import ./main { play }
 import ./needs { Removal }
-import ./trips { lake_trip }
+import ./trips
 
 pub fn squares(tab: BrowserTab, need: Str, kind: Str = ".square") -> List<Text> {
   tab.texts(css("button{kind}[aria-label^={need}]"))

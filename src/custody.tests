@@ -3,8 +3,8 @@ import tasks
 import test_tabs { BrowserTab, css }
 import server/scenarios { wait }
 import ./campers
-import ./group { Group }
-import ./keeping { with_stove }
+import ./group { Group, with_stove }
+import ./keeping
 import ./main { play, refusal }
 import ./pledges
 import ./plans

@@ -2,18 +2,11 @@
 import test_tabs { BrowserTab, css }
 import server/scenarios { wait }
 import ../share/stay { days }
-import ./group { Group, signed_in }
+import ./group { Group, asked_of_cy, staggered_group }
 import ./keeping
 import ./main { play }
 import ./packing
-import ./passing_on { LongTrip, enter_date, staggered_group, who_lists_it }
-
-fn asked_of_cy() -> LongTrip {
-  (group, di) = staggered_group()
-  stove = group.pledge(group.bo, group.add_need("Stove"))
-  group.ask(group.bo, stove, group.cy)
-  LongTrip { group, di, stove }
-}
+import ./passing_on { enter_date, who_lists_it }
 
 pub fn warnings(tab: BrowserTab) -> List<Text> { tab.texts(css("dialog .alert")) }
 
@@ -28,11 +21,11 @@ test "an earlier leaving day isn't saved over handovers that were agreed during 
     with scenarios, test_tabs {
   set_time_limit(2m)
   play(() => {
-    LongTrip { group, di, stove } = asked_of_cy()
+    (group, stove) = asked_of_cy()
     bo = group.open(group.bo, "/mine")
     bo.set_network(:offline)
     group.accept(group.cy, stove)
-    group.hand_over(group.cy, stove, di)
+    group.hand_over(group.cy, stove, group.di)
     bo.click("Change my dates")
     bo.type("I leave", "2027-07-03")
     expect warnings(bo).is_empty()
@@ -54,11 +47,11 @@ test "dates that don't fit aren't saved until the form has named the later keepe
     with scenarios, test_tabs {
   set_time_limit(2m)
   play(() => {
-    LongTrip { group, di, stove } = asked_of_cy()
+    (group, stove) = asked_of_cy()
     bo = enter_date(group, group.bo, "I leave", 6)
     bo.set_network(:offline)
     group.accept(group.cy, stove)
-    group.hand_over(group.cy, stove, di)
+    group.hand_over(group.cy, stove, group.di)
     expect warnings(bo) == ["These dates would call off the handover of Bo's Stove."]
     save_and_reconnect(bo)
     expect group.plan(group.bo).me.stay == days(2, 4) and group.keepers(stove) == "Cy Di"
@@ -75,7 +68,7 @@ test "dates that don't fit aren't saved until the form has named the later keepe
 test "a change that leaves the warning the same doesn't stop a save" with scenarios, test_tabs {
   set_time_limit(2m)
   play(() => {
-    LongTrip { group, stove, .. } = asked_of_cy()
+    (group, stove) = asked_of_cy()
     bo = enter_date(group, group.bo, "I leave", 6)
     bo.set_network(:offline)
     cys_stove = group.pledge(group.cy, group.plan(group.cy).needs[0])
@@ -88,7 +81,7 @@ test "a change that leaves the warning the same doesn't stop a save" with scenar
 
 // Bo is down for July 2 to 8, and Cy, who has agreed to keep his stove, for July 2 to 9.
 fn with_long_stays() -> (Group, Text) {
-  (group, _) = staggered_group()
+  group = staggered_group()
   group.change_stay(group.bo, days(2, 8))
   group.change_stay(group.cy, days(2, 9))
   stove = group.pledge(group.bo, group.add_need("Stove"))
@@ -146,13 +139,13 @@ test "the form holds out hope of a yes just when one can be given" with scenario
   (today, time) = each((5, 11h + 58m), (5, 12h), (6, 12h))
   (leaves, is_owner, is_agreed) = (each(4, 5), each(true, false), each(true, false))
   play(() => {
-    (early, di) = staggered_group()
+    early = staggered_group()
     early.change_stay(early.bo, days(2, if is_owner { 8 } else { 3 }))
     early.change_stay(early.cy, days(2, 8))
-    early.change_stay(di, days(2, 9))
+    early.change_stay(early.di, days(2, 9))
     stove = early.pledge(early.bo, early.add_need("Stove"))
     if not is_owner { early.hand_over(early.bo, stove, early.cy) }
-    early.offer(di, stove)
+    early.offer(early.di, stove)
     if is_agreed {
       early.accept(if is_owner { early.bo } else { early.cy }, stove)
     }
@@ -163,7 +156,7 @@ test "the form holds out hope of a yes just when one can be given" with scenario
     tab.click("Save")
     expect group.seen(stove).value.next_handover is :asked(_)
 
-    reply = signed_in("Di").post_call(Server.keeping.accept(group.trip, group.seen(stove)))
+    reply = group.di.post_call(Server.keeping.accept(group.trip, group.seen(stove)))
     is_open = reply.status() == 200
     expect words.contains("Di will be asked again") == is_open
     expect words.contains("too late for Di to accept") != is_open

@@ -2,33 +2,32 @@
 import calls { Edit, Seen }
 import tasks
 import test_tabs { BrowserTab, css }
-import server/scenarios { TestClient, becomes_true, kill, start, wait }
+import server/scenarios { becomes_true, kill, start, wait }
 import ../share/stay { days }
 import ./account { joined }
 import ./chart_screen { squares }
-import ./group { Group }
+import ./group { Group, lake_trip, staggered_group }
 import ./keeping
 import ./main { play, refusal }
-import ./passing_on { staggered_group }
 import ./pledges
-import ./trips { lake_trip }
+import ./trips
 
-// The dates are those in passing_on.tests. The stove and the lantern are Bo's, and the cooler Cy's.
-data Kitchen { group: Group, di: TestClient, stove: Text, lantern: Text, cooler: Text }
+// The staggered group's gear. The stove and the lantern are Bo's, and the cooler is Cy's.
+data Kitchen { group: Group, stove: Text, lantern: Text, cooler: Text }
 
 fn kitchen() -> Kitchen {
-  (group, di) = staggered_group()
+  group = staggered_group()
   stove = group.pledge(group.bo, group.add_need("Stove"))
   lantern = group.pledge(group.bo, group.add_need("Lantern"))
-  Kitchen { group, di, stove, lantern, cooler: group.pledge(group.cy, group.add_need("Cooler")) }
+  Kitchen { group, stove, lantern, cooler: group.pledge(group.cy, group.add_need("Cooler")) }
 }
 
 // Bo has asked Cy to keep both of his, and Di has offered to keep the cooler.
 fn waiting_for_cy() -> Kitchen {
-  Kitchen { group, di, stove, lantern, cooler } = kitchen()
+  Kitchen { group, stove, lantern, cooler } = kitchen()
   group.bo.send(group.asking_all([stove, lantern], group.cy))
-  group.offer(di, cooler)
-  Kitchen { group, di, stove, lantern, cooler }
+  group.offer(group.di, cooler)
+  Kitchen { group, stove, lantern, cooler }
 }
 
 fn waiting(tab: BrowserTab) -> List<Text> { tab.texts(css(".questions strong")) }
@@ -58,7 +57,7 @@ test "a kitchen goes from Bo to Cy, Di and Ann, and Bo then calls off the lanter
     with scenarios, test_tabs {
   set_time_limit(3m)
   play(() => {
-    Kitchen { group, di, .. } = kitchen()
+    group = kitchen().group
     bo = group.open(group.bo, "/mine")
     expect open_form(bo) == (["Bo's Stove", "Bo's Lantern"], ["Cy, until Tue Jul 6"])
     expect bo.has_text(css("dialog"), "You leave on Sun Jul 4.")
@@ -77,7 +76,7 @@ test "a kitchen goes from Bo to Cy, Di and Ann, and Bo then calls off the lanter
     cy.click("Loaded: Bo's Stove")
     expect open_form(cy) == (all_three, ["Di, until Thu Jul 8"])
     send_form(cy, "Di")
-    dis_tab = group.open(di, "/mine")
+    dis_tab = group.open(group.di, "/mine")
     expect waiting(dis_tab) == all_three
     expect dis_tab.count(css(".questions li"), showing: "Cy asks you to keep it from Tue Jul 6")
       == 3
@@ -146,11 +145,11 @@ test "a form that's sent a minute too late says so, and asks nobody" with scenar
 test "the form leaves out what has an open request or offer, but not what was refused"
     with scenarios, test_tabs {
   play(() => {
-    Kitchen { group, di, stove, lantern, cooler } = kitchen()
+    Kitchen { group, stove, lantern, cooler } = kitchen()
     for item in [stove, lantern] { group.hand_over(group.bo, item, group.cy) }
     group.change_stay(group.ann, days(6, 9))
-    group.ask(group.cy, lantern, di)
-    group.call_off(di, lantern, step: 1)
+    group.ask(group.cy, lantern, group.di)
+    group.call_off(group.di, lantern, step: 1)
     group.ask(group.cy, stove, group.ann)
     group.offer(group.ann, cooler)
     before = [stove, cooler].map(it => group.seen(it).value)
@@ -161,7 +160,7 @@ test "the form leaves out what has an open request or offer, but not what was re
       "A request or an offer is already open for Bo's Stove and your Cooler, so that gear is left out.",
     ]
     send_form(cy, "Di")
-    expect waiting(group.open(di, "/mine")) == ["Bo's Lantern"]
+    expect waiting(group.open(group.di, "/mine")) == ["Bo's Lantern"]
     expect [stove, cooler].map(it => group.seen(it).value) == before
 
     expect open_form(cy) == ([], []) and not cy.is_visible("Ask them")
@@ -199,11 +198,11 @@ test "if an offer comes while the form is open, the form says so before anyone i
 
 test "nobody is asked unless each item is yours to leave, and they could take over" with scenarios {
   play(() => {
-    Kitchen { group, di, stove, lantern, cooler } = kitchen()
+    Kitchen { group, stove, lantern, cooler } = kitchen()
     before = group.plan(group.bo)
     expect refusal(group.bo, group.asking_all([stove, lantern, cooler], group.cy))
       == "Only its owner can ask someone to keep it."
-    expect refusal(group.bo, group.asking_all([stove, lantern], di))
+    expect refusal(group.bo, group.asking_all([stove, lantern], group.di))
       == "A keeper has to be there on the day that Bo leaves, and stay longer."
     expect group.plan(group.bo) == before
   })
@@ -224,18 +223,18 @@ test "of a request for everything and an offer that cross, just one gets through
 
 test "one press accepts requests and offers, whoever they're from" with scenarios, test_tabs {
   play(() => {
-    Kitchen { group, di, .. } = waiting_for_cy()
+    group = waiting_for_cy().group
     cy = group.open(group.cy, "/mine")
     expect waiting(cy) == ["Bo's Stove", "Bo's Lantern", "Cy's Cooler"]
     cy.click("Accept all")
     expect waiting(cy).is_empty() and to_take_home(cy) == ["Bo's Stove", "Bo's Lantern"]
-    expect to_take_home(group.open(di, "/mine")) == ["Cy's Cooler"]
+    expect to_take_home(group.open(group.di, "/mine")) == ["Cy's Cooler"]
   })
 }
 
 test "someone can say no to one thing, and then accept the rest" with scenarios, test_tabs {
   play(() => {
-    Kitchen { group, .. } = waiting_for_cy()
+    group = waiting_for_cy().group
     cy = group.open(group.cy, "/mine")
     cy.click("Say no: Bo's Lantern")
     wait(5s)
@@ -247,11 +246,11 @@ test "someone can say no to one thing, and then accept the rest" with scenarios,
 test "nobody accepts a question that has only just appeared, or is still on its way"
     with scenarios, test_tabs {
   play(() => {
-    Kitchen { group, di, stove, lantern, cooler } = kitchen()
+    Kitchen { group, stove, lantern, cooler } = kitchen()
     for item in [stove, lantern] { group.ask(group.bo, item, group.cy) }
     cy = group.open(group.cy, "/mine")
     if each(true, false) {
-      group.offer(di, cooler)
+      group.offer(group.di, cooler)
       wait(5s)
       cy.click("Accept all")
       expect cy.has_text(css("body"), "has changed since") and waiting(cy).size == 3
@@ -260,7 +259,7 @@ test "nobody accepts a question that has only just appeared, or is still on its 
     } else {
       cy.set_network(:late_request(2s))
       cy.click("Accept all")
-      group.offer(di, cooler)
+      group.offer(group.di, cooler)
       expect becomes_true(20s, () => waiting(cy) == ["Cy's Cooler"])
     }
   })
@@ -268,16 +267,16 @@ test "nobody accepts a question that has only just appeared, or is still on its 
 
 test "if one of the things has changed, none is accepted" with scenarios {
   play(() => {
-    Kitchen { group, di, stove, lantern, cooler } = waiting_for_cy()
+    Kitchen { group, stove, lantern, cooler } = waiting_for_cy()
     accepting = group.accepting_all([stove, lantern, cooler])
     match each(0..5) {
-      0 => group.call_off(di, cooler)
+      0 => group.call_off(group.di, cooler)
       1 => group.bo.send(Server.pledges.withdraw(group.trip, group.seen(lantern)))
       2 => group.change_stay(group.bo, days(2, 3))
-      3 => group.change_stay(di, days(5, 7))
+      3 => group.change_stay(group.di, days(5, 7))
       else => {
         // Someone else offers, with the same dates.
-        group.call_off(di, cooler)
+        group.call_off(group.di, cooler)
         group.change_stay(group.ann, days(5, 8))
         group.offer(group.ann, cooler)
       }
@@ -292,9 +291,9 @@ test "if one of the things has changed, none is accepted" with scenarios {
 test "nothing is accepted along with someone else's question, or with one that's listed twice"
     with scenarios {
   play(() => {
-    Kitchen { group, di, stove, lantern, cooler } = kitchen()
+    Kitchen { group, stove, lantern, cooler } = kitchen()
     for item in [stove, lantern] { group.ask(group.bo, item, group.cy) }
-    group.ask(group.cy, cooler, di)
+    group.ask(group.cy, cooler, group.di)
     before = group.plan(group.cy)
     expect refusal(group.cy, group.accepting_all([stove, lantern, cooler]))
       == "Only Di can accept that."
@@ -307,8 +306,8 @@ test "nothing is accepted along with someone else's question, or with one that's
 test "if it has become too late for one giver, nothing is accepted" with scenarios, test_tabs {
   has_offer = each(true, false)
   play(() => {
-    Kitchen { group: early, di, cooler, .. } = waiting_for_cy()
-    if not has_offer { early.call_off(di, cooler) }
+    Kitchen { group: early, cooler, .. } = waiting_for_cy()
+    if not has_offer { early.call_off(early.di, cooler) }
     group = early.on_july(5, 11h + 59m)
     cy = group.open(group.cy, "/mine")
     wait(1m)
@@ -353,10 +352,10 @@ test "both buttons and the form fit on a phone, and neither button is printed"
     with scenarios, test_tabs {
   set_time_limit(2m)
   play(() => {
-    Kitchen { group, di, .. } = waiting_for_cy()
+    group = waiting_for_cy().group
     group.add_camper(joined("Ed"), days(5, 8), name: "W".repeat(100))
     long_name = group.add_need("W".repeat(40))
-    group.offer(di, group.pledge(group.cy, long_name))
+    group.offer(group.di, group.pledge(group.cy, long_name))
     group.cy.send(Server.pledges.add(group.trip, Seen.of(long_name), 2, "W".repeat(60)))
     cy = group.open(group.cy, "/mine")
     cy.resize(320, 640)

@@ -1,6 +1,6 @@
 import test_tabs { css }
 import server/scenarios
-import ./keeping { with_stove }
+import ./group { with_stove }
 import ./main { play }
 
 test "Escape asks before it discards what's been entered in any form" with scenarios, test_tabs {

@@ -1,4 +1,4 @@
-// The group that most scenes begin with.
+// The groups that scenes begin with, and the calls that their campers make.
 import calls { Edit, ExportCall, Seen }
 import test_tabs { BrowserTab }
 import server/scenarios { TestClient, anonymous, as_user, checkpoint, move_clock }
@@ -11,6 +11,7 @@ import ../share/plan { Plan }
 import ../share/setbacks
 import ../share/stay { Stay, days, july }
 import ../share/terms { Terms }
+import ../share/trip_details { TripDetails }
 import ./account { joined }
 import ./campers { Attendance, CamperRemoval }
 import ./invitations
@@ -18,11 +19,30 @@ import ./keeping
 import ./needs
 import ./plans
 import ./pledges
-import ./trips { lake_trip }
+import ./trips
 
-pub data Group { trip: Text, code: Text, ann: TestClient, bo: TestClient, cy: TestClient }
+pub data Group {
+  trip: Text,
+  code: Text,
+  ann: TestClient,
+  bo: TestClient,
+  cy: TestClient,
+  di: TestClient,
+}
 
-// Ann organizes the trip, and Cy brings two children.
+pub fn lake_trip(dates: Stay) -> TripDetails {
+  TripDetails { name: "Lake week", place: "Loon Lake", dates, notes: "" }
+}
+
+// All four have accounts, and Ann has started a trip that nobody else is on yet.
+fn Group.new(dates: Stay) -> Group {
+  ann = joined("Ann")
+  trip = ann.send(Server.trips.start(lake_trip(dates)))
+  code = ann.send(Server.invitations.code(trip))
+  Group { trip, code, ann, bo: joined("Bo"), cy: joined("Cy"), di: joined("Di") }
+}
+
+// Cy brings two children, and Di hasn't joined the trip.
 //
 //     Night   Fri 2  Sat 3  Sun 4  Mon 5
 //     Ann       1      1      1      1
@@ -30,24 +50,67 @@ pub data Group { trip: Text, code: Text, ann: TestClient, bo: TestClient, cy: Te
 //     Cy               3      3
 //     People    2      5      4      1
 pub fn lake_group() -> Group {
-  ann = joined("Ann")
-  trip = ann.send(Server.trips.start(lake_trip(days(2, 6))))
-  code = ann.send(Server.invitations.code(trip))
-  group = Group { trip, code, ann, bo: joined("Bo"), cy: joined("Cy") }
+  group = Group(days(2, 6))
   group.add_camper(group.bo, days(2, 4))
   group.add_camper(group.cy, days(3, 5), party: 3)
   group
 }
 
+// Returns the lake group, and the id of Bo's stove.
+pub fn with_stove() -> (Group, Text) {
+  lake = lake_group()
+  (lake, lake.pledge(lake.bo, lake.add_need("Stove")))
+}
+
+// Each can take over from the one before.
+//
+//     Night  Fri 2  Sat 3  Sun 4  Mon 5  Tue 6  Wed 7  Thu 8
+//     Bo       x      x
+//     Cy              x      x      x
+//     Di                            x      x      x
+//     Ann                                                x
+pub fn staggered_group() -> Group {
+  group = Group(days(2, 9))
+  group.change_stay(group.ann, days(8, 9))
+  group.add_camper(group.bo, days(2, 4))
+  group.add_camper(group.cy, days(3, 6))
+  group.add_camper(group.di, days(5, 8))
+  group
+}
+
+// This and the next two return the staggered group, and the id of Bo's stove.
+pub fn asked_of_cy() -> (Group, Text) {
+  group = staggered_group()
+  stove = group.pledge(group.bo, group.add_need("Stove"))
+  group.ask(group.bo, stove, group.cy)
+  (group, stove)
+}
+
+pub fn kept_by_cy() -> (Group, Text) {
+  (group, stove) = asked_of_cy()
+  group.accept(group.cy, stove)
+  (group, stove)
+}
+
+// The stove's line is Bo, Cy, Di and Ann.
+pub fn full_line() -> (Group, Text) {
+  (group, stove) = kept_by_cy()
+  group.hand_over(group.cy, stove, group.di)
+  group.hand_over(group.di, stove, group.ann)
+  (group, stove)
+}
+
 // Skips to this time on a day in July, in UTC. Sessions don't last that long, so each signs in
 // again.
 pub fn Group.on_july(self, day: Int, time: Duration) -> Group {
-  skip_to_july(day, time)
-  Group { ..self, ann: signed_in("Ann"), bo: signed_in("Bo"), cy: signed_in("Cy") }
-}
-
-pub fn skip_to_july(day: Int, time: Duration) {
   move_clock(Duration.from_ms((july(day).start_of_day() + time).ms() - checkpoint().at))
+  Group {
+    ..self,
+    ann: signed_in("Ann"),
+    bo: signed_in("Bo"),
+    cy: signed_in("Cy"),
+    di: signed_in("Di"),
+  }
 }
 
 pub fn signed_in(name: Str) -> TestClient {

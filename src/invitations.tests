@@ -4,41 +4,40 @@ import test_tabs { css, open_tab }
 import server/scenarios { anonymous }
 import ../share/stay { days }
 import ./account { join_by_form, joined }
-import ./group { lake_group }
-import ./keeping { with_stove }
+import ./group { lake_group, lake_trip, with_stove }
 import ./main { play, refusal }
-import ./trips { lake_trip }
+import ./trips
 import ./plans
 
 const dead_link = "That invitation doesn't work. Ask the organizer for a new link."
 
 test "only the organizer sees or renews the link, and an old one stops working" with scenarios {
   play(() => {
-    (lake, di) = (lake_group(), joined("Di"))
+    lake = lake_group()
     expect refusal(lake.bo, Server.invitations.code(lake.trip)) == "Only the organizer can do that."
     expect refusal(lake.bo, Server.invitations.renew(lake.trip))
       == "Only the organizer can do that."
-    expect refusal(di, Server.invitations.preview(lake.trip, "")) == dead_link
+    expect refusal(lake.di, Server.invitations.preview(lake.trip, "")) == dead_link
 
     preview_it = Server.invitations.preview(lake.trip, lake.code)
     expect anonymous().send(preview_it) fails e and e.kind is :signed_out
-    expect di.send(preview_it).organizer == "Ann"
+    expect lake.di.send(preview_it).organizer == "Ann"
 
     lake.ann.send(Server.invitations.renew(lake.trip))
-    expect refusal(di, preview_it) == dead_link
-    expect lake.add_camper(di, days(2, 6)) fails e and e.message == dead_link
+    expect refusal(lake.di, preview_it) == dead_link
+    expect lake.add_camper(lake.di, days(2, 6)) fails e and e.message == dead_link
   })
 }
 
 test "a camper joins once, with dates that are inside the trip's" with scenarios {
   play(() => {
-    (lake, di) = (lake_group(), joined("Di"))
+    lake = lake_group()
     for stay in [days(1, 4), days(4, 7)] {
-      expect lake.add_camper(di, stay) fails e
+      expect lake.add_camper(lake.di, stay) fails e
         and e.message == "Choose dates from July 2 to July 6."
     }
 
-    expect lake.add_camper(di, days(4, 4)) fails e
+    expect lake.add_camper(lake.di, days(4, 4)) fails e
       and e.message == "Leave at least a day after you arrive."
     expect lake.add_camper(lake.bo, days(2, 6)) fails e
       and e.message == "You're already on this trip."
@@ -55,13 +54,13 @@ test "a newcomer follows the copied link, creates an account and joins" with sce
 
     tab = open_tab(path)
     expect tab.has_text(css(".alert"), "You've been invited on a trip.")
-    join_by_form(tab, "Di")
+    join_by_form(tab, "Ed")
     expect tab.is_visible("Ann invites you to") and tab.is_visible("Lake week")
     tab.type("I arrive", "2027-07-05")
     expect tab.is_visible("That's 1 night, Mon Jul 5 – Tue Jul 6.")
     tab.click("Join the trip")
     tab.click("Campers")
-    expect tab.texts(css("td strong")) == ["Bo", "Ann", "Cy", "Di"]
+    expect tab.texts(css("td strong")) == ["Bo", "Ann", "Cy", "Ed"]
     expect not tab.is_visible("Copy link")
   })
 }
@@ -94,17 +93,17 @@ test "a second Bo joins under another name, which only that trip uses" with scen
 
 test "a name that's taken or can't be seen leaves a newcomer off the trip" with scenarios {
   play(() => {
-    (lake, di) = (lake_group(), joined("Di"))
+    lake = lake_group()
     for name in ["Bo", " bo ", "B\u{ad}O", "ann"] {
-      expect lake.add_camper(di, days(2, 6), name: name) fails e and e.message == name_is_taken
+      expect lake.add_camper(lake.di, days(2, 6), name: name) fails e and e.message == name_is_taken
     }
 
-    expect lake.add_camper(di, days(2, 6), name: "\u{ad}") fails e
+    expect lake.add_camper(lake.di, days(2, 6), name: "\u{ad}") fails e
       and e.message == "Enter a name that people can see."
-    expect lake.plan(di) fails e and e.kind is :not_found
+    expect lake.plan(lake.di) fails e and e.kind is :not_found
 
     lake.bo.send(Server.campers.leave(lake.trip))
-    lake.add_camper(di, days(2, 6), name: "Bo")
+    lake.add_camper(lake.di, days(2, 6), name: "Bo")
     expect lake.add_camper(lake.bo, days(2, 4)) fails e and e.message == name_is_taken
     lake.add_camper(lake.bo, days(2, 4), name: "Di")
   })
@@ -112,10 +111,10 @@ test "a name that's taken or can't be seen leaves a newcomer off the trip" with 
 
 test "a chosen name outlasts new dates, and is on its organizer's invitation" with scenarios {
   play(() => {
-    (lake, di) = (lake_group(), joined("Di"))
-    lake.add_camper(di, days(2, 6), name: "Skipper")
-    lake.change_stay(di, days(3, 6))
-    lake.ann.send(Server.campers.make_organizer(lake.trip, Seen.of(lake.plan(di).me)))
+    lake = lake_group()
+    lake.add_camper(lake.di, days(2, 6), name: "Skipper")
+    lake.change_stay(lake.di, days(3, 6))
+    lake.ann.send(Server.campers.make_organizer(lake.trip, Seen.of(lake.plan(lake.di).me)))
     expect joined("Ed").send(Server.invitations.preview(lake.trip, lake.code)).organizer
       == "Skipper"
   })
@@ -123,7 +122,8 @@ test "a chosen name outlasts new dates, and is on its organizer's invitation" wi
 
 test "of two people who join under one name at once, just one gets it" with scenarios {
   play(() => {
-    (lake, newcomers) = (lake_group(), [joined("Di"), joined("Ed")])
+    lake = lake_group()
+    newcomers = [lake.di, joined("Ed")]
     attendance = Attendance { stay: days(2, 6), party: 1 }
     joining = Server.invitations.accept(lake.trip, lake.code, attendance, "Skipper")
     replies = simulate(only: [], () => tasks.map_index(2, i => newcomers[i].post_call(joining)))

@@ -2,15 +2,8 @@ import tasks
 import server/scenarios { kill, start }
 import ../share/stay { days }
 import ./account { joined }
-import ./group { Group, lake_group }
+import ./group { with_stove }
 import ./main { play, refusal }
-
-// Returns the group, and the id of Bo's stove.
-pub fn with_stove() -> (Group, Text) {
-  lake = lake_group()
-  stove = lake.pledge(lake.bo, lake.add_need("Stove"))
-  (lake, stove)
-}
 
 test "only the owner asks, and only the person who was asked accepts" with scenarios {
   play(() => {
@@ -57,16 +50,16 @@ test "an owner has to call their keeper off before asking someone else" with sce
 
 test "a keeper has to be on the trip, meet the owner and stay longer" with scenarios {
   play(() => {
-    ((lake, stove), di) = (with_stove(), joined("Di"))
+    (lake, stove) = with_stove()
     expect refusal(lake.bo, Server.keeping.ask(lake.trip, lake.seen(stove), "nobody"))
       == "They aren't on this trip."
     expect lake.ask(lake.bo, stove, lake.bo) fails e
       and e.message == "An item's keeper can't be its owner."
 
-    lake.add_camper(di, each(days(2, 4), days(5, 6)))
+    lake.add_camper(lake.di, each(days(2, 4), days(5, 6)))
     unfit = "A keeper has to be there on the day that Bo leaves, and stay longer."
-    expect lake.ask(lake.bo, stove, di) fails e and e.message == unfit
-    expect lake.offer(di, stove) fails e and e.message == unfit
+    expect lake.ask(lake.bo, stove, lake.di) fails e and e.message == unfit
+    expect lake.offer(lake.di, stove) fails e and e.message == unfit
   })
 }
 

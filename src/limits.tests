@@ -1,16 +1,16 @@
 import server/scenarios
 import ../share/stay { days }
 import ./account { joined }
-import ./group { lake_group }
+import ./group { lake_group, lake_trip }
 import ./main { play, refusal }
-import ./trips { lake_trip }
+import ./trips
 
 test "nobody is on more than 100 trips" with scenarios {
   play(() => {
-    (lake, di, starting) = (lake_group(), joined("Di"), Server.trips.start(lake_trip(days(2, 6))))
-    for _ in 0..100 { _ = di.send(starting) }
-    expect refusal(di, starting).contains("up to 100 trips")
-    expect lake.add_camper(di, days(2, 6)) fails e and e.message.contains("up to 100 trips")
+    (lake, starting) = (lake_group(), Server.trips.start(lake_trip(days(2, 6))))
+    for _ in 0..100 { _ = lake.di.send(starting) }
+    expect refusal(lake.di, starting).contains("up to 100 trips")
+    expect lake.add_camper(lake.di, days(2, 6)) fails e and e.message.contains("up to 100 trips")
   })
 }
 
@@ -18,7 +18,7 @@ test "a trip has at most 50 campers" with scenarios {
   play(() => {
     lake = lake_group()
     for number in 4..=50 { lake.add_camper(joined("camper{number}"), days(2, 6)) }
-    expect lake.add_camper(joined("Di"), days(2, 6)) fails e and e.message.contains("is full")
+    expect lake.add_camper(lake.di, days(2, 6)) fails e and e.message.contains("is full")
   })
 }
 

@@ -3,9 +3,10 @@ import calls { Edit }
 import test_tabs { BrowserTab, css }
 import server/scenarios { becomes_true, wait }
 import ../share/stay { days }
-import ./keeping { with_stove }
+import ./group { lake_trip, with_stove }
+import ./keeping
 import ./main { play }
-import ./trips { lake_trip }
+import ./trips
 
 fn buttons(tab: BrowserTab) -> List<Text> { tab.texts(css(".pledge button:not(.icon)")) }
 

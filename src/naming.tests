@@ -8,12 +8,12 @@ import ../share/stay { days }
 import ../share/trip_details { TripDetails }
 import ./account { joined }
 import ./campers { Attendance }
-import ./group { lake_group }
+import ./group { lake_group, lake_trip }
 import ./invitations
 import ./main { play, refusal }
 import ./needs
 import ./state { name_trip, sample_state }
-import ./trips { lake_trip }
+import ./trips
 
 const unseen = "Enter a name that people can see."
 

@@ -3,8 +3,7 @@ import test_tabs { css }
 import unicode
 import server/saved_state
 import server/scenarios
-import ./group { Group, lake_group }
-import ./keeping { with_stove }
+import ./group { Group, lake_group, with_stove }
 import ./main { play, refusal }
 import ./pledges
 import ./state { name_need, sample_state }

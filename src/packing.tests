@@ -1,6 +1,6 @@
 import test_tabs { css }
 import server/scenarios
-import ./keeping { with_stove }
+import ./group { with_stove }
 import ./main { play, refusal }
 
 test "an item moves to its keeper's list to take home when they accept" with scenarios, test_tabs {

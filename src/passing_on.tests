@@ -6,52 +6,9 @@ import ../share/stay { days }
 import ./account { joined }
 import ./campers
 import ./chart_screen { squares }
-import ./group { Group, signed_in }
-import ./invitations
+import ./group { Group, full_line, kept_by_cy, signed_in }
 import ./keeping
 import ./main { play, refusal }
-import ./trips { lake_trip }
-
-// `stove` is the id of Bo's, and `di` is the fourth camper.
-//
-//     Night  Fri 2  Sat 3  Sun 4  Mon 5  Tue 6  Wed 7  Thu 8
-//     Bo       x      x
-//     Cy              x      x      x
-//     Di                            x      x      x
-//     Ann                                                x
-pub data LongTrip { group: Group, di: TestClient, stove: Text }
-
-// Returns the group, and Di.
-pub fn staggered_group() -> (Group, TestClient) {
-  (ann, di) = (joined("Ann"), joined("Di"))
-  trip = ann.send(Server.trips.start(lake_trip(days(2, 9))))
-  code = ann.send(Server.invitations.code(trip))
-  group = Group { trip, code, ann, bo: joined("Bo"), cy: joined("Cy") }
-  group.change_stay(ann, days(8, 9))
-  group.add_camper(group.bo, days(2, 4))
-  group.add_camper(group.cy, days(3, 6))
-  group.add_camper(di, days(5, 8))
-  (group, di)
-}
-
-pub fn kept_by_cy() -> LongTrip {
-  (group, di) = staggered_group()
-  stove = group.pledge(group.bo, group.add_need("Stove"))
-  group.hand_over(group.bo, stove, group.cy)
-  LongTrip { group, di, stove }
-}
-
-pub fn full_line() -> LongTrip {
-  LongTrip { group, di, stove } = kept_by_cy()
-  group.hand_over(group.cy, stove, di)
-  group.hand_over(di, stove, group.ann)
-  LongTrip { group, di, stove }
-}
-
-pub fn LongTrip.on_july(self, day: Int, time: Duration) -> LongTrip {
-  group = @group.on_july(day, time)
-  LongTrip { group, di: signed_in("Di"), stove: @stove }
-}
 
 // How many stoves the chart has on each night, as in "1111000".
 fn stoves(group: Group) -> Text {
@@ -73,9 +30,9 @@ pub fn question(tab: BrowserTab) -> Text { tab.texts(css("dialog[open] p")).join
 test "Cy passes the stove on to Di, who takes up Ann's offer" with scenarios, test_tabs {
   set_time_limit(2m)
   play(() => {
-    LongTrip { group, di, stove } = kept_by_cy()
+    (group, stove) = kept_by_cy()
     expect stoves(group) == "1111000"
-    expect group.ask(group.bo, stove, di) fails e and e.kind is :forbidden
+    expect group.ask(group.bo, stove, group.di) fails e and e.kind is :forbidden
     expect group.ask(group.cy, stove, group.ann) fails e
       and e.message == "A keeper has to be there on the day that Cy leaves, and stay longer."
     expect buttons(group.open(group.bo, "/gear")) == ["Call off"]
@@ -94,7 +51,7 @@ test "Cy passes the stove on to Di, who takes up Ann's offer" with scenarios, te
     )
     expect stoves(group) == "1111000"
 
-    dis_tab = group.open(di, "/mine")
+    dis_tab = group.open(group.di, "/mine")
     expect dis_tab.is_visible(
       "Cy keeps it from Sun Jul 4 to Tue Jul 6. Cy asks you to keep it from Tue Jul 6, and take it home on Thu Jul 8."
     )
@@ -128,7 +85,7 @@ test "Cy passes the stove on to Di, who takes up Ann's offer" with scenarios, te
 test "each person in the line reads their own part in it" with scenarios, test_tabs {
   set_time_limit(2m)
   play(() => {
-    LongTrip { group, di, .. } = full_line()
+    (group, _) = full_line()
     expect who_lists_it(group, ".bring") == "Bo" and who_lists_it(group, ".take-home") == "Ann"
 
     line = "Cy keeps it from Sun Jul 4 to Tue Jul 6. Di keeps it from Tue Jul 6 to Thu Jul 8. Ann keeps it from Thu Jul 8 to Fri Jul 9."
@@ -136,7 +93,7 @@ test "each person in the line reads their own part in it" with scenarios, test_t
     for (camper, handing_over, details) in [
       (group.bo, "Stove to Cy", line),
       (group.cy, "Bo's Stove to Di", "Get it from Bo by Sun Jul 4."),
-      (di, "Bo's Stove to Ann", "Get it from Cy by Tue Jul 6. {tight}"),
+      (group.di, "Bo's Stove to Ann", "Get it from Cy by Tue Jul 6. {tight}"),
       (
         group.ann,
         "",
@@ -155,13 +112,13 @@ test "calling off a handover in the middle ends the later one, and leaves the ea
     with scenarios, test_tabs {
   set_time_limit(2m)
   play(() => {
-    LongTrip { group, di, stove } = full_line()
+    (group, stove) = full_line()
     ann = group.open(group.ann, "/mine")
     ann.click("Loaded: Bo's Stove")
     expect buttons(ann) == ["Call off Di to Ann"]
     expect group.call_off(group.ann, stove, step: 1) fails e and e.kind is :forbidden
 
-    tab = group.open(each(di, group.bo), "/mine")
+    tab = group.open(each(group.di, group.bo), "/mine")
     tab.click("Call off Cy to Di: Bo's Stove")
     expect question(tab)
       == "It will go home with Cy, which may leave the camp short. The later handover of Bo's Stove to Ann will be off."
@@ -177,20 +134,20 @@ test "it's too late once the giver's leaving day has passed, whenever the owner 
   set_time_limit(2m)
   is_in_time = each(true, false)
   play(() => {
-    early = kept_by_cy()
-    early.group.ask(early.group.cy, early.stove, early.di)
-    LongTrip { group, di, stove } = early.on_july(7, if is_in_time { 11h + 59m } else { 12h })
+    (early, stove) = kept_by_cy()
+    early.ask(early.cy, stove, early.di)
+    group = early.on_july(7, if is_in_time { 11h + 59m } else { 12h })
     if is_in_time {
-      group.accept(di, stove)
+      group.accept(group.di, stove)
       expect group.keepers(stove) == "Cy Di"
       return
     }
 
-    expect group.accept(di, stove) fails e
+    expect group.accept(group.di, stove) fails e
       and e.message == "It's too late for that, since Cy has already left the camp."
     too_late =
       "Goes home with Cy on Tue Jul 6. Di was asked to keep it, but it's too late to accept."
-    for camper in [group.ann, group.bo, group.cy, di] {
+    for camper in [group.ann, group.bo, group.cy, group.di] {
       expect group.open(camper, "/gear").has_text(css(".pledge"), too_late)
     }
 
@@ -204,10 +161,11 @@ test "after the trip, only the owner calls off a handover that another has follo
     with scenarios, test_tabs {
   set_time_limit(2m)
   play(() => {
-    LongTrip { group, di, stove } = full_line().on_july(12, 12h)
-    expect group.call_off(di, stove, step: 1) fails e
+    (early, stove) = full_line()
+    group = early.on_july(12, 12h)
+    expect group.call_off(group.di, stove, step: 1) fails e
       and e.message == "It has since been passed on to Ann, so only Bo can call that off."
-    expect buttons(group.open(di, "/mine")) == ["Call off Di to Ann"]
+    expect buttons(group.open(group.di, "/mine")) == ["Call off Di to Ann"]
 
     ann = group.open(group.ann, "/mine")
     ann.click("Call off Di to Ann: Bo's Stove")
@@ -221,7 +179,7 @@ test "after the trip, only the owner calls off a handover that another has follo
       == "Ann has Bo's Stove. Call this off only if Bo has it back, or never left it. The later handovers of Bo's Stove to Di and Ann will be off."
     bo.click("Call it off")
     expect who_lists_it(group, ".take-home") == "Bo"
-    for camper in [group.cy, di] { camper.send(Server.campers.leave(group.trip)) }
+    for camper in [group.cy, group.di] { camper.send(Server.campers.leave(group.trip)) }
   })
 }
 
@@ -237,7 +195,7 @@ test "a keeper who leaves earlier asks the next again, and the later handover is
     with scenarios, test_tabs {
   set_time_limit(2m)
   play(() => {
-    LongTrip { group, di, .. } = full_line()
+    (group, _) = full_line()
     cy = enter_date(group, group.cy, "I leave", 5)
     expect cy.texts(css("dialog .alert")) == [
       "Di will be asked again to keep Bo's Stove. Without a yes by Mon Jul 5, that gear goes home with you.",
@@ -246,7 +204,7 @@ test "a keeper who leaves earlier asks the next again, and the later handover is
     cy.click("Save")
     expect stoves(group) == "1110000" and who_lists_it(group, ".take-home") == "Cy"
 
-    tab = group.open(di, "/mine")
+    tab = group.open(group.di, "/mine")
     expect tab.has_text(css(".questions"), "Cy asks you to keep it from Mon Jul 5")
     tab.click("Accept: Bo's Stove")
     expect stoves(group) == "1111110"
@@ -256,11 +214,13 @@ test "a keeper who leaves earlier asks the next again, and the later handover is
 test "a keeper who stays longer has it for longer, and nobody is asked" with scenarios, test_tabs {
   set_time_limit(2m)
   play(() => {
-    LongTrip { group, di, .. } = full_line()
+    (group, _) = full_line()
     cy = enter_date(group, group.cy, "I leave", 7)
     expect not cy.is_visible(css("dialog .alert"))
     cy.click("Save")
-    expect [group.ann, group.bo, group.cy, di].all(it => group.plan(it).questions().is_empty())
+    expect [group.ann, group.bo, group.cy, group.di].all(
+      it => group.plan(it).questions().is_empty()
+    )
 
     chart = group.open(group.ann)
     expect chart.is_visible("Every night is covered")
@@ -272,7 +232,7 @@ test "a keeper who stays longer has it for longer, and nobody is asked" with sce
 test "dates that don't fit name the handover that lapses, and the later ones"
     with scenarios, test_tabs {
   play(() => {
-    LongTrip { group, stove, .. } = full_line()
+    (group, stove) = full_line()
     cy = enter_date(group, group.cy, "I leave", 8)
     expect cy.texts(css("dialog .alert")) == [
       "These dates would call off the handover of Bo's Stove to Di.",
@@ -295,20 +255,21 @@ test "once the stove has reached Di, nobody that it has been with can undo that 
     with scenarios, test_tabs {
   set_time_limit(2m)
   play(() => {
-    LongTrip { group, di, stove } = full_line().on_july(5, 10h)
-    for camper in [group.bo, group.cy, di] {
+    (early, stove) = full_line()
+    group = early.on_july(5, 10h)
+    for camper in [group.bo, group.cy, group.di] {
       expect refusal(camper, Server.campers.leave(group.trip)) == cant_drop_out
     }
 
     expect group.change_stay(group.bo, days(2, 3)) fails e and e.message == cant_save
-    tab = enter_date(group, di, "I arrive", 7)
+    tab = enter_date(group, group.di, "I arrive", 7)
     expect tab.texts(css("dialog .alert"))
       == ["Di has Bo's Stove. These dates would undo a handover that has happened."]
     tab.click("Save")
     expect tab.is_visible(cant_save)
     expect group.call_off(group.cy, stove) fails e and e.kind is :forbidden
 
-    group.change_stay(di, days(6, 8))
+    group.change_stay(group.di, days(6, 8))
     expect group.keepers(stove) == "Cy Di Ann"
     group.call_off(group.ann, stove, step: 2)
     expect who_lists_it(group, ".take-home") == "Di"
@@ -324,7 +285,8 @@ test "once the stove has reached Di, nobody that it has been with can undo that 
 
 test "a giver can put their leaving day off after a handover, if the dates fit" with scenarios {
   play(() => {
-    LongTrip { group, stove, .. } = full_line().on_july(5, 10h)
+    (early, stove) = full_line()
+    group = early.on_july(5, 10h)
     expect group.change_stay(group.cy, days(3, 8)) fails e and e.message == cant_save
     group.change_stay(group.bo, days(2, 5))
     group.change_stay(group.cy, days(3, 7))
@@ -334,10 +296,10 @@ test "a giver can put their leaving day off after a handover, if the dates fit" 
 
 test "of a yes and an earlier call-off that cross, the line never skips a keeper" with scenarios {
   play(() => {
-    LongTrip { group, di, stove } = kept_by_cy()
-    group.ask(group.cy, stove, di)
+    (group, stove) = kept_by_cy()
+    group.ask(group.cy, stove, group.di)
     sent = [
-      (di, Server.keeping.accept(group.trip, group.seen(stove))),
+      (group.di, Server.keeping.accept(group.trip, group.seen(stove))),
       (group.bo, Server.keeping.call_off(group.trip, group.seen(stove), 0)),
     ]
     replies = simulate(only: [], () => tasks.map_index(2, i => sent[i].0.post_call(sent[i].1)))
@@ -358,13 +320,9 @@ test "until it reaches Di, Di can drop out, and reads that it goes home with the
     with scenarios, test_tabs {
   set_time_limit(2m)
   play(() => {
-    LongTrip { group, di, stove } = if each(true, false) {
-      full_line()
-    } else {
-      full_line().on_july(5, 9h + 59m)
-    }
-
-    tab = open_drop_out(group, di)
+    (early, stove) = full_line()
+    group = if each(true, false) { early } else { early.on_july(5, 9h + 59m) }
+    tab = open_drop_out(group, group.di)
     expect question(tab)
       == "Your pledges are taken back. Anything that you were to keep goes home with whoever would have handed it to you, and its later handovers are off."
     tab.click("Drop out")
@@ -377,7 +335,8 @@ test "someone who can't drop out isn't told that the stove would go home"
     with scenarios, test_tabs {
   set_time_limit(2m)
   play(() => {
-    LongTrip { group, .. } = full_line().on_july(5, 10h)
+    (early, _) = full_line()
+    group = early.on_july(5, 10h)
     tab = open_drop_out(group, group.cy)
     expect question(tab)
       == "Di has Bo's Stove. That gear has to be returned, and its handover called off, before you can drop out. {way_back}"
@@ -390,7 +349,7 @@ test "a button that names two people fits on a phone, however long their names"
     with scenarios, test_tabs {
   set_time_limit(2m)
   play(() => {
-    (LongTrip { group, stove, .. }, ed) = (kept_by_cy(), joined("Ed"))
+    ((group, stove), ed) = (kept_by_cy(), joined("Ed"))
     group.add_camper(ed, days(5, 8), name: "W".repeat(100))
     group.hand_over(group.cy, stove, ed)
     tab = group.open(group.bo, "/mine")
@@ -404,8 +363,8 @@ test "an owner's call-off buttons follow the line, and leave its words their roo
     with scenarios, test_tabs {
   set_time_limit(2m)
   play(() => {
-    LongTrip { group, di, stove } = kept_by_cy()
-    group.hand_over(group.cy, stove, di)
+    (group, stove) = kept_by_cy()
+    group.hand_over(group.cy, stove, group.di)
     group.offer(group.ann, stove)
     in_order: List<Text> = ["Call off Bo to Cy", "Call off Cy to Di", "Call off Di to Ann"]
     tab = group.open(group.bo, "/gear")

@@ -2,9 +2,9 @@ import test_tabs { css }
 import server/scenarios
 import ../share/stay { days }
 import ./account { joined }
-import ./group { lake_group }
+import ./group { lake_group, lake_trip }
 import ./main { play, refusal }
-import ./trips { lake_trip }
+import ./trips
 
 test "a stranger can't tell a trip from one that doesn't exist" with scenarios {
   play(() => {

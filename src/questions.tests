@@ -2,10 +2,10 @@
 import test_tabs { BrowserTab, css }
 import server/scenarios { wait }
 import ./account { joined }
-import ./group { Group }
+import ./group { Group, kept_by_cy }
 import ./invitations
 import ./main { play }
-import ./passing_on { LongTrip, kept_by_cy, question, who_lists_it }
+import ./passing_on { question, who_lists_it }
 
 fn open_removal(group: Group, name: Str) -> BrowserTab {
   tab = group.open(group.ann, "/campers")
@@ -32,8 +32,8 @@ test "each question names the handovers that it would end, and no others"
     with scenarios, test_tabs {
   set_time_limit(2m)
   play(() => {
-    LongTrip { group, di, stove } = kept_by_cy()
-    group.hand_over(group.cy, stove, di)
+    (group, stove) = kept_by_cy()
+    group.hand_over(group.cy, stove, group.di)
     group.offer(group.ann, stove)
     _ = group.pledge(group.bo, group.add_need("Axe"))
 
@@ -53,10 +53,10 @@ test "each question names the handovers that it would end, and no others"
 test "nobody is removed over a handover that was agreed during a stall" with scenarios, test_tabs {
   set_time_limit(2m)
   play(() => {
-    LongTrip { group, di, stove } = kept_by_cy()
+    (group, stove) = kept_by_cy()
     ann = open_removal(group, "Cy")
     ann.set_network(:offline)
-    group.hand_over(group.cy, stove, di)
+    group.hand_over(group.cy, stove, group.di)
     ann.click("Remove them")
     ann.set_network(:ok)
     wait(10s)
@@ -74,7 +74,7 @@ test "a removal's question names ten items and counts the rest, but any of them 
     with scenarios, test_tabs {
   set_time_limit(2m)
   play(() => {
-    LongTrip { group, di, .. } = kept_by_cy()
+    (group, _) = kept_by_cy()
     tent = group.add_need("Tent")
     tents = List.filled_by(11, _ => group.pledge(group.bo, tent))
     group.bo.send(group.asking_all(tents, group.cy))
@@ -82,7 +82,7 @@ test "a removal's question names ten items and counts the rest, but any of them 
     ann = open_removal(group, "Cy")
     expect question(ann)
       .ends_with("The handover of Bo's Tent #9 to Cy will be off. So will those of 2 more items.")
-    group.hand_over(group.cy, group.pledge(group.cy, tent), di)
+    group.hand_over(group.cy, group.pledge(group.cy, tent), group.di)
     wait(5s)
     ann.click("Remove them")
     expect group.plan(group.ann).campers.size == 4
@@ -93,7 +93,7 @@ test "a removal's question names ten items and counts the rest, but any of them 
 test "a change to a handover that would stay doesn't stop a removal" with scenarios, test_tabs {
   set_time_limit(2m)
   play(() => {
-    LongTrip { group, stove, .. } = kept_by_cy()
+    (group, stove) = kept_by_cy()
     ann = open_removal(group, "Di")
     expect question(ann) == usual_words("Di")
     group.call_off(group.cy, stove)
@@ -106,7 +106,8 @@ test "a change to a handover that would stay doesn't stop a removal" with scenar
 test "an owner who can't take back a pledge isn't told that its handover will be off"
     with scenarios, test_tabs {
   play(() => {
-    LongTrip { group, .. } = kept_by_cy().on_july(4, 12h)
+    (early, _) = kept_by_cy()
+    group = early.on_july(4, 12h)
     expect question(open_taking_back(group, "Bo's Stove"))
       == "Cy has Bo's Stove. It has to be returned, and its handover called off, before you can take back your pledge."
   })

@@ -5,9 +5,9 @@ import server/scenarios { wait }
 import ../share/gear { Gear }
 import ../share/stay { days }
 import ./dates_form { warnings }
-import ./group { Group, signed_in }
+import ./group { Group, signed_in, staggered_group }
 import ./main { play }
-import ./passing_on { question, staggered_group }
+import ./passing_on { question }
 import ./questions { ask_to_remove }
 
 // In the order that they leave.
@@ -25,8 +25,8 @@ data Line { has_cy: Bool, has_di: Bool, has_ann: Bool, last: Answer }
 
 // Everyone is there on July 4, so anyone can follow anyone who leaves earlier.
 fn with_line(line: Line) -> (Group, Text) {
-  (group, di) = staggered_group()
-  group.change_stay(di, days(4, 8))
+  group = staggered_group()
+  group.change_stay(group.di, days(4, 8))
   group.change_stay(group.ann, days(4, 9))
   stove = group.pledge(group.bo, group.add_need("Stove"))
   arrange(group, stove, line)

@@ -1,7 +1,7 @@
 // These tests break each rule on purpose. The mutations never do, so nothing else would notice if a
 // rule were weakened or removed.
 import ../share/stay { days, july }
-import ./trips { lake_trip }
+import ./group { lake_trip }
 
 // Ann organizes the trip "lake". Bo brings the stove, and leaves before she and Cy do.
 pub fn sample_state() -> State {

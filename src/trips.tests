@@ -3,14 +3,9 @@ import time { Date }
 import server/scenarios { anonymous }
 import ../share/stay { Stay, days, july }
 import ./account { joined }
-import ./group { lake_group }
-import ./keeping { with_stove }
+import ./group { lake_group, lake_trip, with_stove }
 import ./main { play, refusal }
 import ./plans
-
-pub fn lake_trip(dates: Stay) -> TripDetails {
-  TripDetails { name: "Lake week", place: "Loon Lake", dates, notes: "" }
-}
 
 test "a trip needs an account, and from 1 to 30 nights that aren't over" with scenarios {
   play(() => {
