@@ -4,6 +4,7 @@ import server/scenarios { becomes_true }
 import ../share/stay { days }
 import ./group { lake_group, with_stove }
 import ./main { play, refusal }
+import ./screens { ask_to_remove, open_drop_out }
 import ./state { sample_state }
 
 test "a camper changes their dates, but not past the trip's or from an old screen" with scenarios {
@@ -45,8 +46,7 @@ test "a camper who drops out takes their pledges, and stops being a keeper"
     lake.ask(lake.bo, bos_tent, lake.cy)
     lake.call_off(lake.cy, bos_tent)
 
-    tab = lake.open(lake.cy, "/campers")
-    tab.click("Drop out of this trip")
+    tab = open_drop_out(lake, lake.cy)
     tab.click("Drop out")
     expect tab.is_visible("No trips coming up")
     expect lake.plan(lake.ann).pledges.map(it => it.full_title()) == ["Bo's Stove", "Bo's Tent"]
@@ -59,8 +59,7 @@ test "a camper who is removed can't see the trip, or rejoin by the old link"
   play(() => {
     (lake, _) = with_stove()
     (tab, bos_tab) = (lake.open(lake.ann, "/campers"), lake.open(lake.bo, "/gear"))
-    tab.click("Options for Bo")
-    tab.click("Remove from the trip")
+    ask_to_remove(tab, "Bo")
     tab.click("Remove them")
     expect tab.texts(css("td strong")) == ["Ann", "Cy"] and lake.plan(lake.ann).pledges.is_empty()
     expect becomes_true(10s, () => bos_tab.is_visible("There's no such trip, or you aren't on it."))

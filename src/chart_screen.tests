@@ -1,15 +1,12 @@
 import calls { Edit, Seen }
-import test_tabs { BrowserTab, css }
+import test_tabs { css }
 import server/scenarios { becomes_true }
 import ../share/stay { days, july }
 import ./group { lake_group, lake_trip, with_stove }
 import ./main { play }
 import ./needs { Removal }
+import ./screens { squares, to_take_home, warnings }
 import ./trips
-
-pub fn squares(tab: BrowserTab, need: Str, kind: Str = ".square") -> List<Text> {
-  tab.texts(css("button{kind}[aria-label^={need}]"))
-}
 
 test "the chart has each night's people, and what's there of what's needed"
     with scenarios, test_tabs {
@@ -158,11 +155,11 @@ test "an owner who leaves earlier is warned, and their keeper is asked again"
     bo = lake.open(lake.bo, "/mine")
     bo.click("Change my dates")
     bo.type("I leave", "2027-07-03")
-    expect bo.texts(css("dialog .alert")) == [
+    expect warnings(bo) == [
       "Cy will be asked again to keep your Stove. Without a yes by Sat Jul 3, your gear goes home with you.",
     ]
     bo.click("Save")
-    expect bo.texts(css(".take-home strong")) == ["Stove"]
+    expect to_take_home(bo) == ["Stove"]
     expect lake.accept(lake.bo, stove) fails e and e.message == "Only Cy can accept that."
     bo.click("Nights")
     expect squares(bo, "Stove") == ["1 of 1", "0 of 1", "0 of 1", "0 of 1"]

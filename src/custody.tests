@@ -1,13 +1,13 @@
 // Gear that's in a keeper's hands.
-import tasks
 import test_tabs { BrowserTab, css }
 import server/scenarios { wait }
 import ./campers
 import ./group { Group, with_stove }
 import ./keeping
-import ./main { play, refusal }
+import ./main { play, race, refusal }
 import ./pledges
 import ./plans
+import ./screens { to_take_home }
 
 // Cy has agreed to keep Bo's stove, and it's now this time on a day in July. Bo leaves on the 4th.
 fn with_kept_stove(day: Int, time: Duration) -> (Group, Text) {
@@ -29,7 +29,7 @@ test "once the owner's leaving day has begun, neither drops out and the pledge s
       expect refusal(camper, Server.campers.leave(lake.trip)) == cant_drop_out
     }
 
-    expect lake.open(lake.cy, "/mine").texts(css(".take-home strong")) == ["Bo's Stove"]
+    expect to_take_home(lake.open(lake.cy, "/mine")) == ["Bo's Stove"]
   })
 }
 
@@ -58,7 +58,7 @@ test "after the trip, either calls the handover off, and the keeper can then dro
       "Cy has Bo's Stove. Call this off only if Bo has it back, or never left it."
     )
     tab.click("Call it off")
-    expect lake.open(lake.bo, "/mine").texts(css(".take-home strong")) == ["Stove"]
+    expect to_take_home(lake.open(lake.bo, "/mine")) == ["Stove"]
     lake.cy.send(Server.campers.leave(lake.trip))
   })
 }
@@ -87,11 +87,10 @@ test "of a yes and a drop-out that cross on the owner's leaving day, just one ge
     (early, stove) = with_stove()
     early.offer(early.cy, stove)
     lake = early.on_july(4, 12h)
-    sent = [
-      (lake.bo, Server.keeping.accept(lake.trip, lake.seen(stove))),
-      (lake.cy, Server.campers.leave(lake.trip)),
-    ]
-    replies = simulate(only: [], () => tasks.map_index(2, i => sent[i].0.post_call(sent[i].1)))
+    replies = race([
+      lake.bo.new_call(Server.keeping.accept(lake.trip, lake.seen(stove))),
+      lake.cy.new_call(Server.campers.leave(lake.trip)),
+    ])
     if replies[0].status() == 200 {
       expect replies[1].contains(cant_drop_out) and lake.keepers(stove) == "Cy"
     } else {

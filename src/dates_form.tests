@@ -1,21 +1,12 @@
 // What the dates form warns of, and saves that arrive once that's no longer right.
-import test_tabs { BrowserTab, css }
+import test_tabs
 import server/scenarios { wait }
 import ../share/stay { days }
 import ./group { Group, asked_of_cy, staggered_group }
 import ./keeping
 import ./main { play }
 import ./packing
-import ./passing_on { enter_date, who_lists_it }
-
-pub fn warnings(tab: BrowserTab) -> List<Text> { tab.texts(css("dialog .alert")) }
-
-// Presses Save, and then brings the connection back.
-fn save_and_reconnect(tab: BrowserTab) {
-  tab.click("Save")
-  tab.set_network(:ok)
-  wait(10s)
-}
+import ./screens { enter_date, press_and_reconnect, warnings, who_lists_it }
 
 test "an earlier leaving day isn't saved over handovers that were agreed during a stall"
     with scenarios, test_tabs {
@@ -29,7 +20,7 @@ test "an earlier leaving day isn't saved over handovers that were agreed during 
     bo.click("Change my dates")
     bo.type("I leave", "2027-07-03")
     expect warnings(bo).is_empty()
-    save_and_reconnect(bo)
+    press_and_reconnect(bo, "Save")
     expect group.plan(group.bo).me.stay == days(2, 4) and group.keepers(stove) == "Cy Di"
     expect bo.value("I leave") == "2027-07-03"
     expect warnings(bo) == [
@@ -53,7 +44,7 @@ test "dates that don't fit aren't saved until the form has named the later keepe
     group.accept(group.cy, stove)
     group.hand_over(group.cy, stove, group.di)
     expect warnings(bo) == ["These dates would call off the handover of Bo's Stove."]
-    save_and_reconnect(bo)
+    press_and_reconnect(bo, "Save")
     expect group.plan(group.bo).me.stay == days(2, 4) and group.keepers(stove) == "Cy Di"
     expect warnings(bo) == [
       "These dates would call off the handover of Bo's Stove to Cy.",
@@ -74,7 +65,7 @@ test "a change that leaves the warning the same doesn't stop a save" with scenar
     cys_stove = group.pledge(group.cy, group.plan(group.cy).needs[0])
     group.cy.send(Server.packing.set_packed(cys_stove, group.trip, true))
     if each(true, false) { group.accept(group.cy, stove) }
-    save_and_reconnect(bo)
+    press_and_reconnect(bo, "Save")
     expect group.plan(group.bo).me.stay == days(2, 6) and group.handover(stove) is :lapsed
   })
 }

@@ -1,15 +1,14 @@
 // Handing over a whole camp kitchen at once.
 import calls { Edit, Seen }
-import tasks
 import test_tabs { BrowserTab, css }
 import server/scenarios { becomes_true, kill, start, wait }
 import ../share/stay { days }
 import ./account { joined }
-import ./chart_screen { squares }
 import ./group { Group, lake_trip, staggered_group }
 import ./keeping
-import ./main { play, refusal }
+import ./main { play, race, refusal }
 import ./pledges
+import ./screens { at_camp, to_take_home, warnings }
 import ./trips
 
 // The staggered group's gear. The stove and the lantern are Bo's, and the cooler is Cy's.
@@ -32,8 +31,6 @@ fn waiting_for_cy() -> Kitchen {
 
 fn waiting(tab: BrowserTab) -> List<Text> { tab.texts(css(".questions strong")) }
 
-fn to_take_home(tab: BrowserTab) -> List<Text> { tab.texts(css(".take-home strong")) }
-
 const leave_everything = "Leave everything with…"
 
 // Opens the form, and reads the items and the people in it.
@@ -47,10 +44,8 @@ fn send_form(tab: BrowserTab, keeper: Str) {
   tab.click("Ask them")
 }
 
-// How many stoves, lanterns and coolers the chart has on each night, as in "1111000".
 fn chart(group: Group) -> List<Text> {
-  tab = group.open(group.ann)
-  ["Stove", "Lantern", "Cooler"].map(need => squares(tab, need).join("").replace(" of 1", ""))
+  ["Stove", "Lantern", "Cooler"].map(it => at_camp(group, it))
 }
 
 test "a kitchen goes from Bo to Cy, Di and Ann, and Bo then calls off the lantern"
@@ -156,7 +151,7 @@ test "the form leaves out what has an open request or offer, but not what was re
 
     cy = group.open(group.cy, "/mine")
     expect open_form(cy) == (["Bo's Lantern"], ["Ann, until Fri Jul 9", "Di, until Thu Jul 8"])
-    expect cy.texts(css("dialog .alert")) == [
+    expect warnings(cy) == [
       "A request or an offer is already open for Bo's Stove and your Cooler, so that gear is left out.",
     ]
     send_form(cy, "Di")
@@ -211,11 +206,10 @@ test "nobody is asked unless each item is yours to leave, and they could take ov
 test "of a request for everything and an offer that cross, just one gets through" with scenarios {
   play(() => {
     Kitchen { group, stove, lantern, .. } = kitchen()
-    sent = [
-      (group.bo, group.asking_all([stove, lantern], group.cy)),
-      (group.cy, Server.keeping.offer(group.trip, group.seen(lantern))),
-    ]
-    replies = simulate(only: [], () => tasks.map_index(2, i => sent[i].0.post_call(sent[i].1)))
+    replies = race([
+      group.bo.new_call(group.asking_all([stove, lantern], group.cy)),
+      group.cy.new_call(Server.keeping.offer(group.trip, group.seen(lantern))),
+    ])
     expect replies.count(it => it.status() == 200) == 1
     expect group.plan(group.cy).questions().size == if replies[0].status() == 200 { 2 } else { 0 }
   })
@@ -323,11 +317,10 @@ test "if it has become too late for one giver, nothing is accepted" with scenari
 test "of a yes to all and a call-off that cross, just one gets through" with scenarios {
   play(() => {
     Kitchen { group, stove, lantern, cooler, .. } = waiting_for_cy()
-    sent = [
-      (group.cy, group.accepting_all([stove, lantern, cooler])),
-      (group.bo, Server.keeping.call_off(group.trip, group.seen(lantern), 0)),
-    ]
-    replies = simulate(only: [], () => tasks.map_index(2, i => sent[i].0.post_call(sent[i].1)))
+    replies = race([
+      group.cy.new_call(group.accepting_all([stove, lantern, cooler])),
+      group.bo.new_call(Server.keeping.call_off(group.trip, group.seen(lantern), 0)),
+    ])
     expect replies.count(it => it.status() == 200) == 1
     keepers = [stove, lantern, cooler].map(it => group.keepers(it)).join("")
     expect keepers == if replies[0].status() == 200 { "CyCyDi" } else { "" }

@@ -4,7 +4,8 @@ import server/scenarios
 import ./campers
 import ./group { full_line, kept_by_cy }
 import ./main { play, refusal }
-import ./passing_on { open_drop_out, question, way_back }
+import ./passing_on { way_back }
+import ./screens { open_drop_out, question }
 
 test "a second keeper who has given the stove back is told to have Bo call off the first handover"
     with scenarios, test_tabs {

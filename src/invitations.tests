@@ -1,11 +1,10 @@
 import calls { Seen }
-import tasks
 import test_tabs { css, open_tab }
 import server/scenarios { anonymous }
 import ../share/stay { days }
 import ./account { join_by_form, joined }
 import ./group { lake_group, lake_trip, with_stove }
-import ./main { play, refusal }
+import ./main { play, race, refusal }
 import ./trips
 import ./plans
 
@@ -123,10 +122,9 @@ test "a chosen name outlasts new dates, and is on its organizer's invitation" wi
 test "of two people who join under one name at once, just one gets it" with scenarios {
   play(() => {
     lake = lake_group()
-    newcomers = [lake.di, joined("Ed")]
     attendance = Attendance { stay: days(2, 6), party: 1 }
     joining = Server.invitations.accept(lake.trip, lake.code, attendance, "Skipper")
-    replies = simulate(only: [], () => tasks.map_index(2, i => newcomers[i].post_call(joining)))
+    replies = race([lake.di.new_call(joining), joined("Ed").new_call(joining)])
     expect replies.count(it => it.status() == 200) == 1 and lake.plan(lake.ann).campers.size == 4
     expect replies.count(it => it.contains(name_is_taken)) == 1
   })

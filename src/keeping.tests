@@ -1,9 +1,8 @@
-import tasks
 import server/scenarios { kill, start }
 import ../share/stay { days }
 import ./account { joined }
 import ./group { with_stove }
-import ./main { play, refusal }
+import ./main { play, race, refusal }
 
 test "only the owner asks, and only the person who was asked accepts" with scenarios {
   play(() => {
@@ -111,9 +110,8 @@ test "of two offers and a request that are sent at once, just one gets through" 
     (lake, stove) = with_stove()
     offering = Server.keeping.offer(lake.trip, lake.seen(stove))
     asking = Server.keeping.ask(lake.trip, lake.seen(stove), lake.plan(lake.cy).me.id)
-    sent = [(lake.ann, offering), (lake.cy, offering), (lake.bo, asking)]
     replies =
-      simulate(only: [], () => tasks.map_index(sent.size, i => sent[i].0.post_call(sent[i].1)))
+      race([lake.ann.new_call(offering), lake.cy.new_call(offering), lake.bo.new_call(asking)])
     expect replies.map(reply => reply.status()).sorted() == [200, 403, 403]
   })
 }
@@ -126,11 +124,10 @@ test "a yes that crosses with new dates or a removal leaves no keeper" with scen
     accepting = Server.keeping.accept(lake.trip, lake.seen(stove))
     removing = lake.removing(lake.plan(lake.cy).me)
     is_removed = each(true, false)
-    replies = simulate(only: [], () => tasks.map_index(2, i => {
-      if i == 0 { return lake.bo.post_call(accepting) }
-      if is_removed { return lake.ann.post_call(removing) }
-      lake.cy.post_call(leaving_with_bo)
-    }))
+    replies = race([
+      lake.bo.new_call(accepting),
+      if is_removed { lake.ann.new_call(removing) } else { lake.cy.new_call(leaving_with_bo) },
+    ])
 
     // The yes is refused if it comes second. So is the removal, whose question was about an offer.
     expect replies[0].status() is 200 | 403
@@ -151,9 +148,7 @@ test "of a yes and an earlier leaving day that cross, just one gets through" wit
     lake.ask(lake.bo, stove, lake.cy)
     accepting = Server.keeping.accept(lake.trip, lake.seen(stove))
     a_day_earlier = lake.changing_stay(lake.bo, days(2, 3))
-    replies = simulate(only: [], () => tasks.map_index(2, i => {
-      if i == 0 { lake.cy.post_call(accepting) } else { lake.bo.post_call(a_day_earlier) }
-    }))
+    replies = race([lake.cy.new_call(accepting), lake.bo.new_call(a_day_earlier)])
 
     // Bo's form had no warning, so he has to save again if he comes second.
     expect replies.count(it => it.status() == 200) == 1

@@ -1,6 +1,7 @@
 // Scenes run the real main on a simulated network, disk and clock.
 import calls { ExportCall }
-import server/scenarios { TestClient }
+import tasks
+import server/scenarios { Call, Reply, TestClient }
 import ./group { lake_group }  // so that stet eval has it
 
 // Starts the server and runs a scene.
@@ -18,4 +19,10 @@ pub fn play(scene: fn()) {
 pub fn refusal<T: Owned>(caller: TestClient, call: ExportCall<T>) -> Text {
   _ = caller.send(call) catch error { return error.message }
   "The call wasn't refused."
+}
+
+// Sends these calls at once, and plays the rest of the scene for each order that's tried. The
+// replies are in the order of `sent`.
+pub fn race(sent: [Call]) -> List<Reply> {
+  simulate(only: [], () => tasks.map_index(sent.size, i => sent[i].send()))
 }

@@ -6,9 +6,8 @@ import ../share/stay { days }
 import ./group { lake_trip, with_stove }
 import ./keeping
 import ./main { play }
+import ./screens { buttons, warnings }
 import ./trips
-
-fn buttons(tab: BrowserTab) -> List<Text> { tab.texts(css(".pledge button:not(.icon)")) }
 
 test "Bo asks Cy, who says no, and then takes up Ann's offer" with scenarios, test_tabs {
   play(() => {
@@ -100,7 +99,7 @@ test "an earlier leaving day does to each handover just what the form warns of"
     bo = lake.open(lake.bo, "/mine")
     bo.click("Change my dates")
     bo.type("I leave", "2027-07-03")
-    expect bo.texts(css("dialog .alert")) == [
+    expect warnings(bo) == [
       "These dates would call off the handover of Bo's Stove.",
       "Ann will be asked again to keep your Axe and Pot. Without a yes by Sat Jul 3, your gear goes home with you.",
     ]

@@ -2,13 +2,14 @@ import test_tabs { css }
 import server/scenarios
 import ./group { with_stove }
 import ./main { play, refusal }
+import ./screens { to_take_home }
 
 test "an item moves to its keeper's list to take home when they accept" with scenarios, test_tabs {
   play(() => {
     (lake, stove) = with_stove()
     _ = lake.pledge(lake.bo, lake.add_need("Tent"))
     lake.ask(lake.bo, stove, lake.cy)
-    expect lake.open(lake.bo, "/mine").texts(css(".take-home strong")) == ["Stove", "Tent"]
+    expect to_take_home(lake.open(lake.bo, "/mine")) == ["Stove", "Tent"]
     expect lake.cy.open_tab("/").is_visible("1 question for you")
     expect not lake.bo.open_tab("/").is_visible("1 question for you")
 
@@ -18,8 +19,7 @@ test "an item moves to its keeper's list to take home when they accept" with sce
     expect cy.is_visible("Bo asks you to keep it from Sun Jul 4, and take it home on Mon Jul 5.")
     expect cy.is_visible("You have nothing to take home.")
     cy.click("Accept: Bo's Stove")
-    expect cy.texts(css(".take-home strong")) == ["Bo's Stove"]
-      and cy.count(css(".bring strong")) == 0
+    expect to_take_home(cy) == ["Bo's Stove"] and cy.count(css(".bring strong")) == 0
     expect cy.is_visible("Get it from Bo by Sun Jul 4, and give it back to Bo after the trip.")
     expect cy.is_visible("Bring on Sat Jul 3") and cy.is_visible("Take home on Mon Jul 5")
     expect cy.count(css("nav .badge")) == 0
@@ -27,7 +27,7 @@ test "an item moves to its keeper's list to take home when they accept" with sce
     bo = lake.open(lake.bo, "/mine")
     expect bo.is_visible("Bring on Fri Jul 2") and bo.is_visible("Take home on Sun Jul 4")
     expect bo.texts(css(".bring strong")) == ["Stove", "Tent"]
-    expect bo.texts(css(".take-home strong")) == ["Tent"]
+    expect to_take_home(bo) == ["Tent"]
     expect bo.texts(css(".leave-behind li")) == ["Stove to Cy"]
   })
 }

@@ -1,37 +1,22 @@
 // A stove that goes from keeper to keeper.
-import tasks
-import test_tabs { BrowserTab, css }
-import server/scenarios { TestClient }
+import test_tabs { css }
+import server/scenarios
 import ../share/stay { days }
 import ./account { joined }
 import ./campers
-import ./chart_screen { squares }
-import ./group { Group, full_line, kept_by_cy, signed_in }
+import ./group { full_line, kept_by_cy }
 import ./keeping
-import ./main { play, refusal }
-
-// How many stoves the chart has on each night, as in "1111000".
-fn stoves(group: Group) -> Text {
-  squares(group.open(group.ann), "Stove").map(it => it.replace(" of 1", "")).join("")
+import ./main { play, race, refusal }
+import ./screens {
+  at_camp, buttons, enter_date, open_drop_out, open_removal, question, squares, warnings,
+  who_lists_it,
 }
-
-// Whose screens have the stove in this list.
-pub fn who_lists_it(group: Group, list: Str) -> Text {
-  group.plan(group.ann).campers
-    .map(it => it.name)
-    .filter(name => group.open(signed_in(name), "/mine").count(css("{list} strong")) > 0)
-    .join(" ")
-}
-
-fn buttons(tab: BrowserTab) -> List<Text> { tab.texts(css(".pledge button:not(.icon)")) }
-
-pub fn question(tab: BrowserTab) -> Text { tab.texts(css("dialog[open] p")).join(" ") }
 
 test "Cy passes the stove on to Di, who takes up Ann's offer" with scenarios, test_tabs {
   set_time_limit(2m)
   play(() => {
     (group, stove) = kept_by_cy()
-    expect stoves(group) == "1111000"
+    expect at_camp(group, "Stove") == "1111000"
     expect group.ask(group.bo, stove, group.di) fails e and e.kind is :forbidden
     expect group.ask(group.cy, stove, group.ann) fails e
       and e.message == "A keeper has to be there on the day that Cy leaves, and stay longer."
@@ -49,14 +34,14 @@ test "Cy passes the stove on to Di, who takes up Ann's offer" with scenarios, te
       css(".take-home"),
       "Goes home with Cy on Tue Jul 6, unless Di agrees to keep it.",
     )
-    expect stoves(group) == "1111000"
+    expect at_camp(group, "Stove") == "1111000"
 
     dis_tab = group.open(group.di, "/mine")
     expect dis_tab.is_visible(
       "Cy keeps it from Sun Jul 4 to Tue Jul 6. Cy asks you to keep it from Tue Jul 6, and take it home on Thu Jul 8."
     )
     dis_tab.click("Accept: Bo's Stove")
-    expect stoves(group) == "1111110"
+    expect at_camp(group, "Stove") == "1111110"
 
     ann = group.open(group.ann)
     expect ann.is_visible("1 goes home with Di")
@@ -123,7 +108,7 @@ test "calling off a handover in the middle ends the later one, and leaves the ea
     expect question(tab)
       == "It will go home with Cy, which may leave the camp short. The later handover of Bo's Stove to Ann will be off."
     tab.click("Call it off")
-    expect group.keepers(stove) == "Cy" and stoves(group) == "1111000"
+    expect group.keepers(stove) == "Cy" and at_camp(group, "Stove") == "1111000"
     expect who_lists_it(group, ".take-home") == "Cy"
     expect not group.open(group.cy, "/mine").is_checked("Loaded: Bo's Stove")
   })
@@ -183,31 +168,23 @@ test "after the trip, only the owner calls off a handover that another has follo
   })
 }
 
-// Opens this camper's form, and changes one of its dates to a day in July.
-pub fn enter_date(group: Group, camper: TestClient, field: Str, day: Int) -> BrowserTab {
-  tab = group.open(camper, "/mine")
-  tab.click("Change my dates")
-  tab.type(field, "2027-07-0{day}")
-  tab
-}
-
 test "a keeper who leaves earlier asks the next again, and the later handover is off"
     with scenarios, test_tabs {
   set_time_limit(2m)
   play(() => {
     (group, _) = full_line()
     cy = enter_date(group, group.cy, "I leave", 5)
-    expect cy.texts(css("dialog .alert")) == [
+    expect warnings(cy) == [
       "Di will be asked again to keep Bo's Stove. Without a yes by Mon Jul 5, that gear goes home with you.",
       "The later handover of Bo's Stove to Ann will be off.",
     ]
     cy.click("Save")
-    expect stoves(group) == "1110000" and who_lists_it(group, ".take-home") == "Cy"
+    expect at_camp(group, "Stove") == "1110000" and who_lists_it(group, ".take-home") == "Cy"
 
     tab = group.open(group.di, "/mine")
     expect tab.has_text(css(".questions"), "Cy asks you to keep it from Mon Jul 5")
     tab.click("Accept: Bo's Stove")
-    expect stoves(group) == "1111110"
+    expect at_camp(group, "Stove") == "1111110"
   })
 }
 
@@ -234,12 +211,12 @@ test "dates that don't fit name the handover that lapses, and the later ones"
   play(() => {
     (group, stove) = full_line()
     cy = enter_date(group, group.cy, "I leave", 8)
-    expect cy.texts(css("dialog .alert")) == [
+    expect warnings(cy) == [
       "These dates would call off the handover of Bo's Stove to Di.",
       "The later handover of Bo's Stove to Ann will be off.",
     ]
     cy.type("I arrive", "2027-07-05")
-    expect cy.texts(css("dialog .alert")) == [
+    expect warnings(cy) == [
       "These dates would call off the handover of Bo's Stove to Cy.",
       "The later handovers of Bo's Stove to Di and Ann will be off.",
     ]
@@ -263,7 +240,7 @@ test "once the stove has reached Di, nobody that it has been with can undo that 
 
     expect group.change_stay(group.bo, days(2, 3)) fails e and e.message == cant_save
     tab = enter_date(group, group.di, "I arrive", 7)
-    expect tab.texts(css("dialog .alert"))
+    expect warnings(tab)
       == ["Di has Bo's Stove. These dates would undo a handover that has happened."]
     tab.click("Save")
     expect tab.is_visible(cant_save)
@@ -274,9 +251,7 @@ test "once the stove has reached Di, nobody that it has been with can undo that 
     group.call_off(group.ann, stove, step: 2)
     expect who_lists_it(group, ".take-home") == "Di"
 
-    ann = group.open(group.ann, "/campers")
-    ann.click("Options for Cy")
-    ann.click("Remove from the trip")
+    ann = open_removal(group, "Cy")
     expect question(ann).starts_with("Di has Bo's Stove.")
     ann.click("Remove them")
     expect group.handover(stove) is :lapsed
@@ -298,22 +273,15 @@ test "of a yes and an earlier call-off that cross, the line never skips a keeper
   play(() => {
     (group, stove) = kept_by_cy()
     group.ask(group.cy, stove, group.di)
-    sent = [
-      (group.di, Server.keeping.accept(group.trip, group.seen(stove))),
-      (group.bo, Server.keeping.call_off(group.trip, group.seen(stove), 0)),
-    ]
-    replies = simulate(only: [], () => tasks.map_index(2, i => sent[i].0.post_call(sent[i].1)))
+    replies = race([
+      group.di.new_call(Server.keeping.accept(group.trip, group.seen(stove))),
+      group.bo.new_call(Server.keeping.call_off(group.trip, group.seen(stove), 0)),
+    ])
 
     // Bo's question didn't name Di as a keeper, so he's refused if he comes second.
     expect replies.count(it => it.status() == 200) == 1
     expect group.keepers(stove) == if replies[0].status() == 200 { "Cy Di" } else { "" }
   })
-}
-
-pub fn open_drop_out(group: Group, camper: TestClient) -> BrowserTab {
-  tab = group.open(camper, "/campers")
-  tab.click("Drop out of this trip")
-  tab
 }
 
 test "until it reaches Di, Di can drop out, and reads that it goes home with the giver"

@@ -1,27 +1,12 @@
 // The questions before removing a camper, and before taking back a pledge.
-import test_tabs { BrowserTab, css }
+import test_tabs { css }
 import server/scenarios { wait }
 import ./account { joined }
-import ./group { Group, kept_by_cy }
+import ./group { kept_by_cy }
 import ./invitations
 import ./main { play }
-import ./passing_on { question, who_lists_it }
-
-fn open_removal(group: Group, name: Str) -> BrowserTab {
-  tab = group.open(group.ann, "/campers")
-  ask_to_remove(tab, name)
-  tab
-}
-
-pub fn ask_to_remove(tab: BrowserTab, name: Str) {
-  tab.click("Options for {name}")
-  tab.click("Remove from the trip")
-}
-
-fn open_taking_back(group: Group, item: Str) -> BrowserTab {
-  tab = group.open(group.bo, "/mine")
-  tab.click("Take back: {item}")
-  tab
+import ./screens {
+  ask_to_remove, open_removal, open_taking_back, press_and_reconnect, question, who_lists_it,
 }
 
 fn usual_words(name: Str) -> Text {
@@ -57,9 +42,7 @@ test "nobody is removed over a handover that was agreed during a stall" with sce
     ann = open_removal(group, "Cy")
     ann.set_network(:offline)
     group.hand_over(group.cy, stove, group.di)
-    ann.click("Remove them")
-    ann.set_network(:ok)
-    wait(10s)
+    press_and_reconnect(ann, "Remove them")
     expect group.keepers(stove) == "Cy Di"
     expect joined("Ed").send(Server.invitations.preview(group.trip, group.code)).organizer == "Ann"
 

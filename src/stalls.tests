@@ -4,11 +4,9 @@ import test_tabs { BrowserTab }
 import server/scenarios { wait }
 import ../share/gear { Gear }
 import ../share/stay { days }
-import ./dates_form { warnings }
 import ./group { Group, signed_in, staggered_group }
 import ./main { play }
-import ./passing_on { question }
-import ./questions { ask_to_remove }
+import ./screens { ask_to_remove, press_and_reconnect, question, warnings }
 
 // In the order that they leave.
 table Who | called: Str {
@@ -60,12 +58,6 @@ fn lined_up(gear: Gear) -> List<(Text, Bool)> {
 fn let_down(before: Gear, after: Gear?) -> List<Text> {
   left = after.map(it => lined_up(it)) else []
   lined_up(before).filter(it => not left.has(it)).map(it => it.0)
-}
-
-fn press_and_reconnect(tab: BrowserTab, button: Str) {
-  tab.click(button)
-  tab.set_network(:ok)
-  wait(10s)
 }
 
 table NewDate       | who: Who | field: Str | day: Int {
