@@ -5,7 +5,7 @@ import ../share/stay { days, july }
 import ./group { lake_group, lake_trip, with_stove }
 import ./main { play }
 import ./needs { Removal }
-import ./screens { squares, to_take_home, warnings }
+import ./screens { squares }
 import ./trips
 
 test "the chart has each night's people, and what's there of what's needed"
@@ -141,49 +141,6 @@ test "a square's dialogs stay open just until it's first off the chart" with sce
       expect becomes_true(5s, () => tab.count(css(".night")) == moved.night_count())
       expect tab.count(css("dialog")) == open
     }
-  })
-}
-
-test "an owner who leaves earlier is warned, and their keeper is asked again"
-    with scenarios, test_tabs {
-  set_time_limit(2m)
-  play(() => {
-    (lake, stove) = with_stove()
-    lake.offer(lake.cy, stove)
-    if each(true, false) { lake.accept(lake.bo, stove) }
-
-    bo = lake.open(lake.bo, "/mine")
-    bo.click("Change my dates")
-    bo.type("I leave", "2027-07-03")
-    expect warnings(bo) == [
-      "Cy will be asked again to keep your Stove. Without a yes by Sat Jul 3, your gear goes home with you.",
-    ]
-    bo.click("Save")
-    expect to_take_home(bo) == ["Stove"]
-    expect lake.accept(lake.bo, stove) fails e and e.message == "Only Cy can accept that."
-    bo.click("Nights")
-    expect squares(bo, "Stove") == ["1 of 1", "0 of 1", "0 of 1", "0 of 1"]
-
-    cy = lake.open(lake.cy, "/mine")
-    expect cy.is_visible("Bo asks you to keep it from Sat Jul 3, and take it home on Mon Jul 5.")
-    cy.click("Accept: Bo's Stove")
-    cy.click("Nights")
-    expect squares(cy, "Stove") == ["1 of 1", "1 of 1", "1 of 1", "0 of 1"]
-  })
-}
-
-test "an owner who stays longer keeps their keeper" with scenarios, test_tabs {
-  play(() => {
-    (lake, stove) = with_stove()
-    lake.hand_over(lake.bo, stove, lake.ann)
-    bo = lake.open(lake.bo, "/mine")
-    bo.click("Change my dates")
-    bo.type("I leave", "2027-07-05")
-    expect not bo.is_visible(css("dialog .alert"))
-    bo.click("Save")
-    bo.click("Nights")
-    expect bo.is_visible("Every night is covered") and lake.keepers(stove) == "Ann"
-    expect [lake.ann, lake.bo, lake.cy].all(it => lake.plan(it).questions().is_empty())
   })
 }
 

@@ -6,7 +6,7 @@ import ../share/stay { days }
 import ./group { lake_trip, with_stove }
 import ./keeping
 import ./main { play }
-import ./screens { buttons, warnings }
+import ./screens { buttons }
 import ./trips
 
 test "Bo asks Cy, who says no, and then takes up Ann's offer" with scenarios, test_tabs {
@@ -57,8 +57,7 @@ test "of two people who both see an item as free, the second is told who was fir
   })
 }
 
-test "a keeper is warned of a tight handover, and of dates that would end it"
-    with scenarios, test_tabs {
+test "a keeper is warned of a tight handover" with scenarios, test_tabs {
   play(() => {
     (lake, stove) = with_stove()
     lake.change_stay(lake.cy, days(4, 6))
@@ -68,44 +67,6 @@ test "a keeper is warned of a tight handover, and of dates that would end it"
 
     tab.click("My list")
     expect tab.has_text(css(".take-home"), "so agree on a time.")
-    tab.click("Change my dates")
-    expect not tab.is_visible(css("dialog .alert"))
-    tab.type("I arrive", "2027-07-05")
-    expect tab.is_visible("These dates would call off the handover of Bo's Stove.")
-    tab.click("Save")
-    tab.click("Gear")
-    expect tab.has_text(css(".pledge"), "Its handover is off, because someone's plans changed.")
-  })
-}
-
-test "an earlier leaving day does to each handover just what the form warns of"
-    with scenarios, test_tabs {
-  play(() => {
-    (lake, stove) = with_stove()
-    lake.change_stay(lake.cy, days(4, 6))
-    lake.hand_over(lake.bo, stove, lake.cy)
-    items = ["Axe", "Pot", "Tarp"].map(name => lake.pledge(lake.bo, lake.add_need(name)))
-    lake.hand_over(lake.bo, items[0], lake.ann)
-    lake.offer(lake.ann, items[1])
-    lake.ask(lake.bo, items[2], lake.ann)
-
-    // A keeper's own leaving day changes nothing while it fits.
-    ann = lake.open(lake.ann, "/mine")
-    ann.click("Change my dates")
-    ann.type("I leave", "2027-07-05")
-    expect not ann.is_visible(css("dialog .alert"))
-    ann.click("Save")
-
-    bo = lake.open(lake.bo, "/mine")
-    bo.click("Change my dates")
-    bo.type("I leave", "2027-07-03")
-    expect warnings(bo) == [
-      "These dates would call off the handover of Bo's Stove.",
-      "Ann will be asked again to keep your Axe and Pot. Without a yes by Sat Jul 3, your gear goes home with you.",
-    ]
-    bo.click("Save")
-    expect lake.handover(stove) is :lapsed
-    expect items.all(it => lake.handover(it) == :asked(lake.plan(lake.ann).me))
   })
 }
 

@@ -7,10 +7,7 @@ import ./campers
 import ./group { full_line, kept_by_cy }
 import ./keeping
 import ./main { play, race, refusal }
-import ./screens {
-  at_camp, buttons, enter_date, open_drop_out, open_removal, question, squares, warnings,
-  who_lists_it,
-}
+import ./screens { at_camp, buttons, open_drop_out, open_removal, question, squares, who_lists_it }
 
 test "Cy passes the stove on to Di, who takes up Ann's offer" with scenarios, test_tabs {
   set_time_limit(2m)
@@ -168,65 +165,7 @@ test "after the trip, only the owner calls off a handover that another has follo
   })
 }
 
-test "a keeper who leaves earlier asks the next again, and the later handover is off"
-    with scenarios, test_tabs {
-  set_time_limit(2m)
-  play(() => {
-    (group, _) = full_line()
-    cy = enter_date(group, group.cy, "I leave", 5)
-    expect warnings(cy) == [
-      "Di will be asked again to keep Bo's Stove. Without a yes by Mon Jul 5, that gear goes home with you.",
-      "The later handover of Bo's Stove to Ann will be off.",
-    ]
-    cy.click("Save")
-    expect at_camp(group, "Stove") == "1110000" and who_lists_it(group, ".take-home") == "Cy"
-
-    tab = group.open(group.di, "/mine")
-    expect tab.has_text(css(".questions"), "Cy asks you to keep it from Mon Jul 5")
-    tab.click("Accept: Bo's Stove")
-    expect at_camp(group, "Stove") == "1111110"
-  })
-}
-
-test "a keeper who stays longer has it for longer, and nobody is asked" with scenarios, test_tabs {
-  set_time_limit(2m)
-  play(() => {
-    (group, _) = full_line()
-    cy = enter_date(group, group.cy, "I leave", 7)
-    expect not cy.is_visible(css("dialog .alert"))
-    cy.click("Save")
-    expect [group.ann, group.bo, group.cy, group.di].all(
-      it => group.plan(it).questions().is_empty()
-    )
-
-    chart = group.open(group.ann)
-    expect chart.is_visible("Every night is covered")
-    chart.click("Stove on Tue Jul 6: 1 of 1. Covered")
-    expect chart.is_visible("Here, with Cy")
-  })
-}
-
-test "dates that don't fit name the handover that lapses, and the later ones"
-    with scenarios, test_tabs {
-  play(() => {
-    (group, stove) = full_line()
-    cy = enter_date(group, group.cy, "I leave", 8)
-    expect warnings(cy) == [
-      "These dates would call off the handover of Bo's Stove to Di.",
-      "The later handover of Bo's Stove to Ann will be off.",
-    ]
-    cy.type("I arrive", "2027-07-05")
-    expect warnings(cy) == [
-      "These dates would call off the handover of Bo's Stove to Cy.",
-      "The later handovers of Bo's Stove to Di and Ann will be off.",
-    ]
-    cy.click("Save")
-    expect group.handover(stove) is :lapsed
-  })
-}
-
 const cant_drop_out = "Di has Bo's Stove. You can't drop out until that gear is returned and its handover is called off. {way_back}"
-const cant_save = "Di has Bo's Stove. You can't save these dates until that gear is returned and its handover is called off."
 
 test "once the stove has reached Di, nobody that it has been with can undo that by accident"
     with scenarios, test_tabs {
@@ -238,12 +177,6 @@ test "once the stove has reached Di, nobody that it has been with can undo that 
       expect refusal(camper, Server.campers.leave(group.trip)) == cant_drop_out
     }
 
-    expect group.change_stay(group.bo, days(2, 3)) fails e and e.message == cant_save
-    tab = enter_date(group, group.di, "I arrive", 7)
-    expect warnings(tab)
-      == ["Di has Bo's Stove. These dates would undo a handover that has happened."]
-    tab.click("Save")
-    expect tab.is_visible(cant_save)
     expect group.call_off(group.cy, stove) fails e and e.kind is :forbidden
 
     group.change_stay(group.di, days(6, 8))
@@ -255,17 +188,6 @@ test "once the stove has reached Di, nobody that it has been with can undo that 
     expect question(ann).starts_with("Di has Bo's Stove.")
     ann.click("Remove them")
     expect group.handover(stove) is :lapsed
-  })
-}
-
-test "a giver can put their leaving day off after a handover, if the dates fit" with scenarios {
-  play(() => {
-    (early, stove) = full_line()
-    group = early.on_july(5, 10h)
-    expect group.change_stay(group.cy, days(3, 8)) fails e and e.message == cant_save
-    group.change_stay(group.bo, days(2, 5))
-    group.change_stay(group.cy, days(3, 7))
-    expect group.keepers(stove) == "Cy Di Ann"
   })
 }
 

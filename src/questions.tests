@@ -1,7 +1,8 @@
 // The questions before removing a camper, and before taking back a pledge.
-import test_tabs { css }
+import test_tabs { BrowserTab, css }
 import server/scenarios { wait }
 import ./account { joined }
+import ./any_line { Line, Who, arrange, let_down, with_line }
 import ./group { kept_by_cy }
 import ./invitations
 import ./main { play }
@@ -93,5 +94,63 @@ test "an owner who can't take back a pledge isn't told that its handover will be
     group = early.on_july(4, 12h)
     expect question(open_taking_back(group, "Bo's Stove"))
       == "Cy has Bo's Stove. It has to be returned, and its handover called off, before you can take back your pledge."
+  })
+}
+
+type Decision = remove_bo | remove_cy | remove_di | take_back
+
+// Draws the question, and returns the button that goes ahead.
+fn Decision.ask(self, tab: BrowserTab) -> Text {
+  match self {
+    :remove_bo => ask_to_remove(tab, "Bo")
+    :remove_cy => ask_to_remove(tab, "Cy")
+    :remove_di => ask_to_remove(tab, "Di")
+    :take_back => tab.click("Take back: Bo's Stove")
+  }
+
+  if self is :take_back { "Take it back" } else { "Remove them" }
+}
+
+fn named_keepers(tab: BrowserTab) -> List<Text> {
+  words = question(tab)
+  keepers = words.cut_text("Bo's Stove to ").1 else ""
+  Who.all.map(it => Text(it.called)).filter(it => keepers.contains(it))
+}
+
+test "a removal or a taking back ends just the handovers that its question named" (
+  shown: Line,
+  real: Line,
+  decision: Decision,
+  is_stalled: Bool,
+) with scenarios, test_tabs {
+  set_time_limit(5m)
+  play(() => {
+    (group, stove) = with_line(shown)
+    tab = if decision is :take_back {
+      group.open(group.bo, "/gear")
+    } else {
+      group.open(group.ann, "/campers")
+    }
+
+    button = decision.ask(tab)
+    var named = named_keepers(tab)
+    drawn_from = group.seen(stove).value
+    if is_stalled { tab.set_network(:offline) }
+    arrange(group, stove, real)
+    wait(5s)
+    before = group.plan(group.ann)
+    was = before.pledges[0].gear
+
+    press_and_reconnect(tab, button)
+    if group.plan(group.ann) == before {
+      expect was != drawn_from or (decision is :take_back and not is_stalled)
+      _ = decision.ask(tab)
+      named = named_keepers(tab)
+      tab.click(button)
+    }
+
+    after = group.plan(group.ann)
+    expect after != before
+    expect named == let_down(was, after.pledges.first()?.gear)
   })
 }
