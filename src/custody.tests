@@ -1,13 +1,16 @@
-// Gear that's in a keeper's hands.
+// Gear that's in a keeper's hands: what's refused, and what the questions and refusals say of it.
 import test_tabs { BrowserTab, css }
 import server/scenarios { wait }
+import ../share/stay { days }
 import ./campers
-import ./group { Group, with_stove }
+import ./group { Group, full_line, kept_by_cy, with_stove }
 import ./keeping
 import ./main { play, race, refusal }
 import ./pledges
 import ./plans
-import ./screens { to_take_home }
+import ./screens {
+  buttons, open_drop_out, open_removal, open_taking_back, question, to_take_home, who_lists_it,
+}
 
 // Cy has agreed to keep Bo's stove, and it's now this time on a day in July. Bo leaves on the 4th.
 fn with_kept_stove(day: Int, time: Duration) -> (Group, Text) {
@@ -44,6 +47,16 @@ test "a minute earlier, either can drop out, and the pledge can be taken back" w
 
     expect lake.plan(lake.ann).pledges
       .all(it => it.gear.keepers.is_empty() and it.gear.next_handover is :lapsed)
+  })
+}
+
+test "an owner who can't take back a pledge isn't told that its handover will be off"
+    with scenarios, test_tabs {
+  play(() => {
+    (early, _) = kept_by_cy()
+    group = early.on_july(4, 12h)
+    expect question(open_taking_back(group, "Bo's Stove"))
+      == "Cy has Bo's Stove. It has to be returned, and its handover called off, before you can take back your pledge."
   })
 }
 
@@ -96,6 +109,149 @@ test "of a yes and a drop-out that cross on the owner's leaving day, just one ge
     } else {
       expect replies[1].status() == 200 and lake.handover(stove) is :lapsed
     }
+  })
+}
+
+const way_back = "If Bo has the Stove back, Bo should call off its handover to Cy instead."
+const di_has_it = "Di has Bo's Stove. You can't drop out until that gear is returned and its handover is called off. {way_back}"
+
+test "once the stove has reached Di, nobody that it has been with can undo that by accident"
+    with scenarios, test_tabs {
+  set_time_limit(2m)
+  play(() => {
+    (early, stove) = full_line()
+    group = early.on_july(5, 10h)
+    for camper in [group.bo, group.cy, group.di] {
+      expect refusal(camper, Server.campers.leave(group.trip)) == di_has_it
+    }
+
+    expect group.call_off(group.cy, stove) fails e and e.kind is :forbidden
+
+    group.change_stay(group.di, days(6, 8))
+    expect group.keepers(stove) == "Cy Di Ann"
+    group.call_off(group.ann, stove, step: 2)
+    expect who_lists_it(group, ".take-home") == "Di"
+
+    ann = open_removal(group, "Cy")
+    expect question(ann).starts_with("Di has Bo's Stove.")
+    ann.click("Remove them")
+    expect group.handover(stove) is :lapsed
+  })
+}
+
+test "someone who can't drop out isn't told that the stove would go home"
+    with scenarios, test_tabs {
+  set_time_limit(2m)
+  play(() => {
+    (early, _) = full_line()
+    group = early.on_july(5, 10h)
+    tab = open_drop_out(group, group.cy)
+    expect question(tab)
+      == "Di has Bo's Stove. That gear has to be returned, and its handover called off, before you can drop out. {way_back}"
+    tab.click("Drop out")
+    expect tab.is_visible(di_has_it)
+  })
+}
+
+test "after the trip, only the owner calls off a handover that another has followed"
+    with scenarios, test_tabs {
+  set_time_limit(2m)
+  play(() => {
+    (early, stove) = full_line()
+    group = early.on_july(12, 12h)
+    expect group.call_off(group.di, stove, step: 1) fails e
+      and e.message == "It has since been passed on to Ann, so only Bo can call that off."
+    expect buttons(group.open(group.di, "/mine")) == ["Call off Di to Ann"]
+
+    ann = group.open(group.ann, "/mine")
+    ann.click("Call off Di to Ann: Bo's Stove")
+    expect question(ann)
+      == "Ann has Bo's Stove. Call this off only if Di has it back, or never left it. {way_back}"
+    ann.click("Cancel")
+
+    bo = group.open(group.bo, "/mine")
+    bo.click("Call off Bo to Cy: Bo's Stove")
+    expect question(bo)
+      == "Ann has Bo's Stove. Call this off only if Bo has it back, or never left it. The later handovers of Bo's Stove to Di and Ann will be off."
+    bo.click("Call it off")
+    expect who_lists_it(group, ".take-home") == "Bo"
+    for camper in [group.cy, group.di] { camper.send(Server.campers.leave(group.trip)) }
+  })
+}
+
+test "a second keeper who has given the stove back is told to have Bo call off the first handover"
+    with scenarios, test_tabs {
+  set_time_limit(2m)
+  play(() => {
+    (early, stove) = kept_by_cy()
+    early.hand_over(early.cy, stove, early.di)
+    group = early.on_july(12, 12h)
+    tab = group.open(group.di, "/mine")
+    tab.click("Call off Cy to Di: Bo's Stove")
+    expect question(tab)
+      == "Di has Bo's Stove. Call this off only if Cy has it back, or never left it. {way_back}"
+    expect question(open_drop_out(group, group.di))
+      == "Di has Bo's Stove. That gear has to be returned, and its handover called off, before you can drop out. {way_back}"
+    expect refusal(group.di, Server.campers.leave(group.trip)) == di_has_it
+
+    group.call_off(group.bo, stove)
+    for camper in [group.cy, group.di] { camper.send(Server.campers.leave(group.trip)) }
+  })
+}
+
+test "with one keeper, there's no other handover to call off instead" with scenarios, test_tabs {
+  set_time_limit(2m)
+  play(() => {
+    (early, _) = kept_by_cy()
+    group = early.on_july(12, 12h)
+    expect question(open_drop_out(group, group.cy))
+      == "Cy has Bo's Stove. That gear has to be returned, and its handover called off, before you can drop out."
+  })
+}
+
+// By then none, one, two and all three of the stove's handovers have happened.
+test "whoever would leave the stove with a keeper that it has gone past is pointed to its owner"
+    with scenarios, test_tabs {
+  set_time_limit(5m)
+  (today, happened) = each((2, 0), (4, 1), (6, 2), (8, 3))
+  play(() => {
+    (early, _) = full_line()
+    group = early.on_july(today, 12h)
+    labels = ["Call off Bo to Cy", "Call off Cy to Di", "Call off Di to Ann"]
+    for camper in [group.bo, group.cy, group.di, group.ann] {
+      tab = group.open(camper, "/gear")
+      for step, label in labels {
+        if not group.plan(camper).pledges[0].moves.has(:call_off(step)) { continue }
+        tab.click("{label}: Bo's Stove")
+        expect question(tab).contains(way_back) == (happened >= 2 and step > 0)
+        tab.click("Cancel")
+      }
+    }
+
+    for camper in [group.di, group.cy, group.bo] {
+      asked = question(open_drop_out(group, camper))
+      for words in [asked, refusal(camper, Server.campers.leave(group.trip))] {
+        expect words.contains(way_back) == (happened >= 2)
+      }
+    }
+  })
+}
+
+test "a refusal to drop out covers just the items that have reached a second keeper"
+    with scenarios {
+  play(() => {
+    (early, stove) = kept_by_cy()
+    (axe, pot) = (early.add_need("Axe"), early.add_need("Pot"))
+    bos_axe = early.pledge(early.bo, axe)
+    for item in [bos_axe, early.pledge(early.bo, pot)] { early.hand_over(early.bo, item, early.cy) }
+    for item in [stove, bos_axe, early.pledge(early.cy, axe)] {
+      early.hand_over(early.cy, item, early.di)
+    }
+
+    group = early.on_july(12, 12h)
+    expect refusal(group.cy, Server.campers.leave(group.trip)).ends_with(
+      "is called off. If Bo has the Stove or the Axe back, Bo should call off its handover to Cy instead."
+    )
   })
 }
 

@@ -3,11 +3,10 @@ import test_tabs { css }
 import server/scenarios
 import ../share/stay { days }
 import ./account { joined }
-import ./campers
 import ./group { full_line, kept_by_cy }
 import ./keeping
-import ./main { play, race, refusal }
-import ./screens { at_camp, buttons, open_drop_out, open_removal, question, squares, who_lists_it }
+import ./main { play, race }
+import ./screens { at_camp, buttons, question, who_lists_it }
 
 test "Cy passes the stove on to Di, who takes up Ann's offer" with scenarios, test_tabs {
   set_time_limit(2m)
@@ -137,60 +136,6 @@ test "it's too late once the giver's leaving day has passed, whenever the owner 
   })
 }
 
-pub const way_back = "If Bo has the Stove back, Bo should call off its handover to Cy instead."
-
-test "after the trip, only the owner calls off a handover that another has followed"
-    with scenarios, test_tabs {
-  set_time_limit(2m)
-  play(() => {
-    (early, stove) = full_line()
-    group = early.on_july(12, 12h)
-    expect group.call_off(group.di, stove, step: 1) fails e
-      and e.message == "It has since been passed on to Ann, so only Bo can call that off."
-    expect buttons(group.open(group.di, "/mine")) == ["Call off Di to Ann"]
-
-    ann = group.open(group.ann, "/mine")
-    ann.click("Call off Di to Ann: Bo's Stove")
-    expect question(ann)
-      == "Ann has Bo's Stove. Call this off only if Di has it back, or never left it. {way_back}"
-    ann.click("Cancel")
-
-    bo = group.open(group.bo, "/mine")
-    bo.click("Call off Bo to Cy: Bo's Stove")
-    expect question(bo)
-      == "Ann has Bo's Stove. Call this off only if Bo has it back, or never left it. The later handovers of Bo's Stove to Di and Ann will be off."
-    bo.click("Call it off")
-    expect who_lists_it(group, ".take-home") == "Bo"
-    for camper in [group.cy, group.di] { camper.send(Server.campers.leave(group.trip)) }
-  })
-}
-
-const cant_drop_out = "Di has Bo's Stove. You can't drop out until that gear is returned and its handover is called off. {way_back}"
-
-test "once the stove has reached Di, nobody that it has been with can undo that by accident"
-    with scenarios, test_tabs {
-  set_time_limit(2m)
-  play(() => {
-    (early, stove) = full_line()
-    group = early.on_july(5, 10h)
-    for camper in [group.bo, group.cy, group.di] {
-      expect refusal(camper, Server.campers.leave(group.trip)) == cant_drop_out
-    }
-
-    expect group.call_off(group.cy, stove) fails e and e.kind is :forbidden
-
-    group.change_stay(group.di, days(6, 8))
-    expect group.keepers(stove) == "Cy Di Ann"
-    group.call_off(group.ann, stove, step: 2)
-    expect who_lists_it(group, ".take-home") == "Di"
-
-    ann = open_removal(group, "Cy")
-    expect question(ann).starts_with("Di has Bo's Stove.")
-    ann.click("Remove them")
-    expect group.handover(stove) is :lapsed
-  })
-}
-
 test "of a yes and an earlier call-off that cross, the line never skips a keeper" with scenarios {
   play(() => {
     (group, stove) = kept_by_cy()
@@ -203,35 +148,6 @@ test "of a yes and an earlier call-off that cross, the line never skips a keeper
     // Bo's question didn't name Di as a keeper, so he's refused if he comes second.
     expect replies.count(it => it.status() == 200) == 1
     expect group.keepers(stove) == if replies[0].status() == 200 { "Cy Di" } else { "" }
-  })
-}
-
-test "until it reaches Di, Di can drop out, and reads that it goes home with the giver"
-    with scenarios, test_tabs {
-  set_time_limit(2m)
-  play(() => {
-    (early, stove) = full_line()
-    group = if each(true, false) { early } else { early.on_july(5, 9h + 59m) }
-    tab = open_drop_out(group, group.di)
-    expect question(tab)
-      == "Your pledges are taken back. Anything that you were to keep goes home with whoever would have handed it to you, and its later handovers are off."
-    tab.click("Drop out")
-    expect group.keepers(stove) == "Cy" and who_lists_it(group, ".take-home") == "Cy"
-    expect squares(group.open(group.ann), "Stove")[3..] == ["1 of 1", "–", "–", "0 of 1"]
-  })
-}
-
-test "someone who can't drop out isn't told that the stove would go home"
-    with scenarios, test_tabs {
-  set_time_limit(2m)
-  play(() => {
-    (early, _) = full_line()
-    group = early.on_july(5, 10h)
-    tab = open_drop_out(group, group.cy)
-    expect question(tab)
-      == "Di has Bo's Stove. That gear has to be returned, and its handover called off, before you can drop out. {way_back}"
-    tab.click("Drop out")
-    expect tab.is_visible(cant_drop_out)
   })
 }
 

@@ -1,13 +1,15 @@
-// The questions before removing a camper, and before taking back a pledge.
+// What the questions before a removal, a taking back and a drop-out say of handovers that haven't
+// happened. custody.tests has those that have.
 import test_tabs { BrowserTab, css }
 import server/scenarios { wait }
 import ./account { joined }
 import ./any_line { Line, Who, arrange, let_down, with_line }
-import ./group { kept_by_cy }
+import ./group { full_line, kept_by_cy }
 import ./invitations
 import ./main { play }
 import ./screens {
-  ask_to_remove, open_removal, open_taking_back, press_and_reconnect, question, who_lists_it,
+  ask_to_remove, open_drop_out, open_removal, open_taking_back, press_and_reconnect, question,
+  squares, who_lists_it,
 }
 
 fn usual_words(name: Str) -> Text {
@@ -87,13 +89,18 @@ test "a change to a handover that would stay doesn't stop a removal" with scenar
   })
 }
 
-test "an owner who can't take back a pledge isn't told that its handover will be off"
+test "until it reaches Di, Di can drop out, and reads that it goes home with the giver"
     with scenarios, test_tabs {
+  set_time_limit(2m)
   play(() => {
-    (early, _) = kept_by_cy()
-    group = early.on_july(4, 12h)
-    expect question(open_taking_back(group, "Bo's Stove"))
-      == "Cy has Bo's Stove. It has to be returned, and its handover called off, before you can take back your pledge."
+    (early, stove) = full_line()
+    group = if each(true, false) { early } else { early.on_july(5, 9h + 59m) }
+    tab = open_drop_out(group, group.di)
+    expect question(tab)
+      == "Your pledges are taken back. Anything that you were to keep goes home with whoever would have handed it to you, and its later handovers are off."
+    tab.click("Drop out")
+    expect group.keepers(stove) == "Cy" and who_lists_it(group, ".take-home") == "Cy"
+    expect squares(group.open(group.ann), "Stove")[3..] == ["1 of 1", "–", "–", "0 of 1"]
   })
 }
 
