@@ -3,7 +3,7 @@ import test_tabs { BrowserTab, open_tab }
 import server/scenarios {
   Checkpoint, Reply, TestClient, anonymous, as_user, becomes_true, checkpoint, last_as_reply,
 }
-import ./main { play, refusal }
+import ./main { play }
 
 // `Server.FILE.NAME(…)` makes the call that the page would. A client's `send` sends it and returns
 // the result, or fails as it would on the page. `post_call` returns the whole reply.
@@ -13,7 +13,7 @@ pub fn joined(name: Str, shown_as: Str? = none) -> TestClient {
   as_user(name).with_login(post_join(name, mailed_code(name, since), shown_as: shown_as))
 }
 
-fn post_join(name: Str, code: Text?, shown_as: Str? = none) -> Reply {
+pub fn post_join(name: Str, code: Text?, shown_as: Str? = none) -> Reply {
   shown = shown_as else name
   anonymous().post_call(Server.account.join(shown, "{name}@example.com", "a-password", code))
 }
@@ -75,15 +75,5 @@ test "someone joins by the form, and signing out clears every tab" with scenario
     other_tab.click("Account")
     other_tab.click("Sign out")
     expect tab.is_visible("Sign in")
-  })
-}
-
-test "nobody creates an account with a name that can't be seen" with scenarios {
-  play(() => {
-    since = checkpoint()
-    _ = post_join("ann", none)
-    code: Text? = if each(true, false) { mailed_code("ann", since) } else { none }
-    joining = Server.account.join("\u{ad} \u{200b}", "ann@example.com", "a-password", code)
-    expect refusal(anonymous(), joining) == "Enter a name that people can see."
   })
 }

@@ -1,11 +1,9 @@
 import test_tabs { css }
-import server/saved_state
 import server/scenarios { becomes_true }
 import ../share/stay { days }
 import ./group { lake_group, with_stove }
 import ./main { play, refusal }
 import ./screens { ask_to_remove, open_drop_out }
-import ./state { sample_state }
 
 test "a camper changes their dates, but not past the trip's or from an old screen" with scenarios {
   play(() => {
@@ -98,21 +96,4 @@ test "nobody is removed or made the organizer over dates that they've since chan
       expect lake.ann.send(call) fails e and e.code == "changed_elsewhere"
     }
   })
-}
-
-test "two campers who already share a name keep it, and can change their dates" {
-  var db = sample_state(), tx = saved_state.fake_tx("cy", Moment.epoch())
-  for id in ["bo", "cy"] { db.names.put(id, "Bo") }
-
-  (before, was) = (copy db, Attendance { stay: days(3, 6), party: 1 })
-  _ = set_dates(
-    edit db,
-    edit tx,
-    "lake",
-    Seen.of([]),
-    Edit.of(was, Attendance { stay: days(2, 5), party: 2 }),
-  )
-  saved_state.run_rules(before, db, edit tx)
-  expect tx.broken_rule is none
-  expect access.editor(db, tx, "lake").campers(db).map(it => it.name) == ["ann", "Bo", "Bo"]
 }

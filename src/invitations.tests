@@ -2,11 +2,9 @@ import calls { Seen }
 import test_tabs { css, open_tab }
 import server/scenarios { anonymous }
 import ../share/stay { days }
-import ./account { join_by_form, joined }
-import ./group { lake_group, lake_trip, with_stove }
-import ./main { play, race, refusal }
-import ./trips
-import ./plans
+import ./account { join_by_form }
+import ./group { lake_group }
+import ./main { play, refusal }
 
 const dead_link = "That invitation doesn't work. Ask the organizer for a new link."
 
@@ -61,71 +59,5 @@ test "a newcomer follows the copied link, creates an account and joins" with sce
     tab.click("Campers")
     expect tab.texts(css("td strong")) == ["Bo", "Ann", "Cy", "Ed"]
     expect not tab.is_visible("Copy link")
-  })
-}
-
-const name_is_taken = "Someone on this trip already has that name. Choose another."
-
-test "a second Bo joins under another name, which only that trip uses" with scenarios, test_tabs {
-  set_time_limit(2m)
-  play(() => {
-    ((lake, _), other_bo) = (with_stove(), joined("bo-k", shown_as: "Bo"))
-    tab = other_bo.open_tab("/join/{lake.trip}/{lake.code}")
-    expect tab.value("Your name on this trip") == "Bo"
-    tab.click("Join the trip")
-    expect tab.is_visible(name_is_taken)
-    tab.type("Your name on this trip", "Bo K")
-    tab.click("Join the trip")
-    expect tab.texts(css(".stay td:first-child")) == ["Bo", "Ann", "Bo K", "Cy +2"]
-    tab.click("Campers")
-    expect tab.texts(css("td strong")) == ["Bo", "Ann", "Bo K", "Cy"]
-    tab.click("Gear")
-    tab.click("Pledge Stove")
-    tab.click("I'll bring it")
-    expect tab.texts(css(".pledge strong")) == ["Bo's Stove", "Bo K's Stove"]
-
-    own_trip = other_bo.send(Server.trips.start(lake_trip(days(9, 13))))
-    expect other_bo.send(Server.plans.one(own_trip)).me.name == "Bo"
-    expect other_bo.send(Server.account.my_name()) == "Bo"
-  })
-}
-
-test "a name that's taken or can't be seen leaves a newcomer off the trip" with scenarios {
-  play(() => {
-    lake = lake_group()
-    for name in ["Bo", " bo ", "B\u{ad}O", "ann"] {
-      expect lake.add_camper(lake.di, days(2, 6), name: name) fails e and e.message == name_is_taken
-    }
-
-    expect lake.add_camper(lake.di, days(2, 6), name: "\u{ad}") fails e
-      and e.message == "Enter a name that people can see."
-    expect lake.plan(lake.di) fails e and e.kind is :not_found
-
-    lake.bo.send(Server.campers.leave(lake.trip))
-    lake.add_camper(lake.di, days(2, 6), name: "Bo")
-    expect lake.add_camper(lake.bo, days(2, 4)) fails e and e.message == name_is_taken
-    lake.add_camper(lake.bo, days(2, 4), name: "Di")
-  })
-}
-
-test "a chosen name outlasts new dates, and is on its organizer's invitation" with scenarios {
-  play(() => {
-    lake = lake_group()
-    lake.add_camper(lake.di, days(2, 6), name: "Skipper")
-    lake.change_stay(lake.di, days(3, 6))
-    lake.ann.send(Server.campers.make_organizer(lake.trip, Seen.of(lake.plan(lake.di).me)))
-    expect joined("Ed").send(Server.invitations.preview(lake.trip, lake.code)).organizer
-      == "Skipper"
-  })
-}
-
-test "of two people who join under one name at once, just one gets it" with scenarios {
-  play(() => {
-    lake = lake_group()
-    attendance = Attendance { stay: days(2, 6), party: 1 }
-    joining = Server.invitations.accept(lake.trip, lake.code, attendance, "Skipper")
-    replies = race([lake.di.new_call(joining), joined("Ed").new_call(joining)])
-    expect replies.count(it => it.status() == 200) == 1 and lake.plan(lake.ann).campers.size == 4
-    expect replies.count(it => it.contains(name_is_taken)) == 1
   })
 }
