@@ -255,6 +255,19 @@ test "a refusal to drop out covers just the items that have reached a second kee
   })
 }
 
+test "a refusal to drop out names each item's keeper, and then each one's first handover"
+    with scenarios {
+  play(() => {
+    (early, stove) = kept_by_cy()
+    cooler = early.pledge(early.cy, early.add_need("Cooler"))
+    for item in [stove, cooler] { early.hand_over(early.cy, item, early.di) }
+    early.hand_over(early.di, cooler, early.ann)
+    group = early.on_july(12, 12h)
+    expect refusal(group.di, Server.campers.leave(group.trip))
+      == "Di has Bo's Stove. Ann has Cy's Cooler. You can't drop out until that gear is returned and its handover is called off. {way_back} If Cy has the Cooler back, Cy should call off its handover to Di instead."
+  })
+}
+
 // What the organizer presses to remove something, and then to go ahead.
 table Target | screen: Str | menu: Str        | choice: Str            | answer: Str {
   owner      | "/campers"  | "Options for Bo" | "Remove from the trip" | "Remove them"

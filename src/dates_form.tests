@@ -1,16 +1,20 @@
 // What the dates form warns of and what a save then does, from a form that's up to date and then
 // from one that isn't.
+import calls { Edit }
 import test_tabs { BrowserTab, css }
 import server/scenarios { wait }
 import ../share/stay { days }
 import ./any_line { Line, Who, arrange, let_down, lined_up, with_line }
-import ./group { Group, asked_of_cy, full_line, signed_in, staggered_group, with_stove }
+import ./group {
+  Group, asked_of_cy, full_line, kept_by_cy, lake_trip, signed_in, staggered_group, with_stove,
+}
 import ./keeping
 import ./main { play }
 import ./packing
 import ./screens {
   at_camp, enter_date, press_and_reconnect, squares, to_take_home, warnings, who_lists_it,
 }
+import ./trips
 
 test "an owner who leaves earlier is warned, and their keeper is asked again"
     with scenarios, test_tabs {
@@ -151,6 +155,33 @@ test "dates that don't fit name the handover that lapses, and the later ones"
   })
 }
 
+test "a line outlasts its trip's move, but not the first new dates" with scenarios, test_tabs {
+  set_time_limit(2m)
+  play(() => {
+    (group, stove) = kept_by_cy()
+    group.hand_over(group.cy, stove, group.di)
+    moving = Edit.of(lake_trip(days(2, 9)), lake_trip(days(9, 16)))
+    _ = group.ann.send(Server.trips.update(group.trip, moving))
+    expect group.keepers(stove) == "Cy Di"
+
+    bo = group.open(group.bo)
+    bo.click("Change my dates")
+    bo.type("I arrive", "2027-07-09")
+    bo.type("I leave", "2027-07-11")
+    expect warnings(bo) == [
+      "These dates would call off the handover of Bo's Stove to Cy.",
+      "The later handover of Bo's Stove to Di will be off.",
+    ]
+    bo.click("Save")
+    group.change_stay(group.cy, days(10, 13))
+    group.change_stay(group.di, days(12, 15))
+    expect group.handover(stove) is :lapsed
+    expect group.open(group.bo, "/gear").texts(css(".pledge small")) == [
+      "Arrives on Fri Jul 9. Goes home on Sun Jul 11. Its handover is off, because someone's plans changed.",
+    ]
+  })
+}
+
 const cant_save = "Di has Bo's Stove. You can't save these dates until that gear is returned and its handover is called off."
 
 test "dates that would undo a handover that has happened are warned of, and refused"
@@ -212,6 +243,18 @@ test "a leaving day that has passed isn't said to bring a new request" with scen
       expect group.accept(group.cy, stove) fails e
         and e.message == "It's too late for that, since Bo has already left the camp."
     }
+  })
+}
+
+test "a leaving day that has passed is warned of once for all of a keeper's items"
+    with scenarios, test_tabs {
+  play(() => {
+    (early, _) = with_long_stays()
+    early.hand_over(early.bo, early.pledge(early.bo, early.add_need("Lantern")), early.cy)
+    group = early.on_july(6, 13h)
+    expect warnings(enter_date(group, group.bo, "I leave", 4)) == [
+      "That leaving day has passed. It's too late for Cy to accept, so your Stove and Lantern will count as gone home with you. If Cy has any of them, leave your dates as they are.",
+    ]
   })
 }
 

@@ -4,7 +4,7 @@ import test_tabs { BrowserTab, css }
 import server/scenarios { becomes_true, kill, start, wait }
 import ../share/stay { days }
 import ./account { joined }
-import ./group { Group, lake_trip, staggered_group }
+import ./group { Group, asked_of_cy, lake_trip, staggered_group }
 import ./keeping
 import ./main { play, race, refusal }
 import ./pledges
@@ -234,6 +234,19 @@ test "someone can say no to one thing, and then accept the rest" with scenarios,
     wait(5s)
     cy.click("Accept all")
     expect waiting(cy).is_empty() and to_take_home(cy) == ["Bo's Stove"]
+  })
+}
+
+test "the request that brings Accept all doesn't stop its first press" with scenarios, test_tabs {
+  play(() => {
+    (group, _) = asked_of_cy()
+    lantern = group.pledge(group.bo, group.add_need("Lantern"))
+    cy = group.open(group.cy, "/mine")
+    expect not cy.is_visible("Accept all")
+    group.ask(group.bo, lantern, group.cy)
+    expect becomes_true(5s, () => cy.is_visible("Accept all"))
+    cy.click("Accept all")
+    expect to_take_home(cy) == ["Bo's Stove", "Bo's Lantern"]
   })
 }
 

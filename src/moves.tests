@@ -6,6 +6,7 @@ import ../share/stay { days }
 import ./group { lake_trip, with_stove }
 import ./keeping
 import ./main { play }
+import ./pledges
 import ./screens { buttons }
 import ./trips
 
@@ -107,5 +108,33 @@ test "the lists hold out hope of a handover just while it can be accepted"
       expect words.contains("too late to accept") != is_open
       expect words.contains("Goes home with Bo") != is_open
     }
+  })
+}
+
+test "once the trip is over, a move is told that before any other reason" with scenarios {
+  play(() => {
+    (early, stove) = with_stove()
+    tent = early.pledge(early.bo, early.add_need("Tent"))
+    (gone, all_gone) = (early.seen(tent), early.asking_all([tent], early.cy))
+    early.bo.send(Server.pledges.withdraw(early.trip, gone))
+    early.ask(early.bo, stove, early.cy)
+    lake = early.on_july(10, 0h)
+    for call in [
+      Server.keeping.ask(lake.trip, gone, "nobody"),
+      Server.keeping.offer(lake.trip, gone),
+      Server.keeping.accept(lake.trip, gone),
+      Server.keeping.call_off(lake.trip, lake.seen(stove), 0),
+      Server.keeping.call_off(lake.trip, lake.seen(stove), 1),
+      all_gone,
+      lake.accepting_all([]),
+    ] {
+      expect lake.ann.send(call) fails e
+        and e.kind is :invalid
+        and e.message == "This trip is over."
+    }
+
+    // Whether a call-off is too late depends on its item.
+    expect lake.bo.send(Server.keeping.call_off(lake.trip, gone, 0)) fails e
+      and e.message == "That item is no longer pledged."
   })
 }

@@ -1,8 +1,8 @@
 import test_tabs { css }
 import server/scenarios
-import ./group { with_stove }
+import ./group { staggered_group, with_stove }
 import ./main { play, refusal }
-import ./screens { to_take_home }
+import ./screens { open_taking_back, to_take_home }
 
 test "an item moves to its keeper's list to take home when they accept" with scenarios, test_tabs {
   play(() => {
@@ -71,5 +71,22 @@ test "an item that comes back to someone's list to take home isn't still ticked"
     lake.accept(lake.cy, stove)
     lake.call_off(lake.cy, stove)
     expect not lake.plan(lake.bo).pledges[0].is_loaded
+  })
+}
+
+test "an item keeps its keeper and its tick when it's renumbered" with scenarios, test_tabs {
+  play(() => {
+    group = staggered_group()
+    tent = group.add_need("Tent")
+    tents = List.filled_by(3, _ => group.pledge(group.bo, tent))
+    group.hand_over(group.bo, tents[1], group.cy)
+    cy = group.open(group.cy, "/mine")
+    cy.click("Loaded: Bo's Tent #2")
+
+    bo = open_taking_back(group, "Bo's Tent #1")
+    bo.click("Take it back")
+    cy.reload()
+    expect to_take_home(cy) == ["Bo's Tent #1"] and cy.is_checked("Loaded: Bo's Tent #1")
+    expect to_take_home(bo) == ["Tent #2"]
   })
 }

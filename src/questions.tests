@@ -1,10 +1,10 @@
-// What the questions before a removal, a taking back and a drop-out say of handovers that haven't
+// What the questions before a removal, a taking back or a drop-out say of handovers that haven't
 // happened. custody.tests has those that have.
 import test_tabs { BrowserTab, css }
 import server/scenarios { wait }
 import ./account { joined }
 import ./any_line { Line, Who, arrange, let_down, with_line }
-import ./group { full_line, kept_by_cy }
+import ./group { full_line, kept_by_cy, staggered_group }
 import ./invitations
 import ./main { play }
 import ./screens {
@@ -56,6 +56,20 @@ test "nobody is removed over a handover that was agreed during a stall" with sce
   })
 }
 
+test "a removal's question begins to count at the eleventh item" with scenarios, test_tabs {
+  set_time_limit(2m)
+  play(() => {
+    group = staggered_group()
+    tent = group.add_need("Tent")
+    group.bo.send(group.asking_all(List.filled_by(10, _ => group.pledge(group.bo, tent)), group.cy))
+    tenth = "The handover of Bo's Tent #10 to Cy will be off."
+    expect question(open_removal(group, "Cy")).ends_with(tenth)
+
+    group.ask(group.bo, group.pledge(group.bo, tent), group.cy)
+    expect question(open_removal(group, "Cy")).ends_with("{tenth} So will those of 1 more item.")
+  })
+}
+
 test "a removal's question names ten items and counts the rest, but any of them can stop it"
     with scenarios, test_tabs {
   set_time_limit(2m)
@@ -89,6 +103,8 @@ test "a change to a handover that would stay doesn't stop a removal" with scenar
   })
 }
 
+const usual_drop_out = "Your pledges are taken back. Anything that you were to keep goes home with whoever would have handed it to you, and its later handovers are off."
+
 test "until it reaches Di, Di can drop out, and reads that it goes home with the giver"
     with scenarios, test_tabs {
   set_time_limit(2m)
@@ -96,11 +112,41 @@ test "until it reaches Di, Di can drop out, and reads that it goes home with the
     (early, stove) = full_line()
     group = if each(true, false) { early } else { early.on_july(5, 9h + 59m) }
     tab = open_drop_out(group, group.di)
-    expect question(tab)
-      == "Your pledges are taken back. Anything that you were to keep goes home with whoever would have handed it to you, and its later handovers are off."
+    expect question(tab) == usual_drop_out
     tab.click("Drop out")
     expect group.keepers(stove) == "Cy" and who_lists_it(group, ".take-home") == "Cy"
     expect squares(group.open(group.ann), "Stove")[3..] == ["1 of 1", "–", "–", "0 of 1"]
+  })
+}
+
+test "a drop-out's question names no keeper, and a new one doesn't stop it"
+    with scenarios, test_tabs {
+  set_time_limit(2m)
+  play(() => {
+    (group, stove) = kept_by_cy()
+    cy = open_drop_out(group, group.cy)
+    group.hand_over(group.cy, stove, group.di)
+    wait(5s)
+    expect question(cy) == usual_drop_out
+    cy.click("Drop out")
+    expect cy.is_visible("No trips coming up") and who_lists_it(group, ".take-home") == "Bo"
+  })
+}
+
+test "the question before removing a need names no keeper, and a new one doesn't stop it"
+    with scenarios, test_tabs {
+  play(() => {
+    (group, stove) = kept_by_cy()
+    ann = group.open(group.ann, "/gear")
+    ann.click("Change Stove")
+    ann.click("Remove")
+    group.hand_over(group.cy, stove, group.di)
+    wait(5s)
+    expect ann.is_visible("Remove “Stove”?")
+    expect question(ann) == "That takes 1 pledged item off people's lists too."
+    ann.click("Remove it")
+    plan = group.plan(group.ann)
+    expect plan.needs.is_empty() and plan.pledges.is_empty()
   })
 }
 

@@ -25,11 +25,11 @@ pub fn who_lists_it(group: Group, list: Str) -> Text {
     .join(" ")
 }
 
-// Opens this camper's dates form, and changes one of its dates to a day in July.
+// Opens this camper's dates form, and changes one of its dates to a day from July 1 to 9.
 pub fn enter_date(group: Group, camper: TestClient, field: Str, day: Int) -> BrowserTab {
   tab = group.open(camper, "/mine")
   tab.click("Change my dates")
-  tab.type(field, "2027-07-{day.zero_pad(2)}")
+  tab.type(field, "2027-07-0{day}")
   tab
 }
 
