@@ -74,7 +74,7 @@ pub spec fn Gear.gets_to(self, place: Int) -> Bool {
 
 pub spec fn Gear.ends_at(self, place: Int) -> Bool { @gets_to(place) and not @gets_to(place + 1) }
 
-// The place of whoever takes it home. The server calls off a handover whose dates don't fit, so
+// The place of whoever takes it home. A saved handover lapses once its dates don't fit, so
 // that's the last. But testing them here lets the claims below hold for any Gear at all.
 pub fn Gear.last_place(self) -> Int {
   claim @ends_at(result)

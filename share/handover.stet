@@ -6,7 +6,7 @@ pub type Handover<Person> =
   | asked(Person)     // The giver is waiting for their answer.
   | offered(Person)   // They're waiting for the giver's.
   | declined(Person)  // They said no, or backed out.
-  | lapsed            // It was called off because someone's dates changed, or they left the trip.
+  | lapsed            // Its two people's dates stopped fitting, or its keeper is off the trip.
 
 pub type Move = ask | offer | accept | call_off(step: Size)
 

@@ -10,9 +10,9 @@ test "a stay has at least one night" {
   expect not days(2, each(1, 2)).is_valid()
 }
 
-test "a keeper is there on the day that the owner leaves, and stays longer" {
-  owner = days(2, 4)
-  expect days(each(1, 3, 4), 5).can_take_over_from(owner)
-  expect not days(2, each(3, 4)).can_take_over_from(owner)
-  expect not days(5, 6).can_take_over_from(owner)
+test "a keeper is there on the day that their giver leaves, and stays longer" {
+  giver = days(2, 4)
+  expect days(each(1, 3, 4), 5).can_take_over_from(giver)
+  expect not days(2, each(3, 4)).can_take_over_from(giver)
+  expect not days(5, 6).can_take_over_from(giver)
 }

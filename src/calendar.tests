@@ -33,7 +33,7 @@ fn move_to_today(lake: Group) {
   for camper in [lake.ann, lake.cy] { lake.change_stay(camper, in_march(1, 3)) }
 }
 
-test "once an owner has left, their gear can't be promised, though it can be called off"
+test "once a giver has left, nobody can take over from them, though a request can be called off"
     with scenarios, test_tabs {
   play(() => {
     (lake, stove) = with_stove()

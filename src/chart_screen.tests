@@ -98,7 +98,8 @@ test "the three earliest departures are picked out, and the rest are counted"
   })
 }
 
-test "a keeper who leaves early is the one who takes the stove home" with scenarios, test_tabs {
+test "a last keeper who leaves early is the one who takes the stove home"
+    with scenarios, test_tabs {
   play(() => {
     (lake, stove) = with_stove()
     lake.hand_over(lake.bo, stove, lake.cy)

@@ -22,7 +22,7 @@ fn with_kept_stove(day: Int, time: Duration) -> (Group, Text) {
 const cant_drop_out = "Cy has Bo's Stove. You can't drop out until that gear is returned and its handover is called off."
 const cant_withdraw = "Cy has Bo's Stove. You can't take back your pledge until it's returned and the handover is called off."
 
-test "once the owner's leaving day has begun, neither drops out and the pledge stays"
+test "once the giver's leaving day has begun, neither drops out and the pledge stays"
     with scenarios, test_tabs {
   (day, time) = each((3, 10h), (10, 0h))
   play(() => {
@@ -60,7 +60,7 @@ test "an owner who can't take back a pledge isn't told that its handover will be
   })
 }
 
-test "after the trip, either calls the handover off, and the keeper can then drop out"
+test "after the trip, either calls off the only handover, and the keeper can then drop out"
     with scenarios, test_tabs {
   play(() => {
     (lake, stove) = with_kept_stove(10, 0h)
@@ -94,7 +94,7 @@ test "a screen from before the keeper had it doesn't call it off unwarned"
   })
 }
 
-test "of a yes and a drop-out that cross on the owner's leaving day, just one gets through"
+test "of a yes and a drop-out that cross on the giver's leaving day, just one gets through"
     with scenarios {
   play(() => {
     (early, stove) = with_stove()

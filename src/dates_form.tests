@@ -42,7 +42,7 @@ test "an owner who leaves earlier is warned, and their keeper is asked again"
   })
 }
 
-test "an owner who stays longer keeps their keeper" with scenarios, test_tabs {
+test "an owner who stays longer keeps a keeper whose dates still fit" with scenarios, test_tabs {
   play(() => {
     (lake, stove) = with_stove()
     lake.hand_over(lake.bo, stove, lake.ann)
@@ -82,7 +82,7 @@ test "an earlier leaving day does to each handover just what the form warns of"
     lake.offer(lake.ann, items[1])
     lake.ask(lake.bo, items[2], lake.ann)
 
-    // A keeper's own leaving day changes nothing while it fits.
+    // The last keeper's own leaving day changes nothing while it fits.
     ann = enter_date(lake, lake.ann, "I leave", 5)
     expect not ann.is_visible(css("dialog .alert"))
     ann.click("Save")

@@ -4,7 +4,7 @@ import ./account { joined }
 import ./group { with_stove }
 import ./main { play, race, refusal }
 
-test "only the owner asks, and only the person who was asked accepts" with scenarios {
+test "only the last in line asks, and only the person who was asked accepts" with scenarios {
   play(() => {
     (lake, stove) = with_stove()
     expect lake.ask(lake.ann, stove, lake.cy) fails e
@@ -21,7 +21,7 @@ test "only the owner asks, and only the person who was asked accepts" with scena
   })
 }
 
-test "an offer waits for the owner" with scenarios {
+test "an offer waits for the giver" with scenarios {
   play(() => {
     (lake, stove) = with_stove()
     lake.offer(lake.cy, stove)
@@ -32,7 +32,7 @@ test "an offer waits for the owner" with scenarios {
   })
 }
 
-test "an owner has to call their keeper off before asking someone else" with scenarios {
+test "an owner has to call off the first handover before asking someone else" with scenarios {
   play(() => {
     (lake, stove) = with_stove()
     lake.hand_over(lake.bo, stove, lake.cy)
@@ -47,7 +47,7 @@ test "an owner has to call their keeper off before asking someone else" with sce
   })
 }
 
-test "a keeper has to be on the trip, meet the owner and stay longer" with scenarios {
+test "a keeper has to be on the trip, meet their giver and stay longer" with scenarios {
   play(() => {
     (lake, stove) = with_stove()
     expect refusal(lake.bo, Server.keeping.ask(lake.trip, lake.seen(stove), "nobody"))
@@ -62,7 +62,8 @@ test "a keeper has to be on the trip, meet the owner and stay longer" with scena
   })
 }
 
-test "an agreement lapses for good when dates stop fitting, and only then" with scenarios {
+test "new dates make a handover lapse for good if they don't fit, and not if they do"
+    with scenarios {
   play(() => {
     (lake, stove) = with_stove()
     lake.hand_over(lake.bo, stove, lake.cy)
@@ -78,7 +79,7 @@ test "an agreement lapses for good when dates stop fitting, and only then" with 
   })
 }
 
-test "a late yes has to be called off before the owner's leaving day is put back" with scenarios {
+test "a late yes has to be called off before the giver's leaving day is put back" with scenarios {
   play(() => {
     (early, stove) = with_stove()
     lake = early.on_july(5, 13h)

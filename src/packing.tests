@@ -4,7 +4,8 @@ import ./group { staggered_group, with_stove }
 import ./main { play, refusal }
 import ./screens { open_taking_back, to_take_home }
 
-test "an item moves to its keeper's list to take home when they accept" with scenarios, test_tabs {
+test "an item moves to its new keeper's list to take home when they accept"
+    with scenarios, test_tabs {
   play(() => {
     (lake, stove) = with_stove()
     _ = lake.pledge(lake.bo, lake.add_need("Tent"))

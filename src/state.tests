@@ -206,7 +206,7 @@ test "campers and needs belong to a trip that exists" {
   expect broken_by("di", db => db.campers.put((each("hills", "lake"), "di"), misfiled)) == rule
 }
 
-test "nobody becomes a keeper unless they and the owner agree" {
+test "nobody becomes a keeper unless they and their giver agree" {
   (unplanned, kept) = (stove_with([]), stove_with(["cy"]))
   (asked, offered) = (stove_with([], :asked("cy")), stove_with([], :offered("cy")))
   expect who_may(unplanned, asked) == "bo" and who_may(asked, kept) == "cy"
@@ -228,11 +228,11 @@ test "nobody keeps an item from an earlier day than they agreed to" {
   }, before: willing) is none
 }
 
-test "while an item has a keeper, a request or an offer, nobody else is lined up" {
+test "while a giver has a keeper, a request or an offer, nobody else is lined up" {
   expect who_may(each(lined_up_for("cy")), each(lined_up_for("ann"))) == ""
 }
 
-test "only the two people in a handover call it off, each in their own name" {
+test "a first handover is called off by its keeper or the owner, each in their own name" {
   with_cy = each(lined_up_for("cy"))
   expect who_may(with_cy, stove_with([])) == "bo"
   expect who_may(with_cy, stove_with([], :declined("cy"))) == "cy"
@@ -255,7 +255,7 @@ fn may_lapse(user_id: Str, make_edit: fn(edit State)) -> Bool {
   ) is none
 }
 
-test "a handover lapses only when its dates stop fitting, or its keeper is off the trip" {
+test "a first handover lapses only when its dates stop fitting, or its keeper is off the trip" {
   expect who_may(each(lined_up_for("cy")), stove_with([], :lapsed)) == ""
   expect may_lapse("cy", db => put_camper(edit db, "cy", 5, 6))
   expect not may_lapse("cy", db => put_camper(edit db, "cy", 4, 5))
@@ -264,7 +264,7 @@ test "a handover lapses only when its dates stop fitting, or its keeper is off t
   expect may_lapse(each("ann", "cy"), db => db.campers.remove(("lake", "cy")))
 }
 
-test "a keeper is on the trip, is there when the owner leaves, and stays longer" {
+test "a keeper is on the trip, is there when their giver leaves, and stays longer" {
   kept = with_line(stove_with(["cy"]))
   expect broken_by("cy", db => put_camper(edit db, "cy", 4, 5), before: kept) is none
   expect broken_by("cy", db => put_camper(edit db, "cy", 5, 6), before: kept) is not none
