@@ -5,6 +5,13 @@ part in_bulk
 part new_dates
 part old_rows
 part rules
+part rules/agreements
+part rules/endings
+part rules/for_proofs
+part rules/names
+part rules/organizing
+part rules/pledges
+part rules/ticks
 part taking_off
 part validity
 part warned

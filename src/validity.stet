@@ -93,21 +93,3 @@ proof fn soundness_rests_on_its_rows(one: State, other: State, trip_id: Str, ite
   require one.needs.has((trip_id, item.need_id)) == other.needs.has((trip_id, item.need_id))
   claim one.is_sound(trip_id, item) == other.is_sound(trip_id, item)
 }
-
-pub proof fn asking_keeps_rows_valid(
-  before: State,
-  after: State,
-  key: (Text, Text),
-  keeper_id: Str,
-) {
-  require identical(after, State { ..before, items: after.items })
-  require after.items.differs_only_at(before.items, key)
-  require before.items.row(key) is some(was)
-    and before.can_hand_over(key.0, was.last_in_line(), keeper_id)
-    and after.items.row(key) is some(item)
-    and item.is_same_pledge(was)
-    and item.keeper_ids == was.keeper_ids
-    and item.next_handover is :asked(id)
-    and id == keeper_id
-  claim if before.is_valid() { after.is_valid() }
-}
