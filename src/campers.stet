@@ -22,10 +22,12 @@ export mutation set_dates(
   warned: Seen<List<Warning>>,
   change: Edit<Attendance>,
 ) -> Attendance {
-  claim if succeeds { db.has_only_fair_cuts(old db, tx.user_id, tx.now) }
-  claim if succeeds { db.has_only_fair_endings(old db, tx.user_id) }
-  claim if succeeds { db.has_no_unseen_nights(old db) }
   claim if succeeds { db.has_undone_only(old db, trip_id, warned.value) }
+
+  // These lead the prover to the store's rules, as rules/for_proofs.stet explains.
+  claim if succeeds { db.only_shortens_lines(old db, tx.user_id, tx.now) }
+  claim if succeeds { db.meets_rule_on_endings(old db, tx.user_id) }
+  claim if succeeds { db.meets_rule_on_earlier_days(old db) }
   claim if succeeds and (old db).is_valid() { db.is_valid() }
 
   viewer = access.planner(db, tx, trip_id)

@@ -49,7 +49,7 @@ export mutation accept(
   attendance: Attendance,
   name: UserName,
 ) {
-  // rules.stet lets anyone add their own row to a trip, since a rule can't see what link they had.
+  // The rules let anyone add their own row to a trip, since a rule can't see what link they had.
   claim if succeeds { (old db).opened_by_link(trip_id, code) is not none }
   claim if succeeds { db.is_told_apart(trip_id, tx.user_id) }
 

@@ -11,6 +11,7 @@ import ./moves
 import ./state { State }
 
 export mutation ask(edit db: State, edit tx: Tx, trip_id: Text, seen: Seen<Gear>, keeper_id: Text) {
+  // The store's rules say this too. `asking_keeps_rows_valid` says why it's repeated here.
   claim if succeeds and (old db).is_valid() { db.is_valid() }
 
   viewer = access.planner(db, tx, trip_id)

@@ -35,6 +35,8 @@ export mutation add_basics(edit db: State, edit tx: Tx, trip_id: Text) {
   access.planner(db, tx, trip_id).check_is_organizer()
   if db.needs.count_under(trip_id) > 0 { fail calls.invalid("The list has already been started.") }
   for details in basics {
+    // These names are all fit, but the prover can't work out how one reads. It needs this check to
+    // show that the rule about new names is kept.
     naming.check_is_fit(details.name)
     db.needs.insert((trip_id, tx.new_id()), SavedNeed { details })
   }

@@ -86,7 +86,7 @@ proof fn refitting_keeps_the_rules(dates: NewDates, before: State, after: State,
   require dates.are_saved(before, after) and dates.spares(before, was)
 
   spec item = dates.refitted(before, was)
-  claim item == was or after.is_fair_cut(before, dates.trip_id, was, item, dates.user_id, dates.now)
+  claim item == was or after.may_shorten(before, dates.trip_id, was, item, dates.user_id, dates.now)
   claim if before.is_sound(dates.trip_id, was) { after.is_sound(dates.trip_id, item) }
   claim if after.leaves_earlier(before, dates.trip_id, dates.user_id) {
     not item.has_yes_for(dates.user_id)
@@ -100,14 +100,14 @@ pub proof fn new_dates_keep_the_rules(dates: NewDates, before: State, after: Sta
     if before.items.row((dates.trip_id, id)) is some(item) { dates.spares(before, item) }
   }
 
-  claim after.has_only_fair_cuts(before, dates.user_id, dates.now)
-  claim after.has_only_fair_endings(before, dates.user_id)
-  claim after.has_no_unseen_nights(before)
+  claim after.only_shortens_lines(before, dates.user_id, dates.now)
+  claim after.meets_rule_on_endings(before, dates.user_id)
+  claim after.meets_rule_on_earlier_days(before)
   claim if before.items_are_sound() { after.items_are_sound() }
 
   prove every key: (Text, Text) {
     if before.items.row(key) is some(was) and after.items.row(key) is some(item) {
-      (item == was or after.is_fair_cut(before, key.0, was, item, dates.user_id, dates.now))
+      (item == was or after.may_shorten(before, key.0, was, item, dates.user_id, dates.now))
         and (if before.is_sound(key.0, was) { after.is_sound(key.0, item) })
         and (if key.0 == dates.trip_id and after.leaves_earlier(before, key.0, dates.user_id) {
           not item.has_yes_for(dates.user_id)

@@ -6,7 +6,7 @@ fn guard_endings(before: State, after: State, edit tx: saved_state.Tx) {
 
   kept_endings = tx.keeps_rule(
     "a handover ends only if one of its two people or the owner says so, or it can no longer happen",
-    after.all_end_fairly(before, tx.user_id),
+    after.has_no_unfair_ending(before, tx.user_id),
   )
   proved require kept_endings
 
@@ -47,8 +47,9 @@ fn guard_endings(before: State, after: State, edit tx: saved_state.Tx) {
   proved require kept_earlier_handovers
 }
 
-fn State.all_end_fairly(self, before: State, user_id: Str) -> Bool {
-  claim if @has_only_fair_endings(before, user_id) { result }
+// This rule has a function of its own so that it can have a claim, which leads the prover to it.
+fn State.has_no_unfair_ending(self, before: State, user_id: Str) -> Bool {
+  claim if @meets_rule_on_endings(before, user_id) { result }
 
   @items.all_changes(before.items, (key, old_item, new_item) => {
     match (old_item, new_item) {

@@ -4,6 +4,7 @@ part of state
 fn guard_names(before: State, after: State, edit tx: saved_state.Tx) {
   State { names, trips, campers, needs, .. } = after
 
+  // The two rules about accounts are checked on every change, but aren't proved.
   only_own_name = names.all_changes(before.names, (user_id, _, _) => user_id == tx.user_id)
   tx.guard_rule("only you set your name", only_own_name)
 

@@ -12,8 +12,8 @@ fn guard_ticks(before: State, after: State, edit tx: saved_state.Tx) {
     }
   })
 
-  // The server lets whoever an item gets to load it, and that's the last in its line only if the
-  // line's dates fit. So unlike the other rules, this is proved just for rows that were valid.
+  // `set_loaded` goes by an item's carrier, who is the last in its line only if the line's dates
+  // fit. So this is proved just for rows that were valid, which `keeps_rule` has no way to say.
   tx.guard_rule("only you tick your lists", only_own_ticks)
   if not tx.skips_proof {
     proved require if before.is_valid() { only_own_ticks }
