@@ -10,6 +10,7 @@ import ../share/need { Need }
 import ../share/trip_details { TripDetails }
 import ./account
 import ./calendar
+import ./moves { When }
 import ./state { Item, Membership, State, Trip }
 
 // Someone who is on a trip. Only this module can make one.
@@ -36,7 +37,7 @@ pub fn viewer(db: State, user: User, trip_id: Str) -> Viewer { admit(db, user.id
 
 pub fn editor(db: State, tx: Tx, trip_id: Str) -> Viewer { admit(db, tx.user_id, trip_id) }
 
-// The same, for a change that makes no sense once the trip is over.
+// The same, for a change that makes no sense once the trip is over. For a move, moves.stet decides.
 pub fn planner(db: State, tx: Tx, trip_id: Str) -> Viewer {
   admitted = editor(db, tx, trip_id)
   admitted.check_trip_is_not_over(tx.now)
@@ -82,6 +83,8 @@ pub fn Viewer.trip_to_organize(self) -> Trip {
 pub fn Viewer.is_trip_over(self, now: Moment) -> Bool {
   calendar.has_passed(@trip.details.dates.leaves, now)
 }
+
+pub fn Viewer.when(self, now: Moment) -> When { When { now, is_trip_over: @is_trip_over(now) } }
 
 pub fn Viewer.check_trip_is_not_over(self, now: Moment) {
   calendar.check_not_over(@trip.details.dates, now)

@@ -37,8 +37,10 @@ pub fn check_trip_dates(dates: Stay, now: Moment) {
 }
 
 pub fn check_not_over(trip_dates: Stay, now: Moment) {
-  if has_passed(trip_dates.leaves, now) { fail calls.invalid("This trip is over.") }
+  if has_passed(trip_dates.leaves, now) { fail trip_is_over() }
 }
+
+pub fn trip_is_over() -> calls.CallError { calls.invalid("This trip is over.") }
 
 pub fn check_stay(stay: Stay, trip_dates: Stay) {
   if stay.leaves <= stay.arrives { fail calls.invalid("Leave at least a day after you arrive.") }

@@ -1,5 +1,5 @@
 // Leaving an item with someone who stays longer. The last person in its line asks or they offer,
-// and the other accepts.
+// and the other accepts. moves.stet says who may do which, and until when.
 import calls { Seen }
 import server/backend { Tx }
 import ../share/camper { Camper }
@@ -14,7 +14,7 @@ export mutation ask(edit db: State, edit tx: Tx, trip_id: Text, seen: Seen<Gear>
   // The store's rules say this too. `asking_keeps_rows_valid` says why it's repeated here.
   claim if succeeds and (old db).is_valid() { db.is_valid() }
 
-  viewer = access.planner(db, tx, trip_id)
+  viewer = access.editor(db, tx, trip_id)
   gear = gear_to_move(db, viewer, seen, :ask, tx.now)
   check_fit(gear, viewer.camper(db, keeper_id))
   prove db.can_hand_over(trip_id, gear.last_in_line().id, keeper_id)
@@ -39,7 +39,7 @@ export mutation ask_all(
     }
   }
 
-  viewer = access.planner(db, tx, trip_id)
+  viewer = access.editor(db, tx, trip_id)
   items = all_to_move(db, viewer, seen, :ask, tx.now)
   keeper = viewer.camper(db, keeper_id)
   for gear in items { check_fit(gear, keeper) }
@@ -52,13 +52,13 @@ export mutation ask_all(
 }
 
 export mutation offer(edit db: State, edit tx: Tx, trip_id: Text, seen: Seen<Gear>) {
-  viewer = access.planner(db, tx, trip_id)
+  viewer = access.editor(db, tx, trip_id)
   gear = gear_to_move(db, viewer, seen, :offer, tx.now)
   save(edit db, viewer, gear.id, gear.keepers.size, :offered(viewer.id))
 }
 
 export mutation accept(edit db: State, edit tx: Tx, trip_id: Text, seen: Seen<Gear>) {
-  viewer = access.planner(db, tx, trip_id)
+  viewer = access.editor(db, tx, trip_id)
   gear = gear_to_move(db, viewer, seen, :accept, tx.now)
   save_yes(edit db, viewer, gear)
 }
@@ -70,7 +70,7 @@ export mutation accept_all(edit db: State, edit tx: Tx, trip_id: Text, seen: See
     every shown in seen.value { db.has_agreed(trip_id, shown) }
   }
 
-  viewer = access.planner(db, tx, trip_id)
+  viewer = access.editor(db, tx, trip_id)
   items = all_to_move(db, viewer, seen, :accept, tx.now)
   for done, gear in items {
     invariant db.has_changed_just(old db, trip_id, items[..done], :accept)
@@ -79,15 +79,9 @@ export mutation accept_all(edit db: State, edit tx: Tx, trip_id: Text, seen: See
   }
 }
 
-// Either side can say no, take back what they've said, or end an agreement, and the item's owner
-// can call it off too. A keeper may give an item back after the trip, so a handover that has
-// happened can be called off at any time.
+// Says no to a request or an offer, takes one back, or ends an agreement.
 export mutation call_off(edit db: State, edit tx: Tx, trip_id: Text, seen: Seen<Gear>, step: Size) {
   viewer = access.editor(db, tx, trip_id)
-  if not viewer.gear(db, seen.value.id, tx.now).has_happened(step) {
-    viewer.check_trip_is_not_over(tx.now)
-  }
-
   gear = gear_to_move(db, viewer, seen, :call_off(step), tx.now)
   is_receiver = viewer.id == gear.receiver(step).id
   save(edit db, viewer, gear.id, step, if is_receiver { :declined(viewer.id) } else { :unplanned })
@@ -95,8 +89,10 @@ export mutation call_off(edit db: State, edit tx: Tx, trip_id: Text, seen: Seen<
 
 // The move is tested first, since its refusal says more than that something has changed.
 fn gear_to_move(db: State, viewer: Viewer, seen: Seen<Gear>, move: Move, now: Moment) -> Gear {
+  when = viewer.when(now)
+  moves.check_still_possible(move, when)
   gear = viewer.gear(db, seen.value.id, now)
-  if moves.refusal(gear, viewer.me(db), move, now) is some(reason) { fail calls.forbidden(reason) }
+  moves.check_allowed(gear, viewer.me(db), move, when)
   seen.check_unchanged(gear)
   gear
 }
@@ -129,13 +125,12 @@ fn all_to_move(
     }
   }
 
+  when = viewer.when(now)
+  moves.check_still_possible(move, when)
   (me, shown) = (viewer.me(db), Set.of(seen.value.map(it => it.item_id)))
   items = viewer.item_ids(db).filter(id => shown.has(id)).map(id => viewer.gear(db, id, now))
   seen.check_unchanged(items.map(it => Terms(it)))
-  for gear in items {
-    if moves.refusal(gear, me, move, now) is some(reason) { fail calls.forbidden(reason) }
-  }
-
+  for gear in items { moves.check_allowed(gear, me, move, when) }
   items
 }
 

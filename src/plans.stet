@@ -1,10 +1,8 @@
 // What campers read: the list of their trips, and each trip's plan.
 import server/backend { Now, User }
-import ../share/camper { Camper }
 import ../share/chart { Chart }
 import ../share/coverage { Coverage }
 import ../share/gear { Gear, with_titles }
-import ../share/handover { Move }
 import ../share/plan { Plan, Pledge }
 import ../share/trip_details { TripDetails }
 import ./access { Viewer }
@@ -50,29 +48,19 @@ pub fn pledges_for(db: State, viewer: Viewer, now: Moment) -> List<Pledge> {
     result.all(it => db.agrees_on_what_happened(viewer.trip_id, it.gear, now))
   }
 
-  (me, is_over) = (viewer.me(db), viewer.is_trip_over(now))
+  (me, when) = (viewer.me(db), viewer.when(now))
   with_titles(viewer.all_gear(db, now)).map(((gear, title)) => {
     item = viewer.item(db, gear.id)
     Pledge {
       gear,
       title,
-      may_withdraw: not is_over and item.owner_id == me.id,
-      moves: allowed_moves(gear, me, is_over, now),
-      is_too_late: gear.next_handover is :asked(_) | :offered(_)
-        and (is_over or calendar.has_passed(gear.last_in_line().stay.leaves, now)),
+      may_withdraw: not when.is_trip_over and item.owner_id == me.id,
+      moves: moves.allowed(gear, me, when),
+      is_too_late: moves.is_too_late(gear, when),
       is_packed: item.is_packed,
       is_loaded: item.loaded_by == me.id,
     }
   })
-}
-
-fn allowed_moves(gear: Gear, me: Camper, is_over: Bool, now: Moment) -> List<Move> {
-  var tried: List<Move> = if is_over { [] } else { [:ask, :offer, :accept] }
-  for step in 0..gear.handover_count() {
-    if not is_over or gear.has_happened(step) { tried.push(:call_off(step)) }
-  }
-
-  tried.filter(move => moves.refusal(gear, me, move, now) is none)
 }
 
 pub data TripSummary {
