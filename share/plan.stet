@@ -1,4 +1,5 @@
 // All that a camper may see of a trip. The screens work out their charts and lists from it.
+import json { Json }
 import time { Date }
 import ./camper { Camper }
 import ./gear { Gear }
@@ -10,13 +11,16 @@ import ./trip_details { TripDetails }
 // has changed since it was shown. So whatever can change harmlessly goes beside it.
 pub data Pledge {
   gear: Gear,
-  title: Text,                 // "Tent", or "Tent #2" if its owner brings several
-  may_withdraw: Bool = false,  // or be told why not, if it's in a keeper's hands
+  title: Text,                    // "Tent", or "Tent #2" if its owner brings several
+  shows_take_back: Bool = false,  // even in a keeper's hands, so that its owner can read why not
   moves: List<Move> = [],
   is_too_late: Bool = false,  // It has a request or an offer that can no longer be accepted.
   is_packed: Bool = false,    // by its owner, for the way there
   is_loaded: Bool = false,    // by this camper, for the way home
 }
+
+// Tabs that are open on an earlier release know that field by its old name.
+pub Pledge is Json { shows_take_back as "may_withdraw" }
 
 pub fn Pledge.full_title(self) -> Text { "{@gear.owner.name}'s {@title}" }
 

@@ -433,7 +433,7 @@ fn compare_plan(plan: Plan, model: Model, who: Who) {
 fn compare_pledge(pledge: Pledge, item: ModelItem, model: Model, who: Who) {
   expect pledge.gear.name == item.kind.name and who_is(pledge.gear.owner) == item.owner
   expect pledge.is_packed == item.is_packed and pledge.is_loaded == (item.loaded_by == who)
-  expect pledge.may_withdraw == (who == item.owner and not model.is_over())
+  expect pledge.shows_take_back == (who == item.owner and not model.is_over())
   expect pledge.gear.is_in_keepers_hands() == model.is_with_keeper(item)
   expect who_is(pledge.gear.in_hands_of()) == (model.have_had(item).last() else item.owner)
   can_be_accepted = Who.all.any(anyone => model.allows_move(anyone, item, :accept))

@@ -54,7 +54,7 @@ pub fn pledges_for(db: State, viewer: Viewer, now: Moment) -> List<Pledge> {
     Pledge {
       gear,
       title,
-      may_withdraw: not when.is_trip_over and item.owner_id == me.id,
+      shows_take_back: not when.is_trip_over and item.owner_id == me.id,
       moves: moves.allowed(gear, me, when),
       is_too_late: moves.is_too_late(gear, when),
       is_packed: item.is_packed,

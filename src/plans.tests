@@ -2,7 +2,7 @@ import test_tabs { css }
 import server/scenarios
 import ../share/stay { days }
 import ./account { joined }
-import ./group { lake_group, lake_trip }
+import ./group { lake_group, lake_trip, with_stove }
 import ./main { play, refusal }
 import ./trips
 
@@ -50,5 +50,12 @@ test "a trip's card, and each need's, says how many nights are short" with scena
       == ["5 people", "Short on 3 nights"]
     expect lake.open(lake.bo, "/gear").texts(css(".about .badge"))
       == ["Covered every night", "Short on 2 nights", "Short on 2 nights"]
+  })
+}
+
+test "a plan is still sent with the name that earlier releases' pages read" with scenarios {
+  play(() => {
+    (lake, _) = with_stove()
+    expect lake.bo.post_call(Server.plans.one(lake.trip)).contains(`"may_withdraw":true`)
   })
 }

@@ -72,7 +72,7 @@ pub view PledgeButtons(plan: Plan, pledge: Pledge) {
         />
       }
     }
-    if pledge.may_withdraw {
+    if pledge.shows_take_back {
       <button
         class="ghost icon small"
         aria-label="Take back: {@item}"
