@@ -4,6 +4,7 @@ import server/backend { Tx }
 import ../share/camper { Camper, PartySize }
 import ../share/custody { Custody }
 import ../share/ending { Ending }
+import ../share/sentences
 import ../share/setbacks { Warning }
 import ../share/stay { Stay }
 import ./access { Viewer }
@@ -69,9 +70,9 @@ fn check_free_to_change(
 
   held = pledges.filter(it => it.gear.would_undo_handover(viewer.id, stay))
   if not held.is_empty() {
-    fail calls.invalid(
-      "{custody.who_has(held)} You can't save these dates until that gear is returned and its handover is called off."
-    )
+    reason =
+      "You can't save these dates until that gear is returned and its handover is called off."
+    fail calls.invalid(sentences.join([sentences.who_has(held), reason]))
   }
 
   warned.check_unchanged(
@@ -122,8 +123,8 @@ fn check_free_to_leave(db: State, viewer: Viewer, now: Moment) {
 
   held = plans.pledges_for(db, viewer, now).filter(it => it.gear.has_passed_through(viewer.id))
   if not held.is_empty() {
-    reason = "{custody.who_has(held)} You can't drop out until that gear is returned and its handover is called off."
-    fail calls.invalid(custody.with_way_back(reason, held))
+    reason = "You can't drop out until that gear is returned and its handover is called off."
+    fail calls.invalid(sentences.join([sentences.who_has(held), reason, sentences.way_back(held)]))
   }
 }
 

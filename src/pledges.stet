@@ -1,9 +1,9 @@
 // Pledging gear, and taking a pledge back.
 import calls { Seen }
 import server/backend { Tx }
-import ../share/custody
 import ../share/gear { Gear, Label }
 import ../share/need { Need }
+import ../share/sentences
 import ./access
 import ./limits
 import ./plans
@@ -46,9 +46,8 @@ export mutation withdraw(edit db: State, edit tx: Tx, trip_id: Text, seen: Seen<
   gear = viewer.gear(db, item_id, tx.now)
   if gear.is_in_keepers_hands() {
     held = plans.pledges_for(db, viewer, tx.now).filter(it => it.gear.id == item_id)
-    fail calls.invalid(
-      "{custody.who_has(held)} You can't take back your pledge until it's returned and the handover is called off."
-    )
+    reason = "You can't take back your pledge until it's returned and the handover is called off."
+    fail calls.invalid(sentences.join([sentences.who_has(held), reason]))
   }
 
   viewer.check_trip_is_not_over(tx.now)

@@ -9,7 +9,7 @@ import ../../share/custody
 import ../../share/ending
 import ../../share/plan { Plan, Pledge }
 import ../../src/campers { CamperRemoval }
-import ./wording
+import ./warnings
 
 // What the organizer can do about another camper.
 pub view CamperMenu(trip_id: Text, camper: Camper, pledges: [Pledge]) {
@@ -34,7 +34,7 @@ pub view CamperMenu(trip_id: Text, camper: Camper, pledges: [Pledge]) {
     warned = Seen.of(ending.without(pledges.map(it => it.gear), camper.id))
     if await dialog.confirm(
       "Remove {camper.name}?",
-      detail: wording.removal_warning(pledges, camper),
+      detail: warnings.for_removing_camper(pledges, camper),
       accept: "Remove them",
       is_destructive: true,
     ) {
@@ -57,14 +57,7 @@ pub view LeaveSection(plan: Plan) {
 }
 
 fn leave(plan: Plan) {
-  held = plan.pledges.filter(it => it.gear.has_passed_through(plan.me.id))
-  detail = if held.is_empty() {
-    "Your pledges are taken back. Anything that you were to keep goes home with whoever would have handed it to you, and its later handovers are off."
-  } else {
-    reason = "That gear has to be returned, and its handover called off, before you can drop out."
-    custody.with_way_back(wording.with_custody(held, reason), held)
-  }
-
+  detail = warnings.for_drop_out(plan.pledges, plan.me.id)
   if await dialog.confirm("Drop out?", detail: detail, accept: "Drop out", is_destructive: true) {
     await Server.campers.leave(plan.trip_id)
     router.replace("/")

@@ -12,7 +12,7 @@ import ./need_forms { EditNeedDialog }
 import ./pledge_form { PledgeDialog }
 import ./pledge_row { PledgeRow }
 import ./trip_facts { CoverageBadge }
-import ./wording
+import ./warnings
 
 pub view NeedCard(plan: Plan, need: Need, coverage: Coverage) {
   live pledges = plan.pledges_for(need)
@@ -51,11 +51,9 @@ view NeedMenu(plan: Plan, need: Need) {
   var is_editing = false
 
   fn remove() {
-    pledged = @item_ids.size.with_noun("pledged item", "pledged items")
-    detail = if @item_ids.is_empty() { "" } else { "That takes {pledged} off people's lists too." }
     if await dialog.confirm(
       "Remove “{need.details.name}”?",
-      detail: wording.with_custody(@pledges, detail),
+      detail: warnings.for_removing_need(@pledges),
       accept: "Remove it",
       is_destructive: true,
     ) {

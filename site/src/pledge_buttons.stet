@@ -6,7 +6,7 @@ import ../../share/plan { Plan, Pledge }
 import ../../src/keeping
 import ../../src/pledges
 import ./keeper_form { KeeperDialog }
-import ./wording
+import ./warnings
 
 pub view PledgeButtons(plan: Plan, pledge: Pledge) {
   live decision = calls.deciding_on(pledge.gear)
@@ -26,7 +26,7 @@ pub view PledgeButtons(plan: Plan, pledge: Pledge) {
     if step < pledge.gear.keepers.size {
       if not await dialog.confirm(
         "Call off this handover?",
-        detail: wording.call_off_warning(pledge, step),
+        detail: warnings.for_call_off(pledge, step),
         accept: "Call it off",
       ) {
         return
@@ -40,7 +40,7 @@ pub view PledgeButtons(plan: Plan, pledge: Pledge) {
     question = "Take back your pledge of “{pledge.title}”?"
     if await dialog.confirm(
       question,
-      detail: wording.taking_back_warning(pledge),
+      detail: warnings.for_taking_back(pledge),
       accept: "Take it back",
       is_destructive: true,
     ) {

@@ -5,8 +5,8 @@ import ../../share/plan { Plan }
 import ../../share/setbacks { Warning }
 import ../../src/campers { Attendance }
 import ./dates
-import ./dates_warnings { warnings }
 import ./forms { Field, FormButtons, FormDialog }
+import ./warnings
 
 pub view ChangeDatesButton(plan: Plan, ...button) {
   var is_open = false
@@ -36,7 +36,7 @@ view StayDialog(plan: Plan, on.close) {
     >
       <AttendanceFields attendance={edit @draft}/>
       if @draft.stay.value() is some(stay) {
-        for warning in warnings(@shown, stay) {
+        for warning in warnings.for_new_dates(@shown, stay) {
           <p class="alert warning" role="status">{warning}</p>
         }
       }

@@ -8,7 +8,7 @@ import ../../share/plan { Pledge }
 import ../../share/trip_details { TripDetails }
 import ../../src/trips { Deletion }
 import ./forms { Field, FormButtons, FormDialog }
-import ./wording
+import ./warnings
 
 pub view NewTripDialog(on.close) {
   var draft = Draft<TripDetails>.blank()
@@ -59,10 +59,9 @@ view DeleteButton(trip_id: Text, details: TripDetails, pledges: [Pledge]) {
     calls.deciding_on(Deletion { details, held: custody.among(pledges.map(it => it.gear)) })
 
   fn delete() {
-    detail = "Everyone's dates, pledges and lists go with it. This can't be undone."
     if await dialog.confirm(
       "Delete “{details.name}”?",
-      detail: wording.with_custody(pledges, detail),
+      detail: warnings.for_deleting_trip(pledges),
       accept: "Delete it",
       is_destructive: true,
     ) {

@@ -1,12 +1,12 @@
-// The sentences that say where an item is, and what's been arranged for it.
+// The sentences that say where an item is, what's been arranged for it, and what's short.
+// warnings.stet has those that come before a decision.
 import locale
 import time { Date }
-import ../../share/camper { Camper }
 import ../../share/chart { Cell }
-import ../../share/custody
 import ../../share/gear { Gear }
 import ../../share/need { Need }
 import ../../share/plan { Pledge }
+import ../../share/sentences
 import ./dates
 
 // What to say under an item's name. If it's waiting for this camper's answer, that's the question.
@@ -20,7 +20,7 @@ pub fn summary(pledge: Pledge) -> Text {
       "{keeper.name} offers"
     }
 
-    return sentences([
+    return sentences.join([
       agreed_line(gear),
       "{proposal} to keep it from {dates.day(giver.stay.leaves)}, and take it home on {dates.day(keeper.stay.leaves)}.",
     ])
@@ -30,14 +30,11 @@ pub fn summary(pledge: Pledge) -> Text {
 }
 
 pub fn arrangement(pledge: Pledge) -> Text {
-  sentences([agreed_line(pledge.gear), outlook(pledge)])
+  sentences.join([agreed_line(pledge.gear), outlook(pledge)])
 }
 
-// Leaves out the parts that are empty.
-fn sentences(parts: [Text]) -> Text { parts.filter(it => not it.is_empty()).join(" ") }
-
 fn agreed_line(gear: Gear) -> Text {
-  sentences(List.filled_by(gear.keepers.size, step => {
+  sentences.join(List.filled_by(gear.keepers.size, step => {
     keeper = gear.keepers[step]
     "{keeper.name} keeps it from {dates.day(gear.in_line(step).stay.leaves)} to {dates.day(keeper.stay.leaves)}."
   }))
@@ -71,62 +68,10 @@ pub fn keepers_duty(pledge: Pledge, place: Int) -> Text {
   giver = gear.in_line(place - 1)
   get_it = "Get it from {giver.name} by {dates.day(giver.stay.leaves)}"
   if place < gear.keepers.size { return "{get_it}." }
-  sentences(["{get_it}, and give it back to {gear.owner.name} after the trip.", outlook(pledge)])
-}
-
-pub fn call_off_warning(pledge: Pledge, step: Int) -> Text {
-  giver = pledge.gear.in_line(step).name
-  warning = if pledge.gear.has_happened(step) {
-    with_custody([pledge], "Call this off only if {giver} has it back, or never left it.")
-  } else {
-    "It will go home with {giver}, which may leave the camp short."
-  }
-
-  words = sentences([warning, later_handovers(pledge, step) else ""])
-  if step == 0 { words } else { custody.with_way_back(words, [pledge]) }
-}
-
-// Names those who lose an item if this handover ends or becomes a request.
-pub fn later_handovers(pledge: Pledge, step: Int) -> Text? {
-  "The later {try handovers_from(pledge, step + 1)} will be off."
-}
-
-// As in "handovers of Bo's Stove to Cy and Di".
-fn handovers_from(pledge: Pledge, step: Int) -> Text? {
-  names = pledge.gear.receivers_from(step).map(it => it.name)
-  if names.is_empty() { return none }
-  handovers = if names.size == 1 { "handover" } else { "handovers" }
-  "{handovers} of {pledge.full_title()} to {locale.list(names)}"
-}
-
-const max_items_named = 10
-
-pub fn removal_warning(pledges: [Pledge], camper: Camper) -> Text {
-  ended = pledges.filter_map(it => handovers_from(it, try it.gear.first_ended_without(camper.id)))
-  named = ended[..min(ended.size, max_items_named)]
-  more = (ended.size - named.size).with_noun("more item", "more items")
-  sentences([
-    custody.who_has(pledges.filter(it => it.gear.has_passed_through(camper.id))),
-    "{camper.name}'s pledges go too. The invitation link is replaced, so that they can't rejoin.",
-    sentences(named.map(it => "The {it} will be off.")),
-    if named.size < ended.size { "So will those of {more}." } else { "" },
+  sentences.join([
+    "{get_it}, and give it back to {gear.owner.name} after the trip.",
+    outlook(pledge),
   ])
-}
-
-pub fn taking_back_warning(pledge: Pledge) -> Text {
-  if pledge.gear.is_in_keepers_hands() {
-    return with_custody(
-      [pledge],
-      "It has to be returned, and its handover called off, before you can take back your pledge.",
-    )
-  }
-
-  handovers_from(pledge, 0).map(it => "The {it} will be off.") else ""
-}
-
-// Begins a question's detail with who has any of these items that are in a keeper's hands.
-pub fn with_custody(affected: [Pledge], detail: Str) -> Text {
-  "{custody.who_has(affected)} {detail}".trim()
 }
 
 // If a giver and a keeper share no night, they could miss each other. With `only_for`, this leaves
@@ -145,7 +90,7 @@ pub fn timing_warning(pledge: Pledge, only_for: Text? = none) -> Text? {
     }
   }
 
-  if warnings.is_empty() { none } else { sentences(warnings) }
+  if warnings.is_empty() { none } else { sentences.join(warnings) }
 }
 
 pub fn whereabouts(gear: Gear, night: Date) -> Text {
