@@ -2,7 +2,6 @@
 import time { Date }
 import ./camper { Camper }
 import ./handover { Handover }
-import ./stay { Stay }
 
 // What tells an item from others of its kind, such as "Green two-burner".
 pub type Label = Text where it.char_count() <= 60, "Describe it in up to 60 characters."
@@ -157,57 +156,6 @@ pub proof fn is_with_one_person_at_most(gear: Gear, night: Date, one: Int, other
   claim one == other
 
   prove one <= gear.last_place() and other <= gear.last_place()
-}
-
-// The first handover that would end if this camper came off the trip. All the later ones would too.
-pub fn Gear.first_ended_without(self, camper_id: Str) -> Int? {
-  claim every step in 0..(result else @handover_count()) {
-    @owner.id != camper_id and @receiver(step).id != camper_id
-  }
-
-  claim if result is some(step) { 0 <= step < @handover_count() }
-
-  for step in 0..@handover_count() {
-    if @owner.id == camper_id or @receiver(step).id == camper_id { return step }
-  }
-
-  none
-}
-
-// What new dates do to a handover. Either way, all the later ones lapse.
-pub type Upset = lapses | is_asked_again
-
-// The first handover that wouldn't stand if this camper changed to this stay.
-pub fn Gear.first_upset(self, camper_id: Str, stay: Stay) -> (Int, Upset)? {
-  claim every step in 0..(result?.0 else @handover_count()) {
-    @upset(step, camper_id, stay) is none
-  }
-
-  claim if result is some((step, upset)) {
-    0 <= step < @handover_count() and @upset(step, camper_id, stay) == upset
-  }
-
-  for step in 0..@handover_count() {
-    if @upset(step, camper_id, stay) is some(upset) { return (step, upset) }
-  }
-
-  none
-}
-
-// Whether this stay would end a handover that has happened, or make it a request.
-pub fn Gear.would_undo_handover(self, camper_id: Str, stay: Stay) -> Bool {
-  @first_upset(camper_id, stay) is some((step, _)) and @has_happened(step)
-}
-
-pub fn Gear.upset(self, step: Int, camper_id: Str, stay: Stay) -> Upset? {
-  giver = @in_line(step)
-  keeper = @receiver(step)
-  if giver.id != camper_id and keeper.id != camper_id { return none }
-  givers_stay = if giver.id == camper_id { stay } else { giver.stay }
-  keepers_stay = if keeper.id == camper_id { stay } else { keeper.stay }
-  if not keepers_stay.can_take_over_from(givers_stay) { return :lapses }
-  has_said_yes = step < @keepers.size or @next_handover is :offered(_)
-  if has_said_yes and givers_stay.leaves < giver.stay.leaves { :is_asked_again } else { none }
 }
 
 // Gives each item a title, which has a number if its owner brings several of that kind.

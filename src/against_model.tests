@@ -4,18 +4,16 @@ import calls { Edit, Seen }
 import time { Date }
 import server/scenarios { TestClient, kill, start, wait }
 import ../share/camper { Camper }
-import ../share/custody { Custody }
-import ../share/ending { Ending }
 import ../share/gear { Gear }
 import ../share/handover { Handover, Move }
 import ../share/need { Need, NeedDetails }
 import ../share/packing_list { PackingList }
 import ../share/plan { Plan, Pledge }
-import ../share/setbacks { Warning }
 import ../share/stay { Stay }
 import ../share/terms { Terms }
+import ../share/undoing { CamperRemoval, Custody, Ending, Warning }
 import ./account
-import ./campers { Attendance, CamperRemoval }
+import ./campers { Attendance }
 import ./group { lake_trip, with_stove }
 import ./invitations
 import ./keeping

@@ -2,11 +2,9 @@
 import calls { Edit, Seen }
 import server/backend { Tx }
 import ../share/camper { Camper, PartySize }
-import ../share/custody { Custody }
-import ../share/ending { Ending }
 import ../share/sentences
-import ../share/setbacks { Warning }
 import ../share/stay { Stay }
+import ../share/undoing { CamperRemoval, Ending, Warning }
 import ./access { Viewer }
 import ./calendar
 import ./keeping
@@ -68,7 +66,7 @@ fn check_free_to_change(
     state.gear_is_upset_as_its_row_is(dates, db, it.gear)
   }
 
-  held = pledges.filter(it => it.gear.would_undo_handover(viewer.id, stay))
+  held = pledges.filter(it => undoing.would_undo_handover(it.gear, viewer.id, stay))
   if not held.is_empty() {
     reason =
       "You can't save these dates until that gear is returned and its handover is called off."
@@ -76,7 +74,7 @@ fn check_free_to_change(
   }
 
   warned.check_unchanged(
-    setbacks.warnings_for(pledges, viewer.id, stay, calendar.first_day_left(now)),
+    undoing.warnings_for(pledges, viewer.id, stay, calendar.first_day_left(now)),
     message: "What these dates would do to handovers has changed, so nothing was saved. Check it, and save again.",
   )
   proof state.covered_dates_are_told(dates, db, pledges, warned.value)
@@ -97,7 +95,7 @@ fn refit_handovers(edit db: State, viewer: Viewer, stay: Stay, now: Moment) {
     }
 
     proof state.gear_is_upset_as_its_row_is(dates, old db, gear)
-    (step, upset) = gear.first_upset(viewer.id, stay) else continue
+    (step, upset) = undoing.first_upset(gear, viewer.id, stay) else continue
     keeping.save(edit db, viewer, gear.id, step, match upset {
       :lapses => :lapsed
       :is_asked_again => :asked(gear.receiver(step).id)
@@ -121,15 +119,12 @@ fn check_free_to_leave(db: State, viewer: Viewer, now: Moment) {
     }
   }
 
-  held = plans.pledges_for(db, viewer, now).filter(it => it.gear.has_passed_through(viewer.id))
+  held = undoing.stopping_drop_out(plans.pledges_for(db, viewer, now), viewer.id)
   if not held.is_empty() {
     reason = "You can't drop out until that gear is returned and its handover is called off."
     fail calls.invalid(sentences.join([sentences.who_has(held), reason, sentences.way_back(held)]))
   }
 }
-
-// What the organizer saw when they chose to remove someone.
-pub data CamperRemoval { camper: Camper, held: List<Custody> = [] }
 
 // This also replaces the invitation link, or they could come straight back.
 export mutation remove(
@@ -145,10 +140,9 @@ export mutation remove(
   trip = viewer.trip_to_organize()
   camper = viewer.camper(db, seen.value.camper.id)
   all_gear = viewer.all_gear(db, tx.now)
-  affected = all_gear.filter(it => it.has_passed_through(camper.id))
-  seen.check_unchanged(CamperRemoval { camper, held: custody.among(affected) })
+  seen.check_unchanged(CamperRemoval(camper, all_gear))
   warned.check_unchanged(
-    ending.without(all_gear, camper.id),
+    undoing.endings_without(all_gear, camper.id),
     message: "The handovers that this would end have changed, so {camper.name} wasn't removed. Try again to see them.",
   )
   take_off_trip(edit db, viewer, camper.id)

@@ -3,17 +3,16 @@ import calls { Edit, ExportCall, Seen }
 import test_tabs { BrowserTab }
 import server/scenarios { TestClient, anonymous, as_user, checkpoint, move_clock }
 import ../share/camper { Camper }
-import ../share/ending
 import ../share/gear { Gear }
 import ../share/handover { Handover }
 import ../share/need { Need, NeedDetails, Rate }
 import ../share/plan { Plan }
-import ../share/setbacks
 import ../share/stay { Stay, days, july }
 import ../share/terms { Terms }
 import ../share/trip_details { TripDetails }
+import ../share/undoing { CamperRemoval }
 import ./account { joined }
-import ./campers { Attendance, CamperRemoval }
+import ./campers { Attendance }
 import ./invitations
 import ./keeping
 import ./needs
@@ -134,7 +133,7 @@ pub fn Group.changing_stay(self, camper: TestClient, stay: Stay) -> ExportCall<A
   Plan { me, pledges: all, first_day_left, .. } = @plan(camper)
   change =
     Edit.of(Attendance { stay: me.stay, party: me.party }, Attendance { stay, party: me.party })
-  warned = setbacks.warnings_for(all, me.id, stay, first_day_left)
+  warned = undoing.warnings_for(all, me.id, stay, first_day_left)
   Server.campers.set_dates(@trip, Seen.of(warned), change)
 }
 
@@ -144,7 +143,7 @@ pub fn Group.change_stay(self, camper: TestClient, stay: Stay) {
 
 // The call that removes a camper, from a screen that shows no gear of theirs in a keeper's hands.
 pub fn Group.removing(self, camper: Camper) -> ExportCall<()> {
-  warned = ending.without(@plan(@ann).pledges.map(it => it.gear), camper.id)
+  warned = undoing.endings_without(@plan(@ann).pledges.map(it => it.gear), camper.id)
   Server.campers.remove(@trip, Seen.of(CamperRemoval { camper }), Seen.of(warned))
 }
 

@@ -1,8 +1,8 @@
 // The organizer's list of what a camp needs.
 import calls { Edit, Seen }
 import server/backend { Tx }
-import ../share/custody { Custody }
 import ../share/need { Need, NeedDetails }
+import ../share/undoing { Custody }
 import ./access
 import ./limits
 import ./naming { as_read }
@@ -77,7 +77,7 @@ export mutation remove(edit db: State, edit tx: Tx, trip_id: Text, seen: Seen<Re
   viewer.check_is_organizer()
   need = viewer.need(db, seen.value.need.id)
   pledged = viewer.all_gear(db, tx.now).filter(it => it.need_id == need.id)
-  (item_ids, held) = (pledged.map(it => it.id), custody.among(pledged))
+  (item_ids, held) = (pledged.map(it => it.id), undoing.custody_of(pledged))
   if held.is_empty() { viewer.check_trip_is_not_over(tx.now) }
   seen.check_unchanged(Removal { need, item_ids, held })
   for done, item_id in item_ids {

@@ -61,7 +61,7 @@ pub spec fn NewDates.spares(self, before: State, item: Item) -> Bool {
 
 pub spec fn NewDates.sees_the_same(self, db: State, gear: Gear) -> Bool {
   db.items.row((@trip_id, gear.id)) is some(item)
-    and gear.first_upset(@user_id, @stay) == @first_upset(db, item, 0)
+    and undoing.first_upset(gear, @user_id, @stay) == @first_upset(db, item, 0)
 }
 
 pub proof fn gear_is_upset_as_its_row_is(dates: NewDates, db: State, gear: Gear) {
@@ -70,7 +70,7 @@ pub proof fn gear_is_upset_as_its_row_is(dates: NewDates, db: State, gear: Gear)
 
   item = db.items.row((dates.trip_id, gear.id)) else return
   prove every step in 0..gear.handover_count() {
-    gear.upset(step, dates.user_id, dates.stay) == dates.upset(db, item, step)
+    undoing.upset_at(gear, step, dates.user_id, dates.stay) == dates.upset(db, item, step)
   }
 }
 

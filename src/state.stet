@@ -21,15 +21,14 @@ import server/private_rows { Private }
 import server/saved_state
 import server/store
 import ../share/camper { Camper, PartySize }
-import ../share/ending { Ending }
-import ../share/gear { Gear, Label, Upset }
+import ../share/gear { Gear, Label }
 import ../share/handover { Handover }
 import ../share/need { Need, NeedDetails }
 import ../share/plan { Pledge }
-import ../share/setbacks { Warning }
 import ../share/stay { Stay }
 import ../share/terms { Terms }
 import ../share/trip_details { TripDetails }
+import ../share/undoing { Ending, Upset, Warning }
 import ./calendar
 import ./naming { as_read, is_fit }
 

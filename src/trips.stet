@@ -1,8 +1,8 @@
 // Starting a trip, and changing or deleting it.
 import calls { Edit, Seen }
 import server/backend { Tx }
-import ../share/custody { Custody }
 import ../share/trip_details { TripDetails }
+import ../share/undoing { Custody }
 import ./access
 import ./calendar
 import ./limits
@@ -48,6 +48,6 @@ pub data Deletion { details: TripDetails, held: List<Custody> = [] }
 export mutation delete(edit db: State, edit tx: Tx, trip_id: Text, seen: Seen<Deletion>) {
   viewer = access.editor(db, tx, trip_id)
   details = viewer.trip_to_organize().details
-  seen.check_unchanged(Deletion { details, held: custody.among(viewer.all_gear(db, tx.now)) })
+  seen.check_unchanged(Deletion { details, held: undoing.custody_of(viewer.all_gear(db, tx.now)) })
   db.remove_trip(trip_id)
 }

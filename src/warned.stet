@@ -67,7 +67,7 @@ pub proof fn removal_ends_what_is_covered(
 ) {
   require after.is_without(before, trip_id, camper_id) and before.has_just_gear(trip_id, all_gear)
   require every gear in all_gear {
-    if gear.first_ended_without(camper_id) is some(step) {
+    if undoing.first_ended_without(gear, camper_id) is some(step) {
       endings.any(it => it.covers(gear, step))
     }
   }
@@ -84,7 +84,7 @@ pub spec fn NewDates.is_told(self, before: State, item_id: Str, warnings: [Warni
 
 proof fn warning_tells_of_its_row(dates: NewDates, db: State, gear: Gear, warnings: [Warning]) {
   require db.has_gear(dates.trip_id, gear)
-  require if gear.first_upset(dates.user_id, dates.stay) is some((step, upset)) {
+  require if undoing.first_upset(gear, dates.user_id, dates.stay) is some((step, upset)) {
     warnings.any(it => it.covers(gear, step, upset))
   }
 
@@ -101,7 +101,7 @@ pub proof fn covered_dates_are_told(
 ) {
   require db.has_just_gear(dates.trip_id, pledges.map(it => it.gear))
   require every pledge in pledges {
-    if pledge.gear.first_upset(dates.user_id, dates.stay) is some((step, upset)) {
+    if undoing.first_upset(pledge.gear, dates.user_id, dates.stay) is some((step, upset)) {
       warnings.any(it => it.covers(pledge.gear, step, upset))
     }
   }

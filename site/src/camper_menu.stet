@@ -5,18 +5,17 @@ import router
 import widgets/dialog
 import widgets/menus
 import ../../share/camper { Camper }
-import ../../share/custody
-import ../../share/ending
 import ../../share/plan { Plan, Pledge }
-import ../../src/campers { CamperRemoval }
+import ../../share/undoing { CamperRemoval }
+import ../../src/campers
 import ./warnings
 
 // What the organizer can do about another camper.
 pub view CamperMenu(trip_id: Text, camper: Camper, pledges: [Pledge]) {
   live decision = calls.deciding_on(camper)
-  live affected = pledges.filter(it => it.gear.has_passed_through(camper.id))
-  live removal =
-    calls.deciding_on(CamperRemoval { camper, held: custody.among(@affected.map(it => it.gear)) })
+  live all_gear = pledges.map(it => it.gear)
+  live affected = CamperRemoval(camper, @all_gear)
+  live removal = calls.deciding_on(@affected)
 
   fn make_organizer() {
     detail = "You'll stay on the trip as an ordinary camper."
@@ -31,10 +30,10 @@ pub view CamperMenu(trip_id: Text, camper: Camper, pledges: [Pledge]) {
 
   fn remove() {
     // allow(unchecked-edit): this is taken as the question is drawn, and not when it's answered.
-    warned = Seen.of(ending.without(pledges.map(it => it.gear), camper.id))
+    warned = Seen.of(undoing.endings_without(@all_gear, camper.id))
     if await dialog.confirm(
       "Remove {camper.name}?",
-      detail: warnings.for_removing_camper(pledges, camper),
+      detail: warnings.for_removing_camper(@affected, warned.value, pledges),
       accept: "Remove them",
       is_destructive: true,
     ) {

@@ -4,9 +4,9 @@ import icons { Icon }
 import widgets/dialog
 import widgets/menus
 import ../../share/coverage { Coverage }
-import ../../share/custody
 import ../../share/need { Need }
 import ../../share/plan { Plan }
+import ../../share/undoing
 import ../../src/needs { Removal }
 import ./need_forms { EditNeedDialog }
 import ./pledge_form { PledgeDialog }
@@ -46,7 +46,7 @@ pub view NeedCard(plan: Plan, need: Need, coverage: Coverage) {
 view NeedMenu(plan: Plan, need: Need) {
   live pledges = plan.pledges_for(need)
   live item_ids = @pledges.map(pledge => pledge.gear.id)
-  live held = custody.among(@pledges.map(pledge => pledge.gear))
+  live held = undoing.custody_of(@pledges.map(pledge => pledge.gear))
   live decision = calls.deciding_on(Removal { need, item_ids: @item_ids, held: @held })
   var is_editing = false
 

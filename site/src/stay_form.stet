@@ -2,7 +2,7 @@
 import calls { Seen }
 import editing { Draft }
 import ../../share/plan { Plan }
-import ../../share/setbacks { Warning }
+import ../../share/undoing { Warning }
 import ../../src/campers { Attendance }
 import ./dates
 import ./forms { Field, FormButtons, FormDialog }
@@ -20,7 +20,7 @@ pub view ChangeDatesButton(plan: Plan, ...button) {
 view StayDialog(plan: Plan, on.close) {
   var draft = Draft.of(Attendance { stay: plan.me.stay, party: plan.me.party })
   live shown = @draft.stay.value()
-      .map(it => setbacks.from_dates(plan.pledges, plan.me.id, it, plan.first_day_left))
+      .map(it => undoing.setbacks_for(plan.pledges, plan.me.id, it, plan.first_day_left))
     else []
 
   <FormDialog title="Your dates" on.close={on.close()}>

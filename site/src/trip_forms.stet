@@ -3,9 +3,9 @@ import calls
 import editing { Draft }
 import router
 import widgets/dialog
-import ../../share/custody
 import ../../share/plan { Pledge }
 import ../../share/trip_details { TripDetails }
+import ../../share/undoing
 import ../../src/trips { Deletion }
 import ./forms { Field, FormButtons, FormDialog }
 import ./warnings
@@ -56,7 +56,7 @@ pub view EditTripDialog(trip_id: Text, details: TripDetails, pledges: [Pledge], 
 
 view DeleteButton(trip_id: Text, details: TripDetails, pledges: [Pledge]) {
   live decision =
-    calls.deciding_on(Deletion { details, held: custody.among(pledges.map(it => it.gear)) })
+    calls.deciding_on(Deletion { details, held: undoing.custody_of(pledges.map(it => it.gear)) })
 
   fn delete() {
     if await dialog.confirm(

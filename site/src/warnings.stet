@@ -4,8 +4,8 @@ import locale
 import ../../share/camper { Camper }
 import ../../share/plan { Pledge }
 import ../../share/sentences
-import ../../share/setbacks { Setback }
 import ../../share/stay { Stay }
+import ../../share/undoing { CamperRemoval, Ending, Setback }
 import ./dates
 
 pub fn for_call_off(pledge: Pledge, step: Int) -> Text {
@@ -35,7 +35,7 @@ pub fn for_taking_back(pledge: Pledge) -> Text {
 }
 
 pub fn for_drop_out(pledges: [Pledge], camper_id: Str) -> Text {
-  held = pledges.filter(it => it.gear.has_passed_through(camper_id))
+  held = undoing.stopping_drop_out(pledges, camper_id)
   if held.is_empty() {
     return "Your pledges are taken back. Anything that you were to keep goes home with whoever would have handed it to you, and its later handovers are off."
   }
@@ -49,18 +49,27 @@ pub fn for_drop_out(pledges: [Pledge], camper_id: Str) -> Text {
 
 const max_items_named = 10
 
-pub fn for_removing_camper(pledges: [Pledge], camper: Camper) -> Text {
-  ended = pledges.filter_map(
-    it => will_be_off("The", it, it.gear.receivers_from(try it.gear.first_ended_without(camper.id)))
-  )
-  named = ended[..min(ended.size, max_items_named)]
-  more = (ended.size - named.size).with_noun("more item", "more items")
+// This puts in words just what the removal sends. `pledges` has the titles and the names.
+pub fn for_removing_camper(removal: CamperRemoval, endings: [Ending], pledges: [Pledge]) -> Text {
+  held_ids = Set.of(removal.held.map(it => it.item_id))
+  named = endings[..min(endings.size, max_items_named)]
+  more = (endings.size - named.size).with_noun("more item", "more items")
   sentences.join([
-    sentences.who_has(pledges.filter(it => it.gear.has_passed_through(camper.id))),
-    "{camper.name}'s pledges go too. The invitation link is replaced, so that they can't rejoin.",
-    sentences.join(named),
-    if named.size < ended.size { "So will those of {more}." } else { "" },
+    sentences.who_has(pledges.filter(it => held_ids.has(it.gear.id))),
+    "{removal.camper.name}'s pledges go too. The invitation link is replaced, so that they can't rejoin.",
+    sentences.join(named.map(it => in_words(it, pledges))),
+    if named.size < endings.size { "So will those of {more}." } else { "" },
   ])
+}
+
+fn in_words(ending: Ending, pledges: [Pledge]) -> Text {
+  pledge = pledges.first_where(it => it.gear.id == ending.item_id)
+    else panic("an ending is about a pledged item")
+  will_be_off(
+    "The",
+    pledge,
+    pledge.gear.receivers_from(0).filter(it => ending.keeper_ids.has(it.id)),
+  )
 }
 
 // `pledges` are the need's.
