@@ -41,18 +41,18 @@ These commands check the app. `stet prove --list-claims` prints each claim in it
     stet test --scripts    # runs the tests, and also needs Chromium and Python 3
     slow/longest_lines.sh  # times a full trip with the most keepers, in four to seven minutes
 
-A *handover* passes an item from a *giver* to its next keeper. It counts as having *happened* once it's agreed and the giver's leaving day has begun, whether or not the item really changed hands.
+A *handover* passes an item from a *giver* to its next keeper. It counts as having *happened* once it's agreed and the giver's leaving day, as it now stands, has begun, whether or not the item really changed hands.
 
 ### Proved
-**The chart and the lists are right for the trip that they're given.** Needs round up to whole items. An item counts only while its owner or an agreed keeper has it at the camp, and it's with one person at a time. Nothing is called covered while one of its nights is short. Each item is on one list to bring and one to take home. The server gives them the trip's dates, campers, needs and pledges just as they were saved.
+**The chart and the lists are right for the trip that they're given.** Needs round up to whole items. An item counts only while its owner or an agreed keeper has it at the camp, and it's with one person at a time. Nothing is called covered while one of its nights is short. Each item is on one list to bring and one to take home. The server gives them the trip's dates, campers, needs, items and keepers just as they were saved.
 
-**Nobody becomes a keeper unless both people agree.** A keeper is there on the day that their giver leaves, and stays longer. A giver lines up one person at a time, and no yes outlasts the giver's move to an earlier leaving day. Only its two people or the item's owner can call a handover off, and no drop-out, taking back or new dates ends one that has happened. The buttons that the server allows for handovers follow the same rule as its refusals, before a trip is over and after.
+**Nobody becomes a keeper unless both people agree.** A keeper is there on the day that their giver leaves, and stays longer. A giver lines up one person at a time, and no yes outlasts the giver's move to an earlier leaving day. Only its two people or the item's owner can call a handover off, and no drop-out, taking back or new dates ends one that has happened. The code that says who may ask, offer, accept or call off, and until when, is proved exact. That each call and button goes by it is only tested.
 
-**People change only what's theirs.** Only you enter your dates, pledge your gear or tick your lists, and only the organizer changes a trip or its needs, or removes someone else. A pledge never turns into a different thing. A new name for a camper, a need or a trip can be seen and has no hidden control character, and a newcomer's doesn't read the same as another camper's.
+**People change only what's theirs.** Only you enter your dates, pledge your gear or tick your lists, and only the organizer changes a trip or its needs, or removes someone else. Only you take back your pledge, unless the organizer removes you, its need or the trip. An item loses its tick when it moves to another list to take home. A pledge never turns into a different thing. A new name for a camper, a need or a trip can be seen and has no hidden control character, and a newcomer's doesn't read the same as another camper's.
 
 **A decision does no more than the page sent with it.** New dates, removing a camper and taking back a pledge undo only the handovers that the page said it had warned of. "Leave everything with…" and "Accept all" change all of the items that the page sent and no others, or else save nothing.
 
-**Outsiders can't read a trip.** Someone who isn't on it, and asks for its plan, link or invitation, learns at most the name, place, dates and organizer that their link shows. Only the organizer is given the link, and accepting an invitation takes the current one. That proof doesn't cover other calls, or timing.
+**Outsiders can't read a trip.** Someone who isn't on it, and asks for its plan, link or invitation, learns at most the name, place, dates and organizer that their link shows. Only the organizer is given the link, and accepting an invitation takes the current one. The first screen lists only your own trips. These proofs don't cover other calls, or timing.
 
 The proofs are about calls that return, and take the store's word for how its tables work. They mostly say what never happens, and not that what's allowed goes through. The rules about saved data are also checked on every change, and a release won't start on older rows that disagree with one another.
 
