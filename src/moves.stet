@@ -36,7 +36,8 @@ pub spec fn may_move(gear: Gear, camper: Camper, move: Move, when: When) -> Bool
 pub fn check_allowed(gear: Gear, camper: Camper, move: Move, when: When) {
   claim succeeds == may_move(gear, camper, move, when)
 
-  match refusal(gear, camper, move, when) else return {
+  refused = refusal(gear, camper, move, when) else return
+  match refused {
     :trip_is_over => fail calendar.trip_is_over()
     :forbidden(reason) => fail calls.forbidden(reason)
   }
