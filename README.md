@@ -39,7 +39,7 @@ These commands check the app. `stet prove --list-claims` prints each claim in it
 
     stet prove             # proves the claims
     stet test --scripts    # runs the tests, and also needs Chromium and Python 3
-    slow/longest_lines.sh  # times a full trip with the most keepers, in four to seven minutes
+    slow/longest_lines.sh  # times a full trip with the most keepers, in three to seven minutes
 
 A *handover* passes an item from a *giver* to its next keeper. It counts as having *happened* once it's agreed and the giver's leaving day, as it now stands, has begun, whether or not the item really changed hands.
 
